@@ -1,0 +1,43 @@
+# Notes
+
+## Open questions
+The brief doesn't settle these. Each has the answer that the app gives today.
+
+- **How long is each window?** Nights 7 to 13, 30 to 43, and 90 to 100, with both ends included. The day after delivery follows night 1.
+- **Could a customer who returned the mattress be satisfied?** No. They count against both the lowest and the highest satisfaction.
+- **What if someone answers, and then returns the mattress before that window ends?** They count as returned at that stage. Earlier stages keep what they said.
+- **Is an early return counted at a later stage straight away?** No, it's counted when that customer's window ends, like everyone who was delivered on the same day. Until then the results show it as still to come.
+- **What about a return after night 100?** It's recorded, and the model's results mention it, but it's in no stage, since none is later.
+- **May customers see the results?** No. That could sway their answers, and a small count could give away someone else's.
+- **May a slip be undone?** Yes, for 24 hours, even if it has been counted. The rules below say which.
+
+## Who may do what
+- **A visitor** can only join, sign in or reset a password.
+- **A customer** joins with the email address that's on their order, and shows that it's theirs by a mailed code. They see their own mattresses and answers, and answer whichever questionnaire is due.
+- **Staff** keep the list of models, record deliveries and returns, and see every answer and the results. They can invite and disable customers. If they have a mattress on trial, they answer for it as any customer does.
+- **An admin** can also give roles. The first one comes from the server's settings.
+
+## Rules that always hold
+1. Only the customer that a mattress was delivered to can answer for it.
+2. A questionnaire can be answered only within its window, and not once the mattress has been returned.
+3. A questionnaire is answered once. Nobody can change or remove an answer.
+4. Everyone whose window has ended is counted in exactly one category at that stage: happy, unhappy, returned or silent. Nobody else is counted.
+5. A mattress that counts as returned at one stage counts as returned at every later stage.
+6. Whatever the silent customers think, satisfaction is between the lowest and the highest that are shown.
+7. A return never raises the lowest or the highest satisfaction.
+8. Only staff can change the models, or record or change a delivery or a return.
+9. A delivery can't be removed, or given another date or model, once it has an answer or a return. Nor can it once its first questionnaire has opened, except within 24 hours of being recorded.
+10. A delivery can't be moved to another email address once it has an answer, and staff can't move one to their own.
+11. A return can't be changed or taken back more than 24 hours after it was recorded.
+12. No delivery or return is dated in the future, and no return is dated before its delivery.
+13. No order number is recorded twice, and a model that has deliveries can't be removed.
+14. A customer can't see anything about another customer.
+
+## Other rules
+- "Very happy" and "Fairly happy" count as happy, and the other two ratings as unhappy. There's no middle rating.
+- Days begin at midnight in the company's time zone, wherever the customer is.
+- The lowest satisfaction is rounded down and the highest up. If nobody is silent there's one figure, which is rounded down.
+- A trial is one mattress. Two mattresses on one order need two order numbers, such as 1042 and 1042-B, and an exchange is a return and a new delivery.
+- A delivery that's recorded late counts as silent for the windows that it missed. One that's dated before 2000 is refused as a typing mistake.
+- Capital letters make no difference to an email address, an order number or a model's name.
+- A customer who never joins, or whose account is disabled, is still counted.
