@@ -1,0 +1,44 @@
+import test_tabs { css }
+import server/scenarios { anonymous }
+import ./account { joined, signed_in }
+import ./main { play }
+
+test "staff add, rename and remove models" with scenarios, test_tabs {
+  play(() => {
+    tab = signed_in("admin").open_tab("/models")
+    expect tab.has_text(css(".empty"), "Add the first")
+    for name in ["Cloud", "Dune"] {
+      tab.type("New model", name)
+      tab.click("Add model")
+    }
+
+    tab.click("Rename Cloud")
+    tab.type("Name", "Cloud Hybrid")
+    tab.click("Save")
+    expect tab.texts(css("li strong")) == ["Cloud Hybrid", "Dune"]
+    tab.click("Remove Dune")
+    tab.click("Remove")
+    expect tab.texts(css("li strong")) == ["Cloud Hybrid"]
+  })
+}
+
+test "two models can't have the same name, whatever its capitals" with scenarios {
+  play(() => {
+    admin = signed_in("admin")
+    (cloud, dune) = (admin.send(Server.models.add("Cloud")), admin.send(Server.models.add("Dune")))
+    expect admin.send(Server.models.add(" cloud")) fails e
+      and e.message == "There's already a model called Cloud."
+    expect admin.send(Server.models.rename(dune, Edit.of("Dune", "CLOUD"))) fails e
+      and e.message == "There's already a model called Cloud."
+    expect admin.send(Server.models.rename(cloud, Edit.of("Cloud", "CLOUD"))) == "CLOUD"
+  })
+}
+
+test "only staff can see or add models" with scenarios {
+  play(() => {
+    ann = joined("ann")
+    expect ann.send(Server.models.list()) fails e and e.kind is :forbidden
+    expect ann.send(Server.models.add("Cloud")) fails e and e.kind is :forbidden
+    expect anonymous().send(Server.models.list()) fails e and e.kind is :signed_out
+  })
+}
