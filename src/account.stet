@@ -5,8 +5,9 @@ import ../share/joining { anyone_may_join }
 import ./account_mail
 import ./roles { Role }
 import ./state { database, State }
+import ./trial
 
-pub type UserName = state.UserName
+pub type UserName = trial.PersonName
 
 pub fn name_of(db: State, user_id: Str) -> Text { db.names.get(user_id) else "" }
 

@@ -7,10 +7,14 @@ import ./state { Model, State }
 
 pub type ModelName = state.ModelName
 
-pub data ListedModel { key id: Text, name: ModelName }
+pub data ListedModel { key id: Text, name: ModelName, deliveries: Int }
 
 export query list(staff: Staff, db: State) -> List<ListedModel> {
-  access.models(db, staff).map(((id, model)) => ListedModel { id, name: model.name })
+  access.models(db, staff).map(((id, model)) => listed(db, id, model))
+}
+
+fn listed(db: State, id: Str, model: Model) -> ListedModel {
+  ListedModel { id, name: model.name, deliveries: db.trials.count_by(it => it.model, id) }
 }
 
 export mutation add(_: Staff, edit db: State, edit tx: Tx, name: ModelName) -> Text {
@@ -29,7 +33,12 @@ export mutation rename(staff: Staff, edit db: State, id: Text, name: Edit<ModelN
 
 export mutation remove(staff: Staff, edit db: State, seen: Seen<ListedModel>) {
   id = seen.value.id
-  seen.check_unchanged(ListedModel { id, name: access.model(db, staff, id).name })
+  current = listed(db, id, access.model(db, staff, id))
+  if current.deliveries > 0 {
+    fail calls.invalid("{current.name} has deliveries, so it stays in the results.")
+  }
+
+  seen.check_unchanged(current)
   db.models.remove(id)
 }
 

@@ -1,14 +1,13 @@
 // What the server saves, and the rules that it follows. Rows are held in memory, and each change is
 // synced to a log on disk before the reply is sent.
+import time { Date }
+import tzdata
 import unicode
 import server/members
 import server/saved_state
 import server/store
 import ./roles { Role }
-
-// A form shows the message that follows each `where`.
-pub type UserName = Text
-  where not it.is_blank() and it.char_count() <= 100, "Enter a name of up to 100 characters."
+import ./trial { PersonName, Trial }
 
 pub type ModelName = Text
   where not it.is_blank() and it.char_count() <= 60, "Enter a name of up to 60 characters."
@@ -21,12 +20,27 @@ pub ModelIndexes is store.Indexes<Text, Model> {
   fn add_keys(edit self, _id: Text, model: Model) { @name.add_unique(unicode.name_key(model.name)) }
 }
 
+pub data TrialIndexes { order: store.Index<Text>, model: store.Index<Text> }
+
+pub TrialIndexes is store.Indexes<Text, Trial> {
+  fn add_keys(edit self, _id: Text, saved: Trial) {
+    @order.add_unique(unicode.name_key(saved.order))
+    @model.add(saved.model_id)
+  }
+}
+
 pub type State {
-  pub names: store.Table<Text, UserName> = store.Table(),  // by account id
+  pub time_zone: Text = "UTC",
+  pub names: store.Table<Text, PersonName> = store.Table(),  // by account id
   pub models: store.Table<Text, Model, store.InMemory, ModelIndexes> = store.Table(),
+  pub trials: store.Table<Text, Trial, store.InMemory, TrialIndexes> = store.Table(),
 }
 
 pub State is store.Tables
+
+pub fn State.today(self, now: Moment) -> Date {
+  tzdata.load(@time_zone)?.to_local(now).date else panic("the zone was checked when it was saved")
+}
 
 pub const database = saved_state.Database<State>.new()
 
@@ -49,7 +63,8 @@ pub State is saved_state.Stored {
   // This runs after every change, whichever mutation, job or sign-up made it. If a rule is broken,
   // nothing is saved. state.tests breaks each one on purpose.
   fn rules(before: State, after: State, edit tx: saved_state.Tx) {
-    State { names, models } = after
+    State { time_zone: _, names, models, trials } = after
+    today = after.today(tx.now)
     is_staff = tx.role >= Role.staff.rank()
 
     only_own_name = names.all_changes(before.names, (member_id, _, _) => member_id == tx.user_id)
@@ -58,5 +73,32 @@ pub State is saved_state.Stored {
     same_models = models.all_changes(before.models, (_, _, _) => false)
     kept_models = tx.keeps_rule("only staff can change the models", is_staff or same_models)
     proved require kept_models
+
+    same_trials = trials.all_changes(before.trials, (_, _, _) => false)
+    kept_trials = tx.keeps_rule(
+      "only staff can record or change a delivery or a return",
+      is_staff or same_trials,
+    )
+    proved require kept_trials
+
+    has_happened = trials.all_new_values(before.trials, it => it.delivered_on, day => day <= today)
+    kept_deliveries_past = tx.keeps_rule("no delivery is dated in the future", has_happened)
+    proved require kept_deliveries_past
+  }
+
+  // The results go model by model, so a trial without one would drop out of them.
+  fn invariants(before: State, after: State, edit checks: saved_state.Checks) {
+    State { models, trials, .. } = after
+
+    has_model = trials.all_new_values(before.trials, it => it.model_id, id => models.has(id))
+    kept_has_model = checks.keeps_rule("a delivery's model exists", has_model)
+    proved require kept_has_model
+
+    none_left = models.all_changes(
+      before.models,
+      (id, _, _) => models.has(id) or trials.count_by(it => it.model, id) == 0,
+    )
+    kept_none_left = checks.keeps_rule("a model that has deliveries isn't removed", none_left)
+    proved require kept_none_left
   }
 }

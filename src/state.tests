@@ -1,26 +1,66 @@
 // These tests break each rule in `State.rules` on purpose. The mutations never do, so nothing else
 // would notice if a rule were weakened or removed.
 
-// Returns whether the rules let `user_id` make this edit, starting from a State that has one
-// model.
-fn is_allowed(user_id: Str, role: Int = 0, make_edit: fn(edit State)) -> Bool {
-  var before = State {}
-  before.models.insert("cloud", Model { name: "Cloud" })
-  var after = copy before, tx = saved_state.fake_tx(user_id, Moment.epoch(), role)
+import email { Email }
+import ./trial { Contact, Stamp }
+
+fn day(text: Str) -> Date { Date.parse(text) else panic("not a date") }
+
+fn trial_for(name: Str, delivered_on: Str) -> Trial {
+  address = Email.read("{name}@example.com") else panic("not an address")
+  Trial {
+    order: name,
+    model_id: "cloud",
+    delivered_on: day(delivered_on),
+    contact: Contact { name, email: address }.sealed(),
+    recorded: Stamp { by: "sam", at: day(delivered_on).start_of_day() },
+  }
+}
+
+// Ann's mattress was delivered on March 1, and recorded as that day began.
+fn sample_state() -> State {
+  var sample = State {}
+  sample.models.insert("cloud", Model { name: "Cloud" })
+  sample.models.insert("dune", Model { name: "Dune" })
+  sample.trials.insert("1", trial_for("ann", "2027-03-01"))
+  sample
+}
+
+// Returns the rule that this edit breaks as the day `on` begins, or "". Only Sam is staff.
+fn broken_rule(user_id: Str, on: Str, make_edit: fn(edit State)) -> Text {
+  broken_rule_in(sample_state(), user_id, on, make_edit)
+}
+
+fn broken_rule_in(before: State, user_id: Str, on: Str, make_edit: fn(edit State)) -> Text {
+  role = if user_id == "sam" { Role.staff } else { Role.customer }
+  var after = copy before, tx = saved_state.fake_tx(user_id, day(on).start_of_day(), role.rank())
   make_edit(edit after)
   saved_state.run_rules(before, after, edit tx)
-  tx.broken_rule is none  // It's an Error, whose text() is the rule's message, or else its name.
+  if tx.broken_rule is some(rule) { "{rule.text()}" } else { "" }
 }
 
 test "only staff can set someone else's name" {
-  expect is_allowed("ann", current => current.names.put("ann", "Ann"))
-  expect not is_allowed("bo", current => current.names.put("ann", "Ann"))
-  expect is_allowed("bo", Role.staff.rank(), current => current.names.put("ann", "Ann"))
+  expect broken_rule(each("ann", "sam"), "2027-03-01", db => db.names.put("ann", "Ann")) == ""
+  expect broken_rule("bo", "2027-03-01", db => db.names.put("ann", "Ann")).contains("name")
 }
 
 test "only staff can change the models" {
-  (id, role) = (each("cloud", "new"), each(Role.customer, Role.staff))
-  expect is_allowed("bo", role.rank(), current => current.models.put(id, Model { name: "Dune" }))
-    == (role == :staff)
-  expect not is_allowed("bo", current => current.models.remove("cloud"))
+  (id, model) = (each("cloud", "new"), Model { name: "Reed" })
+  expect broken_rule("sam", "2027-03-01", db => db.models.put(id, model)) == ""
+  expect broken_rule("bo", "2027-03-01", db => db.models.put(id, model)).contains("only staff")
+  expect broken_rule("bo", "2027-03-01", db => db.models.remove("dune")).contains("only staff")
+}
+
+test "only staff can record a delivery, and not before it happens" {
+  saved = trial_for("bo", "2027-03-02")
+  expect broken_rule("sam", "2027-03-02", db => db.trials.put("2", saved)) == ""
+  expect broken_rule("bo", "2027-03-02", db => db.trials.put("2", saved)).contains("only staff")
+  expect broken_rule("sam", "2027-03-01", db => db.trials.put("2", saved)).contains("future")
+}
+
+test "a delivery always has its model" {
+  stray = Trial { ..trial_for("bo", "2027-03-01"), model_id: "gone" }
+  expect broken_rule("sam", "2027-03-01", db => db.trials.put("2", stray)).contains("model exists")
+  expect broken_rule("sam", "2027-03-01", db => db.models.remove("cloud")).contains("isn't removed")
+  expect broken_rule("sam", "2027-03-01", db => db.models.remove("dune")) == ""
 }

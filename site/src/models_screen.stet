@@ -39,13 +39,17 @@ view ModelRow(model: ListedModel) {
     if @is_renaming {
       <RenameForm model={model} on.close={@is_renaming = false}/>
     } else {
-      <div><strong>{model.name}</strong></div>
+      <div>
+        <strong>{model.name}</strong>
+        <small>{model.deliveries.with_noun("delivery", "deliveries")}</small>
+      </div>
       <button class="ghost" aria-label="Rename {model.name}" on.click={@is_renaming = true}>
         "Rename"
       </button>
       <button
         class="ghost"
         aria-label="Remove {model.name}"
+        disabled={model.deliveries > 0}
         on.click={
           if await dialog.confirm("Remove {model.name}?", accept: "Remove", is_destructive: true) {
             await Server.models.remove(@decision.seen)

@@ -1,0 +1,36 @@
+// One mattress on trial with one customer, as it's saved.
+import codec
+import email { Email }
+import sha256
+import time { Date }
+import server/private_rows { Private }
+import ../share/stages
+
+// A form shows the message that follows each `where`.
+pub type PersonName = Text
+  where not it.is_blank() and it.char_count() <= 100, "Enter a name of up to 100 characters."
+
+pub type OrderNumber = Text
+  where not it.is_blank() and it.char_count() <= 40, "Enter an order number of up to 40 characters."
+
+pub data Contact { name: PersonName, email: Email }
+
+// Which account did something, and when.
+pub data Stamp { by: Text, at: Moment }
+
+// The contact's owner is the customer's key.
+pub data Trial {
+  order: OrderNumber,
+  model_id: Text,
+  delivered_on: Date,
+  contact: Private<Contact>,
+  recorded: Stamp,
+}
+
+// A delivery is usually recorded before its customer has an account, so it belongs to their email
+// address. Any code can read a private row's owner, so that's the address's hash.
+pub fn customer_key(address: Str) -> Text { codec.hex(sha256.sha256(address.lower_ascii())) }
+
+pub fn Contact.sealed(self) -> Private<Contact> { Private(customer_key("{@email}"), self) }
+
+pub fn Trial.night_on(self, day: Date) -> Int { stages.nights_between(@delivered_on, day) }
