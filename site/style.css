@@ -5,10 +5,30 @@
 :root {
   --radius: 0.75rem;
   --font-heading: "Iowan Old Style", "Palatino Linotype", Palatino, Georgia, serif;
+  --happy: light-dark(#14866d, #3ecfa9);
+  --silent: light-dark(#8b89a3, #8f8dab);
+  --unhappy: light-dark(#e9a23b, #f2b85c);
+  --returned: light-dark(#a3294d, #e8638a);
 }
 
 .account-link { display: flex; text-decoration: none }
 .short-form { max-width: 36rem }
+.pair { --column-width: 10rem; --gap: 1rem }
+.two-lines { display: grid; line-height: 1.3; padding-block: 0.25rem }
+
+/* Each category has one fill everywhere. The silent are hatched, since what they think is unknown. */
+.is-happy { background: var(--happy) }
+.is-unhappy { background: var(--unhappy) }
+.is-returned { background: var(--returned) }
+.is-silent {
+  background: repeating-linear-gradient(135deg, color-mix(in srgb, var(--silent) 45%, var(--card)) 0 2px, var(--card) 2px 5px);
+  box-shadow: inset 0 0 0 1px var(--silent);
+}
+.is-due { box-shadow: inset 0 0 0 2px var(--ring) }
+.is-upcoming { box-shadow: inset 0 0 0 1px var(--border) }
+
+.marked { display: inline-flex; align-items: center; gap: 0.4rem }
+.mark { flex: none; display: inline-block; width: 0.8rem; height: 0.8rem; border-radius: 50%; print-color-adjust: exact }
 
 .sign-in { width: 100%; max-width: 24rem; margin-inline: auto }
 .signed-out { visibility: hidden }

@@ -1,6 +1,7 @@
 // A trial with its private parts opened, as of today. Exports get these from access.stet.
 import time { Date }
 import server/private_rows { Reader }
+import ../share/counting { Sleeper }
 import ./state { State }
 import ./trial { Contact, Trial }
 
@@ -17,3 +18,5 @@ pub fn open(db: State, reader: Reader, id: Str, saved: Trial, today: Date) -> Tr
     night: saved.night_on(today),
   }
 }
+
+pub fn TrialFile.sleeper(self) -> Sleeper { Sleeper { night: @night } }

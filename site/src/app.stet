@@ -3,6 +3,7 @@ import calls { CallError }
 import site
 import ./layout { Porch }
 import ./account_screen
+import ./deliveries_screen
 import ./home_screen
 import ./models_screen
 import ./people_screen

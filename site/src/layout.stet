@@ -35,6 +35,7 @@ pub view Shell(children: view()) in Layout {
       <a class="brand" href="/"><Icon name={icons.moon_star}/>"A Hundred Nights Later"</a>
       if @profile.is_staff {
         <nav>
+          <NavLink section="deliveries"><Icon name={icons.truck}/>"Deliveries"</NavLink>
           <NavLink section="models"><Icon name={icons.bed_double}/>"Models"</NavLink>
           <NavLink section="people"><Icon name={icons.users}/>"People"</NavLink>
         </nav>
