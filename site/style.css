@@ -13,6 +13,7 @@
 
 .account-link { display: flex; text-decoration: none }
 .short-form { max-width: 36rem }
+.roomy { --gap: 1.25rem }
 .pair { --column-width: 10rem; --gap: 1rem }
 .two-lines { display: grid; line-height: 1.3; padding-block: 0.25rem }
 

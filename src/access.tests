@@ -3,9 +3,10 @@ import server/access_test { Customer }
 import server/scenarios { anonymous }
 import server/two_worlds
 import ./account { joined, signed_in }
-import ./deliveries { deliver }
+import ./deliveries { deliver, seen_now }
 import ./main { play }
 import ./people { invited }
+import ./returns { send_back }
 import ./models { ListedModel }
 
 // This fails if a user can see or change what's another's, or use what's only for staff. It finds
@@ -47,7 +48,9 @@ fn set_up_users(name: Str) -> Customer {
   expect signed_out.post("/_calls/sign_out", "").status() == 204
   ((clerk, _), (leaver, leaver_id)) =
     (invited("clerk-{name}", :staff), invited("left-{name}", :staff))
-  _ = deliver(admin, name, admin.send(Server.models.add("Model {name.size}")), "2027-02-22")
+  id = deliver(admin, name, admin.send(Server.models.add("Model {name.size}")), "2027-02-22")
+  send_back(admin, id, "2027-03-01")
+  admin.send(Server.returns.take_back(seen_now(admin, id)))
   spare = ListedModel { id: admin.send(Server.models.add("Spare")), name: "Spare", deliveries: 0 }
   admin.send(Server.models.remove(Seen.of(spare)))
   Customer {
@@ -55,6 +58,7 @@ fn set_up_users(name: Str) -> Customer {
     staff: [copy admin, copy clerk],  // They may see every user's data.
     staff_only: [
       "/_calls/people/*", "/_calls/models/*", "/_calls/deliveries/*", "/_calls/delivery_list/*",
+      "/_calls/returns/*",
     ],
     refused: [(signed_out, "/_calls/account/profile"), (clerk, only_for_admins)],
     leavers: [(leaver, admin.new_call(Server.people.set_disabled(leaver_id, true)))],

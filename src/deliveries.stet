@@ -4,8 +4,11 @@ import email { Email }
 import time { Date }
 import unicode
 import server/backend { Now, Staff, Tx }
+import ../share/return_reasons { ReturnReason }
 import ./access
 import ./state { State }
+import ./timeline { Timeline }
+import ./trial_file { TrialFile }
 import ./trial { Contact, OrderNumber, PersonName, Stamp, Trial }
 
 // What staff type about a delivery.
@@ -20,10 +23,29 @@ pub data Delivery {
 // The company's date, which may not be the one where the browser is.
 export query today(_: Staff, db: State, now: Now) -> Date { db.today(now) }
 
-export query one(staff: Staff, db: State, now: Now, id: Text) -> Delivery {
+// What staff saw when they decided something about a delivery. It's refused if this has changed.
+pub data Shown { id: Text, delivery: Delivery, returned: ShownReturn? }
+pub data ShownReturn { day: Date, reason: ReturnReason }
+
+pub fn shown(file: TrialFile) -> Shown {
+  Trial { order, model_id, delivered_on, returned, .. } = file.trial
+  Contact { name, email: address } = file.contact
+  Shown {
+    id: file.id,
+    delivery: Delivery { name, email: address, order, model_id, delivered_on },
+    returned: returned.map(back => ShownReturn { day: back.day, reason: back.reason }),
+  }
+}
+
+pub data DeliveryPage { shown: Shown, course: Timeline, may_take_back_return: Bool }
+
+export query one(staff: Staff, db: State, now: Now, id: Text) -> DeliveryPage {
   file = access.file(db, staff, id, db.today(now))
-  Trial { order, model_id, delivered_on, .. } = file.trial
-  Delivery { name: file.contact.name, email: file.contact.email, order, model_id, delivered_on }
+  DeliveryPage {
+    shown: shown(file),
+    course: timeline.of(file),
+    may_take_back_return: file.trial.returned is some(back) and back.recorded.is_fresh(now),
+  }
 }
 
 export mutation record(staff: Staff, edit db: State, edit tx: Tx, delivery: Delivery) -> Text {

@@ -17,6 +17,10 @@ pub fn deliver(staff: TestClient, name: Str, model_id: Str, on: Str) -> Text {
   staff.send(Server.deliveries.record(delivery_to(name, model_id, on)))
 }
 
+pub fn seen_now(staff: TestClient, id: Str) -> Seen<Shown> {
+  Seen.of(staff.send(Server.deliveries.one(id)).shown)
+}
+
 // Signs the admin in, and returns them with the id of a new model called Cloud.
 pub fn open_shop() -> (TestClient, Text) {
   admin = signed_in("admin")
@@ -32,7 +36,7 @@ test "a delivery is kept through a restart, and isn't saved twice if it's sent a
     kill()
     start([])
     expect deliver(same_call, "ann", cloud, "2027-02-20") == id
-    expect admin.send(Server.deliveries.one(id)) == delivery_to("ann", cloud, "2027-02-20")
+    expect seen_now(admin, id).value.delivery == delivery_to("ann", cloud, "2027-02-20")
     expect admin.send(Server.models.list())[0].deliveries == 1
   })
 }

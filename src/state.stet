@@ -84,6 +84,27 @@ pub State is saved_state.Stored {
     has_happened = trials.all_new_values(before.trials, it => it.delivered_on, day => day <= today)
     kept_deliveries_past = tx.keeps_rule("no delivery is dated in the future", has_happened)
     proved require kept_deliveries_past
+
+    returns_are_new = trials.all_new_values(
+      before.trials,
+      it => it.returned,
+      returned => {
+        returned is not some(back) or (back.day <= today and back.recorded.at == tx.now)
+      },
+    )
+    kept_returns_past = tx.keeps_rule(
+      "a return is stamped as it's recorded, and isn't in the future",
+      returns_are_new,
+    )
+    proved require kept_returns_past
+
+    returns_stay = trials.all_changes(before.trials, (_, was, now) => {
+      back = was?.returned else return true
+      now?.returned == back or tx.now < back.recorded.at + 24h
+    })
+
+    kept_returns = tx.keeps_rule("a return stays once it's 24 hours old", returns_stay)
+    proved require kept_returns
   }
 
   // The results go model by model, so a trial without one would drop out of them.

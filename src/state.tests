@@ -2,7 +2,7 @@
 // would notice if a rule were weakened or removed.
 
 import email { Email }
-import ./trial { Contact, Stamp }
+import ./trial { Contact, Return, Stamp }
 
 fn day(text: Str) -> Date { Date.parse(text) else panic("not a date") }
 
@@ -63,4 +63,33 @@ test "a delivery always has its model" {
   expect broken_rule("sam", "2027-03-01", db => db.trials.put("2", stray)).contains("model exists")
   expect broken_rule("sam", "2027-03-01", db => db.models.remove("cloud")).contains("isn't removed")
   expect broken_rule("sam", "2027-03-01", db => db.models.remove("dune")) == ""
+}
+
+fn record_return(edit db: State, on: Str, recorded_on: Str) {
+  recorded = Stamp { by: "sam", at: day(recorded_on).start_of_day() }
+  _ = db.trials.update("1", it => {
+    it.returned = Return { day: day(on), reason: :pain, recorded }
+  })
+}
+
+test "only staff record a return, with today's stamp and not before it happens" {
+  today = "2027-03-05"
+  expect broken_rule("sam", today, db => record_return(edit db, today, today)) == ""
+  expect broken_rule("ann", today, db => record_return(edit db, today, today))
+    .contains("only staff")
+  expect broken_rule("sam", today, db => record_return(edit db, "2027-03-06", today))
+    .contains("future")
+  expect broken_rule("sam", today, db => record_return(edit db, today, "2030-01-01"))
+    .contains("stamp")
+}
+
+test "a return stays once it's 24 hours old" {
+  var before = sample_state()
+  record_return(edit before, "2027-03-05", "2027-03-05")
+  (same_day, next_day, kept) = ("2027-03-05", "2027-03-06", trial_for("ann", "2027-03-01"))
+  expect broken_rule_in(before, "sam", same_day, db => db.trials.put("1", kept)) == ""
+  expect broken_rule_in(before, "sam", next_day, db => db.trials.put("1", kept)).contains("stays")
+  expect broken_rule_in(before, "sam", next_day, db => db.trials.remove("1")).contains("stays")
+  expect broken_rule_in(before, "sam", next_day, db => record_return(edit db, next_day, next_day))
+    .contains("stays")
 }

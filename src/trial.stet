@@ -4,6 +4,7 @@ import email { Email }
 import sha256
 import time { Date }
 import server/private_rows { Private }
+import ../share/return_reasons { ReturnReason }
 import ../share/stages
 
 // A form shows the message that follows each `where`.
@@ -18,6 +19,11 @@ pub data Contact { name: PersonName, email: Email }
 // Which account did something, and when.
 pub data Stamp { by: Text, at: Moment }
 
+// Staff have this long to undo a slip, even one that has been counted.
+pub fn Stamp.is_fresh(self, now: Moment) -> Bool { now < @at + 24h }
+
+pub data Return { day: Date, reason: ReturnReason, recorded: Stamp }
+
 // The contact's owner is the customer's key.
 pub data Trial {
   order: OrderNumber,
@@ -25,7 +31,8 @@ pub data Trial {
   delivered_on: Date,
   contact: Private<Contact>,
   recorded: Stamp,
-}
+  returned: Return? = none,
+} where returned is not some(back) or delivered_on <= back.day
 
 // A delivery is usually recorded before its customer has an account, so it belongs to their email
 // address. Any code can read a private row's owner, so that's the address's hash.

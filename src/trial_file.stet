@@ -19,4 +19,6 @@ pub fn open(db: State, reader: Reader, id: Str, saved: Trial, today: Date) -> Tr
   }
 }
 
-pub fn TrialFile.sleeper(self) -> Sleeper { Sleeper { night: @night } }
+pub fn TrialFile.sleeper(self) -> Sleeper {
+  Sleeper { night: @night, return_night: @trial.returned.map(back => @trial.night_on(back.day)) }
+}

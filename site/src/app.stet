@@ -4,6 +4,7 @@ import site
 import ./layout { Porch }
 import ./account_screen
 import ./deliveries_screen
+import ./delivery_screen
 import ./home_screen
 import ./models_screen
 import ./people_screen

@@ -1,0 +1,28 @@
+// One delivery, as staff see it.
+import locale
+import ../../src/deliveries
+import ./layout { Shell }
+import ./return_section { ReturnSection }
+import ./timeline_views { NightTrack, Steps }
+
+view DeliveryScreen(id: Text) at "/deliveries/{id}" in Shell {
+  live found = await Server.deliveries.one(id)
+  live today = await Server.deliveries.today()
+  live delivery = @found.shown.delivery
+
+  <title>{@delivery.name}</title>
+  <header>
+    <hgroup>
+      <h1>{@delivery.name}</h1>
+      <p>"{@delivery.email} · Order {@delivery.order}"</p>
+    </hgroup>
+  </header>
+  <article class="card stack roomy">
+    <p class="muted">"{@found.course.model}, delivered on {locale.date(@delivery.delivered_on)}"</p>
+    <NightTrack course={@found.course}/>
+    <Steps steps={@found.course.steps}/>
+  </article>
+  <div class="columns">
+    <ReturnSection shown={@found.shown} may_take_back={@found.may_take_back_return} today={@today}/>
+  </div>
+}

@@ -1,0 +1,44 @@
+// Recording that a mattress has come back, and taking back a slip.
+import calls { Seen }
+import time { Date }
+import server/backend { Staff, Tx }
+import ../share/return_reasons { ReturnReason }
+import ./access
+import ./deliveries { Shown }
+import ./state { State }
+import ./trial { Return, Stamp, Trial }
+
+export mutation record(
+  staff: Staff,
+  edit db: State,
+  edit tx: Tx,
+  seen: Seen<Shown>,
+  returned_on: Date,
+  reason: ReturnReason,
+) {
+  today = db.today(tx.now)
+  file = access.file(db, staff, seen.value.id, today)
+  if file.trial.returned is not none { fail calls.invalid("That return is already recorded.") }
+  seen.check_unchanged(deliveries.shown(file))
+  if returned_on > today {
+    fail calls.invalid("Record a return once it has happened.", field: "returned_on")
+  }
+
+  if returned_on < file.trial.delivered_on {
+    fail calls.invalid("That's before the mattress was delivered.", field: "returned_on")
+  }
+
+  returned = Return { day: returned_on, reason, recorded: Stamp { by: staff.id, at: tx.now } }
+  db.trials.put(file.id, Trial { ..file.trial, returned })
+}
+
+export mutation take_back(staff: Staff, edit db: State, edit tx: Tx, seen: Seen<Shown>) {
+  file = access.file(db, staff, seen.value.id, db.today(tx.now))
+  returned = file.trial.returned else fail calls.invalid("That return has already been taken back.")
+  seen.check_unchanged(deliveries.shown(file))
+  if not returned.recorded.is_fresh(tx.now) {
+    fail calls.forbidden("That return was recorded over 24 hours ago, so it stays in the count.")
+  }
+
+  db.trials.put(file.id, Trial { ..file.trial, returned: none })
+}

@@ -1,0 +1,89 @@
+import tasks
+import test_tabs { css }
+import server/scenarios { TestClient, wait }
+import ./account { joined }
+import ./deliveries { day, deliver, open_shop, seen_now }
+import ./main { play }
+
+pub fn send_back(staff: TestClient, id: Str, on: Str, reason: ReturnReason = :too_firm) {
+  staff.send(Server.returns.record(seen_now(staff, id), day(on), reason))
+}
+
+test "staff record a return, see it at each later stage, and take it back"
+    with scenarios, test_tabs {
+  play(() => {
+    (admin, cloud) = open_shop()
+    _ = deliver(admin, "ann", cloud, "2027-01-10")
+    tab = admin.open_tab("/deliveries")
+    tab.click("ann")
+    expect tab.is_visible("Night 50 of 100") and tab.count(css(".ticks .slept")) == 50
+    expect tab.texts(css(".dates"))
+      == ["Jan 17 to Jan 23, 2027", "Feb 9 to Feb 22, 2027", "Apr 10 to Apr 20, 2027"]
+
+    tab.type("Returned on", "2027-01-24")
+    tab.type("Reason", "Too hot")
+    tab.click("Record the return")
+    expect tab.is_visible("Returned on Jan 24, 2027. Too hot.")
+    expect tab.is_visible("Returned on Jan 24, 2027, after 14 nights")
+    expect tab.count(css(".ticks .slept")) == 14
+    expect tab.texts(css(".steps .marked")) == ["Silent", "Returned", "Returned"]
+
+    tab.click("Take back this return")
+    tab.click("Take it back")
+    expect tab.texts(css(".steps .marked")) == ["Silent", "Silent", "Not yet"]
+  })
+}
+
+test "a return is dated from the delivery to today, and only staff record one" with scenarios {
+  play(() => {
+    (admin, cloud) = open_shop()
+    id = deliver(admin, "ann", cloud, "2027-02-20")
+    expect send_back(admin, id, "2027-02-19") fails e and e.message.contains("before the mattress")
+    expect send_back(admin, id, "2027-03-02") fails e and e.message.contains("has happened")
+    recording = Server.returns.record(seen_now(admin, id), day("2027-03-01"), :other)
+    expect joined("ann").send(recording) fails e and e.kind is :forbidden
+    send_back(admin, id, each("2027-02-20", "2027-03-01"))
+    expect admin.send(recording) fails e and e.message == "That return is already recorded."
+  })
+}
+
+test "a return can't be taken back after 24 hours" with scenarios {
+  play(() => {
+    (admin, cloud) = open_shop()
+    id = deliver(admin, "ann", cloud, "2027-02-20")
+    send_back(admin, id, "2027-03-01")
+    wait(23h)
+    expect admin.send(Server.deliveries.one(id)).may_take_back_return
+    wait(1h)
+    expect not admin.send(Server.deliveries.one(id)).may_take_back_return
+    expect admin.send(Server.returns.take_back(seen_now(admin, id))) fails e
+      and e.message.contains("stays in the count")
+  })
+}
+
+test "an old screen can't take back a return that has been recorded again" with scenarios {
+  play(() => {
+    (admin, cloud) = open_shop()
+    id = deliver(admin, "ann", cloud, "2027-02-20")
+    send_back(admin, id, "2027-03-01")
+    taking_back = Server.returns.take_back(seen_now(admin, id))
+    admin.send(taking_back)
+    send_back(admin, id, "2027-02-27")
+    expect admin.send(taking_back) fails e and e.code == "changed_elsewhere"
+  })
+}
+
+test "of two people who record a return at once, just one succeeds" with scenarios {
+  play(() => {
+    simulate(only: [], () => {
+      (admin, cloud) = open_shop()
+      seen = seen_now(admin, deliver(admin, "ann", cloud, "2027-02-20"))
+      days = [day("2027-02-25"), day("2027-02-26")]
+      replies =
+        tasks.map_index(2, i => admin.post_call(Server.returns.record(seen, days[i], :pain)))
+      expect replies.count(reply => reply.status() == 200) == 1
+      winner = replies.find_where(reply => reply.status() == 200) else never
+      expect seen_now(admin, seen.value.id).value.returned?.day == days[winner]
+    })
+  })
+}
