@@ -3,8 +3,9 @@
 
 import calls
 import time { Date }
-import server/backend { Staff }
+import server/backend { Staff, User }
 import server/private_rows
+import ../share/stages { Stage }
 import ./state { Model, State }
 import ./trial { Trial }
 import ./trial_file { TrialFile }
@@ -29,6 +30,50 @@ pub fn all_files(db: State, staff: Staff, today: Date) -> List<TrialFile> {
 
 // Staff may read every trial.
 pub fn open_for_staff(db: State, _: Staff, id: Str, saved: Trial, today: Date) -> TrialFile {
-  trial_file.open(db, private_rows.read_as(saved.contact.owner), id, saved, today)
+  trial_file.open(db, private_rows.read_as(saved.customer()), id, saved, today)
     else panic("the reader is the trial's own")
+}
+
+// ## Customers
+
+pub fn own_files(db: State, user: User, today: Date) -> List<TrialFile> {
+  key = db.customer_keys.get(user.id) else return []
+  rows = db.trials.all_with_key(it => it.customer, key).to_list()
+  rows.filter_map(((id, saved)) => open_for_customer(db, user, id, saved, today))
+}
+
+// Returns none if the trial is someone else's.
+pub fn open_for_customer(db: State, user: User, id: Str, saved: Trial, today: Date) -> TrialFile? {
+  claim if result is not none { db.customer_keys.get(user.id) == saved.contact.owner }
+
+  key = try db.customer_keys.get(user.id)
+  trial_file.open(db, private_rows.read_as(key), id, saved, today)
+}
+
+pub fn trial_to_answer(db: State, user_id: Str, id: Str, stage: Stage, today: Date) -> Trial {
+  // `State.rules` would hold if every answer were refused, so this says just when one is taken.
+  claim succeeds
+    == (db.trials.get(id) is some(it)
+      and db.customer_keys.get(user_id) == it.contact.owner
+      and it.returned is none
+      and not db.answers.has((id, Int(stage)))
+      and stages.open_stage(today.day_number() - it.delivered_on.day_number()) == stage)
+
+  // A stranger is told the same as if there were no such trial.
+  missing = "That mattress isn't on your account."
+  saved = db.trials.get(id) else fail calls.not_found(missing)
+  if db.customer_keys.get(user_id) != saved.customer() { fail calls.not_found(missing) }
+
+  if db.answers.has((id, Int(stage))) {
+    fail calls.invalid("You've already answered this questionnaire.")
+  }
+
+  if saved.returned is not none {
+    fail calls.invalid("This mattress has been returned, so there's nothing more to answer.")
+  }
+
+  night = saved.night_on(today)
+  if night < stage.first_night { fail calls.invalid("This questionnaire isn't open yet.") }
+  if stage.has_ended(night) { fail calls.invalid("Sorry, this questionnaire has closed.") }
+  saved
 }

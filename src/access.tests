@@ -3,10 +3,11 @@ import server/access_test { Customer }
 import server/scenarios { anonymous }
 import server/two_worlds
 import ./account { joined, signed_in }
-import ./deliveries { deliver, seen_now }
+import ./deliveries { Delivery, deliver, open_shop, seen_now }
 import ./main { play }
 import ./people { invited }
 import ./returns { send_back }
+import ./survey { rate }
 import ./models { ListedModel }
 
 // This fails if a user can see or change what's another's, or use what's only for staff. It finds
@@ -20,8 +21,7 @@ test "each route keeps users apart" with scenarios {
 }
 
 // The test above lets a `:shared` route send anything. This one plays a scene twice, changing only
-// a secret, and fails if any route then sends an outsider something different. Copy it for each
-// thing that your app hides, such as a private title or a bid.
+// a secret, and fails if any route then sends an outsider something different.
 test "only staff can tell what a member's email address is" with scenarios {
   set_time_limit(5m)
   two_worlds.run(play, worlds => {
@@ -32,6 +32,22 @@ test "only staff can tell what a member's email address is" with scenarios {
       () => admin.post_call(Server.people.invite("Ann", "ann@example.com", :customer)),
       () => admin.post_call(Server.people.invite("Ann", "amy@example.com", :customer)),
     )
+  })
+}
+
+test "no other customer can tell what someone has answered, or whether they have" with scenarios {
+  set_time_limit(5m)
+  two_worlds.run(play, worlds => {
+    ((admin, cloud), ann, bo) = (open_shop(), joined("ann"), joined("bo"))
+    (anns, bos) =
+      (deliver(admin, "ann", cloud, "2027-02-22"), deliver(admin, "bo", cloud, "2027-02-22"))
+    _ = worlds.secretly(
+      owner: ann,
+      outsiders: [bo, anonymous()],
+      () => ann.post_call(rate(anns, :week, :very_unhappy, comment: "My back hurts")),
+    )
+    expect bo.send(rate(anns, :week, :very_happy)) fails e and e.kind is :not_found
+    bo.send(rate(bos, :week, :very_happy))
   })
 }
 
@@ -51,6 +67,9 @@ fn set_up_users(name: Str) -> Customer {
   id = deliver(admin, name, admin.send(Server.models.add("Model {name.size}")), "2027-02-22")
   send_back(admin, id, "2027-03-01")
   admin.send(Server.returns.take_back(seen_now(admin, id)))
+  user.send(rate(id, :week, :fairly_happy, comment: "{name} sleeps well"))
+  second = Delivery { ..seen_now(admin, id).value.delivery, order: "{name}-B" }
+  _ = admin.send(Server.deliveries.record(second))
   spare = ListedModel { id: admin.send(Server.models.add("Spare")), name: "Spare", deliveries: 0 }
   admin.send(Server.models.remove(Seen.of(spare)))
   Customer {

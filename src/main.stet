@@ -18,8 +18,8 @@ import ./people
 import ./routes
 import ./state { database }
 
-// Only these can look inside a customer's saved details.
-claim never uses private_rows.read_as except [access.open_for_staff]
+// Only these can look inside a customer's saved details or answers.
+claim never uses private_rows.read_as except [access.open_for_staff, access.open_for_customer]
 
 fn main() {
   system.private_file_modes()  // so that this machine's other users can't read what it saves

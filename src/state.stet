@@ -4,10 +4,12 @@ import time { Date }
 import tzdata
 import unicode
 import server/members
+import server/private_rows { Private }
 import server/saved_state
 import server/store
+import ../share/stages
 import ./roles { Role }
-import ./trial { PersonName, Trial }
+import ./trial { PersonName, SavedAnswer, Trial }
 
 pub type ModelName = Text
   where not it.is_blank() and it.char_count() <= 60, "Enter a name of up to 60 characters."
@@ -20,26 +22,41 @@ pub ModelIndexes is store.Indexes<Text, Model> {
   fn add_keys(edit self, _id: Text, model: Model) { @name.add_unique(unicode.name_key(model.name)) }
 }
 
-pub data TrialIndexes { order: store.Index<Text>, model: store.Index<Text> }
+pub data TrialIndexes {
+  order: store.Index<Text>,
+  model: store.Index<Text>,
+  customer: store.Index<Text>,
+}
 
 pub TrialIndexes is store.Indexes<Text, Trial> {
   fn add_keys(edit self, _id: Text, saved: Trial) {
     @order.add_unique(unicode.name_key(saved.order))
     @model.add(saved.model_id)
+    @customer.add(saved.customer())
   }
 }
 
 pub type State {
   pub time_zone: Text = "UTC",
-  pub names: store.Table<Text, PersonName> = store.Table(),  // by account id
+  pub names: store.Table<Text, PersonName> = store.Table(),    // by account id
+  pub customer_keys: store.Table<Text, Text> = store.Table(),  // by account id
   pub models: store.Table<Text, Model, store.InMemory, ModelIndexes> = store.Table(),
   pub trials: store.Table<Text, Trial, store.InMemory, TrialIndexes> = store.Table(),
+
+  // By the trial's id and the stage's position. Each is owned by the customer's key.
+  pub answers: store.Table<(Text, Int), Private<SavedAnswer>> = store.Table(),
 }
 
 pub State is store.Tables
 
 pub fn State.today(self, now: Moment) -> Date {
   tzdata.load(@time_zone)?.to_local(now).date else panic("the zone was checked when it was saved")
+}
+
+// The address is one that the account's holder has to show is theirs before they can sign in.
+pub fn State.add_person(edit self, id: Str, name: PersonName, address: Str) {
+  @names.put(id, name)
+  @customer_keys.put(id, trial.customer_key(address))
 }
 
 pub const database = saved_state.Database<State>.new()
@@ -63,12 +80,18 @@ pub State is saved_state.Stored {
   // This runs after every change, whichever mutation, job or sign-up made it. If a rule is broken,
   // nothing is saved. state.tests breaks each one on purpose.
   fn rules(before: State, after: State, edit tx: saved_state.Tx) {
-    State { time_zone: _, names, models, trials } = after
+    State { time_zone: _, names, customer_keys, models, trials, answers } = after
     today = after.today(tx.now)
     is_staff = tx.role >= Role.staff.rank()
 
     only_own_name = names.all_changes(before.names, (member_id, _, _) => member_id == tx.user_id)
     tx.guard_rule("only staff can set someone else's name", only_own_name or is_staff)
+
+    keys_are_fixed = customer_keys.all_changes(before.customer_keys, (member_id, was, now) => {
+      (was is none or now is none) and (member_id == tx.user_id or is_staff)
+    })
+
+    tx.guard_rule("an account keeps the address that it began with", keys_are_fixed)
 
     same_models = models.all_changes(before.models, (_, _, _) => false)
     kept_models = tx.keeps_rule("only staff can change the models", is_staff or same_models)
@@ -105,6 +128,30 @@ pub State is saved_state.Stored {
 
     kept_returns = tx.keeps_rule("a return stays once it's 24 hours old", returns_stay)
     proved require kept_returns
+
+    is_own = answers.all_changes(before.answers, ((id, _), _, given) => {
+      before.trials.get(id) is some(saved)
+        and before.customer_keys.get(tx.user_id) == saved.contact.owner
+        and given?.owner == saved.contact.owner
+    })
+
+    kept_own_answers = tx.keeps_rule("only its customer can answer for a mattress", is_own)
+    proved require kept_own_answers
+
+    is_in_window = answers.all_changes(before.answers, ((id, position), _, _) => {
+      before.trials.get(id) is some(saved)
+        and saved.returned is none
+        and stages.open_stage(today.day_number() - saved.delivered_on.day_number()) is some(stage)
+        and Int(stage) == position
+    })
+
+    kept_windows =
+      tx.keeps_rule("an answer comes within its window, before any return", is_in_window)
+    proved require kept_windows
+
+    answers_are_final = answers.all_old_rows(before.answers, _ => false)
+    kept_answers = tx.keeps_rule("an answer is never changed or removed", answers_are_final)
+    proved require kept_answers
   }
 
   // The results go model by model, so a trial without one would drop out of them.

@@ -2,6 +2,8 @@
 // would notice if a rule were weakened or removed.
 
 import email { Email }
+import ../share/questions { Answer, Rating }
+import ../share/stages { Stage }
 import ./trial { Contact, Return, Stamp }
 
 fn day(text: Str) -> Date { Date.parse(text) else panic("not a date") }
@@ -23,6 +25,7 @@ fn sample_state() -> State {
   sample.models.insert("cloud", Model { name: "Cloud" })
   sample.models.insert("dune", Model { name: "Dune" })
   sample.trials.insert("1", trial_for("ann", "2027-03-01"))
+  for name in ["ann", "bo", "sam"] { sample.add_person(name, name, "{name}@example.com") }
   sample
 }
 
@@ -92,4 +95,50 @@ test "a return stays once it's 24 hours old" {
   expect broken_rule_in(before, "sam", next_day, db => db.trials.remove("1")).contains("stays")
   expect broken_rule_in(before, "sam", next_day, db => record_return(edit db, next_day, next_day))
     .contains("stays")
+}
+
+test "an account keeps the address that it began with" {
+  (taker, anns) = (each("bo", "sam"), "ann@example.com")
+  expect broken_rule(taker, "2027-03-01", db => db.add_person(taker, taker, anns))
+    .contains("address")
+  expect broken_rule("cy", "2027-03-01", db => db.add_person("cy", "Cy", "cy@example.com")) == ""
+  expect broken_rule("bo", "2027-03-01", db => db.customer_keys.remove("ann")).contains("address")
+}
+
+fn force_answer(edit db: State, stage: Stage, owner: Str = "ann", rating: Rating = :very_unhappy) {
+  given = SavedAnswer(Answer { rating, firmness: :too_firm, agreement: :no }, Moment.epoch())
+  db.answers.put(("1", Int(stage)), Private(trial.customer_key("{owner}@example.com"), given))
+}
+
+test "only its customer can answer for a mattress" {
+  (other, owner) = (each("bo", "sam", ""), each("ann", "bo"))
+  expect broken_rule("ann", "2027-03-08", db => force_answer(edit db, :week)) == ""
+  expect broken_rule(other, "2027-03-08", db => force_answer(edit db, :week, owner: owner))
+    .contains("only its customer")
+  expect broken_rule("ann", "2027-03-08", db => force_answer(edit db, :week, owner: "bo"))
+    .contains("only its customer")
+}
+
+test "an answer comes within its window, before any return" {
+  outside = each("2027-03-07", "2027-03-15", "2027-03-31")
+  expect broken_rule("ann", outside, db => force_answer(edit db, :week)).contains("window")
+  expect broken_rule("ann", "2027-03-31", db => force_answer(edit db, :month)) == ""
+
+  var returned = sample_state()
+  record_return(edit returned, "2027-03-05", "2027-03-05")
+  expect broken_rule_in(returned, "ann", "2027-03-08", db => force_answer(edit db, :week))
+    .contains("before any return")
+}
+
+test "an answer is never changed or removed" {
+  var before = sample_state()
+  force_answer(edit before, :week)
+  today = "2027-03-08"
+  expect broken_rule_in(
+    before,
+    "ann",
+    today,
+    db => force_answer(edit db, :week, rating: :very_happy),
+  ).contains("never changed")
+  expect broken_rule_in(before, each("ann", "sam"), today, db => db.answers.remove(("1", 0))) != ""
 }

@@ -1,10 +1,11 @@
 // The course of one trial, which both staff and its customer are shown.
 import time { Date }
 import ../share/progress { Progress }
+import ../share/questions { Answer }
 import ../share/stages { Stage, Window }
 import ./trial_file { TrialFile }
 
-pub data Step { key stage: Stage, window: Window, reached: Progress }
+pub data Step { key stage: Stage, window: Window, reached: Progress, answer: Answer? }
 
 pub data Timeline {
   key id: Text,
@@ -27,6 +28,7 @@ pub fn of(file: TrialFile) -> Timeline {
       stage,
       window: stage.window(delivered_on),
       reached: progress.at_stage(sleeper, stage),
+      answer: file.answer(stage).map(saved => saved.given()),
     }),
   }
 }

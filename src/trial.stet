@@ -4,6 +4,7 @@ import email { Email }
 import sha256
 import time { Date }
 import server/private_rows { Private }
+import ../share/questions { Agreement, Answer, Comment, Firmness, Rating }
 import ../share/return_reasons { ReturnReason }
 import ../share/stages
 
@@ -24,7 +25,6 @@ pub fn Stamp.is_fresh(self, now: Moment) -> Bool { now < @at + 24h }
 
 pub data Return { day: Date, reason: ReturnReason, recorded: Stamp }
 
-// The contact's owner is the customer's key.
 pub data Trial {
   order: OrderNumber,
   model_id: Text,
@@ -40,4 +40,23 @@ pub fn customer_key(address: Str) -> Text { codec.hex(sha256.sha256(address.lowe
 
 pub fn Contact.sealed(self) -> Private<Contact> { Private(customer_key("{@email}"), self) }
 
+pub fn Trial.customer(self) -> Text { @contact.owner }
+
 pub fn Trial.night_on(self, day: Date) -> Int { stages.nights_between(@delivered_on, day) }
+
+pub data SavedAnswer {
+  rating: Rating,
+  firmness: Firmness,
+  agreement: Agreement,
+  comment: Comment,
+  at: Moment,
+}
+
+pub fn SavedAnswer.new(given: Answer, at: Moment) -> SavedAnswer {
+  Answer { rating, firmness, agreement, comment } = given
+  SavedAnswer { rating, firmness, agreement, comment, at }
+}
+
+pub fn SavedAnswer.given(self) -> Answer {
+  Answer { rating: @rating, firmness: @firmness, agreement: @agreement, comment: @comment }
+}

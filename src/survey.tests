@@ -1,0 +1,120 @@
+import calls { ExportCall }
+import tasks
+import server/scenarios { TestClient, anonymous, wait }
+import ../share/questions { Rating }
+import ./account { joined }
+import ./deliveries { deliver, open_shop }
+import ./main { play, play_in }
+import ./people { invited }
+import ./returns { send_back }
+
+pub fn rate(id: Str, stage: Stage, rating: Rating, comment: Str = "") -> ExportCall<()> {
+  Server.survey.answer(id, stage, Answer {
+    rating,
+    firmness: :just_right,
+    agreement: :yes,
+    comment,
+  })
+}
+
+fn rating_at(customer: TestClient, stage: Stage) -> Rating? {
+  customer.send(Server.survey.mine())[0].steps[Int(stage)].answer?.rating
+}
+
+test "each questionnaire is taken on its first and last nights, and not a day outside them"
+    with scenarios {
+  play(() => {
+    ((admin, cloud), ann) = (open_shop(), joined("ann"))
+    windows = [(Stage.week, 7, 13), (Stage.month, 30, 43), (Stage.three_months, 90, 100)]
+    for night in [0, 6, 7, 13, 14, 29, 30, 43, 44, 89, 90, 100, 101] {
+      delivered_on = deliveries.day("2027-03-01").plus_days(-night) else never
+      delivery = deliveries.delivery_to("ann", cloud, "{delivered_on}")
+      id = admin.send(Server.deliveries.record(deliveries.Delivery {
+        ..delivery,
+        order: "{night}",
+      }))
+
+      for (stage, first, last) in windows {
+        reply = ann.post_call(rate(id, stage, :very_happy))
+        expect (reply.status() == 200) == (first <= night <= last)
+        expect reply.contains("isn't open yet") == (night < first)
+        expect reply.contains("has closed") == (night > last)
+      }
+    }
+  })
+}
+
+test "a window closes at the company's midnight" with scenarios {
+  // It's just after 18:00 in Tokyo, on night 13.
+  play_in("Asia/Tokyo", () => {
+    ((admin, cloud), ann, bo) = (open_shop(), joined("ann"), joined("bo"))
+    anns = deliver(admin, "ann", cloud, "2027-02-16")
+    bos = deliver(admin, "bo", cloud, "2027-02-16")
+    wait(355m)
+    ann.send(rate(anns, :week, :very_happy))
+    wait(5m)
+    expect bo.send(rate(bos, :week, :very_happy)) fails e and e.message.contains("has closed")
+  })
+}
+
+test "nobody else can see a customer's trial as their own, or answer for it" with scenarios {
+  play(() => {
+    ((admin, cloud), ann, bo) = (open_shop(), joined("ann"), joined("bo"))
+    id = deliver(admin, "ann", cloud, "2027-02-22")
+    for other in [bo, admin] {
+      expect other.send(Server.survey.mine()).is_empty()
+      expect other.send(rate(id, :week, :very_happy)) fails e and e.kind is :not_found
+    }
+
+    expect anonymous().send(rate(id, :week, :very_happy)) fails e and e.kind is :signed_out
+    expect rating_at(ann, :week) is none
+  })
+}
+
+test "a customer finds their trial whether they join later or are invited" with scenarios {
+  play(() => {
+    (admin, cloud) = open_shop()
+    id = deliver(admin, "ann", cloud, "2027-02-22")
+    ann = if each(true, false) { joined("ANN") } else { invited("ann").0 }
+    ann.send(rate(id, :week, :fairly_unhappy))
+    expect rating_at(ann, :week) == :fairly_unhappy
+  })
+}
+
+test "a returned mattress gets no more answers, and keeps the one that it has" with scenarios {
+  play(() => {
+    ((admin, cloud), ann) = (open_shop(), joined("ann"))
+    id = deliver(admin, "ann", cloud, "2027-02-16")
+    ann.send(rate(id, :week, :very_unhappy))
+    send_back(admin, id, "2027-03-01")
+    wait(408h)
+    again = account.signed_in("ann")
+    expect again.send(rate(id, :month, :very_happy)) fails e and e.message.contains("been returned")
+    expect rating_at(again, :week) == :very_unhappy
+  })
+}
+
+test "of two answers that are sent at once, one is kept and the other is told" with scenarios {
+  play(() => {
+    simulate(only: [], () => {
+      ((admin, cloud), ann) = (open_shop(), joined("ann"))
+      id = deliver(admin, "ann", cloud, "2027-02-22")
+      ratings = [Rating.very_happy, Rating.very_unhappy]
+      replies = tasks.map_index(2, i => ann.post_call(rate(id, :week, ratings[i])))
+      winner = replies.find_where(reply => reply.status() == 200) else panic("one succeeds")
+      expect replies[1 - winner].contains("already answered")
+      expect rating_at(ann, :week) == ratings[winner]
+    })
+  })
+}
+
+test "an answer is saved once, even if the server crashes or its disk fails" with scenarios {
+  play(() => {
+    ((admin, cloud), ann) = (open_shop(), joined("ann"))
+    id = deliver(admin, "ann", cloud, "2027-02-22")
+    same_call = ann.with_header("idempotency-key", "first-answer")
+    _ = simulate(() => same_call.post_call(rate(id, :week, :fairly_happy)))
+    same_call.send(rate(id, :week, :fairly_happy))
+    expect rating_at(ann, :week) == :fairly_happy
+  })
+}
