@@ -3,7 +3,9 @@
 @palette { color: #4338a8 }
 
 :root {
-  --radius: 0.75rem;
+  --radius: 0.625rem;
+  --font-size: 0.9375rem;
+  --moonlight: #ffe3a1;
   --font-heading: "Iowan Old Style", "Palatino Linotype", Palatino, Georgia, serif;
   --happy: light-dark(#14866d, #3ecfa9);
   --silent: light-dark(#8b89a3, #8f8dab);
@@ -14,6 +16,10 @@
 .account-link { display: flex; text-decoration: none }
 .short-form { max-width: 36rem }
 .roomy { --gap: 1.25rem }
+.reading-width { width: 100%; max-width: 50rem; margin-inline: auto }
+blockquote { white-space: pre-line; overflow-wrap: anywhere }
+.own-trial + .own-trial { margin-top: 2rem }
+.night-sky { border-radius: calc(var(--radius) * 1.6); background: linear-gradient(160deg, #15123a, #2b2470); print-color-adjust: exact }
 .pair { --column-width: 10rem; --gap: 1rem }
 .two-lines { display: grid; line-height: 1.3; padding-block: 0.25rem }
 
@@ -32,6 +38,8 @@
 .mark { flex: none; display: inline-block; width: 0.8rem; height: 0.8rem; border-radius: 50%; print-color-adjust: exact }
 
 .sign-in { width: 100%; max-width: 24rem; margin-inline: auto }
+.welcome { text-align: center; justify-items: center; padding: 1.75rem 1rem }
+.welcome svg { width: 2.5rem; height: 2.5rem; color: var(--moonlight) }
 .signed-out { visibility: hidden }
 .sign-in-again { width: 26rem; border: 0; background: none; box-shadow: none }
 .sign-in-again[open] { display: grid; gap: 1rem }

@@ -1,5 +1,4 @@
 // One delivery, as staff see it.
-import locale
 import ../../src/deliveries
 import ./layout { Shell }
 import ./return_section { ReturnSection }
@@ -17,11 +16,10 @@ view DeliveryScreen(id: Text) at "/deliveries/{id}" in Shell {
       <p>"{@delivery.email} · Order {@delivery.order}"</p>
     </hgroup>
   </header>
-  <article class="card stack roomy">
-    <p class="muted">"{@found.course.model}, delivered on {locale.date(@delivery.delivered_on)}"</p>
+  <div class="stack">
     <NightTrack course={@found.course}/>
     <Steps steps={@found.course.steps}/>
-  </article>
+  </div>
   <div class="columns">
     <ReturnSection shown={@found.shown} may_take_back={@found.may_take_back_return} today={@today}/>
   </div>

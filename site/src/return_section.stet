@@ -11,7 +11,7 @@ import ./layout { Field }
 pub view ReturnSection(shown: Shown, may_take_back: Bool, today: Date) {
   live decision = calls.deciding_on(shown)
 
-  <section class="stack">
+  <div class="card stack">
     <h2>"Return"</h2>
     if shown.returned is some(returned) {
       <p>"Returned on {locale.date(returned.day)}. {returned.reason.label}."</p>
@@ -53,5 +53,5 @@ pub view ReturnSection(shown: Shown, may_take_back: Bool, today: Date) {
     <small class="muted">
       "A return counts at every stage whose window hadn't ended by its date. It can be taken back for 24 hours after it's recorded."
     </small>
-  </section>
+  </div>
 }

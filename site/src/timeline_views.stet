@@ -1,5 +1,6 @@
 // One trial's hundred nights, and what has happened at each stage.
 import locale
+import ../../share/questions { Answer }
 import ../../share/stages { Stage }
 import ../../src/timeline { Step, Timeline }
 import ./marks { ProgressMark }
@@ -10,8 +11,11 @@ const trial_nights = Stage.three_months.last_night
 pub view NightTrack(course: Timeline) {
   slept = nights_slept(course)
 
-  <figure class="night-track">
-    <figcaption>{caption(course)}</figcaption>
+  <figure class="night-track night-sky dark">
+    <figcaption>
+      <strong>{caption(course)}</strong>
+      <span class="muted">"{course.model}, delivered on {locale.date(course.delivered_on)}"</span>
+    </figcaption>
     <div class="ticks" aria-hidden="true">
       for night in 1..=trial_nights {
         <i class.in-window={stages.open_stage(night) is not none} class.slept={night <= slept}></i>
@@ -42,15 +46,31 @@ fn caption(course: Timeline) -> Text {
   }
 }
 
-pub view Steps(steps: List<Step>) {
+// `is_own` is true when the reader is the customer.
+pub view Steps(steps: List<Step>, is_own: Bool = false) {
   <ol class="steps">
     for step in steps {
       <li>
-        <header><h3>{step.stage.label}</h3><ProgressMark reached={step.reached}/></header>
+        <header>
+          <h3>{step.stage.label}</h3><ProgressMark reached={step.reached} is_own={is_own}/>
+        </header>
         <p class="muted dates">
           "{locale.date(step.window.first_day, :month_and_day)} to {locale.date(step.window.last_day)}"
         </p>
+        if step.answer is some(given) { <GivenAnswer stage={step.stage} given={given}/> }
       </li>
     }
   </ol>
+}
+
+view GivenAnswer(stage: Stage, given: Answer) {
+  <dl>
+    <dt>{questions.rating_question}</dt>
+    <dd>{given.rating.label}</dd>
+    <dt>{questions.firmness_question}</dt>
+    <dd>{given.firmness.label}</dd>
+    <dt>{questions.own_question(stage)}</dt>
+    <dd>{given.agreement.label}</dd>
+  </dl>
+  if not given.comment.is_blank() { <blockquote>{given.comment}</blockquote> }
 }
