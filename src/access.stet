@@ -28,6 +28,11 @@ pub fn all_files(db: State, staff: Staff, today: Date) -> List<TrialFile> {
   db.trials.all().map(row => open_for_staff(db, staff, row.key(), row.value(), today))
 }
 
+pub fn files_of_model(db: State, staff: Staff, model_id: Str, today: Date) -> List<TrialFile> {
+  rows = db.trials.all_with_key(it => it.model, model_id)
+  rows.map(row => open_for_staff(db, staff, row.key(), row.value(), today))
+}
+
 // Staff may read every trial.
 pub fn open_for_staff(db: State, _: Staff, id: Str, saved: Trial, today: Date) -> TrialFile {
   trial_file.open(db, private_rows.read_as(saved.customer()), id, saved, today)
@@ -35,6 +40,10 @@ pub fn open_for_staff(db: State, _: Staff, id: Str, saved: Trial, today: Date) -
 }
 
 // ## Customers
+
+pub fn has_own_trial(db: State, user: User) -> Bool {
+  db.customer_keys.get(user.id) is some(key) and db.trials.count_by(it => it.customer, key) > 0
+}
 
 pub fn own_files(db: State, user: User, today: Date) -> List<TrialFile> {
   key = db.customer_keys.get(user.id) else return []

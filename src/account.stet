@@ -2,6 +2,7 @@
 import calls
 import server/backend { Password, Session, User }
 import ../share/joining { anyone_may_join }
+import ./access
 import ./account_mail
 import ./roles { Role }
 import ./state { database, State }
@@ -11,13 +12,14 @@ pub type UserName = trial.PersonName
 
 pub fn name_of(db: State, user_id: Str) -> Text { db.names.get(user_id) else "" }
 
-pub data Profile { name: Text, is_staff: Bool, is_admin: Bool }
+pub data Profile { name: Text, is_staff: Bool, is_admin: Bool, has_trial: Bool }
 
 export query profile(user: User, db: State) -> Profile {
   Profile {
     name: name_of(db, user.id),
     is_staff: user.role >= Role.staff.rank(),
     is_admin: user.role >= Role.admin.rank(),
+    has_trial: access.has_own_trial(db, user),
   }
 }
 

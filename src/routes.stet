@@ -8,6 +8,7 @@ import ./delivery_list
 import ./models
 import ./people
 import ./reset
+import ./results
 import ./returns
 import ./state { database }
 import ./survey
@@ -27,6 +28,7 @@ pub fn add(edit router: backend.Router) {
   models.add_routes(edit router)
   people.add_routes(edit router)
   reset.add_routes(edit router)
+  results.add_routes(edit router)
   returns.add_routes(edit router)
   survey.add_routes(edit router)
   backend.add_sign_out(edit router, database)

@@ -1,14 +1,22 @@
 // A customer's screen, with their mattresses and whichever questionnaire is due.
 import icons { Icon }
 import locale
+import router
 import ../../src/survey
 import ../../src/timeline { Timeline }
 import ./layout { Shell }
 import ./questionnaire { Questionnaire }
 import ./timeline_views { NightTrack, Steps }
+import ../../src/account
 
 view HomeScreen() at "/" in Shell {
   live courses = await Server.survey.mine()
+  live profile = await Server.account.profile()
+
+  // Staff begin at the results, unless they have a mattress on trial themselves.
+  task send_staff_on {
+    if @profile.is_staff and @courses.is_empty() { router.replace("/results") }
+  }
 
   <div class="stack roomy reading-width">
     <h1>"How are you sleeping?"</h1>

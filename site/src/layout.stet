@@ -4,6 +4,7 @@ import icons { Icon }
 import router
 import widgets/dialog
 import widgets/toasts
+import widgets/tooltips
 import ../../src/account
 import ./sign_in { SignInAgain }
 
@@ -16,6 +17,7 @@ pub view Layout(children: view()) {
   <div class.signed-out={Server.session_ended}>children()</div>
   <dialog.ConfirmDialog/>
   <toasts.ToastList/>
+  <tooltips.Tooltips/>
 
   // The last title wins, and the screen's may be private.
   if Server.session_ended { <title>"Sign in again"</title> }
@@ -32,12 +34,18 @@ pub view Shell(children: view()) in Layout {
 
   <div class="shell">
     <header>
-      <a class="brand" href="/"><Icon name={icons.moon_star}/>"A Hundred Nights Later"</a>
+      <a class="brand" href={if @profile.is_staff { "/results" } else { "/" }}>
+        <Icon name={icons.moon_star}/>"A Hundred Nights Later"
+      </a>
       if @profile.is_staff {
         <nav>
+          <NavLink section="results"><Icon name={icons.chart_bar_stacked}/>"Results"</NavLink>
           <NavLink section="deliveries"><Icon name={icons.truck}/>"Deliveries"</NavLink>
           <NavLink section="models"><Icon name={icons.bed_double}/>"Models"</NavLink>
           <NavLink section="people"><Icon name={icons.users}/>"People"</NavLink>
+          if @profile.has_trial {
+            <NavLink section=""><Icon name={icons.moon}/>"My trial"</NavLink>
+          }
         </nav>
       }
       <div class="row end">
@@ -52,7 +60,7 @@ pub view Shell(children: view()) in Layout {
 }
 
 view NavLink(section: Str, children: view()) {
-  <a href="/{section}" aria-current={if router.segments().first() == section { "page" }}>
+  <a href="/{section}" aria-current={if (router.segments().first() else "") == section { "page" }}>
     children()
   </a>
 }

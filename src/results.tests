@@ -1,0 +1,131 @@
+import test_tabs { css }
+import server/scenarios { TestClient, kill, start, wait }
+import ./account { joined, signed_in }
+import ./deliveries { deliver, open_shop }
+import ./main { play }
+import ./models
+import ./people
+import ./returns { send_back }
+import ./survey { rate }
+
+// Plays out six Cloud trials that began on February 22, and returns the admin and the model's id on
+// June 3, which follows their night 100. A seventh began on May 10, and Dune has one from January.
+//
+//          One week         One month      Three months
+//   Ann    very happy       very happy     very happy
+//   Bo     fairly happy     fairly happy   silent
+//   Cy     very unhappy     returned       returned
+//   Di     fairly unhappy   happy, and then returned within that window
+//   Ed     silent           silent         silent, and returned on night 101
+//   Flo    fairly happy     very unhappy   silent
+//   Gus    silent           still to come, and returned on night 20
+pub fn run_trials() -> (TestClient, Text) {
+  (admin, cloud) = open_shop()
+  _ = deliver(admin, "hal", admin.send(Server.models.add("Dune")), "2027-01-01")
+  [ann, bo, cy, di, ed, flo] = ["ann", "bo", "cy", "di", "ed", "flo"].map(
+    name => deliver(admin, name, cloud, "2027-02-22")
+  ) else never
+  joined("ann").send(rate(ann, :week, :very_happy))
+  joined("bo").send(rate(bo, :week, :fairly_happy))
+  joined("cy").send(rate(cy, :week, :very_unhappy, comment: "Like a plank."))
+  joined("di").send(rate(di, :week, :fairly_unhappy))
+  joined("flo").send(rate(flo, :week, :fairly_happy))
+
+  wait(24h * 23)
+  signed_in("ann").send(rate(ann, :month, :very_happy))
+  signed_in("bo").send(rate(bo, :month, :fairly_happy))
+  signed_in("di").send(rate(di, :month, :fairly_happy))
+  signed_in("flo").send(rate(flo, :month, :very_unhappy, comment: "It sags."))
+
+  wait(24h * 60)
+  signed_in("ann").send(rate(ann, :three_months, :very_happy, comment: "Bliss."))
+
+  wait(24h * 11)
+  staff = signed_in("admin")
+  send_back(staff, cy, "2027-03-10")
+  send_back(staff, di, "2027-04-06")
+  send_back(staff, ed, "2027-06-03", reason: :fault)
+  send_back(staff, deliver(staff, "gus", cloud, "2027-05-10"), "2027-05-30", reason: :too_hot)
+  (staff, cloud)
+}
+
+fn tallies(staff: TestClient, finished_only: Bool = false) -> List<Tally> {
+  staff.send(Server.results.overview(finished_only))[0].by_stage.map(it => it.tally)
+}
+
+test "each stage counts the returned and the silent with those who answered" with scenarios {
+  play(() => {
+    (admin, _) = run_trials()
+    kill()
+    start([])
+    month = Tally { happy: 2, silent: 1, unhappy: 1, returned: 2 }
+    three_months = Tally { happy: 1, silent: 3, returned: 2 }
+    expect tallies(admin) == [Tally { happy: 3, silent: 2, unhappy: 2 }, month, three_months]
+    expect tallies(admin, finished_only: true)
+      == [Tally { happy: 3, silent: 1, unhappy: 2 }, month, three_months]
+  })
+}
+
+test "a customer is counted from midnight after their window, even with a disabled account"
+    with scenarios {
+  play(() => {
+    ((admin, cloud), (ann, ann_id)) = (open_shop(), people.invited("ann"))
+    ann.send(rate(deliver(admin, "ann", cloud, "2027-02-16"), :week, :very_unhappy))
+    admin.send(Server.people.set_disabled(ann_id, true))
+    wait(14h + 55m)
+    expect tallies(admin)[0] == Tally {}
+    wait(5m)
+    expect tallies(admin)[0] == Tally { unhappy: 1 }
+  })
+}
+
+test "customers can't see the results" with scenarios, test_tabs {
+  play(() => {
+    ann = joined("ann")
+    expect ann.send(Server.results.overview(false)) fails e and e.kind is :forbidden
+    expect ann.open_tab("/").count(css("nav")) == 0
+    expect ann.open_tab("/results").count(css(".bar")) == 0
+  })
+}
+
+test "the results draw each model's categories and bounds" with scenarios, test_tabs {
+  play(() => {
+    tab = run_trials().0.open_tab("/")
+    expect tab.address() == "/results"
+    expect tab.texts(css(".model-result h2")) == ["Cloud", "Dune"]
+    expect tab.texts(css(".bounds"))
+      == ["42% to 72%", "33% to 50%", "16% to 67%", "0% to 100%", "0% to 100%", "0% to 100%"]
+    expect tab.texts(css(".usual-score"))
+      == ["Answers alone say 60%", "Answers alone say 66%", "Answers alone say 100%"]
+    expect tab.texts(css(".counted"))[..3]
+      == ["7 counted", "6 counted, 1 to come (1 returned)", "6 counted, 1 to come (1 returned)"]
+
+    month: Text = "[aria-label=Cloud] .stage-row:nth-of-type(2)"
+    for (category, count) in [("happy", 2), ("silent", 1), ("unhappy", 1), ("returned", 2)] {
+      part = css("{month} .bar .is-{category}")
+      expect tab.texts(part) == ["{count}"]
+      expect tab.attribute(part, "style")?.contains("flex-grow: {count}") == true
+    }
+
+    bracket = tab.attribute(css("{month} .bracket"), "style") else ""
+    expect bracket.contains("left: 33.33%") and bracket.contains("width: 16.67%")
+    expect tab.attribute(css("{month} .usual-mark"), "style")?.contains("left: 66%") == true
+
+    tab.click("Only finished trials")
+    expect tab.texts(css(".bounds"))[0] == "50% to 67%"
+  })
+}
+
+test "the results explain themselves before there's anything to count" with scenarios, test_tabs {
+  play(() => {
+    tab = signed_in("admin").open_tab("/results")
+    expect tab.has_text(css(".empty"), "Add a model") and tab.is_visible("A made-up example")
+    expect tab.texts(css(".bounds")) == ["60% to 80%", "55% to 78%", "50% to 76%"]
+
+    (admin, cloud) = open_shop()
+    send_back(admin, deliver(admin, "ann", cloud, "2027-02-01"), "2027-02-03")
+    tab.reload()
+    expect tab.texts(css(".model-result .bounds")) == ["0%"]
+    expect tab.count(css(".model-result .nobody-yet")) == 2
+  })
+}
