@@ -21,6 +21,7 @@ blockquote { white-space: pre-line; overflow-wrap: anywhere }
 .own-trial + .own-trial { margin-top: 2rem }
 .night-sky { border-radius: calc(var(--radius) * 1.6); background: linear-gradient(160deg, #15123a, #2b2470); print-color-adjust: exact }
 .model-result h2 { font: 600 1.4rem var(--font-heading); overflow-wrap: anywhere }
+.model-result h2 a { color: inherit; text-decoration: none }
 .example { border-style: dashed }
 .footnote { max-width: 50rem; font-size: 0.85rem }
 .pair { --column-width: 10rem; --gap: 1rem }

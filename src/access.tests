@@ -77,7 +77,7 @@ fn set_up_users(name: Str) -> Customer {
     staff: [copy admin, copy clerk],  // They may see every user's data.
     staff_only: [
       "/_calls/people/*", "/_calls/models/*", "/_calls/deliveries/*", "/_calls/delivery_list/*",
-      "/_calls/returns/*", "/_calls/results/*",
+      "/_calls/returns/*", "/_calls/results/*", "/_calls/model_report/*",
     ],
     refused: [(signed_out, "/_calls/account/profile"), (clerk, only_for_admins)],
     leavers: [(leaver, admin.new_call(Server.people.set_disabled(leaver_id, true)))],

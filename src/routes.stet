@@ -5,6 +5,7 @@ import ./account
 import ./account_mail
 import ./deliveries
 import ./delivery_list
+import ./model_report
 import ./models
 import ./people
 import ./reset
@@ -25,6 +26,7 @@ pub fn add(edit router: backend.Router) {
   account.add_routes(edit router)
   deliveries.add_routes(edit router)
   delivery_list.add_routes(edit router)
+  model_report.add_routes(edit router)
   models.add_routes(edit router)
   people.add_routes(edit router)
   reset.add_routes(edit router)

@@ -28,7 +28,9 @@ view ResultsScreen(edit finished_only: Bool = false) at "/results" in Shell {
     </p>
   }
   <div class="stack roomy">
-    for model in @by_model { <ModelCard model={model}/> }
+    for model in @by_model {
+      <ModelCard model={model} finished_only={@finished_only}/>
+    }
     if @is_unused { <Example/> }
   </div>
   <p class="muted footnote">
@@ -43,11 +45,16 @@ pub view FinishedSwitch(edit is_on: Bool) {
   </label>
 }
 
-view ModelCard(model: ModelResult) {
+view ModelCard(model: ModelResult, finished_only: Bool) {
+  details: Href = "/results/{model.id}?finished_only={finished_only}"
+
   <div class="card stack model-result" role="group" aria-label={model.name}>
     <div class="row">
-      <h2>{model.name}</h2>
+      <h2><a href={details}>{model.name}</a></h2>
       <span class="muted">{model.customers.with_noun("mattress", "mattresses")}</span>
+      <a class="end" href={details} aria-label="Answers and returns for {model.name}">
+        "Answers and returns"
+      </a>
     </div>
     <StageRows by_stage={model.by_stage}/>
   </div>

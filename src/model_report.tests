@@ -1,0 +1,67 @@
+import test_tabs { BrowserTab, css }
+import server/scenarios
+import ../share/counting { Category }
+import ./account { joined }
+import ./deliveries { deliver, open_shop }
+import ./main { play }
+import ./results { run_trials }
+import ./survey { rate }
+
+fn counts_in(tab: BrowserTab, section: Str) -> Text { tab.texts(css("{section} b")).join(" ") }
+
+test "a model's screen shows each stage's people, answers and comments" with scenarios, test_tabs {
+  play(() => {
+    tab = run_trials().0.open_tab("/results")
+    tab.click("Cloud")
+    expect tab.texts(css(".counts .marked")) == ["3 happy", "2 silent", "2 unhappy", "0 returned"]
+    expect counts_in(tab, ".questions") == "1 2 1 1 0 5 0 5 0 0"
+    expect tab.texts(css(".quotes p")) == ["Like a plank."]
+    expect tab.texts(css(".quotes small")) == ["cy · Very unhappy · Mar 1, 2027 · Returned"]
+
+    // Di's happy answer is listed, though she counts as returned.
+    tab.click("One month")
+    expect Category.all.map(category => tab.count(css(".dots .is-{category.name}"))) == [2, 1, 1, 2]
+    expect counts_in(tab, ".questions") == "1 2 0 1 0 4 0 4 0 0"
+    expect tab.is_visible("What they said: 4 of the 6 answered")
+    expect tab.texts(css(".quotes p")) == ["It sags."]
+
+    expect tab.is_visible("4 returns so far") and counts_in(tab, ".returns") == "2 0 1 0 1 0"
+    expect tab.attribute(css(".returns li:first-child i"), "style")?.contains("width: 50%") == true
+    expect tab.is_visible("1 came back after night 100, too late for any stage to count.")
+  })
+}
+
+test "the slider runs from the lowest satisfaction to the highest" with scenarios, test_tabs {
+  play(() => {
+    (admin, cloud) = run_trials()
+    tab = admin.open_tab("/results/{cloud}?stage=three_months")
+    expect tab.is_visible("16.7% satisfied, or 1 of 6")
+    tab.type("Silent customers who are happy", "2")
+    expect tab.is_visible("50% satisfied, or 3 of 6") and tab.count(css(".supposed")) == 2
+    tab.type("Silent customers who are happy", "3")
+    expect tab.is_visible("66.7% satisfied, or 4 of 6")
+    tab.click("One week")
+    expect tab.is_visible("42.9% satisfied, or 3 of 7")
+    tab.click("Only finished trials")
+    expect tab.is_visible("50% satisfied, or 3 of 6") and tab.is_visible("3 returns so far")
+  })
+}
+
+test "comments show at once, newest first, and the answers wait for the window's end"
+    with scenarios, test_tabs {
+  play(() => {
+    (admin, cloud) = open_shop()
+    for name in ["ann", "bo"] {
+      id = deliver(admin, name, cloud, "2027-02-22")
+      joined(name).send(rate(id, :week, :very_unhappy, comment: "Help {name}"))
+    }
+
+    tab = admin.open_tab("/results/{cloud}")
+    expect tab.texts(css(".quotes p")) == ["Help bo", "Help ann"]
+    expect tab.is_visible("Each customer is counted here after night 13.")
+    expect tab.is_visible("None has been returned.")
+    report = Server.model_report.one(cloud, :week, false)
+    expect admin.send(report).answers.ratings.all(choice => choice.count == 0)
+    expect joined("cy").send(report) fails e and e.kind is :forbidden
+  })
+}
