@@ -24,6 +24,7 @@ blockquote { white-space: pre-line; overflow-wrap: anywhere }
 .model-result h2 a { color: inherit; text-decoration: none }
 .example { border-style: dashed }
 .footnote { max-width: 50rem; font-size: 0.85rem }
+.pair-of-cards { gap: 0.75rem; align-items: start }
 .pair { --column-width: 10rem; --gap: 1rem }
 .two-lines { display: grid; line-height: 1.3; padding-block: 0.25rem }
 

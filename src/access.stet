@@ -39,6 +39,17 @@ pub fn open_for_staff(db: State, _: Staff, id: Str, saved: Trial, today: Date) -
     else panic("the reader is the trial's own")
 }
 
+// Whoever a trial belongs to can read its answers and give new ones.
+pub fn check_may_reassign(db: State, staff_id: Str, id: Str, new_customer: Str) {
+  if db.has_answers(id) {
+    fail calls.invalid("This customer has answered, so their address can't change.", field: "email")
+  }
+
+  if db.customer_keys.get(staff_id) == new_customer {
+    fail calls.invalid("That's your own address, so ask a colleague to change it.", field: "email")
+  }
+}
+
 // ## Customers
 
 pub fn has_own_trial(db: State, user: User) -> Bool {

@@ -3,6 +3,7 @@ import server/access_test { Customer }
 import server/scenarios { anonymous }
 import server/two_worlds
 import ./account { joined, signed_in }
+import ./corrections { correct_with }
 import ./deliveries { Delivery, deliver, open_shop, seen_now }
 import ./main { play }
 import ./people { invited }
@@ -70,6 +71,9 @@ fn set_up_users(name: Str) -> Customer {
   user.send(rate(id, :week, :fairly_happy, comment: "{name} sleeps well"))
   second = Delivery { ..seen_now(admin, id).value.delivery, order: "{name}-B" }
   _ = admin.send(Server.deliveries.record(second))
+  mistake = deliver(admin, "not-{name}", second.model_id, "2027-03-01")
+  correct_with(admin, mistake, it => { it.order = "{name}-C" })
+  admin.send(Server.corrections.remove(seen_now(admin, mistake)))
   spare = ListedModel { id: admin.send(Server.models.add("Spare")), name: "Spare", deliveries: 0 }
   admin.send(Server.models.remove(Seen.of(spare)))
   Customer {
@@ -77,7 +81,7 @@ fn set_up_users(name: Str) -> Customer {
     staff: [copy admin, copy clerk],  // They may see every user's data.
     staff_only: [
       "/_calls/people/*", "/_calls/models/*", "/_calls/deliveries/*", "/_calls/delivery_list/*",
-      "/_calls/returns/*", "/_calls/results/*", "/_calls/model_report/*",
+      "/_calls/returns/*", "/_calls/results/*", "/_calls/corrections/*", "/_calls/model_report/*",
     ],
     refused: [(signed_out, "/_calls/account/profile"), (clerk, only_for_admins)],
     leavers: [(leaver, admin.new_call(Server.people.set_disabled(leaver_id, true)))],

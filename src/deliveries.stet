@@ -6,10 +6,11 @@ import unicode
 import server/backend { Now, Staff, Tx }
 import ../share/return_reasons { ReturnReason }
 import ./access
+import ./account
 import ./state { State }
 import ./timeline { Timeline }
 import ./trial_file { TrialFile }
-import ./trial { Contact, OrderNumber, PersonName, Stamp, Trial }
+import ./trial { Contact, Event, OrderNumber, PersonName, Stamp, Trial }
 
 // What staff type about a delivery.
 pub data Delivery {
@@ -37,13 +38,29 @@ pub fn shown(file: TrialFile) -> Shown {
   }
 }
 
-pub data DeliveryPage { shown: Shown, course: Timeline, may_take_back_return: Bool }
+pub data HistoryLine { by: Text, at: Moment, event: Event }
+
+pub data DeliveryPage {
+  shown: Shown,
+  course: Timeline,
+  history: List<HistoryLine>,
+  is_settled: Bool,
+  may_take_back_return: Bool,
+}
 
 export query one(staff: Staff, db: State, now: Now, id: Text) -> DeliveryPage {
   file = access.file(db, staff, id, db.today(now))
   DeliveryPage {
     shown: shown(file),
     course: timeline.of(file),
+    history: file.trial.history.map(entry => {
+      HistoryLine {
+        by: account.name_of(db, entry.stamp.by),
+        at: entry.stamp.at,
+        event: entry.event,
+      }
+    }),
+    is_settled: db.is_settled(id, file.trial, now),
     may_take_back_return: file.trial.returned is some(back) and back.recorded.is_fresh(now),
   }
 }
@@ -54,11 +71,13 @@ export mutation record(staff: Staff, edit db: State, edit tx: Tx, delivery: Deli
   Delivery { name, email: address, order, model_id, delivered_on } = delivery
   contact = Contact { name, email: address }.sealed()
   recorded = Stamp { by: staff.id, at: tx.now }
-  db.trials.insert(id, Trial { order, model_id, delivered_on, contact, recorded })
+  var started = Trial { order, model_id, delivered_on, contact, recorded }
+  started.note(recorded, :delivered)
+  db.trials.insert(id, started)
   id
 }
 
-fn check_delivery(db: State, id: Str, delivery: Delivery, today: Date) {
+pub fn check_delivery(db: State, id: Str, delivery: Delivery, today: Date) {
   if not db.models.has(delivery.model_id) {
     fail calls.invalid("Choose one of the models in the list.", field: "model_id")
   }

@@ -28,8 +28,10 @@ export mutation record(
     fail calls.invalid("That's before the mattress was delivered.", field: "returned_on")
   }
 
-  returned = Return { day: returned_on, reason, recorded: Stamp { by: staff.id, at: tx.now } }
-  db.trials.put(file.id, Trial { ..file.trial, returned })
+  recorded = Stamp { by: staff.id, at: tx.now }
+  var changed = Trial { ..file.trial, returned: Return { day: returned_on, reason, recorded } }
+  changed.note(recorded, :returned(returned_on))
+  db.trials.put(file.id, changed)
 }
 
 export mutation take_back(staff: Staff, edit db: State, edit tx: Tx, seen: Seen<Shown>) {
@@ -40,5 +42,7 @@ export mutation take_back(staff: Staff, edit db: State, edit tx: Tx, seen: Seen<
     fail calls.forbidden("That return was recorded over 24 hours ago, so it stays in the count.")
   }
 
-  db.trials.put(file.id, Trial { ..file.trial, returned: none })
+  var changed = Trial { ..file.trial, returned: none }
+  changed.note(Stamp { by: staff.id, at: tx.now }, :return_taken_back)
+  db.trials.put(file.id, changed)
 }

@@ -3,6 +3,7 @@ import server/backend
 import server/http
 import ./account
 import ./account_mail
+import ./corrections
 import ./deliveries
 import ./delivery_list
 import ./model_report
@@ -24,6 +25,7 @@ pub fn config() -> http.Config {
 // A file's add_routes serves its queries and mutations.
 pub fn add(edit router: backend.Router) {
   account.add_routes(edit router)
+  corrections.add_routes(edit router)
   deliveries.add_routes(edit router)
   delivery_list.add_routes(edit router)
   model_report.add_routes(edit router)

@@ -7,7 +7,7 @@ import server/members
 import server/private_rows { Private }
 import server/saved_state
 import server/store
-import ../share/stages
+import ../share/stages { Stage }
 import ./roles { Role }
 import ./trial { PersonName, SavedAnswer, Trial }
 
@@ -51,6 +51,18 @@ pub State is store.Tables
 
 pub fn State.today(self, now: Moment) -> Date {
   tzdata.load(@time_zone)?.to_local(now).date else panic("the zone was checked when it was saved")
+}
+
+pub fn State.has_answers(self, trial_id: Str) -> Bool {
+  Stage.all.any(stage => @answers.has((trial_id, Int(stage))))
+}
+
+// Whether it's too late to remove a trial, or to change its date or its model.
+pub fn State.is_settled(self, id: Str, saved: Trial, now: Moment) -> Bool {
+  has_opened = saved.night_on(@today(now)) >= Stage.week.first_night
+  @has_answers(id)
+    or saved.returned is not none
+    or (has_opened and not saved.recorded.is_fresh(now))
 }
 
 // The address is one that the account's holder has to show is theirs before they can sign in.
@@ -128,6 +140,34 @@ pub State is saved_state.Stored {
 
     kept_returns = tx.keeps_rule("a return stays once it's 24 hours old", returns_stay)
     proved require kept_returns
+
+    stamps_are_true = trials.all_changes(before.trials, (_, was, now) => {
+      now is not some(saved) or saved.recorded.at == (was?.recorded.at else tx.now)
+    })
+
+    kept_stamps = tx.keeps_rule("a delivery keeps the time that it was recorded", stamps_are_true)
+    proved require kept_stamps
+
+    trials_stay = trials.all_changes(before.trials, (id, was, now) => {
+      saved = was else return true
+      is_same = now?.delivered_on == saved.delivered_on and now?.model_id == saved.model_id
+      night = today.day_number() - saved.delivered_on.day_number()
+      is_early = night < 7 or tx.now < saved.recorded.at + 24h
+      is_same or (is_early and saved.returned is none and not after.has_answers(id))
+    })
+
+    kept_trials_stay =
+      tx.keeps_rule("a trial that's under way keeps its date and model", trials_stay)
+    proved require kept_trials_stay
+
+    customers_stay = trials.all_changes(before.trials, (id, was, now) => {
+      (some(saved), some(changed)) = (was, now) else return true
+      changed.contact.owner == saved.contact.owner
+        or (not after.has_answers(id) and customer_keys.get(tx.user_id) != changed.contact.owner)
+    })
+
+    kept_customers = tx.keeps_rule("nobody takes over a customer's trial", customers_stay)
+    proved require kept_customers
 
     is_own = answers.all_changes(before.answers, ((id, _), _, given) => {
       before.trials.get(id) is some(saved)

@@ -142,3 +142,42 @@ test "an answer is never changed or removed" {
   ).contains("never changed")
   expect broken_rule_in(before, each("ann", "sam"), today, db => db.answers.remove(("1", 0))) != ""
 }
+
+fn change_trial(edit db: State, kind: Str) {
+  _ = db.trials.update("1", saved => {
+    match kind {
+      "date" => saved.delivered_on = day("2027-03-02")
+      "model" => saved.model_id = "dune"
+      "stamp" => saved.recorded.at = day("2027-03-07").start_of_day()
+      else => saved.contact = trial_for(kind, "2027-03-01").contact
+    }
+  })
+}
+
+test "a trial that's under way keeps its date and model" {
+  kind = each("date", "model")
+  expect broken_rule("sam", "2027-03-07", db => change_trial(edit db, kind)) == ""
+  expect broken_rule("sam", "2027-03-08", db => change_trial(edit db, kind)).contains("under way")
+  expect broken_rule("sam", "2027-03-08", db => db.trials.remove("1")).contains("under way")
+  expect broken_rule("sam", "2027-03-07", db => change_trial(edit db, "stamp")).contains("the time")
+
+  var before = sample_state()
+  if each(true, false) {
+    force_answer(edit before, :week)
+  } else {
+    record_return(edit before, "2027-03-03", "2027-03-03")
+  }
+
+  expect broken_rule_in(before, "sam", "2027-03-03", db => change_trial(edit db, kind))
+    .contains("under way")
+}
+
+test "nobody takes over a customer's trial" {
+  expect broken_rule("sam", "2027-03-09", db => change_trial(edit db, "bo")) == ""
+  expect broken_rule("sam", "2027-03-09", db => change_trial(edit db, "sam")).contains("takes over")
+
+  var before = sample_state()
+  force_answer(edit before, :week)
+  expect broken_rule_in(before, "sam", "2027-03-09", db => change_trial(edit db, "bo"))
+    .contains("takes over")
+}

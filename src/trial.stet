@@ -25,6 +25,19 @@ pub fn Stamp.is_fresh(self, now: Moment) -> Bool { now < @at + 24h }
 
 pub data Return { day: Date, reason: ReturnReason, recorded: Stamp }
 
+// Something that staff did. It has no names or addresses in it, since it isn't private.
+pub type Event =
+  | delivered
+  | date_changed(was: Date)
+  | model_changed
+  | email_changed
+  | name_changed
+  | order_changed
+  | returned(day: Date)
+  | return_taken_back
+
+pub data Entry { stamp: Stamp, event: Event }
+
 pub data Trial {
   order: OrderNumber,
   model_id: Text,
@@ -32,6 +45,7 @@ pub data Trial {
   contact: Private<Contact>,
   recorded: Stamp,
   returned: Return? = none,
+  history: List<Entry> = [],
 } where returned is not some(back) or delivered_on <= back.day
 
 // A delivery is usually recorded before its customer has an account, so it belongs to their email
@@ -39,6 +53,8 @@ pub data Trial {
 pub fn customer_key(address: Str) -> Text { codec.hex(sha256.sha256(address.lower_ascii())) }
 
 pub fn Contact.sealed(self) -> Private<Contact> { Private(customer_key("{@email}"), self) }
+
+pub fn Trial.note(edit self, stamp: Stamp, event: Event) { @history.push(Entry { stamp, event }) }
 
 pub fn Trial.customer(self) -> Text { @contact.owner }
 

@@ -4,7 +4,8 @@ import time { Date }
 import widgets/dialog
 import widgets/toasts
 import ../../share/stages { Stage }
-import ../../src/deliveries { Delivery }
+import ../../src/corrections
+import ../../src/deliveries { Delivery, DeliveryPage }
 import ../../src/models { ListedModel }
 import ./layout { Field }
 
@@ -23,9 +24,7 @@ pub view NewDeliveryDialog(listed: List<ListedModel>, today: Date, on.close) {
     >
       <h2>"New delivery"</h2>
       <DeliveryFields delivery={edit @draft} listed={listed} today={today}/>
-      if @draft.delivered_on.value() is some(delivered_on) {
-        <MissedWindows night={stages.nights_between(delivered_on, today)}/>
-      }
+      <MissedWindows delivered_on={@draft.delivered_on.value()} today={today}/>
       <footer>
         <button type="button" on.click={on.close()}>"Cancel"</button>
         <button class="primary">"Record"</button>
@@ -34,7 +33,44 @@ pub view NewDeliveryDialog(listed: List<ListedModel>, today: Date, on.close) {
   </dialog.Dialog>
 }
 
-view DeliveryFields(edit delivery: Draft<Delivery>, listed: List<ListedModel>, today: Date) {
+pub view EditDeliveryDialog(found: DeliveryPage, listed: List<ListedModel>, today: Date, on.close) {
+  var draft = Draft.of(found.shown.delivery)
+
+  <dialog.Dialog aria-label="Edit this delivery" on.close={on.close()}>
+    <form
+      edits={edit @draft}
+      key={found.shown.id}
+      on.submit={
+        await Server.corrections.correct(found.shown.id, form)
+        await on.close()
+      }
+    >
+      <h2>"Edit this delivery"</h2>
+      <DeliveryFields
+        delivery={edit @draft}
+        listed={listed}
+        today={today}
+        is_settled={found.is_settled}
+      />
+      if found.is_settled {
+        <p class="muted">"This trial is under way, so its mattress and its date are fixed."</p>
+      } else {
+        <MissedWindows delivered_on={@draft.delivered_on.value()} today={today}/>
+      }
+      <footer>
+        <button type="button" on.click={on.close()}>"Cancel"</button>
+        <button class="primary">"Save"</button>
+      </footer>
+    </form>
+  </dialog.Dialog>
+}
+
+view DeliveryFields(
+  edit delivery: Draft<Delivery>,
+  listed: List<ListedModel>,
+  today: Date,
+  is_settled: Bool = false,
+) {
   <Field label="Customer's name" value={edit @delivery.name} required autocomplete="off"/>
   <Field
     label="Customer's email"
@@ -48,7 +84,7 @@ view DeliveryFields(edit delivery: Draft<Delivery>, listed: List<ListedModel>, t
     <div>
       <label>
         "Mattress"
-        <select value={edit @delivery.model_id} required>
+        <select value={edit @delivery.model_id} disabled={is_settled} required>
           <option value="">"Choose a model"</option>
           for model in listed { <option value={model.id}>{model.name}</option> }
         </select>
@@ -59,13 +95,15 @@ view DeliveryFields(edit delivery: Draft<Delivery>, listed: List<ListedModel>, t
       type="date"
       value={edit @delivery.delivered_on}
       max="{today}"
+      disabled={is_settled}
       required
     />
   </div>
 }
 
 // A mistyped month would otherwise add a silent customer to the results unnoticed.
-view MissedWindows(night: Int) {
+view MissedWindows(delivered_on: Date?, today: Date) {
+  night = stages.nights_between(delivered_on else today, today)
   missed = Stage.all.count(stage => stage.has_ended(night))
 
   if missed > 0 {

@@ -6,6 +6,7 @@ import ../../src/survey
 import ../../src/timeline { Step }
 
 pub view Questionnaire(trial_id: Text, step: Step) {
+  // allow(unchecked-edit): The form starts blank, and an answer never replaces another.
   <form
     class="card questionnaire"
     on.submit={

@@ -1,0 +1,60 @@
+// Mending a delivery that was recorded wrongly. Each limit here stops a correction from being used
+// to take someone out of the results.
+import calls { Edit, Seen }
+import server/backend { Staff, Tx }
+import ./access
+import ./deliveries { Delivery, Shown }
+import ./state { State }
+import ./trial { Contact, Event, Stamp, Trial }
+
+const settled = "This trial is under way, so it stays in the results with its date and its model."
+
+export mutation correct(
+  staff: Staff,
+  edit db: State,
+  edit tx: Tx,
+  id: Text,
+  change: Edit<Delivery>,
+) -> Delivery {
+  today = db.today(tx.now)
+  file = access.file(db, staff, id, today)
+  was = deliveries.shown(file).delivery
+  wanted = change.over(was)
+  Delivery { name, email, order, model_id, delivered_on } = wanted
+  var corrected = Trial { ..file.trial, order, model_id, contact: Contact { name, email }.sealed() }
+
+  if model_id != file.trial.model_id or delivered_on != file.trial.delivered_on {
+    if db.is_settled(id, file.trial, tx.now) { fail calls.forbidden(settled) }
+    corrected.delivered_on = delivered_on
+  }
+
+  if corrected.customer() != file.trial.customer() {
+    access.check_may_reassign(db, tx.user_id, id, corrected.customer())
+  }
+
+  deliveries.check_delivery(db, id, wanted, today)
+  for event in differences(was, wanted) {
+    corrected.note(Stamp { by: staff.id, at: tx.now }, event)
+  }
+
+  db.trials.put(id, corrected)
+  wanted
+}
+
+fn differences(was: Delivery, now: Delivery) -> List<Event> {
+  var events = List<Event>()
+  if now.delivered_on != was.delivered_on { events.push(:date_changed(was.delivered_on)) }
+  if now.model_id != was.model_id { events.push(:model_changed) }
+  if now.email != was.email { events.push(:email_changed) }
+  if now.name != was.name { events.push(:name_changed) }
+  if now.order != was.order { events.push(:order_changed) }
+  events
+}
+
+export mutation remove(staff: Staff, edit db: State, edit tx: Tx, seen: Seen<Shown>) {
+  id = seen.value.id
+  file = access.file(db, staff, id, db.today(tx.now))
+  if db.is_settled(id, file.trial, tx.now) { fail calls.forbidden(settled) }
+  seen.check_unchanged(deliveries.shown(file))
+  db.trials.remove(id)
+}

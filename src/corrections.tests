@@ -1,0 +1,133 @@
+import email { Email }
+import test_tabs { css }
+import server/scenarios { TestClient, wait }
+import ./account { joined }
+import ./deliveries { day, deliver, open_shop, seen_now }
+import ./main { play }
+import ./models
+import ./returns { send_back }
+import ./survey { rate }
+
+pub fn correct_with(staff: TestClient, id: Str, make_edit: fn(edit Delivery)) {
+  was = copy seen_now(staff, id).value.delivery
+  var wanted = copy was
+  make_edit(edit wanted)
+  _ = staff.send(Server.corrections.correct(id, Edit.of(was, wanted)))
+}
+
+pub fn reassign(staff: TestClient, id: Str, name: Str) {
+  address = Email.read("{name}@example.com") else panic("not an address")
+  correct_with(staff, id, delivery => { delivery.email = address })
+}
+
+fn expect_settled(staff: TestClient, id: Str) {
+  dune = staff.send(Server.models.add("Dune"))
+  expect staff.send(Server.deliveries.one(id)).is_settled
+  expect correct_with(staff, id, it => { it.model_id = dune }) fails e and e.message == settled
+  expect correct_with(staff, id, it => { it.delivered_on = day("2027-03-01") }) fails e
+    and e.message == settled
+  expect staff.send(Server.corrections.remove(seen_now(staff, id))) fails e and e.message == settled
+  correct_with(staff, id, it => { it.name = "Ann Lee" })
+}
+
+test "a delivery can be removed until its first questionnaire opens" with scenarios {
+  play(() => {
+    (admin, cloud) = open_shop()
+    (ann, bo) =
+      (deliver(admin, "ann", cloud, "2027-02-24"), deliver(admin, "bo", cloud, "2027-02-25"))
+    wait(48h)
+    expect_settled(admin, ann)
+    admin.send(Server.corrections.remove(seen_now(admin, bo)))
+    expect seen_now(admin, bo) fails e and e.kind is :not_found
+  })
+}
+
+test "a mistyped date can be mended for 24 hours, which a correction doesn't extend"
+    with scenarios {
+  play(() => {
+    (admin, cloud) = open_shop()
+    id = deliver(admin, "ann", cloud, "2026-02-01")
+    wait(23h)
+    expect correct_with(admin, id, it => { it.delivered_on = day("2027-03-09") }) fails e
+      and e.message.contains("has happened")
+    correct_with(admin, id, it => { it.delivered_on = day("2027-02-01") })
+    wait(1h)
+    expect_settled(admin, id)
+  })
+}
+
+test "an answer or a return settles a delivery at once" with scenarios {
+  play(() => {
+    (admin, cloud) = open_shop()
+    id = deliver(admin, "ann", cloud, "2027-02-20")
+    removing = Server.corrections.remove(seen_now(admin, id))
+    if each(true, false) {
+      joined("ann").send(rate(id, :week, :very_unhappy))
+    } else {
+      send_back(admin, id, "2027-02-25")
+    }
+
+    expect admin.send(removing) fails e and e.message == settled
+    expect_settled(admin, id)
+  })
+}
+
+test "a wrong address can be mended until there's an answer, but not to one's own" with scenarios {
+  play(() => {
+    ((admin, cloud), ann, amy) = (open_shop(), joined("ann"), joined("amy"))
+    id = deliver(admin, "amy", cloud, "2027-02-20")
+    wait(48h)
+    expect reassign(admin, id, "admin") fails e and e.message.contains("ask a colleague")
+    reassign(admin, id, "ann")
+    expect amy.send(Server.survey.mine()).is_empty()
+    expect amy.send(rate(id, :week, :very_happy)) fails e and e.kind is :not_found
+    ann.send(rate(id, :week, :very_unhappy))
+    expect reassign(admin, id, "amy") fails e and e.message.contains("has answered")
+    expect ann.send(Server.corrections.remove(seen_now(admin, id))) fails e and e.kind is :forbidden
+  })
+}
+
+test "staff correct a delivery, read its history and remove it" with scenarios, test_tabs {
+  play(() => {
+    (admin, cloud) = open_shop()
+    id = deliver(admin, "ann", cloud, "2027-01-26")
+    send_back(admin, id, "2027-02-27")
+    tab = admin.open_tab("/deliveries/{id}")
+    tab.click("Edit")
+    expect tab.is_disabled("Delivered on") and not tab.is_visible("Remove")
+    tab.click("Cancel")
+    tab.click("Take back this return")
+    tab.click("Take it back")
+
+    tab.click("Edit")
+    tab.type("Delivered on", "2027-02-26")
+    tab.type("Customer's name", "Ann Lee")
+    tab.click("Save")
+    expect tab.is_visible("Night 3 of 100") and tab.texts(css("h1")) == ["Ann Lee"]
+    expect tab.texts(css(".history span")) == [
+      "Recorded the delivery",
+      "Recorded a return on Feb 27, 2027",
+      "Took back the return",
+      "Changed the date, which was Jan 26, 2027",
+      "Changed the name",
+    ]
+    expect tab.texts(css(".history small")).all(line => line.starts_with("Admin, Mar 1, 2027"))
+
+    tab.click("Remove")
+    tab.click("Remove it")
+    expect tab.address() == "/deliveries"
+      and tab.is_visible("No deliveries have been recorded yet.")
+  })
+}
+
+test "a correction from an old screen doesn't undo a colleague's" with scenarios {
+  play(() => {
+    (admin, cloud) = open_shop()
+    id = deliver(admin, "ann", cloud, "2027-02-26")
+    was = copy seen_now(admin, id).value.delivery
+    correct_with(admin, id, it => { it.order = "1042" })
+    stale = Server.corrections.correct(id, Edit.of(was, Delivery { ..was, order: "1024" }))
+    expect admin.send(stale) fails e and e.code == "changed_elsewhere"
+    expect seen_now(admin, id).value.delivery.order == "1042"
+  })
+}
