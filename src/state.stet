@@ -9,6 +9,7 @@ import server/saved_state
 import server/store
 import ../share/stages { Stage }
 import ./roles { Role }
+import ./state_rules
 import ./trial { PersonName, SavedAnswer, Trial }
 
 pub type ModelName = Text
@@ -78,8 +79,7 @@ pub const store_options: saved_state.Options = saved_state.Options {
   members: members.Options {
     token_transport: :cookie,
     names: :confirmed_emails,
-    // So that an admin who leaves can be removed by another. Any admin can then demote or disable
-    // the rest, so say that in your README.
+    // So that an admin who leaves can be removed by another.
     top_role: Role.admin.rank(),
   },
 }
@@ -92,106 +92,83 @@ pub State is saved_state.Stored {
   // This runs after every change, whichever mutation, job or sign-up made it. If a rule is broken,
   // nothing is saved. state.tests breaks each one on purpose.
   fn rules(before: State, after: State, edit tx: saved_state.Tx) {
-    State { time_zone: _, names, customer_keys, models, trials, answers } = after
-    today = after.today(tx.now)
-    is_staff = tx.role >= Role.staff.rank()
+    // A new table won't compile until it's listed here, which is the time to give it a rule.
+    State { time_zone: _, names: _, customer_keys: _, models: _, trials: _, answers: _ } = after
 
-    only_own_name = names.all_changes(before.names, (member_id, _, _) => member_id == tx.user_id)
-    tx.guard_rule("only staff can set someone else's name", only_own_name or is_staff)
+    tx.guard_rule(
+      "only staff can set someone else's name",
+      state_rules.names_are_own(before, after, tx),
+    )
+    tx.guard_rule(
+      "an account keeps the address that it began with",
+      state_rules.addresses_are_fixed(before, after, tx),
+    )
 
-    keys_are_fixed = customer_keys.all_changes(before.customer_keys, (member_id, was, now) => {
-      (was is none or now is none) and (member_id == tx.user_id or is_staff)
-    })
+    models_are_by_staff = tx.keeps_rule(
+      "only staff can change the models",
+      state_rules.models_are_by_staff(before, after, tx),
+    )
+    proved require models_are_by_staff
 
-    tx.guard_rule("an account keeps the address that it began with", keys_are_fixed)
-
-    same_models = models.all_changes(before.models, (_, _, _) => false)
-    kept_models = tx.keeps_rule("only staff can change the models", is_staff or same_models)
-    proved require kept_models
-
-    same_trials = trials.all_changes(before.trials, (_, _, _) => false)
-    kept_trials = tx.keeps_rule(
+    trials_are_by_staff = tx.keeps_rule(
       "only staff can record or change a delivery or a return",
-      is_staff or same_trials,
+      state_rules.trials_are_by_staff(before, after, tx),
     )
-    proved require kept_trials
+    proved require trials_are_by_staff
 
-    has_happened = trials.all_new_values(before.trials, it => it.delivered_on, day => day <= today)
-    kept_deliveries_past = tx.keeps_rule("no delivery is dated in the future", has_happened)
-    proved require kept_deliveries_past
-
-    returns_are_new = trials.all_new_values(
-      before.trials,
-      it => it.returned,
-      returned => {
-        returned is not some(back) or (back.day <= today and back.recorded.at == tx.now)
-      },
+    deliveries_have_happened = tx.keeps_rule(
+      "no delivery is dated in the future",
+      state_rules.deliveries_have_happened(before, after, tx),
     )
-    kept_returns_past = tx.keeps_rule(
+    proved require deliveries_have_happened
+
+    returns_have_happened = tx.keeps_rule(
       "a return is stamped as it's recorded, and isn't in the future",
-      returns_are_new,
+      state_rules.returns_have_happened(before, after, tx),
     )
-    proved require kept_returns_past
+    proved require returns_have_happened
 
-    returns_stay = trials.all_changes(before.trials, (_, was, now) => {
-      back = was?.returned else return true
-      now?.returned == back or tx.now < back.recorded.at + 24h
-    })
+    returns_stay = tx.keeps_rule(
+      "a return stays once it's 24 hours old",
+      state_rules.returns_stay(before, after, tx),
+    )
+    proved require returns_stay
 
-    kept_returns = tx.keeps_rule("a return stays once it's 24 hours old", returns_stay)
-    proved require kept_returns
+    stamps_are_true = tx.keeps_rule(
+      "a delivery keeps the time that it was recorded",
+      state_rules.stamps_are_true(before, after, tx),
+    )
+    proved require stamps_are_true
 
-    stamps_are_true = trials.all_changes(before.trials, (_, was, now) => {
-      now is not some(saved) or saved.recorded.at == (was?.recorded.at else tx.now)
-    })
+    trials_stay = tx.keeps_rule(
+      "a trial that's under way keeps its date and model",
+      state_rules.trials_stay(before, after, tx),
+    )
+    proved require trials_stay
 
-    kept_stamps = tx.keeps_rule("a delivery keeps the time that it was recorded", stamps_are_true)
-    proved require kept_stamps
+    customers_stay = tx.keeps_rule(
+      "nobody takes over a customer's trial",
+      state_rules.customers_stay(before, after, tx),
+    )
+    proved require customers_stay
 
-    trials_stay = trials.all_changes(before.trials, (id, was, now) => {
-      saved = was else return true
-      is_same = now?.delivered_on == saved.delivered_on and now?.model_id == saved.model_id
-      night = today.day_number() - saved.delivered_on.day_number()
-      is_early = night < 7 or tx.now < saved.recorded.at + 24h
-      is_same or (is_early and saved.returned is none and not after.has_answers(id))
-    })
+    answers_are_own = tx.keeps_rule(
+      "only its customer can answer for a mattress",
+      state_rules.answers_are_own(before, after, tx),
+    )
+    proved require answers_are_own
 
-    kept_trials_stay =
-      tx.keeps_rule("a trial that's under way keeps its date and model", trials_stay)
-    proved require kept_trials_stay
+    answers_are_in_time = tx.keeps_rule(
+      "an answer comes within its window, before any return",
+      state_rules.answers_are_in_time(before, after, tx),
+    )
+    proved require answers_are_in_time
 
-    customers_stay = trials.all_changes(before.trials, (id, was, now) => {
-      (some(saved), some(changed)) = (was, now) else return true
-      changed.contact.owner == saved.contact.owner
-        or (not after.has_answers(id) and customer_keys.get(tx.user_id) != changed.contact.owner)
-    })
-
-    kept_customers = tx.keeps_rule("nobody takes over a customer's trial", customers_stay)
-    proved require kept_customers
-
-    is_own = answers.all_changes(before.answers, ((id, _), _, given) => {
-      before.trials.get(id) is some(saved)
-        and before.customer_keys.get(tx.user_id) == saved.contact.owner
-        and given?.owner == saved.contact.owner
-    })
-
-    kept_own_answers = tx.keeps_rule("only its customer can answer for a mattress", is_own)
-    proved require kept_own_answers
-
-    is_in_window = answers.all_changes(before.answers, ((id, position), _, _) => {
-      before.trials.get(id) is some(saved)
-        and saved.returned is none
-        and stages.open_stage(today.day_number() - saved.delivered_on.day_number()) is some(stage)
-        and Int(stage) == position
-    })
-
-    kept_windows =
-      tx.keeps_rule("an answer comes within its window, before any return", is_in_window)
-    proved require kept_windows
-
-    answers_are_final = answers.all_old_rows(before.answers, _ => false)
-    kept_answers = tx.keeps_rule("an answer is never changed or removed", answers_are_final)
-    proved require kept_answers
+    answers_are_final = tx.keeps_rule(
+      "an answer is never changed or removed",
+      state_rules.answers_are_final(before, after),
+    )
+    proved require answers_are_final
   }
 
   // The results go model by model, so a trial without one would drop out of them.

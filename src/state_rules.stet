@@ -1,0 +1,113 @@
+// What each rule in `State.rules` means. Each compares the State before a change with the one after
+// it. They spell out the limits that the mutations also test, so that one slip can't change both.
+import server/saved_state { Tx }
+import ./roles { Role }
+import ./state { State }
+
+fn is_staff(tx: Tx) -> Bool { tx.role >= Role.staff.rank() }
+
+// ## People
+
+pub fn names_are_own(before: State, after: State, tx: Tx) -> Bool {
+  is_staff(tx) or after.names.all_changes(before.names, (id, _, _) => id == tx.user_id)
+}
+
+// Staff add a key when they invite someone, and remove it if they withdraw the invitation.
+pub fn addresses_are_fixed(before: State, after: State, tx: Tx) -> Bool {
+  after.customer_keys.all_changes(before.customer_keys, (id, was, now) => {
+    (was is none or now is none) and (id == tx.user_id or is_staff(tx))
+  })
+}
+
+// ## Models and deliveries
+
+pub fn models_are_by_staff(before: State, after: State, tx: Tx) -> Bool {
+  is_staff(tx) or after.models.all_changes(before.models, (_, _, _) => false)
+}
+
+pub fn trials_are_by_staff(before: State, after: State, tx: Tx) -> Bool {
+  is_staff(tx) or after.trials.all_changes(before.trials, (_, _, _) => false)
+}
+
+pub fn deliveries_have_happened(before: State, after: State, tx: Tx) -> Bool {
+  after.trials.all_new_values(
+    before.trials,
+    it => it.delivered_on,
+    day => day <= after.today(tx.now),
+  )
+}
+
+// A later stamp would make the 24 hours for corrections last longer.
+pub fn stamps_are_true(before: State, after: State, tx: Tx) -> Bool {
+  after.trials.all_changes(before.trials, (_, was, now) => {
+    now is not some(saved) or saved.recorded.at == (was?.recorded.at else tx.now)
+  })
+}
+
+pub fn trials_stay(before: State, after: State, tx: Tx) -> Bool {
+  after.trials.all_changes(before.trials, (id, was, now) => {
+    saved = was else return true
+    is_same = now?.delivered_on == saved.delivered_on and now?.model_id == saved.model_id
+    night = after.today(tx.now).day_number() - saved.delivered_on.day_number()
+    is_early = night < 7 or tx.now < saved.recorded.at + 24h
+    is_same or (is_early and saved.returned is none and is_unanswered(after, id))
+  })
+}
+
+pub fn customers_stay(before: State, after: State, tx: Tx) -> Bool {
+  after.trials.all_changes(before.trials, (id, was, now) => {
+    (some(saved), some(changed)) = (was, now) else return true
+    changed.contact.owner == saved.contact.owner
+      or (is_unanswered(after, id) and after.customer_keys.get(tx.user_id) != changed.contact.owner)
+  })
+}
+
+fn is_unanswered(db: State, id: Text) -> Bool {
+  not (db.answers.has((id, 0)) or db.answers.has((id, 1)) or db.answers.has((id, 2)))
+}
+
+// ## Returns
+
+pub fn returns_have_happened(before: State, after: State, tx: Tx) -> Bool {
+  after.trials.all_new_values(
+    before.trials,
+    it => it.returned,
+    returned => {
+      returned is not some(back) or (back.day <= after.today(tx.now) and back.recorded.at == tx.now)
+    },
+  )
+}
+
+pub fn returns_stay(before: State, after: State, tx: Tx) -> Bool {
+  after.trials.all_changes(before.trials, (_, was, now) => {
+    back = was?.returned else return true
+    now?.returned == back or tx.now < back.recorded.at + 24h
+  })
+}
+
+// ## Answers
+
+pub fn answers_are_own(before: State, after: State, tx: Tx) -> Bool {
+  after.answers.all_changes(before.answers, ((id, _), _, given) => {
+    before.trials.get(id) is some(saved)
+      and before.customer_keys.get(tx.user_id) == saved.contact.owner
+      and given?.owner == saved.contact.owner
+  })
+}
+
+pub fn answers_are_in_time(before: State, after: State, tx: Tx) -> Bool {
+  after.answers.all_changes(before.answers, ((id, position), _, _) => {
+    saved = before.trials.get(id) else return false
+    night = before.today(tx.now).day_number() - saved.delivered_on.day_number()
+    saved.returned is none and match position {
+      0 => 7 <= night <= 13
+      1 => 30 <= night <= 43
+      2 => 90 <= night <= 100
+      else => false
+    }
+  })
+}
+
+pub fn answers_are_final(before: State, after: State) -> Bool {
+  after.answers.all_old_rows(before.answers, _ => false)
+}
