@@ -41,3 +41,4 @@ The brief doesn't settle these. Each has the answer that the app gives today.
 - A delivery that's recorded late counts as silent for the windows that it missed. One that's dated before 2000 is refused as a typing mistake.
 - Capital letters make no difference to an email address, an order number or a model's name.
 - A customer who never joins, or whose account is disabled, is still counted.
+- A customer is emailed once for each questionnaire, at about 9:00 on its first day, unless they've already answered or returned the mattress. If a delivery is recorded, or its date or address is corrected, while a questionnaire is due, the email goes at once.

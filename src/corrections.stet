@@ -4,6 +4,7 @@ import calls { Edit, Seen }
 import server/backend { Staff, Tx }
 import ./access
 import ./deliveries { Delivery, Shown }
+import ./reminders
 import ./state { State }
 import ./trial { Contact, Event, Stamp, Trial }
 
@@ -35,6 +36,10 @@ export mutation correct(
   deliveries.check_delivery(db, id, wanted, today)
   for event in differences(was, wanted) {
     corrected.note(Stamp { by: staff.id, at: tx.now }, event)
+  }
+
+  if delivered_on != was.delivered_on or email != was.email {
+    reminders.schedule(edit db, id, corrected, tx.now)
   }
 
   db.trials.put(id, corrected)

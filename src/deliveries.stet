@@ -7,6 +7,7 @@ import server/backend { Now, Staff, Tx }
 import ../share/return_reasons { ReturnReason }
 import ./access
 import ./account
+import ./reminders
 import ./state { State }
 import ./timeline { Timeline }
 import ./trial_file { TrialFile }
@@ -73,6 +74,7 @@ export mutation record(staff: Staff, edit db: State, edit tx: Tx, delivery: Deli
   recorded = Stamp { by: staff.id, at: tx.now }
   var started = Trial { order, model_id, delivered_on, contact, recorded }
   started.note(recorded, :delivered)
+  reminders.schedule(edit db, id, started, tx.now)
   db.trials.insert(id, started)
   id
 }

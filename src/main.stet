@@ -15,11 +15,16 @@ import server/saved_state
 import ./access
 import ./company_zone
 import ./people
+import ./reminders
 import ./routes
 import ./state { database }
 
 // Only these can look inside a customer's saved details or answers.
-claim never uses private_rows.read_as except [access.open_for_staff, access.open_for_customer]
+claim never uses private_rows.read_as except [
+  access.open_for_staff,
+  access.open_for_customer,
+  reminders.send_if_due,
+]
 
 fn main() {
   system.private_file_modes()  // so that this machine's other users can't read what it saves

@@ -9,6 +9,7 @@ import ./delivery_list
 import ./model_report
 import ./models
 import ./people
+import ./reminders
 import ./reset
 import ./results
 import ./returns
@@ -38,6 +39,7 @@ pub fn add(edit router: backend.Router) {
   backend.add_sign_out(edit router, database)
   router.background(() => account_mail.send_codes(database))
   router.background(() => account_mail.send_links(database))
+  reminders.add_jobs(edit router)
 }
 
 // Says who sent each request.

@@ -3,6 +3,7 @@
 import time { Date }
 import tzdata
 import unicode
+import zone { Zone }
 import server/members
 import server/private_rows { Private }
 import server/saved_state
@@ -37,6 +38,15 @@ pub TrialIndexes is store.Indexes<Text, Trial> {
   }
 }
 
+// When a trial's customer is next to be emailed.
+pub data Reminder { at: Moment }
+
+pub data ReminderIndexes { due: store.Due }
+
+pub ReminderIndexes is store.Indexes<Text, Reminder> {
+  fn add_keys(edit self, _id: Text, reminder: Reminder) { @due.add(reminder.at) }
+}
+
 pub type State {
   pub time_zone: Text = "UTC",
   pub names: store.Table<Text, PersonName> = store.Table(),    // by account id
@@ -46,13 +56,18 @@ pub type State {
 
   // By the trial's id and the stage's position. Each is owned by the customer's key.
   pub answers: store.Table<(Text, Int), Private<SavedAnswer>> = store.Table(),
+
+  // By the trial's id.
+  pub reminders: store.Table<Text, Reminder, store.InMemory, ReminderIndexes> = store.Table(),
 }
 
 pub State is store.Tables
 
-pub fn State.today(self, now: Moment) -> Date {
-  tzdata.load(@time_zone)?.to_local(now).date else panic("the zone was checked when it was saved")
+pub fn State.zone(self) -> Zone {
+  tzdata.load(@time_zone) else panic("the zone was checked when it was saved")
 }
+
+pub fn State.today(self, now: Moment) -> Date { @zone().to_local(now).date }
 
 pub fn State.has_answers(self, trial_id: Str) -> Bool {
   Stage.all.any(stage => @answers.has((trial_id, Int(stage))))
@@ -93,7 +108,15 @@ pub State is saved_state.Stored {
   // nothing is saved. state.tests breaks each one on purpose.
   fn rules(before: State, after: State, edit tx: saved_state.Tx) {
     // A new table won't compile until it's listed here, which is the time to give it a rule.
-    State { time_zone: _, names: _, customer_keys: _, models: _, trials: _, answers: _ } = after
+    State {
+      time_zone: _,
+      names: _,
+      customer_keys: _,
+      models: _,
+      trials: _,
+      answers: _,
+      reminders: _,
+    } = after
 
     tx.guard_rule(
       "only staff can set someone else's name",
