@@ -4,6 +4,9 @@
 //
 // Nothing here sets a password or an address, since whoever can do that can sign in as anyone, and
 // read what's private to them. People choose their own passwords, by a link that's mailed to them.
+import fields
+import text_search
+import extra/data_table { Query, ServerPage }
 import server/backend { After, Staff, Tx }
 import server/members
 import server/password_reset
@@ -36,7 +39,28 @@ pub data Person {
   may_change: Bool,
 }
 
-export query list(staff: Staff) -> List<Person> {
+pub Person is fields.Fields
+
+export query list(staff: Staff, query: Query) -> ServerPage<Person> {
+  var found = everyone(staff)
+  (words, chosen) = (query.search_words(), query.filter_values("role"))
+  found.retain(person => chosen.is_empty() or chosen.has(person.role.name))
+  found.retain(
+    person => words.all(word => text_search.contains("{person.name} {person.email}", word))
+  )
+
+  order = query.order("-role")
+  match order.field {
+    "name" => found.sort_by(person => text_search.fold(person.name))
+    "email" => found.sort_by(person => person.email)
+    else => found.sort_by(person => person.role.rank())
+  }
+
+  if order.is_descending { found.reverse() }
+  query.page_of(found)
+}
+
+fn everyone(staff: Staff) -> List<Person> {
   database.members().list().items.map(member => Person {
     id: member.id,
     name: account.name_of(database.state(), member.id),

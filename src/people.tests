@@ -1,4 +1,4 @@
-import test_tabs { open_tab }
+import test_tabs { css }
 import server/scenarios { TestClient, anonymous, checkpoint }
 import ./account { mailed_code, signed_in }
 import ./main { play }
@@ -15,8 +15,8 @@ pub fn invited(name: Str, role: Role = :customer) -> (TestClient, Text) {
 }
 
 fn id_of(staff: TestClient, name: Str) -> Text {
-  everyone = staff.send(Server.people.list())
-  copy (everyone.first_where(it => it.email == "{name}@example.com") else panic("not listed")).id
+  found = staff.send(Server.people.list(Query { search: name })).rows
+  copy (found.first_where(it => it.email == "{name}@example.com") else panic("not listed")).id
 }
 
 test "an admin invites someone as staff, demotes them, and disables them"
@@ -24,6 +24,7 @@ test "an admin invites someone as staff, demotes them, and disables them"
   play(() => {
     (office, since) = (signed_in("admin").open_tab("/account"), checkpoint())
     office.click("People")
+    office.click("Invite someone")
     office.type("Their name", "ann")
     office.type("Their email", "ann@example.com")
     office.type("Their role", "staff")
@@ -31,11 +32,14 @@ test "an admin invites someone as staff, demotes them, and disables them"
     anonymous().send(Server.reset.set_password(mailed_code("ann", since), "a-password"))
 
     ann = signed_in("ann")
-    expect ann.send(Server.people.list()).size == 2
-    office.click("Make ann@example.com customer")
-    expect ann.send(Server.people.list()) fails e and e.kind is :forbidden
-    office.click("Disable ann@example.com")
-    expect ann.send(Server.people.list()) fails e and e.kind is :signed_out
+    expect ann.send(Server.people.list(Query {})).total == 2
+    office.click("Change ann@example.com")
+    office.click("Make customer")
+    expect ann.send(Server.people.list(Query {})) fails e and e.kind is :forbidden
+    office.click("Change ann@example.com")
+    office.click("Disable")
+    expect office.texts(css("tbody .badge")) == ["admin", "customer", "disabled"]
+    expect ann.send(Server.people.list(Query {})) fails e and e.kind is :signed_out
   })
 }
 
@@ -44,7 +48,7 @@ test "staff can't give a role, or change their equals or an admin" with scenario
     ((ann, _), _) = (invited("ann", :staff), invited("bo", :staff))
     inviting = Server.people.invite("cy", "cy@example.com", :staff)
     expect ann.send(inviting) fails e and e.kind is :forbidden
-    for person in ann.send(Server.people.list()) {
+    for person in ann.send(Server.people.list(Query {})).rows {
       expect ann.send(Server.people.set_disabled(person.id, true)) fails e and e.kind is :forbidden
     }
   })
@@ -54,7 +58,20 @@ test "an admin can disable another, even the first, but not themselves" with sce
   play(() => {
     ((ann, ann_id), first) = (invited("ann", :admin), signed_in("admin"))
     ann.send(Server.people.set_disabled(id_of(ann, "admin"), true))
-    expect first.send(Server.people.list()) fails e and e.kind is :signed_out
+    expect first.send(Server.people.list(Query {})) fails e and e.kind is :signed_out
     expect ann.send(Server.people.set_disabled(ann_id, true)) fails e and e.kind is :forbidden
+  })
+}
+
+test "accounts can be searched, filtered and sorted" with scenarios {
+  play(() => {
+    ((bo, _), _) = (invited("bo", :staff), invited("cy"))
+    (query, names) = each(
+      (Query {}, "Admin bo cy"),
+      (Query { sort: "-name" }, "cy bo Admin"),
+      (Query { search: "CY@" }, "cy"),
+      (Query { filter: "role:staff" }, "bo"),
+    )
+    expect bo.send(Server.people.list(query)).rows.map(person => person.name).join(" ") == names
   })
 }
