@@ -14,17 +14,18 @@
 }
 
 .account-link { display: flex; text-decoration: none }
+.porch { padding-block: 2rem }
 .short-form { max-width: 36rem }
 .roomy { --gap: 1.25rem }
 .reading-width { width: 100%; max-width: 50rem; margin-inline: auto }
 blockquote { white-space: pre-line; overflow-wrap: anywhere }
 .own-trial + .own-trial { margin-top: 2rem }
-.night-sky { border-radius: calc(var(--radius) * 1.6); background: linear-gradient(160deg, #15123a, #2b2470); print-color-adjust: exact }
+.night-sky { --muted-foreground: #c3c0e6; border-radius: calc(var(--radius) * 1.6); background: linear-gradient(160deg, #15123a, #2b2470); print-color-adjust: exact }
 .model-result h2 { font: 600 1.4rem var(--font-heading); overflow-wrap: anywhere }
 .model-result h2 a { color: inherit; text-decoration: none }
 .example { border-style: dashed }
 .footnote { max-width: 50rem; font-size: 0.85rem }
-.pair-of-cards { gap: 0.75rem; align-items: start }
+.pair-of-cards { gap: 0.75rem; align-items: stretch }
 .pair { --column-width: 10rem; --gap: 1rem }
 .two-lines { display: grid; line-height: 1.3; padding-block: 0.25rem }
 
@@ -43,6 +44,9 @@ blockquote { white-space: pre-line; overflow-wrap: anywhere }
 .mark { flex: none; display: inline-block; width: 0.8rem; height: 0.8rem; border-radius: 50%; print-color-adjust: exact }
 
 .sign-in { width: 100%; max-width: 24rem; margin-inline: auto }
+main .sign-in { margin-top: 8vh }
+.sign-in button { width: 100% }
+.sign-in form a { justify-self: center }
 .welcome { text-align: center; justify-items: center; padding: 1.75rem 1rem }
 .welcome svg { width: 2.5rem; height: 2.5rem; color: var(--moonlight) }
 .signed-out { visibility: hidden }

@@ -35,6 +35,7 @@ test "an admin invites someone as staff, demotes them, and disables them"
     expect ann.send(Server.people.list(Query {})).total == 2
     office.click("Change ann@example.com")
     office.click("Make customer")
+    office.click("Change the role")
     expect ann.send(Server.people.list(Query {})) fails e and e.kind is :forbidden
     office.click("Change ann@example.com")
     office.click("Disable")

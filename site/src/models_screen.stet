@@ -9,7 +9,10 @@ view ModelsScreen() at "/models" in Shell {
   live listed = await Server.models.list()
 
   <title>"Models"</title>
-  <hgroup><h1>"Models"</h1><p>"Each model has its own results."</p></hgroup>
+  <hgroup>
+    <h1>"Models"</h1>
+    <p>"Each has its own results, so it can't be removed once it has been delivered."</p>
+  </hgroup>
   <div class="card stack short-form">
     if @listed.is_empty() {
       <p class="empty">"Add the first mattress that you sell, and then record its deliveries."</p>

@@ -88,13 +88,23 @@ view RoleBadges(person: Person) {
   </span>
 }
 
+// A slip in this menu would show a customer everyone's answers.
+fn give_role(person: Person, role: Role) {
+  detail = "Staff and admins can see every customer's details and answers."
+  if await dialog.confirm(
+    "Make {person.email} {role.name}?",
+    detail: detail,
+    accept: "Change the role",
+  ) {
+    await Server.people.set_role(person.id, role)
+  }
+}
+
 view PersonMenu(person: Person, is_admin: Bool) {
   <menus.Menu aria-label="Change {person.email}" class="ghost icon">
     view label() { <Icon name={icons.ellipsis}/> }
     for role in Role.all.filter(it => is_admin and it != person.role) key role {
-      <menus.MenuItem on.click={await Server.people.set_role(person.id, role)}>
-        "Make {role.name}"
-      </menus.MenuItem>
+      <menus.MenuItem on.click={await give_role(person, role)}>"Make {role.name}"</menus.MenuItem>
     }
     <menus.MenuItem on.click={await Server.people.set_disabled(person.id, not person.is_disabled)}>
       if person.is_disabled { "Enable" } else { "Disable" }

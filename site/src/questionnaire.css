@@ -17,3 +17,5 @@ legend { padding: 0; margin-bottom: 0.5rem }
 }
 .choice:hover { background: var(--muted) }
 .choice:has(:checked) { border-color: var(--ring); background: var(--selected) }
+
+@media (width < 40rem) { .choices { grid-template-columns: 1fr } }

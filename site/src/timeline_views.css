@@ -11,7 +11,7 @@ figcaption strong { font: 1.6rem var(--font-heading); color: var(--foreground) }
 .tick-labels span { justify-self: center; white-space: nowrap; font-size: 0.75rem; color: var(--muted-foreground) }
 .tick-labels span:last-child { justify-self: end }
 
-.steps { display: grid; grid-template-columns: repeat(auto-fit, minmax(13rem, 1fr)); align-items: start; gap: 0.75rem; margin: 0; padding: 0; list-style: none }
+.steps { display: grid; grid-template-columns: repeat(auto-fit, minmax(13rem, 1fr)); gap: 0.75rem; margin: 0; padding: 0; list-style: none }
 .steps > li { display: grid; align-content: start; gap: 0.25rem; margin: 0; padding: 1rem; border-radius: var(--radius); background: var(--muted) }
 .steps header { display: flex; justify-content: space-between; align-items: center; gap: 0.5rem }
 .steps h3, .steps p { margin: 0 }
