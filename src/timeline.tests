@@ -116,3 +116,29 @@ test "with two mattresses due, each form answers for its own" with scenarios, te
       == ["Happy", "Not yet", "Not yet", "Missed", "Unhappy", "Not yet"]
   })
 }
+
+test "a questionnaire that's left open past its window says that it was missed"
+    with scenarios, test_tabs {
+  play(() => {
+    ((admin, cloud), ann) = (open_shop(), joined("ann"))
+    _ = deliver(admin, "ann", cloud, "2027-02-16")
+    wait(14h + 58m)
+    tab = ann.open_tab("/")
+    fill_in(tab)
+    wait(2m)
+    expect becomes_true(10s, () => tab.count(css("form")) == 0)
+    expect tab.texts(css(".steps .marked")) == ["Missed", "Not yet", "Not yet"]
+  })
+}
+
+test "staff who have a mattress on trial can answer for it" with scenarios, test_tabs {
+  play(() => {
+    (admin, cloud) = open_shop()
+    _ = deliver(admin, "admin", cloud, "2027-02-20")
+    tab = admin.open_tab("/results")
+    tab.click("My trial")
+    fill_in(tab)
+    tab.click("Send my answers")
+    expect tab.texts(css(".steps .marked")) == ["Unhappy", "Not yet", "Not yet"]
+  })
+}

@@ -39,12 +39,16 @@ pub view Shell(children: view()) in Layout {
       </a>
       if @profile.is_staff {
         <nav>
-          <NavLink section="results"><Icon name={icons.chart_bar_stacked}/>"Results"</NavLink>
-          <NavLink section="deliveries"><Icon name={icons.truck}/>"Deliveries"</NavLink>
-          <NavLink section="models"><Icon name={icons.bed_double}/>"Models"</NavLink>
-          <NavLink section="people"><Icon name={icons.users}/>"People"</NavLink>
+          <NavLink href="/results" section="results">
+            <Icon name={icons.chart_bar_stacked}/>"Results"
+          </NavLink>
+          <NavLink href="/deliveries" section="deliveries">
+            <Icon name={icons.truck}/>"Deliveries"
+          </NavLink>
+          <NavLink href="/models" section="models"><Icon name={icons.bed_double}/>"Models"</NavLink>
+          <NavLink href="/people" section="people"><Icon name={icons.users}/>"People"</NavLink>
           if @profile.has_trial {
-            <NavLink section=""><Icon name={icons.moon}/>"My trial"</NavLink>
+            <NavLink href="/" section=""><Icon name={icons.moon}/>"My trial"</NavLink>
           }
         </nav>
       }
@@ -59,8 +63,9 @@ pub view Shell(children: view()) in Layout {
   </div>
 }
 
-view NavLink(section: Str, children: view()) {
-  <a href="/{section}" aria-current={if (router.segments().first() else "") == section { "page" }}>
+// `section` is how the path begins on the screens that the link leads to.
+view NavLink(section: Str, children: view(), ...a) {
+  <a aria-current={if (router.segments().first() else "") == section { "page" }} ...>
     children()
   </a>
 }
