@@ -1,5 +1,6 @@
 import calls { Seen }
 import server/access_test { Customer }
+import server/request_search
 import server/scenarios { anonymous }
 import server/two_worlds
 import ./account { joined, signed_in }
@@ -10,6 +11,7 @@ import ./people { invited }
 import ./returns { send_back }
 import ./survey { rate }
 import ./models { ListedModel }
+import ./reset
 
 // This fails if a user can see or change what's another's, or use what's only for staff. It finds
 // each export by itself.
@@ -49,7 +51,15 @@ test "no other customer can tell what someone has answered, or whether they have
     )
     expect bo.send(rate(anns, :week, :very_happy)) fails e and e.kind is :not_found
     bo.send(rate(bos, :week, :very_happy))
+    expect anonymous().send(Server.reset.set_password("a-guess", "a-password")) fails _
   })
+}
+
+// This sends generated requests, moves the clock and restarts the server. It fails at any 500,
+// which would mean that a rule stopped something that its mutation should have explained.
+test "no request breaks a rule" (seed: request_search.Seed) with scenarios {
+  set_time_limit(20m)
+  request_search.run(play, seed, set_up_users)
 }
 
 // List what a lower role may use after `except`, so that a route that's added later is refused too.
