@@ -14,7 +14,7 @@ test "a model's screen shows each stage's people, answers and comments" with sce
     tab = run_trials().0.open_tab("/results")
     tab.click("Cloud")
     expect tab.texts(css(".counts .marked")) == ["3 happy", "2 silent", "2 unhappy", "0 returned"]
-    expect counts_in(tab, ".questions") == "1 2 1 1 0 5 0 5 0 0"
+    expect counts_in(tab, ".questions") == "1 2 1 1 0 4 1 4 1 0"
     expect tab.texts(css(".quotes p")) == ["Like a plank."]
     expect tab.texts(css(".quotes small")) == ["cy · Very unhappy · Mar 1, 2027 · Returned"]
 

@@ -1,6 +1,7 @@
 import test_tabs { css }
 import server/scenarios { anonymous }
 import ./account { joined, signed_in }
+import ./deliveries { deliver, open_shop }
 import ./main { play }
 
 test "staff add, rename and remove models" with scenarios, test_tabs {
@@ -40,5 +41,16 @@ test "only staff can see or add models" with scenarios {
     expect ann.send(Server.models.list()) fails e and e.kind is :forbidden
     expect ann.send(Server.models.add("Cloud")) fails e and e.kind is :forbidden
     expect anonymous().send(Server.models.list()) fails e and e.kind is :signed_out
+  })
+}
+
+test "each model shows its deliveries, and only an unused one offers Remove"
+    with scenarios, test_tabs {
+  play(() => {
+    (admin, cloud) = open_shop()
+    _ = (deliver(admin, "ann", cloud, "2027-03-01"), admin.send(Server.models.add("Dune")))
+    tab = admin.open_tab("/models")
+    expect tab.texts(css("li small")) == ["1 delivery", "0 deliveries"]
+    expect tab.is_disabled("Remove Cloud") and not tab.is_disabled("Remove Dune")
   })
 }

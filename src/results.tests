@@ -1,5 +1,6 @@
 import test_tabs { css }
 import server/scenarios { TestClient, kill, start, wait }
+import ../share/questions { Answer }
 import ./account { joined, signed_in }
 import ./deliveries { deliver, open_shop }
 import ./main { play }
@@ -28,7 +29,8 @@ pub fn run_trials() -> (TestClient, Text) {
   joined("ann").send(rate(ann, :week, :very_happy))
   joined("bo").send(rate(bo, :week, :fairly_happy))
   joined("cy").send(rate(cy, :week, :very_unhappy, comment: "Like a plank."))
-  joined("di").send(rate(di, :week, :fairly_unhappy))
+  too_firm = Answer { rating: :fairly_unhappy, firmness: :too_firm, agreement: :unsure }
+  joined("di").send(Server.survey.answer(di, :week, too_firm))
   joined("flo").send(rate(flo, :week, :fairly_happy))
 
   wait(24h * 23)
@@ -109,6 +111,8 @@ test "the results draw each model's categories and bounds" with scenarios, test_
 
     bracket = tab.attribute(css("{month} .bracket"), "style") else ""
     expect bracket.contains("left: 33.33%") and bracket.contains("width: 16.67%")
+    week_bracket = css("[aria-label=Cloud] .stage-row:nth-of-type(1) .bracket")
+    expect tab.attribute(week_bracket, "style")?.contains("left: 42.86%") == true
     expect tab.attribute(css("{month} .usual-mark"), "style")?.contains("left: 66%") == true
 
     tab.click("Only finished trials")
