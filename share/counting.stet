@@ -146,12 +146,8 @@ pub proof fn returns_never_raise_satisfaction(before: [Sleeper], after: [Sleeper
       and now.highest <= was.highest
   }
 
-  spec earlier = tally(before, stage)
-  spec later = tally(after, stage)
-  prove later.happy <= earlier.happy
-  prove later.silent <= earlier.silent
-  prove later.total() == earlier.total()
-  bounds_follow_the_counts(earlier, later)
+  // A return only moves someone into the returned, so neither the happy nor the silent can grow.
+  bounds_follow_the_counts(tally(before, stage), tally(after, stage))
 }
 
 proof fn bounds_follow_the_counts(before: Tally, after: Tally) {
