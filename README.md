@@ -32,7 +32,7 @@ For any list of trials (share/counting.stet):
 
 ## What's only tested
 
-- Gathering a model's trials and answers from the store for those counts, and all that the page draws.
+- Gathering a model's trials and answers from the store for those counts, which ratings are happy, and all that the page draws.
 - Working out today's date in the company's time zone, and tying an account to its email address.
 - That customers can't see the results or each other's details. Names, addresses and answers on a trial are private rows, and the compiler checks that only three functions open them.
 - The emails, the history, unique order numbers, the wording of refusals, and what happens with races, lost replies and crashes.
