@@ -6,7 +6,7 @@ import unicode
 import zone { Zone }
 import server/members
 import server/private_rows { Private }
-import server/saved_state
+import server/saved_state { Tx }
 import server/store
 import ../share/stages { Stage }
 import ./roles { Role }
@@ -81,10 +81,18 @@ pub fn State.is_settled(self, id: Str, saved: Trial, now: Moment) -> Bool {
     or (has_opened and not saved.recorded.is_fresh(now))
 }
 
-// The address is one that the account's holder has to show is theirs before they can sign in.
-pub fn State.add_person(edit self, id: Str, name: PersonName, address: Str) {
+// The key is made from the account's own address, which its holder has to show is theirs before
+// they can sign in. Someone who is invited a second time already has theirs.
+pub fn State.add_person(edit self, tx: Tx, id: Str, name: PersonName) {
+  address = tx.members.get(id)?.name else panic("the account is added first")
   @names.put(id, name)
-  @customer_keys.put(id, trial.customer_key(address))
+  if not @customer_keys.has(id) { @customer_keys.insert(id, trial.customer_key(address)) }
+}
+
+pub fn State.remove_person(edit self, tx: Tx, id: Str) {
+  if tx.members.get(id) is not none { panic("the account is removed first") }
+  @names.remove(id)
+  @customer_keys.remove(id)
 }
 
 pub const database = saved_state.Database<State>.new()
@@ -106,7 +114,7 @@ pub State is saved_state.Stored {
 
   // This runs after every change, whichever mutation, job or sign-up made it. If a rule is broken,
   // nothing is saved. state.tests breaks each one on purpose.
-  fn rules(before: State, after: State, edit tx: saved_state.Tx) {
+  fn rules(before: State, after: State, edit tx: Tx) {
     // A new table won't compile until it's listed here, which is the time to give it a rule.
     State {
       time_zone: _,
@@ -118,14 +126,23 @@ pub State is saved_state.Stored {
       reminders: _,
     } = after
 
-    tx.guard_rule(
+    names_are_own = tx.keeps_rule(
       "only staff can set someone else's name",
       state_rules.names_are_own(before, after, tx),
     )
-    tx.guard_rule(
+    proved require names_are_own
+
+    addresses_are_fixed = tx.keeps_rule(
       "an account keeps the address that it began with",
       state_rules.addresses_are_fixed(before, after, tx),
     )
+    proved require addresses_are_fixed
+
+    keys_match_accounts = tx.keeps_rule(
+      "an account's key is that of the address that it signs in with",
+      state_rules.keys_match_accounts(before, after, tx),
+    )
+    proved require keys_match_accounts
 
     models_are_by_staff = tx.keeps_rule(
       "only staff can change the models",

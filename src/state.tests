@@ -19,13 +19,19 @@ fn trial_for(name: Str, delivered_on: Str) -> Trial {
   }
 }
 
+fn key_of(name: Str) -> Text { trial.customer_key("{name}@example.com") }
+
 // Ann's mattress was delivered on March 1, and recorded as that day began.
 fn sample_state() -> State {
   var sample = State {}
   sample.models.insert("cloud", Model { name: "Cloud" })
   sample.models.insert("dune", Model { name: "Dune" })
   sample.trials.insert("1", trial_for("ann", "2027-03-01"))
-  for name in ["ann", "bo", "sam"] { sample.add_person(name, name, "{name}@example.com") }
+  for name in ["ann", "bo", "sam"] {
+    sample.names.put(name, name)
+    sample.customer_keys.put(name, key_of(name))
+  }
+
   sample
 }
 
@@ -38,6 +44,10 @@ fn broken_rule_in(before: State, user_id: Str, on: Str, make_edit: fn(edit State
   role = if user_id == "sam" { Role.staff } else { Role.customer }
   var after = copy before, tx = saved_state.fake_tx(user_id, day(on).start_of_day(), role.rank())
   make_edit(edit after)
+  rule_broken_by(before, after, edit tx)
+}
+
+fn rule_broken_by(before: State, after: State, edit tx: Tx) -> Text {
   saved_state.run_rules(before, after, edit tx)
   if tx.broken_rule is some(rule) { "{rule.text()}" } else { "" }
 }
@@ -98,16 +108,40 @@ test "a return stays once it's 24 hours old" {
 }
 
 test "an account keeps the address that it began with" {
-  (taker, anns) = (each("bo", "sam"), "ann@example.com")
-  expect broken_rule(taker, "2027-03-01", db => db.add_person(taker, taker, anns))
-    .contains("address")
-  expect broken_rule("cy", "2027-03-01", db => db.add_person("cy", "Cy", "cy@example.com")) == ""
-  expect broken_rule("bo", "2027-03-01", db => db.customer_keys.remove("ann")).contains("address")
+  taker = each("bo", "sam")
+  expect broken_rule(taker, "2027-03-01", db => db.customer_keys.put(taker, key_of("ann")))
+    .contains("began with")
+  expect broken_rule("bo", "2027-03-01", db => db.customer_keys.remove("ann"))
+    .contains("began with")
+}
+
+// Returns the rule that's broken if Cy, who has an account, changes her key from `was` to `now`.
+fn broken_by_key(role: Role, was: Text?, now: Text?) -> Text {
+  var before = sample_state(), tx = saved_state.fake_tx("", Moment.epoch(), role.rank())
+  cy = members.add_account(edit tx, "Cy@example.com", members.no_password(), database).id
+  saved_state.act_as(edit tx, cy)
+  if was is some(key) { before.customer_keys.put(cy, key) }
+  var after = copy before
+  if now is some(key) { after.customer_keys.put(cy, key) } else { after.customer_keys.remove(cy) }
+  rule_broken_by(before, after, edit tx)
+}
+
+test "nobody takes another's address by removing their key and then adding one" {
+  role = each(Role.customer, Role.staff, Role.admin)
+  expect broken_by_key(role, none, key_of("cy")) == ""
+  expect broken_by_key(role, key_of("cy"), none).contains("signs in with")
+  expect broken_by_key(role, none, key_of("ann")).contains("signs in with")
+}
+
+test "a key goes once its account has, and isn't added without one" {
+  expect broken_rule("sam", "2027-03-01", db => db.customer_keys.remove("bo")) == ""
+  expect broken_rule("sam", "2027-03-01", db => db.customer_keys.put("cy", key_of("cy")))
+    .contains("signs in with")
 }
 
 fn force_answer(edit db: State, stage: Stage, owner: Str = "ann", rating: Rating = :very_unhappy) {
   given = SavedAnswer(Answer { rating, firmness: :too_firm, agreement: :no }, Moment.epoch())
-  db.answers.put(("1", Int(stage)), Private(trial.customer_key("{owner}@example.com"), given))
+  db.answers.put(("1", Int(stage)), Private(key_of(owner), given))
 }
 
 test "only its customer can answer for a mattress" {

@@ -3,6 +3,7 @@
 import server/saved_state { Tx }
 import ./roles { Role }
 import ./state { State }
+import ./trial
 
 fn is_staff(tx: Tx) -> Bool { tx.role >= Role.staff.rank() }
 
@@ -16,6 +17,14 @@ pub fn names_are_own(before: State, after: State, tx: Tx) -> Bool {
 pub fn addresses_are_fixed(before: State, after: State, tx: Tx) -> Bool {
   after.customer_keys.all_changes(before.customer_keys, (id, was, now) => {
     (was is none or now is none) and (id == tx.user_id or is_staff(tx))
+  })
+}
+
+// A key says whose mattresses an account may see and answer for. So it has to be made from the
+// address that the account signs in with, and can only go when the account does.
+pub fn keys_match_accounts(before: State, after: State, tx: Tx) -> Bool {
+  after.customer_keys.all_changes(before.customer_keys, (id, _, key) => {
+    key == tx.members.get(id).map(member => trial.customer_key(member.name))
   })
 }
 

@@ -5,7 +5,7 @@ import ../share/questions { Rating }
 import ./account { joined }
 import ./deliveries { deliver, open_shop }
 import ./main { play, play_in }
-import ./people { invited }
+import ./people { id_of, invited }
 import ./returns { send_back }
 
 pub fn rate(id: Str, stage: Stage, rating: Rating, comment: Str = "") -> ExportCall<()> {
@@ -76,6 +76,20 @@ test "a customer finds their trial whether they join later or are invited" with 
     (admin, cloud) = open_shop()
     id = deliver(admin, "ann", cloud, "2027-02-22")
     ann = if each(true, false) { joined("ANN") } else { invited("ann").0 }
+    ann.send(rate(id, :week, :fairly_unhappy))
+    expect rating_at(ann, :week) == :fairly_unhappy
+  })
+}
+
+test "a trial stays with its address when an invitation is repeated, or withdrawn" with scenarios {
+  play(() => {
+    (admin, cloud) = open_shop()
+    id = deliver(admin, "ann", cloud, "2027-02-22")
+    admin.send(Server.people.invite("Anne", "ann@example.com", :customer))
+    wait(1m)
+    is_withdrawn = each(true, false)
+    if is_withdrawn { admin.send(Server.people.withdraw(id_of(admin, "ann"))) }
+    ann = if is_withdrawn { joined("ann") } else { invited("ann").0 }
     ann.send(rate(id, :week, :fairly_unhappy))
     expect rating_at(ann, :week) == :fairly_unhappy
   })
