@@ -10,6 +10,9 @@ limits src/main.stet
   // A mattress belongs to an address, so an account's mustn't change.
   nobody may use server/members.set_name, server/members.change_name
   nobody may use saved_state.Tx.skip_proof
+  // Only a start can move the windows.
+  only src/company_zone may use src/state.State.set_time_zone
+  only src/main may use src/company_zone.stet
 
 // The sites that the page may load from or send to. It checks each address against this as it runs (stet doc NEEDS, Pages).
 limits site

@@ -48,7 +48,7 @@ pub ReminderIndexes is store.Indexes<Text, Reminder> {
 }
 
 pub type State {
-  pub time_zone: Text = "UTC",
+  pub readonly time_zone: Text = "UTC",
   pub names: store.Table<Text, PersonName> = store.Table(),    // by account id
   pub customer_keys: store.Table<Text, Text> = store.Table(),  // by account id
   pub models: store.Table<Text, Model, store.InMemory, ModelIndexes> = store.Table(),
@@ -66,6 +66,9 @@ pub State is store.Tables
 pub fn State.zone(self) -> Zone {
   tzdata.load(@time_zone) else panic("the zone was checked when it was saved")
 }
+
+// This moves every window, so package.stet only lets the server's start call it.
+pub fn State.set_time_zone(edit self, name: Str) { @time_zone = name }
 
 pub fn State.today(self, now: Moment) -> Date { @zone().to_local(now).date }
 
@@ -125,6 +128,12 @@ pub State is saved_state.Stored {
       answers: _,
       reminders: _,
     } = after
+
+    zone_is_by_settings = tx.keeps_rule(
+      "no user can change the time zone",
+      state_rules.zone_is_by_settings(before, after, tx),
+    )
+    proved require zone_is_by_settings
 
     names_are_own = tx.keeps_rule(
       "only staff can set someone else's name",

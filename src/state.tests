@@ -52,6 +52,12 @@ fn rule_broken_by(before: State, after: State, edit tx: Tx) -> Text {
   if tx.broken_rule is some(rule) { "{rule.text()}" } else { "" }
 }
 
+test "no user can change the time zone" {
+  expect broken_rule("", "2027-03-01", db => db.set_time_zone("Asia/Tokyo")) == ""
+  expect broken_rule(each("ann", "sam"), "2027-03-01", db => db.set_time_zone("Asia/Tokyo"))
+    .contains("time zone")
+}
+
 test "only staff can set someone else's name" {
   expect broken_rule(each("ann", "sam"), "2027-03-01", db => db.names.put("ann", "Ann")) == ""
   expect broken_rule("bo", "2027-03-01", db => db.names.put("ann", "Ann")).contains("name")

@@ -7,6 +7,11 @@ import ./trial
 
 fn is_staff(tx: Tx) -> Bool { tx.role >= Role.staff.rank() }
 
+// A job or a visitor has no user either. Only the limits in package.stet stop those.
+pub fn zone_is_by_settings(before: State, after: State, tx: Tx) -> Bool {
+  after.time_zone == before.time_zone or tx.user_id == ""
+}
+
 // ## People
 
 pub fn names_are_own(before: State, after: State, tx: Tx) -> Bool {
