@@ -6,7 +6,7 @@ import ./access
 import ./deliveries { Delivery, Shown }
 import ./reminders
 import ./state { State }
-import ./trial { Contact, Event, Stamp, Trial }
+import ./trial { Contact, Stamp, Trial }
 
 const settled = "This trial is under way, so it stays in the results with its date and its model."
 
@@ -34,10 +34,8 @@ export mutation correct(
   }
 
   deliveries.check_delivery(db, id, wanted, today)
-  for event in differences(was, wanted) {
-    corrected.note(Stamp { by: staff.id, at: tx.now }, event)
-  }
-
+  stamp = Stamp { by: tx.user_id, at: tx.now }
+  note_differences(edit corrected, file.trial, name != was.name, stamp)
   if delivered_on != was.delivered_on or email != was.email {
     reminders.schedule(edit db, id, corrected, tx.now)
   }
@@ -46,14 +44,12 @@ export mutation correct(
   wanted
 }
 
-fn differences(was: Delivery, now: Delivery) -> List<Event> {
-  var events = List<Event>()
-  if now.delivered_on != was.delivered_on { events.push(:date_changed(was.delivered_on)) }
-  if now.model_id != was.model_id { events.push(:model_changed) }
-  if now.email != was.email { events.push(:email_changed) }
-  if now.name != was.name { events.push(:name_changed) }
-  if now.order != was.order { events.push(:order_changed) }
-  events
+fn note_differences(edit now: Trial, was: Trial, is_renamed: Bool, stamp: Stamp) {
+  if now.delivered_on != was.delivered_on { now.note(stamp, :date_changed(was.delivered_on)) }
+  if now.model_id != was.model_id { now.note(stamp, :model_changed) }
+  if now.customer() != was.customer() { now.note(stamp, :email_changed) }
+  if is_renamed { now.note(stamp, :name_changed) }
+  if now.order != was.order { now.note(stamp, :order_changed) }
 }
 
 export mutation remove(staff: Staff, edit db: State, edit tx: Tx, seen: Seen<Shown>) {

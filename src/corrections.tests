@@ -120,6 +120,19 @@ test "staff correct a delivery, read its history and remove it" with scenarios, 
   })
 }
 
+test "a correction gives the history one line for each thing that it changes" with scenarios {
+  play(() => {
+    (admin, cloud) = open_shop()
+    (id, dune) = (deliver(admin, "ann", cloud, "2027-02-26"), admin.send(Server.models.add("Dune")))
+    correct_with(admin, id, _ => {})
+    correct_with(admin, id, it => { it = deliveries.delivery_to("amy", dune, "2027-02-27") })
+    expect admin.send(Server.deliveries.one(id)).history.map(line => line.event) == [
+      :delivered, :date_changed(day("2027-02-26")), :model_changed, :email_changed, :name_changed,
+      :order_changed,
+    ]
+  })
+}
+
 test "a correction from an old screen doesn't undo a colleague's" with scenarios {
   play(() => {
     (admin, cloud) = open_shop()

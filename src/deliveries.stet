@@ -66,12 +66,12 @@ export query one(staff: Staff, db: State, now: Now, id: Text) -> DeliveryPage {
   }
 }
 
-export mutation record(staff: Staff, edit db: State, edit tx: Tx, delivery: Delivery) -> Text {
+export mutation record(_: Staff, edit db: State, edit tx: Tx, delivery: Delivery) -> Text {
   id = tx.new_id()
   check_delivery(db, id, delivery, db.today(tx.now))
   Delivery { name, email: address, order, model_id, delivered_on } = delivery
   contact = Contact { name, email: address }.sealed()
-  recorded = Stamp { by: staff.id, at: tx.now }
+  recorded = Stamp { by: tx.user_id, at: tx.now }
   var started = Trial { order, model_id, delivered_on, contact, recorded }
   started.note(recorded, :delivered)
   reminders.schedule(edit db, id, started, tx.now)

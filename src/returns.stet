@@ -28,7 +28,7 @@ export mutation record(
     fail calls.invalid("That's before the mattress was delivered.", field: "returned_on")
   }
 
-  recorded = Stamp { by: staff.id, at: tx.now }
+  recorded = Stamp { by: tx.user_id, at: tx.now }
   var changed = Trial { ..file.trial, returned: Return { day: returned_on, reason, recorded } }
   changed.note(recorded, :returned(returned_on))
   db.trials.put(file.id, changed)
@@ -43,6 +43,6 @@ export mutation take_back(staff: Staff, edit db: State, edit tx: Tx, seen: Seen<
   }
 
   var changed = Trial { ..file.trial, returned: none }
-  changed.note(Stamp { by: staff.id, at: tx.now }, :return_taken_back)
+  changed.note(Stamp { by: tx.user_id, at: tx.now }, :return_taken_back)
   db.trials.put(file.id, changed)
 }

@@ -201,6 +201,18 @@ pub State is saved_state.Stored {
     )
     proved require customers_stay
 
+    history_only_grows = tx.keeps_rule(
+      "a history only gains lines, in the name of whoever adds them",
+      state_rules.history_only_grows(before, after, tx),
+    )
+    proved require history_only_grows
+
+    changes_are_noted = tx.keeps_rule(
+      "a change to a delivery is noted in its history",
+      state_rules.changes_are_noted(before, after),
+    )
+    proved require changes_are_noted
+
     answers_are_own = tx.keeps_rule(
       "only its customer can answer for a mattress",
       state_rules.answers_are_own(before, after, tx),

@@ -4,9 +4,12 @@
 import email { Email }
 import ../share/questions { Answer, Rating }
 import ../share/stages { Stage }
-import ./trial { Contact, Return, Stamp }
+import ./trial { Contact, Entry, Event, Return, Stamp }
 
 fn day(text: Str) -> Date { Date.parse(text) else panic("not a date") }
+
+// Sam's stamp as that day begins.
+fn stamp_on(on: Str) -> Stamp { Stamp { by: "sam", at: day(on).start_of_day() } }
 
 fn trial_for(name: Str, delivered_on: Str) -> Trial {
   address = Email.read("{name}@example.com") else panic("not an address")
@@ -15,7 +18,8 @@ fn trial_for(name: Str, delivered_on: Str) -> Trial {
     model_id: "cloud",
     delivered_on: day(delivered_on),
     contact: Contact { name, email: address }.sealed(),
-    recorded: Stamp { by: "sam", at: day(delivered_on).start_of_day() },
+    recorded: stamp_on(delivered_on),
+    history: [Entry { stamp: stamp_on(delivered_on), event: :delivered }],
   }
 }
 
@@ -85,9 +89,16 @@ test "a delivery always has its model" {
 }
 
 fn record_return(edit db: State, on: Str, recorded_on: Str) {
-  recorded = Stamp { by: "sam", at: day(recorded_on).start_of_day() }
   _ = db.trials.update("1", it => {
-    it.returned = Return { day: day(on), reason: :pain, recorded }
+    it.returned = Return { day: day(on), reason: :pain, recorded: stamp_on(recorded_on) }
+    it.note(stamp_on(recorded_on), :returned(day(on)))
+  })
+}
+
+fn take_back(edit db: State, on: Str) {
+  _ = db.trials.update("1", it => {
+    it.returned = none
+    it.note(stamp_on(on), :return_taken_back)
   })
 }
 
@@ -105,9 +116,10 @@ test "only staff record a return, with today's stamp and not before it happens" 
 test "a return stays once it's 24 hours old" {
   var before = sample_state()
   record_return(edit before, "2027-03-05", "2027-03-05")
-  (same_day, next_day, kept) = ("2027-03-05", "2027-03-06", trial_for("ann", "2027-03-01"))
-  expect broken_rule_in(before, "sam", same_day, db => db.trials.put("1", kept)) == ""
-  expect broken_rule_in(before, "sam", next_day, db => db.trials.put("1", kept)).contains("stays")
+  (same_day, next_day) = ("2027-03-05", "2027-03-06")
+  expect broken_rule_in(before, "sam", same_day, db => take_back(edit db, same_day)) == ""
+  expect broken_rule_in(before, "sam", next_day, db => take_back(edit db, next_day))
+    .contains("stays")
   expect broken_rule_in(before, "sam", next_day, db => db.trials.remove("1")).contains("stays")
   expect broken_rule_in(before, "sam", next_day, db => record_return(edit db, next_day, next_day))
     .contains("stays")
@@ -183,41 +195,98 @@ test "an answer is never changed or removed" {
   expect broken_rule_in(before, each("ann", "sam"), today, db => db.answers.remove(("1", 0))) != ""
 }
 
-fn change_trial(edit db: State, kind: Str) {
-  _ = db.trials.update("1", saved => {
-    match kind {
-      "date" => saved.delivered_on = day("2027-03-02")
-      "model" => saved.model_id = "dune"
-      "stamp" => saved.recorded.at = day("2027-03-07").start_of_day()
-      else => saved.contact = trial_for(kind, "2027-03-01").contact
+// Changes Ann's trial, or moves it to the customer that `kind` names. Returns the line for its
+// history.
+fn alter(edit saved: Trial, kind: Str) -> Event {
+  match kind {
+    "date" => {
+      saved.delivered_on = day("2027-03-02")
+      :date_changed(day("2027-03-01"))
     }
+    "model" => {
+      saved.model_id = "dune"
+      :model_changed
+    }
+    "order" => {
+      saved.order = "1042"
+      :order_changed
+    }
+    "stamp" => {
+      saved.recorded.at = day("2027-03-07").start_of_day()
+      :delivered
+    }
+    else => {
+      saved.contact = trial_for(kind, "2027-03-01").contact
+      :email_changed
+    }
+  }
+}
+
+// Returns the rule that's broken if Sam makes that change, and notes it as he should.
+fn broken_by_change(before: State, on: Str, kind: Str) -> Text {
+  broken_by_edit(before, on, saved => {
+    event = alter(edit saved, kind)
+    saved.note(stamp_on(on), event)
   })
+}
+
+fn broken_by_edit(before: State, on: Str, make_edit: fn(edit Trial)) -> Text {
+  broken_rule_in(before, "sam", on, db => { _ = db.trials.update("1", make_edit) })
 }
 
 test "a trial that's under way keeps its date and model" {
   kind = each("date", "model")
-  expect broken_rule("sam", "2027-03-07", db => change_trial(edit db, kind)) == ""
-  expect broken_rule("sam", "2027-03-08", db => change_trial(edit db, kind)).contains("under way")
-  expect broken_rule("sam", "2027-03-08", db => db.trials.remove("1")).contains("under way")
-  expect broken_rule("sam", "2027-03-07", db => change_trial(edit db, "stamp")).contains("the time")
-
   var before = sample_state()
+  expect broken_by_change(before, "2027-03-07", kind) == ""
+  expect broken_by_change(before, "2027-03-08", kind).contains("under way")
+  expect broken_rule("sam", "2027-03-08", db => db.trials.remove("1")).contains("under way")
+  expect broken_by_change(before, "2027-03-07", "stamp").contains("the time")
+
   if each(true, false) {
     force_answer(edit before, :week)
   } else {
     record_return(edit before, "2027-03-03", "2027-03-03")
   }
 
-  expect broken_rule_in(before, "sam", "2027-03-03", db => change_trial(edit db, kind))
-    .contains("under way")
+  expect broken_by_change(before, "2027-03-03", kind).contains("under way")
 }
 
 test "nobody takes over a customer's trial" {
-  expect broken_rule("sam", "2027-03-09", db => change_trial(edit db, "bo")) == ""
-  expect broken_rule("sam", "2027-03-09", db => change_trial(edit db, "sam")).contains("takes over")
+  var before = sample_state()
+  expect broken_by_change(before, "2027-03-09", "bo") == ""
+  expect broken_by_change(before, "2027-03-09", "sam").contains("takes over")
+
+  force_answer(edit before, :week)
+  expect broken_by_change(before, "2027-03-09", "bo").contains("takes over")
+}
+
+test "a history can't be emptied or rewritten, or given a line with a false stamp" {
+  (before, today) = (sample_state(), "2027-03-02")
+  forged = each(Stamp { ..stamp_on(today), by: "bo" }, stamp_on("2027-03-01"))
+  expect broken_by_edit(before, today, it => it.note(stamp_on(today), :name_changed)) == ""
+  expect broken_by_edit(before, today, it => it.history.clear()).contains("only gains")
+  expect broken_by_edit(before, today, it => { it.history[0].stamp = stamp_on(today) })
+    .contains("only gains")
+  expect broken_by_edit(before, today, it => it.note(forged, :name_changed)).contains("only gains")
+}
+
+test "a correction has to be noted, and an older line doesn't count" {
+  (today, kind) = ("2027-03-02", each("date", "model", "order", "bo"))
+  var before = sample_state(), scratch = trial_for("ann", "2027-03-01")
+  event = alter(edit scratch, kind)
+  _ = before.trials.update("1", it => it.note(stamp_on("2027-03-01"), event))
+  expect broken_by_change(before, today, kind) == ""
+  expect broken_by_edit(before, today, it => { _ = alter(edit it, kind) }).contains("is noted")
+}
+
+test "a delivery, a return and taking one back all have to be noted" {
+  today = "2027-03-02"
+  unnoted = Trial { ..trial_for("bo", today), history: [] }
+  expect broken_rule("sam", today, db => db.trials.put("2", unnoted)).contains("is noted")
 
   var before = sample_state()
-  force_answer(edit before, :week)
-  expect broken_rule_in(before, "sam", "2027-03-09", db => change_trial(edit db, "bo"))
-    .contains("takes over")
+  back = Return { day: day(today), reason: :pain, recorded: stamp_on(today) }
+  expect broken_by_edit(before, today, it => { it.returned = back }).contains("is noted")
+  record_return(edit before, today, today)
+  expect broken_by_edit(before, today, it => { it.returned = none }).contains("is noted")
 }

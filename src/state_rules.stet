@@ -3,7 +3,7 @@
 import server/saved_state { Tx }
 import ./roles { Role }
 import ./state { State }
-import ./trial
+import ./trial { Event, Stamp, Trial }
 
 fn is_staff(tx: Tx) -> Bool { tx.role >= Role.staff.rank() }
 
@@ -97,6 +97,41 @@ pub fn returns_stay(before: State, after: State, tx: Tx) -> Bool {
     back = was?.returned else return true
     now?.returned == back or tx.now < back.recorded.at + 24h
   })
+}
+
+// ## Histories
+
+pub fn history_only_grows(before: State, after: State, tx: Tx) -> Bool {
+  after.trials.all_changes(before.trials, (_, was, now) => {
+    changed = now else return true
+    kept = was?.history else []
+    changed.history.size >= kept.size
+      and changed.history[..kept.size] == kept[..]
+      and changed.history[kept.size..].all(it => it.stamp == Stamp { by: tx.user_id, at: tx.now })
+  })
+}
+
+// A rule can't read a customer's name, which is private, so a change to that is left out.
+pub fn changes_are_noted(before: State, after: State) -> Bool {
+  after.trials.all_changes(before.trials, (_, was, now) => {
+    changed = now else return true
+    saved = was else return changed.history.any(it => it.event is :delivered)
+    (changed.delivered_on == saved.delivered_on
+        or has_gained(saved, changed, :date_changed(saved.delivered_on)))
+      and (changed.model_id == saved.model_id or has_gained(saved, changed, :model_changed))
+      and (changed.order == saved.order or has_gained(saved, changed, :order_changed))
+      and (changed.contact.owner == saved.contact.owner
+        or has_gained(saved, changed, :email_changed))
+      and (changed.returned == saved.returned or match changed.returned {
+        some(back) => has_gained(saved, changed, :returned(back.day))
+        none => has_gained(saved, changed, :return_taken_back)
+      })
+  })
+}
+
+fn has_gained(was: Trial, now: Trial, event: Event) -> Bool {
+  now.history.size > was.history.size
+    and now.history[was.history.size..].any(it => it.event == event)
 }
 
 // ## Answers
