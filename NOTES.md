@@ -36,7 +36,7 @@ The brief doesn't settle these. Each has the answer that the app gives today.
 ## Other rules
 - "Very happy" and "Fairly happy" count as happy, and the other two ratings as unhappy. There's no middle rating.
 - Days begin at midnight in the company's time zone, wherever the customer is.
-- The lowest satisfaction is rounded down and the highest up. If nobody is silent there's one figure, which is rounded down.
+- The lowest satisfaction is rounded down and the highest up, even if nobody is silent, so 2 happy of 3 shows as "66% to 67%". There's one figure only when it's exact.
 - A trial is one mattress. Two mattresses on one order need two order numbers, such as 1042 and 1042-B, and an exchange is a return and a new delivery.
 - A delivery that's recorded late counts as silent for the windows that it missed. One that's dated before 2000 is refused as a typing mistake.
 - Capital letters make no difference to an email address, an order number or a model's name.

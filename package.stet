@@ -17,6 +17,8 @@ limits src/main.stet
 // The sites that the page may load from or send to. It checks each address against this as it runs (stet doc NEEDS, Pages).
 limits site
   may connect to self
+  // The page prints satisfaction by share/figures.stet, whose text is proved.
+  only share/ may use share/counting.Tally.bounds
 
 ui site/
 shared share/  // Both the server and the page may import these files, so anyone can read them.

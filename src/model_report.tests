@@ -1,5 +1,5 @@
 import test_tabs { BrowserTab, css }
-import server/scenarios
+import server/scenarios { wait }
 import ../share/counting { Category }
 import ./account { joined }
 import ./deliveries { deliver, open_shop }
@@ -44,6 +44,22 @@ test "the slider runs from the lowest satisfaction to the highest" with scenario
     expect tab.is_visible("42.9% satisfied, or 3 of 7")
     tab.click("Only finished trials")
     expect tab.is_visible("50% satisfied, or 3 of 6") and tab.is_visible("3 returns so far")
+  })
+}
+
+test "with nobody silent, the range that's shown still holds the exact figure"
+    with scenarios, test_tabs {
+  play(() => {
+    (admin, cloud) = open_shop()
+    for name in ["ann", "bo", "cy"] {
+      id = deliver(admin, name, cloud, "2027-02-16")
+      joined(name).send(rate(id, :week, if name == "cy" { :very_unhappy } else { :very_happy }))
+    }
+
+    wait(24h)
+    tab = admin.open_tab("/results/{cloud}")
+    expect tab.texts(css(".bounds")) == ["66% to 67%"]
+    expect tab.is_visible("66.7% satisfied, or 2 of 3")
   })
 }
 

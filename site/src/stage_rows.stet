@@ -1,5 +1,6 @@
 // The main drawing, which is a bar for each stage with all four categories in it.
 import ../../share/counting { Category, Tally }
+import ../../share/figures
 import ../../src/results { StageResult }
 
 pub view StageRows(by_stage: List<StageResult>) {
@@ -19,7 +20,7 @@ view StageRow(counts: StageResult) {
     } else {
       <Bar tally={counts.tally}/>
       <div class="figures">
-        <strong class="bounds">{bounds_text(counts.tally)}</strong>
+        <strong class="bounds">{figures.satisfaction(counts.tally)}</strong>
         if counts.tally.usual_score() is some(score) {
           <small class="muted usual-score">"Answers alone say {score}%"</small>
         }
@@ -74,11 +75,6 @@ fn has_room_for_count(tally: Tally, category: Category) -> Bool {
 
 fn spoken(tally: Tally) -> Text {
   Category.all.map(category => "{tally.count(category)} {category.name}").join(", ")
-}
-
-fn bounds_text(tally: Tally) -> Text {
-  bounds = tally.bounds() else return ""
-  if tally.silent == 0 { "{bounds.lowest}%" } else { "{bounds.lowest}% to {bounds.highest}%" }
 }
 
 fn counted_text(counts: StageResult) -> Text {

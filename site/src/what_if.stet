@@ -1,6 +1,6 @@
 // Lets staff try out what the silent customers might think, and see what satisfaction would be.
-import locale
 import ../../share/counting { Category, Tally }
+import ../../share/figures
 
 // Any more wouldn't fit on a phone, and the bars above show the same counts.
 const max_dots = 400
@@ -15,7 +15,7 @@ pub view WhatIf(tally: Tally) {
   <div class="what-if night-sky dark">
     <div class="stack">
       <p class="verdict">
-        <strong>{locale.percent(F64(@happy) / F64(tally.total()), max_decimals: 1)}</strong>
+        <strong>{figures.satisfaction_if(tally, @supposed)}</strong>
         " satisfied, or {@happy.with_commas()} of {tally.total().with_commas()}"
       </p>
       if tally.silent == 0 {
