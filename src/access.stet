@@ -6,6 +6,7 @@ import time { Date }
 import server/backend { Staff, User }
 import server/private_rows
 import ../share/stages { Stage }
+import ./census
 import ./state { Model, State }
 import ./trial { Trial }
 import ./trial_file { TrialFile }
@@ -29,8 +30,21 @@ pub fn all_files(db: State, staff: Staff, today: Date) -> List<TrialFile> {
 }
 
 pub fn files_of_model(db: State, staff: Staff, model_id: Str, today: Date) -> List<TrialFile> {
-  rows = db.trials.all_with_key(it => it.model, model_id)
-  rows.map(row => open_for_staff(db, staff, row.key(), row.value(), today))
+  spec trials = census.trials_of(db, model_id)
+  claim result.size == trials.size
+  claim every i, (id, saved) in trials { result[i].counts_as(db, id, saved, today) }
+
+  rows_of_model(db, model_id).map(((id, saved)) => open_for_staff(db, staff, id, saved, today))
+}
+
+fn rows_of_model(db: State, model_id: Str) -> List<(Text, Trial)> {
+  claim identical(result[..], census.trials_of(db, model_id))
+
+  rows = db.trials.all_with_key(it => it.model, model_id).to_list()
+
+  // The index and the table both give the rows in the order of their ids.
+  proof same_members_sorted(rows, census.trials_of(db, model_id), (a, b) => a.0 < b.0)
+  rows
 }
 
 // Staff may read every trial.

@@ -42,6 +42,10 @@ export query one(
   stage: Stage,
   finished_only: Bool,
 ) -> Report {
+  claim if succeeds {
+    result.summary.is_true_of(db, id, db.today(now), finished_only)
+  }
+
   name = access.model(db, staff, id).name
   files = results.chosen_files(db, staff, id, db.today(now), finished_only)
   reasons = files.filter_map(file => file.trial.returned?.reason)

@@ -3,6 +3,7 @@ import time { Date }
 import server/private_rows { Reader }
 import ../share/counting { Mood, Sleeper }
 import ../share/stages { Stage }
+import ./census
 import ./state { State }
 import ./trial { Contact, SavedAnswer, Trial }
 
@@ -13,10 +14,12 @@ pub data TrialFile {
   model: Text,
   night: Int,
   answers: List<SavedAnswer?>,  // one for each stage
-}
+} where answers.size == Stage.all.size
 
 // Returns none if the reader is someone else's.
 pub fn open(db: State, reader: Reader, id: Str, saved: Trial, today: Date) -> TrialFile? {
+  claim if result is some(file) { file.counts_as(db, id, saved, today) }
+
   contact = try saved.contact.read(reader)
   TrialFile {
     id,
@@ -44,5 +47,12 @@ pub fn TrialFile.sleeper(self) -> Sleeper {
     week: @mood(:week),
     month: @mood(:month),
     three_months: @mood(:three_months),
+  }
+}
+
+// Whether the counts will see this file as the saved trial that it's from.
+pub spec fn TrialFile.counts_as(self, db: State, id: Text, saved: Trial, today: Date) -> Bool {
+  @night == census.nights(saved, today) and every stage: Stage {
+    @sleeper().category(stage) == census.category_of(db, id, saved, today, stage)
   }
 }
