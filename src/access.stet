@@ -84,14 +84,16 @@ pub fn open_for_customer(db: State, user: User, id: Str, saved: Trial, today: Da
   trial_file.open(db, private_rows.read_as(key), id, saved, today)
 }
 
+pub spec fn may_answer(db: State, user_id: Str, id: Str, stage: Stage, today: Date) -> Bool {
+  db.trials.get(id) is some(it)
+    and db.customer_keys.get(user_id) == it.contact.owner
+    and it.returned is none
+    and not db.answers.has((id, Int(stage)))
+    and stages.open_stage(today.day_number() - it.delivered_on.day_number()) == stage
+}
+
 pub fn trial_to_answer(db: State, user_id: Str, id: Str, stage: Stage, today: Date) -> Trial {
-  // `State.rules` would hold if every answer were refused, so this says just when one is taken.
-  claim succeeds
-    == (db.trials.get(id) is some(it)
-      and db.customer_keys.get(user_id) == it.contact.owner
-      and it.returned is none
-      and not db.answers.has((id, Int(stage)))
-      and stages.open_stage(today.day_number() - it.delivered_on.day_number()) == stage)
+  claim succeeds == may_answer(db, user_id, id, stage, today)
 
   // A stranger is told the same as if there were no such trial.
   missing = "That mattress isn't on your account."

@@ -67,6 +67,26 @@ export query one(staff: Staff, db: State, now: Now, id: Text) -> DeliveryPage {
 }
 
 export mutation record(_: Staff, edit db: State, edit tx: Tx, delivery: Delivery) -> Text {
+  spec is_new_order = every id: Text {
+    (old db).trials.row(id) is not some(other)
+      or unicode.name_key(other.order) != unicode.name_key(delivery.order)
+  }
+
+  claim succeeds
+    == (is_new_order
+      and (old db).models.has(delivery.model_id)
+      and delivery.delivered_on.year >= 2000
+      and delivery.delivered_on <= (old db).today(tx.now))
+  claim if succeeds {
+    db.trials.differs_only_at(old db.trials, result)
+      and (old db).trials.row(result) is none
+      and db.trials.row(result) is some(saved)
+      and (saved.order, saved.model_id, saved.delivered_on)
+        == (delivery.order, delivery.model_id, delivery.delivered_on)
+      and saved.contact.owner == trial.customer_key("{delivery.email}")
+      and saved.returned is none
+  }
+
   id = tx.new_id()
   check_delivery(db, id, delivery, db.today(tx.now))
   Delivery { name, email: address, order, model_id, delivered_on } = delivery

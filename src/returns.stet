@@ -16,6 +16,21 @@ export mutation record(
   returned_on: Date,
   reason: ReturnReason,
 ) {
+  // A return that was refused, or saved with another date, would flatter the results.
+  spec id = seen.value.id
+  spec day = (old db).today((old tx).now)
+  claim succeeds
+    == ((old db).trials.row(id) is some(was)
+      and was.returned is none
+      and was.delivered_on <= returned_on <= day
+      and seen.value == deliveries.shown(access.open_for_staff(old db, staff, id, was, day)))
+  claim if succeeds {
+    db.trials.differs_only_at(old db.trials, id)
+      and db.trials.row(id) is some(saved)
+      and saved.returned is some(back)
+      and (back.day, back.reason) == (returned_on, reason)
+  }
+
   today = db.today(tx.now)
   file = access.file(db, staff, seen.value.id, today)
   if file.trial.returned is not none { fail calls.invalid("That return is already recorded.") }

@@ -81,6 +81,12 @@ test "only staff can record a delivery, and not before it happens" {
   expect broken_rule("sam", "2027-03-01", db => db.trials.put("2", saved)).contains("future")
 }
 
+test "the store itself refuses an order number twice, whatever its capitals" {
+  trials = sample_state().trials
+  expect trials.has_conflict("2", Trial { ..trial_for("bo", "2027-03-01"), order: "ANN" })
+  expect not trials.has_conflict("2", trial_for("bo", "2027-03-01"))
+}
+
 test "a delivery always has its model" {
   stray = Trial { ..trial_for("bo", "2027-03-01"), model_id: "gone" }
   expect broken_rule("sam", "2027-03-01", db => db.trials.put("2", stray)).contains("model exists")

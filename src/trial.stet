@@ -48,6 +48,11 @@ pub data Trial {
   history: List<Entry> = [],
 } where returned is not some(back) or delivered_on <= back.day
 
+// So that the `where` above can't be dropped unnoticed.
+pub proof fn no_return_comes_before_its_delivery(saved: Trial) {
+  claim if saved.returned is some(back) { saved.delivered_on <= back.day }
+}
+
 // A delivery is usually recorded before its customer has an account, so it belongs to their email
 // address. Any code can read a private row's owner, so that's the address's hash.
 pub fn customer_key(address: Str) -> Text { codec.hex(sha256.sha256(address.lower_ascii())) }
