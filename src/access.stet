@@ -66,14 +66,35 @@ pub fn check_may_reassign(db: State, staff_id: Str, id: Str, new_customer: Str) 
 
 // ## Customers
 
+pub spec fn trials_owned(db: State, key: Str) -> [(Text, Trial)] {
+  db.trials.entries().filter(row => row.1.contact.owner == key)
+}
+
 pub fn has_own_trial(db: State, user: User) -> Bool {
-  db.customer_keys.get(user.id) is some(key) and db.trials.count_by(it => it.customer, key) > 0
+  claim result == (db.customer_keys.row(user.id) is some(key) and trials_owned(db, key).size > 0)
+
+  key = db.customer_keys.get(user.id) else return false
+  spec own = db.trials.rows_with(it => it.customer, key)
+  prove if own.size() > 0 {
+    own.has(own.keys()[0]) and db.trials.row(own.keys()[0])?.contact.owner == key
+  }
+
+  db.trials.count_by(it => it.customer, key) > 0
 }
 
 pub fn own_files(db: State, user: User, today: Date) -> List<TrialFile> {
   key = db.customer_keys.get(user.id) else return []
+  rows_of_customer(db, key).map(((id, saved)) => {
+    open_for_customer(db, user, id, saved, today) else panic("the trial is the user's own")
+  })
+}
+
+fn rows_of_customer(db: State, key: Str) -> List<(Text, Trial)> {
+  claim identical(result[..], trials_owned(db, key))
+
   rows = db.trials.all_with_key(it => it.customer, key).to_list()
-  rows.filter_map(((id, saved)) => open_for_customer(db, user, id, saved, today))
+  proof same_members_sorted(rows, trials_owned(db, key), (a, b) => a.0 < b.0)
+  rows
 }
 
 // Returns none if the trial is someone else's.

@@ -5,13 +5,14 @@ import server/scenarios { anonymous }
 import server/two_worlds
 import ./account { joined, signed_in }
 import ./corrections { correct_with }
-import ./deliveries { Delivery, deliver, open_shop, seen_now }
+import ./deliveries { Delivery, day, deliver, open_shop, seen_now }
 import ./main { play }
 import ./people { invited }
 import ./returns { send_back }
 import ./survey { rate }
 import ./models { ListedModel }
 import ./reset
+import ./model_report
 
 // This fails if a user can see or change what's another's, or use what's only for staff. It finds
 // each export by itself.
@@ -50,6 +51,30 @@ test "no other customer can tell what someone has answered, or whether they have
       () => ann.post_call(rate(anns, :week, :very_unhappy, comment: "My back hurts")),
     )
     expect bo.send(rate(anns, :week, :very_happy)) fails e and e.kind is :not_found
+    bo.send(rate(bos, :week, :very_happy))
+    expect anonymous().send(Server.reset.set_password("a-guess", "a-password")) fails _
+  })
+}
+
+test "no other customer can tell that someone has returned their mattress" with scenarios {
+  set_time_limit(5m)
+  two_worlds.run(play, worlds => {
+    ((admin, cloud), bo) = (open_shop(), joined("bo"))
+    (anns, bos) =
+      (deliver(admin, "ann", cloud, "2027-02-22"), deliver(admin, "bo", cloud, "2027-02-22"))
+    seen = seen_now(admin, anns)
+    returning = Server.returns.record(seen, day("2027-02-27"), :pain)
+    _ = worlds.secretly(
+      owner: admin,
+      outsiders: [bo, anonymous()],
+      () => admin.post_call(returning),
+    )
+    for outsider in [copy bo, anonymous()] {
+      expect outsider.send(rate(anns, :week, :very_happy)) fails _
+      expect outsider.send(Server.returns.take_back(seen)) fails _
+      expect outsider.send(Server.model_report.one(cloud, :week, false)) fails _
+    }
+
     bo.send(rate(bos, :week, :very_happy))
     expect anonymous().send(Server.reset.set_password("a-guess", "a-password")) fails _
   })

@@ -7,9 +7,14 @@ import ./access
 import ./state { State }
 import ./timeline { Timeline }
 import ./trial { SavedAnswer }
+import ./trial_file { TrialFile }
 
 export query mine(user: User, db: State, now: Now) -> List<Timeline> {
-  var courses = access.own_files(db, user, db.today(now)).map(timeline.of)
+  newest_first(access.own_files(db, user, db.today(now)))
+}
+
+fn newest_first(files: [TrialFile]) -> List<Timeline> {
+  var courses = files.map(timeline.of)
   courses.sort_by(course => course.night)
   courses
 }
