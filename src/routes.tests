@@ -1,0 +1,272 @@
+// Runs generated actions on both the server and a plain list of trials, and compares the two after
+// each one. The list is written from NOTES.md, and calls none of the server's code.
+import calls
+import time { Date }
+import server/scenarios { TestClient, kill, start, wait }
+import ../share/counting { Category, Tally }
+import ../share/questions { Rating }
+import ../share/stages { Stage }
+import ./account { joined, signed_in }
+import ./corrections { correct_with, reassign }
+import ./deliveries { Delivery, delivery_to, seen_now }
+import ./main { play }
+import ./returns { send_back }
+import ./survey { rate }
+
+// The admin has a mattress too.
+type Person = ann | bo | admin
+
+// These are at the windows' edges.
+table Age     | nights: Int {
+  tomorrow    | -1
+  today       | 0
+  before_week | 6
+  week_start  | 7
+  week_end    | 13
+  month_start | 30
+  month_end   | 43
+  last_start  | 90
+  last_end    | 100
+  finished    | 101
+}
+
+table Pause | hours: Int {
+  half_day  | 12
+  day       | 24
+  week      | 168
+  month     | 720
+}
+
+// Each u8 picks one of the trials.
+type Action =
+  | deliver(Person, is_cloud: Bool, Age)
+  | answer_what_is_due(u8, Rating)
+  | answer(u8, Person, Stage)
+  | send_back(u8, Age)
+  | take_back(u8)
+  | change_date(u8, Age)
+  | change_model(u8)
+  | change_customer(u8, Person)
+  | remove(u8)
+  | pause(Pause)
+  | crash
+
+type Actions = List<Action> where it.size <= 24
+
+// Days and hours are counted from midnight on the scene's first day.
+data PlainReturn { day: Int, recorded_hour: Int }
+
+data PlainTrial {
+  id: Text,
+  customer: Person,
+  is_cloud: Bool,
+  day: Int,
+  recorded_hour: Int,
+  returned: PlainReturn? = none,
+  ratings: List<Rating?> = [none, none, none],
+}
+
+const windows: [(Int, Int)] = [(7, 13), (30, 43), (90, 100)]
+
+type Shop {
+  clients: List<TestClient>,  // by Person
+  cloud: Text,
+  dune: Text,
+  hour: Int = 9,
+  orders: Int = 0,
+  trials: List<PlainTrial> = [],
+}
+
+fn date_of(day: Int) -> Date { deliveries.day("2027-03-01").plus_days(day) else never }
+
+fn Shop.today(self) -> Int { @hour / 24 }
+
+fn Shop.staff(self) -> TestClient { @clients[Int(Person.admin)] }
+
+fn Shop.model_id(self, is_cloud: Bool) -> Text {
+  if is_cloud { @cloud } else { @dune }
+}
+
+fn Shop.open_stage(self, plain: PlainTrial) -> Stage? {
+  night = @today() - plain.day
+  Stage.all.first_where(stage => windows[Int(stage)].0 <= night <= windows[Int(stage)].1)
+}
+
+fn Shop.may_undo(self, plain: PlainTrial) -> Bool {
+  plain.ratings.all(it => it is none)
+    and plain.returned is none
+    and (@today() - plain.day < 7 or @hour - plain.recorded_hour < 24)
+}
+
+fn Shop.category(self, plain: PlainTrial, stage: Stage) -> Category? {
+  last_day = plain.day + windows[Int(stage)].1
+  if @today() <= last_day { return none }
+  if plain.returned is some(back) and back.day <= last_day { return :returned }
+  match plain.ratings[Int(stage)] {
+    none => :silent
+    some(:very_happy) | some(:fairly_happy) => :happy
+    else => :unhappy
+  }
+}
+
+// Makes a call, and expects it to be taken if it's allowed and to be refused with a reason if not.
+fn attempt(is_allowed: Bool, call: fn() fails calls.CallError) -> Bool {
+  if is_allowed {
+    expect call() succeeds
+  } else {
+    expect call() fails e and e.kind is :invalid | :forbidden | :not_found
+  }
+
+  is_allowed
+}
+
+fn Shop.deliver(edit self, customer: Person, is_cloud: Bool, age: Age) {
+  (day, staff) = (@today() - age.nights, @staff())
+  @orders += 1
+  delivery = delivery_to(customer.name, @model_id(is_cloud), "{date_of(day)}")
+  recording = Server.deliveries.record(Delivery { ..delivery, order: "{@orders}" })
+  var id = ""
+  if attempt(age.nights >= 0, () => { id = staff.send(recording) }) {
+    @trials.push(PlainTrial { id, customer, is_cloud, day, recorded_hour: @hour })
+  }
+}
+
+fn Shop.answer(edit self, at: Int, person: Person, stage: Stage, rating: Rating) {
+  plain = copy @trials[at]
+  is_allowed = person == plain.customer
+    and @open_stage(plain) == stage
+    and plain.returned is none
+    and plain.ratings[Int(stage)] is none
+  if attempt(is_allowed, () => @clients[Int(person)].send(rate(plain.id, stage, rating))) {
+    @trials[at].ratings[Int(stage)] = rating
+  }
+}
+
+fn Shop.act_on(edit self, at: Int, action: Action) {
+  (plain, staff) = (copy @trials[at], @staff())
+  id = copy plain.id
+  match action {
+    :answer_what_is_due(_, rating) =>
+      @answer(at, plain.customer, @open_stage(plain) else :week, rating)
+    :answer(_, person, stage) => @answer(at, person, stage, :very_happy)
+    :send_back(_, age) => {
+      day = plain.day + age.nights
+      is_allowed = plain.returned is none and plain.day <= day <= @today()
+      if attempt(is_allowed, () => send_back(staff, id, "{date_of(day)}")) {
+        @trials[at].returned = PlainReturn { day, recorded_hour: @hour }
+      }
+    }
+    :take_back(_) => {
+      is_allowed = plain.returned is some(back) and @hour - back.recorded_hour < 24
+      if attempt(is_allowed, () => staff.send(Server.returns.take_back(seen_now(staff, id)))) {
+        @trials[at].returned = none
+      }
+    }
+    :change_date(_, age) => {
+      day = @today() - age.nights
+      is_allowed = day == plain.day or (@may_undo(plain) and age.nights >= 0)
+      if attempt(is_allowed, () => correct_with(staff, id, it => {
+        it.delivered_on = date_of(day)
+      })) {
+        @trials[at].day = day
+      }
+    }
+    :change_model(_) => {
+      other = @model_id(not plain.is_cloud)
+      if attempt(@may_undo(plain), () => correct_with(staff, id, it => { it.model_id = other })) {
+        @trials[at].is_cloud = not plain.is_cloud
+      }
+    }
+    :change_customer(_, person) => {
+      is_allowed =
+        person == plain.customer or (person is not :admin and plain.ratings.all(it => it is none))
+      if attempt(is_allowed, () => reassign(staff, id, person.name)) {
+        @trials[at].customer = person
+      }
+    }
+    :deliver(_, _, _) | :pause(_) | :crash => never
+    :remove(_) => {
+      removing = Server.corrections.remove(seen_now(staff, id))
+      if attempt(@may_undo(plain), () => staff.send(removing)) { _ = @trials.remove(at) }
+    }
+  }
+}
+
+fn Shop.act(edit self, action: Action) {
+  match action {
+    :deliver(customer, is_cloud, age) => @deliver(customer, is_cloud, age)
+    :pause(pause) => {
+      wait(1h * pause.hours)
+      @hour += pause.hours
+      @clients = Person.all.map(person => signed_in(person.name))
+    }
+    :crash => {
+      kill()
+      start([])
+    }
+    :answer_what_is_due(pick, _)
+        | :answer(pick, _, _)
+        | :send_back(pick, _)
+        | :take_back(pick)
+        | :change_date(pick, _)
+        | :change_model(pick)
+        | :change_customer(pick, _)
+        | :remove(pick) => {
+      if not @trials.is_empty() { @act_on(Int(pick) % @trials.size, action) }
+    }
+  }
+}
+
+fn Shop.expect_same_results(self, finished_only: Bool) {
+  for model in @staff().send(Server.results.overview(finished_only)) {
+    chosen = @trials.filter(it => {
+      @model_id(it.is_cloud) == model.id and (not finished_only or @today() - it.day > 100)
+    })
+
+    for stage in Stage.all {
+      (found, categories) = (model.by_stage[Int(stage)], chosen.map(it => @category(it, stage)))
+      expect found.to_come == categories.count(it => it is none)
+      expect found.tally == Tally {
+        happy: categories.count(it => it == :happy),
+        silent: categories.count(it => it == :silent),
+        unhappy: categories.count(it => it == :unhappy),
+        returned: categories.count(it => it == :returned),
+      }
+    }
+  }
+}
+
+fn Shop.expect_same_trials(self, person: Person) {
+  courses = @clients[Int(person)].send(Server.survey.mine())
+  own = @trials.filter(it => it.customer == person)
+  expect courses.map(it => it.id).sorted() == own.map(it => it.id).sorted()
+  for plain in own {
+    course = courses.first_where(it => it.id == plain.id) else never
+    expect course.night == @today() - plain.day
+    expect course.steps.map(step => step.answer?.rating) == plain.ratings
+    for step in course.steps {
+      is_due = @open_stage(plain) == step.stage and plain.returned is none and step.answer is none
+      expect (step.reached is :due) == is_due
+    }
+  }
+}
+
+fn compare(actions: [Action]) {
+  play(() => {
+    (admin, cloud) = deliveries.open_shop()
+    dune = admin.send(Server.models.add("Dune"))
+    var shop = Shop { clients: [joined("ann"), joined("bo"), admin], cloud, dune }
+    shop.deliver(:ann, true, :week_end)
+    shop.deliver(:bo, true, :month_end)
+    for action in actions {
+      shop.act(action)
+      for finished_only in [false, true] { shop.expect_same_results(finished_only) }
+      for person in Person.all { shop.expect_same_trials(person) }
+    }
+  })
+}
+
+test "the server agrees with a plain list of trials" (actions: Actions) with scenarios {
+  set_time_limit(5m)
+  compare(actions)
+}
