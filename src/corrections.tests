@@ -1,4 +1,5 @@
 import email { Email }
+import tasks
 import test_tabs { css }
 import server/scenarios { TestClient, wait }
 import ./account { joined }
@@ -7,6 +8,7 @@ import ./main { play }
 import ./models
 import ./returns { send_back }
 import ./survey { rate }
+import ./results
 
 pub fn correct_with(staff: TestClient, id: Str, make_edit: fn(edit Delivery)) {
   was = copy seen_now(staff, id).value.delivery
@@ -142,5 +144,35 @@ test "a correction from an old screen doesn't undo a colleague's" with scenarios
     stale = Server.corrections.correct(id, Edit.of(was, Delivery { ..was, order: "1024" }))
     expect admin.send(stale) fails e and e.code == "changed_elsewhere"
     expect seen_now(admin, id).value.delivery.order == "1042"
+  })
+}
+
+test "if an answer comes as staff remove or move its delivery, just one of them succeeds"
+    with scenarios {
+  play(() => {
+    ((admin, cloud), ann, amy) = (open_shop(), joined("ann"), joined("amy"))
+    (id, is_removal) = (deliver(admin, "ann", cloud, "2027-02-16"), each(true, false))
+    seen = seen_now(admin, id)
+    moving = Edit.of(seen.value.delivery, deliveries.delivery_to("amy", cloud, "2027-02-16"))
+    statuses = simulate(only: [], () => tasks.map_index(2, i => {
+      if i == 0 {
+        return ann.post_call(rate(id, :week, :very_unhappy)).status()
+      }
+
+      if is_removal {
+        return admin.post_call(Server.corrections.remove(seen)).status()
+      }
+
+      admin.post_call(Server.corrections.correct(id, moving)).status()
+    }))
+
+    (is_answered, refusal) = (statuses[0] == 200, if is_removal { 403 } else { 400 })
+    expect statuses == if is_answered { [200, refusal] } else { [404, 200] }
+    expect amy.send(Server.survey.mine()).size == Int(not is_answered and not is_removal)
+
+    wait(24h)
+    counts = admin.send(Server.results.overview(false))[0].by_stage[0].tally
+    expect counts.unhappy == Int(is_answered)
+    expect counts.total() == Int(is_answered or not is_removal)
   })
 }

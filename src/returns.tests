@@ -1,9 +1,12 @@
 import tasks
 import test_tabs { css }
 import server/scenarios { TestClient, wait }
+import ../share/counting { Tally }
 import ./account { joined }
 import ./deliveries { day, deliver, open_shop, seen_now }
 import ./main { play }
+import ./survey { rate }
+import ./results
 
 pub fn send_back(staff: TestClient, id: Str, on: Str, reason: ReturnReason = :too_firm) {
   staff.send(Server.returns.record(seen_now(staff, id), day(on), reason))
@@ -85,5 +88,30 @@ test "of two people who record a return at once, just one succeeds" with scenari
       winner = replies.find_where(reply => reply.status() == 200) else never
       expect seen_now(admin, seen.value.id).value.returned?.day == days[winner]
     })
+  })
+}
+
+test "a happy answer that comes with its return counts as returned, whichever is first"
+    with scenarios {
+  play(() => {
+    ((admin, cloud), ann) = (open_shop(), joined("ann"))
+    id = deliver(admin, "ann", cloud, "2027-02-16")
+    answering = rate(id, :week, :very_happy)
+    returning = Server.returns.record(seen_now(admin, id), day("2027-03-01"), :pain)
+    replies = simulate(only: [], () => {
+      tasks.map_index(2, i => if i == 0 {
+        ann.post_call(answering)
+      } else {
+        admin.post_call(returning)
+      })
+    })
+
+    is_kept = ann.send(Server.survey.mine())[0].steps[0].answer is not none
+    expect if is_kept { replies[0].status() == 200 } else { replies[0].contains("been returned") }
+    expect replies[1].status() == 200
+
+    wait(24h)
+    week = copy admin.send(Server.results.overview(false))[0].by_stage[0]
+    expect week.tally == Tally { returned: 1 }
   })
 }

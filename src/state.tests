@@ -188,6 +188,16 @@ test "an answer comes within its window, before any return" {
     .contains("before any return")
 }
 
+test "the rule takes an answer on just the nights of its own window" {
+  (stage, first, last) =
+    each((Stage.week, 7, 13), (Stage.month, 30, 43), (Stage.three_months, 90, 100))
+  for night in 0..=110 {
+    today = day("2027-03-01").plus_days(night) else never
+    broken = broken_rule("ann", "{today}", db => force_answer(edit db, stage))
+    expect if first <= night <= last { broken == "" } else { broken.contains("window") }
+  }
+}
+
 test "an answer is never changed or removed" {
   var before = sample_state()
   force_answer(edit before, :week)
@@ -255,6 +265,21 @@ test "a trial that's under way keeps its date and model" {
   }
 
   expect broken_by_change(before, "2027-03-03", kind).contains("under way")
+}
+
+test "a delivery that's recorded late can be changed for 24 hours, and no longer" {
+  var before = sample_state()
+  _ = before.trials.update("1", it => { it.recorded = stamp_on("2027-04-01") })
+  kind = each("date", "model")
+  expect broken_by_change(before, "2027-04-01", kind) == ""
+  expect broken_by_change(before, "2027-04-02", kind).contains("under way")
+}
+
+test "an answer at any stage fixes a trial's date and its customer" {
+  var before = sample_state()
+  force_answer(edit before, each(Stage.week, Stage.month, Stage.three_months))
+  expect broken_by_change(before, "2027-03-03", "date").contains("under way")
+  expect broken_by_change(before, "2027-03-03", "bo").contains("takes over")
 }
 
 test "nobody takes over a customer's trial" {
