@@ -10,6 +10,7 @@ The brief doesn't settle these. Each has the answer that the app gives today.
 - **What about a return after night 100?** It's recorded, and the model's results mention it, but it's in no stage, since none is later.
 - **May customers see the results?** No. That could sway their answers, and a small count could give away someone else's.
 - **May a slip be undone?** Yes, for 24 hours, even if it has been counted. The rules below say which.
+- **May the time zone change once there are deliveries?** Yes, by restarting the server with another TIME_ZONE, so that a wrong one can be mended. That moves every window's midnight, and can reopen a window that has just ended, whose customer then isn't counted until it ends again.
 
 ## Who may do what
 - **A visitor** can only join, sign in or reset a password.
@@ -32,6 +33,8 @@ The brief doesn't settle these. Each has the answer that the app gives today.
 12. No delivery or return is dated in the future, and no return is dated before its delivery.
 13. No order number is recorded twice, and a model that has deliveries can't be removed.
 14. A customer can't see anything about another customer.
+15. Each delivery has a history of what staff have done to it. No line is changed or removed, unless the delivery itself is.
+16. Only the server's settings can change the time zone.
 
 ## Other rules
 - "Very happy" and "Fairly happy" count as happy, and the other two ratings as unhappy. There's no middle rating.
@@ -42,6 +45,6 @@ The brief doesn't settle these. Each has the answer that the app gives today.
 - Capital letters make no difference to an email address, an order number or a model's name.
 - A customer who never joins, or whose account is disabled, is still counted.
 - A customer is emailed once for each questionnaire, at about 9:00 on its first day, unless they've already answered or returned the mattress. If a delivery is recorded, or its date or address is corrected, while a questionnaire is due, the email goes at once.
-- A customer's name and an order number can be corrected at any time. Each delivery has a history of what staff have done to it.
+- A customer's name and an order number can be corrected at any time.
 - A model's report shows a comment as soon as it's sent, and has the latest 30 for each stage. Its other answers wait for the window's end, and include those of customers who then returned the mattress.
 - "Only finished trials" leaves out everyone who hasn't passed night 100, so that each stage counts the same people.

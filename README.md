@@ -14,35 +14,53 @@ The checks are `stet prove --thorough` and `stet test --thorough --scripts`, whi
 
 ## What's proved
 
-For every change that the server can save (src/state_rules.stet):
-- An answer comes from the account whose address is on the delivery, within that stage's window, and while no return is recorded. It's never changed or removed.
-- Only staff change models, deliveries and returns, and neither of the last two is given a date in the future.
-- A return can't be changed or removed once it has been recorded for 24 hours.
-- A delivery keeps its date and model, and can't be removed, while it has an answer or a return. The same holds once its first window has opened and it has been recorded for 24 hours.
-- A delivery with an answer keeps its customer, and staff can't move one to their own address.
-- Every delivery's model exists.
+The numbers are those of the rules in NOTES.md. The proofs take Stet's store and sign-in on trust, and say nothing of a call that panics.
 
-The check on an answer accepts every one that the first of those rules allows (src/access.stet). That it's then saved as it was typed is only tested.
+**For every change that the server can save** (src/state_rules.stet). These are also checked as each change is saved, but not on rows that an earlier release saved.
+- An answer comes from the account whose key is on the delivery, within that stage's window, and while no return is recorded. It's never changed or removed (1 to 3).
+- An account's key is the hash of the address that it signs in with, and is never replaced (1). That a key only goes with its account is checked on every call. The compiler refuses any code that changes an account's address.
+- Only staff change models, deliveries and returns. Neither of the last two is given a date in the future, and a delivery's model always exists (8, 12, 13).
+- A delivery keeps its date and model, and can't be removed, while it has an answer or a return. The same holds once its first window has opened and it has been recorded for 24 hours (9).
+- A delivery with an answer keeps its customer, and staff can't move one to their own address (10).
+- A return can't be changed or removed once it has been recorded for 24 hours (11).
+- A delivery's history only gains lines, each stamped with who added it and when. It gains one for the delivery, for a return or taking one back, and for a new date, model, order number or address (15). The line for a new name is only tested.
+- No signed-in user can change the time zone (16). The compiler keeps visitors' routes and jobs from the code that does.
 
-For any list of trials (share/counting.stet):
-- Everyone whose window has ended is counted in exactly one category, and nobody else is.
-- A mattress that counts as returned does so at every later stage whose window has ended.
-- Satisfaction is between the two bounds, whatever the silent think, and each bound is within one point of the exact figure.
-- Recording returns doesn't change how many are counted, and never raises either bound.
+**For each request to record something** (src/survey.stet, src/deliveries.stet and src/returns.stet). A server that refused everything would keep the rules above, so this says what's accepted.
+- An answer is accepted just when rules 1 to 3 allow it, and is saved as it was given.
+- A delivery is accepted just when its model exists, its order number is new and its date is from 2000 to today. It's saved with that order number, model and date, under its address's key.
+- A return is accepted just when none is recorded, its date is from the delivery to today, and the delivery is as staff last saw it. It's saved with that date and reason.
+
+**For the results that the server sends,** both the overview and each model's report (src/census.stet and src/results.stet).
+- The overview has every model. At each stage, a model's happy, unhappy, returned and silent are the counts of its saved trials, by their saved dates, returns and ratings. Each trial whose window has ended is in exactly one, and the rest are still to come (4). "Only finished trials" leaves out just those that haven't passed night 100.
+- A mattress that counts as returned does so at every later stage whose window has ended, for as long as its return is recorded (5).
+
+**For any counts** (share/counting.stet and share/figures.stet).
+- Whatever the silent think, satisfaction is within the range as it's printed, such as "66% to 67%". Each end is less than one point from the exact figure (6).
+- The slider's figure is right to the nearest tenth of a point, and is never outside that range.
+- If any customers in a list make returns, as many are counted as before, and neither bound rises (7).
+
+**For what a customer is sent** (src/privacy.stet). Their trials, their profile and the reply to an answer are the same, whatever other customers' deliveries, answers and names are (14). That covers those three exports, and says nothing of timing or mail.
+
+## What's checked at run time
+- No return is dated before its delivery (12), which is a limit on the type of a trial.
+- No correction gives two deliveries one order number (13), since the store refuses it.
+- Only staff can call an export that takes `Staff`.
 
 ## What's only tested
 
-- Gathering a model's trials and answers from the store for those counts, which ratings are happy, and all that the page draws.
-- Working out today's date in the company's time zone, and tying an account to its email address.
-- That customers can't see the results or each other's details. Names, addresses and answers on a trial are private rows, and the compiler checks that only three functions open them.
-- The emails, the history, unique order numbers, the wording of refusals, and what happens with races, lost replies and crashes.
+- Working out today's date in the company's time zone, and hashing an address to make its key. The proofs use the same code for both.
+- That the page draws the counts and the text that it's given, each in the right place. "Answers alone", the early and late returns, and a report's answers, comments and reasons aren't proved either.
+- That a valid correction, removal or taking back of a return is accepted and saved as it was asked for, and that a customer sees each of their trials and what's due. src/routes.tests compares those with a plain list, on generated actions.
+- That no other export shows a customer the results or someone else's details. Names, addresses and answers on a trial are private rows, and the compiler checks that only three functions open them.
+- The emails, the wording of refusals, and what happens with races, lost replies and crashes.
 - Size. With 20,000 deliveries and no answers, the results took about 30 ms. They read every trial, so that grows in proportion.
 
 Nothing can tell whether staff record the truth. They could leave out a delivery or a return, or move an unanswered trial to a second address of their own. Each delivery's history shows who changed it. Staff can also disable a customer, who then counts as silent, and any admin can demote or disable another.
 
 ## Reading the code
 
-share/ has the stages, the questions and the counting, which are plain functions. src/ is the server: start with trial.stet, state.stet and access.stet. site/src/ has a file for each screen.
+share/ has the stages, the questions, the counting and the printed figures, which are plain functions. src/ is the server: start with trial.stet, state.stet and access.stet. site/src/ has a file for each screen.
 
 The page uses Stet's look, data table, dialogs, menus, tabs, toasts, tooltips and icons. Stet has no part for charts, so the bars and dots are drawn here. A model is chosen with a plain select and not the combobox, since a company has only a few.
 

@@ -15,7 +15,7 @@ import server/saved_state
 import ./access
 import ./company_zone
 import ./people
-import ./privacy
+import ./privacy  // so that its claims are proved
 import ./reminders
 import ./routes
 import ./state { database }
