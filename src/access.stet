@@ -34,7 +34,12 @@ pub fn files_of_model(db: State, staff: Staff, model_id: Str, today: Date) -> Li
   claim result.size == trials.size
   claim every i, (id, saved) in trials { result[i].counts_as(db, id, saved, today) }
 
-  rows_of_model(db, model_id).map(((id, saved)) => open_for_staff(db, staff, id, saved, today))
+  var files = List<TrialFile>()
+  for (id, saved) in take rows_of_model(db, model_id) {
+    files.push(open_for_staff(db, staff, id, saved, today))
+  }
+
+  files
 }
 
 fn rows_of_model(db: State, model_id: Str) -> List<(Text, Trial)> {
@@ -48,9 +53,9 @@ fn rows_of_model(db: State, model_id: Str) -> List<(Text, Trial)> {
 }
 
 // Staff may read every trial.
-pub fn open_for_staff(db: State, _: Staff, id: Str, saved: Trial, today: Date) -> TrialFile {
-  trial_file.open(db, private_rows.read_as(saved.customer()), id, saved, today)
-    else panic("the reader is the trial's own")
+pub fn open_for_staff(db: State, _: Staff, id: Str, take saved: Trial, today: Date) -> TrialFile {
+  reader = private_rows.read_as(saved.customer())
+  trial_file.open(db, reader, id, saved, today) else panic("the reader is the trial's own")
 }
 
 // Whoever a trial belongs to can read its answers and give new ones.

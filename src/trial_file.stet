@@ -17,17 +17,17 @@ pub data TrialFile {
 } where answers.size == Stage.all.size
 
 // Returns none if the reader is someone else's.
-pub fn open(db: State, reader: Reader, id: Str, saved: Trial, today: Date) -> TrialFile? {
+pub fn open(db: State, reader: Reader, id: Str, take saved: Trial, today: Date) -> TrialFile? {
   claim if result is some(file) { file.counts_as(db, id, saved, today) }
 
   contact = try saved.contact.read(reader)
   TrialFile {
     id,
-    trial: saved,
     contact,
     model: db.models.get(saved.model_id)?.name else panic("a trial's model exists"),
     night: saved.night_on(today),
     answers: Stage.all.map(stage => read_answer(db, reader, id, stage)),
+    trial: saved,  // This is last, so that it's moved and not copied.
   }
 }
 
