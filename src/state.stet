@@ -135,6 +135,12 @@ pub State is saved_state.Stored {
     )
     proved require zone_is_by_settings
 
+    days_only_advance = tx.keeps_rule(
+      "once there's a delivery, no change turns the date back",
+      state_rules.days_only_advance(before, after, tx),
+    )
+    proved require days_only_advance
+
     names_are_own = tx.keeps_rule(
       "only staff can set someone else's name",
       state_rules.names_are_own(before, after, tx),

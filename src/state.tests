@@ -62,6 +62,12 @@ test "no user can change the time zone" {
     .contains("time zone")
 }
 
+test "once there's a delivery, no change turns the date back" {
+  (today, west) = ("2027-03-02", "America/Chicago")
+  expect broken_rule("", today, db => { db.time_zone = west }).contains("date back")
+  expect broken_rule_in(State {}, "", today, db => { db.time_zone = west }) == ""
+}
+
 test "only staff can set someone else's name" {
   expect broken_rule(each("ann", "sam"), "2027-03-01", db => db.names.put("ann", "Ann")) == ""
   expect broken_rule("bo", "2027-03-01", db => db.names.put("ann", "Ann")).contains("name")

@@ -12,6 +12,12 @@ pub fn zone_is_by_settings(before: State, after: State, tx: Tx) -> Bool {
   after.time_zone == before.time_zone or tx.user_id == ""
 }
 
+// Windows close, trials settle and dates stop being in the future as the days go by. Turning the
+// date back would undo all of those, without touching a row.
+pub fn days_only_advance(before: State, after: State, tx: Tx) -> Bool {
+  before.trials.size() == 0 or after.today(tx.now) >= before.today(tx.now)
+}
+
 // ## People
 
 pub fn names_are_own(before: State, after: State, tx: Tx) -> Bool {
