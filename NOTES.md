@@ -10,7 +10,7 @@ The brief doesn't settle these. Each has the answer that the app gives today.
 - **What about a return after night 100?** It's recorded, and the model's results mention it, but it's in no stage, since none is later.
 - **May customers see the results?** No. That could sway their answers, and a small count could give away someone else's.
 - **May a slip be undone?** Yes, for 24 hours, even if it has been counted. The rules below say which.
-- **May the time zone change once there are deliveries?** Yes, by restarting the server with another TIME_ZONE, so that a wrong one can be mended. That moves every window's midnight, and can reopen a window that has just ended, whose customer then isn't counted until it ends again.
+- **May the time zone change once there are deliveries?** Yes, by restarting the server with another TIME_ZONE, so that a wrong one can be mended. That moves every window's midnight. If it's still yesterday in the new zone, the date waits for it to catch up, so no window reopens. If it's already tomorrow there, a window that was on its last day ends at once. Each customer's next email still goes at 9:00 in the old zone.
 
 ## Who may do what
 - **A visitor** can only join, sign in or reset a password.
@@ -34,7 +34,7 @@ The brief doesn't settle these. Each has the answer that the app gives today.
 13. No order number is recorded twice, and a model that has deliveries can't be removed.
 14. A customer can't see anything about another customer.
 15. Each delivery has a history of what staff have done to it. No line is changed or removed, unless the delivery itself is.
-16. Only the server's settings can change the time zone.
+16. Only the server's settings can change the time zone. Once there's a delivery, that never turns the date back.
 
 ## Other rules
 - "Very happy" and "Fairly happy" count as happy, and the other two ratings as unhappy. There's no middle rating.

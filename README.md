@@ -24,7 +24,7 @@ The numbers are those of the rules in NOTES.md. The proofs take Stet's store and
 - A delivery with an answer keeps its customer, and staff can't move one to their own address (10).
 - A return can't be changed or removed once it has been recorded for 24 hours (11).
 - A delivery's history only gains lines, each stamped with who added it and when. It gains one for the delivery, for a return or taking one back, and for a new date, model, order number or address (15). The line for a new name is only tested.
-- No signed-in user can change the time zone (16). The compiler keeps visitors' routes and jobs from the code that does.
+- No signed-in user can change the time zone (16). The compiler keeps visitors' routes and jobs from the code that does. Once there's a delivery, no change turns the date back, so a new zone can't reopen a window. Setting the machine's clock back still can.
 
 **For each request to record something** (src/survey.stet, src/deliveries.stet and src/returns.stet). A server that refused everything would keep the rules above, so this says what's accepted.
 - An answer is accepted just when rules 1 to 3 allow it, and is saved as it was given.

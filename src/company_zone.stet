@@ -11,5 +11,5 @@ pub fn save_from_settings() {
     fail settings.invalid("TIME_ZONE", "set it to a name such as America/Chicago")
   }
 
-  database.change(rules.no_caller(), (db, _) => db.set_time_zone(name))
+  database.change(rules.no_caller(), (db, tx) => db.set_time_zone(name, tx.now))
 }

@@ -9,9 +9,10 @@ import ./state { State }
 import ./survey
 
 // Whether two stores agree on this account's name, key, trials and answers, and on the models and
-// the time zone. Everything about anyone else may differ.
+// the date. Everything about anyone else may differ.
 spec fn agree_on_own(db: State, other: State, user_id: Text) -> Bool {
   db.time_zone == other.time_zone
+    and db.held_date == other.held_date
     and db.names.row(user_id) == other.names.row(user_id)
     and db.customer_keys.row(user_id) == other.customer_keys.row(user_id)
     and if db.customer_keys.row(user_id) is some(key) {

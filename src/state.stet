@@ -47,8 +47,14 @@ pub ReminderIndexes is store.Indexes<Text, Reminder> {
   fn add_keys(edit self, _id: Text, reminder: Reminder) { @due.add(reminder.at) }
 }
 
+// The date that had been reached when the time zone was changed to one that was still behind it.
+// With `since`, a clock that was far ahead at the time doesn't hold the date there once it's
+// mended.
+pub data HeldDate { day: Date, since: Moment }
+
 pub type State {
   pub readonly time_zone: Text = "UTC",
+  pub readonly held_date: HeldDate? = none,
   pub names: store.Table<Text, PersonName> = store.Table(),    // by account id
   pub customer_keys: store.Table<Text, Text> = store.Table(),  // by account id
   pub models: store.Table<Text, Model, store.InMemory, ModelIndexes> = store.Table(),
@@ -67,10 +73,18 @@ pub fn State.zone(self) -> Zone {
   tzdata.load(@time_zone) else panic("the zone was checked when it was saved")
 }
 
-// This moves every window, so package.stet only lets the server's start call it.
-pub fn State.set_time_zone(edit self, name: Str) { @time_zone = name }
+// This moves every window, so package.stet only lets the server's start call it. If it's still
+// yesterday in the new zone, the date waits for it to catch up.
+pub fn State.set_time_zone(edit self, name: Str, now: Moment) {
+  day = @today(now)
+  @time_zone = name
+  if @today(now) < day and @trials.size() > 0 { @held_date = HeldDate { day, since: now } }
+}
 
-pub fn State.today(self, now: Moment) -> Date { @zone().to_local(now).date }
+pub fn State.today(self, now: Moment) -> Date {
+  local = @zone().to_local(now).date
+  if @held_date is some(held) and held.since <= now and local < held.day { held.day } else { local }
+}
 
 pub fn State.has_answers(self, trial_id: Str) -> Bool {
   Stage.all.any(stage => @answers.has((trial_id, Int(stage))))
@@ -121,6 +135,7 @@ pub State is saved_state.Stored {
     // A new table won't compile until it's listed here, which is the time to give it a rule.
     State {
       time_zone: _,
+      held_date: _,
       names: _,
       customer_keys: _,
       models: _,

@@ -57,15 +57,37 @@ fn rule_broken_by(before: State, after: State, edit tx: Tx) -> Text {
 }
 
 test "no user can change the time zone" {
-  expect broken_rule("", "2027-03-01", db => db.set_time_zone("Asia/Tokyo")) == ""
-  expect broken_rule(each("ann", "sam"), "2027-03-01", db => db.set_time_zone("Asia/Tokyo"))
-    .contains("time zone")
+  (today, user) = ("2027-03-01", each("ann", "sam"))
+  now = day(today).start_of_day()
+  expect broken_rule("", today, db => db.set_time_zone("Asia/Tokyo", now)) == ""
+  expect broken_rule(user, today, db => db.set_time_zone("Asia/Tokyo", now)).contains("time zone")
+
+  held = HeldDate { day: day("2027-04-01"), since: now }
+  expect broken_rule(user, today, db => { db.held_date = held }).contains("time zone")
 }
 
 test "once there's a delivery, no change turns the date back" {
   (today, west) = ("2027-03-02", "America/Chicago")
   expect broken_rule("", today, db => { db.time_zone = west }).contains("date back")
   expect broken_rule_in(State {}, "", today, db => { db.time_zone = west }) == ""
+}
+
+test "after a move west, the date waits for the new zone and then follows it" {
+  // Kiritimati is 25 hours ahead of Pago Pago, so it's March 3 in one and March 1 in the other.
+  var db = sample_state()
+  now = day("2027-03-02").start_of_day() + 10h + 30m
+  for name in ["Pacific/Kiritimati", "UTC", "Pacific/Pago_Pago", "Pacific/Pago_Pago"] {
+    db.set_time_zone(name, now)
+  }
+
+  expect db.today(now) == day("2027-03-03") and db.today(now + 48h) == day("2027-03-03")
+  expect db.today(now + 49h) == day("2027-03-04")
+}
+
+test "a wrong clock at a change of zone doesn't hold the date in the future" {
+  var db = sample_state()
+  db.set_time_zone("America/Chicago", day("2099-01-01").start_of_day())
+  expect db.today(day("2027-03-02").start_of_day()) == day("2027-03-01")
 }
 
 test "only staff can set someone else's name" {

@@ -9,7 +9,7 @@ fn is_staff(tx: Tx) -> Bool { tx.role >= Role.staff.rank() }
 
 // A job or a visitor has no user either. Only the limits in package.stet stop those.
 pub fn zone_is_by_settings(before: State, after: State, tx: Tx) -> Bool {
-  after.time_zone == before.time_zone or tx.user_id == ""
+  (after.time_zone == before.time_zone and after.held_date == before.held_date) or tx.user_id == ""
 }
 
 // Windows close, trials settle and dates stop being in the future as the days go by. Turning the
