@@ -176,3 +176,17 @@ test "if an answer comes as staff remove or move its delivery, just one of them 
     expect counts.total() == Int(is_answered or not is_removal)
   })
 }
+
+test "a slip in a later correction can't leave a customer silent for good" with scenarios {
+  play(() => {
+    ((admin, cloud), ann) = (open_shop(), joined("ann"))
+    id = deliver(admin, "ann", cloud, "2027-03-01")
+    wait(48h)
+
+    // This is the wrong year. If it were saved, nobody could change it back.
+    expect correct_with(admin, id, it => { it.delivered_on = day("2026-02-24") }) fails e
+      and e.field == "delivered_on"
+    correct_with(admin, id, it => { it.delivered_on = day("2027-02-24") })
+    ann.send(rate(id, :week, :very_unhappy))
+  })
+}
