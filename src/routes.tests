@@ -164,7 +164,8 @@ fn Shop.act_on(edit self, at: Int, action: Action) {
     }
     :change_date(_, age) => {
       day = @today() - age.nights
-      is_allowed = day == plain.day or (@may_undo(plain) and age.nights >= 0)
+      is_undoable = age.nights <= 13 or @hour - plain.recorded_hour < 24
+      is_allowed = day == plain.day or (@may_undo(plain) and age.nights >= 0 and is_undoable)
       if attempt(is_allowed, () => correct_with(staff, id, it => {
         it.delivered_on = date_of(day)
       })) {

@@ -216,6 +216,12 @@ pub State is saved_state.Stored {
     )
     proved require trials_stay
 
+    silencing_can_be_undone = tx.keeps_rule(
+      "a date that skips a window can still be undone",
+      state_rules.silencing_can_be_undone(before, after, tx),
+    )
+    proved require silencing_can_be_undone
+
     customers_stay = tx.keeps_rule(
       "nobody takes over a customer's trial",
       state_rules.customers_stay(before, after, tx),

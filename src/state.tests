@@ -303,6 +303,20 @@ test "a delivery that's recorded late can be changed for 24 hours, and no longer
   expect broken_by_change(before, "2027-04-02", kind).contains("under way")
 }
 
+// Returns the rule that's broken if Sam moves Ann's delivery to that date.
+fn broken_by_date(on: Str, delivered_on: Str) -> Text {
+  broken_by_edit(sample_state(), on, saved => {
+    saved.note(stamp_on(on), :date_changed(saved.delivered_on))
+    saved.delivered_on = day(delivered_on)
+  })
+}
+
+test "a date that skips a window is only taken while it could be undone" {
+  expect broken_by_date("2027-03-01", "2026-03-01") == ""
+  expect broken_by_date("2027-03-02", "2027-02-17") == ""
+  expect broken_by_date("2027-03-02", "2027-02-16").contains("skips a window")
+}
+
 test "an answer at any stage fixes a trial's date and its customer" {
   var before = sample_state()
   force_answer(edit before, each(Stage.week, Stage.month, Stage.three_months))

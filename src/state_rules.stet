@@ -74,6 +74,16 @@ pub fn trials_stay(before: State, after: State, tx: Tx) -> Bool {
   })
 }
 
+// Whoever is counted as silent by a change of date has had no chance to answer, so that has to be
+// a slip that staff could still undo.
+pub fn silencing_can_be_undone(before: State, after: State, tx: Tx) -> Bool {
+  after.trials.all_changes(before.trials, (_, was, now) => {
+    saved = now else return true
+    night = after.today(tx.now).day_number() - saved.delivered_on.day_number()
+    was?.delivered_on == saved.delivered_on or night <= 13 or tx.now < saved.recorded.at + 24h
+  })
+}
+
 pub fn customers_stay(before: State, after: State, tx: Tx) -> Bool {
   after.trials.all_changes(before.trials, (id, was, now) => {
     (some(saved), some(changed)) = (was, now) else return true
