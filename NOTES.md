@@ -27,7 +27,7 @@ The brief doesn't settle these. Each has the answer that the app gives today.
 6. Whatever the silent customers think, satisfaction is between the lowest and the highest that are shown.
 7. A return never raises the lowest or the highest satisfaction.
 8. Only staff can change the models, or record or change a delivery or a return.
-9. A delivery can't be removed, or given another date or model, once it has an answer or a return. Nor can it once its first questionnaire has opened, except within 24 hours of being recorded.
+9. A delivery can't be removed, or given another date or model, once it has an answer or a return. Nor can it once its first questionnaire has opened, except within 24 hours of being recorded. After those 24 hours, it also can't be given a date whose first window has already ended.
 10. A delivery can't be moved to another email address once it has an answer, and staff can't move one to their own.
 11. A return can't be changed or taken back more than 24 hours after it was recorded.
 12. No delivery or return is dated in the future, and no return is dated before its delivery.

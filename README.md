@@ -20,7 +20,7 @@ The numbers are those of the rules in NOTES.md. The proofs take Stet's store and
 - An answer comes from the account whose key is on the delivery, within that stage's window, and while no return is recorded. It's never changed or removed (1 to 3).
 - An account's key is the hash of the address that it signs in with, and is never replaced (1). That a key only goes with its account is checked on every call. The compiler refuses any code that changes an account's address.
 - Only staff change models, deliveries and returns. Neither of the last two is given a date in the future, and a delivery's model always exists (8, 12, 13).
-- A delivery keeps its date and model, and can't be removed, while it has an answer or a return. The same holds once its first window has opened and it has been recorded for 24 hours (9).
+- A delivery keeps its date and model, and can't be removed, while it has an answer or a return. The same holds once its first window has opened and it has been recorded for 24 hours. After those 24 hours, it isn't given a date whose first window has ended (9).
 - A delivery with an answer keeps its customer, and staff can't move one to their own address (10).
 - A return can't be changed or removed once it has been recorded for 24 hours (11).
 - A delivery's history only gains lines, each stamped with who added it and when. It gains one for the delivery, for a return or taking one back, and for a new date, model, order number or address (15). The line for a new name is only tested.

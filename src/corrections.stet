@@ -2,6 +2,7 @@
 // to take someone out of the results.
 import calls { Edit, Seen }
 import server/backend { Staff, Tx }
+import ../share/stages { Stage }
 import ./access
 import ./deliveries { Delivery, Shown }
 import ./reminders
@@ -9,6 +10,8 @@ import ./state { State }
 import ./trial { Contact, Stamp, Trial }
 
 const settled = "This trial is under way, so it stays in the results with its date and its model."
+
+const silent_for_good = "That date would count this customer as silent for good. If it's right, remove this delivery and record it again."
 
 export mutation correct(
   staff: Staff,
@@ -34,6 +37,14 @@ export mutation correct(
   }
 
   deliveries.check_delivery(db, id, wanted, today)
+
+  // Such a date would settle the trial at once, so a typing mistake couldn't be mended.
+  skips_a_window =
+    delivered_on != was.delivered_on and Stage.week.has_ended(corrected.night_on(today))
+  if skips_a_window and not corrected.recorded.is_fresh(tx.now) {
+    fail calls.invalid(silent_for_good, field: "delivered_on")
+  }
+
   stamp = Stamp { by: tx.user_id, at: tx.now }
   note_differences(edit corrected, file.trial, name != was.name, stamp)
   if delivered_on != was.delivered_on or email != was.email {

@@ -185,8 +185,19 @@ test "a slip in a later correction can't leave a customer silent for good" with 
 
     // This is the wrong year. If it were saved, nobody could change it back.
     expect correct_with(admin, id, it => { it.delivered_on = day("2026-02-24") }) fails e
-      and e.field == "delivered_on"
+      and e.message == silent_for_good
     correct_with(admin, id, it => { it.delivered_on = day("2027-02-24") })
     ann.send(rate(id, :week, :very_unhappy))
+  })
+}
+
+test "a later correction is taken up to the last night of the first window" with scenarios {
+  play(() => {
+    (admin, cloud) = open_shop()
+    id = deliver(admin, "ann", cloud, "2027-03-01")
+    wait(24h)
+    expect correct_with(admin, id, it => { it.delivered_on = day("2027-02-16") }) fails e
+      and e.field == "delivered_on"
+    correct_with(admin, id, it => { it.delivered_on = day("2027-02-17") })
   })
 }
