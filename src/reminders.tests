@@ -1,4 +1,4 @@
-import server/scenarios { Checkpoint, checkpoint, kill, start, wait }
+import server/scenarios { Checkpoint, checkpoint, kill, set_peer, start, wait }
 import ./account { joined }
 import ./corrections { correct_with, reassign }
 import ./deliveries { day, deliver, open_shop, seen_now }
@@ -57,5 +57,46 @@ test "a correction that makes a questionnaire due sends its mail at once" with s
     correct_with(admin, id, it => { it.name = "Ann Lee" })
     wait(1m)
     expect letters_to("amy", since).size == 1 and letters_to("ann", since).size == 1
+  })
+}
+
+test "a mail waits for the relay for as long as its window is open" with scenarios {
+  play(() => {
+    (admin, cloud) = open_shop()
+    set_peer("smtp", each(:down, :status(550)))
+    _ = deliver(admin, "ann", cloud, "2027-01-30")
+    wait(24h * 12)
+    since = checkpoint()
+    set_peer("smtp", :ok)
+    wait(2h)
+    expect letters_to("ann", since).size == 1
+  })
+}
+
+test "a customer is still asked if a mistaken return is taken back" with scenarios {
+  play(() => {
+    ((admin, cloud), since) = (open_shop(), checkpoint())
+    id = deliver(admin, "ann", cloud, "2027-02-23")
+    wait(8h)
+    send_back(admin, id, "2027-03-01")
+    wait(18h)
+    expect letters_to("ann", since).is_empty()
+    admin.send(Server.returns.take_back(seen_now(admin, id)))
+    wait(1h)
+    expect letters_to("ann", since).size == 1
+  })
+}
+
+test "a correction while the relay is down doesn't double the mail" with scenarios {
+  play(() => {
+    ((admin, cloud), since) = (open_shop(), checkpoint())
+    set_peer("smtp", :down)
+    id = deliver(admin, "amy", cloud, "2027-01-30")
+    wait(1m)
+    reassign(admin, id, "ann")
+    wait(1m)
+    set_peer("smtp", :ok)
+    wait(2h)
+    expect letters_to("amy", since).is_empty() and letters_to("ann", since).size == 1
   })
 }
