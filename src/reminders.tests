@@ -1,5 +1,5 @@
-import server/scenarios { Checkpoint, checkpoint, kill, set_peer, start, wait }
-import ./account { joined }
+import server/scenarios { Checkpoint, PeerResponse, checkpoint, kill, set_peer, start, wait }
+import ./account { joined, signed_in }
 import ./corrections { correct_with, reassign }
 import ./deliveries { day, deliver, open_shop, seen_now }
 import ./main { play, play_in }
@@ -98,5 +98,99 @@ test "a correction while the relay is down doesn't double the mail" with scenari
     set_peer("smtp", :ok)
     wait(2h)
     expect letters_to("amy", since).is_empty() and letters_to("ann", since).size == 1
+  })
+}
+
+// ## Whatever happens on the way
+
+type Mishap =
+  | relay_stops
+  | relay_refuses
+  | relay_recovers
+  | return_or_take_back
+  | new_address
+  | restart
+  | half_a_day
+  | four_days
+
+type Mishaps = List<Mishap> where it.size <= 10
+
+// One trial, as NOTES.md describes it. Hours are counted from midnight on the scene's first day.
+type Mailing {
+  id: Text,
+  first_night: Int,
+  hour: Int = 9,
+  moves: Int = 0,
+  returned_at_hour: Int? = none,
+}
+
+fn Mailing.customer(self) -> Text { "c{@moves}" }
+
+fn Mailing.due_stage(self) -> Str? {
+  if @returned_at_hour is not none { return none }
+  match @first_night + @hour / 24 {
+    7..=13 => "One week"
+    30..=43 => "One month"
+    90..=100 => "Three months"
+    else => none
+  }
+}
+
+fn Mailing.pause(edit self, hours: Int) {
+  wait(1h * hours)
+  @hour += hours
+}
+
+fn Mailing.toggle_return(edit self) {
+  admin = signed_in("admin")
+  recorded_at = @returned_at_hour else {
+    send_back(admin, @id, "2027-03-01")
+    @returned_at_hour = @hour
+    return
+  }
+
+  if @hour - recorded_at < 24 {
+    admin.send(Server.returns.take_back(seen_now(admin, @id)))
+    @returned_at_hour = none
+  }
+}
+
+fn set_relay(response: PeerResponse) { set_peer("smtp", response, optional: true) }
+
+fn Mailing.suffer(edit self, mishap: Mishap) {
+  match mishap {
+    :relay_stops => set_relay(:down)
+    :relay_refuses => set_relay(:status(550))
+    :relay_recovers => set_relay(:ok)
+    :return_or_take_back => @toggle_return()
+    :new_address => {
+      @moves += 1
+      reassign(signed_in("admin"), @id, @customer())
+    }
+    :restart => start([])
+    :half_a_day => @pause(12)
+    :four_days => @pause(96)
+  }
+
+  wait(10s)
+}
+
+test "whoever has a questionnaire due has been emailed once, when the relay works again" (
+  mishaps: Mishaps,
+) with scenarios {
+  set_time_limit(5m)
+  play(() => {
+    ((admin, cloud), since, first_night) = (open_shop(), checkpoint(), each(6, 29))
+    delivered_on = day("2027-03-01").plus_days(-first_night) else never
+    var mailing = Mailing { id: deliver(admin, "c0", cloud, "{delivered_on}"), first_night }
+    mailing.pause(12)
+    for mishap in mishaps { mailing.suffer(mishap) }
+
+    set_relay(:ok)
+    mailing.pause(12)
+    label = mailing.due_stage() else return
+    wait(1m)
+    letters = since.outgoing_calls("MAIL {mailing.customer()}@example.com")
+    expect letters.count(letter => letter.contains("{label} in")) == 1
   })
 }
