@@ -68,7 +68,15 @@ fn send_queued() {
     return
   }
 
-  Invitations {}.run_calls(database, :one_peer, job => send_if_due(mailer, site_url, job.value))
+  // A relay may refuse a mail for a spent quota or a wrong setting, so the queue never gives up. A
+  // job ends when its window does.
+  options = jobs.Options { give_up: :not_ever, waits: jobs.doubling(1s, 1h) }
+  Invitations {}.run_calls(
+    database,
+    :one_peer,
+    job => send_if_due(mailer, site_url, job.value),
+    options: options,
+  )
 }
 
 // The customer may have answered or returned the mattress by now, or the window may have ended.
