@@ -83,6 +83,12 @@ fn send_queued() {
 pub fn send_if_due(mailer: Mailer, site_url: Href, invitation: Invitation) {
   db = database.state()
   saved = db.trials.get(invitation.trial_id) else return
+
+  // A return may be a slip, so the mail waits until it can't be taken back.
+  if saved.returned is some(back) and back.recorded.is_fresh(Clock.now()) {
+    fail jobs.again_in(10m)
+  }
+
   stage = Stage.from_name(invitation.stage_name) else panic("it was saved from a stage")
   reader = private_rows.read_as(saved.customer())
   file = trial_file.open(db, reader, invitation.trial_id, saved, db.today(Clock.now()))
