@@ -48,7 +48,9 @@ fn schedule_next(edit db: State, id: Str, saved: Trial, now: Moment) {
 fn queue_mail(edit db: State, edit tx: Tx, id: Str) {
   saved = db.trials.get(id) else return db.reminders.remove(id)
   if stages.open_stage(saved.night_on(db.today(tx.now))) is some(stage) {
-    Invitations {}.add(edit tx, "customers", Invitation { trial_id: id, stage_name: stage.name })
+    // One that's still waiting would go to the same address.
+    Invitations {}.remove_for(edit tx, id)
+    Invitations {}.add(edit tx, id, Invitation { trial_id: id, stage_name: stage.name })
   }
 
   schedule_next(edit db, id, saved, tx.now)
