@@ -132,3 +132,14 @@ test "an answer is saved once, even if the server crashes or its disk fails" wit
     expect rating_at(ann, :week) == :fairly_happy
   })
 }
+
+test "a customer who was invited on the day of delivery can join when the first mail comes"
+    with scenarios {
+  play(() => {
+    (admin, cloud) = open_shop()
+    id = deliver(admin, "ann", cloud, "2027-03-01")
+    admin.send(Server.people.invite("Ann", "ann@example.com", :customer))
+    wait(24h * 7 + 1h)
+    joined("ann").send(rate(id, :week, :fairly_unhappy))
+  })
+}
