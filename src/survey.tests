@@ -1,8 +1,8 @@
 import calls { ExportCall }
 import tasks
-import server/scenarios { TestClient, anonymous, wait }
+import server/scenarios { TestClient, anonymous, checkpoint, wait }
 import ../share/questions { Rating }
-import ./account { joined }
+import ./account { joined, mailed_code, post_join, signed_in }
 import ./deliveries { deliver, open_shop }
 import ./main { play, play_in }
 import ./people { id_of, invited }
@@ -102,7 +102,7 @@ test "a returned mattress gets no more answers, and keeps the one that it has" w
     ann.send(rate(id, :week, :very_unhappy))
     send_back(admin, id, "2027-03-01")
     wait(408h)
-    again = account.signed_in("ann")
+    again = signed_in("ann")
     expect again.send(rate(id, :month, :very_happy)) fails e and e.message.contains("been returned")
     expect rating_at(again, :week) == :very_unhappy
   })
@@ -130,6 +130,48 @@ test "an answer is saved once, even if the server crashes or its disk fails" wit
     _ = simulate(() => same_call.post_call(rate(id, :week, :fairly_happy)))
     same_call.send(rate(id, :week, :fairly_happy))
     expect rating_at(ann, :week) == :fairly_happy
+  })
+}
+
+type Prelude = invite | withdraw | disable | enable | wait_a_week
+type Preludes = List<Prelude> where it.size <= 6
+
+test "whatever staff did first, a customer who isn't disabled can join and answer" (
+  preludes: Preludes,
+) with scenarios {
+  set_time_limit(5m)
+  play(() => {
+    var is_invited = false, is_disabled = false
+    for prelude in preludes {
+      admin = signed_in("admin")
+      match prelude {
+        :invite if not is_disabled => {
+          admin.send(Server.people.invite("Ann", "ann@example.com", :customer))
+          is_invited = true
+        }
+        :withdraw if is_invited => {
+          admin.send(Server.people.withdraw(id_of(admin, "ann")))
+          (is_invited, is_disabled) = (false, false)
+        }
+        :disable | :enable if is_invited => {
+          is_disabled = prelude is :disable
+          admin.send(Server.people.set_disabled(id_of(admin, "ann"), is_disabled))
+        }
+        :wait_a_week => wait(24h * 7 + 1h)
+        else => {}
+      }
+    }
+
+    // This lets any invitation arrive, so that it isn't taken for the code.
+    wait(1m)
+    since = checkpoint()
+    _ = post_join("ann", none)
+    expect (post_join("ann", mailed_code("ann", since)).status() == 200) == not is_disabled
+    if is_disabled { return }
+
+    (admin, cloud) = open_shop()
+    week_ago = admin.send(Server.deliveries.today()).plus_days(-7) else never
+    signed_in("ann").send(rate(deliver(admin, "ann", cloud, "{week_ago}"), :week, :very_unhappy))
   })
 }
 
