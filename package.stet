@@ -9,6 +9,9 @@ limits src/main.stet
   may edit ($DATA or data) including $MORE_DATA
   // A mattress belongs to an address, so an account's mustn't change.
   nobody may use server/members.set_name, server/members.change_name
+  // Whoever sets a password can sign in as that customer, and answer for them.
+  only src/invitees may use server/members.set_password, server/members.allowed_by_app
+  only src/account may use src/invitees.stet
   nobody may use saved_state.Tx.skip_proof
   // Only a start can move the windows.
   only src/company_zone may use src/state.State.set_time_zone

@@ -4,6 +4,7 @@ import server/backend { Password, Session, User }
 import ../share/joining { anyone_may_join }
 import ./access
 import ./account_mail
+import ./invitees
 import ./roles { Role }
 import ./state { database, State }
 import ./trial
@@ -38,6 +39,10 @@ export mutation join(
 
   if not anyone_may_join { fail calls.forbidden("You need an invitation to join.") }
   account_mail.check_can_send()
+  if code is some(given) and invitees.accept_by_code(email, password, given) {
+    return backend.sign_in(edit session, email, password, database)
+  }
+
   backend.sign_up_with_code(edit session, email, password, code, database, (draft, user) => {
     draft.state.add_person(draft.tx, user.id, name)
   })
