@@ -1,6 +1,7 @@
 import calls { ExportCall }
+import email { Email }
 import tasks
-import server/scenarios { TestClient, anonymous, checkpoint, wait }
+import server/scenarios { TestClient, anonymous, as_user, checkpoint, wait }
 import ../share/questions { Rating }
 import ./account { joined, mailed_code, post_join, signed_in }
 import ./deliveries { deliver, open_shop }
@@ -183,5 +184,30 @@ test "a customer who was invited on the day of delivery can join when the first 
     admin.send(Server.people.invite("Ann", "ann@example.com", :customer))
     wait(24h * 7 + 1h)
     joined("ann").send(rate(id, :week, :fairly_unhappy))
+  })
+}
+
+// Joins as `typed`, and returns them with the address that their code was sent to.
+fn joined_as(typed: Str) -> (TestClient, Text) {
+  since = checkpoint()
+  anonymous().send(Server.account.join("Ann", typed, "a-password", none))
+  wait(10s)
+  [sent] = since.outgoing_calls("MAIL") else panic("one code is sent")
+  joining = Server.account.join("Ann", typed, "a-password", sent.body.lines()[0])
+  (as_user("ann").with_login(anonymous().post_call(joining)), sent.text.words().list()[1])
+}
+
+fn deliver_to(address: Str) -> Text {
+  (admin, cloud) = open_shop()
+  email = Email.read(address) else panic("not an address")
+  delivery = deliveries.delivery_to("ann", cloud, "2027-02-22")
+  admin.send(Server.deliveries.record(deliveries.Delivery { ..delivery, email }))
+}
+
+test "a customer whose domain has an accent finds their mattress" with scenarios {
+  play(() => {
+    // Some browsers send the first form for the second, and a delivery only takes that one.
+    (ann, _) = joined_as("ann@müller.example")
+    ann.send(rate(deliver_to("ann@xn--mller-kva.example"), :week, :very_unhappy))
   })
 }
