@@ -211,3 +211,22 @@ test "a customer whose domain has an accent finds their mattress" with scenarios
     ann.send(rate(deliver_to("ann@xn--mller-kva.example"), :week, :very_unhappy))
   })
 }
+
+test "however an address is spelled, its account has the mattresses of the mailbox that it reaches"
+    with scenarios {
+  play(() => {
+    local_part = each("kim", "KIM", "kim+1", "\u{212A}im")
+    domain = each(
+      "xn--mller-kva.example",
+      "XN--MLLER-KVA.example",
+      "müller.example",
+      "MÜLLER.example",
+      "mu\u{308}ller.example",
+      "muller.example",
+    )
+
+    (customer, mailbox) = joined_as("{local_part}@{domain}")
+    _ = deliver_to("kim@xn--mller-kva.example")
+    expect customer.send(Server.survey.mine()).size == Int(mailbox == "kim@xn--mller-kva.example")
+  })
+}
