@@ -43,6 +43,7 @@ The brief doesn't settle these. Each has the answer that the app gives today.
 - A trial is one mattress. Two mattresses on one order need two order numbers, such as 1042 and 1042-B, and an exchange is a return and a new delivery.
 - A delivery that's recorded late counts as silent for the windows that it missed. One that's dated before 2000 is refused as a typing mistake.
 - Capital letters make no difference to an email address, an order number or a model's name.
+- A delivery's email address has to be in ASCII, so müller.de is typed as xn--mller-kva.de. Its customer can join with either form.
 - A customer who was invited can create their account instead, even once the invitation has expired, and keeps the name that staff gave. Staff and admins have to use their link.
 - A customer who never joins, or whose account is disabled, is still counted.
 - A customer is emailed once for each questionnaire, at about 9:00 on its first day, unless they've already answered or returned the mattress. If a delivery is recorded, or its date or address is corrected, while a questionnaire is due, the email goes at once. One that the relay doesn't take is tried again, at least every hour, until its window ends. One that a mistaken return held back goes once that's taken back.

@@ -2,6 +2,7 @@
 import codec
 import email { Email }
 import sha256
+import smtp
 import time { Date }
 import server/private_rows { Private }
 import ../share/questions { Agreement, Answer, Comment, Firmness, Rating }
@@ -55,7 +56,16 @@ pub proof fn no_return_comes_before_its_delivery(saved: Trial) {
 
 // A delivery is usually recorded before its customer has an account, so it belongs to their email
 // address. Any code can read a private row's owner, so that's the address's hash.
-pub fn customer_key(address: Str) -> Text { codec.hex(sha256.sha256(address.lower_ascii())) }
+pub fn customer_key(address: Str) -> Text {
+  codec.hex(sha256.sha256(as_mailed(address).lower_ascii()))
+}
+
+// An account may be ann@müller.de, whose mail and deliveries go to ann@xn--mller-kva.de.
+fn as_mailed(address: Str) -> Text {
+  if address.is_ascii() { return address }
+  parsed = smtp.Address.parse_international(address) else return address
+  parsed.with_ascii_domain().as_str()
+}
 
 pub fn Contact.sealed(self) -> Private<Contact> { Private(customer_key("{@email}"), self) }
 
