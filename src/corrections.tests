@@ -1,8 +1,8 @@
 import email { Email }
 import tasks
 import test_tabs { css }
-import server/scenarios { TestClient, wait }
-import ./account { joined }
+import server/scenarios { TestClient, start, wait }
+import ./account { joined, signed_in }
 import ./deliveries { day, deliver, open_shop, seen_now }
 import ./main { play }
 import ./models
@@ -199,5 +199,18 @@ test "a later correction is taken up to the last night of the first window" with
     expect correct_with(admin, id, it => { it.delivered_on = day("2027-02-16") }) fails e
       and e.field == "delivered_on"
     correct_with(admin, id, it => { it.delivered_on = day("2027-02-17") })
+  })
+}
+
+test "a history tells apart two people who have the same name" with scenarios, test_tabs {
+  play(() => {
+    (admin, cloud) = open_shop()
+    id = deliver(admin, "ann", cloud, "2027-02-26")
+
+    // Each admin who comes from the settings is called Admin.
+    start(["ADMIN_EMAIL=second@example.com"])
+    reassign(signed_in("second"), id, "amy")
+    lines = admin.open_tab("/deliveries/{id}").texts(css(".history small"))
+    expect lines.size == 2 and lines[0] != lines[1]
   })
 }
