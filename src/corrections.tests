@@ -9,6 +9,7 @@ import ./models
 import ./returns { send_back }
 import ./survey { rate }
 import ./results
+import ./people { invited }
 
 pub fn correct_with(staff: TestClient, id: Str, make_edit: fn(edit Delivery)) {
   was = copy seen_now(staff, id).value.delivery
@@ -212,5 +213,25 @@ test "a history tells apart two people who have the same name" with scenarios, t
     reassign(signed_in("second"), id, "amy")
     lines = admin.open_tab("/deliveries/{id}").texts(css(".history small"))
     expect lines.size == 2 and lines[0] != lines[1]
+  })
+}
+
+type Clerk = admin | sam | tam
+type Clerks = List<Clerk> where it.size <= 5
+
+test "each line of a history has the address of whoever added it" (clerks: Clerks)
+    with scenarios, test_tabs {
+  set_time_limit(5m)
+  play(() => {
+    (admin, cloud) = open_shop()
+    clients = [copy admin, invited("sam", :staff).0, invited("tam", :admin).0]
+    id = deliver(admin, "ann", cloud, "2027-02-26")
+    for i, clerk in clerks {
+      correct_with(clients[Int(clerk)], id, it => { it.order = "{i}" })
+    }
+
+    lines = admin.open_tab("/deliveries/{id}").texts(css(".history small"))
+    expect lines.size == clerks.size + 1 and lines[0].contains("admin@example.com")
+    for i, clerk in clerks { expect lines[i + 1].contains("{clerk.name}@example.com") }
   })
 }
