@@ -1,7 +1,7 @@
 import email { Email }
 import tasks
 import test_tabs { css }
-import server/scenarios { TestClient, start, wait }
+import server/scenarios { TestClient, becomes_true, start, wait }
 import ./account { joined, signed_in }
 import ./deliveries { day, deliver, open_shop, seen_now }
 import ./main { play }
@@ -114,7 +114,8 @@ test "staff correct a delivery, read its history and remove it" with scenarios, 
       "Changed the date, which was Jan 26, 2027",
       "Changed the name",
     ]
-    expect tab.texts(css(".history small")).all(line => line.starts_with("Admin, Mar 1, 2027"))
+    expect tab.texts(css(".history small"))
+      .all(line => line.starts_with("Admin (admin@example.com), Mar 1, 2027"))
 
     tab.click("Remove")
     tab.click("Remove it")
@@ -210,9 +211,11 @@ test "a history tells apart two people who have the same name" with scenarios, t
 
     // Each admin who comes from the settings is called Admin.
     start(["ADMIN_EMAIL=second@example.com"])
+    tab = admin.open_tab("/deliveries/{id}")
     reassign(signed_in("second"), id, "amy")
-    lines = admin.open_tab("/deliveries/{id}").texts(css(".history small"))
-    expect lines.size == 2 and lines[0] != lines[1]
+    expect becomes_true(5s, () => tab.count(css(".history small")) == 2)
+    lines = tab.texts(css(".history small"))
+    expect lines[0] != lines[1]
   })
 }
 

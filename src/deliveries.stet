@@ -8,7 +8,7 @@ import ../share/return_reasons { ReturnReason }
 import ./access
 import ./account
 import ./reminders
-import ./state { State }
+import ./state { database, State }
 import ./timeline { Timeline }
 import ./trial_file { TrialFile }
 import ./trial { Contact, Event, OrderNumber, PersonName, Stamp, Trial }
@@ -39,7 +39,8 @@ pub fn shown(file: TrialFile) -> Shown {
   }
 }
 
-pub data HistoryLine { by: Text, at: Moment, event: Event }
+// Two people may have the same name, but not the same address.
+pub data HistoryLine { by: Text, address: Text, at: Moment, event: Event }
 
 pub data DeliveryPage {
   shown: Shown,
@@ -49,7 +50,8 @@ pub data DeliveryPage {
   may_take_back_return: Bool,
 }
 
-export query one(staff: Staff, db: State, now: Now, id: Text) -> DeliveryPage {
+export query one(staff: Staff, now: Now, id: Text) -> DeliveryPage {
+  (db, accounts) = (database.state(), database.members())
   file = access.file(db, staff, id, db.today(now))
   DeliveryPage {
     shown: shown(file),
@@ -57,6 +59,7 @@ export query one(staff: Staff, db: State, now: Now, id: Text) -> DeliveryPage {
     history: file.trial.history.map(entry => {
       HistoryLine {
         by: account.name_of(db, entry.stamp.by),
+        address: accounts.get(entry.stamp.by)?.name else panic("only an invitee is ever removed"),
         at: entry.stamp.at,
         event: entry.event,
       }

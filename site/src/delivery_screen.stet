@@ -82,7 +82,7 @@ view History(lines: List<HistoryLine>) {
         <li>
           <div>
             <span>{describe(line.event)}</span>
-            <small>"{line.by}, {locale.date_time(line.at)}"</small>
+            <small>"{line.by} ({line.address}), {locale.date_time(line.at)}"</small>
           </div>
         </li>
       }
