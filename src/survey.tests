@@ -183,7 +183,7 @@ test "a customer who was invited on the day of delivery can join when the first 
     id = deliver(admin, "ann", cloud, "2027-03-01")
     admin.send(Server.people.invite("Ann", "ann@example.com", :customer))
     wait(24h * 7 + 1h)
-    joined("ann").send(rate(id, :week, :fairly_unhappy))
+    expect joined("ann").send(rate(id, :week, :fairly_unhappy)) succeeds
   })
 }
 
@@ -208,7 +208,7 @@ test "a customer whose domain has an accent finds their mattress" with scenarios
   play(() => {
     // Some browsers send the first form for the second, and a delivery only takes that one.
     (ann, _) = joined_as("ann@müller.example")
-    ann.send(rate(deliver_to("ann@xn--mller-kva.example"), :week, :very_unhappy))
+    expect ann.send(rate(deliver_to("ann@xn--mller-kva.example"), :week, :very_unhappy)) succeeds
   })
 }
 
