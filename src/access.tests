@@ -1,9 +1,9 @@
 import calls { Seen }
 import server/access_test { Customer }
 import server/request_search
-import server/scenarios { anonymous }
+import server/scenarios { anonymous, checkpoint }
 import server/two_worlds
-import ./account { joined, signed_in }
+import ./account { joined, mailed_code, signed_in }
 import ./corrections { correct_with }
 import ./deliveries { Delivery, day, deliver, open_shop, seen_now }
 import ./main { play }
@@ -53,6 +53,7 @@ test "no other customer can tell what someone has answered, or whether they have
     expect bo.send(rate(anns, :week, :very_happy)) fails e and e.kind is :not_found
     bo.send(rate(bos, :week, :very_happy))
     expect anonymous().send(Server.reset.set_password("a-guess", "a-password")) fails _
+    reset_a_password()
   })
 }
 
@@ -77,7 +78,15 @@ test "no other customer can tell that someone has returned their mattress" with 
 
     bo.send(rate(bos, :week, :very_happy))
     expect anonymous().send(Server.reset.set_password("a-guess", "a-password")) fails _
+    reset_a_password()
   })
+}
+
+// The two worlds can't guess a mailed code, so a visitor uses one in the scene.
+fn reset_a_password() {
+  (_, since) = (joined("cy"), checkpoint())
+  anonymous().send(Server.reset.send_link("cy@example.com"))
+  anonymous().send(Server.reset.set_password(mailed_code("cy", since), "another-password"))
 }
 
 // This sends generated requests, moves the clock and restarts the server. It fails at any 500,
