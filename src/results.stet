@@ -14,7 +14,7 @@ pub data StageResult { key stage: Stage, tally: Tally, to_come: Int, returned_ea
 
 pub data ModelResult { key id: Text, name: Text, customers: Int, by_stage: List<StageResult> }
 
-// Whether each stage's figures are the counts of this model's saved trials.
+// Whether this has the model's name, and each stage's figures are the counts of its saved trials.
 pub spec fn ModelResult.is_true_of(
   self,
   db: State,
@@ -22,7 +22,7 @@ pub spec fn ModelResult.is_true_of(
   today: Date,
   finished_only: Bool,
 ) -> Bool {
-  @id == id and @by_stage.size == 3 and every stage: Stage {
+  @id == id and db.models.row(id)?.name == @name and @by_stage.size == 3 and every stage: Stage {
     counts = @by_stage[Int(stage)]
     counts.stage == stage
       and counts.tally.total() + counts.to_come == @customers
@@ -84,7 +84,7 @@ pub spec fn count_in(files: [TrialFile], stage: Stage, category: Category?) -> I
 }
 
 pub fn summarize(id: Str, name: Str, files: [TrialFile]) -> ModelResult {
-  claim result.id == id and result.by_stage.size == 3
+  claim result.id == id and result.name == name and result.by_stage.size == 3
   claim every stage: Stage {
     counts = result.by_stage[Int(stage)]
     counts.stage == stage
