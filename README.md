@@ -24,7 +24,7 @@ The numbers are those of the rules in NOTES.md. The proofs take Stet's store and
 - A delivery with an answer keeps its customer, and staff can't move one to their own address (10).
 - A return can't be changed or removed once it has been recorded for 24 hours (11).
 - A delivery's history only gains lines, each stamped with who added it and when. It gains one for the delivery, for a return or taking one back, and for a new date, model, order number or address (15). The line for a new name is only tested.
-- No signed-in user can change the time zone (16). The compiler keeps visitors' routes and jobs from the code that does. Once there's a delivery, no change turns the date back, so a new zone can't reopen a window. Setting the machine's clock back still can.
+- No signed-in user can change the time zone (16). The compiler keeps visitors' routes and jobs from the code that does. Once there's a delivery, no change turns the date back, so setting a new zone doesn't reopen a window. That the date is then held until that zone catches up is only tested, and setting the machine's clock back would still reopen one.
 
 **For each request to record something** (src/survey.stet, src/deliveries.stet and src/returns.stet). A server that refused everything would keep the rules above, so this says what's accepted.
 - An answer is accepted just when rules 1 to 3 allow it, and is saved as it was given.
@@ -32,7 +32,7 @@ The numbers are those of the rules in NOTES.md. The proofs take Stet's store and
 - A return is accepted just when none is recorded, its date is from the delivery to today, and the delivery is as staff last saw it. It's saved with that date and reason.
 
 **For the results that the server sends,** both the overview and each model's report (src/census.stet and src/results.stet).
-- The overview has every model. At each stage, a model's happy, unhappy, returned and silent are the counts of its saved trials, by their saved dates, returns and ratings. Each trial whose window has ended is in exactly one, and the rest are still to come (4). "Only finished trials" leaves out just those that haven't passed night 100.
+- The overview has every model, under its own name. At each stage, a model's happy, unhappy, returned and silent are the counts of its saved trials, by their saved dates, returns and ratings. Each trial whose window has ended is in exactly one, and the rest are still to come (4). "Only finished trials" leaves out just those that haven't passed night 100.
 - A mattress that counts as returned does so at every later stage whose window has ended, for as long as its return is recorded (5).
 
 **For any counts** (share/counting.stet and share/figures.stet).
@@ -53,10 +53,12 @@ The numbers are those of the rules in NOTES.md. The proofs take Stet's store and
 - That the page draws the counts and the text that it's given, each in the right place. "Answers alone", the early and late returns, and a report's answers, comments and reasons aren't proved either.
 - That a valid correction, removal or taking back of a return is accepted and saved as it was asked for, and that a customer sees each of their trials and what's due. src/routes.tests compares those with a plain list, on generated actions.
 - That no other export shows a customer the results or someone else's details. Names, addresses and answers on a trial are private rows, and the compiler checks that only three functions open them.
-- The emails, the wording of refusals, and what happens with races, lost replies and crashes.
-- Size. With 20,000 deliveries and no answers, the results took about 30 ms. They read every trial, so that grows in proportion.
+- That a customer who isn't disabled can join, whether or not they were invited, and that joining never replaces a password or accepts an invitation to be staff.
+- That each due questionnaire is emailed once, through outages, undone returns and new addresses. A crash just as a mail is sent can still repeat it.
+- The wording of refusals, whose name and address a history shows, and what happens with races, lost replies and crashes.
+- Size. With 20,000 deliveries, the results took about 30 ms, and 70 ms when each had an answer with the longest comment. They read every trial, so that grows in proportion.
 
-Nothing can tell whether staff record the truth. They could leave out a delivery or a return, or move an unanswered trial to a second address of their own. Each delivery's history shows who changed it. Staff can also disable a customer, who then counts as silent, and any admin can demote or disable another.
+Nothing can tell whether staff record the truth. They could leave out a delivery or a return, and the first open question in NOTES.md lists four more ways to flatter the results. A delivery's history shows who changed it, but not who removed it or disabled its customer. Any admin can demote or disable another.
 
 ## Reading the code
 
