@@ -1,10 +1,11 @@
 import tasks
-import test_tabs { css }
+import test_tabs { BrowserTab, css }
 import server/scenarios { TestClient, wait }
 import ../share/counting { Tally }
-import ./account { joined }
+import ./account { joined, signed_in }
 import ./deliveries { day, deliver, open_shop, seen_now }
 import ./main { play }
+import ./people { invited }
 import ./survey { rate }
 import ./results
 
@@ -113,5 +114,54 @@ test "a happy answer that comes with its return counts as returned, whichever is
     wait(24h)
     week = copy admin.send(Server.results.overview(false))[0].by_stage[0]
     expect week.tally == Tally { returned: 1 }
+  })
+}
+
+// ## A return's date is the day on which it was asked for
+
+// Ann is happy on March 1, which is her night 95. Returns Sam's view of her delivery on March 10,
+// with the model's id.
+fn collect_on_night_104() -> (BrowserTab, Text) {
+  ((_, cloud), (sam, _)) = (open_shop(), invited("sam", :staff))
+  id = deliver(sam, "ann", cloud, "2026-11-26")
+  joined("ann").send(rate(id, :three_months, :fairly_happy))
+  wait(24h * 9)
+  (sam.open_tab("/deliveries/{id}"), cloud)
+}
+
+test "a return that's asked for on night 99 counts, though it's collected on night 104"
+    with scenarios, test_tabs {
+  play(() => {
+    (tab, cloud) = collect_on_night_104()
+    expect tab.value(css("[type=date]")) == ""
+    expect tab.has_text(css("form"), "not the day of collection")
+    tab.type("Reason", "Too hot")
+    tab.click("Record the return")
+    expect tab.texts(css(".steps .marked")) == ["Silent", "Silent", "Happy"]
+
+    tab.type("Return asked for on", "2027-03-05")
+    tab.click("Record the return")
+    tab.visit("/results/{cloud}")
+    expect tab.texts(css(".bar .is-silent")) == ["1", "1"]
+    expect tab.texts(css(".bar .is-returned")) == ["1"]
+    expect tab.texts(css(".bounds")) == ["0% to 100%", "0% to 100%", "0%"]
+    expect signed_in("ann")
+      .open_tab("/")
+      .is_visible("Return asked for on Mar 5, 2027, after 99 nights")
+  })
+}
+
+test "a return that's asked for on night 101 is in no stage, and the report mentions it"
+    with scenarios, test_tabs {
+  play(() => {
+    (tab, cloud) = collect_on_night_104()
+    tab.type("Return asked for on", "2027-03-07")
+    tab.type("Reason", "Too hot")
+    tab.click("Record the return")
+    tab.visit("/results/{cloud}")
+    expect tab.texts(css(".bar .is-happy")) == ["1"] and tab.texts(css(".bounds"))[2] == "100%"
+    expect tab.is_visible(
+      "1 return was asked for after night 100, too late for any stage to count."
+    )
   })
 }
