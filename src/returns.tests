@@ -165,3 +165,43 @@ test "a return that's asked for on night 101 is in no stage, and the report ment
     )
   })
 }
+
+// The lines of a screen that have this date, apart from the windows' own dates.
+fn lines_with(tab: BrowserTab, date: Str) -> List<Text> {
+  windows = tab.texts(css(".dates"))
+  tab.screen()
+    .lines()
+    .filter(line => line.contains(date) and not windows.any(window => line.contains(window)))
+    .map(line => Text(line))
+}
+
+test "a return only goes by the day that staff give, which every screen says it was asked for on"
+    with scenarios, test_tabs {
+  set_time_limit(2m)
+  play(() => {
+    ((admin, cloud), night) = (open_shop(), each(1, 13, 14, 43, 44, 100, 101))
+    id = deliver(admin, "ann", cloud, "{day("2027-02-24").plus_days(-night) else never}")
+    tab = admin.open_tab("/deliveries/{id}")
+
+    // The second round follows a return that was taken back.
+    for round in 0..2 {
+      if round > 0 {
+        tab.click("Take back this return")
+        tab.click("Take it back")
+      }
+
+      tab.type("Reason", "Too hot")
+      tab.click("Record the return")
+      expect seen_now(admin, id).value.returned is none
+      tab.type(css("[type=date]"), "2027-02-24")
+      tab.click("Record the return")
+    }
+
+    expect tab.texts(css(".steps .marked")).map(mark => mark == "Returned")
+      == [night <= 13, night <= 43, night <= 100]
+    for (reader, places) in [(tab, 4), (joined("ann").open_tab("/"), 1)] {
+      lines = lines_with(reader, "Feb 24, 2027")
+      expect lines.size == places and lines.all(line => line.contains("asked for on Feb 24, 2027"))
+    }
+  })
+}
