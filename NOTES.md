@@ -12,7 +12,7 @@ The brief doesn't settle these. Each has the answer that the app gives today.
 - **Could a customer who returned the mattress be satisfied?** No. They count against both the lowest and the highest satisfaction.
 - **What if someone answers, and then returns the mattress before that window ends?** They count as returned at that stage. Earlier stages keep what they said.
 - **Is an early return counted at a later stage straight away?** No, it's counted when that customer's window ends, like everyone who was delivered on the same day. Until then the results show it as still to come.
-- **What about a return after night 100?** It's recorded, and the model's results mention it, but it's in no stage, since none is later. So a return that's asked for on night 99 and dated by its collection on night 101 doesn't count as returned.
+- **What about a return after night 100?** It's recorded, and the model's results mention it, but it's in no stage, since none is later.
 - **May customers see the results?** No. That could sway their answers, and a small count could give away someone else's.
 - **May a slip be undone?** Yes, for 24 hours, even if it has been counted. The rules below say which.
 - **May the time zone change once there are deliveries?** Yes, by restarting the server with another TIME_ZONE, so that a wrong one can be mended. That moves every window's midnight. If it's still yesterday in the new zone, the date waits for it to catch up, so no window reopens. If it's already tomorrow there, a window that was on its last day ends at once. Each customer's next email still goes at 9:00 in the old zone.
@@ -43,6 +43,7 @@ The brief doesn't settle these. Each has the answer that the app gives today.
 
 ## Other rules
 - "Very happy" and "Fairly happy" count as happy, and the other two ratings as unhappy. There's no middle rating.
+- A return's date is the day on which the customer asked for it, and not the day of collection. Staff have to give it, since the form starts empty. One that was saved as "Returned on" keeps its date.
 - Days begin at midnight in the company's time zone, wherever the customer is.
 - The lowest satisfaction is rounded down and the highest up, even if nobody is silent, so 2 happy of 3 shows as "66% to 67%". There's one figure only when it's exact. "Answers alone" is rounded down.
 - A trial is one mattress. Two mattresses on one order need two order numbers, such as 1042 and 1042-B, and an exchange is a return and a new delivery.

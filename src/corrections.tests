@@ -109,7 +109,7 @@ test "staff correct a delivery, read its history and remove it" with scenarios, 
     expect tab.is_visible("Night 3 of 100") and tab.texts(css("h1")) == ["Ann Lee"]
     expect tab.texts(css(".history span")) == [
       "Recorded the delivery",
-      "Recorded a return on Feb 27, 2027",
+      "Recorded a return asked for on Feb 27, 2027",
       "Took back the return",
       "Changed the date, which was Jan 26, 2027",
       "Changed the name",

@@ -22,7 +22,7 @@ pub data Quote {
 // The answers of those who are counted at one stage, including any who then returned the mattress.
 pub data StageAnswers { ratings: List<Choice>, firmness: List<Choice>, agreement: List<Choice> }
 
-// `late_returns` came back after night 100, so no stage counts them as returned.
+// `late_returns` were asked for after night 100, so no stage counts them as returned.
 pub data Report {
   summary: ModelResult,
   stage: Stage,

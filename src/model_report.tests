@@ -27,7 +27,9 @@ test "a model's screen shows each stage's people, answers and comments" with sce
 
     expect tab.is_visible("4 returns so far") and counts_in(tab, ".returns") == "2 0 1 0 1 0"
     expect tab.attribute(css(".returns li:first-child i"), "style")?.contains("width: 50%") == true
-    expect tab.is_visible("1 came back after night 100, too late for any stage to count.")
+    expect tab.is_visible(
+      "1 return was asked for after night 100, too late for any stage to count."
+    )
   })
 }
 

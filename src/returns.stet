@@ -1,4 +1,4 @@
-// Recording that a mattress has come back, and taking back a slip.
+// Recording a return, dated by when the customer asked for it, and taking back a slip.
 import calls { Seen }
 import time { Date }
 import server/backend { Staff, Tx }
@@ -36,7 +36,7 @@ export mutation record(
   if file.trial.returned is not none { fail calls.invalid("That return is already recorded.") }
   seen.check_unchanged(deliveries.shown(file))
   if returned_on > today {
-    fail calls.invalid("Record a return once it has happened.", field: "returned_on")
+    fail calls.invalid("Record a return once it has been asked for.", field: "returned_on")
   }
 
   if returned_on < file.trial.delivered_on {

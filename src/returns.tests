@@ -24,11 +24,11 @@ test "staff record a return, see it at each later stage, and take it back"
     expect tab.texts(css(".dates"))
       == ["Jan 17 to Jan 23, 2027", "Feb 9 to Feb 22, 2027", "Apr 10 to Apr 20, 2027"]
 
-    tab.type("Returned on", "2027-01-24")
+    tab.type("Return asked for on", "2027-01-24")
     tab.type("Reason", "Too hot")
     tab.click("Record the return")
-    expect tab.is_visible("Returned on Jan 24, 2027. Too hot.")
-    expect tab.is_visible("Returned on Jan 24, 2027, after 14 nights")
+    expect tab.is_visible("Return asked for on Jan 24, 2027. Too hot.")
+    expect tab.is_visible("Return asked for on Jan 24, 2027, after 14 nights")
     expect tab.count(css(".ticks .slept")) == 14
     expect tab.texts(css(".steps .marked")) == ["Silent", "Returned", "Returned"]
 
@@ -43,7 +43,7 @@ test "a return is dated from the delivery to today, and only staff record one" w
     (admin, cloud) = open_shop()
     id = deliver(admin, "ann", cloud, "2027-02-20")
     expect send_back(admin, id, "2027-02-19") fails e and e.message.contains("before the mattress")
-    expect send_back(admin, id, "2027-03-02") fails e and e.message.contains("has happened")
+    expect send_back(admin, id, "2027-03-02") fails e and e.message.contains("been asked for")
     recording = Server.returns.record(seen_now(admin, id), day("2027-03-01"), :other)
     expect joined("ann").send(recording) fails e and e.kind is :forbidden
     send_back(admin, id, each("2027-02-20", "2027-03-01"))

@@ -24,6 +24,7 @@ pub data Stamp { by: Text, at: Moment }
 // Staff have this long to undo a slip, even one that has been counted.
 pub fn Stamp.is_fresh(self, now: Moment) -> Bool { now < @at + 24h }
 
+// `day` is when the customer asked for it. A collection may come after the last window has ended.
 pub data Return { day: Date, reason: ReturnReason, recorded: Stamp }
 
 // Something that staff did. It has no names or addresses in it, since it isn't private.

@@ -34,11 +34,7 @@ view DeliveryScreen(id: Text) at "/deliveries/{id}" in Shell {
     <NightTrack course={@found.course}/>
     <Steps steps={@found.course.steps}/>
     <div class="columns pair-of-cards">
-      <ReturnSection
-        shown={@found.shown}
-        may_take_back={@found.may_take_back_return}
-        today={@today}
-      />
+      <ReturnSection shown={@found.shown} may_take_back={@found.may_take_back_return}/>
       <History lines={@found.history}/>
     </div>
   </div>
@@ -59,7 +55,7 @@ view RemoveButton(shown: Shown) {
     skip if running
 
     detail =
-      "Only do this if it was recorded by mistake. If the mattress came back, record a return."
+      "Only do this if it was recorded by mistake. If the customer asked for a return, record that."
     if await dialog.confirm(
       "Remove this delivery?",
       detail: detail,
@@ -98,7 +94,7 @@ fn describe(event: Event) -> Text {
     :email_changed => "Changed the email address"
     :name_changed => "Changed the name"
     :order_changed => "Changed the order number"
-    :returned(day) => "Recorded a return on {locale.date(day)}"
+    :returned(day) => "Recorded a return asked for on {locale.date(day)}"
     :return_taken_back => "Took back the return"
   }
 }

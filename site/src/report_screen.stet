@@ -109,7 +109,7 @@ view Returns(reasons: List<Choice>, late: Int) {
     }
     if late > 0 {
       <p class="muted">
-        "{late.with_commas()} came back after night 100, too late for any stage to count."
+        "{late.with_noun("return was", "returns were")} asked for after night 100, too late for any stage to count."
       </p>
     }
   </div>

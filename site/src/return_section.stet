@@ -1,20 +1,19 @@
-// Where staff record that a mattress has come back.
+// Where staff record that a customer has asked to return their mattress.
 import calls
 import locale
-import time { Date }
 import widgets/dialog
 import ../../share/return_reasons { ReturnReason }
 import ../../src/deliveries { Shown }
 import ../../src/returns
 import ./layout { Field }
 
-pub view ReturnSection(shown: Shown, may_take_back: Bool, today: Date) {
+pub view ReturnSection(shown: Shown, may_take_back: Bool) {
   live decision = calls.deciding_on(shown)
 
   <div class="card stack">
     <h2>"Return"</h2>
     if shown.returned is some(returned) {
-      <p>"Returned on {locale.date(returned.day)}. {returned.reason.label}."</p>
+      <p>"Return asked for on {locale.date(returned.day)}. {returned.reason.label}."</p>
       if may_take_back {
         <div class="row">
           <button
@@ -34,7 +33,13 @@ pub view ReturnSection(shown: Shown, may_take_back: Bool, today: Date) {
     } else {
       <form on.submit={await Server.returns.record(@decision.seen, form)}>
         <div class="columns pair">
-          <Field label="Returned on" name="returned_on" type="date" value="{today}" required/>
+          <Field
+            label="Return asked for on"
+            name="returned_on"
+            type="date"
+            aria-describedby="return-date-hint"
+            required
+          />
           <div>
             <label>
               "Reason"
@@ -47,11 +52,12 @@ pub view ReturnSection(shown: Shown, may_take_back: Bool, today: Date) {
             </label>
           </div>
         </div>
+        <p id="return-date-hint">"Give the day that the customer asked, not the day of collection."</p>
         <div class="row"><button class="primary">"Record the return"</button></div>
       </form>
     }
     <small class="muted">
-      "A return counts at every stage whose window hadn't ended by its date. It can be taken back for 24 hours after it's recorded."
+      "A return counts at every stage whose window hadn't ended when it was asked for. It can be taken back for 24 hours after it's recorded."
     </small>
   </div>
 }

@@ -36,7 +36,7 @@ fn nights_slept(course: Timeline) -> Int {
 
 fn caption(course: Timeline) -> Text {
   if course.returned_on is some(day) {
-    "Returned on {locale.date(day)}, after {nights_slept(course).with_noun("night", "nights")}"
+    "Return asked for on {locale.date(day)}, after {nights_slept(course).with_noun("night", "nights")}"
   } else if course.night <= 0 {
     "The first night is tonight"
   } else if course.night <= trial_nights {
