@@ -1,10 +1,12 @@
 import test_tabs { css }
 import server/scenarios { TestClient, anonymous, checkpoint }
-import ./account { mailed_code, signed_in }
+import ./account { joined, mailed_code, signed_in }
+import ./deliveries { deliver, open_shop }
 import ./main { play }
 import ./people
 import ./reset
 import ./roles { Role }
+import ./survey { rate }
 
 // Returns someone whom the admin has invited, and their account's id.
 pub fn invited(name: Str, role: Role = :customer) -> (TestClient, Text) {
@@ -74,5 +76,59 @@ test "accounts can be searched, filtered and sorted" with scenarios {
       (Query { filter: "role:staff" }, "bo"),
     )
     expect bo.send(Server.people.list(query)).rows.map(person => person.name).join(" ") == names
+  })
+}
+
+// ## Disabling
+
+// Ann's mattress was delivered on February 22, and she has just answered unhappily.
+pub data UnhappyAnn { admin: TestClient, sam: TestClient, account_id: Text, trial_id: Text }
+
+pub fn unhappy_ann() -> UnhappyAnn {
+  ((admin, cloud), (sam, _)) = (open_shop(), invited("sam", :staff))
+  trial_id = deliver(sam, "ann", cloud, "2027-02-22")
+  joined("ann").send(rate(trial_id, :week, :very_unhappy))
+  UnhappyAnn { admin: copy admin, sam, account_id: id_of(admin, "ann"), trial_id }
+}
+
+fn is_shut_out(staff: TestClient, name: Str) -> Bool {
+  staff.send(Server.people.list(Query { search: "{name}@" })).rows.any(it => it.is_disabled)
+}
+
+test "staff who aren't admins can't disable or enable a customer" with scenarios, test_tabs {
+  play(() => {
+    UnhappyAnn { admin, sam, account_id, trial_id } = unhappy_ann()
+    expect sam.send(Server.people.set_disabled(account_id, true)) fails e and e.kind is :forbidden
+    expect signed_in("ann").send(Server.survey.mine()).size == 1
+    expect sam.send(Server.deliveries.one(trial_id)).history.size == 1
+    tab = sam.open_tab("/people")
+    expect tab.is_visible("ann@example.com") and not tab.is_visible("Change ann@example.com")
+
+    admin.send(Server.people.set_disabled(account_id, true))
+    expect sam.send(Server.people.set_disabled(account_id, false)) fails e and e.kind is :forbidden
+    expect is_shut_out(admin, "ann")
+  })
+}
+
+test "only an admin can withdraw a disabled person's invitation, which lets them join"
+    with scenarios, test_tabs {
+  play(() => {
+    (admin, (sam, _)) = (signed_in("admin"), invited("sam", :staff))
+    for name in ["ann", "bo"] {
+      sam.send(Server.people.invite(name, "{name}@example.com", :customer))
+    }
+
+    ann_id = id_of(admin, "ann")
+    admin.send(Server.people.set_disabled(ann_id, true))
+    expect sam.send(Server.people.withdraw(ann_id)) fails e and e.kind is :forbidden
+
+    tab = sam.open_tab("/people")
+    expect not tab.is_visible("Change ann@example.com")
+    tab.click("Change bo@example.com")
+    expect tab.texts(css("[role=menuitem]")) == ["Withdraw the invitation"]
+    tab.click("Withdraw the invitation")
+    expect not tab.is_visible("bo@example.com") and is_shut_out(admin, "ann")
+    admin.send(Server.people.withdraw(ann_id))
+    expect not is_shut_out(admin, "ann")
   })
 }
