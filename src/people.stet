@@ -94,6 +94,11 @@ Invitation is backend.Change {
 
 // Removes someone who hasn't accepted, which ends their link and frees their address.
 export mutation withdraw(staff: Staff, edit db: State, edit tx: Tx, id: Text) {
+  // Someone who was disabled could then join, so it has to count as enabling them.
+  claim if succeeds and (old tx).members.get(id)?.disabled == true {
+    set_disabled(id: id, is_disabled: false) returned _
+  }
+
   members.withdraw_invitation(edit tx, id, members.as_staff(staff), database)
   db.remove_person(tx, id)
 }
@@ -111,6 +116,8 @@ export mutation set_disabled(
   id: Text,
   is_disabled: Bool,
 ) {
+  claim if succeeds { (old tx).role >= Role.admin.rank() }
+
   if is_disabled {
     members.disable(edit tx, id, members.as_staff(staff), database)
   } else {

@@ -52,7 +52,9 @@ pub view ReturnSection(shown: Shown, may_take_back: Bool) {
             </label>
           </div>
         </div>
-        <p id="return-date-hint">"Give the day that the customer asked, not the day of collection."</p>
+        <p id="return-date-hint">
+          "Give the day that the customer asked, not the day of collection."
+        </p>
         <div class="row"><button class="primary">"Record the return"</button></div>
       </form>
     }
