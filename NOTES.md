@@ -20,8 +20,8 @@ The brief doesn't settle these. Each has the answer that the app gives today.
 ## Who may do what
 - **A visitor** can only join, sign in or reset a password.
 - **A customer** joins with the email address that's on their order, and shows that it's theirs by a mailed code. They see their own mattresses and answers, and answer whichever questionnaire is due.
-- **Staff** keep the list of models, record deliveries and returns, and see every answer and the results. They can invite and disable customers. If they have a mattress on trial, they answer for it as any customer does.
-- **An admin** can also give roles. The first one comes from the server's settings.
+- **Staff** keep the list of models, record deliveries and returns, and see every answer and the results. They can invite customers, and withdraw the invitation of one who isn't disabled. If they have a mattress on trial, they answer for it as any customer does.
+- **An admin** can also give roles, and disable or enable an account. The first one comes from the server's settings.
 
 ## Rules that always hold
 1. Only the customer that a mattress was delivered to can answer for it.
@@ -40,6 +40,7 @@ The brief doesn't settle these. Each has the answer that the app gives today.
 14. A customer can't see anything about another customer.
 15. Each delivery has a history of what staff have done to it. No line is changed or removed, unless the delivery itself is.
 16. Only the server's settings can change the time zone. Once there's a delivery, that never turns the date back.
+17. Only an admin can disable or enable someone.
 
 ## Other rules
 - "Very happy" and "Fairly happy" count as happy, and the other two ratings as unhappy. There's no middle rating.
@@ -51,6 +52,7 @@ The brief doesn't settle these. Each has the answer that the app gives today.
 - Capital letters make no difference to an email address, an order number or a model's name.
 - A delivery's email address has to be in ASCII, so müller.de is typed as xn--mller-kva.de. Its customer can join with either form.
 - A customer who was invited can create their account instead, even once the invitation has expired, and keeps the name that staff gave. Staff and admins have to use their link.
+- Withdrawing a disabled person's invitation lets them join, so it counts as enabling them.
 - A customer who never joins, or whose account is disabled, is still counted.
 - A customer is emailed once for each questionnaire, at about 9:00 on its first day, unless they've already answered or returned the mattress. If a delivery is recorded, or its date or address is corrected, while a questionnaire is due, the email goes at once. One that the relay doesn't take is tried again, at least every hour, until its window ends. One that a mistaken return held back goes once that's taken back.
 - A customer's name and an order number can be corrected at any time.

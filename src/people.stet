@@ -1,6 +1,6 @@
-// What staff and admins do to other people's accounts. Each can change those of a lower rank, and
-// admins can also demote or disable each other. Nobody can change their own, so an admin is always
-// left.
+// What staff and admins do to other people's accounts. Staff can invite customers. Admins can also
+// give roles and disable people, even each other. Nobody can change their own account, so an admin
+// is always left.
 //
 // Nothing here sets a password or an address, since whoever can do that can sign in as anyone, and
 // read what's private to them. People choose their own passwords, by a link that's mailed to them.
@@ -68,9 +68,14 @@ fn everyone(staff: Staff) -> List<Person> {
     role: roles.with_rank(member.role),
     is_invited: member.invited,
     is_disabled: member.disabled,
-    may_change: member.role < staff.role
-      or (member.role == staff.role and staff.role >= Role.admin.rank() and member.id != staff.id),
+    may_change: may_change(staff, member),
   })
+}
+
+// All that other staff can change is to withdraw an invitation.
+fn may_change(staff: Staff, member: members.Member) -> Bool {
+  if staff.role >= Role.admin.rank() { return member.id != staff.id }
+  member.role < staff.role and member.invited and not member.disabled
 }
 
 // Adds a member, and mails them a link. Until they've used it, inviting them again sends a new one.
@@ -99,6 +104,7 @@ export mutation withdraw(staff: Staff, edit db: State, edit tx: Tx, id: Text) {
     set_disabled(id: id, is_disabled: false) returned _
   }
 
+  if tx.members.get(id)?.disabled == true { set_disabled(staff, edit db, edit tx, id, false) }
   members.withdraw_invitation(edit tx, id, members.as_staff(staff), database)
   db.remove_person(tx, id)
 }
@@ -108,7 +114,7 @@ export mutation set_role(staff: Staff, edit _db: State, edit tx: Tx, id: Text, r
   members.set_role(edit tx, id, role.rank(), members.as_staff(staff), database)
 }
 
-// For someone who has left. They're signed out and can't sign in, and their rows stay.
+// Someone who is disabled is signed out and can't sign in, so they count as silent from then on.
 export mutation set_disabled(
   staff: Staff,
   edit _db: State,
@@ -118,6 +124,7 @@ export mutation set_disabled(
 ) {
   claim if succeeds { (old tx).role >= Role.admin.rank() }
 
+  roles.check_at_least(tx.role, :admin)
   if is_disabled {
     members.disable(edit tx, id, members.as_staff(staff), database)
   } else {
