@@ -1,5 +1,6 @@
+import tasks
 import test_tabs { css }
-import server/scenarios { TestClient, anonymous, checkpoint }
+import server/scenarios { TestClient, anonymous, checkpoint, wait }
 import ./account { joined, mailed_code, signed_in }
 import ./deliveries { deliver, open_shop }
 import ./main { play }
@@ -130,5 +131,51 @@ test "only an admin can withdraw a disabled person's invitation, which lets them
     expect not tab.is_visible("bo@example.com") and is_shut_out(admin, "ann")
     admin.send(Server.people.withdraw(ann_id))
     expect not is_shut_out(admin, "ann")
+  })
+}
+
+test "a history says who disabled or enabled its customer, once for each change"
+    with scenarios, test_tabs {
+  play(() => {
+    UnhappyAnn { admin, sam, account_id, trial_id } = unhappy_ann()
+    for is_disabled in [false, true, true] {
+      admin.send(Server.people.set_disabled(account_id, is_disabled))
+    }
+
+    wait(24h * 25)
+    admin.send(Server.people.set_disabled(account_id, false))
+    tab = sam.open_tab("/deliveries/{trial_id}")
+    expect tab.texts(css(".history span")) == [
+      "Recorded the delivery",
+      "Disabled the customer's account",
+      "Enabled the customer's account",
+    ]
+
+    stamps = tab.texts(css(".history small"))
+    expect stamps[1].starts_with("Admin (admin@example.com), Mar 1, 2027")
+    expect stamps[2].starts_with("Admin (admin@example.com), Mar 26, 2027")
+  })
+}
+
+test "withdrawing a disabled person's invitation is in their history too" with scenarios {
+  play(() => {
+    (admin, cloud) = open_shop()
+    id = deliver(admin, "ann", cloud, "2027-02-22")
+    admin.send(Server.people.invite("Ann", "ann@example.com", :customer))
+    admin.send(Server.people.set_disabled(id_of(admin, "ann"), true))
+    admin.send(Server.people.withdraw(id_of(admin, "ann")))
+    expect admin.send(Server.deliveries.one(id)).history.size == 3
+  })
+}
+
+test "two admins who disable someone at once add one line" with scenarios {
+  play(() => {
+    UnhappyAnn { admin, account_id, trial_id, .. } = unhappy_ann()
+    admins = [copy admin, invited("tam", :admin).0]
+    disabling = Server.people.set_disabled(account_id, true)
+    statuses =
+      simulate(only: [], () => tasks.map_index(2, i => admins[i].post_call(disabling).status()))
+    expect statuses == [200, 200]
+    expect admin.send(Server.deliveries.one(trial_id)).history.size == 2
   })
 }
