@@ -16,6 +16,7 @@ import ./account_mail
 import ./roles
 import ./roles { Role }
 import ./state { database, State }
+import ./trial { Entry, Stamp, Trial }
 
 // If the role went to whoever joined first, a stranger could take over a new server. If no admin
 // can sign in, a new ADMIN_EMAIL adds another, who can then disable the old ones.
@@ -117,12 +118,29 @@ export mutation set_role(staff: Staff, edit _db: State, edit tx: Tx, id: Text, r
 // Someone who is disabled is signed out and can't sign in, so they count as silent from then on.
 export mutation set_disabled(
   staff: Staff,
-  edit _db: State,
+  edit db: State,
   edit tx: Tx,
   id: Text,
   is_disabled: Bool,
 ) {
   claim if succeeds { (old tx).role >= Role.admin.rank() }
+
+  // If this changes the account, each of its deliveries gains one line. Nothing else changes them.
+  spec is_change = (old tx).members.get(id)?.disabled == not is_disabled
+  spec line = Entry {
+    stamp: Stamp { by: (old tx).user_id, at: (old tx).now },
+    event: if is_disabled { :customer_disabled } else { :customer_enabled },
+  }
+  claim if succeeds {
+    every trial_id: Text {
+      was = (old db).trials.row(trial_id)
+      if is_change and was is some(saved) and (old db).customer_keys.row(id) == saved.contact.owner {
+        db.trials.row(trial_id) is some(noted) and has_gained_only(saved, noted, line)
+      } else {
+        db.trials.row(trial_id) == was
+      }
+    }
+  }
 
   roles.check_at_least(tx.role, :admin)
   if is_disabled {
@@ -130,4 +148,8 @@ export mutation set_disabled(
   } else {
     members.enable(edit tx, id, members.as_staff(staff), database)
   }
+}
+
+spec fn has_gained_only(was: Trial, now: Trial, line: Entry) -> Bool {
+  now.history[..] == was.history + [line] and Trial { ..now, history: was.history } == was
 }

@@ -10,6 +10,7 @@ import ./account { joined, signed_in }
 import ./corrections { correct_with, reassign }
 import ./deliveries { Delivery, delivery_to, seen_now }
 import ./main { play }
+import ./people { id_of }
 import ./returns { send_back }
 import ./survey { rate }
 
@@ -48,6 +49,7 @@ type Action =
   | change_model(u8)
   | change_customer(u8, Person)
   | remove(u8)
+  | set_disabled(Person, Bool)
   | pause(Pause)
   | crash
 
@@ -64,6 +66,7 @@ data PlainTrial {
   recorded_hour: Int,
   returned: PlainReturn? = none,
   ratings: List<Rating?> = [none, none, none],
+  disablings: List<Bool> = [],  // false where its customer was enabled
 }
 
 const windows: [(Int, Int)] = [(7, 13), (30, 43), (90, 100)]
@@ -75,6 +78,7 @@ type Shop {
   hour: Int = 9,
   orders: Int = 0,
   trials: List<PlainTrial> = [],
+  is_disabled: List<Bool> = [false, false, false],  // by Person
 }
 
 fn date_of(day: Int) -> Date { deliveries.day("2027-03-01").plus_days(day) else never }
@@ -133,6 +137,12 @@ fn Shop.deliver(edit self, customer: Person, is_cloud: Bool, age: Age) {
 
 fn Shop.answer(edit self, at: Int, person: Person, stage: Stage, rating: Rating) {
   plain = copy @trials[at]
+  if @is_disabled[Int(person)] {
+    expect @clients[Int(person)].send(rate(plain.id, stage, rating)) fails e
+      and e.kind is :signed_out
+    return
+  }
+
   is_allowed = person == plain.customer
     and @open_stage(plain) == stage
     and plain.returned is none
@@ -185,7 +195,7 @@ fn Shop.act_on(edit self, at: Int, action: Action) {
         @trials[at].customer = person
       }
     }
-    :deliver(_, _, _) | :pause(_) | :crash => never
+    :deliver(_, _, _) | :set_disabled(_, _) | :pause(_) | :crash => never
     :remove(_) => {
       removing = Server.corrections.remove(seen_now(staff, id))
       if attempt(@may_undo(plain), () => staff.send(removing)) { _ = @trials.remove(at) }
@@ -193,13 +203,28 @@ fn Shop.act_on(edit self, at: Int, action: Action) {
   }
 }
 
+fn Shop.set_disabled(edit self, person: Person, is_disabled: Bool) {
+  staff = @staff()
+  call = Server.people.set_disabled(id_of(staff, person.name), is_disabled)
+  if not attempt(person is not :admin, () => staff.send(call)) { return }
+  if @is_disabled[Int(person)] == is_disabled { return }
+  @is_disabled[Int(person)] = is_disabled
+  if not is_disabled { @clients[Int(person)] = signed_in(person.name) }
+  for edit plain in @trials {
+    if plain.customer == person { plain.disablings.push(is_disabled) }
+  }
+}
+
+fn Shop.enabled(self) -> List<Person> { Person.all.filter(person => not @is_disabled[Int(person)]) }
+
 fn Shop.act(edit self, action: Action) {
   match action {
     :deliver(customer, is_cloud, age) => @deliver(customer, is_cloud, age)
+    :set_disabled(person, is_disabled) => @set_disabled(person, is_disabled)
     :pause(pause) => {
       wait(1h * pause.hours)
       @hour += pause.hours
-      @clients = Person.all.map(person => signed_in(person.name))
+      for person in @enabled() { @clients[Int(person)] = signed_in(person.name) }
     }
     :crash => {
       kill()
@@ -252,6 +277,14 @@ fn Shop.expect_same_trials(self, person: Person) {
   }
 }
 
+fn Shop.expect_same_disablings(self) {
+  for plain in @trials {
+    events = @staff().send(Server.deliveries.one(plain.id)).history.map(line => line.event)
+    disablings = events.filter(it => it is :customer_disabled | :customer_enabled)
+    expect disablings.map(it => it is :customer_disabled) == plain.disablings
+  }
+}
+
 fn compare(actions: [Action]) {
   play(() => {
     (admin, cloud) = deliveries.open_shop()
@@ -262,7 +295,8 @@ fn compare(actions: [Action]) {
     for action in actions {
       shop.act(action)
       for finished_only in [false, true] { shop.expect_same_results(finished_only) }
-      for person in Person.all { shop.expect_same_trials(person) }
+      for person in shop.enabled() { shop.expect_same_trials(person) }
+      shop.expect_same_disablings()
     }
   })
 }
@@ -270,4 +304,26 @@ fn compare(actions: [Action]) {
 test "the server agrees with a plain list of trials" (actions: Actions) with scenarios {
   set_time_limit(5m)
   compare(actions)
+}
+
+test "a disabled customer is still counted, and just the deliveries that they then have show it"
+    with scenarios {
+  set_time_limit(2m)
+  compare([
+    :deliver(:ann, false, :week_start),
+    :answer_what_is_due(0, :very_unhappy),
+    :send_back(0, :week_end),
+    :set_disabled(:ann, true),
+    :set_disabled(:admin, true),
+    :answer_what_is_due(2, :very_happy),
+    :change_customer(1, :ann),
+    :deliver(:ann, true, :today),
+    :set_disabled(:ann, true),
+    :crash,
+    :pause(:month),
+    :change_customer(2, :bo),
+    :set_disabled(:ann, false),
+    :answer_what_is_due(3, :fairly_unhappy),
+    :pause(:month),
+  ])
 }

@@ -37,6 +37,8 @@ pub type Event =
   | order_changed
   | returned(day: Date)
   | return_taken_back
+  | customer_disabled
+  | customer_enabled
 
 pub data Entry { stamp: Stamp, event: Event }
 
