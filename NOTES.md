@@ -40,7 +40,7 @@ The brief doesn't settle these. Each has the answer that the app gives today.
 14. A customer can't see anything about another customer.
 15. Each delivery has a history of what staff have done to it. No line is changed or removed, unless the delivery itself is.
 16. Only the server's settings can change the time zone. Once there's a delivery, that never turns the date back.
-17. Only an admin can disable or enable someone.
+17. Only an admin can disable or enable someone. Each delivery that the person then has gains a line in its history, unless the request changed nothing.
 
 ## Other rules
 - "Very happy" and "Fairly happy" count as happy, and the other two ratings as unhappy. There's no middle rating.

@@ -16,7 +16,7 @@ import ./account_mail
 import ./roles
 import ./roles { Role }
 import ./state { database, State }
-import ./trial { Entry, Stamp, Trial }
+import ./trial { Entry, Event, Stamp, Trial }
 
 // If the role went to whoever joined first, a stranger could take over a new server. If no admin
 // can sign in, a new ADMIN_EMAIL adds another, who can then disable the old ones.
@@ -131,10 +131,13 @@ export mutation set_disabled(
     stamp: Stamp { by: (old tx).user_id, at: (old tx).now },
     event: if is_disabled { :customer_disabled } else { :customer_enabled },
   }
+
   claim if succeeds {
     every trial_id: Text {
       was = (old db).trials.row(trial_id)
-      if is_change and was is some(saved) and (old db).customer_keys.row(id) == saved.contact.owner {
+      if is_change
+          and was is some(saved)
+          and (old db).customer_keys.row(id) == saved.contact.owner {
         db.trials.row(trial_id) is some(noted) and has_gained_only(saved, noted, line)
       } else {
         db.trials.row(trial_id) == was
@@ -143,10 +146,34 @@ export mutation set_disabled(
   }
 
   roles.check_at_least(tx.role, :admin)
+  was_disabled = tx.members.get(id)?.disabled
   if is_disabled {
     members.disable(edit tx, id, members.as_staff(staff), database)
   } else {
     members.enable(edit tx, id, members.as_staff(staff), database)
+  }
+
+  if was_disabled == not is_disabled {
+    event: Event = if is_disabled { :customer_disabled } else { :customer_enabled }
+    note_on_each_trial(edit db, id, Stamp { by: tx.user_id, at: tx.now }, event)
+  }
+}
+
+fn note_on_each_trial(edit db: State, account_id: Str, stamp: Stamp, event: Event) {
+  key = db.customer_keys.get(account_id) else panic("each account has a key")
+  ids = db.trials.all_with_key(it => it.customer, key).keys()
+  for done, id in ids {
+    invariant every trial_id: Text {
+      was = (old db).trials.row(trial_id)
+      if ids[..done].has(trial_id) and was is some(saved) {
+        db.trials.row(trial_id) is some(noted)
+          and has_gained_only(saved, noted, Entry { stamp, event })
+      } else {
+        db.trials.row(trial_id) == was
+      }
+    }
+
+    _ = db.trials.update(id, saved => saved.note(stamp, event))
   }
 }
 
