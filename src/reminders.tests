@@ -1,8 +1,11 @@
 import server/scenarios { Checkpoint, PeerResponse, checkpoint, kill, set_peer, start, wait }
+import ../share/counting { Tally }
 import ./account { joined, signed_in }
 import ./corrections { correct_with, reassign }
 import ./deliveries { day, deliver, open_shop, seen_now }
 import ./main { play, play_in }
+import ./people { id_of, unhappy_ann }
+import ./results
 import ./returns { send_back }
 import ./survey { rate }
 
@@ -98,6 +101,48 @@ test "a correction while the relay is down doesn't double the mail" with scenari
     set_peer("smtp", :ok)
     wait(2h)
     expect letters_to("amy", since).is_empty() and letters_to("ann", since).size == 1
+  })
+}
+
+// ## Disabled accounts
+
+test "a disabled customer's mail is held back, and goes once when they're enabled" with scenarios {
+  play(() => {
+    (ann, since) = (unhappy_ann(), checkpoint())
+    ann.admin.send(Server.people.set_disabled(ann.account_id, true))
+    wait(24h * 25)
+    expect letters_to("ann", since).is_empty()
+
+    ann.admin.send(Server.people.set_disabled(ann.account_id, false))
+    wait(1h)
+    expect letters_to("ann", since).size == 1
+    for is_disabled in [true, false] {
+      ann.admin.send(Server.people.set_disabled(ann.account_id, is_disabled))
+      wait(2h)
+    }
+
+    expect letters_to("ann", since).size == 1
+    signed_in("ann").send(rate(ann.trial_id, :month, :very_unhappy))
+  })
+}
+
+test "a customer who is disabled for a whole window is silent there, and is asked at the next"
+    with scenarios {
+  play(() => {
+    (ann, since) = (unhappy_ann(), checkpoint())
+    ann.admin.send(Server.people.set_disabled(ann.account_id, true))
+
+    // April 7 is her night 44, and May 23 is her night 90.
+    wait(24h * 37)
+    admin = signed_in("admin")
+    expect admin.send(Server.results.overview(false))[0].by_stage.map(it => it.tally)
+      == [Tally { unhappy: 1 }, Tally { silent: 1 }, Tally {}]
+    admin.send(Server.people.set_disabled(ann.account_id, false))
+    wait(24h * 46 - 1h)
+    expect letters_to("ann", since).is_empty()
+    wait(2h)
+    expect letters_to("ann", since).size == 1
+    expect since.outgoing_calls("MAIL ann@example.com")[0].contains("Three months in")
   })
 }
 
