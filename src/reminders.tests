@@ -154,6 +154,8 @@ type Mishap =
   | relay_recovers
   | return_or_take_back
   | new_address
+  | disable_or_enable
+  | withdraw
   | restart
   | half_a_day
   | four_days
@@ -167,6 +169,8 @@ type Mailing {
   hour: Int = 9,
   moves: Int = 0,
   returned_at_hour: Int? = none,
+  account_id: Text? = none,
+  is_disabled: Bool = false,
 }
 
 fn Mailing.customer(self) -> Text { "c{@moves}" }
@@ -200,9 +204,26 @@ fn Mailing.toggle_return(edit self) {
   }
 }
 
+// An invitation gives the customer an account, even while no mail can be sent.
+fn Mailing.toggle_disabled(edit self) {
+  (admin, name) = (signed_in("admin"), @customer())
+  if @account_id is none {
+    admin.send(Server.people.invite(name, "{name}@example.com", :customer))
+  }
+
+  id = id_of(admin, name)
+  admin.send(Server.people.set_disabled(id, not @is_disabled))
+  (@account_id, @is_disabled) = (id, not @is_disabled)
+}
+
+fn Mailing.letters(self, since: Checkpoint, subject: Str) -> Int {
+  since.outgoing_calls("MAIL {@customer()}@example.com").count(letter => letter.contains(subject))
+}
+
 fn set_relay(response: PeerResponse) { set_peer("smtp", response, optional: true) }
 
 fn Mailing.suffer(edit self, mishap: Mishap) {
+  (was_disabled, since) = (@is_disabled, checkpoint())
   match mishap {
     :relay_stops => set_relay(:down)
     :relay_refuses => set_relay(:status(550))
@@ -211,6 +232,12 @@ fn Mailing.suffer(edit self, mishap: Mishap) {
     :new_address => {
       @moves += 1
       reassign(signed_in("admin"), @id, @customer())
+      (@account_id, @is_disabled) = (none, false)
+    }
+    :disable_or_enable => @toggle_disabled()
+    :withdraw => {
+      if @account_id is some(id) { signed_in("admin").send(Server.people.withdraw(id)) }
+      (@account_id, @is_disabled) = (none, false)
     }
     :restart => start([])
     :half_a_day => @pause(12)
@@ -218,12 +245,10 @@ fn Mailing.suffer(edit self, mishap: Mishap) {
   }
 
   wait(10s)
+  if was_disabled and @is_disabled { expect @letters(since, "how are you sleeping?") == 0 }
 }
 
-test "whoever has a questionnaire due has been emailed once, when the relay works again" (
-  mishaps: Mishaps,
-) with scenarios {
-  set_time_limit(5m)
+fn expect_one_mail_despite(mishaps: [Mishap]) {
   play(() => {
     ((admin, cloud), since, first_night) = (open_shop(), checkpoint(), each(6, 29))
     delivered_on = day("2027-03-01").plus_days(-first_night) else never
@@ -231,11 +256,25 @@ test "whoever has a questionnaire due has been emailed once, when the relay work
     mailing.pause(12)
     for mishap in mishaps { mailing.suffer(mishap) }
 
+    if mailing.is_disabled { mailing.toggle_disabled() }
     set_relay(:ok)
     mailing.pause(12)
     label = mailing.due_stage() else return
     wait(1m)
-    letters = since.outgoing_calls("MAIL {mailing.customer()}@example.com")
-    expect letters.count(letter => letter.contains("{label} in")) == 1
+    expect mailing.letters(since, "{label} in") == 1
   })
+}
+
+test "whoever has a questionnaire due has been emailed once, when the relay works again" (
+  mishaps: Mishaps,
+) with scenarios {
+  set_time_limit(5m)
+  expect_one_mail_despite(mishaps)
+}
+
+// Few generated lists have a window open while its customer is disabled.
+test "whatever happens while a customer is disabled, their mail waits for them" with scenarios {
+  set_time_limit(5m)
+  mishap = Mishap.all[each(0..Mishap.all.size)]
+  expect_one_mail_despite([:disable_or_enable, :four_days, mishap, :half_a_day])
 }

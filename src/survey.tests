@@ -1,6 +1,7 @@
 import calls { ExportCall }
 import email { Email }
 import tasks
+import extra/data_table { Query }
 import server/scenarios { TestClient, anonymous, as_user, checkpoint, wait }
 import ../share/questions { Rating }
 import ./account { joined, mailed_code, post_join, signed_in }
@@ -228,5 +229,21 @@ test "however an address is spelled, its account has the mattresses of the mailb
     (customer, mailbox) = joined_as("{local_part}@{domain}")
     _ = deliver_to("kim@xn--mller-kva.example")
     expect customer.send(Server.survey.mine()).size == Int(mailbox == "kim@xn--mller-kva.example")
+  })
+}
+
+test "however a disabled account's address is spelled, its mailbox gets no questionnaire"
+    with scenarios {
+  play(() => {
+    _ = joined_as(each("KIM@xn--mller-kva.example", "kim@müller.example", "kim@MÜLLER.example"))
+    (admin, since) = (signed_in("admin"), checkpoint())
+    kim = copy admin.send(Server.people.list(Query { search: "kim" })).rows[0]
+    admin.send(Server.people.set_disabled(kim.id, true))
+    _ = deliver_to("kim@xn--mller-kva.example")
+    wait(24h)
+    expect since.outgoing_calls("MAIL").is_empty()
+    admin.send(Server.people.set_disabled(kim.id, false))
+    wait(1h)
+    expect since.outgoing_calls("MAIL").size == 1
   })
 }
