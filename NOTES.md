@@ -55,6 +55,7 @@ The brief doesn't settle these. Each has the answer that the app gives today.
 - Withdrawing a disabled person's invitation lets them join, so it counts as enabling them.
 - A customer who never joins, or whose account is disabled, is still counted.
 - A customer is emailed once for each questionnaire, at about 9:00 on its first day, unless they've already answered or returned the mattress. If a delivery is recorded, or its date or address is corrected, while a questionnaire is due, the email goes at once. One that the relay doesn't take is tried again, at least every hour, until its window ends. One that a mistaken return held back goes once that's taken back.
+- No questionnaire's email goes to a disabled account. If it's enabled while that questionnaire is still due, the email goes within the hour, once.
 - A customer's name and an order number can be corrected at any time.
 - A model's report shows a comment as soon as it's sent, and has the latest 30 for each stage. Its other answers wait for the window's end, and include those of customers who then returned the mattress.
 - "Only finished trials" leaves out everyone who hasn't passed night 100, so that each stage counts the same people.

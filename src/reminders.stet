@@ -97,6 +97,9 @@ pub fn send_if_due(mailer: Mailer, site_url: Href, invitation: Invitation) {
     else panic("the reader is the trial's own")
   if progress.at_stage(file.sleeper(), stage) is not :due { return }
 
+  // They couldn't answer, so the mail waits until they're enabled or the window ends.
+  if is_disabled(db, saved.customer()) { fail jobs.again_in(10m) }
+
   address = smtp.Address.parse("{file.contact.email}") else panic("smtp takes every Email")
   message = smtp.Mail {
     sender: smtp.Mailbox { name: "", address: mailer.sender },
@@ -106,6 +109,11 @@ pub fn send_if_due(mailer: Mailer, site_url: Href, invitation: Invitation) {
   }
 
   with mail.Transport = mailer.relay { jobs.require_sent(mail.try_send("", message)) }
+}
+
+fn is_disabled(db: State, customer: Str) -> Bool {
+  ids = db.customer_keys.all_with_key(it => it.key, customer).keys()
+  ids.any(id => database.members().get(id)?.disabled == true)
 }
 
 fn letter(file: TrialFile, stage: Stage, site_url: Href) -> Text {

@@ -13,6 +13,13 @@ import ./roles { Role }
 import ./state_rules
 import ./trial { PersonName, SavedAnswer, Trial }
 
+// Two spellings of one address can be two accounts with the same key.
+pub data KeyIndexes { key: store.Index<Text> }
+
+pub KeyIndexes is store.Indexes<Text, Text> {
+  fn add_keys(edit self, _account_id: Text, key: Text) { @key.add(key) }
+}
+
 pub type ModelName = Text
   where not it.is_blank() and it.char_count() <= 60, "Enter a name of up to 60 characters."
 
@@ -55,8 +62,11 @@ pub data HeldDate { day: Date, since: Moment }
 pub type State {
   pub readonly time_zone: Text = "UTC",
   pub readonly held_date: HeldDate? = none,
-  pub names: store.Table<Text, PersonName> = store.Table(),    // by account id
-  pub customer_keys: store.Table<Text, Text> = store.Table(),  // by account id
+
+  // These two are by the account's id.
+  pub names: store.Table<Text, PersonName> = store.Table(),
+  pub customer_keys: store.Table<Text, Text, store.InMemory, KeyIndexes> = store.Table(),
+
   pub models: store.Table<Text, Model, store.InMemory, ModelIndexes> = store.Table(),
   pub trials: store.Table<Text, Trial, store.InMemory, TrialIndexes> = store.Table(),
 
