@@ -11,7 +11,7 @@ import server/store
 import ../share/stages { Stage }
 import ./roles { Role }
 import ./state_rules
-import ./trial { PersonName, SavedAnswer, Trial }
+import ./trial { OrderNumber, PersonName, SavedAnswer, Stamp, Trial }
 
 // Two spellings of one address can be two accounts with the same key.
 pub data KeyIndexes { key: store.Index<Text> }
@@ -45,6 +45,23 @@ pub TrialIndexes is store.Indexes<Text, Trial> {
   }
 }
 
+// What's kept of a delivery that was removed. It has nothing about the customer, and its model may
+// since have been renamed or removed.
+pub data Removal {
+  order: OrderNumber,
+  model_id: Text,
+  model_name: ModelName,
+  delivered_on: Date,
+  removed: Stamp,
+  had_return: Bool,
+}
+
+pub data RemovalIndexes { model: store.Index<Text> }
+
+pub RemovalIndexes is store.Indexes<Text, Removal> {
+  fn add_keys(edit self, _id: Text, removal: Removal) { @model.add(removal.model_id) }
+}
+
 // When a trial's customer is next to be emailed.
 pub data Reminder { at: Moment }
 
@@ -73,8 +90,9 @@ pub type State {
   // By the trial's id and the stage's position. Each is owned by the customer's key.
   pub answers: store.Table<(Text, Int), Private<SavedAnswer>> = store.Table(),
 
-  // By the trial's id.
+  // These two are by the trial's id.
   pub reminders: store.Table<Text, Reminder, store.InMemory, ReminderIndexes> = store.Table(),
+  pub removals: store.Table<Text, Removal, store.InMemory, RemovalIndexes> = store.Table(),
 }
 
 pub State is store.Tables
@@ -152,6 +170,7 @@ pub State is saved_state.Stored {
       trials: _,
       answers: _,
       reminders: _,
+      removals: _,
     } = after
 
     zone_is_by_settings = tx.keeps_rule(
@@ -267,6 +286,18 @@ pub State is saved_state.Stored {
       state_rules.answers_are_final(before, after),
     )
     proved require answers_are_final
+
+    removals_are_listed = tx.keeps_rule(
+      "a removed delivery is listed as it was",
+      state_rules.removals_are_listed(before, after, tx),
+    )
+    proved require removals_are_listed
+
+    removals_are_final = tx.keeps_rule(
+      "only a removal adds to the list, and no entry is changed or removed",
+      state_rules.removals_are_final(before, after),
+    )
+    proved require removals_are_final
   }
 
   // The results go model by model, so a trial without one would drop out of them.

@@ -363,3 +363,58 @@ test "a delivery, a return and taking one back all have to be noted" {
   record_return(edit before, today, today)
   expect broken_by_edit(before, today, it => { it.returned = none }).contains("is noted")
 }
+
+// The entry for Ann's delivery, if Sam removes it as March 2 begins.
+fn anns_removal() -> Removal {
+  Removal {
+    order: "ann",
+    model_id: "cloud",
+    model_name: "Cloud",
+    delivered_on: day("2027-03-01"),
+    removed: stamp_on("2027-03-02"),
+    had_return: false,
+  }
+}
+
+fn broken_by_removal(before: State, entry: Removal?) -> Text {
+  broken_rule_in(before, "sam", "2027-03-02", db => {
+    db.trials.remove("1")
+    if entry is some(listed) { db.removals.put("1", listed) }
+  })
+}
+
+test "a removed delivery is listed as it was" {
+  (before, right) = (sample_state(), anns_removal())
+  expect broken_by_removal(before, right) == ""
+  expect broken_by_removal(before, none).contains("is listed")
+  wrong = each(
+    Removal { ..right, order: "bo" },
+    Removal { ..right, model_id: "dune" },
+    Removal { ..right, model_name: "Dune" },
+    Removal { ..right, delivered_on: day("2027-02-28") },
+    Removal { ..right, removed: Stamp { ..right.removed, by: "bo" } },
+    Removal { ..right, removed: stamp_on("2027-03-01") },
+    Removal { ..right, had_return: true },
+  )
+  expect broken_by_removal(before, wrong).contains("is listed")
+}
+
+test "a removed delivery's entry can't hide a return that was taken back" {
+  var before = sample_state()
+  record_return(edit before, "2027-03-01", "2027-03-01")
+  take_back(edit before, "2027-03-01")
+  expect broken_by_removal(before, Removal { ..anns_removal(), had_return: true }) == ""
+  expect broken_by_removal(before, anns_removal()).contains("is listed")
+}
+
+test "only a removal adds to the list, and no entry is changed or removed" {
+  var before = sample_state()
+  before.removals.put("0", anns_removal())
+  (today, other) = ("2027-03-02", Removal { ..anns_removal(), order: "bo" })
+  for id in ["0", "1", "2"] {
+    expect broken_rule_in(before, "sam", today, db => db.removals.put(id, other))
+      .contains("no entry")
+  }
+
+  expect broken_rule_in(before, "sam", today, db => db.removals.remove("0")).contains("no entry")
+}

@@ -176,3 +176,24 @@ pub fn answers_are_in_time(before: State, after: State, tx: Tx) -> Bool {
 pub fn answers_are_final(before: State, after: State) -> Bool {
   after.answers.all_old_rows(before.answers, _ => false)
 }
+
+// ## Removed deliveries
+
+// An entry has its delivery's id for a key, so there can't be two.
+pub fn removals_are_listed(before: State, after: State, tx: Tx) -> Bool {
+  after.trials.all_changes(before.trials, (id, was, now) => {
+    (some(saved), none) = (was, now) else return true
+    entry = after.removals.get(id) else return false
+    (entry.order, entry.model_id, entry.delivered_on)
+        == (saved.order, saved.model_id, saved.delivered_on)
+      and before.models.get(saved.model_id)?.name == entry.model_name
+      and entry.removed == Stamp { by: tx.user_id, at: tx.now }
+      and entry.had_return == saved.history.any(it => it.event is :returned(_))
+  })
+}
+
+pub fn removals_are_final(before: State, after: State) -> Bool {
+  after.removals.all_changes(before.removals, (id, was, _) => {
+    was is none and before.trials.has(id) and not after.trials.has(id)
+  })
+}
