@@ -41,6 +41,7 @@ The brief doesn't settle these. Each has the answer that the app gives today.
 15. Each delivery has a history of what staff have done to it. No line is changed or removed, unless the delivery itself is.
 16. Only the server's settings can change the time zone. Once there's a delivery, that never turns the date back.
 17. Only an admin can disable or enable someone. Each delivery that the person then has gains a line in its history, unless the request changed nothing.
+18. Every delivery that's removed has exactly one entry in the list of removed deliveries. Nobody can change or remove an entry, and no customer can see one.
 
 ## Other rules
 - "Very happy" and "Fairly happy" count as happy, and the other two ratings as unhappy. There's no middle rating.
@@ -57,5 +58,7 @@ The brief doesn't settle these. Each has the answer that the app gives today.
 - A customer is emailed once for each questionnaire, at about 9:00 on its first day, unless they've already answered or returned the mattress. If a delivery is recorded, or its date or address is corrected, while a questionnaire is due, the email goes at once. One that the relay doesn't take is tried again, at least every hour, until its window ends. One that a mistaken return held back goes once that's taken back.
 - No questionnaire's email goes to a disabled account. If it's enabled while that questionnaire is still due, the email goes within the hour, once.
 - A customer's name and an order number can be corrected at any time.
+- The list of removed deliveries has the latest removal first. An entry has the order number, the model's name at the time, the delivery date, who removed it and when, and whether it ever had a return, but not the customer's name or address. Those that were removed before there was a list aren't in it.
+- A removed delivery is in no count, its order number can be used again, and it doesn't stop its model from being removed. A model's report says how many it has, if any, with or without "Only finished trials".
 - A model's report shows a comment as soon as it's sent, and has the latest 30 for each stage. Its other answers wait for the window's end, and include those of customers who then returned the mattress.
 - "Only finished trials" leaves out everyone who hasn't passed night 100, so that each stage counts the same people.

@@ -7,7 +7,7 @@ import server/backend { Staff, User }
 import server/private_rows
 import ../share/stages { Stage }
 import ./census
-import ./state { Model, State }
+import ./state { Model, Removal, State }
 import ./trial { Trial }
 import ./trial_file { TrialFile }
 
@@ -28,6 +28,9 @@ pub fn file(db: State, staff: Staff, id: Str, today: Date) -> TrialFile {
 pub fn all_files(db: State, staff: Staff, today: Date) -> List<TrialFile> {
   db.trials.all().map(row => open_for_staff(db, staff, row.key(), row.value(), today))
 }
+
+// Every removed delivery, with the id that it had.
+pub fn removals(db: State, _: Staff) -> List<(Text, Removal)> { db.removals.all().to_list() }
 
 pub fn files_of_model(db: State, staff: Staff, model_id: Str, today: Date) -> List<TrialFile> {
   spec trials = census.trials_of(db, model_id)

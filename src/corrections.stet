@@ -6,7 +6,7 @@ import ../share/stages { Stage }
 import ./access
 import ./deliveries { Delivery, Shown }
 import ./reminders
-import ./state { State }
+import ./state { Removal, State }
 import ./trial { Contact, Stamp, Trial }
 
 const settled = "This trial is under way, so it stays in the results with its date and its model."
@@ -69,4 +69,12 @@ export mutation remove(staff: Staff, edit db: State, edit tx: Tx, seen: Seen<Sho
   if db.is_settled(id, file.trial, tx.now) { fail calls.forbidden(settled) }
   seen.check_unchanged(deliveries.shown(file))
   db.trials.remove(id)
+  db.removals.insert(id, Removal {
+    order: file.trial.order,
+    model_id: file.trial.model_id,
+    model_name: file.model,
+    delivered_on: file.trial.delivered_on,
+    removed: Stamp { by: tx.user_id, at: tx.now },
+    had_return: file.trial.history.any(entry => entry.event is :returned(_)),
+  })
 }

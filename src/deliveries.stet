@@ -51,7 +51,7 @@ pub data DeliveryPage {
 }
 
 export query one(staff: Staff, now: Now, id: Text) -> DeliveryPage {
-  (db, accounts) = (database.state(), database.members())
+  db = database.state()
   file = access.file(db, staff, id, db.today(now))
   DeliveryPage {
     shown: shown(file),
@@ -59,7 +59,7 @@ export query one(staff: Staff, now: Now, id: Text) -> DeliveryPage {
     history: file.trial.history.map(entry => {
       HistoryLine {
         by: account.name_of(db, entry.stamp.by),
-        address: accounts.get(entry.stamp.by)?.name else panic("only an invitee is ever removed"),
+        address: account.address_of(entry.stamp.by),
         at: entry.stamp.at,
         event: entry.event,
       }

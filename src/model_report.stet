@@ -22,7 +22,8 @@ pub data Quote {
 // The answers of those who are counted at one stage, including any who then returned the mattress.
 pub data StageAnswers { ratings: List<Choice>, firmness: List<Choice>, agreement: List<Choice> }
 
-// `late_returns` were asked for after night 100, so no stage counts them as returned.
+// `late_returns` were asked for after night 100, so no stage counts them as returned. `removed`
+// is how many of the model's deliveries were removed, whether or not they'd have finished.
 pub data Report {
   summary: ModelResult,
   stage: Stage,
@@ -30,6 +31,7 @@ pub data Report {
   quotes: List<Quote>,
   reasons: List<Choice>,
   late_returns: Int,
+  removed: Int,
 }
 
 const max_quotes = 30
@@ -56,6 +58,7 @@ export query one(
     quotes: newest_quotes(files, stage),
     reasons: choices(ReturnReason.all, reasons, reason => reason.label),
     late_returns: files.count(is_late_return),
+    removed: db.removals.count_by(it => it.model, id),
   }
 }
 

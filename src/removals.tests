@@ -1,9 +1,13 @@
+import calls { Edit }
+import tasks
 import test_tabs { BrowserTab, css }
-import server/scenarios { TestClient, kill, start }
+import server/scenarios { TestClient, becomes_true, kill, start }
 import ./account { joined }
-import ./corrections
-import ./deliveries { Delivery, delivery_to, open_shop, seen_now }
+import ./corrections { correct_with }
+import ./deliveries { Delivery, deliver, delivery_to, open_shop, seen_now }
 import ./main { play }
+import ./model_report
+import ./models
 import ./people { invited }
 import ./returns { send_back }
 
@@ -38,7 +42,10 @@ test "a removed delivery is listed for staff, and its model's report counts it a
       == ["1042", "Cloud", "Feb 26, 2027", "Once had a return"]
     expect column(tab, 4)[0].starts_with("Mar 1, 2027, 9:00")
     expect tab.texts(css("tbody .two-lines > *")) == ["sam", "sam@example.com"]
-    expect joined("ann").open_tab(tab.address()).count(css("table")) == 0
+
+    ann = joined("ann")
+    expect ann.send(Server.removals.page(Query {})) fails e and e.kind is :forbidden
+    expect ann.open_tab(tab.address()).count(css("table")) == 0
 
     tab.visit("/results/{cloud}")
     expect tab.has_text(css(".removed"), "1 delivery was removed, and is in no count.")
@@ -62,5 +69,58 @@ test "removed deliveries outlast their order number, their model and a restart"
     tab.click("Removed deliveries")
     expect column(tab, 1) == ["1042", "1042"] and column(tab, 2) == ["Cloud", "Cloud"]
     expect column(tab, 6) == ["Never had a return", "Once had a return"]
+  })
+}
+
+fn orders_in(staff: TestClient, query: Query) -> List<Text> {
+  staff.send(Server.removals.page(query)).rows.map(row => row.order)
+}
+
+test "the list goes by the time of removal, and can be searched and paged"
+    with scenarios, test_tabs {
+  play(() => {
+    (admin, cloud) = open_shop()
+    tab = admin.open_tab("/deliveries/removed")
+    expect tab.is_visible("No removals have been recorded.")
+    ids = ["ann", "bo", "cy"].map(name => deliver(admin, name, cloud, "2027-03-01"))
+    for at in [1, 2, 0] { remove(admin, ids[at]) }
+    expect becomes_true(5s, () => column(tab, 1) == ["N-ann", "N-cy", "N-bo"])
+    tab.type(css("[type=search]"), "n-c")
+    expect becomes_true(5s, () => column(tab, 1) == ["N-cy"])
+    expect orders_in(admin, Query { page: 2, page_size: 2 }) == ["N-bo"]
+  })
+}
+
+test "a removal stays with the model that it had, under the name that it had"
+    with scenarios, test_tabs {
+  play(() => {
+    (admin, cloud) = open_shop()
+    dune = admin.send(Server.models.add("Dune"))
+    for _ in 0..2 {
+      id = record_1042(admin, dune)
+      correct_with(admin, id, it => { it.model_id = cloud })
+      remove(admin, id)
+    }
+
+    _ = admin.send(Server.models.rename(cloud, Edit.of("Cloud", "Reed")))
+    _ = admin.send(Server.models.rename(dune, Edit.of("Dune", "Cloud")))
+    expect admin.send(Server.removals.page(Query {})).rows.map(row => row.model)
+      == ["Cloud", "Cloud"]
+    tab = admin.open_tab("/results/{cloud}?finished_only={each(false, true)}")
+    expect tab.has_text(css(".removed"), "2 deliveries were removed, and are in no count.")
+    expect admin.open_tab("/results/{dune}").count(css(".removed")) == 0
+  })
+}
+
+test "a delivery that two people remove at once is listed once" with scenarios {
+  play(() => {
+    ((admin, cloud), (sam, _)) = (open_shop(), invited("sam", :staff))
+    (removing, staff) =
+      (Server.corrections.remove(seen_now(sam, record_1042(sam, cloud))), [copy admin, sam])
+    statuses =
+      simulate(only: [], () => tasks.map_index(2, i => staff[i].post_call(removing).status()))
+    expect statuses.sorted() == [200, 404]
+    expect admin.send(Server.removals.page(Query {})).rows.map(row => row.by)
+      == [if statuses[0] == 200 { "Admin" } else { "sam" }]
   })
 }

@@ -10,6 +10,7 @@ import ./model_report
 import ./models
 import ./people
 import ./reminders
+import ./removals
 import ./reset
 import ./results
 import ./returns
@@ -32,6 +33,7 @@ pub fn add(edit router: backend.Router) {
   model_report.add_routes(edit router)
   models.add_routes(edit router)
   people.add_routes(edit router)
+  removals.add_routes(edit router)
   reset.add_routes(edit router)
   results.add_routes(edit router)
   returns.add_routes(edit router)

@@ -2,6 +2,7 @@
 // each one. The list is written from NOTES.md, and calls none of the server's code.
 import calls
 import time { Date }
+import extra/data_table { Query }
 import server/scenarios { TestClient, kill, start, wait }
 import ../share/counting { Category, Tally }
 import ../share/questions { Rating }
@@ -11,6 +12,7 @@ import ./corrections { correct_with, reassign }
 import ./deliveries { Delivery, delivery_to, seen_now }
 import ./main { play }
 import ./people { id_of }
+import ./removals
 import ./returns { send_back }
 import ./survey { rate }
 
@@ -65,6 +67,7 @@ data PlainTrial {
   day: Int,
   recorded_hour: Int,
   returned: PlainReturn? = none,
+  had_return: Bool = false,
   ratings: List<Rating?> = [none, none, none],
   disablings: List<Bool> = [],  // false where its customer was enabled
 }
@@ -78,6 +81,7 @@ type Shop {
   hour: Int = 9,
   orders: Int = 0,
   trials: List<PlainTrial> = [],
+  removed: List<PlainTrial> = [],
   is_disabled: List<Bool> = [false, false, false],  // by Person
 }
 
@@ -164,6 +168,7 @@ fn Shop.act_on(edit self, at: Int, action: Action) {
       is_allowed = plain.returned is none and plain.day <= day <= @today()
       if attempt(is_allowed, () => send_back(staff, id, "{date_of(day)}")) {
         @trials[at].returned = PlainReturn { day, recorded_hour: @hour }
+        @trials[at].had_return = true
       }
     }
     :take_back(_) => {
@@ -198,7 +203,7 @@ fn Shop.act_on(edit self, at: Int, action: Action) {
     :deliver(_, _, _) | :set_disabled(_, _) | :pause(_) | :crash => never
     :remove(_) => {
       removing = Server.corrections.remove(seen_now(staff, id))
-      if attempt(@may_undo(plain), () => staff.send(removing)) { _ = @trials.remove(at) }
+      if attempt(@may_undo(plain), () => staff.send(removing)) { @removed.push(@trials.remove(at)) }
     }
   }
 }
@@ -285,6 +290,12 @@ fn Shop.expect_same_disablings(self) {
   }
 }
 
+fn Shop.expect_same_removals(self) {
+  rows = @staff().send(Server.removals.page(Query {})).rows
+  expect rows.map(it => (copy it.id, it.model == "Cloud", it.delivered_on, it.had_return))
+    == @removed.reversed().map(it => (copy it.id, it.is_cloud, date_of(it.day), it.had_return))
+}
+
 fn compare(actions: [Action]) {
   play(() => {
     (admin, cloud) = deliveries.open_shop()
@@ -297,6 +308,7 @@ fn compare(actions: [Action]) {
       for finished_only in [false, true] { shop.expect_same_results(finished_only) }
       for person in shop.enabled() { shop.expect_same_trials(person) }
       shop.expect_same_disablings()
+      shop.expect_same_removals()
     }
   })
 }

@@ -8,6 +8,7 @@ import ./delivery_screen
 import ./home_screen
 import ./models_screen
 import ./people_screen
+import ./removals_screen
 import ./report_screen
 import ./reset_screens
 import ./results_screen

@@ -66,9 +66,12 @@ view DeliveriesScreen(
   <title>"Deliveries"</title>
   <header>
     <hgroup><h1>"Deliveries"</h1><p>"Open one to read its answers or record a return."</p></hgroup>
-    <button class="primary" disabled={@listed.is_empty()} on.click={@is_recording = true}>
-      <Icon name={icons.plus}/>"Record a delivery"
-    </button>
+    <div class="row">
+      <a class="button ghost" href="/deliveries/removed">"Removed deliveries"</a>
+      <button class="primary" disabled={@listed.is_empty()} on.click={@is_recording = true}>
+        <Icon name={icons.plus}/>"Record a delivery"
+      </button>
+    </div>
   </header>
   if @listed.is_empty() {
     <p class="empty"><span>"First " <a href="/models">"add a model"</a> " to deliver."</span></p>

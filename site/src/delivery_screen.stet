@@ -55,7 +55,7 @@ view RemoveButton(shown: Shown) {
     skip if running
 
     detail =
-      "Only do this if it was recorded by mistake. If the customer asked for a return, record that."
+      "Only do this if it was recorded by mistake. It will be listed as removed. If the customer asked for a return, record that."
     if await dialog.confirm(
       "Remove this delivery?",
       detail: detail,

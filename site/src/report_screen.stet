@@ -25,7 +25,16 @@ view ReportScreen(
     </hgroup>
     <FinishedSwitch is_on={edit @finished_only}/>
   </header>
-  <div class="card stack"><Legend/><StageRows by_stage={@summary.by_stage}/></div>
+  <div class="card stack">
+    <Legend/>
+    <StageRows by_stage={@summary.by_stage}/>
+    if @report.removed > 0 {
+      <p class="muted removed">
+        "{@report.removed.with_noun("delivery was removed, and is", "deliveries were removed, and are")} in no count. "
+        <a href="/deliveries/removed">"Removed deliveries"</a>
+      </p>
+    }
+  </div>
   <div class="stack roomy">
     <tabs.Tabs
       id="stages"
