@@ -54,3 +54,23 @@ test "each model shows its deliveries, and only an unused one offers Remove"
     expect tab.is_disabled("Remove Cloud") and not tab.is_disabled("Remove Dune")
   })
 }
+
+// ## Long names
+
+test "a name of 60 letters stays in its customer's card on a phone, with all 100 nights"
+    with scenarios, test_tabs {
+  play(() => {
+    admin = signed_in("admin")
+    _ = deliver(admin, "ann", admin.send(Server.models.add("W".repeat(60))), "2027-02-01")
+    (tab, results) = (joined("ann").open_tab("/"), admin.open_tab("/results"))
+    for phone in [tab, results] {
+      phone.resize(390, 800)
+      expect not phone.overflows_horizontally(css("html"))
+    }
+
+    expect tab.has_text(css(".night-track"), "W".repeat(60))
+    expect not tab.overflows_horizontally(css(".night-track"))
+    (card, nights) = (tab.bounding_box(css(".night-track")), tab.bounding_boxes(css(".ticks i")))
+    expect nights.size == 100 and nights[99].x + nights[99].width <= card.x + card.width <= 390.0
+  })
+}
