@@ -1,7 +1,8 @@
-import test_tabs { css }
+import test_tabs { BrowserTab, css }
 import server/scenarios { anonymous }
 import ./account { joined, signed_in }
-import ./deliveries { deliver, open_shop }
+import ./corrections
+import ./deliveries { deliver, open_shop, seen_now }
 import ./main { play }
 
 test "staff add, rename and remove models" with scenarios, test_tabs {
@@ -72,5 +73,47 @@ test "a name of 60 letters stays in its customer's card on a phone, with all 100
     expect not tab.overflows_horizontally(css(".night-track"))
     (card, nights) = (tab.bounding_box(css(".night-track")), tab.bounding_boxes(css(".ticks i")))
     expect nights.size == 100 and nights[99].x + nights[99].width <= card.x + card.width <= 390.0
+  })
+}
+
+// The page is measured, and so is each box that could cut the name off or scroll it.
+fn expect_to_fit(tab: BrowserTab, name: Str) {
+  expect tab.screen().contains(name)
+  boxes = css("html, .card, figure, dialog, [popover], [role=alert], div:has(> table)")
+  expect not tab.overflows_horizontally(boxes)
+}
+
+test "a long name wraps wherever it's shown" with scenarios, test_tabs {
+  set_time_limit(5m)
+  play(() => {
+    (admin, name, unused) = (signed_in("admin"), "W".repeat(60), "M".repeat(60))
+    (model, _) = (admin.send(Server.models.add(name)), admin.send(Server.models.add(unused)))
+    (kept, removed) =
+      (deliver(admin, "ann", model, "2027-02-01"), deliver(admin, "bo", model, "2027-03-01"))
+    admin.send(Server.corrections.remove(seen_now(admin, removed)))
+    (tab, home, width) = (admin.open_tab("/results"), joined("ann").open_tab("/"), each(390, 1280))
+    for window in [tab, home] {
+      window.resize(width, 800)
+      expect_to_fit(window, name)
+    }
+
+    for address in ["results/{model}", "deliveries/{kept}", "deliveries/removed", "deliveries"] {
+      tab.visit("/{address}")
+      expect_to_fit(tab, name)
+    }
+
+    tab.click(css("button[popovertarget]", text: "Model"))
+    expect_to_fit(tab, unused)
+    tab.press("escape")
+    tab.click("Record a delivery")
+    tab.type("Mattress", name)
+    expect_to_fit(tab, name)
+
+    tab.visit("/models")
+    tab.type("New model", name)
+    tab.click("Add model")
+    expect_to_fit(tab, "already a model called {name}")
+    tab.click("Remove {unused}")
+    expect_to_fit(tab, "Remove {unused}?")
   })
 }
