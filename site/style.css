@@ -13,15 +13,19 @@
   --returned: light-dark(#a3294d, #e8638a);
 }
 
+/* A name may be one word that's wider than the screen. A table's cells don't wrap unless they say so. */
+body { overflow-wrap: anywhere }
+td.model-name { min-width: 7rem; white-space: normal }
+
 .account-link { display: flex; text-decoration: none }
 .porch { padding-block: 2rem }
 .short-form { max-width: 36rem }
 .roomy { --gap: 1.25rem }
 .reading-width { width: 100%; max-width: 50rem; margin-inline: auto }
-blockquote { white-space: pre-line; overflow-wrap: anywhere }
+blockquote { white-space: pre-line }
 .own-trial + .own-trial { margin-top: 2rem }
 .night-sky { --muted-foreground: #c3c0e6; border-radius: calc(var(--radius) * 1.6); background: linear-gradient(160deg, #15123a, #2b2470); print-color-adjust: exact }
-.model-result h2 { font: 600 1.4rem var(--font-heading); overflow-wrap: anywhere }
+.model-result h2 { font: 600 1.4rem var(--font-heading) }
 .model-result h2 a { color: inherit; text-decoration: none }
 .example { border-style: dashed }
 .footnote { max-width: 50rem; font-size: 0.85rem }

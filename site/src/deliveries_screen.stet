@@ -16,7 +16,7 @@ fn columns_for(listed: [ListedModel]) -> List<data_table.Column> {
   [
     data_table.column("name", "Customer"),
     data_table.column("order", "Order", sortable: false),
-    data_table.column("model", "Model", options: by_model),
+    data_table.column("model", "Model", options: by_model, cell_class: "model-name"),
     data_table.column("delivered_on", "Delivered"),
     data_table.column("status", "Status", options: by_status),
     data_table.column("week", "One week", sortable: false),

@@ -7,7 +7,7 @@ import ./layout { Shell }
 fn columns() -> List<data_table.Column> {
   [
     data_table.column("order", "Order", sortable: false),
-    data_table.column("model", "Model", sortable: false),
+    data_table.column("model", "Model", sortable: false, cell_class: "model-name"),
     data_table.column("delivered_on", "Delivered", sortable: false),
     data_table.column("at", "Removed", sortable: false),
     data_table.column("by", "Removed by", sortable: false),

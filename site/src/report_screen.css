@@ -15,4 +15,4 @@ li { margin: 0 }
 
 .quotes { display: grid; grid-template-columns: repeat(auto-fill, minmax(min(20rem, 100%), 1fr)); gap: 0.75rem }
 .quotes li { display: grid; align-content: space-between; gap: 0.6rem; padding: 1rem; border-radius: var(--radius); background: var(--muted) }
-.quotes p { margin: 0; font: 1.05rem / 1.4 var(--font-heading); white-space: pre-line; overflow-wrap: anywhere }
+.quotes p { margin: 0; font: 1.05rem / 1.4 var(--font-heading); white-space: pre-line }
