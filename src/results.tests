@@ -133,3 +133,16 @@ test "the results explain themselves before there's anything to count" with scen
     expect tab.count(css(".model-result .nobody-yet")) == 2
   })
 }
+
+test "a stage says that its early return is among those to come, and what its range is of"
+    with scenarios, test_tabs {
+  play(() => {
+    tab = run_trials().0.open_tab("/results")
+    month: Text = "[aria-label=Cloud] .stage-row:nth-of-type(2)"
+    expect tab.texts(css("{month} .bar .is-returned")) == ["2"]
+    expect tab.texts(css("{month} .stage-name small"))
+      == ["6 counted, 1 to come", "1 of those to come is already returned"]
+    expect tab.texts(css("{month} .figures > *"))
+      == ["Satisfaction", "33% to 50%", "Answers alone say 66%"]
+  })
+}
