@@ -146,3 +146,34 @@ test "a stage says that its early return is among those to come, and what its ra
       == ["Satisfaction", "33% to 50%", "Answers alone say 66%"]
   })
 }
+
+test "on both screens, each stage's words keep the counted apart from those to come"
+    with scenarios, test_tabs {
+  set_time_limit(2m)
+  play(() => {
+    ((admin, cloud), counted) = (open_shop(), each(0, 3))
+    (early, note) = each(
+      (0, none),
+      (1, some("1 of those to come is already returned")),
+      (2, some("2 of those to come are already returned")),
+    )
+
+    for i in 0..counted {
+      send_back(admin, deliver(admin, "old{i}", cloud, "2026-10-01"), "2026-10-02")
+    }
+
+    for i in 0..4 {
+      id = deliver(admin, "new{i}", cloud, "2027-02-27")
+      if i < early { send_back(admin, id, "2027-03-01") }
+    }
+
+    tab = admin.open_tab(each("/results", "/results/{cloud}"))
+    for row in 1..=3 {
+      stage: Text = ".card:not(.example) .stage-row:nth-of-type({row})"
+      words = tab.texts(css("{stage} .stage-name small"))
+      expect words[0] == "{counted} counted, 4 to come" and words.get(1) == note
+      expect tab.texts(css("{stage} .figures > *")).join(" ")
+        == if counted > 0 { "Satisfaction 0%" } else { "" }
+    }
+  })
+}
