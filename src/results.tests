@@ -100,7 +100,7 @@ test "the results draw each model's categories and bounds" with scenarios, test_
     expect tab.texts(css(".usual-score"))
       == ["Answers alone say 60%", "Answers alone say 66%", "Answers alone say 100%"]
     expect tab.texts(css(".counted"))[..3]
-      == ["7 counted", "6 counted, 1 to come (1 returned)", "6 counted, 1 to come (1 returned)"]
+      == ["7 counted", "6 counted, 1 to come", "6 counted, 1 to come"]
 
     month: Text = "[aria-label=Cloud] .stage-row:nth-of-type(2)"
     for (category, count) in [("happy", 2), ("silent", 1), ("unhappy", 1), ("returned", 2)] {

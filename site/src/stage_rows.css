@@ -1,5 +1,5 @@
-.stage-rows { display: grid; gap: 0.5rem }
-.stage-row { display: grid; grid-template-columns: 14.5rem minmax(0, 1fr) 10.5rem; align-items: center; gap: 0 1.25rem; min-height: 4rem }
+.stage-rows { display: grid; gap: 1rem }
+.stage-row { display: grid; grid-template-columns: 16.5rem minmax(0, 1fr) 10.5rem; align-items: center; gap: 0 1.25rem; min-height: 4rem }
 .stage-name, .figures { display: grid }
 .figures { justify-items: end }
 h3 { margin: 0 }

@@ -14,12 +14,18 @@ view StageRow(counts: StageResult) {
     <div class="stage-name">
       <h3>{counts.stage.label}</h3>
       <small class="muted counted">{counted_text(counts)}</small>
+      if counts.returned_early > 0 {
+        <small class="muted">
+          "{counts.returned_early.with_noun("of those to come is", "of those to come are")} already returned"
+        </small>
+      }
     </div>
     if counts.tally.total() == 0 {
       <p class="muted nobody-yet">"Nobody's window has ended yet."</p>
     } else {
       <Bar tally={counts.tally}/>
       <div class="figures">
+        <small>"Satisfaction"</small>
         <strong class="bounds">{figures.satisfaction(counts.tally)}</strong>
         if counts.tally.usual_score() is some(score) {
           <small class="muted usual-score">"Answers alone say {score}%"</small>
@@ -80,9 +86,5 @@ fn spoken(tally: Tally) -> Text {
 fn counted_text(counts: StageResult) -> Text {
   var text = "{counts.tally.total().with_commas()} counted"
   if counts.to_come > 0 { text.add(", {counts.to_come.with_commas()} to come") }
-  if counts.returned_early > 0 {
-    text.add(" ({counts.returned_early.with_commas()} returned)")
-  }
-
   text
 }
