@@ -247,3 +247,24 @@ test "however a disabled account's address is spelled, its mailbox gets no quest
     expect since.outgoing_calls("MAIL").size == 1
   })
 }
+
+test "a disabled customer can't get back in by another spelling of their address" with scenarios {
+  play(() => {
+    (first, second) = each(
+      ("kim@xn--mller-kva.example", "kim@müller.example"),
+      ("kim@müller.example", "kim@xn--mller-kva.example"),
+    )
+
+    (_, admin) = (joined_as(first), signed_in("admin"))
+    kim = copy admin.send(Server.people.list(Query { search: "kim" })).rows[0]
+    admin.send(Server.people.set_disabled(kim.id, true))
+    since = checkpoint()
+    anonymous().send(Server.account.join("Kim", second, "a-password", none))
+    wait(10s)
+    code = copy since.outgoing_calls("MAIL")[0].body.lines()[0]
+    expect anonymous().send(Server.account.join("Kim", second, "a-password", code)) fails e
+      and e.kind is :forbidden
+    expect admin.send(Server.people.invite("Kim", second, :customer)) fails e
+      and e.kind is :forbidden
+  })
+}
