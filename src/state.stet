@@ -203,6 +203,12 @@ pub State is saved_state.Stored {
     )
     proved require keys_match_accounts
 
+    disabled_stay_out = tx.keeps_rule(
+      "a disabled account's address gets no other account",
+      state_rules.disabled_stay_out(before, after, tx),
+    )
+    proved require disabled_stay_out
+
     models_are_by_staff = tx.keeps_rule(
       "only staff can change the models",
       state_rules.models_are_by_staff(before, after, tx),

@@ -191,6 +191,23 @@ test "a key goes once its account has, and isn't added without one" {
     .contains("signs in with")
 }
 
+test "a disabled account's address gets no other account" {
+  var before = sample_state(), tx = saved_state.fake_tx("", Moment.epoch(), Role.admin.rank())
+  [first, second] = ["cy@xn--mller-kva.example", "cy@müller.example"].map(
+    address => copy members.add_account(edit tx, address, members.no_password(), database).id
+  ) else never
+  before.add_person(tx, first, "Cy")
+  var after = copy before
+  after.add_person(tx, second, "Cy")
+  is_disabled = each(false, true)
+  if is_disabled {
+    members.disable(edit tx, first, members.allowed_by_app(), database)
+  }
+
+  broken = rule_broken_by(before, after, edit tx)
+  expect if is_disabled { broken.contains("no other account") } else { broken == "" }
+}
+
 fn force_answer(edit db: State, stage: Stage, owner: Str = "ann", rating: Rating = :very_unhappy) {
   given = SavedAnswer(Answer { rating, firmness: :too_firm, agreement: :no }, Moment.epoch())
   db.answers.put(("1", Int(stage)), Private(key_of(owner), given))
