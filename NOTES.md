@@ -54,6 +54,7 @@ The brief doesn't settle these. Each has the answer that the app gives today.
 - A delivery's email address has to be in ASCII, so müller.de is typed as xn--mller-kva.de. Its customer can join with either form.
 - A customer who was invited can create their account instead, even once the invitation has expired, and keeps the name that staff gave. Staff and admins have to use their link.
 - Withdrawing a disabled person's invitation lets them join, so it counts as enabling them.
+- While an account is disabled, no other can be made with another spelling of its address. If there's one already, an admin has to disable that too, and the emails wait while either is disabled.
 - A customer who never joins, or whose account is disabled, is still counted.
 - A customer is emailed once for each questionnaire, at about 9:00 on its first day, unless they've already answered or returned the mattress. If a delivery is recorded, or its date or address is corrected, while a questionnaire is due, the email goes at once. One that the relay doesn't take is tried again, at least every hour, until its window ends. One that a mistaken return held back goes once that's taken back.
 - No questionnaire's email goes to a disabled account. If it's enabled while that questionnaire is still due, the email goes within the hour, once.

@@ -98,7 +98,7 @@ pub fn send_if_due(mailer: Mailer, site_url: Href, invitation: Invitation) {
   if progress.at_stage(file.sleeper(), stage) is not :due { return }
 
   // They couldn't answer, so the mail waits until they're enabled or the window ends.
-  if is_disabled(db, saved.customer()) { fail jobs.again_in(10m) }
+  if db.is_disabled(database.members(), saved.customer()) { fail jobs.again_in(10m) }
 
   address = smtp.Address.parse("{file.contact.email}") else panic("smtp takes every Email")
   message = smtp.Mail {
@@ -109,11 +109,6 @@ pub fn send_if_due(mailer: Mailer, site_url: Href, invitation: Invitation) {
   }
 
   with mail.Transport = mailer.relay { jobs.require_sent(mail.try_send("", message)) }
-}
-
-fn is_disabled(db: State, customer: Str) -> Bool {
-  ids = db.customer_keys.all_with_key(it => it.key, customer).keys()
-  ids.any(id => database.members().get(id)?.disabled == true)
 }
 
 fn letter(file: TrialFile, stage: Stage, site_url: Href) -> Text {

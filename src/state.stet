@@ -1,5 +1,6 @@
 // What the server saves, and the rules that it follows. Rows are held in memory, and each change is
 // synced to a log on disk before the reply is sent.
+import error
 import time { Date }
 import tzdata
 import unicode
@@ -126,12 +127,21 @@ pub fn State.is_settled(self, id: Str, saved: Trial, now: Moment) -> Bool {
     or (has_opened and not saved.recorded.is_fresh(now))
 }
 
+// Whether any account that has this customer's key is disabled.
+pub fn State.is_disabled(self, accounts: members.Members, key: Str) -> Bool {
+  holders = @customer_keys.all_with_key(it => it.key, key).keys()
+  holders.any(id => accounts.get(id)?.disabled == true)
+}
+
 // The key is made from the account's own address, which its holder has to show is theirs before
 // they can sign in. Someone who is invited a second time already has theirs.
 pub fn State.add_person(edit self, tx: Tx, id: Str, name: PersonName) {
   address = tx.members.get(id)?.name else panic("the account is added first")
   @names.put(id, name)
-  if not @customer_keys.has(id) { @customer_keys.insert(id, trial.customer_key(address)) }
+  if @customer_keys.has(id) { return }
+  key = trial.customer_key(address)
+  if @is_disabled(tx.members, key) { fail error.forbidden("That address's account is disabled.") }
+  @customer_keys.insert(id, key)
 }
 
 pub fn State.remove_person(edit self, tx: Tx, id: Str) {
