@@ -1,5 +1,6 @@
 #!/usr/bin/env python3
-"""Records 20,000 deliveries on the built server, and checks its counts against a plain sum."""
+"""Records 20,000 deliveries on the built server, checks its counts against a plain sum, and
+removes them all."""
 import concurrent.futures
 import datetime
 import json
@@ -47,10 +48,10 @@ def check(cookie):
     def deliver(number):
         customer = {"name": f"Customer {number}", "email": f"c{number}@example.com"}
         order = {"order": str(number), "model_id": model, "delivered_on": str(days[number])}
-        call("deliveries/record", delivery=customer | order)
+        return call("deliveries/record", delivery=customer | order)
 
     with concurrent.futures.ThreadPoolExecutor(8) as pool:
-        list(pool.map(deliver, range(DELIVERIES)))
+        ids = list(pool.map(deliver, range(DELIVERIES)))
 
     def silent_on(day):
         return [sum((day - delivered).days > last for delivered in days) for last in LAST_NIGHTS]
@@ -67,6 +68,21 @@ def check(cookie):
     found = call("delivery_list/page", query=query)
     print(f"a search took {time.monotonic() - began:.2f} s")
     assert [row["order"] for row in found["rows"]] == ["19999"], found
+
+    def remove(id):
+        call("corrections/remove", seen=call("deliveries/one", id=id)["shown"])
+
+    with concurrent.futures.ThreadPoolExecutor(8) as pool:
+        list(pool.map(remove, ids[1:]))
+    time.sleep(0.01)  # so that the last has a millisecond of its own
+    remove(ids[0])
+
+    began = time.monotonic()
+    found = call("removals/page", query=query | {"search": "", "sort": ""})
+    print(f"the removed deliveries took {time.monotonic() - began:.2f} s")
+    assert (found["total"], found["rows"][0]["order"]) == (DELIVERIES, "0"), found
+    report = call("model_report/one", id=model, stage="week", finished_only=False)
+    assert (report["removed"], report["summary"]["customers"]) == (DELIVERIES, 0), report
 
 
 settings = {"ADMIN_EMAIL": ADMIN["email"], "ADMIN_PASSWORD": ADMIN["password"]}
