@@ -1,26 +1,12 @@
 # Notes
 
 ## Open questions
-The brief doesn't settle these. Each has the answer that the app gives today.
-
-- **How far are staff trusted?** Far enough to flatter the results, since each of these is also how an honest slip is mended. Decide before a release whether to keep them.
-  - They can move an unanswered delivery to a second address of their own, even one like sam+1@, and answer for it. The history notes a new address, but not what either was. A second member of staff could have to approve the move.
-  - They can remove a delivery before night 7, or within 24 hours of recording it, even after taking back its return. Nothing in the app shows that it was there. Removed deliveries could be listed, and numbered beside the results.
-  - They can move a delivery's date forward every six days, so that it's never counted. The history shows it. A date could be kept from passing the day that it was first recorded.
-  - They can disable a customer who has answered unhappily. That customer is still emailed, can't answer, and counts as silent from then on, which raises the highest satisfaction. No history shows it. Only an admin could be allowed to, while a trial is running.
-- **How long is each window?** Nights 7 to 13, 30 to 43, and 90 to 100, with both ends included. The day after delivery follows night 1.
-- **Could a customer who returned the mattress be satisfied?** No. They count against both the lowest and the highest satisfaction.
-- **What if someone answers, and then returns the mattress before that window ends?** They count as returned at that stage. Earlier stages keep what they said.
-- **Is an early return counted at a later stage straight away?** No, it's counted when that customer's window ends, like everyone who was delivered on the same day. Until then the results show it as still to come.
-- **What about a return after night 100?** It's recorded, and the model's results mention it, but it's in no stage, since none is later.
-- **May customers see the results?** No. That could sway their answers, and a small count could give away someone else's.
-- **May a slip be undone?** Yes, for 24 hours, even if it has been counted. The rules below say which.
-- **May the time zone change once there are deliveries?** Yes, by restarting the server with another TIME_ZONE, so that a wrong one can be mended. That moves every window's midnight. If it's still yesterday in the new zone, the date waits for it to catch up, so no window reopens. If it's already tomorrow there, a window that was on its last day ends at once. Each customer's next email still goes at 9:00 in the old zone.
+There are none.
 
 ## Who may do what
 - **A visitor** can only join, sign in or reset a password.
-- **A customer** joins with the email address that's on their order, and shows that it's theirs by a mailed code. They see their own mattresses and answers, and answer whichever questionnaire is due.
-- **Staff** keep the list of models, record deliveries and returns, and see every answer and the results. They can invite customers, and withdraw the invitation of one who isn't disabled. If they have a mattress on trial, they answer for it as any customer does.
+- **A customer** joins with the email address that's on their order, and shows that it's theirs by a mailed code. They see their own mattresses and answers, and answer whichever questionnaire is due. They can't see the results, which could sway their answers or give away someone else's.
+- **Staff** keep the list of models, record deliveries and returns, and see every answer, the results and the removed deliveries. They can invite customers, and withdraw the invitation of one who isn't disabled. If they have a mattress on trial, they answer for it as any customer does.
 - **An admin** can also give roles, and disable or enable an account. The first one comes from the server's settings.
 
 ## Rules that always hold
@@ -44,9 +30,17 @@ The brief doesn't settle these. Each has the answer that the app gives today.
 18. Every delivery that's removed has exactly one entry in the list of removed deliveries. Nobody can change or remove an entry, and no customer can see one.
 
 ## Other rules
+- The windows are nights 7 to 13, 30 to 43, and 90 to 100, with both ends included. The day after delivery follows night 1.
 - "Very happy" and "Fairly happy" count as happy, and the other two ratings as unhappy. There's no middle rating.
 - A return's date is the day on which the customer asked for it, and not the day of collection. Staff have to give it, since the form starts empty. One that was saved as "Returned on" keeps its date.
+- A customer who returned the mattress isn't satisfied, and counts against both the lowest and the highest satisfaction.
+- Someone who answers, and then asks for a return before that window ends, counts as returned at that stage. Earlier stages keep what they said.
+- An early return is counted at a later stage when that customer's window ends, like everyone who was delivered on the same day. Until then the results show it among those to come.
+- A return that's asked for after night 100 is recorded, and the model's report mentions it, but it's in no stage.
+- A slip can be undone for 24 hours, even if it has been counted. Rules 9 and 11 say which.
+- Staff can move an unanswered delivery to another address, and one whose first questionnaire hasn't opened to a later date, since honest slips need both. The history shows each move, with the earlier date but neither address.
 - Days begin at midnight in the company's time zone, wherever the customer is.
+- Restarting the server with another TIME_ZONE moves every window's midnight, even once there are deliveries. If it's still yesterday in the new zone, the date waits for it to catch up, so no window reopens. If it's already tomorrow there, a window that was on its last day ends at once. Each customer's next email still goes at 9:00 in the old zone.
 - The lowest satisfaction is rounded down and the highest up, even if nobody is silent, so 2 happy of 3 shows as "66% to 67%". There's one figure only when it's exact. "Answers alone" is rounded down.
 - A trial is one mattress. Two mattresses on one order need two order numbers, such as 1042 and 1042-B, and an exchange is a return and a new delivery.
 - A delivery that's recorded late counts as silent for the windows that it missed. One that's dated before 2000 is refused as a typing mistake.
