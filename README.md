@@ -2,7 +2,7 @@
 
 A mattress trial survey that keeps returned mattresses and silent customers in the picture, so satisfaction can't rise just because unhappy people leave.
 
-Staff record deliveries and returns. Each customer is emailed after one week, one month and three months, and answers whichever questionnaire is due. For each model and stage, staff see the happy, silent, unhappy and returned in one bar, with the lowest and the highest satisfaction that could be true. [NOTES.md](NOTES.md) has the rules, and the questions that the brief left open.
+Staff record deliveries, and the day on which each return was asked for. Each customer is emailed after one week, one month and three months, and answers whichever questionnaire is due. For each model and stage, staff see the happy, silent, unhappy and returned in one bar, with the lowest and the highest satisfaction that could be true. [NOTES.md](NOTES.md) has the rules.
 
 ## Starting it
 
@@ -24,6 +24,8 @@ The numbers are those of the rules in NOTES.md. The proofs take Stet's store and
 - A delivery with an answer keeps its customer, and staff can't move one to their own address (10).
 - A return can't be changed or removed once it has been recorded for 24 hours (11).
 - A delivery's history only gains lines, each stamped with who added it and when. It gains one for the delivery, for a return or taking one back, and for a new date, model, order number or address (15). The line for a new name is only tested.
+- A delivery that's removed gains one entry among the removed, with its order number, its date, its model's name at the time, who removed it and when, and whether its history had a return. Nothing else adds an entry, and none is changed or removed (18).
+- No account is added with the key of one that's disabled (17).
 - No signed-in user can change the time zone (16). The compiler keeps visitors' routes and jobs from the code that does. Once there's a delivery, no change turns the date back, so setting a new zone doesn't reopen a window. That the date is then held until that zone catches up is only tested, and setting the machine's clock back would still reopen one.
 
 **For each request to record something** (src/survey.stet, src/deliveries.stet and src/returns.stet). A server that refused everything would keep the rules above, so this says what's accepted.
@@ -31,8 +33,12 @@ The numbers are those of the rules in NOTES.md. The proofs take Stet's store and
 - A delivery is accepted just when its model exists, its order number is new and its date is from 2000 to today. It's saved with that order number, model and date, under its address's key.
 - A return is accepted just when none is recorded, its date is from the delivery to today, and the delivery is as staff last saw it. It's saved with that date and reason.
 
+**For each request to disable or enable someone** (src/people.stet). The compiler keeps all other code from doing either.
+- It only succeeds for an admin. If it changes the account, each delivery that has that account's key gains one line, saying which it was, who did it and when. Nothing else about any delivery changes (17).
+- A disabled person's invitation is only withdrawn by way of such a request to enable them.
+
 **For the results that the server sends,** both the overview and each model's report (src/census.stet and src/results.stet).
-- The overview has every model, under its own name. At each stage, a model's happy, unhappy, returned and silent are the counts of its saved trials, by their saved dates, returns and ratings. Each trial whose window has ended is in exactly one, and the rest are still to come (4). "Only finished trials" leaves out just those that haven't passed night 100.
+- The overview has every model, under its own name. At each stage, a model's happy, unhappy, returned and silent are the counts of its saved trials, by their saved dates, returns and ratings. Each trial whose window has ended is in exactly one, whether or not its customer is disabled, and the rest are still to come (4). "Only finished trials" leaves out just those that haven't passed night 100.
 - A mattress that counts as returned does so at every later stage whose window has ended, for as long as its return is recorded (5).
 
 **For any counts** (share/counting.stet and share/figures.stet).
@@ -45,20 +51,28 @@ The numbers are those of the rules in NOTES.md. The proofs take Stet's store and
 ## What's checked at run time
 - No return is dated before its delivery (12), which is a limit on the type of a trial.
 - No correction gives two deliveries one order number (13), since the store refuses it.
-- Only staff can call an export that takes `Staff`.
+- Only staff can call an export that takes `Staff`, as the list of removed deliveries does (18).
 
 ## What's only tested
 
 - Working out today's date in the company's time zone, and hashing an address to make its key. The proofs use the same code for both.
-- That the page draws the counts and the text that it's given, each in the right place. "Answers alone", the early and late returns, and a report's answers, comments and reasons aren't proved either.
+- That the page draws the counts and the text that it's given, each in the right place. "Answers alone", the early and late returns, and a report's answers, comments, reasons and number of removed deliveries aren't proved either.
+- That the return's form starts empty, and that a long model name wraps on each screen, which is measured in Chromium.
+- That the list of removed deliveries shows every entry, latest first, and that an admin's request to disable or enable someone is accepted and takes effect.
 - That a valid correction, removal or taking back of a return is accepted and saved as it was asked for, and that a customer sees each of their trials and what's due. src/routes.tests compares those with a plain list, on generated actions.
-- That no other export shows a customer the results or someone else's details. Names, addresses and answers on a trial are private rows, and the compiler checks that only three functions open them.
+- That no other export shows a customer the results, the removed deliveries or someone else's details. Names, addresses and answers on a trial are private rows, and the compiler checks that only three functions open them.
 - That a customer who isn't disabled can join, whether or not they were invited, and that joining never replaces a password or accepts an invitation to be staff.
-- That each due questionnaire is emailed once, through outages, undone returns and new addresses. A crash just as a mail is sent can still repeat it.
+- That each due questionnaire is emailed once, through outages, undone returns and new addresses, and waits while its customer is disabled. A crash just as a mail is sent can still repeat it, and one that's already being sent isn't stopped by disabling.
 - The wording of refusals, whose name and address a history shows, and what happens with races, lost replies and crashes.
-- Size. With 20,000 deliveries, the results took about 30 ms, and 70 ms when each had an answer with the longest comment. They read every trial, so that grows in proportion.
+- Size. With 20,000 deliveries, the results took about 30 ms, and 70 ms when each had an answer with the longest comment. They read every trial, so that grows in proportion. A list of 20,000 removed deliveries took about 10 ms.
 
-Nothing can tell whether staff record the truth. They could leave out a delivery or a return, and the first open question in NOTES.md lists four more ways to flatter the results. A delivery's history shows who changed it, but not who removed it or disabled its customer. Any admin can demote or disable another.
+## What it can't prevent
+
+Nothing can tell whether staff record the truth. They could leave out a delivery or a return, or give a return the wrong date. Honest slips also need two corrections that could flatter the results, and a delivery's history shows both:
+- Staff can move an unanswered delivery to another address. That could be a second one of their own, even sam+1@, from which they could answer for it.
+- They can move a delivery to a later date. If they did so every six days, it would never be counted.
+
+An admin can disable an unhappy customer, who then counts as silent, though the history shows it. Any admin can demote or disable another.
 
 ## Reading the code
 

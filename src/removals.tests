@@ -6,7 +6,6 @@ import ./account { joined }
 import ./corrections { correct_with }
 import ./deliveries { Delivery, deliver, delivery_to, open_shop, seen_now }
 import ./main { play }
-import ./model_report
 import ./models
 import ./people { invited }
 import ./returns { send_back }

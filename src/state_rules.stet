@@ -41,10 +41,14 @@ pub fn keys_match_accounts(before: State, after: State, tx: Tx) -> Bool {
 
 // A second account would have the same mattresses, with no admin to let its holder back in.
 pub fn disabled_stay_out(before: State, after: State, tx: Tx) -> Bool {
-  after.customer_keys.all_new_values(before.customer_keys, key => key, key => {
-    holders = before.customer_keys.all_with_key(it => it.key, key).keys()
-    holders.all(id => tx.members.get(id)?.disabled != true)
-  })
+  after.customer_keys.all_new_values(
+    before.customer_keys,
+    key => key,
+    key => {
+      holders = before.customer_keys.all_with_key(it => it.key, key).keys()
+      holders.all(id => tx.members.get(id)?.disabled != true)
+    },
+  )
 }
 
 // ## Models and deliveries

@@ -54,8 +54,7 @@ view RemoveButton(shown: Shown) {
   action remove() {
     skip if running
 
-    detail =
-      "Only do this if it was recorded by mistake. It will be listed as removed. If the customer asked for a return, record that."
+    detail = "Only do this if it was recorded by mistake. It will be listed as removed. If the customer asked for a return, record that."
     if await dialog.confirm(
       "Remove this delivery?",
       detail: detail,

@@ -21,11 +21,8 @@ view RemovalsScreen(
   edit page_size: Int = 25,
 ) at "/deliveries/removed" in Shell {
   live query = Query { search: @search, page: @page, page_size: @page_size }
-  live found = await Server.removals.page(Query {
-    search: @search,
-    page: @page,
-    page_size: @page_size,
-  })
+  live found =
+    await Server.removals.page(Query { search: @search, page: @page, page_size: @page_size })
 
   live table = data_table.table(
     @found.rows,
@@ -53,7 +50,9 @@ view Cell(row: RemovalRow, field: Str) {
     "model" => "{row.model}"
     "delivered_on" => "{locale.date(row.delivered_on)}"
     "at" => "{locale.date_time(row.at)}"
-    "by" => <div class="two-lines"><span>{row.by}</span><small class="muted">{row.address}</small></div>
+    "by" => <div class="two-lines">
+      <span>{row.by}</span><small class="muted">{row.address}</small>
+    </div>
     else => <span class="badge" class.warning={row.had_return}>
       if row.had_return { "Once had a return" } else { "Never had a return" }
     </span>
