@@ -38,7 +38,7 @@ There are none.
 - An early return is counted at a later stage when that customer's window ends, like everyone who was delivered on the same day. Until then the results show it among those to come.
 - A return that's asked for after night 100 is recorded, and the model's report mentions it, but it's in no stage.
 - A slip can be undone for 24 hours, even if it has been counted. Rules 9 and 11 say which.
-- Staff can move an unanswered delivery to another address, and one whose first questionnaire hasn't opened to a later date, since honest slips need both. The history shows each move, with the earlier date but neither address.
+- Staff can move an unanswered delivery to another address, or to a later date while rule 9 allows, since honest slips need both. The history shows each move, with the earlier date but neither address.
 - Days begin at midnight in the company's time zone, wherever the customer is.
 - Restarting the server with another TIME_ZONE moves every window's midnight, even once there are deliveries. If it's still yesterday in the new zone, the date waits for it to catch up, so no window reopens. If it's already tomorrow there, a window that was on its last day ends at once. Each customer's next email still goes at 9:00 in the old zone.
 - The lowest satisfaction is rounded down and the highest up, even if nobody is silent, so 2 happy of 3 shows as "66% to 67%". There's one figure only when it's exact. "Answers alone" is rounded down.
