@@ -238,3 +238,12 @@ test "each line of a history has the address of whoever added it" (clerks: Clerk
     for i, clerk in clerks { expect lines[i + 1].contains("{clerk.name}@example.com") }
   })
 }
+
+test "a phone shows all of who added a line to a history, and when" with scenarios, test_tabs {
+  play(() => {
+    ((_, cloud), (clerk, _)) = (open_shop(), invited(each("sam", "s".repeat(60)), :staff))
+    tab = clerk.open_tab("/deliveries/{deliver(clerk, "ann", cloud, "2027-02-26")}")
+    tab.resize(390, 800)
+    expect not tab.overflows_horizontally(css("html, .history small"))
+  })
+}
