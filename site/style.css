@@ -30,6 +30,7 @@ blockquote { white-space: pre-line }
 .example { border-style: dashed }
 .footnote { max-width: 50rem; font-size: 0.85rem }
 .pair-of-cards { gap: 0.75rem; align-items: stretch }
+.history small { white-space: normal }
 .pair { --column-width: 10rem; --gap: 1rem }
 .two-lines { display: grid; line-height: 1.3; padding-block: 0.25rem }
 
