@@ -1,12 +1,13 @@
 # Notes
 
 ## Open questions
-There are none.
+- **Is an unknown model a problem if the row's order is already recorded?** The ticket makes an unknown model a problem, and also says that a recorded order's model is only compared. It's a warning for now, as is any other detail of a recorded order that the forms would refuse. Otherwise renaming a model would block every later file that repeats one of its returns.
+- **Should an import recognize an order number that staff have corrected?** For now it doesn't, since the earlier number isn't saved. A file that still has that number shows it as a new delivery, with no warning.
 
 ## Who may do what
 - **A visitor** can only join, sign in or reset a password.
 - **A customer** joins with the email address that's on their order, and shows that it's theirs by a mailed code. They see their own mattresses and answers, and answer whichever questionnaire is due. They can't see the results, which could sway their answers or give away someone else's.
-- **Staff** keep the list of models, record deliveries and returns, and see every answer, the results and the removed deliveries. They can invite customers, and withdraw the invitation of one who isn't disabled. If they have a mattress on trial, they answer for it as any customer does.
+- **Staff** keep the list of models, record deliveries and returns or import them, and see every answer, the results, the removed deliveries and the list of imports. They can invite customers, and withdraw the invitation of one who isn't disabled. If they have a mattress on trial, they answer for it as any customer does.
 - **An admin** can also give roles, and disable or enable an account. The first one comes from the server's settings.
 
 ## Rules that always hold
@@ -28,6 +29,10 @@ There are none.
 16. Only the server's settings can change the time zone. Once there's a delivery, that never turns the date back.
 17. Only an admin can disable or enable someone. Each delivery that the person then has gains a line in its history, unless the request changed nothing.
 18. Every delivery that's removed has exactly one entry in the list of removed deliveries. Nobody can change or remove an entry, and no customer can see one.
+19. An import saves exactly what its preview showed, with one entry in the list of imports, or it saves nothing.
+20. An import never changes or removes a recorded detail, return or answer, so the same file again records nothing.
+21. Only staff can preview a file, import one or see the list of imports. Nobody can change or remove an entry.
+22. An import never leaves out a row that has anything in a return cell.
 
 ## Other rules
 - The windows are nights 7 to 13, 30 to 43, and 90 to 100, with both ends included. The day after delivery follows night 1.
@@ -57,3 +62,21 @@ There are none.
 - A removed delivery is in no count, its order number can be used again, and it doesn't stop its model from being removed. A model's report says how many it has, if any, with or without "Only finished trials".
 - A model's report shows a comment as soon as it's sent, and has the latest 30 for each stage. Its other answers wait for the window's end, and include those of customers who then returned the mattress.
 - "Only finished trials" leaves out everyone who hasn't passed night 100, so that each stage counts the same people.
+
+## Rules for imports
+- A file is comma-separated UTF-8. Its columns are order, name, email, model and delivered_on, and optionally return_asked_on and return_reason, in any order and any capitals. Others are ignored. Spaces around a cell are dropped.
+- A file is refused whole, saying why, if it's malformed or too large, or lacks or repeats one of those columns. It's malformed if a row has more or fewer cells than the header, since a cell may then be in the wrong column, or a return cut off.
+- An empty row is skipped, even above the header, and doesn't count toward the limit on rows. It still has a row number, as in a spreadsheet.
+- A model is given by its name, and is never created. A reason is one of the form's, in any capitals, and any other, or none, becomes "Another reason".
+- A preview saves nothing, and counts each row as exactly one of these:
+  - **A problem,** if the forms would refuse what it would record, it has a reason without a return date, or another row has its order number. So is a new order whose model is unknown.
+  - **A new delivery,** if its order isn't recorded. Its return, if any, is recorded with it.
+  - **A new return,** if its order is recorded with no return, and the row has one. That's checked against the saved delivery date.
+  - **Already recorded,** otherwise. An empty cell never takes back a return.
+- For a recorded order, the name, address, model, delivery date and any saved return's date are only compared. A difference is a warning that shows both values, and doesn't stop a new return. Capitals count in a customer's name. A saved return's reason isn't compared, and nor is an empty return date.
+- A row also has a warning if it brings back a removed order number, or a return where one was taken back, even from a delivery that was then removed.
+- The preview says how many new deliveries are past night 13, how many have a return, and how many have a questionnaire due. One with a return has none due.
+- Rows with problems are left out whole. A file can't be confirmed if one of those has anything in a return cell, or if it would record nothing.
+- If any row would now be counted or recorded differently, confirming saves nothing, and shows a fresh preview. That includes a new delivery that midnight has moved into or out of "past night 13" or "due", and a new delivery or return whose warnings have changed. A change to the warnings or problems of a row that still records nothing doesn't stop it.
+- What's imported is counted, emailed and corrected as if whoever confirmed it had typed it then. Each history line that an import adds says so.
+- The list of imports has the latest first. An entry has who, when, the file's name, the number of rows left out for their problems, and the numbers of deliveries and returns recorded, where a return that came with its delivery is in both. The file itself isn't kept.
