@@ -1,0 +1,108 @@
+// Reads the order system's export into rows of text, or refuses it whole. What each row means is
+// for import_plan.stet to say.
+import calls
+import csv
+import unicode
+import ../share/import_limits { max_rows }
+
+// `number` is the one that a spreadsheet shows. A column that the file lacks gives empty cells.
+pub data Row {
+  number: Int,
+  order: Text,
+  name: Text,
+  email: Text,
+  model: Text,
+  delivered_on: Text,
+  return_asked_on: Text = "",
+  return_reason: Text = "",
+}
+
+pub fn Row.mentions_return(self) -> Bool { @return_asked_on != "" or @return_reason != "" }
+
+table Column      | is_required: Bool {
+  order           | true
+  name            | true
+  email           | true
+  model           | true
+  delivered_on    | true
+  return_asked_on | false
+  return_reason   | false
+}
+
+data Header { size: Int, positions: Map<Column, Int> }
+
+pub fn read(bytes: [u8]) -> List<Row> {
+  text = bytes.utf8()
+    else fail calls.invalid("That file isn't UTF-8 text. Save it as \"CSV UTF-8\", and try again.")
+  tidied = csv.repair(text, ',', csv.Leniency { trim_around_quotes: true })
+  var reader = csv.reader(tidied, ',')
+  if not next_filled_row(edit reader) { fail calls.invalid("That file is empty.") }
+  header = read_header(reader.row)
+
+  var rows = List<Row>()
+  while next_filled_row(edit reader) {
+    if rows.size == max_rows {
+      fail calls.invalid("That file has more than {max_rows.with_commas()} rows below its header.")
+    }
+
+    rows.push(header.row(reader.row_number, reader.row))
+  }
+
+  rows
+}
+
+fn next_filled_row(edit reader: csv.Reader) -> Bool {
+  loop {
+    has_row = reader.next() catch e {
+      fail calls.invalid("That file can't be read, since {e.kind.message()} on line {e.line}.")
+    }
+
+    if not has_row { return false }
+    if reader.row.any(cell => unicode.trim(cell) != "") { return true }
+  }
+}
+
+fn read_header(cells: [Text]) -> Header {
+  var positions = Map<Column, Int>()
+  for position, cell in cells {
+    column = Column.from_name(unicode.trim(cell).lower_ascii()) else continue
+    if positions.has(column) {
+      fail calls.invalid("That file has more than one {column.name} column.")
+    }
+
+    positions[column] = position
+  }
+
+  if Column.all.first_where(it => it.is_required and not positions.has(it)) is some(missing) {
+    fail calls.invalid(
+      "That file has no {missing.name} column. Its first row has to name the columns, with commas between them."
+    )
+  }
+
+  Header { size: cells.size, positions }
+}
+
+fn Header.row(self, number: Int, cells: [Text]) -> Row {
+  // A stray comma puts cells in the wrong columns, and a short row may have lost its return.
+  if cells.size != @size {
+    fail calls.invalid(
+      "That file can't be read, since row {number} has {cells.size.with_noun("cell", "cells")} and its header has {@size}."
+    )
+  }
+
+  Row {
+    number,
+    order: @cell(cells, :order),
+    name: @cell(cells, :name),
+    email: @cell(cells, :email),
+    model: @cell(cells, :model),
+    delivered_on: @cell(cells, :delivered_on),
+    return_asked_on: @cell(cells, :return_asked_on),
+    return_reason: @cell(cells, :return_reason),
+  }
+}
+
+fn Header.cell(self, cells: [Text], column: Column) -> Text {
+  position = @positions.get(column) else return ""
+  unicode.trim(cells[position])
+}

@@ -1,0 +1,104 @@
+pub const header = "order,name,email,model,delivered_on,return_asked_on,return_reason"
+
+// The ticket's week.csv.
+pub const week = """
+  order,name,email,model,delivered_on,return_asked_on,return_reason
+  1001,Ann Lee,ann@example.com,Cloud,2027-02-22,,
+  1002,"Ray, Bo",bo@example.com,cloud,2027-01-10,2027-02-05,too firm
+  1003,Cy Orr,cy@example.com,Cloud,2027-02-20,2027-02-27,Changed mind
+  1004,Di Fox,di@example.com,Cloud,2027-02-28,,
+
+  """
+
+// The same rows, as another spreadsheet might save them.
+pub const week_saved_again: Text = "\u{feff}"
+  + """
+    RETURN_REASON,RETURN_ASKED_ON,DELIVERED_ON,MODEL,EMAIL,NAME,ORDER,PRICE
+    ,,2027-02-22,Cloud, ann@example.com ,Ann Lee,1001,899
+    too firm,2027-02-05,2027-01-10,cloud, bo@example.com ,"Ray, Bo",1002,899
+    Changed mind,2027-02-27,2027-02-20,Cloud, cy@example.com ,Cy Orr,1003,"1,099"
+    ,,2027-02-28,Cloud, di@example.com ,Di Fox,1004,899
+    ,,,,,,,
+
+    """.replace("\n", "\r\n")
+
+pub fn file_of(lines: [Text]) -> Text { "{header}\n{lines.join("\n")}\n" }
+
+// That many new deliveries, whose orders count up from 0.
+pub fn many_rows(count: Size) -> Text {
+  file_of(List.filled_by(count, i => "{i},C{i},c{i}@example.com,Cloud,2027-02-28,,"))
+}
+
+fn refusal(bytes: [u8]) -> Text {
+  _ = read(bytes) catch e { return e.message }
+  ""
+}
+
+test "each cell is read from the column that has its name" {
+  rows = read(week)
+  expect rows.map(row => row.number) == [2, 3, 4, 5]
+  expect rows[1] == Row {
+    number: 3,
+    order: "1002",
+    name: "Ray, Bo",
+    email: "bo@example.com",
+    model: "cloud",
+    delivered_on: "2027-01-10",
+    return_asked_on: "2027-02-05",
+    return_reason: "too firm",
+  }
+}
+
+test "a file reads the same however a spreadsheet has saved it" {
+  same = each(
+    week_saved_again,
+    week.replace("\n", "\r"),
+    week.replace(`,"Ray, Bo",`, " , \" Ray, Bo\" ,\u{a0}"),
+    week.replace("order,", "\u{feff}\"order\", "),
+  )
+  expect read(same) == read(week)
+}
+
+test "the return's columns are optional, and a column that isn't used may be repeated" {
+  expect read("note,order,name,email,model,delivered_on,note,,\nx,1,A,B,C,D,y,,")
+    == [Row { number: 2, order: "1", name: "A", email: "B", model: "C", delivered_on: "D" }]
+}
+
+test "a row's number counts empty rows, and not the line breaks in a cell" {
+  rows = read("\n,\n{header}\n1,\"A\nB\",,,,,\n\n , ,\n2,,,,,,")
+  expect rows.map(row => row.number) == [4, 7]
+}
+
+test "a file may have 10,000 rows, and any number of empty ones" {
+  expect read(many_rows(10_000) + ",,,,,,\n\n").size == 10_000
+  expect read(header).is_empty()
+}
+
+test "a file is refused whole, saying why" {
+  expect refusal(many_rows(10_001)) == "That file has more than 10,000 rows below its header."
+  expect refusal(week.replace("email", "e-mail")).starts_with("That file has no email column.")
+  expect refusal(week.replace(",", ";").replace("\"", "")).contains("with commas between them")
+  expect refusal(week.replace("return_reason", " Order"))
+    == "That file has more than one order column."
+  expect refusal(week.replace("return_asked_on", "return_reason")).contains("one return_reason")
+  expect refusal(week.replace("Bo\"", "Bo"))
+    == "That file can't be read, since a quote isn't closed on line 3."
+  expect refusal(concat([week, "1005,Zo", [0xeb], ",,,,,"])).contains("isn't UTF-8")
+  expect refusal(each("", "\u{feff}", "\n,,\n")) == "That file is empty."
+}
+
+test "a row with too many cells or too few is refused, since its return could be lost" {
+  expect refusal(week.replace("\"", "")).contains("row 3 has 8 cells and its header has 7")
+  expect refusal(week.replace(",2027-02-27,Changed mind", "")).contains("row 4 has 5 cells")
+}
+
+test "whatever a spreadsheet writes is read back" (names: List<Text>) {
+  var writer = csv.Writer.for_programs(',')
+  writer.write_row(["name", "order", "email", "model", "delivered_on"])
+  for name in names { writer.write_row([name, "1", "", "", ""]) }
+  rows = read(writer.take_text())
+  expect rows.size == names.size
+  for i, row in rows {
+    expect row.name == unicode.trim(names[i]) and row.number == i + 2
+  }
+}
