@@ -3,6 +3,7 @@
 
 import calls
 import time { Date }
+import unicode
 import server/backend { Staff, User }
 import server/private_rows
 import ../share/stages { Stage }
@@ -22,6 +23,11 @@ pub fn model(db: State, _: Staff, id: Str) -> Model {
 
 pub fn file(db: State, staff: Staff, id: Str, today: Date) -> TrialFile {
   saved = db.trials.get(id) else fail calls.not_found("There's no such delivery.")
+  open_for_staff(db, staff, id, saved, today)
+}
+
+pub fn file_of_order(db: State, staff: Staff, order: Str, today: Date) -> TrialFile? {
+  (id, saved) = try db.trials.find(it => it.order, unicode.name_key(order))
   open_for_staff(db, staff, id, saved, today)
 }
 

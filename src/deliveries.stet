@@ -107,16 +107,17 @@ pub fn check_delivery(db: State, id: Str, delivery: Delivery, today: Date) {
     fail calls.invalid("Choose one of the models in the list.", field: "model_id")
   }
 
-  if delivery.delivered_on > today {
-    fail calls.invalid("Record a delivery once it has happened.", field: "delivered_on")
-  }
-
-  if delivery.delivered_on.year < 2000 {
-    fail calls.invalid("Check the year.", field: "delivered_on")
-  }
-
+  check_date(delivery.delivered_on, today)
   (other_id, other) = db.trials.find(it => it.order, unicode.name_key(delivery.order)) else return
   if other_id != id {
     fail calls.invalid("Order {other.order} is already recorded.", field: "order")
   }
+}
+
+pub fn check_date(delivered_on: Date, today: Date) {
+  if delivered_on > today {
+    fail calls.invalid("Record a delivery once it has happened.", field: "delivered_on")
+  }
+
+  if delivered_on.year < 2000 { fail calls.invalid("Check the year.", field: "delivered_on") }
 }

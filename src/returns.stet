@@ -35,18 +35,21 @@ export mutation record(
   file = access.file(db, staff, seen.value.id, today)
   if file.trial.returned is not none { fail calls.invalid("That return is already recorded.") }
   seen.check_unchanged(deliveries.shown(file))
-  if returned_on > today {
-    fail calls.invalid("Record a return once it has been asked for.", field: "returned_on")
-  }
-
-  if returned_on < file.trial.delivered_on {
-    fail calls.invalid("That's before the mattress was delivered.", field: "returned_on")
-  }
-
+  check_date(returned_on, file.trial.delivered_on, today)
   recorded = Stamp { by: tx.user_id, at: tx.now }
   var changed = Trial { ..file.trial, returned: Return { day: returned_on, reason, recorded } }
   changed.note(recorded, :returned(returned_on))
   db.trials.put(file.id, changed)
+}
+
+pub fn check_date(returned_on: Date, delivered_on: Date, today: Date) {
+  if returned_on > today {
+    fail calls.invalid("Record a return once it has been asked for.", field: "returned_on")
+  }
+
+  if returned_on < delivered_on {
+    fail calls.invalid("That's before the mattress was delivered.", field: "returned_on")
+  }
 }
 
 export mutation take_back(staff: Staff, edit db: State, edit tx: Tx, seen: Seen<Shown>) {
