@@ -38,6 +38,10 @@ pub fn all_files(db: State, staff: Staff, today: Date) -> List<TrialFile> {
 // Every removed delivery, with the id that it had.
 pub fn removals(db: State, _: Staff) -> List<(Text, Removal)> { db.removals.all().to_list() }
 
+pub fn removals_of_order(db: State, _: Staff, order: Str) -> List<Removal> {
+  db.removals.all_with_key(it => it.order, unicode.name_key(order)).values()
+}
+
 pub fn files_of_model(db: State, staff: Staff, model_id: Str, today: Date) -> List<TrialFile> {
   spec trials = census.trials_of(db, model_id)
   claim result.size == trials.size

@@ -8,6 +8,7 @@ import ../share/stages { Stage }
 import ./access
 import ./deliveries { Delivery, ShownReturn }
 import ./import_file { Row }
+import ./import_warnings
 import ./returns
 import ./state { State }
 import ./trial { OrderNumber, PersonName }
@@ -19,7 +20,16 @@ pub type Outcome =
   | new_return(trial_id: Text, returned: ShownReturn)
   | already_recorded
 
-pub data Verdict { row: Row, outcome: Outcome }
+// The return that this would record.
+pub fn Outcome.returned(self) -> ShownReturn? {
+  match self {
+    :new_delivery(_, returned) => returned
+    :new_return(_, returned) => returned
+    :problem(_) | :already_recorded => none
+  }
+}
+
+pub data Verdict { row: Row, outcome: Outcome, warnings: List<Text> }
 
 pub fn judge(db: State, staff: Staff, rows: [Row], today: Date) -> List<Verdict> {
   var numbers_by_order = Map<Text, List<Int>>()
@@ -31,7 +41,11 @@ pub fn judge(db: State, staff: Staff, rows: [Row], today: Date) -> List<Verdict>
     sharing = numbers_by_order.get(unicode.name_key(row.order)) else panic("each row was added")
     twin = sharing.first_where(number => number != row.number)
     recorded = access.file_of_order(db, staff, row.order, today)
-    Verdict { row, outcome: outcome_of(db, row, twin, recorded, today) }
+    outcome = outcome_of(db, row, twin, recorded, today)
+    removed = access.removals_of_order(db, staff, row.order)
+    var warnings = import_warnings.revivals(outcome, recorded, removed)
+    if recorded is some(file) { warnings.append(import_warnings.differences(row, file)) }
+    Verdict { row, outcome, warnings }
   })
 }
 

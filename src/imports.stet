@@ -12,7 +12,7 @@ pub data Remark { row: Int, order: Text, kind: RemarkKind, text: Text }
 
 pub Remark is fields.Fields
 
-pub type RemarkKind = lost_return | problem
+pub type RemarkKind = lost_return | problem | warning
 
 pub data Preview { counts: Counts, remarks: List<Remark> }
 
@@ -27,7 +27,9 @@ export mutation preview(staff: Staff, now: Now, file: calls.Upload<max_bytes>) -
 }
 
 fn remarks_on(verdict: Verdict) -> List<Remark> {
-  :problem(reasons) = verdict.outcome else return []
+  (row, order) = (verdict.row.number, verdict.row.order)
+  warnings = verdict.warnings.map(text => Remark { row, order, kind: :warning, text })
+  :problem(reasons) = verdict.outcome else return warnings
   kind: RemarkKind = if verdict.loses_return() { :lost_return } else { :problem }
-  reasons.map(text => Remark { row: verdict.row.number, order: verdict.row.order, kind, text })
+  reasons.map(text => Remark { row, order, kind, text }) + warnings
 }

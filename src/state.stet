@@ -57,10 +57,13 @@ pub data Removal {
   had_return: Bool,
 }
 
-pub data RemovalIndexes { model: store.Index<Text> }
+pub data RemovalIndexes { model: store.Index<Text>, order: store.Index<Text> }
 
 pub RemovalIndexes is store.Indexes<Text, Removal> {
-  fn add_keys(edit self, _id: Text, removal: Removal) { @model.add(removal.model_id) }
+  fn add_keys(edit self, _id: Text, removal: Removal) {
+    @model.add(removal.model_id)
+    @order.add(unicode.name_key(removal.order))
+  }
 }
 
 // When a trial's customer is next to be emailed.
