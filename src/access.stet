@@ -8,7 +8,7 @@ import server/backend { Staff, User }
 import server/private_rows
 import ../share/stages { Stage }
 import ./census
-import ./state { Model, Removal, State }
+import ./state { Import, Model, Removal, State }
 import ./trial { Trial }
 import ./trial_file { TrialFile }
 
@@ -41,6 +41,9 @@ pub fn removals(db: State, _: Staff) -> List<(Text, Removal)> { db.removals.all(
 pub fn removals_of_order(db: State, _: Staff, order: Str) -> List<Removal> {
   db.removals.all_with_key(it => it.order, unicode.name_key(order)).values()
 }
+
+// Every import with its id, in the order that they were confirmed.
+pub fn imports(db: State, _: Staff) -> List<(Text, Import)> { db.imports.all().to_list() }
 
 pub fn files_of_model(db: State, staff: Staff, model_id: Str, today: Date) -> List<TrialFile> {
   spec trials = census.trials_of(db, model_id)

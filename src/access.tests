@@ -1,13 +1,15 @@
 import calls { Seen }
 import server/access_test { Customer }
 import server/request_search
-import server/scenarios { anonymous, checkpoint }
+import server/scenarios { TestClient, anonymous, checkpoint }
 import server/two_worlds
 import ./account { joined, mailed_code, signed_in }
 import ./corrections { correct_with }
 import ./deliveries { Delivery, day, deliver, open_shop, seen_now }
+import ./import_file { file_of }
+import ./imports { import_text, upload }
 import ./main { play }
-import ./people { invited }
+import ./people { id_of, invited }
 import ./returns { send_back }
 import ./survey { rate }
 import ./models { ListedModel }
@@ -18,7 +20,7 @@ import ./model_report
 // each export by itself.
 test "each route keeps users apart" with scenarios {
   set_time_limit(5m)
-  access_test.run(play, set_up_users, [
+  access_test.run(play, set_up_with_import, [
     :shared("/_calls/account/join"),
     :shared("/_calls/reset/*"),
   ])
@@ -36,6 +38,7 @@ test "only staff can tell what a member's email address is" with scenarios {
       () => admin.post_call(Server.people.invite("Ann", "ann@example.com", :customer)),
       () => admin.post_call(Server.people.invite("Ann", "amy@example.com", :customer)),
     )
+    try_importing_for_ann([bo, anonymous()])
   })
 }
 
@@ -51,7 +54,12 @@ test "no other customer can tell what someone has answered, or whether they have
       () => ann.post_call(rate(anns, :week, :very_unhappy, comment: "My back hurts")),
     )
     expect bo.send(rate(anns, :week, :very_happy)) fails e and e.kind is :not_found
+    for outsider in [copy bo, anonymous()] {
+      expect outsider.send(Server.model_report.one(cloud, :week, false)) fails _
+    }
+
     bo.send(rate(bos, :week, :very_happy))
+    try_importing_for_ann([bo, anonymous()])
     expect anonymous().send(Server.reset.set_password("a-guess", "a-password")) fails _
     reset_a_password()
   })
@@ -77,9 +85,19 @@ test "no other customer can tell that someone has returned their mattress" with 
     }
 
     bo.send(rate(bos, :week, :very_happy))
+    try_importing_for_ann([bo, anonymous()])
     expect anonymous().send(Server.reset.set_password("a-guess", "a-password")) fails _
     reset_a_password()
   })
+}
+
+// A preview would show what's saved for her order, and the two worlds can't make up a file.
+fn try_importing_for_ann(outsiders: [TestClient]) {
+  file = upload(file_of(["N-ann,,,,,2027-02-28,"]))
+  for outsider in outsiders {
+    expect outsider.send(Server.imports.preview(file)) fails _
+    expect outsider.send(Server.imports.confirm(file, "a-guess")) fails _
+  }
 }
 
 // The two worlds can't guess a mailed code, so a visitor uses one in the scene.
@@ -117,6 +135,8 @@ fn set_up_users(name: Str) -> Customer {
   mistake = deliver(admin, "not-{name}", second.model_id, "2027-03-01")
   correct_with(admin, mistake, it => { it.order = "{name}-C" })
   admin.send(Server.corrections.remove(seen_now(admin, mistake)))
+  admin.send(Server.people.invite("Gone", "gone-{name}@example.com", :customer))
+  admin.send(Server.people.withdraw(id_of(admin, "gone-{name}")))
   spare = ListedModel { id: admin.send(Server.models.add("Spare")), name: "Spare", deliveries: 0 }
   admin.send(Server.models.remove(Seen.of(spare)))
   Customer {
@@ -125,9 +145,18 @@ fn set_up_users(name: Str) -> Customer {
     staff_only: [
       "/_calls/people/*", "/_calls/models/*", "/_calls/deliveries/*", "/_calls/delivery_list/*",
       "/_calls/returns/*", "/_calls/results/*", "/_calls/corrections/*", "/_calls/model_report/*",
-      "/_calls/removals/*",
+      "/_calls/removals/*", "/_calls/imports/*", "/_calls/import_list/*",
     ],
     refused: [(signed_out, "/_calls/account/profile"), (clerk, only_for_admins)],
     leavers: [(leaver, admin.new_call(Server.people.set_disabled(leaver_id, true)))],
   }
+}
+
+// The request search does without this, since it can't replay a preview's fingerprint. Generated
+// imports are in routes.tests.
+fn set_up_with_import(name: Str) -> Customer {
+  users = set_up_users(name)
+  line = "{name}-D,{name},{name}@example.com,Model {name.size},2027-02-28,2027-03-01,"
+  import_text(users.staff[1], file_of([line]))
+  users
 }

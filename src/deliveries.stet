@@ -40,7 +40,7 @@ pub fn shown(file: TrialFile) -> Shown {
 }
 
 // Two people may have the same name, but not the same address.
-pub data HistoryLine { by: Text, address: Text, at: Moment, event: Event }
+pub data HistoryLine { by: Text, address: Text, at: Moment, event: Event, is_imported: Bool }
 
 pub data DeliveryPage {
   shown: Shown,
@@ -62,6 +62,7 @@ export query one(staff: Staff, now: Now, id: Text) -> DeliveryPage {
         address: account.address_of(entry.stamp.by),
         at: entry.stamp.at,
         event: entry.event,
+        is_imported: entry.is_imported,
       }
     }),
     is_settled: db.is_settled(id, file.trial, now),
@@ -90,13 +91,18 @@ export mutation record(_: Staff, edit db: State, edit tx: Tx, delivery: Delivery
       and saved.returned is none
   }
 
+  add(edit db, edit tx, delivery, is_imported: false)
+}
+
+// A delivery is checked and saved here, whether it's typed or imported. Returns its id.
+pub fn add(edit db: State, edit tx: Tx, delivery: Delivery, is_imported: Bool) -> Text {
   id = tx.new_id()
   check_delivery(db, id, delivery, db.today(tx.now))
   Delivery { name, email: address, order, model_id, delivered_on } = delivery
   contact = Contact { name, email: address }.sealed()
   recorded = Stamp { by: tx.user_id, at: tx.now }
   var started = Trial { order, model_id, delivered_on, contact, recorded }
-  started.note(recorded, :delivered)
+  started.note(recorded, :delivered, is_imported: is_imported)
   reminders.schedule(edit db, id, started, tx.now)
   db.trials.insert(id, started)
   id

@@ -1,5 +1,8 @@
 // Works out what each row of an export would record, without saving anything.
+import codec
 import email { Email }
+import json { Json }
+import sha256
 import time { Date }
 import unicode
 import server/backend { Staff }
@@ -15,21 +18,23 @@ import ./trial { OrderNumber, PersonName }
 import ./trial_file { TrialFile }
 
 pub type Outcome =
-  | problem(reasons: List<Text>)
+  | problem
   | new_delivery(delivery: Delivery, returned: ShownReturn?)
   | new_return(trial_id: Text, returned: ShownReturn)
   | already_recorded
+
+Outcome is Json
 
 // The return that this would record.
 pub fn Outcome.returned(self) -> ShownReturn? {
   match self {
     :new_delivery(_, returned) => returned
     :new_return(_, returned) => returned
-    :problem(_) | :already_recorded => none
+    :problem | :already_recorded => none
   }
 }
 
-pub data Verdict { row: Row, outcome: Outcome, warnings: List<Text> }
+pub data Verdict { row: Row, outcome: Outcome, problems: List<Text>, warnings: List<Text> }
 
 pub fn judge(db: State, staff: Staff, rows: [Row], today: Date) -> List<Verdict> {
   var numbers_by_order = Map<Text, List<Int>>()
@@ -41,17 +46,24 @@ pub fn judge(db: State, staff: Staff, rows: [Row], today: Date) -> List<Verdict>
     sharing = numbers_by_order.get(unicode.name_key(row.order)) else panic("each row was added")
     twin = sharing.first_where(number => number != row.number)
     recorded = access.file_of_order(db, staff, row.order, today)
-    outcome = outcome_of(db, row, twin, recorded, today)
+    var problems = List<Text>()
+    outcome = outcome_of(db, row, twin, recorded, today, edit problems)
     removed = access.removals_of_order(db, staff, row.order)
     var warnings = import_warnings.revivals(outcome, recorded, removed)
     if recorded is some(file) { warnings.append(import_warnings.differences(row, file)) }
-    Verdict { row, outcome, warnings }
+    Verdict { row, outcome, problems, warnings }
   })
 }
 
 // `twin` is the number of another row that has this one's order.
-fn outcome_of(db: State, row: Row, twin: Int?, recorded: TrialFile?, today: Date) -> Outcome {
-  var problems = List<Text>()
+fn outcome_of(
+  db: State,
+  row: Row,
+  twin: Int?,
+  recorded: TrialFile?,
+  today: Date,
+  edit problems: List<Text>,
+) -> Outcome {
   if twin is some(number) and row.order != "" {
     problems.push("Row {number} has the same order number.")
   }
@@ -64,7 +76,7 @@ fn outcome_of(db: State, row: Row, twin: Int?, recorded: TrialFile?, today: Date
     delivery = read_delivery(db, row, today, edit problems)
     returned = read_return(row, Date.parse(row.delivered_on), today, edit problems)
     if delivery is some(valid) and problems.is_empty() { return :new_delivery(valid, returned) }
-    return :problem(problems)
+    return :problem
   }
 
   returned = if file.trial.returned is none {
@@ -73,7 +85,7 @@ fn outcome_of(db: State, row: Row, twin: Int?, recorded: TrialFile?, today: Date
     none
   }
 
-  if not problems.is_empty() { return :problem(problems) }
+  if not problems.is_empty() { return :problem }
   if returned is some(back) { :new_return(file.id, back) } else { :already_recorded }
 }
 
@@ -138,7 +150,7 @@ fn read_date(subject: Str, cell: Str, edit problems: List<Text>) -> Date? {
 // ## Counting the rows
 
 // Leaving such a row out would flatter the results.
-pub fn Verdict.loses_return(self) -> Bool { @outcome is :problem(_) and @row.mentions_return() }
+pub fn Verdict.loses_return(self) -> Bool { @outcome is :problem and @row.mentions_return() }
 
 fn Outcome.is_past_first_window(self, today: Date) -> Bool {
   self is :new_delivery(delivery, _)
@@ -171,10 +183,29 @@ pub fn count(verdicts: [Verdict], today: Date) -> Counts {
     new_deliveries: verdicts.count(it => it.outcome is :new_delivery(_, _)),
     new_returns: verdicts.count(it => it.outcome is :new_return(_, _)),
     already_recorded: verdicts.count(it => it.outcome is :already_recorded),
-    problems: verdicts.count(it => it.outcome is :problem(_)),
+    problems: verdicts.count(it => it.outcome is :problem),
     past_night_13: verdicts.count(it => it.outcome.is_past_first_window(today)),
     with_return: verdicts.count(it => it.outcome is :new_delivery(_, some(_))),
     due: verdicts.count(it => it.outcome.is_due(today)),
     lost_returns: verdicts.count(it => it.loses_return()),
   }
+}
+
+// ## Telling whether a preview still holds
+
+// How a row is counted, and what it records. If it records nothing, its warnings may change freely.
+data Promise { row: Int, outcome: Outcome, counts: Counts, warnings: List<Text> }
+
+Promise is Json
+
+// Two plans have the same fingerprint just when each row is counted and recorded in the same way.
+pub fn fingerprint(verdicts: [Verdict], today: Date) -> Text {
+  promises = verdicts.map(verdict => Promise {
+    row: verdict.row.number,
+    outcome: verdict.outcome,
+    counts: count([verdict], today),
+    warnings: if verdict.outcome is :problem | :already_recorded { [] } else { verdict.warnings },
+  })
+
+  codec.hex(sha256.sha256(json.encode(promises)))
 }

@@ -1,9 +1,21 @@
-import server/scenarios { TestClient, checkpoint, count_writes_containing, wait }
-import ./deliveries { open_shop }
-import ./import_file { week }
+import time
+import extra/data_table { Query }
+import server/scenarios { TestClient, anonymous, checkpoint, count_writes_containing, wait }
+import ../share/counting { Tally }
+import ../share/figures
+import ./account { joined, signed_in }
+import ./corrections { reassign }
+import ./deliveries { DeliveryPage, day, open_shop, seen_now }
+import ./delivery_list
+import ./import_file { week, week_saved_again }
+import ./import_list
+import ./import_plan { bo_has_a_problem, remarks_in, six_problems }
 import ./main { play }
 import ./models
 import ./people { invited }
+import ./removals
+import ./results
+import ./survey { rate }
 
 pub fn upload(bytes: [u8], name: Str = "week.csv") -> calls.Upload<max_bytes> {
   calls.Upload { client_file_name: name, client_content_type: "text/csv", bytes }
@@ -13,6 +25,14 @@ pub fn preview_of(staff: TestClient, bytes: [u8]) -> Preview {
   staff.send(Server.imports.preview(upload(bytes)))
 }
 
+pub fn confirming(text: Str, shown: Preview) -> calls.ExportCall<()> {
+  Server.imports.confirm(upload(text), shown.fingerprint)
+}
+
+pub fn import_text(staff: TestClient, text: Str) {
+  staff.send(confirming(text, preview_of(staff, text)))
+}
+
 // Returns Sam, who is staff, the admin, and the id of the only model, which is Cloud.
 pub fn open_with_sam() -> (TestClient, TestClient, Text) {
   (admin, cloud) = open_shop()
@@ -20,6 +40,24 @@ pub fn open_with_sam() -> (TestClient, TestClient, Text) {
 }
 
 fn delivery_count(staff: TestClient) -> Int { staff.send(Server.models.list())[0].deliveries }
+
+fn id_of_order(staff: TestClient, order: Str) -> Text {
+  staff.send(Server.delivery_list.page(Query { search: order })).rows[0].id
+}
+
+fn page_of_order(staff: TestClient, order: Str) -> DeliveryPage {
+  staff.send(Server.deliveries.one(id_of_order(staff, order)))
+}
+
+fn week_pages(staff: TestClient) -> List<DeliveryPage> {
+  ["1001", "1002", "1003", "1004"].map(order => page_of_order(staff, order))
+}
+
+// Each import's deliveries, returns and rows left out.
+fn entries(staff: TestClient) -> List<(Int, Int, Int)> {
+  staff.send(Server.import_list.page(Query {})).rows
+    .map(it => (it.deliveries, it.returns, it.left_out))
+}
 
 test "a preview counts the rows, and saves and sends nothing" with scenarios {
   play(() => {
@@ -40,5 +78,140 @@ test "a file may have 5 MB, and no more" with scenarios {
     padded = week + " ".repeat(5_000_000 - week.size)
     expect preview_of(sam, padded).counts.new_deliveries == 4
     expect preview_of(sam, padded + " ") fails e and e.message == "That file is too large."
+  })
+}
+
+test "what's imported is counted, noted and listed" with scenarios {
+  play(() => {
+    (sam, _, _) = open_with_sam()
+    import_text(sam, week)
+    [week_stage, month, _] = sam.send(Server.results.overview(false))[0].by_stage else never
+    expect (week_stage.tally, month.tally) == (Tally { silent: 1 }, Tally { returned: 1 })
+    for stage in [week_stage, month] { expect stage.to_come == 3 and stage.returned_early == 1 }
+
+    pages = week_pages(sam)
+    expect pages.map(it => it.shown.returned?.reason) == [none, :too_firm, :other, none]
+    expect pages[1].shown.delivery.name == "Ray, Bo"
+    expect pages[1].history.map(line => (copy line.by, line.event, line.is_imported))
+      == [("sam", :delivered, true), ("sam", :returned(day("2027-02-05")), true)]
+
+    [entry] = sam.send(Server.import_list.page(Query {})).rows else never
+    expect (entry.by, time.date(entry.at), entry.file_name)
+      == ("sam", day("2027-03-01"), "week.csv")
+    expect entries(sam) == [(4, 2, 0)]
+  })
+}
+
+test "an imported delivery is emailed as a typed one is, and not while it has a return"
+    with scenarios {
+  play(() => {
+    ((sam, _, _), since) = (open_with_sam(), checkpoint())
+    import_text(sam, week)
+
+    // Di's goes at 9:00 on March 7.
+    for (pause, to_di) in [(1m, 0), (24h * 6 - 10m, 0), (20m, 1)] {
+      wait(pause)
+      expect ["ann", "bo", "cy", "di"].map(it => since.outgoing_calls("MAIL {it}@example.com").size)
+        == [1, 0, 0, to_di]
+    }
+  })
+}
+
+test "the same rows again record nothing, and the file isn't kept" with scenarios {
+  play(() => {
+    (sam, _, _) = open_with_sam()
+    import_text(sam, week)
+    (pages, shown) = (week_pages(sam), preview_of(sam, week_saved_again))
+    expect shown.counts == Counts { already_recorded: 4 } and shown.remarks.is_empty()
+    expect sam.send(confirming(week_saved_again, shown)) fails e and e.message == shown.obstacle
+    expect week_pages(sam) == pages and entries(sam) == [(4, 2, 0)]
+    expect count_writes_containing("Ann Lee") > 0 and count_writes_containing("Changed mind") == 0
+  })
+}
+
+test "a later file adds its returns, and all that's saved stays" with scenarios {
+  play(() => {
+    (at_first, _, _) = open_with_sam()
+    import_text(at_first, week)
+    joined("ann").send(rate(id_of_order(at_first, "1001"), :week, :very_happy))
+    reassign(at_first, id_of_order(at_first, "1004"), "di.fox")
+    wait(48h)
+
+    sam = signed_in("sam")
+    later = week
+      .replace("2027-02-22,,", "2027-02-22,2027-03-02,")
+      .replace("2027-02-05,too firm", ",")
+      .replace("2027-02-28,,", "2027-02-28,2027-03-03,")
+      .replace("2027-02-27", "2027-02-28")
+    expect preview_of(sam, later).counts == Counts { new_returns: 2, already_recorded: 2 }
+    [cy, di] = remarks_in(sam, later) else panic("there should be two")
+    expect cy.starts_with("4 warning: The return's date")
+      and di.starts_with("5 warning: The address")
+    import_text(sam, later)
+
+    pages = week_pages(sam)
+    expect pages.map(it => it.shown.returned?.day)
+      == ["2027-03-02", "2027-02-05", "2027-02-27", "2027-03-03"].map(it => some(day(it)))
+    expect pages[0].shown.returned?.reason == :other
+    expect "{pages[3].shown.delivery.email}" == "di.fox@example.com"
+    expect pages[3].history.map(line => line.is_imported) == [true, false, true]
+    expect pages[0].course.steps[0].answer?.rating == :very_happy
+    expect entries(sam) == [(0, 2, 0), (4, 2, 0)]
+
+    wait(24h * 5)
+    tally = signed_in("sam").send(Server.results.overview(false))[0].by_stage[0].tally
+    expect tally == Tally { silent: 1, returned: 2 } and figures.satisfaction(tally) == "0% to 34%"
+  })
+}
+
+test "rows with problems are left out, and no model is created" with scenarios {
+  play(() => {
+    (sam, _, _) = open_with_sam()
+    import_text(sam, six_problems())
+    expect sam.send(Server.models.list()).map(it => (copy it.name, it.deliveries)) == [("Cloud", 1)]
+    expect page_of_order(sam, "A-").shown.delivery.order == "A-2" and entries(sam) == [(1, 0, 6)]
+  })
+}
+
+test "nothing is imported if a return would be left out" with scenarios {
+  play(() => {
+    (sam, _, _) = open_with_sam()
+    expect import_text(sam, bo_has_a_problem()) fails e and e.message.contains("file is mended")
+    expect delivery_count(sam) == 0 and entries(sam).is_empty()
+  })
+}
+
+test "what staff have undone can be imported again, and stays among the removed" with scenarios {
+  play(() => {
+    (sam, _, _) = open_with_sam()
+    import_text(sam, week)
+    sam.send(Server.corrections.remove(seen_now(sam, id_of_order(sam, "1004"))))
+    sam.send(Server.returns.take_back(seen_now(sam, id_of_order(sam, "1003"))))
+    expect preview_of(sam, week).counts
+      == Counts { new_deliveries: 1, new_returns: 1, already_recorded: 2 }
+    expect remarks_in(sam, week) == [
+      "4 warning: A return was taken back on this order, and this records one again.",
+      "5 warning: A delivery with this order number was removed, and this records it again.",
+    ]
+    import_text(sam, week)
+    expect delivery_count(sam) == 4 and entries(sam) == [(1, 1, 0), (4, 2, 0)]
+    expect sam.send(Server.removals.page(Query {})).rows.map(row => row.order) == ["1004"]
+  })
+}
+
+test "only staff can preview, import or see the list" with scenarios {
+  play(() => {
+    (sam, _, _) = open_with_sam()
+    shown = preview_of(sam, week)
+    for (outsider, kind) in [
+      (joined("ann"), calls.CallErrorKind.forbidden),
+      (anonymous(), calls.CallErrorKind.signed_out),
+    ] {
+      expect preview_of(outsider, week) fails e and e.kind == kind
+      expect outsider.send(confirming(week, shown)) fails e and e.kind == kind
+      expect entries(outsider) fails e and e.kind == kind
+    }
+
+    expect delivery_count(sam) == 0
   })
 }

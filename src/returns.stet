@@ -4,7 +4,7 @@ import time { Date }
 import server/backend { Staff, Tx }
 import ../share/return_reasons { ReturnReason }
 import ./access
-import ./deliveries { Shown }
+import ./deliveries { Shown, ShownReturn }
 import ./state { State }
 import ./trial { Return, Stamp, Trial }
 
@@ -31,15 +31,23 @@ export mutation record(
       and (back.day, back.reason) == (returned_on, reason)
   }
 
-  today = db.today(tx.now)
-  file = access.file(db, staff, seen.value.id, today)
+  file = access.file(db, staff, seen.value.id, db.today(tx.now))
   if file.trial.returned is not none { fail calls.invalid("That return is already recorded.") }
   seen.check_unchanged(deliveries.shown(file))
-  check_date(returned_on, file.trial.delivered_on, today)
+  add(edit db, tx, file.id, ShownReturn { day: returned_on, reason }, is_imported: false)
+}
+
+// A return is checked and saved here, whether it's typed or imported.
+pub fn add(edit db: State, tx: Tx, id: Str, returned: ShownReturn, is_imported: Bool) {
+  saved = db.trials.get(id) else panic("the caller has found the delivery")
+  if saved.returned is not none { panic("the caller has found that it has no return") }
+  ShownReturn { day, reason } = returned
+  check_date(day, saved.delivered_on, db.today(tx.now))
+
   recorded = Stamp { by: tx.user_id, at: tx.now }
-  var changed = Trial { ..file.trial, returned: Return { day: returned_on, reason, recorded } }
-  changed.note(recorded, :returned(returned_on))
-  db.trials.put(file.id, changed)
+  var changed = Trial { ..saved, returned: Return { day, reason, recorded } }
+  changed.note(recorded, :returned(day), is_imported: is_imported)
+  db.trials.put(id, changed)
 }
 
 pub fn check_date(returned_on: Date, delivered_on: Date, today: Date) {

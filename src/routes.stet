@@ -6,6 +6,7 @@ import ./account_mail
 import ./corrections
 import ./deliveries
 import ./delivery_list
+import ./import_list
 import ./imports
 import ./model_report
 import ./models
@@ -31,6 +32,7 @@ pub fn add(edit router: backend.Router) {
   corrections.add_routes(edit router)
   deliveries.add_routes(edit router)
   delivery_list.add_routes(edit router)
+  import_list.add_routes(edit router)
   imports.add_routes(edit router)
   model_report.add_routes(edit router)
   models.add_routes(edit router)

@@ -66,6 +66,9 @@ pub RemovalIndexes is store.Indexes<Text, Removal> {
   }
 }
 
+// An entry in the list of imports. A return that came with its delivery is in both numbers.
+pub data Import { confirmed: Stamp, file_name: Text, deliveries: Int, returns: Int, left_out: Int }
+
 // When a trial's customer is next to be emailed.
 pub data Reminder { at: Moment }
 
@@ -97,6 +100,9 @@ pub type State {
   // These two are by the trial's id.
   pub reminders: store.Table<Text, Reminder, store.InMemory, ReminderIndexes> = store.Table(),
   pub removals: store.Table<Text, Removal, store.InMemory, RemovalIndexes> = store.Table(),
+
+  // By an id that sorts after those of earlier imports.
+  pub imports: store.Table<Text, Import> = store.Table(),
 }
 
 pub State is store.Tables
@@ -184,6 +190,7 @@ pub State is saved_state.Stored {
       answers: _,
       reminders: _,
       removals: _,
+      imports: _,
     } = after
 
     zone_is_by_settings = tx.keeps_rule(

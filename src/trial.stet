@@ -40,7 +40,7 @@ pub type Event =
   | customer_disabled
   | customer_enabled
 
-pub data Entry { stamp: Stamp, event: Event }
+pub data Entry { stamp: Stamp, event: Event, is_imported: Bool = false }
 
 pub data Trial {
   order: OrderNumber,
@@ -72,7 +72,9 @@ fn as_mailed(address: Str) -> Text {
 
 pub fn Contact.sealed(self) -> Private<Contact> { Private(customer_key("{@email}"), self) }
 
-pub fn Trial.note(edit self, stamp: Stamp, event: Event) { @history.push(Entry { stamp, event }) }
+pub fn Trial.note(edit self, stamp: Stamp, event: Event, is_imported: Bool = false) {
+  @history.push(Entry { stamp, event, is_imported })
+}
 
 pub fn Trial.customer(self) -> Text { @contact.owner }
 

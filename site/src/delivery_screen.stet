@@ -76,7 +76,9 @@ view History(lines: List<HistoryLine>) {
       for i, line in lines key i {
         <li>
           <div>
-            <span>{describe(line.event)}</span>
+            <span>
+              {describe(line.event)} if line.is_imported { ", from an import" }
+            </span>
             <small>"{line.by} ({line.address}), {locale.date_time(line.at)}"</small>
           </div>
         </li>

@@ -1,0 +1,32 @@
+// The staff's list of imports. The server pages it, since it only grows.
+import fields
+import extra/data_table { Query, ServerPage }
+import server/backend { Staff }
+import ./access
+import ./account
+import ./state { database, Import, State }
+
+pub data ImportRow {
+  id: Text,
+  at: Moment,
+  by: Text,
+  address: Text,
+  file_name: Text,
+  deliveries: Int,
+  returns: Int,
+  left_out: Int,
+}
+
+pub ImportRow is fields.Fields
+
+// The latest import is first.
+export query page(staff: Staff, query: Query) -> ServerPage<ImportRow> {
+  db = database.state()
+  query.page_of(access.imports(db, staff).reversed().map(((id, entry)) => row_for(db, id, entry)))
+}
+
+fn row_for(db: State, id: Str, entry: Import) -> ImportRow {
+  Import { confirmed, file_name, deliveries, returns, left_out } = entry
+  (by, address) = (account.name_of(db, confirmed.by), account.address_of(confirmed.by))
+  ImportRow { id, at: confirmed.at, by, address, file_name, deliveries, returns, left_out }
+}
