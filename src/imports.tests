@@ -1,13 +1,15 @@
+import calls { Edit }
+import tasks
 import time
 import extra/data_table { Query }
 import server/scenarios { TestClient, anonymous, checkpoint, count_writes_containing, wait }
 import ../share/counting { Tally }
 import ../share/figures
 import ./account { joined, signed_in }
-import ./corrections { reassign }
-import ./deliveries { DeliveryPage, day, open_shop, seen_now }
+import ./corrections { correct_with, reassign }
+import ./deliveries { Delivery, DeliveryPage, day, deliver, delivery_to, open_shop, seen_now }
 import ./delivery_list
-import ./import_file { week, week_saved_again }
+import ./import_file { file_of, week, week_saved_again }
 import ./import_list
 import ./import_plan { bo_has_a_problem, remarks_in, six_problems }
 import ./main { play }
@@ -15,6 +17,7 @@ import ./models
 import ./people { invited }
 import ./removals
 import ./results
+import ./returns { send_back }
 import ./survey { rate }
 
 pub fn upload(bytes: [u8], name: Str = "week.csv") -> calls.Upload<max_bytes> {
@@ -213,5 +216,138 @@ test "only staff can preview, import or see the list" with scenarios {
     }
 
     expect delivery_count(sam) == 0
+  })
+}
+
+// ## Between a preview and its confirmation
+
+fn is_stale(staff: TestClient, text: Str, shown: Preview) -> Bool {
+  staff.send(confirming(text, shown)) catch e {
+    expect e.code == "stale_preview"
+    return true
+  }
+
+  false
+}
+
+pub fn type_in_1004(staff: TestClient, model_id: Str) -> Text {
+  typed = Delivery { ..delivery_to("di", model_id, "2027-02-28"), name: "Di Fox", order: "1004" }
+  staff.send(Server.deliveries.record(typed))
+}
+
+test "typing in one of a file's orders stops its import, and typing in another doesn't"
+    with scenarios {
+  play(() => {
+    (sam, admin, cloud) = open_with_sam()
+    first = preview_of(sam, week)
+    _ = type_in_1004(admin, cloud)
+    expect is_stale(sam, week, first) and delivery_count(sam) == 1 and entries(sam).is_empty()
+
+    second = preview_of(sam, week)
+    expect (second.counts.new_deliveries, second.counts.already_recorded) == (3, 1)
+    other = Delivery { ..delivery_to("ed", cloud, "2027-02-28"), order: "2000" }
+    _ = admin.send(Server.deliveries.record(other))
+    expect not is_stale(sam, week, second)
+    expect delivery_count(sam) == 5 and entries(sam) == [(3, 2, 0)]
+  })
+}
+
+table Meanwhile         | stops_it: Bool {
+  model_added           | false
+  model_names_swapped   | true
+  untouched_renamed     | false
+  untouched_returned    | false
+  untouched_removed     | true
+  returning_answered    | false
+  returning_returned    | true
+  returning_redated     | true
+  returning_replaced    | true
+  new_order_was_removed | true
+  one_midnight          | false
+  questionnaire_opened  | true
+}
+
+test "an import is stopped by just the changes that bear on what it records" with scenarios {
+  set_time_limit(2m)
+  play(() => {
+    ((sam, admin, cloud), change) = (open_with_sam(), Meanwhile.all[each(0..Meanwhile.all.size)])
+    (returning, untouched) =
+      (deliver(sam, "ann", cloud, "2027-02-22"), deliver(sam, "bo", cloud, "2027-02-22"))
+    text = file_of([
+      "N-ann,ann,ann@example.com,Cloud,2027-02-22,2027-02-28,",
+      "N-bo,bo,bo@example.com,Cloud,2027-02-22,,",
+      "N-cy,cy,cy@example.com,Cloud,2027-02-24,,",
+    ])
+
+    shown = preview_of(sam, text)
+    match change {
+      :model_added => { _ = admin.send(Server.models.add("Dune")) }
+      :model_names_swapped => {
+        _ = admin.send(Server.models.rename(cloud, Edit.of("Cloud", "Reed")))
+        other = admin.send(Server.models.add("Cloud"))
+        for id in [returning, untouched] {
+          correct_with(admin, id, it => { it.model_id = other })
+        }
+      }
+      :untouched_renamed => correct_with(admin, untouched, it => { it.name = "Bo Ray" })
+      :untouched_returned => send_back(admin, untouched, "2027-03-01")
+      :untouched_removed => admin.send(Server.corrections.remove(seen_now(admin, untouched)))
+      :returning_answered => joined("ann").send(rate(returning, :week, :very_unhappy))
+      :returning_returned => send_back(admin, returning, "2027-02-28", reason: :other)
+      :returning_redated =>
+        correct_with(admin, returning, it => { it.delivered_on = day("2027-02-01") })
+      :returning_replaced => {
+        correct_with(admin, returning, it => { it.order = "1042" })
+        _ = deliver(admin, "ann", cloud, "2027-02-22")
+      }
+      :new_order_was_removed => {
+        admin.send(
+          Server.corrections.remove(seen_now(admin, deliver(admin, "cy", cloud, "2027-02-24")))
+        )
+      }
+      :one_midnight => wait(24h)
+      :questionnaire_opened => wait(48h)
+    }
+
+    expect is_stale(signed_in("sam"), text, shown) == change.stops_it
+    expect entries(signed_in("sam")) == if change.stops_it { [] } else { [(1, 1, 0)] }
+  })
+}
+
+test "a preview doesn't let in another file" with scenarios {
+  play(() => {
+    (sam, _, _) = open_with_sam()
+    (was, now) =
+      each(("Ann Lee", "Ann Li"), ("di@", "dee@"), ("too firm", "too soft"), ("02-27", "02-26"))
+    expect is_stale(sam, week.replace(was, now), preview_of(sam, week))
+  })
+}
+
+test "two people confirm the same file at once, and it's imported once" with scenarios {
+  play(() => {
+    (sam, admin, _) = open_with_sam()
+    staff = [copy sam, admin]
+    requests = staff.map(person => confirming(week, preview_of(person, week)))
+    statuses =
+      simulate(only: [], () => tasks.map_index(2, i => staff[i].post_call(requests[i]).status()))
+    expect statuses.sorted() == [200, 400]
+    expect delivery_count(sam) == 4 and entries(sam) == [(4, 2, 0)]
+  })
+}
+
+test "whatever fails, an import saves all of its rows and its entry, or nothing" with scenarios {
+  set_time_limit(5m)
+  play(() => {
+    (sam, _, _) = open_with_sam()
+    (request, same_call) =
+      (confirming(week, preview_of(sam, week)), sam.with_header("idempotency-key", "k1"))
+    is_acknowledged = simulate(() => same_call.post_call(request).end is :status(200))
+    saved = (delivery_count(sam), entries(sam))
+    expect saved == (4, [(4, 2, 0)]) or (saved == (0, []) and not is_acknowledged)
+
+    // The page sends it again if it had no reply.
+    same_call.send(request)
+    expect delivery_count(sam) == 4 and entries(sam) == [(4, 2, 0)]
+    expect week_pages(sam).map(it => it.history.size) == [1, 2, 2, 1]
   })
 }
