@@ -15,7 +15,7 @@
 
 /* A name may be one word that's wider than the screen. A table's cells don't wrap unless they say so. */
 body { overflow-wrap: anywhere }
-td.model-name { min-width: 7rem; white-space: normal }
+td.model-name, td.wrapping { min-width: 7rem; white-space: normal }
 
 .account-link { display: flex; text-decoration: none }
 .porch { padding-block: 2rem }

@@ -6,6 +6,7 @@ import ./account_screen
 import ./deliveries_screen
 import ./delivery_screen
 import ./home_screen
+import ./import_list_screen
 import ./models_screen
 import ./people_screen
 import ./removals_screen

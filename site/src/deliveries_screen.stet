@@ -68,6 +68,7 @@ view DeliveriesScreen(
     <hgroup><h1>"Deliveries"</h1><p>"Open one to read its answers or record a return."</p></hgroup>
     <div class="row">
       <a class="button ghost" href="/deliveries/removed">"Removed deliveries"</a>
+      <a class="button ghost" href="/deliveries/imports">"Past imports"</a>
       <button class="primary" disabled={@listed.is_empty()} on.click={@is_recording = true}>
         <Icon name={icons.plus}/>"Record a delivery"
       </button>

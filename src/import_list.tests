@@ -1,0 +1,48 @@
+import test_tabs { css }
+import server/scenarios { becomes_true, kill, start }
+import ./account { joined }
+import ./import_file { week }
+import ./import_plan { six_problems }
+import ./imports { import_text, open_with_sam, preview_of, upload }
+import ./main { play }
+
+test "the list has each import, latest first, and outlasts a restart" with scenarios, test_tabs {
+  play(() => {
+    (sam, admin, _) = open_with_sam()
+    tab = sam.open_tab("/deliveries")
+    tab.click("Past imports")
+    expect tab.is_visible("Nothing has been imported yet.")
+    import_text(sam, week)
+    file = upload(six_problems(), name: "late orders.csv")
+    admin.send(Server.imports.confirm(file, preview_of(admin, file.bytes).fingerprint))
+    expect becomes_true(5s, () => tab.count(css("tbody .two-lines")) == 2)
+    kill()
+    start([])
+
+    tab.reload()
+    column = [1, 4, 5, 6].map(number => tab.texts(css("tbody td:nth-child({number})")))
+    expect column == [["late orders.csv", "week.csv"], ["1", "4"], ["0", "2"], ["6", "0"]]
+    expect tab.texts(css("tbody td:nth-child(2)")).all(it => it.starts_with("Mar 1, 2027, 9:00"))
+    expect tab.texts(css("tbody .two-lines > *"))
+      == ["Admin", "admin@example.com", "sam", "sam@example.com"]
+    expect sam.send(Server.import_list.page(Query { page: 2, page_size: 1 })).rows[0].by == "sam"
+    expect joined("ann").open_tab(tab.address()).count(css("table")) == 0
+  })
+}
+
+test "a history says which of its lines came from an import" with scenarios, test_tabs {
+  play(() => {
+    (sam, _, _) = open_with_sam()
+    import_text(sam, week)
+    tab = sam.open_tab("/deliveries")
+    tab.click("Ray, Bo")
+    tab.click("Take back this return")
+    tab.click("Take it back")
+    expect tab.texts(css(".history span")) == [
+      "Recorded the delivery, from an import",
+      "Recorded a return asked for on Feb 5, 2027, from an import",
+      "Took back the return",
+    ]
+    expect tab.texts(css(".history small")).all(it => it.starts_with("sam (sam@example.com)"))
+  })
+}
