@@ -42,7 +42,7 @@ pub fn open_with_sam() -> (TestClient, TestClient, Text) {
   (invited("sam", :staff).0, admin, cloud)
 }
 
-fn delivery_count(staff: TestClient) -> Int { staff.send(Server.models.list())[0].deliveries }
+pub fn delivery_count(staff: TestClient) -> Int { staff.send(Server.models.list())[0].deliveries }
 
 fn id_of_order(staff: TestClient, order: Str) -> Text {
   staff.send(Server.delivery_list.page(Query { search: order })).rows[0].id
@@ -57,7 +57,7 @@ fn week_pages(staff: TestClient) -> List<DeliveryPage> {
 }
 
 // Each import's deliveries, returns and rows left out.
-fn entries(staff: TestClient) -> List<(Int, Int, Int)> {
+pub fn entries(staff: TestClient) -> List<(Int, Int, Int)> {
   staff.send(Server.import_list.page(Query {})).rows
     .map(it => (it.deliveries, it.returns, it.left_out))
 }

@@ -3,6 +3,8 @@ import server/scenarios { anonymous }
 import ./account { joined, signed_in }
 import ./corrections
 import ./deliveries { deliver, open_shop, seen_now }
+import ./import_file { file_of }
+import ./import_screen { choose_file }
 import ./main { play }
 
 test "staff add, rename and remove models" with scenarios, test_tabs {
@@ -108,6 +110,13 @@ test "a long name wraps wherever it's shown" with scenarios, test_tabs {
     tab.click("Record a delivery")
     tab.type("Mattress", name)
     expect_to_fit(tab, name)
+
+    tab.visit("/deliveries/import")
+    line = "N-ann,ann,ann@example.com,{unused},2027-02-01,2027-03-01,"
+    choose_file(tab, file_of([line]), name: "{name}.csv")
+    expect_to_fit(tab, "saved as \"{name}\"")
+    tab.click("Import")
+    expect_to_fit(tab, "{name}.csv")
 
     tab.visit("/models")
     tab.type("New model", name)

@@ -7,6 +7,7 @@ import ./deliveries_screen
 import ./delivery_screen
 import ./home_screen
 import ./import_list_screen
+import ./import_screen
 import ./models_screen
 import ./people_screen
 import ./removals_screen

@@ -69,6 +69,7 @@ view DeliveriesScreen(
     <div class="row">
       <a class="button ghost" href="/deliveries/removed">"Removed deliveries"</a>
       <a class="button ghost" href="/deliveries/imports">"Past imports"</a>
+      <a class="button" href="/deliveries/import"><Icon name={icons.upload}/>"Import a file"</a>
       <button class="primary" disabled={@listed.is_empty()} on.click={@is_recording = true}>
         <Icon name={icons.plus}/>"Record a delivery"
       </button>

@@ -15,7 +15,10 @@ fn columns() -> List<data_table.Column> {
   ]
 }
 
-view ImportListScreen(edit page: Int = 1, edit page_size: Int = 25) at "/deliveries/imports" in Shell {
+view ImportListScreen(
+  edit page: Int = 1,
+  edit page_size: Int = 25,
+) at "/deliveries/imports" in Shell {
   live query = Query { page: @page, page_size: @page_size }
   live found = await Server.import_list.page(Query { page: @page, page_size: @page_size })
   live table = data_table.table(

@@ -1,0 +1,134 @@
+import test_tabs { BrowserTab, css }
+import server/scenarios { TestClient, becomes_true }
+import ./account { joined }
+import ./import_file { file_of, many_rows, week, week_saved_again }
+import ./import_plan { bo_has_a_problem, six_problems }
+import ./imports { delivery_count, entries, import_text, open_with_sam, type_in_1004 }
+import ./main { play }
+
+pub fn choose_file(tab: BrowserTab, bytes: [u8], name: Str = "week.csv") {
+  tab.add_file(name, "text/csv", bytes)
+  tab.type(css("input[type=file]"), name)
+}
+
+fn previewing(staff: TestClient, bytes: [u8]) -> BrowserTab {
+  tab = staff.open_tab("/deliveries")
+  tab.click("Import a file")
+  choose_file(tab, bytes)
+  tab
+}
+
+// The new deliveries, the new returns, those already recorded and the problems.
+fn figures(tab: BrowserTab) -> Text { tab.texts(css(".stats dd")).join(" ") }
+
+fn column(tab: BrowserTab, number: Int) -> List<Text> {
+  tab.texts(css("tbody td:nth-child({number})"))
+}
+
+test "staff choose a file, read its preview and confirm it" with scenarios, test_tabs {
+  play(() => {
+    (sam, _, _) = open_with_sam()
+    tab = previewing(sam, week)
+    expect tab.is_visible("Preview of week.csv") and figures(tab) == "4 0 0 0"
+    expect tab.texts(css(".stats dt"))
+      == ["New deliveries", "New returns", "Already recorded", "Problems"]
+    expect tab.is_visible(
+      "Of the new deliveries, 1 is past night 13, 2 have a return, and 1 has a questionnaire due."
+    )
+    expect delivery_count(sam) == 0
+
+    tab.set_network(each(:ok, :lost_reply(1)))
+    tab.click("Import")
+    expect becomes_true(2m, () => tab.address() == "/deliveries/imports")
+    expect column(tab, 1) == ["week.csv"] and entries(sam) == [(4, 2, 0)]
+  })
+}
+
+test "the screen's example can be imported, and each of the preview's figures is its own"
+    with scenarios, test_tabs {
+  play(() => {
+    (sam, _, _) = open_with_sam()
+    tab = sam.open_tab("/deliveries/import")
+    import_text(sam, tab.texts(css("pre"))[0].replace(" 100", "\n100"))
+    expect entries(sam) == [(2, 1, 0)]
+
+    import_text(sam, many_rows(1))
+    days = ["01-01,", "01-01,", "01-01,2027-01-02", "02-20,", "02-20,", "03-01,"]
+    new = List.filled_by(days.size, i => "B{i},B,b@example.com,Cloud,2027-{days[i]},")
+    old = ["0,,,,,,", "1001,,,,,2027-03-01,", "1002,,,,,,"].map(line => "{line}")
+    choose_file(tab, file_of(new + old))
+    expect figures(tab) == "6 1 2 0"
+    expect tab.has_text(css(".among-new"), "3 are past night 13, 1 has a return, and 2 have a")
+  })
+}
+
+test "each problem is listed, and the button says how many rows are left out"
+    with scenarios, test_tabs {
+  play(() => {
+    (sam, _, _) = open_with_sam()
+    tab = previewing(sam, six_problems())
+    expect figures(tab) == "1 0 0 6" and column(tab, 1) == [3, 4, 5, 6, 7, 8].map(it => "Row {it}")
+    expect (column(tab, 2)[0], column(tab, 3)[0], column(tab, 4)[0])
+      == ("A-3", "Problem", `There's no model called "Clod".`)
+    tab.click("Import, leaving out 6 rows")
+    expect entries(sam) == [(1, 0, 6)]
+  })
+}
+
+test "the last of many problems can be reached" with scenarios, test_tabs {
+  play(() => {
+    tab = previewing(open_with_sam().0, many_rows(60).replace("Cloud", "Clod"))
+    for _ in 0..2 { tab.click("Next page") }
+    expect column(tab, 1).last() == "Row 61"
+  })
+}
+
+test "a file can't be confirmed until it's mended, or if it has nothing new"
+    with scenarios, test_tabs {
+  play(() => {
+    (sam, _, _) = open_with_sam()
+    tab = previewing(sam, bo_has_a_problem())
+    expect figures(tab) == "3 0 0 1" and column(tab, 3) == ["Problem with a return"]
+    expect tab.is_disabled(css(".preview .primary")) and tab.has_text(css(".obstacle"), "is mended")
+
+    choose_file(tab, week)
+    tab.click("Import")
+    again = previewing(sam, week_saved_again)
+    expect figures(again) == "0 0 4 0" and again.is_visible("There are no problems or warnings.")
+    expect again.is_disabled("Import") and again.is_visible("This file has nothing new to record.")
+  })
+}
+
+test "if a row has changed since its preview, staff see a fresh one" with scenarios, test_tabs {
+  play(() => {
+    (sam, admin, cloud) = open_with_sam()
+    tab = previewing(sam, week)
+    _ = type_in_1004(admin, cloud)
+    tab.click("Import")
+    expect figures(tab) == "3 0 1 0" and tab.has_text(css(".preview [role=alert]"), "nothing was")
+    expect delivery_count(sam) == 1
+    tab.click("Import")
+    expect entries(sam) == [(3, 2, 0)]
+  })
+}
+
+test "a file that's refused says why, and takes the last preview away" with scenarios, test_tabs {
+  set_time_limit(2m)
+  play(() => {
+    tab = previewing(open_with_sam().0, week)
+    (bytes, why) = each(
+      (concat([week, [0xff]]), "isn't UTF-8 text"),
+      (concat([week.replace("email", "mail")]), "has no email column"),
+      (List.filled(5_000_001, u8(' ')), "is larger than 5 MB"),
+    )
+    choose_file(tab, bytes, name: "bad.csv")
+    expect tab.has_text(css(".alert"), "bad.csv: That file {why}")
+    expect tab.count(css(".preview")) == 0
+  })
+}
+
+test "a customer can't open the screen" with scenarios, test_tabs {
+  play(() => {
+    expect joined("ann").open_tab("/deliveries/import").count(css("input[type=file]")) == 0
+  })
+}
