@@ -1,0 +1,148 @@
+#!/usr/bin/env python3
+"""Imports the largest files on the built server, and kills it during some of the imports."""
+import contextlib
+import datetime
+import http.client
+import json
+import os
+import subprocess
+import threading
+import time
+import urllib.error
+import urllib.request
+import uuid
+
+ROWS, MAX_BYTES, SECONDS = 10_000, 5_000_000, 10
+HEADER = "order,name,email,model,delivered_on,return_asked_on,return_reason"
+URL = os.environ["URL"]
+ADMIN = {"email": "admin@example.com", "password": "a-long-test-password"}
+SETTINGS = {"ADMIN_EMAIL": ADMIN["email"], "ADMIN_PASSWORD": ADMIN["password"]}
+
+
+def post(path, body, content_type, cookie=""):
+    headers = {"Content-Type": content_type, "Origin": URL, "Cookie": cookie}
+    headers["Idempotency-Key"] = str(uuid.uuid4())
+    return urllib.request.urlopen(urllib.request.Request(f"{URL}/_calls/{path}", body, headers), timeout=60)
+
+
+class Server:
+    def start(self):
+        with open("server.log", "a") as log:
+            self.process = subprocess.Popen([os.environ["PROGRAM"]], env=os.environ | SETTINGS, stdout=log, stderr=log)
+        for _ in range(600):
+            try:
+                reply = post("account/sign_in", json.dumps(ADMIN).encode(), "application/json")
+                self.cookie = reply.headers["Set-Cookie"].split(";")[0]
+                return
+            except urllib.error.HTTPError:
+                raise
+            except OSError:
+                time.sleep(0.1)
+        raise SystemExit("the server didn't start")
+
+    def kill(self):
+        self.process.kill()
+        self.process.wait()
+
+    def call(self, path, **arguments):
+        return json.load(post(path, json.dumps(arguments).encode(), "application/json", self.cookie))
+
+    def upload(self, path, text, **arguments):
+        boundary = uuid.uuid4().hex
+        part = f"--{boundary}\r\nContent-Disposition: form-data; name="
+        body = f'{part}"arguments"\r\n\r\n{json.dumps(arguments | {"file": 1})}\r\n'
+        body += f'{part}"file"; filename="large.csv"\r\n\r\n{text}\r\n--{boundary}--\r\n'
+        return json.load(post(path, body.encode(), f"multipart/form-data; boundary={boundary}", self.cookie))
+
+    def preview(self, text):
+        return self.upload("imports/preview", text)
+
+    def confirm(self, text, shown):
+        self.upload("imports/confirm", text, fingerprint=shown["fingerprint"])
+
+    def saved(self):
+        """The number of deliveries, and each import's deliveries and returns."""
+        query = {"search": "", "filter": "", "sort": "", "page": 1, "page_size": 25}
+        entries = self.call("import_list/page", query=query)["rows"]
+        return self.call("models/list")[0]["deliveries"], [(it["deliveries"], it["returns"]) for it in entries]
+
+
+def timed(label, work):
+    began = time.monotonic()
+    result = work()
+    took = time.monotonic() - began
+    print(f"{label} took {took:.2f} s")
+    assert took < SECONDS, label
+    return result, took
+
+
+def largest_file(prefix, day, returned_on="", letter="睡"):
+    """Has the most rows and nearly the most bytes, with the longest names and order numbers."""
+    rows = (
+        f"{prefix}{number:039},{letter * 100},{prefix}{number}@{'e' * 60}.{'x' * 50}.example,Cloud,{day},{returned_on},"
+        for number in range(ROWS)
+    )
+    text = "\n".join([HEADER, *rows])
+    assert 0.95 * MAX_BYTES < len(text.encode()) <= MAX_BYTES
+    return text
+
+
+def check_the_largest(server, day):
+    text = largest_file("A", day)
+    shown, _ = timed("previewing new deliveries", lambda: server.preview(text))
+    assert shown["counts"]["new_deliveries"] == shown["counts"]["due"] == ROWS, shown["counts"]
+    _, took = timed("importing them", lambda: server.confirm(text, shown))
+
+    text = largest_file("A", day, returned_on=day, letter="眠")
+    shown, _ = timed("previewing a return and a warning for each", lambda: server.preview(text))
+    assert shown["counts"]["new_returns"] == len(shown["remarks"]) == ROWS, shown["counts"]
+    timed("importing those", lambda: server.confirm(text, shown))
+    assert server.saved() == (ROWS, [(0, ROWS), (ROWS, 0)]), server.saved()
+    assert server.preview(text)["counts"]["already_recorded"] == ROWS
+    return took
+
+
+def check_odd_files(server):
+    cell, commas = "é" * (MAX_BYTES // 2 - 100), "," * (MAX_BYTES - 100)
+    for label, rows, problems in [
+        ("every problem in every row", ["1,,,,,," + "x" * 490] * ROWS, ROWS),
+        ("one long order number", [f"{cell},,,,,,"], 1),
+        ("one long model", [f"1,,,{cell},,,"], 1),
+        ("one long address", [f"A{0:039},,a@{cell},,,,"], 0),
+        ("only line ends", ["\n" * len(commas)], 0),
+        ("only commas", [commas], 0),
+    ]:
+        shown, _ = timed(label, lambda: server.preview("\n".join([HEADER, *rows])))
+        assert shown["counts"]["problems"] == problems, (label, shown["counts"])
+
+
+def check_kills(server, day, import_seconds):
+    for prefix, share in zip("BCDE", [0.3, 0.6, 0.9, 1.2]):
+        text, (count, entries) = largest_file(prefix, day), server.saved()
+        shown, is_acknowledged = server.preview(text), False
+        killing = threading.Timer(import_seconds * share, server.kill)
+        killing.start()
+        with contextlib.suppress(OSError, http.client.HTTPException):
+            server.confirm(text, shown)
+            is_acknowledged = True
+        killing.join()
+        server.start()
+
+        saved = server.saved()
+        has_all = saved == (count + ROWS, [(ROWS, 0), *entries])
+        assert has_all or (saved == (count, entries) and not is_acknowledged), saved
+        print(f"killed at {share} of an import's time, it restarted with {'all' if has_all else 'none'}")
+
+
+server = Server()
+try:
+    server.start()
+    server.call("models/add", name="Cloud")
+
+    # This is still due if midnight passes.
+    delivered_on = datetime.date.fromisoformat(server.call("deliveries/today")) - datetime.timedelta(9)
+    seconds = check_the_largest(server, delivered_on)
+    check_odd_files(server)
+    check_kills(server, delivered_on, seconds)
+finally:
+    server.kill()
