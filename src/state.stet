@@ -324,6 +324,30 @@ pub State is saved_state.Stored {
       state_rules.removals_are_final(before, after),
     )
     proved require removals_are_final
+
+    imports_are_final = tx.keeps_rule(
+      "only staff list an import, in their own name, and no entry is changed or removed",
+      state_rules.imports_are_final(before, after, tx),
+    )
+    proved require imports_are_final
+
+    imports_add_up = tx.keeps_rule(
+      "an import has one entry, with the numbers that it recorded",
+      state_rules.imports_add_up(before, after),
+    )
+    proved require imports_add_up
+
+    imports_only_add = tx.keeps_rule(
+      "an import leaves what's recorded as it was",
+      state_rules.imports_only_add(before, after),
+    )
+    proved require imports_only_add
+
+    imported_lines_say_so = tx.keeps_rule(
+      "a history's line says whether it came from an import",
+      state_rules.imported_lines_say_so(before, after),
+    )
+    proved require imported_lines_say_so
   }
 
   // The results go model by model, so a trial without one would drop out of them.

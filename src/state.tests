@@ -435,3 +435,91 @@ test "only a removal adds to the list, and no entry is changed or removed" {
 
   expect broken_rule_in(before, "sam", today, db => db.removals.remove("0")).contains("no entry")
 }
+
+// Sam's entry for importing Bo's delivery and Ann's return, as March 2 begins.
+fn sams_import() -> Import {
+  confirmed = stamp_on("2027-03-02")
+  Import { confirmed, file_name: "week.csv", deliveries: 1, returns: 1, left_out: 0 }
+}
+
+// Returns the rule that's broken if Sam makes that import, and then this edit in the same change.
+fn broken_by_import(before: State, make_edit: fn(edit State)) -> Text {
+  broken_rule_in(before, "sam", "2027-03-02", db => {
+    db.trials.insert("2", trial_for("bo", "2027-03-02"))
+    record_return(edit db, "2027-03-02", "2027-03-02")
+    for id in ["1", "2"] {
+      _ = db.trials.update(id, it => mark_last_line(edit it, true))
+    }
+
+    db.imports.insert("1", sams_import())
+    make_edit(edit db)
+  })
+}
+
+fn mark_last_line(edit saved: Trial, is_imported: Bool) {
+  saved.history[saved.history.size - 1].is_imported = is_imported
+}
+
+test "only staff list an import, in their own name, and no entry is changed or removed" {
+  var before = sample_state()
+  (right, today) = (sams_import(), "2027-03-02")
+  before.imports.insert("0", right)
+  expect broken_by_import(before, _ => {}) == ""
+  forged = each(Stamp { ..right.confirmed, by: "bo" }, stamp_on("2027-03-01"))
+  expect broken_by_import(before, db => db.imports.put("1", Import { ..right, confirmed: forged }))
+    .contains("own name")
+
+  bos = Import { ..right, confirmed: Stamp { ..right.confirmed, by: "bo" } }
+  expect broken_rule("bo", today, db => db.imports.put("1", bos)).contains("only staff list")
+  changed = Import { ..right, left_out: 1 }
+  expect broken_rule_in(before, "sam", today, db => db.imports.put("0", changed))
+    .contains("no entry")
+  expect broken_rule_in(before, "sam", today, db => db.imports.remove("0")).contains("no entry")
+}
+
+test "an import has one entry, with the numbers that it recorded" {
+  (before, right) = (sample_state(), sams_import())
+  wrong = each(Import { ..right, deliveries: 2 }, Import { ..right, returns: 0 })
+  expect broken_by_import(before, db => db.imports.put("1", wrong)).contains("one entry")
+  expect broken_by_import(before, db => db.imports.put("2", right)).contains("one entry")
+  empty = Import { ..right, deliveries: 0, returns: 0 }
+  expect broken_rule("sam", "2027-03-02", db => db.imports.put("1", empty)).contains("one entry")
+}
+
+test "an import can't make a correction, even one that staff could type" {
+  var before = sample_state()
+  before.trials.insert("3", trial_for("cy", "2027-03-01"))
+  (kind, stamp) = (each("date", "model", "order", "bo", "name"), stamp_on("2027-03-02"))
+  broken = broken_by_import(before, db => {
+    _ = db.trials.update("3", saved => {
+      if kind == "name" {
+        saved.contact =
+          Contact { name: "Cy Orr", email: Email.read("cy@example.com") else never }.sealed()
+      } else {
+        event = alter(edit saved, kind)
+        saved.note(stamp, event, is_imported: true)
+      }
+    })
+  })
+
+  expect broken.contains("as it was")
+  expect broken_by_import(before, db => db.models.put("reed", Model { name: "Reed" }))
+    .contains("as it was")
+}
+
+test "an import can't replace a return, even one that could be taken back" {
+  var before = sample_state()
+  record_return(edit before, "2027-03-01", "2027-03-02")
+  broken =
+    broken_by_import(before, db => db.imports.put("1", Import { ..sams_import(), returns: 0 }))
+  expect broken.contains("as it was")
+}
+
+test "a history's line says whether it came from an import" {
+  (before, id) = (sample_state(), each("1", "2"))
+  expect broken_by_import(before, db => {
+    _ = db.trials.update(id, it => mark_last_line(edit it, false))
+  }).contains("came from an import")
+
+  expect broken_by_import(before, db => db.imports.remove("1")).contains("came from an import")
+}

@@ -209,3 +209,48 @@ pub fn removals_are_final(before: State, after: State) -> Bool {
     was is none and before.trials.has(id) and not after.trials.has(id)
   })
 }
+
+// ## Imports
+
+fn is_import(before: State, after: State) -> Bool { after.imports.size() > before.imports.size() }
+
+pub fn imports_are_final(before: State, after: State, tx: Tx) -> Bool {
+  after.imports.all_changes(before.imports, (_, was, now) => {
+    was is none and is_staff(tx) and now?.confirmed == Stamp { by: tx.user_id, at: tx.now }
+  })
+}
+
+pub fn imports_add_up(before: State, after: State) -> Bool {
+  after.imports.all_changes(before.imports, (_, _, now) => {
+    now is some(entry)
+      and after.imports.size() == before.imports.size() + 1
+      and entry.deliveries == after.trials.size() - before.trials.size()
+      and entry.returns == after.trials.total_change(before.trials, returns_on)
+      and (entry.deliveries > 0 or entry.returns > 0)
+  })
+}
+
+pub fn returns_on(saved: Trial) -> Int { if saved.returned is none { 0 } else { 1 } }
+
+// Other rules keep the answers, and the lines of a history.
+pub fn imports_only_add(before: State, after: State) -> Bool {
+  not is_import(before, after)
+    or (after.models.all_changes(before.models, (_, _, _) => false)
+      and after.trials.all_changes(before.trials, (_, was, now) => {
+        saved = was else return true
+        changed = now else return false
+        (changed.order, changed.model_id, changed.delivered_on, changed.recorded)
+            == (saved.order, saved.model_id, saved.delivered_on, saved.recorded)
+          and changed.contact == saved.contact
+          and (saved.returned is none or changed.returned == saved.returned)
+      }))
+}
+
+pub fn imported_lines_say_so(before: State, after: State) -> Bool {
+  after.trials.all_changes(before.trials, (_, was, now) => {
+    changed = now else return true
+    kept = was?.history.size else 0
+    changed.history.size <= kept
+      or changed.history[kept..].all(it => it.is_imported == is_import(before, after))
+  })
+}
