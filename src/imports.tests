@@ -44,7 +44,7 @@ pub fn open_with_sam() -> (TestClient, TestClient, Text) {
 
 pub fn delivery_count(staff: TestClient) -> Int { staff.send(Server.models.list())[0].deliveries }
 
-fn id_of_order(staff: TestClient, order: Str) -> Text {
+pub fn id_of_order(staff: TestClient, order: Str) -> Text {
   staff.send(Server.delivery_list.page(Query { search: order })).rows[0].id
 }
 

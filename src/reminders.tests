@@ -3,6 +3,8 @@ import ../share/counting { Tally }
 import ./account { joined, signed_in }
 import ./corrections { correct_with, reassign }
 import ./deliveries { day, deliver, open_shop, seen_now }
+import ./import_file { file_of }
+import ./imports { id_of_order, import_text }
 import ./main { play, play_in }
 import ./people { id_of, unhappy_ann }
 import ./results
@@ -90,6 +92,22 @@ test "a customer is still asked if a mistaken return is taken back" with scenari
   })
 }
 
+test "a delivery that's imported with a return is emailed only if that's taken back"
+    with scenarios {
+  play(() => {
+    ((admin, _), since, is_taken_back) = (open_shop(), checkpoint(), each(false, true))
+    import_text(admin, file_of(["1,Ann,ann@example.com,Cloud,2027-02-22,2027-02-27,"]))
+    wait(23h)
+    expect letters_to("ann", since).is_empty()
+    if is_taken_back {
+      admin.send(Server.returns.take_back(seen_now(admin, id_of_order(admin, "1"))))
+    }
+
+    wait(24h * 120)
+    expect letters_to("ann", since).size == if is_taken_back { 3 } else { 0 }
+  })
+}
+
 test "a correction while the relay is down doesn't double the mail" with scenarios {
   play(() => {
     ((admin, cloud), since) = (open_shop(), checkpoint())
@@ -153,6 +171,8 @@ type Mishap =
   | relay_refuses
   | relay_recovers
   | return_or_take_back
+  | import_with_return
+  | import_without_return
   | new_address
   | disable_or_enable
   | withdraw
@@ -168,6 +188,7 @@ type Mailing {
   first_night: Int,
   hour: Int = 9,
   moves: Int = 0,
+  imports: Int = 0,
   returned_at_hour: Int? = none,
   account_id: Text? = none,
   is_disabled: Bool = false,
@@ -204,6 +225,19 @@ fn Mailing.toggle_return(edit self) {
   }
 }
 
+// The file still has the first address. Its other row is new, so that it can be confirmed.
+fn Mailing.import_again(edit self, has_return: Bool) {
+  @imports += 1
+  import_text(
+    signed_in("admin"),
+    file_of([
+      "N-c0,c0,c0@example.com,Cloud,2027-02-22,{if has_return { "2027-03-01" } else { "" }},",
+      "{@imports},Old,old@example.com,Cloud,2026-01-01,,",
+    ]),
+  )
+  if has_return and @returned_at_hour is none { @returned_at_hour = @hour }
+}
+
 // An invitation gives the customer an account, even while no mail can be sent.
 fn Mailing.toggle_disabled(edit self) {
   (admin, name) = (signed_in("admin"), @customer())
@@ -229,6 +263,8 @@ fn Mailing.suffer(edit self, mishap: Mishap) {
     :relay_refuses => set_relay(:status(550))
     :relay_recovers => set_relay(:ok)
     :return_or_take_back => @toggle_return()
+    :import_with_return => @import_again(has_return: true)
+    :import_without_return => @import_again(has_return: false)
     :new_address => {
       @moves += 1
       reassign(signed_in("admin"), @id, @customer())

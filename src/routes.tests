@@ -10,6 +10,10 @@ import ../share/stages { Stage }
 import ./account { joined, signed_in }
 import ./corrections { correct_with, reassign }
 import ./deliveries { Delivery, delivery_to, seen_now }
+import ./delivery_list
+import ./import_file { file_of }
+import ./import_plan { Counts }
+import ./imports { entries, import_text, preview_of }
 import ./main { play }
 import ./people { id_of }
 import ./removals
@@ -40,6 +44,13 @@ table Pause | hours: Int {
   month     | 720
 }
 
+// A row of a file. `order` picks from the numbers that have been used, and from three new ones.
+data Line { order: u8, customer: Person, age: Age, returned: Age? = none, slip: Slip = :no_slip }
+
+type Slip = no_slip | other_model | unknown_model | reason_given
+
+type Lines = List<Line> where it.size <= 3
+
 // Each u8 picks one of the trials.
 type Action =
   | deliver(Person, is_cloud: Bool, Age)
@@ -51,6 +62,7 @@ type Action =
   | change_model(u8)
   | change_customer(u8, Person)
   | remove(u8)
+  | import_lines(Lines)
   | set_disabled(Person, Bool)
   | pause(Pause)
   | crash
@@ -62,6 +74,7 @@ data PlainReturn { day: Int, recorded_hour: Int }
 
 data PlainTrial {
   id: Text,
+  order: Int,
   customer: Person,
   is_cloud: Bool,
   day: Int,
@@ -82,6 +95,7 @@ type Shop {
   orders: Int = 0,
   trials: List<PlainTrial> = [],
   removed: List<PlainTrial> = [],
+  imports: List<(Int, Int, Int)> = [],              // deliveries, returns and rows left out
   is_disabled: List<Bool> = [false, false, false],  // by Person
 }
 
@@ -135,7 +149,7 @@ fn Shop.deliver(edit self, customer: Person, is_cloud: Bool, age: Age) {
   recording = Server.deliveries.record(Delivery { ..delivery, order: "{@orders}" })
   var id = ""
   if attempt(age.nights >= 0, () => { id = staff.send(recording) }) {
-    @trials.push(PlainTrial { id, customer, is_cloud, day, recorded_hour: @hour })
+    @trials.push(PlainTrial { id, order: @orders, customer, is_cloud, day, recorded_hour: @hour })
   }
 }
 
@@ -200,10 +214,86 @@ fn Shop.act_on(edit self, at: Int, action: Action) {
         @trials[at].customer = person
       }
     }
-    :deliver(_, _, _) | :set_disabled(_, _) | :pause(_) | :crash => never
+    :deliver(_, _, _) | :import_lines(_) | :set_disabled(_, _) | :pause(_) | :crash => never
     :remove(_) => {
       removing = Server.corrections.remove(seen_now(staff, id))
       if attempt(@may_undo(plain), () => staff.send(removing)) { @removed.push(@trials.remove(at)) }
+    }
+  }
+}
+
+data PlainRow { order: Int, customer: Person, day: Int, return_day: Int?, slip: Slip }
+
+type Kind = problem | new_delivery | new_return | already_recorded
+
+fn PlainRow.line(self) -> Text {
+  model = match @slip {
+    :other_model => "Dune"
+    :unknown_model => "Clod"
+    else => "Cloud"
+  }
+
+  returned = @return_day.map(day => "{date_of(day)}") else ""
+  reason = if @slip is :reason_given { "Too hot" } else { "" }
+  "{@order},A,{@customer.name}@example.com,{model},{date_of(@day)},{returned},{reason}"
+}
+
+fn Shop.kind_of(self, row: PlainRow, rows: [PlainRow]) -> Kind {
+  if rows.count(it => it.order == row.order) > 1 { return :problem }
+  if row.slip is :reason_given and row.return_day is none { return :problem }
+  if @trials.first_where(it => it.order == row.order) is some(saved) {
+    if saved.returned is not none { return :already_recorded }
+    day = row.return_day else return :already_recorded
+    return if saved.day <= day <= @today() { :new_return } else { :problem }
+  }
+
+  is_valid = row.slip is not :unknown_model and row.day <= (row.return_day else row.day) <= @today()
+  if is_valid { :new_delivery } else { :problem }
+}
+
+fn Shop.import_lines(edit self, lines: [Line]) {
+  @orders += 3
+  rows = lines.map(line => PlainRow {
+    order: @orders - Int(line.order) % @orders,
+    customer: line.customer,
+    day: @today() - line.age.nights,
+    return_day: line.returned.map(age => @today() - age.nights),
+    slip: line.slip,
+  })
+
+  (staff, text) = (@staff(), file_of(rows.map(row => row.line())))
+  judged = rows.map(row => (row, @kind_of(row, rows)))
+  totals = Kind.all.map(kind => judged.count(it => it.1 == kind))
+  Counts { problems, new_deliveries, new_returns, already_recorded, .. } =
+    preview_of(staff, text).counts
+  expect totals == [problems, new_deliveries, new_returns, already_recorded]
+
+  loses_return = judged.any(
+    ((row, kind)) => kind is :problem and (row.return_day is not none or row.slip is :reason_given)
+  )
+  is_allowed = not loses_return and new_deliveries + new_returns > 0
+  if not attempt(is_allowed, () => import_text(staff, text)) { return }
+  recorded = judged.filter(it => it.1 is :new_delivery | :new_return)
+  for (row, _) in recorded { @take_in(row) }
+  @imports.push((new_deliveries, recorded.count(it => it.0.return_day is not none), problems))
+
+  again = preview_of(staff, text).counts
+  expect again.new_deliveries == 0 and again.new_returns == 0
+}
+
+fn Shop.take_in(edit self, row: PlainRow) {
+  PlainRow { order, customer, day, return_day, slip } = row
+  if @trials.all(it => it.order != order) {
+    listed = @staff().send(Server.delivery_list.page(Query { page_size: 100 })).rows
+    id = listed.first_where(it => it.order == "{order}")?.id else panic("it wasn't recorded")
+    is_cloud = slip is not :other_model
+    @trials.push(PlainTrial { id, order, customer, is_cloud, day, recorded_hour: @hour })
+  }
+
+  for edit plain in @trials {
+    if plain.order == order and return_day is some(asked_on) {
+      plain.returned = PlainReturn { day: asked_on, recorded_hour: @hour }
+      plain.had_return = true
     }
   }
 }
@@ -225,6 +315,7 @@ fn Shop.enabled(self) -> List<Person> { Person.all.filter(person => not @is_disa
 fn Shop.act(edit self, action: Action) {
   match action {
     :deliver(customer, is_cloud, age) => @deliver(customer, is_cloud, age)
+    :import_lines(lines) => @import_lines(lines)
     :set_disabled(person, is_disabled) => @set_disabled(person, is_disabled)
     :pause(pause) => {
       wait(1h * pause.hours)
@@ -309,6 +400,7 @@ fn compare(actions: [Action]) {
       for person in shop.enabled() { shop.expect_same_trials(person) }
       shop.expect_same_disablings()
       shop.expect_same_removals()
+      expect entries(shop.staff()) == shop.imports.reversed()
     }
   })
 }
@@ -337,5 +429,29 @@ test "a disabled customer is still counted, and just the deliveries that they th
     :set_disabled(:ann, false),
     :answer_what_is_due(3, :fairly_unhappy),
     :pause(:month),
+  ])
+}
+
+test "the server agrees with a plain list about two files in a row" (first: Lines, second: Lines)
+    with scenarios {
+  set_time_limit(5m)
+  compare([:import_lines(first), :import_lines(second)])
+}
+
+test "what's imported can be undone for 24 hours, and is answered for like the rest"
+    with scenarios {
+  set_time_limit(2m)
+  compare([
+    :import_lines([
+      Line { order: 0, customer: :ann, age: :month_start },
+      Line { order: 1, customer: :bo, age: :finished, returned: :month_end, slip: :other_model },
+      Line { order: 4, customer: :bo, age: :tomorrow, returned: :today, slip: :unknown_model },
+    ]),
+    :pause(each(Pause.half_day, Pause.day)),
+    :take_back(0),
+    :take_back(3),
+    :remove(3),
+    :change_model(2),
+    :answer_what_is_due(2, :very_unhappy),
   ])
 }
