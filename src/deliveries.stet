@@ -108,6 +108,12 @@ pub fn add(edit db: State, edit tx: Tx, delivery: Delivery, is_imported: Bool) -
   id
 }
 
+pub spec fn is_saved_as(delivery: Delivery, saved: Trial) -> Bool {
+  (saved.order, saved.model_id, saved.delivered_on)
+      == (delivery.order, delivery.model_id, delivery.delivered_on)
+    and saved.contact == Contact { name: delivery.name, email: delivery.email }.sealed()
+}
+
 pub fn check_delivery(db: State, id: Str, delivery: Delivery, today: Date) {
   if not db.models.has(delivery.model_id) {
     fail calls.invalid("Choose one of the models in the list.", field: "model_id")

@@ -37,6 +37,11 @@ pub fn Outcome.returned(self) -> ShownReturn? {
 pub data Verdict { row: Row, outcome: Outcome, problems: List<Text>, warnings: List<Text> }
 
 pub fn judge(db: State, staff: Staff, rows: [Row], today: Date) -> List<Verdict> {
+  claim result.size == rows.size
+  claim every i, row in rows {
+    result[i].row == row and is_true_to(db, row, result[i].outcome)
+  }
+
   var numbers_by_order = Map<Text, List<Int>>()
   for row in rows {
     numbers_by_order.get_or_insert(unicode.name_key(row.order), []).push(row.number)
@@ -44,18 +49,52 @@ pub fn judge(db: State, staff: Staff, rows: [Row], today: Date) -> List<Verdict>
 
   rows.map(row => {
     sharing = numbers_by_order.get(unicode.name_key(row.order)) else panic("each row was added")
-    twin = sharing.first_where(number => number != row.number)
-    recorded = access.file_of_order(db, staff, row.order, today)
-    var problems = List<Text>()
-    outcome = outcome_of(db, row, twin, recorded, today, edit problems)
-    removed = access.removals_of_order(db, staff, row.order)
-    var warnings = import_warnings.revivals(outcome, recorded, removed)
-    if recorded is some(file) { warnings.append(import_warnings.differences(row, file)) }
-    Verdict { row, outcome, problems, warnings }
+    judge_row(db, staff, row, sharing.first_where(number => number != row.number), today)
   })
 }
 
 // `twin` is the number of another row that has this one's order.
+fn judge_row(db: State, staff: Staff, row: Row, twin: Int?, today: Date) -> Verdict {
+  claim result.row == row and is_true_to(db, row, result.outcome)
+
+  recorded = access.file_of_order(db, staff, row.order, today)
+  var problems = List<Text>()
+  outcome = outcome_of(db, row, twin, recorded, today, edit problems)
+  removed = access.removals_of_order(db, staff, row.order)
+  var warnings = import_warnings.revivals(outcome, recorded, removed)
+  if recorded is some(file) { warnings.append(import_warnings.differences(row, file)) }
+  Verdict { row, outcome, problems, warnings }
+}
+
+// Unless a row is a problem, its outcome has its own cells, and goes by what's saved for its order.
+pub spec fn is_true_to(db: State, row: Row, outcome: Outcome) -> Bool {
+  match outcome {
+    :problem => true
+    :new_delivery(delivery, returned) => (every id: Text { not has_order(db, id, row.order) })
+      and delivery.order == row.order
+      and delivery.name == row.name
+      and Email.read(row.email) == delivery.email
+      and Date.parse(row.delivered_on) == delivery.delivered_on
+      and db.models.row(delivery.model_id) is some(model)
+      and unicode.name_key(model.name) == unicode.name_key(row.model)
+      and match returned {
+        some(back) => Date.parse(row.return_asked_on) == back.day
+        none => not row.mentions_return()
+      }
+    :new_return(id, back) => has_order(db, id, row.order)
+      and db.trials.row(id)?.returned is none
+      and Date.parse(row.return_asked_on) == back.day
+    :already_recorded => any id: Text {
+      has_order(db, id, row.order)
+        and (db.trials.row(id)?.returned is not none or not row.mentions_return())
+    }
+  }
+}
+
+pub spec fn has_order(db: State, id: Text, order: Text) -> Bool {
+  db.trials.row(id) is some(saved) and unicode.name_key(saved.order) == unicode.name_key(order)
+}
+
 fn outcome_of(
   db: State,
   row: Row,

@@ -4,9 +4,9 @@ import fields
 import server/backend { Now, Staff, Tx }
 import ../share/import_limits { max_bytes }
 import ./deliveries
-import ./import_file
+import ./import_file { Row }
 import ./import_plan { Counts, Outcome, Verdict }
-import ./returns
+import ./import_saving
 import ./state { database, Import, State }
 import ./trial { Stamp }
 
@@ -50,8 +50,34 @@ export mutation confirm(
   file: calls.Upload<max_bytes>,
   fingerprint: Text,
 ) {
+  record(staff, edit db, edit tx, file.client_file_name, import_file.read(file.bytes), fingerprint)
+}
+
+fn record(
+  staff: Staff,
+  edit db: State,
+  edit tx: Tx,
+  file_name: Str,
+  rows: [Row],
+  fingerprint: Str,
+) {
+  spec day = (old db).today((old tx).now)
+  spec plan = import_plan.judge(old db, staff, rows, day)
+  claim if succeeds {
+    import_plan.fingerprint(plan, day) == fingerprint
+      and import_saving.has_saved_just(old db, db, plan)
+      and db.imports.size() == (old db).imports.size() + 1
+  }
+
+  // An import can't flatter the results by overlooking a return.
+  claim if succeeds {
+    every row in rows {
+      if row.mentions_return() { import_saving.is_returned(db, row.order) }
+    }
+  }
+
   today = db.today(tx.now)
-  verdicts = import_plan.judge(db, staff, import_file.read(file.bytes), today)
+  verdicts = import_plan.judge(db, staff, rows, today)
   if import_plan.fingerprint(verdicts, today) != fingerprint {
     fail calls.invalid("Something has changed since that preview, so nothing was imported.")
       .with_code("stale_preview")
@@ -59,13 +85,19 @@ export mutation confirm(
 
   counts = import_plan.count(verdicts, today)
   if obstacle(counts) is some(reason) { fail calls.invalid(reason) }
-  for verdict in verdicts { save(edit db, edit tx, verdict.outcome) }
+  prove every verdict in verdicts { not verdict.loses_return() }
+  import_saving.save_all(edit db, edit tx, verdicts)
+  prove every i, row in rows {
+    if row.mentions_return() { import_saving.is_returned(db, row.order) }
+  } by {
+    import_saving.no_return_is_lost(old db, db, Stamp { by: tx.user_id, at: tx.now }, verdicts[i])
+  }
 
   db.imports.insert(tx.new_id(), Import {
     confirmed: Stamp { by: tx.user_id, at: tx.now },
-    file_name: file.client_file_name,
+    file_name,
     deliveries: counts.new_deliveries,
-    returns: counts.with_return + counts.new_returns,
+    returns: verdicts.count(it => it.outcome.returned() is not none),
     left_out: counts.problems,
   })
 }
@@ -81,14 +113,4 @@ fn obstacle(counts: Counts) -> Text? {
   }
 
   none
-}
-
-fn save(edit db: State, edit tx: Tx, outcome: Outcome) {
-  id = match outcome {
-    :new_delivery(delivery, _) => deliveries.add(edit db, edit tx, delivery, is_imported: true)
-    :new_return(trial_id, _) => trial_id
-    :problem | :already_recorded => return
-  }
-
-  if outcome.returned() is some(back) { returns.add(edit db, tx, id, back, is_imported: true) }
 }

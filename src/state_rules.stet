@@ -230,7 +230,9 @@ pub fn imports_add_up(before: State, after: State) -> Bool {
   })
 }
 
-pub fn returns_on(saved: Trial) -> Int { if saved.returned is none { 0 } else { 1 } }
+pub fn returns_on(saved: Trial) -> Int {
+  if saved.returned is none { 0 } else { 1 }
+}
 
 // Other rules keep the answers, and the lines of a history.
 pub fn imports_only_add(before: State, after: State) -> Bool {
