@@ -55,6 +55,8 @@ fn save(edit db: State, edit tx: Tx, outcome: Outcome) {
   if outcome.returned() is some(back) { returns.add(edit db, tx, id, back, is_imported: true) }
 }
 
+// ## What the claims mean
+
 // Each row's delivery and return is saved, and the totals leave room for no others.
 pub spec fn has_saved_just(before: State, after: State, verdicts: [Verdict]) -> Bool {
   after.trials.size() - before.trials.size()
@@ -126,6 +128,7 @@ proof fn stays_saved(before: State, after: State, stamp: Stamp, outcome: Outcome
   claim is_saved(after, outcome)
 }
 
+// Whether that order is recorded, with a return.
 pub spec fn is_returned(db: State, order: Text) -> Bool {
   any id: Text {
     import_plan.has_order(db, id, order) and db.trials.row(id)?.returned is not none

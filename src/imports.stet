@@ -3,9 +3,8 @@ import calls
 import fields
 import server/backend { Now, Staff, Tx }
 import ../share/import_limits { max_bytes }
-import ./deliveries
 import ./import_file { Row }
-import ./import_plan { Counts, Outcome, Verdict }
+import ./import_plan { Counts, Verdict }
 import ./import_saving
 import ./state { database, Import, State }
 import ./trial { Stamp }
@@ -53,6 +52,7 @@ export mutation confirm(
   record(staff, edit db, edit tx, file.client_file_name, import_file.read(file.bytes), fingerprint)
 }
 
+// The rows are judged again here, in the transaction that saves them.
 fn record(
   staff: Staff,
   edit db: State,
