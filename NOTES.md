@@ -32,7 +32,7 @@
 19. An import saves exactly what its preview showed, with one entry in the list of imports, or it saves nothing.
 20. An import never changes or removes a recorded detail, return or answer, so the same file again records nothing.
 21. Only staff can preview a file, import one or see the list of imports. Nobody can change or remove an entry.
-22. An import never leaves out a row that has anything in a return cell.
+22. An import never loses a return. If a row has anything in a return cell, its order ends up with a return, or nothing is imported.
 
 ## Other rules
 - The windows are nights 7 to 13, 30 to 43, and 90 to 100, with both ends included. The day after delivery follows night 1.

@@ -2,7 +2,7 @@
 
 A mattress trial survey that keeps returned mattresses and silent customers in the picture, so satisfaction can't rise just because unhappy people leave.
 
-Staff record deliveries, and the day on which each return was asked for. Each customer is emailed after one week, one month and three months, and answers whichever questionnaire is due. For each model and stage, staff see the happy, silent, unhappy and returned in one bar, with the lowest and the highest satisfaction that could be true. [NOTES.md](NOTES.md) has the rules.
+Staff record deliveries, and the day on which each return was asked for, by hand or by importing the order system's export. Each customer is emailed after one week, one month and three months, and answers whichever questionnaire is due. For each model and stage, staff see the happy, silent, unhappy and returned in one bar, with the lowest and the highest satisfaction that could be true. [NOTES.md](NOTES.md) has the rules.
 
 ## Starting it
 
@@ -11,6 +11,18 @@ Staff record deliveries, and the day on which each return was asked for. Each cu
 That needs Node 22.15 or later. Open http://127.0.0.1:8081, sign in, and add a model. To see a questionnaire, record a delivery that's dated a week ago, and create an account with its email address in a private window. The server prints each mail, including the code to join. The server also starts with no settings, but then has no staff.
 
 The checks are `stet prove --thorough` and `stet test --thorough --scripts`, which needs Chromium and Python 3.
+
+## Importing from the order system
+
+On Deliveries, choose "Import a file". Nothing is saved until you've seen a preview and confirmed it, and a file can repeat earlier orders.
+
+    order,name,email,model,delivered_on,return_asked_on,return_reason
+    1001,Ann Lee,ann@example.com,Cloud,2027-02-22,,
+    1002,"Ray, Bo",bo@example.com,Cloud,2027-01-10,2027-02-05,Too firm
+
+- The file is comma-separated UTF-8, with at most 10,000 rows below its header, and 5 MB, which is 5,000,000 bytes.
+- **Dates have to be written as 2027-02-22.** No other way is read, since 02/03/2027 could be either of two days. A spreadsheet may rewrite the dates when it saves a file, so set those columns' format first.
+- The two columns for a return are optional, so one whose name is misspelled is ignored like any other. Check the preview's numbers of returns.
 
 ## What's proved
 
@@ -25,6 +37,8 @@ The numbers are those of the rules in NOTES.md. The proofs take Stet's store and
 - A return can't be changed or removed once it has been recorded for 24 hours (11).
 - A delivery's history only gains lines, each stamped with who added it and when. It gains one for the delivery, for a return or taking one back, and for a new date, model, order number or address (15). The line for a new name is only tested.
 - A delivery that's removed gains one entry among the removed, with its order number, its date, its model's name at the time, who removed it and when, and whether its history had a return. Nothing else adds an entry, and none is changed or removed (18).
+- Only staff add an entry to the list of imports, stamped with who did and when, and none is changed or removed (21). A change that adds one adds no other, and its numbers of deliveries and returns are those that were gained, which aren't both zero (19).
+- Such a change leaves the models and each recorded delivery's customer, order number, model, date and return as they were (20). Each line that it adds to a history says that it came from an import, and no other line does.
 - No account is added with the key of one that's disabled (17).
 - No signed-in user can change the time zone (16). The compiler keeps visitors' routes and jobs from the code that does. Once there's a delivery, no change turns the date back, so setting a new zone doesn't reopen a window. That the date is then held until that zone catches up is only tested, and setting the machine's clock back would still reopen one.
 
@@ -32,6 +46,11 @@ The numbers are those of the rules in NOTES.md. The proofs take Stet's store and
 - An answer is accepted just when rules 1 to 3 allow it, and is saved as it was given.
 - A delivery is accepted just when its model exists, its order number is new and its date is from 2000 to today. It's saved with that order number, model and date, under its address's key.
 - A return is accepted just when none is recorded, its date is from the delivery to today, and the delivery is as staff last saw it. It's saved with that date and reason.
+
+**For each import that's accepted** (src/imports.stet, src/import_plan.stet and src/import_saving.stet). These begin from the file's rows. Reading those, and deciding which are problems, are only tested.
+- Its rows are judged again as it's saved, and that plan has the fingerprint that the request gave. It saves each of the plan's new deliveries and returns, no others, and one entry (19). That the fingerprint stands for what the preview showed is only tested.
+- A new delivery is for an order that wasn't recorded, and has its row's order number, name, address and date, and the model of that name. A return has its row's date, and goes on its row's order.
+- If a row has anything in a return cell, its order is then recorded with a return (22).
 
 **For each request to disable or enable someone** (src/people.stet). The compiler keeps all other code from doing either.
 - It only succeeds for an admin. If it changes the account, each delivery that has that account's key gains one line, saying which it was, who did it and when. Nothing else about any delivery changes (17).
@@ -51,7 +70,7 @@ The numbers are those of the rules in NOTES.md. The proofs take Stet's store and
 ## What's checked at run time
 - No return is dated before its delivery (12), which is a limit on the type of a trial.
 - No correction gives two deliveries one order number (13), since the store refuses it.
-- Only staff can call an export that takes `Staff`, as the list of removed deliveries does (18).
+- Only staff can call an export that takes `Staff`, as the list of removed deliveries does (18), and a preview, an import and the list of imports (21).
 
 ## What's only tested
 
@@ -60,11 +79,12 @@ The numbers are those of the rules in NOTES.md. The proofs take Stet's store and
 - That the return's form starts empty, and that a long model name wraps on each screen, which is measured in Chromium.
 - That the list of removed deliveries shows every entry, latest first, and that an admin's request to disable or enable someone is accepted and takes effect.
 - That a valid correction, removal or taking back of a return is accepted and saved as it was asked for, and that a customer sees each of their trials and what's due. src/routes.tests compares those with a plain list, on generated actions.
+- That a good file is accepted, that a preview saves nothing, that the file isn't kept, and that the same file again records nothing (20). So are a preview's counts, problems and warnings, a return's reason, which changes make a preview stale, and an entry's file name and rows left out. src/routes.tests compares generated files with a plain list.
 - That no other export shows a customer the results, the removed deliveries or someone else's details. Names, addresses and answers on a trial are private rows, and the compiler checks that only three functions open them.
 - That a customer who isn't disabled can join, whether or not they were invited, and that joining never replaces a password or accepts an invitation to be staff.
 - That each due questionnaire is emailed once, through outages, undone returns and new addresses, and waits while its customer is disabled. A crash just as a mail is sent can still repeat it, and one that's already being sent isn't stopped by disabling.
 - The wording of refusals, whose name and address a history shows, and what happens with races, lost replies and crashes.
-- Size. With 20,000 deliveries, the results took about 30 ms, and 70 ms when each had an answer with the longest comment. They read every trial, so that grows in proportion. A list of 20,000 removed deliveries took about 10 ms.
+- Size. With 20,000 deliveries, the results took about 30 ms, and 70 ms when each had an answer with the longest comment. They read every trial, so that grows in proportion. A list of 20,000 removed deliveries took about 10 ms. A file of 10,000 rows and nearly 5 MB took about 0.1 s to preview and 0.3 s to import, during which other changes wait. test/large_import.py also kills the server during such imports.
 
 ## What it can't prevent
 
@@ -78,7 +98,7 @@ An admin can disable an unhappy customer, who then counts as silent, though the 
 
 share/ has the stages, the questions, the counting and the printed figures, which are plain functions. src/ is the server: start with trial.stet, state.stet and access.stet. site/src/ has a file for each screen.
 
-The page uses Stet's look, data table, dialogs, menus, tabs, toasts, tooltips and icons. Stet has no part for charts, so the bars and dots are drawn here. A model is chosen with a plain select and not the combobox, since a company has only a few.
+The page uses Stet's look, data table, dialogs, menus, tabs, toasts, tooltips, icons, and file button and drop zone. Stet has no part for charts, so the bars and dots are drawn here. A model is chosen with a plain select and not the combobox, since a company has only a few. The queue of uploads isn't used, since an import has one file, whose preview or refusal takes the place of the last.
 
 ## Putting it online
 Stet's pages are experimental, and `stet doc KNOWN.pages` lists their known bugs.
