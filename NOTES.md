@@ -1,13 +1,12 @@
 # Notes
 
 ## Open questions
-- **Is an unknown model a problem if the row's order is already recorded?** The ticket makes an unknown model a problem, and also says that a recorded order's model is only compared. It's a warning for now, as is any other detail of a recorded order that the forms would refuse. Otherwise renaming a model would block every later file that repeats one of its returns.
-- **Should an import recognize an order number that staff have corrected?** For now it doesn't, since the earlier number isn't saved. A file that still has that number shows it as a new delivery, with no warning.
+- **Should an undo be able to remove what rules 9 and 11 keep?** The ticket says that it takes back all of an import's returns and removes all of its deliveries, but doesn't mention those rules, so for now they win. A return stays once it's 24 hours old. A delivery stays if it has an answer or a return that the undo doesn't take back, or if it's 24 hours old and its first questionnaire has opened. The question says how many stay, and the rest is undone. So a wrong file that's noticed a day later can only be partly undone. Otherwise an undo could take unhappy customers out of the results, months later.
 
 ## Who may do what
 - **A visitor** can only join, sign in or reset a password.
 - **A customer** joins with the email address that's on their order, and shows that it's theirs by a mailed code. They see their own mattresses and answers, and answer whichever questionnaire is due. They can't see the results, which could sway their answers or give away someone else's.
-- **Staff** keep the list of models, record deliveries and returns or import them, and see every answer, the results, the removed deliveries and the list of imports. They can invite customers, and withdraw the invitation of one who isn't disabled. If they have a mattress on trial, they answer for it as any customer does.
+- **Staff** keep the list of models, record deliveries and returns or import them, undo anyone's import, and see every answer, the results, the removed deliveries and the list of imports. They can invite customers, and withdraw the invitation of one who isn't disabled. If they have a mattress on trial, they answer for it as any customer does.
 - **An admin** can also give roles, and disable or enable an account. The first one comes from the server's settings.
 
 ## Rules that always hold
@@ -19,7 +18,7 @@
 6. Whatever the silent customers think, satisfaction is between the lowest and the highest that are shown.
 7. A return never raises the lowest or the highest satisfaction.
 8. Only staff can change the models, or record or change a delivery or a return.
-9. A delivery can't be removed, or given another date or model, once it has an answer or a return. Nor can it once its first questionnaire has opened, except within 24 hours of being recorded. After those 24 hours, it also can't be given a date whose first window has already ended.
+9. A delivery can't be removed, or given another date or model, once it has an answer or a return. Nor can it once its first questionnaire has opened, except within 24 hours of being recorded. After those 24 hours, it also can't be given a date whose first window has already ended. An undo takes back its import's returns first, so those don't stop it.
 10. A delivery can't be moved to another email address once it has an answer, and staff can't move one to their own.
 11. A return can't be changed or taken back more than 24 hours after it was recorded.
 12. No delivery or return is dated in the future, and no return is dated before its delivery.
@@ -31,8 +30,11 @@
 18. Every delivery that's removed has exactly one entry in the list of removed deliveries. Nobody can change or remove an entry, and no customer can see one.
 19. An import saves exactly what its preview showed, with one entry in the list of imports, or it saves nothing.
 20. An import never changes or removes a recorded detail, return or answer, so the same file again records nothing.
-21. Only staff can preview a file, import one or see the list of imports. Nobody can change or remove an entry.
+21. Only staff can preview a file, import one or see the list of imports. Nobody can change or remove an entry, which stays as it was if its import is undone.
 22. An import never loses a return. If a row has anything in a return cell, its order ends up with a return, or nothing is imported.
+23. An undo does exactly what staff were shown, or nothing.
+24. An undo changes no order that its import recorded nothing for.
+25. Only staff can undo an import, once at most, and the list shows for good who did.
 
 ## Other rules
 - The windows are nights 7 to 13, 30 to 43, and 90 to 100, with both ends included. The day after delivery follows night 1.
@@ -73,10 +75,22 @@
   - **A new delivery,** if its order isn't recorded. Its return, if any, is recorded with it.
   - **A new return,** if its order is recorded with no return, and the row has one. That's checked against the saved delivery date.
   - **Already recorded,** otherwise. An empty cell never takes back a return.
-- For a recorded order, the name, address, model, delivery date and any saved return's date are only compared. A difference is a warning that shows both values, and doesn't stop a new return. Capitals count in a customer's name. A saved return's reason isn't compared, and nor is an empty return date.
-- A row also has a warning if it brings back a removed order number, or a return where one was taken back, even from a delivery that was then removed.
+- For a recorded order, the name, address, model, delivery date and any saved return's date are only compared. A difference, even an unknown model, is a warning that shows both values, and doesn't stop a new return. Capitals count in a customer's name. A saved return's reason isn't compared, and nor is an empty return date.
+- A row also has a warning if it brings back a removed order number, or a return where one was taken back, even from a delivery that was then removed. That includes what an undo removed or took back.
+- A new delivery has a warning if it has the address, model and delivery date of a recorded one, since staff may have corrected that one's order number. It names the earliest such order to be recorded, and doesn't stop the import. A file's rows aren't compared with each other for this.
 - The preview says how many new deliveries are past night 13, how many have a return, and how many have a questionnaire due. One with a return has none due.
 - Rows with problems are left out whole. A file can't be confirmed if one of those has anything in a return cell, or if it would record nothing.
 - If any row would now be counted or recorded differently, confirming saves nothing, and shows a fresh preview. That includes a new delivery that midnight has moved into or out of "past night 13" or "due", and a new delivery or return whose warnings have changed. A change to the warnings or problems of a row that still records nothing doesn't stop it.
 - What's imported is counted, emailed and corrected as if whoever confirmed it had typed it then. Each history line that an import adds says so.
 - The list of imports has the latest first. An entry has who, when, the file's name, the number of rows left out for their problems, and the numbers of deliveries and returns recorded, where a return that came with its delivery is in both. The file itself isn't kept.
+
+## Rules for undoing an import
+- Undo asks first, giving the file's name, how many returns it will take back and how many deliveries it will remove. If rule 9 or 11 keeps some, it also says how many, and why.
+- Confirming takes back the returns that the import recorded, and then removes the deliveries that it recorded, even if their details have been corrected. Each is listed among the removed, in the name of whoever confirmed, and gets no more emails.
+- If the import only added a return, the delivery stays, and its history says that the return was taken back by undoing an import.
+- Whatever has since been removed or taken back is skipped, even if it was then recorded again, by hand or by another import. A later file that only repeated a row doesn't keep it.
+- If there's nothing that can be undone, staff are told so, nothing is saved, and the entry keeps its button.
+- If it would now take back or remove anything else, even as many, confirming saves nothing, and staff are asked afresh. A corrected detail alone doesn't stop it.
+- The entry keeps its place and its numbers. In place of the button it shows who undid it, when, and how many deliveries and returns that took. An undo that had to leave some is still the import's only one.
+- The file can be imported again. Its deliveries are then new ones, so a customer whose questionnaire is due is emailed again.
+- An import from before there was an Undo button can be undone too. Its rows are known by who confirmed it and when, so if one person confirmed two in the same millisecond, neither has anything to undo.
