@@ -23,6 +23,7 @@ On Deliveries, choose "Import a file". Nothing is saved until you've seen a prev
 - The file is comma-separated UTF-8, with at most 10,000 rows below its header, and 5 MB, which is 5,000,000 bytes.
 - **Dates have to be written as 2027-02-22.** No other way is read, since 02/03/2027 could be either of two days. A spreadsheet may rewrite the dates when it saves a file, so set those columns' format first.
 - The two columns for a return are optional, so one whose name is misspelled is ignored like any other. Check the preview's numbers of returns.
+- If you correct an order number here, a file that still has the old one offers that mattress as new. The preview warns of a new delivery that has the address, model and delivery date of a recorded one. **Only that match is noticed,** so there's no warning if one of those three was corrected too.
 
 ## What's proved
 

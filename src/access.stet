@@ -8,6 +8,7 @@ import server/backend { Staff, User }
 import server/private_rows
 import ../share/stages { Stage }
 import ./census
+import ./deliveries { Delivery }
 import ./state { Import, Model, Removal, State }
 import ./trial { Trial }
 import ./trial_file { TrialFile }
@@ -29,6 +30,12 @@ pub fn file(db: State, staff: Staff, id: Str, today: Date) -> TrialFile {
 pub fn file_of_order(db: State, staff: Staff, order: Str, today: Date) -> TrialFile? {
   (id, saved) = try db.trials.find(it => it.order, unicode.name_key(order))
   open_for_staff(db, staff, id, saved, today)
+}
+
+// The order number of the earliest delivery to be recorded with this one's address, model and date.
+pub fn order_like(db: State, _: Staff, delivery: Delivery) -> Text? {
+  likeness = (trial.customer_key("{delivery.email}"), delivery.model_id, delivery.delivered_on)
+  db.trials.all_with_key(it => it.likeness, likeness).limit(1).values().first()?.order
 }
 
 pub fn all_files(db: State, staff: Staff, today: Date) -> List<TrialFile> {

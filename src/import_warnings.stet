@@ -38,6 +38,11 @@ fn difference(subject: Str, in_file: Str, saved: Str) -> Text {
   "The {subject} is \"{in_file}\" in the file. It's saved as \"{saved}\", which stays."
 }
 
+// Staff may have corrected that order's number, or the customer may have bought two.
+pub fn likeness(order: Str) -> Text {
+  "Order {order} has the same address, model and delivery date, so this may be the same mattress."
+}
+
 // What the row would put back, after staff had undone it.
 pub fn revivals(outcome: Outcome, recorded: TrialFile?, removed: [Removal]) -> List<Text> {
   var found = List<Text>()

@@ -1,11 +1,13 @@
+import calls { Edit }
 import email { Email }
 import server/scenarios
-import ./corrections { correct_with }
+import ./corrections { correct_with, reassign }
 import ./deliveries { deliver, seen_now }
-import ./import_file { file_of }
+import ./import_file { file_of, week }
 import ./import_plan { Counts, remarks_in }
-import ./imports { open_with_sam, preview_of }
+import ./imports { delivery_count, id_of_order, import_text, open_with_sam, preview_of }
 import ./main { play }
+import ./models
 import ./returns { send_back }
 
 test "each difference from a recorded order is a warning that shows both values" with scenarios {
@@ -64,5 +66,55 @@ test "a row has a warning just when it brings back what staff have undone" with 
     again = if is_removed { deliver(sam, "ann", cloud, "2027-02-20") } else { id }
     send_back(sam, again, "2027-02-26")
     expect remarks_in(sam, text).is_empty()
+  })
+}
+
+test "a file that still has a corrected order number names the order, and can be imported"
+    with scenarios {
+  play(() => {
+    (sam, _, _) = open_with_sam()
+    import_text(sam, week)
+    correct_with(sam, id_of_order(sam, "1004"), it => { it.order = "1004-A" })
+    text = week.replace("di@", each("di@", "DI@"))
+    expect preview_of(sam, text).counts == Counts { new_deliveries: 1, already_recorded: 3 }
+    expect remarks_in(sam, text) == [
+      "5 warning: Order 1004-A has the same address, model and delivery date, so this may be the same mattress.",
+    ]
+    import_text(sam, text)
+    expect delivery_count(sam) == 5
+  })
+}
+
+test "a new delivery is only like one that now has its address, its model and its date"
+    with scenarios {
+  play(() => {
+    (sam, _, _) = open_with_sam()
+    _ = sam.send(Server.models.add("Dune"))
+    row = "Di Fox,di@example.com,Cloud,2027-02-28,,"
+    pair = file_of(["1,{row}", "2,{row}"])
+    expect remarks_in(sam, pair).is_empty()
+    import_text(sam, pair)
+    for (was, now) in [("di@", "dee@"), ("Cloud", "Dune"), ("02-28", "02-27")] {
+      expect remarks_in(sam, file_of(["3,{row.replace(was, now)}"])).is_empty()
+    }
+
+    third = file_of(["3,{row.replace("Di Fox", "D. Fox")}"])
+    expect remarks_in(sam, third).map(it => it.first_bytes(18)) == ["2 warning: Order 1"]
+    reassign(sam, id_of_order(sam, "1"), "dee")
+    expect remarks_in(sam, third).map(it => it.first_bytes(18)) == ["2 warning: Order 2"]
+    sam.send(Server.corrections.remove(seen_now(sam, id_of_order(sam, "2"))))
+    expect remarks_in(sam, third).is_empty()
+  })
+}
+
+test "once a model is renamed, its old name on a recorded order is only a warning" with scenarios {
+  play(() => {
+    (sam, _, cloud) = open_with_sam()
+    import_text(sam, week)
+    _ = sam.send(Server.models.rename(cloud, Edit.of("Cloud", "Cirrus")))
+    shown = preview_of(sam, week)
+    expect shown.counts == Counts { already_recorded: 4 }
+    expect shown.remarks.map(it => it.row) == [2, 3, 4, 5]
+    expect shown.remarks.all(it => it.kind is :warning and it.text.starts_with("The model is"))
   })
 }

@@ -36,6 +36,7 @@ pub data TrialIndexes {
   order: store.Index<Text>,
   model: store.Index<Text>,
   customer: store.Index<Text>,
+  likeness: store.Index<(Text, Text, Date)>,
 }
 
 pub TrialIndexes is store.Indexes<Text, Trial> {
@@ -43,6 +44,7 @@ pub TrialIndexes is store.Indexes<Text, Trial> {
     @order.add_unique(unicode.name_key(saved.order))
     @model.add(saved.model_id)
     @customer.add(saved.customer())
+    @likeness.add((saved.customer(), saved.model_id, saved.delivered_on))
   }
 }
 
