@@ -91,18 +91,18 @@ export mutation record(_: Staff, edit db: State, edit tx: Tx, delivery: Delivery
       and saved.returned is none
   }
 
-  add(edit db, edit tx, delivery, is_imported: false)
+  add(edit db, edit tx, delivery, import_id: none)
 }
 
 // A delivery is checked and saved here, whether it's typed or imported. Returns its id.
-pub fn add(edit db: State, edit tx: Tx, delivery: Delivery, is_imported: Bool) -> Text {
+pub fn add(edit db: State, edit tx: Tx, delivery: Delivery, import_id: Text?) -> Text {
   id = tx.new_id()
   check_delivery(db, id, delivery, db.today(tx.now))
   Delivery { name, email: address, order, model_id, delivered_on } = delivery
   contact = Contact { name, email: address }.sealed()
   recorded = Stamp { by: tx.user_id, at: tx.now }
   var started = Trial { order, model_id, delivered_on, contact, recorded }
-  started.note(recorded, :delivered, is_imported: is_imported)
+  started.note(recorded, :delivered, import_id: import_id)
   reminders.schedule(edit db, id, started, tx.now)
   db.trials.insert(id, started)
   id

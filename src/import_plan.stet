@@ -63,7 +63,8 @@ fn judge_row(db: State, staff: Staff, row: Row, twin: Int?, today: Date) -> Verd
   removed = access.removals_of_order(db, staff, row.order)
   var warnings = import_warnings.revivals(outcome, recorded, removed)
   if recorded is some(file) { warnings.append(import_warnings.differences(row, file)) }
-  if outcome is :new_delivery(delivery, _) and access.order_like(db, staff, delivery) is some(order) {
+  if outcome is :new_delivery(delivery, _)
+      and access.order_like(db, staff, delivery) is some(order) {
     warnings.push(import_warnings.likeness(order))
   }
 

@@ -8,10 +8,10 @@ import ./state { State }
 import ./state_rules { returns_on }
 import ./trial { Entry, Stamp, Trial }
 
-pub fn save_all(edit db: State, edit tx: Tx, verdicts: [Verdict]) {
+pub fn save_all(edit db: State, edit tx: Tx, import_id: Text, verdicts: [Verdict]) {
   spec stamp = Stamp { by: (old tx).user_id, at: (old tx).now }
   claim if succeeds {
-    has_saved_just(old db, db, verdicts) and has_only_added(old db, db, stamp)
+    has_saved_just(old db, db, verdicts) and has_only_added(old db, db, stamp, import_id)
   }
 
   for done, verdict in verdicts {
@@ -20,21 +20,21 @@ pub fn save_all(edit db: State, edit tx: Tx, verdicts: [Verdict]) {
     invariant db.trials.sum_change((old db).trials, returns_on)
       == verdicts[..done].count(it => it.outcome.returned() is not none)
     invariant every i in 0..done { is_saved(db, verdicts[i].outcome) }
-    invariant has_only_added(old db, db, stamp)
+    invariant has_only_added(old db, db, stamp, import_id)
 
     spec earlier = db
-    save(edit db, edit tx, verdict.outcome)
-    proof adding_twice_only_adds(old db, earlier, db, stamp)
+    save(edit db, edit tx, import_id, verdict.outcome)
+    proof adding_twice_only_adds(old db, earlier, db, stamp, import_id)
     prove every i in 0..done { is_saved(db, verdicts[i].outcome) } by {
-      stays_saved(earlier, db, stamp, verdicts[i].outcome)
+      stays_saved(earlier, db, stamp, import_id, verdicts[i].outcome)
     }
   }
 }
 
-fn save(edit db: State, edit tx: Tx, outcome: Outcome) {
+fn save(edit db: State, edit tx: Tx, import_id: Text, outcome: Outcome) {
   claim if succeeds { is_saved(db, outcome) }
   claim if succeeds {
-    has_only_added(old db, db, Stamp { by: (old tx).user_id, at: (old tx).now })
+    has_only_added(old db, db, Stamp { by: (old tx).user_id, at: (old tx).now }, import_id)
   }
 
   claim if succeeds {
@@ -47,12 +47,12 @@ fn save(edit db: State, edit tx: Tx, outcome: Outcome) {
   }
 
   id = match outcome {
-    :new_delivery(delivery, _) => deliveries.add(edit db, edit tx, delivery, is_imported: true)
+    :new_delivery(delivery, _) => deliveries.add(edit db, edit tx, delivery, import_id)
     :new_return(trial_id, _) => trial_id
     :problem | :already_recorded => return
   }
 
-  if outcome.returned() is some(back) { returns.add(edit db, tx, id, back, is_imported: true) }
+  if outcome.returned() is some(back) { returns.add(edit db, tx, id, back, import_id) }
 }
 
 // ## What the claims mean
@@ -82,21 +82,35 @@ spec fn has_return(saved: Trial, wanted: ShownReturn) -> Bool {
   saved.returned is some(back) and back.day == wanted.day and back.reason == wanted.reason
 }
 
-pub spec fn has_only_added(before: State, after: State, stamp: Stamp) -> Bool {
+pub spec fn has_only_added(before: State, after: State, stamp: Stamp, import_id: Text) -> Bool {
   identical(after.models, before.models)
     and (after.time_zone, after.held_date) == (before.time_zone, before.held_date)
     and every id: Text {
-      may_become(before, before.trials.row(id), after.trials.row(id), stamp, before.today(stamp.at))
+      may_become(
+        before,
+        before.trials.row(id),
+        after.trials.row(id),
+        stamp,
+        import_id,
+        before.today(stamp.at),
+      )
     }
 }
 
 // All that an import can do to one trial is to start it, to give it its first return, or both.
-spec fn may_become(db: State, was: Trial?, now: Trial?, stamp: Stamp, today: Date) -> Bool {
+spec fn may_become(
+  db: State,
+  was: Trial?,
+  now: Trial?,
+  stamp: Stamp,
+  import_id: Text,
+  today: Date,
+) -> Bool {
   changed = now else return was is none
-  delivered = Entry { stamp, event: :delivered, is_imported: true }
+  delivered = Entry { stamp, event: :delivered, is_imported: true, import_id }
   return_lines: [Entry] = match changed.returned {
     some(back) if was?.returned is none => [
-      Entry { stamp, event: :returned(back.day), is_imported: true },
+      Entry { stamp, event: :returned(back.day), is_imported: true, import_id },
     ]
     else => []
   }
@@ -118,13 +132,20 @@ spec fn may_become(db: State, was: Trial?, now: Trial?, stamp: Stamp, today: Dat
     }
 }
 
-proof fn adding_twice_only_adds(first: State, second: State, third: State, stamp: Stamp) {
-  require has_only_added(first, second, stamp) and has_only_added(second, third, stamp)
-  claim has_only_added(first, third, stamp)
+proof fn adding_twice_only_adds(
+  first: State,
+  second: State,
+  third: State,
+  stamp: Stamp,
+  import_id: Text,
+) {
+  require has_only_added(first, second, stamp, import_id)
+    and has_only_added(second, third, stamp, import_id)
+  claim has_only_added(first, third, stamp, import_id)
 }
 
-proof fn stays_saved(before: State, after: State, stamp: Stamp, outcome: Outcome) {
-  require is_saved(before, outcome) and has_only_added(before, after, stamp)
+proof fn stays_saved(before: State, after: State, stamp: Stamp, import_id: Text, outcome: Outcome) {
+  require is_saved(before, outcome) and has_only_added(before, after, stamp, import_id)
   claim is_saved(after, outcome)
 }
 
@@ -135,9 +156,15 @@ pub spec fn is_returned(db: State, order: Text) -> Bool {
   }
 }
 
-pub proof fn no_return_is_lost(before: State, after: State, stamp: Stamp, verdict: Verdict) {
+pub proof fn no_return_is_lost(
+  before: State,
+  after: State,
+  stamp: Stamp,
+  import_id: Text,
+  verdict: Verdict,
+) {
   require import_plan.is_true_to(before, verdict.row, verdict.outcome)
     and not verdict.loses_return()
-  require has_only_added(before, after, stamp) and is_saved(after, verdict.outcome)
+  require has_only_added(before, after, stamp, import_id) and is_saved(after, verdict.outcome)
   claim if verdict.row.mentions_return() { is_returned(after, verdict.row.order) }
 }

@@ -86,15 +86,16 @@ fn record(
   counts = import_plan.count(verdicts, today)
   if obstacle(counts) is some(reason) { fail calls.invalid(reason) }
   prove every verdict in verdicts { not verdict.loses_return() }
-  import_saving.save_all(edit db, edit tx, verdicts)
+  (id, confirmed) = (tx.new_id(), Stamp { by: tx.user_id, at: tx.now })
+  import_saving.save_all(edit db, edit tx, id, verdicts)
   prove every i, row in rows {
     if row.mentions_return() { import_saving.is_returned(db, row.order) }
   } by {
-    import_saving.no_return_is_lost(old db, db, Stamp { by: tx.user_id, at: tx.now }, verdicts[i])
+    import_saving.no_return_is_lost(old db, db, confirmed, id, verdicts[i])
   }
 
-  db.imports.insert(tx.new_id(), Import {
-    confirmed: Stamp { by: tx.user_id, at: tx.now },
+  db.imports.insert(id, Import {
+    confirmed,
     file_name,
     deliveries: counts.new_deliveries,
     returns: verdicts.count(it => it.outcome.returned() is not none),

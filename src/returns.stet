@@ -34,11 +34,11 @@ export mutation record(
   file = access.file(db, staff, seen.value.id, db.today(tx.now))
   if file.trial.returned is not none { fail calls.invalid("That return is already recorded.") }
   seen.check_unchanged(deliveries.shown(file))
-  add(edit db, tx, file.id, ShownReturn { day: returned_on, reason }, is_imported: false)
+  add(edit db, tx, file.id, ShownReturn { day: returned_on, reason }, import_id: none)
 }
 
 // A return is checked and saved here, whether it's typed or imported.
-pub fn add(edit db: State, tx: Tx, id: Str, returned: ShownReturn, is_imported: Bool) {
+pub fn add(edit db: State, tx: Tx, id: Str, returned: ShownReturn, import_id: Text?) {
   saved = db.trials.get(id) else panic("the caller has found the delivery")
   if saved.returned is not none { panic("the caller has found that it has no return") }
   ShownReturn { day, reason } = returned
@@ -46,7 +46,7 @@ pub fn add(edit db: State, tx: Tx, id: Str, returned: ShownReturn, is_imported: 
 
   recorded = Stamp { by: tx.user_id, at: tx.now }
   var changed = Trial { ..saved, returned: Return { day, reason, recorded } }
-  changed.note(recorded, :returned(day), is_imported: is_imported)
+  changed.note(recorded, :returned(day), import_id: import_id)
   db.trials.put(id, changed)
 }
 

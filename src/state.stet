@@ -346,7 +346,7 @@ pub State is saved_state.Stored {
     proved require imports_only_add
 
     imported_lines_say_so = tx.keeps_rule(
-      "a history's line says whether it came from an import",
+      "a history's line says whether it came from an import, and which",
       state_rules.imported_lines_say_so(before, after),
     )
     proved require imported_lines_say_so

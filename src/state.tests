@@ -448,7 +448,7 @@ fn broken_by_import(before: State, make_edit: fn(edit State)) -> Text {
     db.trials.insert("2", trial_for("bo", "2027-03-02"))
     record_return(edit db, "2027-03-02", "2027-03-02")
     for id in ["1", "2"] {
-      _ = db.trials.update(id, it => mark_last_line(edit it, true))
+      _ = db.trials.update(id, it => mark_last_line(edit it, true, "1"))
     }
 
     db.imports.insert("1", sams_import())
@@ -456,8 +456,9 @@ fn broken_by_import(before: State, make_edit: fn(edit State)) -> Text {
   })
 }
 
-fn mark_last_line(edit saved: Trial, is_imported: Bool) {
-  saved.history[saved.history.size - 1].is_imported = is_imported
+fn mark_last_line(edit saved: Trial, is_imported: Bool, import_id: Text?) {
+  edit line = saved.history[saved.history.size - 1]
+  (line.is_imported, line.import_id) = (is_imported, import_id)
 }
 
 test "only staff list an import, in their own name, and no entry is changed or removed" {
@@ -497,7 +498,7 @@ test "an import can't make a correction, even one that staff could type" {
           Contact { name: "Cy Orr", email: Email.read("cy@example.com") else never }.sealed()
       } else {
         event = alter(edit saved, kind)
-        saved.note(stamp, event, is_imported: true)
+        saved.note(stamp, event, import_id: "1")
       }
     })
   })
@@ -515,11 +516,16 @@ test "an import can't replace a return, even one that could be taken back" {
   expect broken.contains("as it was")
 }
 
-test "a history's line says whether it came from an import" {
-  (before, id) = (sample_state(), each("1", "2"))
-  expect broken_by_import(before, db => {
-    _ = db.trials.update(id, it => mark_last_line(edit it, false))
-  }).contains("came from an import")
+test "a history's line says whether it came from an import, and which" {
+  var before = sample_state()
+  before.imports.insert("0", sams_import())
+  id = each("1", "2")
+  wrong: [(Bool, Text?)] = [(false, none), (false, "1"), (true, none), (true, "0"), (true, "2")]
+  for (is_imported, import_id) in wrong {
+    expect broken_by_import(before, db => {
+      _ = db.trials.update(id, it => mark_last_line(edit it, is_imported, import_id))
+    }).contains("came from an import")
+  }
 
   expect broken_by_import(before, db => db.imports.remove("1")).contains("came from an import")
 }

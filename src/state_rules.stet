@@ -252,7 +252,11 @@ pub fn imported_lines_say_so(before: State, after: State) -> Bool {
   after.trials.all_changes(before.trials, (_, was, now) => {
     changed = now else return true
     kept = was?.history.size else 0
-    changed.history.size <= kept
-      or changed.history[kept..].all(it => it.is_imported == is_import(before, after))
+    changed.history.size <= kept or changed.history[kept..].all(it => {
+      it.is_imported == is_import(before, after) and match it.import_id {
+        some(id) => after.imports.has(id) and not before.imports.has(id)
+        none => not it.is_imported
+      }
+    })
   })
 }

@@ -40,7 +40,9 @@ pub type Event =
   | customer_disabled
   | customer_enabled
 
-pub data Entry { stamp: Stamp, event: Event, is_imported: Bool = false }
+// A stamp alone may not tell two imports apart. A line that was imported before there were undos
+// has no `import_id`.
+pub data Entry { stamp: Stamp, event: Event, is_imported: Bool = false, import_id: Text? = none }
 
 pub data Trial {
   order: OrderNumber,
@@ -72,8 +74,8 @@ fn as_mailed(address: Str) -> Text {
 
 pub fn Contact.sealed(self) -> Private<Contact> { Private(customer_key("{@email}"), self) }
 
-pub fn Trial.note(edit self, stamp: Stamp, event: Event, is_imported: Bool = false) {
-  @history.push(Entry { stamp, event, is_imported })
+pub fn Trial.note(edit self, stamp: Stamp, event: Event, import_id: Text? = none) {
+  @history.push(Entry { stamp, event, is_imported: import_id is not none, import_id })
 }
 
 pub fn Trial.customer(self) -> Text { @contact.owner }
