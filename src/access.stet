@@ -52,6 +52,10 @@ pub fn removals_of_order(db: State, _: Staff, order: Str) -> List<Removal> {
 // Every import with its id, in the order that they were confirmed.
 pub fn imports(db: State, _: Staff) -> List<(Text, Import)> { db.imports.all().to_list() }
 
+pub fn import_to_undo(db: State, _: Staff, id: Str) -> Import {
+  db.imports.get(id) else fail calls.not_found("There's no such import.")
+}
+
 pub fn files_of_model(db: State, staff: Staff, model_id: Str, today: Date) -> List<TrialFile> {
   spec trials = census.trials_of(db, model_id)
   claim result.size == trials.size

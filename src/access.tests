@@ -145,7 +145,7 @@ fn set_up_users(name: Str) -> Customer {
     staff_only: [
       "/_calls/people/*", "/_calls/models/*", "/_calls/deliveries/*", "/_calls/delivery_list/*",
       "/_calls/returns/*", "/_calls/results/*", "/_calls/corrections/*", "/_calls/model_report/*",
-      "/_calls/removals/*", "/_calls/imports/*", "/_calls/import_list/*",
+      "/_calls/removals/*", "/_calls/imports/*", "/_calls/import_list/*", "/_calls/undos/*",
     ],
     refused: [(signed_out, "/_calls/account/profile"), (clerk, only_for_admins)],
     leavers: [(leaver, admin.new_call(Server.people.set_disabled(leaver_id, true)))],

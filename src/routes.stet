@@ -18,6 +18,7 @@ import ./results
 import ./returns
 import ./state { database }
 import ./survey
+import ./undos
 
 // To keep one user from filling the server, add `calls_per_tenant` (`stet doc OVERLOAD`).
 pub fn config() -> http.Config {
@@ -42,6 +43,7 @@ pub fn add(edit router: backend.Router) {
   results.add_routes(edit router)
   returns.add_routes(edit router)
   survey.add_routes(edit router)
+  undos.add_routes(edit router)
   backend.add_sign_out(edit router, database)
   router.background(() => account_mail.send_codes(database))
   router.background(() => account_mail.send_links(database))

@@ -9,9 +9,9 @@ import ./trial { Contact, Entry, Event, Return, Stamp }
 fn day(text: Str) -> Date { Date.parse(text) else panic("not a date") }
 
 // Sam's stamp as that day begins.
-fn stamp_on(on: Str) -> Stamp { Stamp { by: "sam", at: day(on).start_of_day() } }
+pub fn stamp_on(on: Str) -> Stamp { Stamp { by: "sam", at: day(on).start_of_day() } }
 
-fn trial_for(name: Str, delivered_on: Str) -> Trial {
+pub fn trial_for(name: Str, delivered_on: Str) -> Trial {
   address = Email.read("{name}@example.com") else panic("not an address")
   Trial {
     order: name,
@@ -26,7 +26,7 @@ fn trial_for(name: Str, delivered_on: Str) -> Trial {
 fn key_of(name: Str) -> Text { trial.customer_key("{name}@example.com") }
 
 // Ann's mattress was delivered on March 1, and recorded as that day began.
-fn sample_state() -> State {
+pub fn sample_state() -> State {
   var sample = State {}
   sample.models.insert("cloud", Model { name: "Cloud" })
   sample.models.insert("dune", Model { name: "Dune" })

@@ -1,0 +1,75 @@
+// Works out what undoing an import would do, without saving anything.
+import codec
+import json { Json }
+import sha256
+import ./state { State }
+import ./trial { Entry, Stamp, Trial }
+
+// What becomes of a delivery or a return. One that the import didn't record is `unrelated`, and one
+// that rule 9 or 11 keeps in the results is `kept`.
+pub type Fate = unrelated | kept | undone
+
+pub data Step { trial_id: Text, returned: Fate, delivery: Fate }
+
+Step is Json
+
+// How to know an import's lines. Those that have no id go by the stamp, unless that's shared.
+pub data Origin { import_id: Text, own_stamp: Stamp? }
+
+pub fn origin_of(db: State, import_id: Str, confirmed: Stamp) -> Origin {
+  is_shared = db.imports.all().values().count(it => it.confirmed == confirmed) > 1
+  Origin { import_id, own_stamp: if is_shared { none } else { confirmed } }
+}
+
+fn Origin.wrote(self, line: Entry?) -> Bool {
+  entry = line else return false
+  match entry.import_id {
+    some(id) => id == @import_id
+    none => entry.is_imported and entry.stamp == @own_stamp
+  }
+}
+
+// Has a step for each trial that still has something from the import.
+pub fn steps(db: State, origin: Origin, now: Moment) -> List<Step> {
+  db.trials.all()
+    .to_list()
+    .map(((id, saved)) => step_for(db, origin, id, saved, now))
+    .filter(step => step.returned is not :unrelated or step.delivery is not :unrelated)
+}
+
+fn step_for(db: State, origin: Origin, trial_id: Str, saved: Trial, now: Moment) -> Step {
+  returned: Fate = match saved.returned {
+    some(back)
+      if origin.wrote(
+        saved.history.last_where(it => it.event is :returned(_))
+      ) => if back.recorded.is_fresh(now) { :undone } else { :kept }
+    else => :unrelated
+  }
+
+  if not origin.wrote(saved.history.first()) {
+    return Step { trial_id, returned, delivery: :unrelated }
+  }
+
+  left = if returned is :undone { Trial { ..saved, returned: none } } else { saved }
+  Step {
+    trial_id,
+    returned,
+    delivery: if db.is_settled(trial_id, left, now) { :kept } else { :undone },
+  }
+}
+
+pub fn Step.does_something(self) -> Bool { @returned is :undone or @delivery is :undone }
+
+pub data Amounts { deliveries: Int = 0, returns: Int = 0 }
+
+pub fn count(plan: [Step], fate: Fate) -> Amounts {
+  Amounts {
+    deliveries: plan.count(step => step.delivery == fate),
+    returns: plan.count(step => step.returned == fate),
+  }
+}
+
+// Two plans have the same fingerprint just when they take back and remove the same things.
+pub fn fingerprint(plan: [Step]) -> Text {
+  codec.hex(sha256.sha256(json.encode(plan.filter(step => step.does_something()))))
+}
