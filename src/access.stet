@@ -53,6 +53,7 @@ pub fn removals_of_order(db: State, _: Staff, order: Str) -> List<Removal> {
 pub fn imports(db: State, _: Staff) -> List<(Text, Import)> { db.imports.all().to_list() }
 
 pub fn import_to_undo(db: State, _: Staff, id: Str) -> Import {
+  if db.undos.has(id) { fail calls.invalid("That import has already been undone.") }
   db.imports.get(id) else fail calls.not_found("There's no such import.")
 }
 

@@ -68,13 +68,19 @@ export mutation remove(staff: Staff, edit db: State, edit tx: Tx, seen: Seen<Sho
   file = access.file(db, staff, id, db.today(tx.now))
   if db.is_settled(id, file.trial, tx.now) { fail calls.forbidden(settled) }
   seen.check_unchanged(deliveries.shown(file))
+  erase(edit db, id, Stamp { by: tx.user_id, at: tx.now })
+}
+
+// A delivery is removed and listed here, whether by hand or by undoing an import.
+pub fn erase(edit db: State, id: Str, stamp: Stamp) {
+  saved = db.trials.get(id) else panic("the caller has found the delivery")
   db.trials.remove(id)
   db.removals.insert(id, Removal {
-    order: file.trial.order,
-    model_id: file.trial.model_id,
-    model_name: file.model,
-    delivered_on: file.trial.delivered_on,
-    removed: Stamp { by: tx.user_id, at: tx.now },
-    had_return: file.trial.history.any(entry => entry.event is :returned(_)),
+    order: saved.order,
+    model_id: saved.model_id,
+    model_name: db.models.get(saved.model_id)?.name else panic("a trial's model exists"),
+    delivered_on: saved.delivered_on,
+    removed: stamp,
+    had_return: saved.history.any(entry => entry.event is :returned(_)),
   })
 }

@@ -40,7 +40,14 @@ pub fn shown(file: TrialFile) -> Shown {
 }
 
 // Two people may have the same name, but not the same address.
-pub data HistoryLine { by: Text, address: Text, at: Moment, event: Event, is_imported: Bool }
+pub data HistoryLine {
+  by: Text,
+  address: Text,
+  at: Moment,
+  event: Event,
+  is_imported: Bool,
+  is_by_undo: Bool,
+}
 
 pub data DeliveryPage {
   shown: Shown,
@@ -63,6 +70,7 @@ export query one(staff: Staff, now: Now, id: Text) -> DeliveryPage {
         at: entry.stamp.at,
         event: entry.event,
         is_imported: entry.is_imported,
+        is_by_undo: entry.is_by_undo,
       }
     }),
     is_settled: db.is_settled(id, file.trial, now),

@@ -4,7 +4,7 @@ import extra/data_table { Query, ServerPage }
 import server/backend { Staff }
 import ./access
 import ./account
-import ./state { database, Import, State }
+import ./state { database, Import, State, Undo }
 
 pub data ImportRow {
   id: Text,
@@ -15,7 +15,10 @@ pub data ImportRow {
   deliveries: Int,
   returns: Int,
   left_out: Int,
+  undo: ShownUndo?,
 }
+
+pub data ShownUndo { at: Moment, by: Text, address: Text, deliveries: Int, returns: Int }
 
 pub ImportRow is fields.Fields
 
@@ -28,5 +31,12 @@ export query page(staff: Staff, query: Query) -> ServerPage<ImportRow> {
 fn row_for(db: State, id: Str, entry: Import) -> ImportRow {
   Import { confirmed, file_name, deliveries, returns, left_out } = entry
   (by, address) = (account.name_of(db, confirmed.by), account.address_of(confirmed.by))
-  ImportRow { id, at: confirmed.at, by, address, file_name, deliveries, returns, left_out }
+  undo = db.undos.get(id).map(saved => shown(db, saved))
+  ImportRow { id, at: confirmed.at, by, address, file_name, deliveries, returns, left_out, undo }
+}
+
+fn shown(db: State, undo: Undo) -> ShownUndo {
+  Undo { confirmed, deliveries, returns } = undo
+  (by, address) = (account.name_of(db, confirmed.by), account.address_of(confirmed.by))
+  ShownUndo { at: confirmed.at, by, address, deliveries, returns }
 }

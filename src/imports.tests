@@ -48,7 +48,7 @@ pub fn id_of_order(staff: TestClient, order: Str) -> Text {
   staff.send(Server.delivery_list.page(Query { search: order })).rows[0].id
 }
 
-fn page_of_order(staff: TestClient, order: Str) -> DeliveryPage {
+pub fn page_of_order(staff: TestClient, order: Str) -> DeliveryPage {
   staff.send(Server.deliveries.one(id_of_order(staff, order)))
 }
 

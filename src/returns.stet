@@ -6,7 +6,7 @@ import ../share/return_reasons { ReturnReason }
 import ./access
 import ./deliveries { Shown, ShownReturn }
 import ./state { State }
-import ./trial { Return, Stamp, Trial }
+import ./trial { Entry, Return, Stamp, Trial }
 
 export mutation record(
   staff: Staff,
@@ -68,7 +68,13 @@ export mutation take_back(staff: Staff, edit db: State, edit tx: Tx, seen: Seen<
     fail calls.forbidden("That return was recorded over 24 hours ago, so it stays in the count.")
   }
 
-  var changed = Trial { ..file.trial, returned: none }
-  changed.note(Stamp { by: tx.user_id, at: tx.now }, :return_taken_back)
-  db.trials.put(file.id, changed)
+  erase(edit db, file.id, Stamp { by: tx.user_id, at: tx.now }, is_by_undo: false)
+}
+
+// A return is taken back here, whether by hand or by undoing an import.
+pub fn erase(edit db: State, id: Str, stamp: Stamp, is_by_undo: Bool) {
+  saved = db.trials.get(id) else panic("the caller has found the delivery")
+  var changed = Trial { ..saved, returned: none }
+  changed.history.push(Entry { stamp, event: :return_taken_back, is_by_undo })
+  db.trials.put(id, changed)
 }

@@ -71,6 +71,9 @@ pub RemovalIndexes is store.Indexes<Text, Removal> {
 // An entry in the list of imports. A return that came with its delivery is in both numbers.
 pub data Import { confirmed: Stamp, file_name: Text, deliveries: Int, returns: Int, left_out: Int }
 
+// Who undid an import, and how much that took.
+pub data Undo { confirmed: Stamp, deliveries: Int, returns: Int }
+
 // When a trial's customer is next to be emailed.
 pub data Reminder { at: Moment }
 
@@ -105,6 +108,9 @@ pub type State {
 
   // By an id that sorts after those of earlier imports.
   pub imports: store.Table<Text, Import> = store.Table(),
+
+  // By the import's id.
+  pub undos: store.Table<Text, Undo> = store.Table(),
 }
 
 pub State is store.Tables
@@ -193,6 +199,7 @@ pub State is saved_state.Stored {
       reminders: _,
       removals: _,
       imports: _,
+      undos: _,
     } = after
 
     zone_is_by_settings = tx.keeps_rule(

@@ -82,7 +82,10 @@ pub fn trials_stay(before: State, after: State, tx: Tx) -> Bool {
     is_same = now?.delivered_on == saved.delivered_on and now?.model_id == saved.model_id
     night = after.today(tx.now).day_number() - saved.delivered_on.day_number()
     is_early = night < 7 or tx.now < saved.recorded.at + 24h
-    is_same or (is_early and saved.returned is none and is_unanswered(after, id))
+
+    // An undo takes back its import's return, and removes the delivery, in one change.
+    has_no_return = saved.returned is none or (now is none and is_undo(before, after))
+    is_same or (is_early and has_no_return and is_unanswered(after, id))
   })
 }
 
@@ -260,3 +263,7 @@ pub fn imported_lines_say_so(before: State, after: State) -> Bool {
     })
   })
 }
+
+// ## Undoing an import
+
+fn is_undo(before: State, after: State) -> Bool { after.undos.size() > before.undos.size() }

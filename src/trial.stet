@@ -42,7 +42,13 @@ pub type Event =
 
 // A stamp alone may not tell two imports apart. A line that was imported before there were undos
 // has no `import_id`.
-pub data Entry { stamp: Stamp, event: Event, is_imported: Bool = false, import_id: Text? = none }
+pub data Entry {
+  stamp: Stamp,
+  event: Event,
+  is_imported: Bool = false,
+  import_id: Text? = none,
+  is_by_undo: Bool = false,
+}
 
 pub data Trial {
   order: OrderNumber,

@@ -1,13 +1,19 @@
 import calls
 import extra/data_table { Query }
-import server/scenarios { TestClient, anonymous, wait }
+import server/scenarios { TestClient, anonymous, checkpoint, wait }
+import ../share/counting { Tally }
 import ./account { joined, signed_in }
 import ./corrections { correct_with }
-import ./deliveries { seen_now }
+import ./deliveries { Delivery, day, delivery_to, seen_now }
+import ./delivery_list
 import ./import_file { file_of, week }
 import ./import_list
-import ./imports { id_of_order, import_text, open_with_sam, type_in_1004 }
+import ./imports {
+  entries, id_of_order, import_text, open_with_sam, page_of_order, preview_of, type_in_1004,
+}
 import ./main { play }
+import ./removals
+import ./results
 import ./returns { send_back }
 import ./survey { rate }
 
@@ -19,6 +25,22 @@ pub fn imported(staff: TestClient, text: Str) -> Text {
 
 pub fn question_about(staff: TestClient, import_id: Str) -> Question {
   staff.send(Server.undos.question(import_id))
+}
+
+pub fn undoing(staff: TestClient, import_id: Str) -> calls.ExportCall<()> {
+  Server.undos.confirm(import_id, question_about(staff, import_id).fingerprint)
+}
+
+pub fn undo(staff: TestClient, import_id: Str) { staff.send(undoing(staff, import_id)) }
+
+pub fn orders(staff: TestClient) -> List<Text> {
+  staff.send(Server.delivery_list.page(Query {})).rows.map(row => row.order).sorted()
+}
+
+// For each import, latest first, who undid it and the deliveries and returns that took, or "".
+pub fn undone(staff: TestClient) -> List<Text> {
+  staff.send(Server.import_list.page(Query {})).rows
+    .map(row => row.undo.map(it => "{it.by} {it.deliveries} {it.returns}") else "")
 }
 
 // The deliveries and returns that would go, and then those that would be kept.
@@ -35,7 +57,7 @@ fn take_back_on(staff: TestClient, order: Str) {
   staff.send(Server.returns.take_back(seen_now(staff, id_of_order(staff, order))))
 }
 
-test "the question has the file's name, and counts what's left of its import" with scenarios {
+test "an undo takes what's left of its import, even if that was corrected" with scenarios {
   play(() => {
     (sam, admin, cloud) = open_with_sam()
     id = imported(sam, week)
@@ -47,6 +69,8 @@ test "the question has the file's name, and counts what's left of its import" wi
     remove_order(sam, "1004")
     _ = type_in_1004(sam, cloud)
     expect numbers(sam, id) == ((3, 1), (0, 0))
+    undo(sam, id)
+    expect orders(sam) == ["1004"] and undone(sam) == ["sam 3 1"]
   })
 }
 
@@ -62,6 +86,9 @@ test "a return that was recorded again isn't the import's, and keeps its deliver
     }
 
     expect numbers(sam, id) == ((3, 1), (1, 0))
+    cys = page_of_order(sam, "1003")
+    undo(sam, id)
+    expect orders(sam) == ["1003"] and page_of_order(sam, "1003") == cys
   })
 }
 
@@ -87,7 +114,7 @@ test "an answer keeps a delivery, and so does a day once its questionnaire has o
   })
 }
 
-test "only staff can see the question" with scenarios {
+test "only staff can see the question, or undo an import" with scenarios {
   play(() => {
     (sam, _, _) = open_with_sam()
     id = imported(sam, week)
@@ -96,8 +123,93 @@ test "only staff can see the question" with scenarios {
       (anonymous(), calls.CallErrorKind.signed_out),
     ] {
       expect question_about(outsider, id) fails e and e.kind == kind
+      expect outsider.send(undoing(sam, id)) fails e and e.kind == kind
     }
 
+    expect orders(sam).size == 4 and undone(sam) == [""]
     expect question_about(sam, "a-guess") fails e and e.kind is :not_found
+  })
+}
+
+test "what's undone is in no count, is listed as removed, and gets no more mail" with scenarios {
+  play(() => {
+    (sam, _, _) = open_with_sam()
+    id = imported(sam, week)
+    wait(10m)
+    since = checkpoint()
+    undo(sam, id)
+    expect orders(sam).is_empty() and entries(sam) == [(4, 2, 0)] and undone(sam) == ["sam 4 2"]
+    for stage in sam.send(Server.results.overview(false))[0].by_stage {
+      expect stage.tally == Tally {} and stage.to_come == 0
+    }
+
+    removed = sam.send(Server.removals.page(Query {})).rows
+    expect removed.map(it => "{it.order} {it.by} {it.had_return}").sorted()
+      == ["1001 sam false", "1002 sam true", "1003 sam true", "1004 sam false"]
+    wait(24h * 100)
+    expect since.outgoing_calls("MAIL").is_empty()
+  })
+}
+
+test "if an import only added a return, its delivery stays" with scenarios {
+  play(() => {
+    (sam, admin, cloud) = open_with_sam()
+    typed = Delivery { ..delivery_to("ann", cloud, "2027-02-22"), name: "Ann Lee", order: "1001" }
+    _ = admin.send(Server.deliveries.record(typed))
+    undo(admin, imported(sam, week.replace("2027-02-22,,", "2027-02-22,2027-02-28,")))
+    expect entries(sam) == [(3, 3, 0)] and undone(sam) == ["Admin 3 3"] and orders(sam) == ["1001"]
+
+    anns = page_of_order(sam, "1001")
+    expect anns.shown.returned is none and anns.course.steps[0].reached is :due
+    expect anns.history.map(it => (copy it.by, it.event, it.is_imported, it.is_by_undo)) == [
+      ("Admin", :delivered, false, false),
+      ("sam", :returned(day("2027-02-28")), true, false),
+      ("Admin", :return_taken_back, false, true),
+    ]
+  })
+}
+
+// The ticket's more.csv.
+pub fn more() -> Text { file_of(["2000,Eve,eve@example.com,Cloud,2027-02-28,,"]) }
+
+test "an undo leaves other imports alone, and happens once, though its file can be imported again"
+    with scenarios {
+  play(() => {
+    (sam, _, _) = open_with_sam()
+    (id, _) = (imported(sam, week), imported(sam, more()))
+    (eves, request) = (page_of_order(sam, "2000"), undoing(sam, id))
+    sam.send(request)
+    expect orders(sam) == ["2000"] and page_of_order(sam, "2000") == eves
+    expect preview_of(sam, week).counts.new_deliveries == 4
+    import_text(sam, week)
+
+    expect question_about(sam, id) fails e and e.message == "That import has already been undone."
+    expect sam.send(request) fails e and e.message == "That import has already been undone."
+    expect orders(sam).size == 5 and undone(sam) == ["", "", "sam 4 2"]
+  })
+}
+
+test "if there's nothing to undo, nothing is saved" with scenarios {
+  play(() => {
+    (sam, _, _) = open_with_sam()
+    id = imported(sam, more())
+    remove_order(sam, "2000")
+    expect numbers(sam, id) == ((0, 0), (0, 0))
+    expect undo(sam, id) fails e and e.message == "There's nothing to undo."
+    expect undone(sam) == [""]
+  })
+}
+
+test "an undo doesn't take out an unhappy answer or a day-old return" with scenarios {
+  play(() => {
+    (sam, _, _) = open_with_sam()
+    id = imported(sam, week)
+    joined("ann").send(rate(id_of_order(sam, "1001"), :week, :very_unhappy))
+    wait(24h)
+    kept: List<Text> = ["1001", "1002", "1003"]
+    pages = kept.map(order => page_of_order(sam, order))
+    undo(sam, id)
+    expect orders(sam) == kept and kept.map(order => page_of_order(sam, order)) == pages
+    expect undone(sam) == ["sam 1 0"]
   })
 }
