@@ -357,6 +357,30 @@ pub State is saved_state.Stored {
       state_rules.imported_lines_say_so(before, after),
     )
     proved require imported_lines_say_so
+
+    undos_are_final = tx.keeps_rule(
+      "only staff undo an import, once, in their own name and for good",
+      state_rules.undos_are_final(before, after, tx),
+    )
+    proved require undos_are_final
+
+    undos_add_up = tx.keeps_rule(
+      "an undo is listed alone, with the numbers that it took",
+      state_rules.undos_add_up(before, after),
+    )
+    proved require undos_add_up
+
+    undos_keep_to_their_import = tx.keeps_rule(
+      "an undo only takes back and removes what its import recorded",
+      state_rules.undos_keep_to_their_import(before, after),
+    )
+    proved require undos_keep_to_their_import
+
+    undone_lines_say_so = tx.keeps_rule(
+      "a history's line says whether it came from an undo",
+      state_rules.undone_lines_say_so(before, after),
+    )
+    proved require undone_lines_say_so
   }
 
   // The results go model by model, so a trial without one would drop out of them.

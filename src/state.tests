@@ -4,6 +4,8 @@
 import email { Email }
 import ../share/questions { Answer, Rating }
 import ../share/stages { Stage }
+import ./corrections
+import ./returns
 import ./trial { Contact, Entry, Event, Return, Stamp }
 
 fn day(text: Str) -> Date { Date.parse(text) else panic("not a date") }
@@ -528,4 +530,120 @@ test "a history's line says whether it came from an import, and which" {
   }
 
   expect broken_by_import(before, db => db.imports.remove("1")).contains("came from an import")
+}
+
+// As March 2 began, Sam's import "1" recorded a return for Ann, and Bo's delivery with its return.
+// Cy's delivery and return are from import "0", which has the same stamp.
+fn state_after_imports() -> State {
+  var db = sample_state()
+  (today, stamp) = ("2027-03-02", stamp_on("2027-03-02"))
+  for id in ["0", "1"] { db.imports.insert(id, sams_import()) }
+  record_return(edit db, today, today)
+  _ = db.trials.update("1", it => mark_last_line(edit it, true, "1"))
+  for (id, name, import_id) in [("2", "bo", "1"), ("3", "cy", "0")] {
+    var saved = trial_for(name, today)
+    mark_last_line(edit saved, true, import_id)
+    saved.returned = Return { day: day(today), reason: :pain, recorded: stamp }
+    saved.note(stamp, :returned(day(today)), import_id: import_id)
+    db.trials.insert(id, saved)
+  }
+
+  db
+}
+
+fn sams_undo(on: Str = "2027-03-02") -> Undo {
+  Undo { confirmed: stamp_on(on), deliveries: 1, returns: 2 }
+}
+
+// Returns the rule that's broken if Sam undoes import "1", and makes this edit in the same change.
+fn broken_by_undo(before: State, make_edit: fn(edit State), on: Str = "2027-03-02") -> Text {
+  broken_rule_in(before, "sam", on, db => {
+    returns.erase(edit db, "1", stamp_on(on), is_by_undo: true)
+    corrections.erase(edit db, "2", stamp_on(on))
+    db.undos.put("1", sams_undo(on: on))
+    make_edit(edit db)
+  })
+}
+
+test "only staff undo an import, once, in their own name and for good" {
+  var before = state_after_imports()
+  (right, today) = (sams_undo(), "2027-03-02")
+  expect broken_by_undo(before, _ => {}) == ""
+  forged = each(Stamp { ..right.confirmed, by: "bo" }, stamp_on("2027-03-01"))
+  expect broken_by_undo(before, db => db.undos.put("1", Undo { ..right, confirmed: forged }))
+    .contains("own name")
+  expect broken_by_undo(before, db => db.undos.put("gone", right)).contains("undo an import")
+  bos = Undo { ..right, confirmed: Stamp { ..right.confirmed, by: "bo" } }
+  expect broken_rule_in(before, "bo", today, db => db.undos.put("1", bos))
+    .contains("only staff undo")
+
+  before.undos.insert("1", bos)
+  expect broken_rule_in(before, "sam", today, db => db.undos.put("1", right)).contains("for good")
+  expect broken_rule_in(before, "sam", today, db => db.undos.remove("1")).contains("for good")
+}
+
+test "an undo is listed alone, with the numbers that it took" {
+  (before, right) = (state_after_imports(), sams_undo())
+  wrong = each(Undo { ..right, deliveries: 2 }, Undo { ..right, returns: 1 })
+  expect broken_by_undo(before, db => db.undos.put("1", wrong)).contains("listed alone")
+  expect broken_by_undo(before, db => db.undos.put("0", right)).contains("listed alone")
+  empty = Undo { ..right, deliveries: 0, returns: 0 }
+  expect broken_rule_in(before, "sam", "2027-03-02", db => db.undos.put("1", empty))
+    .contains("listed alone")
+}
+
+type Overreach = others_return | others_delivery | typed_delivery | correction | new_delivery
+
+test "an undo only takes back and removes what its import recorded" {
+  (stamp, overreach) = (stamp_on("2027-03-02"), Overreach.all[each(0..Overreach.all.size)])
+  broken = broken_by_undo(state_after_imports(), db => {
+    match overreach {
+      :others_return => returns.erase(edit db, "3", stamp, is_by_undo: true)
+      :others_delivery => corrections.erase(edit db, "3", stamp)
+      :typed_delivery => corrections.erase(edit db, "1", stamp)
+      :correction => {
+        _ = db.trials.update("1", it => it.note(stamp, alter(edit it, "order")))
+      }
+      :new_delivery => db.trials.insert("4", trial_for("di", "2027-03-02"))
+    }
+
+    returns_left = db.trials.all().values().count(it => it.returned is not none)
+    db.undos.put("1", Undo {
+      confirmed: stamp,
+      deliveries: 3 - db.trials.size(),
+      returns: 3 - returns_left,
+    })
+  })
+
+  expect broken.contains("what its import recorded")
+}
+
+test "only an undo removes a delivery with its return, which has to be its import's and fresh" {
+  var before = state_after_imports()
+  expect broken_by_undo(before, db => db.undos.remove("1")).contains("under way")
+  expect broken_by_undo(before, _ => {}, on: "2027-03-03").contains("24 hours old")
+
+  _ = before.trials.update("2", it => it.note(stamp_on("2027-03-02"), :returned(day("2027-03-02"))))
+  expect broken_by_undo(before, _ => {}).contains("what its import recorded")
+}
+
+test "an undo can't remove a delivery that has an answer" {
+  var before = state_after_imports()
+  force_answer(edit before, :week)
+  before.answers.put(("2", 0), before.answers.get(("1", 0)) else never)
+  expect broken_by_undo(before, _ => {}).contains("under way")
+}
+
+test "a history's line says whether it came from an undo" {
+  (before, today) = (state_after_imports(), "2027-03-02")
+  expect broken_by_undo(before, db => {
+    _ = db.trials.update("1", it => { it.history[2].is_by_undo = false })
+  }).contains("came from an undo")
+
+  expect broken_rule_in(
+    before,
+    "sam",
+    today,
+    db => returns.erase(edit db, "1", stamp_on(today), is_by_undo: true),
+  ).contains("came from an undo")
 }

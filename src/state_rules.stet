@@ -3,7 +3,7 @@
 import server/saved_state { Tx }
 import ./roles { Role }
 import ./state { State }
-import ./trial { Event, Stamp, Trial }
+import ./trial { Entry, Event, Stamp, Trial }
 
 fn is_staff(tx: Tx) -> Bool { tx.role >= Role.staff.rank() }
 
@@ -267,3 +267,57 @@ pub fn imported_lines_say_so(before: State, after: State) -> Bool {
 // ## Undoing an import
 
 fn is_undo(before: State, after: State) -> Bool { after.undos.size() > before.undos.size() }
+
+// An undo has its import's id for a key, so there can't be two.
+pub fn undos_are_final(before: State, after: State, tx: Tx) -> Bool {
+  after.undos.all_changes(before.undos, (id, was, now) => {
+    was is none
+      and before.imports.has(id)
+      and is_staff(tx)
+      and now?.confirmed == Stamp { by: tx.user_id, at: tx.now }
+  })
+}
+
+pub fn undos_add_up(before: State, after: State) -> Bool {
+  after.undos.all_changes(before.undos, (_, _, now) => {
+    now is some(undo)
+      and after.undos.size() == before.undos.size() + 1
+      and undo.deliveries == before.trials.size() - after.trials.size()
+      and undo.returns == -after.trials.total_change(before.trials, returns_on)
+      and (undo.deliveries > 0 or undo.returns > 0)
+  })
+}
+
+// Other rules keep what's answered or settled, and the lines of a history.
+pub fn undos_keep_to_their_import(before: State, after: State) -> Bool {
+  after.undos.all_changes(before.undos, (id, _, _) => {
+    confirmed = before.imports.get(id)?.confirmed else return false
+    after.trials.all_changes(before.trials, (_, was, now) => {
+      saved = was else return false
+      return_line = saved.history.last_where(it => it.event is :returned(_))
+      has_own_return = saved.returned is not none and is_from(return_line, id, confirmed)
+      match now {
+        some(changed) => has_own_return
+          and changed == Trial { ..saved, returned: none, history: changed.history }
+        none => is_from(saved.history.first(), id, confirmed)
+          and (saved.returned is none or has_own_return)
+      }
+    })
+  })
+}
+
+// A line that was imported before there were undos has only its stamp to go by.
+fn is_from(line: Entry?, import_id: Text, confirmed: Stamp) -> Bool {
+  line is some(it)
+    and (it.import_id == import_id
+      or (it.import_id is none and it.is_imported and it.stamp == confirmed))
+}
+
+pub fn undone_lines_say_so(before: State, after: State) -> Bool {
+  after.trials.all_changes(before.trials, (_, was, now) => {
+    changed = now else return true
+    kept = was?.history.size else 0
+    changed.history.size <= kept
+      or changed.history[kept..].all(it => it.is_by_undo == is_undo(before, after))
+  })
+}
