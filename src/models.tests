@@ -117,6 +117,10 @@ test "a long name wraps wherever it's shown" with scenarios, test_tabs {
     expect_to_fit(tab, "saved as \"{name}\"")
     tab.click("Import")
     expect_to_fit(tab, "{name}.csv")
+    tab.click("Undo {name}.csv")
+    expect_to_fit(tab, "import of {name}.csv")
+    tab.click("Undo the import")
+    expect_to_fit(tab, "Took 0 deliveries and 1 return")
 
     tab.visit("/models")
     tab.type("New model", name)

@@ -78,6 +78,7 @@ view History(lines: List<HistoryLine>) {
           <div>
             <span>
               {describe(line.event)} if line.is_imported { ", from an import" }
+              if line.is_by_undo { ", by undoing an import" }
             </span>
             <small>"{line.by} ({line.address}), {locale.date_time(line.at)}"</small>
           </div>

@@ -1,8 +1,9 @@
 // The staff's table of imports.
 import locale
 import extra/data_table { Query }
-import ../../src/import_list { ImportRow }
+import ../../src/import_list { ImportRow, ShownUndo }
 import ./layout { Shell }
+import ./undo_question
 
 fn columns() -> List<data_table.Column> {
   [
@@ -12,6 +13,7 @@ fn columns() -> List<data_table.Column> {
     data_table.column("deliveries", "Deliveries", sortable: false, numeric: true),
     data_table.column("returns", "Returns", sortable: false, numeric: true),
     data_table.column("left_out", "Rows left out", sortable: false, numeric: true),
+    data_table.column("undo", "Undone", sortable: false, cell_class: "wrapping"),
   ]
 }
 
@@ -31,18 +33,24 @@ view ImportListScreen(
     on.query: (@page, @page_size) = (value.page, value.page_size),
   )
 
+  action undo(import_id: Text) {
+    skip if running
+
+    await undo_question.ask_and_undo(import_id)
+  }
+
   <title>"Imports"</title>
   <hgroup>
     <h1>"Imports"</h1>
-    <p>"The latest is first, and nobody can change this list. The files aren't kept."</p>
+    <p>"The latest is first, and an entry stays even if it's undone. The files aren't kept."</p>
   </hgroup>
   <data_table.Table table={@table} label="Imports" empty="Nothing has been imported yet.">
-    view cell(row, field) { <Cell row={row} field={field}/> }
+    view cell(row, field) { <Cell row={row} field={field} on.undo={undo(row.id)}/> }
   </data_table.Table>
   <data_table.Footer table={@table}/>
 }
 
-view Cell(row: ImportRow, field: Str) {
+view Cell(row: ImportRow, field: Str, on.undo) {
   match field {
     "file_name" => "{row.file_name}"
     "at" => "{locale.date_time(row.at)}"
@@ -51,6 +59,20 @@ view Cell(row: ImportRow, field: Str) {
     </div>
     "deliveries" => "{row.deliveries.with_commas()}"
     "returns" => "{row.returns.with_commas()}"
-    else => "{row.left_out.with_commas()}"
+    "left_out" => "{row.left_out.with_commas()}"
+    else => if row.undo is some(undo) {
+      <Undone undo={undo}/>
+    } else {
+      <button class="small" aria-label="Undo {row.file_name}" on.click={on.undo()}>"Undo"</button>
+    }
   }
+}
+
+view Undone(undo: ShownUndo) {
+  <div class="two-lines undone">
+    <span>
+      "Took {undo.deliveries.with_noun("delivery", "deliveries")} and {undo.returns.with_noun("return", "returns")}"
+    </span>
+    <small class="muted">"{undo.by} ({undo.address}), {locale.date_time(undo.at)}"</small>
+  </div>
 }
