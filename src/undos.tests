@@ -1,10 +1,11 @@
 import calls
+import tasks
 import extra/data_table { Query }
 import server/scenarios { TestClient, anonymous, checkpoint, wait }
 import ../share/counting { Tally }
 import ./account { joined, signed_in }
 import ./corrections { correct_with }
-import ./deliveries { Delivery, day, delivery_to, seen_now }
+import ./deliveries { Delivery, day, deliver, delivery_to, seen_now }
 import ./delivery_list
 import ./import_file { file_of, week }
 import ./import_list
@@ -211,5 +212,121 @@ test "an undo doesn't take out an unhappy answer or a day-old return" with scena
     undo(sam, id)
     expect orders(sam) == kept and kept.map(order => page_of_order(sam, order)) == pages
     expect undone(sam) == ["sam 1 0"]
+  })
+}
+
+// ## Between the question and its answer
+
+table Meanwhile          | stops_it: Bool {
+  order_corrected        | false
+  other_order_typed      | false
+  other_file_imported    | false
+  kept_one_removed       | false
+  one_midnight           | false
+  one_day                | true
+  removed                | true
+  removed_and_typed      | true
+  answered               | true
+  returned               | true
+  return_taken_back      | true
+  kept_one_freed         | true
+  other_one_kept_instead | true
+}
+
+test "an undo is stopped by just the changes that bear on what it does" with scenarios {
+  set_time_limit(2m)
+  play(() => {
+    ((sam, admin, cloud), change) = (open_with_sam(), Meanwhile.all[each(0..Meanwhile.all.size)])
+    id = imported(sam, week + "1005,Ed,ed@example.com,Cloud,2027-02-28,,")
+    anns = id_of_order(sam, "1001")
+    send_back(sam, id_of_order(sam, "1005"), "2027-03-01")
+    request = undoing(sam, id)
+    match change {
+      :order_corrected => correct_with(admin, anns, it => { it.order = "1042" })
+      :other_order_typed => { _ = deliver(admin, "fi", cloud, "2027-02-28") }
+      :other_file_imported => import_text(admin, more())
+      :kept_one_removed => {
+        take_back_on(admin, "1005")
+        remove_order(admin, "1005")
+      }
+      :one_midnight => wait(23h)
+      :one_day => wait(24h)
+      :removed => remove_order(admin, "1004")
+      :removed_and_typed => {
+        remove_order(admin, "1004")
+        _ = type_in_1004(admin, cloud)
+      }
+      :answered => joined("ann").send(rate(anns, :week, :very_unhappy))
+      :returned => send_back(admin, anns, "2027-03-01")
+      :return_taken_back => take_back_on(admin, "1003")
+      :kept_one_freed => take_back_on(admin, "1005")
+      :other_one_kept_instead => {
+        take_back_on(admin, "1005")
+        send_back(admin, anns, "2027-03-01")
+        expect numbers(sam, id) == ((4, 2), (1, 0))
+      }
+    }
+
+    if change.stops_it {
+      pages = orders(sam).map(order => page_of_order(sam, order))
+      expect sam.send(request) fails e and e.code == "stale_question"
+      expect orders(sam).map(order => page_of_order(sam, order)) == pages and undone(sam) == [""]
+    } else {
+      sam.send(request)
+      expect undone(sam).last() == "sam 4 2"
+    }
+  })
+}
+
+test "one import's question doesn't undo another" with scenarios {
+  play(() => {
+    (sam, _, _) = open_with_sam()
+    (first, second) = (imported(sam, more()), imported(sam, more().replace("2000", "2001")))
+    expect sam.send(Server.undos.confirm(second, question_about(sam, first).fingerprint)) fails e
+      and e.code == "stale_question"
+  })
+}
+
+test "two people confirm the same undo at once, and one of them undoes it" with scenarios {
+  play(() => {
+    (sam, admin, _) = open_with_sam()
+    (id, staff) = (imported(sam, week), [copy sam, admin])
+    requests = staff.map(person => undoing(person, id))
+    statuses =
+      simulate(only: [], () => tasks.map_index(2, i => staff[i].post_call(requests[i]).status()))
+    expect statuses.sorted() == [200, 400] and orders(sam).is_empty()
+    expect undone(sam) == [if statuses[0] == 200 { "sam 4 2" } else { "Admin 4 2" }]
+  })
+}
+
+test "if a customer answers just as their delivery is undone, only one of the two is saved"
+    with scenarios {
+  play(() => {
+    ((sam, _, _), ann) = (open_with_sam(), joined("ann"))
+    request = undoing(sam, imported(sam, week))
+    (people, requests) =
+      ([copy sam, ann], [request, rate(id_of_order(sam, "1001"), :week, :very_unhappy)])
+    statuses =
+      simulate(only: [], () => tasks.map_index(2, i => people[i].post_call(requests[i]).status()))
+    saved = (orders(sam).size, undone(sam)[0])
+    expect (statuses == [200, 404] and saved == (0, "sam 4 2"))
+      or (statuses == [400, 200] and saved == (4, ""))
+  })
+}
+
+test "whatever fails, an undo takes all that it showed and is listed, or does nothing"
+    with scenarios {
+  set_time_limit(5m)
+  play(() => {
+    (sam, _, _) = open_with_sam()
+    (request, same_call) =
+      (undoing(sam, imported(sam, week)), sam.with_header("idempotency-key", "k1"))
+    is_acknowledged = simulate(() => same_call.post_call(request).end is :status(200))
+    saved = (orders(sam).size, sam.send(Server.removals.page(Query {})).rows.size, undone(sam)[0])
+    expect saved == (0, 4, "sam 4 2") or (saved == (4, 0, "") and not is_acknowledged)
+
+    // The page sends it again if it had no reply.
+    same_call.send(request)
+    expect orders(sam).is_empty() and undone(sam) == ["sam 4 2"]
   })
 }
