@@ -12,6 +12,7 @@ import ./main { play }
 import ./people { id_of, invited }
 import ./returns { send_back }
 import ./survey { rate }
+import ./undos { imported, undo }
 import ./models { ListedModel }
 import ./reset
 import ./model_report
@@ -153,10 +154,11 @@ fn set_up_users(name: Str) -> Customer {
 }
 
 // The request search does without this, since it can't replay a preview's fingerprint. Generated
-// imports are in routes.tests.
+// imports and undos are in routes.tests.
 fn set_up_with_import(name: Str) -> Customer {
   users = set_up_users(name)
   line = "{name}-D,{name},{name}@example.com,Model {name.size},2027-02-28,2027-03-01,"
+  undo(users.staff[1], imported(users.staff[1], file_of([line])))
   import_text(users.staff[1], file_of([line]))
   users
 }

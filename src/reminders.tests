@@ -10,6 +10,7 @@ import ./people { id_of, unhappy_ann }
 import ./results
 import ./returns { send_back }
 import ./survey { rate }
+import ./undos { imported, undo }
 
 fn letters_to(name: Str, since: Checkpoint) -> List<Text> {
   since.outgoing_calls("MAIL {name}@example.com").map(call => call.body)
@@ -173,6 +174,7 @@ type Mishap =
   | return_or_take_back
   | import_with_return
   | import_without_return
+  | undo_import
   | new_address
   | disable_or_enable
   | withdraw
@@ -189,7 +191,9 @@ type Mailing {
   hour: Int = 9,
   moves: Int = 0,
   imports: Int = 0,
+  last_import: (Text, Int)? = none,  // its id and its hour, until it's undone
   returned_at_hour: Int? = none,
+  returned_by_import: Text? = none,
   account_id: Text? = none,
   is_disabled: Bool = false,
 }
@@ -221,21 +225,31 @@ fn Mailing.toggle_return(edit self) {
 
   if @hour - recorded_at < 24 {
     admin.send(Server.returns.take_back(seen_now(admin, @id)))
-    @returned_at_hour = none
+    (@returned_at_hour, @returned_by_import) = (none, none)
   }
 }
 
 // The file still has the first address. Its other row is new, so that it can be confirmed.
 fn Mailing.import_again(edit self, has_return: Bool) {
   @imports += 1
-  import_text(
+  id = imported(
     signed_in("admin"),
     file_of([
       "N-c0,c0,c0@example.com,Cloud,2027-02-22,{if has_return { "2027-03-01" } else { "" }},",
       "{@imports},Old,old@example.com,Cloud,2026-01-01,,",
     ]),
   )
-  if has_return and @returned_at_hour is none { @returned_at_hour = @hour }
+  @last_import = (id, @hour)
+  if has_return and @returned_at_hour is none {
+    (@returned_at_hour, @returned_by_import) = (@hour, id)
+  }
+}
+
+fn Mailing.undo_last_import(edit self) {
+  (id, hour) = @last_import.take() else return
+  if @hour - hour >= 24 { return }
+  undo(signed_in("admin"), id)
+  if @returned_by_import == id { (@returned_at_hour, @returned_by_import) = (none, none) }
 }
 
 // An invitation gives the customer an account, even while no mail can be sent.
@@ -265,6 +279,7 @@ fn Mailing.suffer(edit self, mishap: Mishap) {
     :return_or_take_back => @toggle_return()
     :import_with_return => @import_again(has_return: true)
     :import_without_return => @import_again(has_return: false)
+    :undo_import => @undo_last_import()
     :new_address => {
       @moves += 1
       reassign(signed_in("admin"), @id, @customer())
@@ -313,4 +328,23 @@ test "whatever happens while a customer is disabled, their mail waits for them" 
   set_time_limit(5m)
   mishap = Mishap.all[each(0..Mishap.all.size)]
   expect_one_mail_despite([:disable_or_enable, :four_days, mishap, :half_a_day])
+}
+
+test "a mail that an imported return held back goes once, if that import is undone" with scenarios {
+  set_time_limit(5m)
+  mishap = Mishap.all[each(0..Mishap.all.size)]
+  expect_one_mail_despite([:import_with_return, :half_a_day, mishap, :undo_import])
+}
+
+test "a mail that's waiting for the relay doesn't go once its import is undone" with scenarios {
+  play(() => {
+    ((admin, _), since) = (open_shop(), checkpoint())
+    set_peer("smtp", :down)
+    id = imported(admin, file_of(["1,Ann,ann@example.com,Cloud,2027-02-22,,"]))
+    wait(1m)
+    undo(admin, id)
+    set_peer("smtp", :ok)
+    wait(24h * 120)
+    expect letters_to("ann", since).is_empty()
+  })
 }

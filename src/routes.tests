@@ -13,12 +13,14 @@ import ./deliveries { Delivery, delivery_to, seen_now }
 import ./delivery_list
 import ./import_file { file_of }
 import ./import_plan { Counts }
-import ./imports { entries, import_text, preview_of }
+import ./imports { entries, preview_of }
 import ./main { play }
 import ./people { id_of }
 import ./removals
 import ./returns { send_back }
 import ./survey { rate }
+import ./undo_plan { Amounts }
+import ./undos { imported, question_about, undo, undone }
 
 // The admin has a mattress too.
 type Person = ann | bo | admin
@@ -51,7 +53,7 @@ type Slip = no_slip | other_model | unknown_model | reason_given
 
 type Lines = List<Line> where it.size <= 3
 
-// Each u8 picks one of the trials.
+// Each u8 picks one of the trials, or one of the imports.
 type Action =
   | deliver(Person, is_cloud: Bool, Age)
   | answer_what_is_due(u8, Rating)
@@ -63,6 +65,7 @@ type Action =
   | change_customer(u8, Person)
   | remove(u8)
   | import_lines(Lines)
+  | undo_import(u8)
   | set_disabled(Person, Bool)
   | pause(Pause)
   | crash
@@ -70,7 +73,7 @@ type Action =
 type Actions = List<Action> where it.size <= 24
 
 // Days and hours are counted from midnight on the scene's first day.
-data PlainReturn { day: Int, recorded_hour: Int }
+data PlainReturn { day: Int, recorded_hour: Int, import_id: Text? = none }
 
 data PlainTrial {
   id: Text,
@@ -79,11 +82,15 @@ data PlainTrial {
   is_cloud: Bool,
   day: Int,
   recorded_hour: Int,
+  import_id: Text? = none,
   returned: PlainReturn? = none,
   had_return: Bool = false,
   ratings: List<Rating?> = [none, none, none],
   disablings: List<Bool> = [],  // false where its customer was enabled
 }
+
+// `numbers` has the deliveries, the returns and the rows left out.
+data PlainImport { id: Text, numbers: (Int, Int, Int), undone: Text = "" }
 
 const windows: [(Int, Int)] = [(7, 13), (30, 43), (90, 100)]
 
@@ -95,7 +102,7 @@ type Shop {
   orders: Int = 0,
   trials: List<PlainTrial> = [],
   removed: List<PlainTrial> = [],
-  imports: List<(Int, Int, Int)> = [],              // deliveries, returns and rows left out
+  imports: List<PlainImport> = [],
   is_disabled: List<Bool> = [false, false, false],  // by Person
 }
 
@@ -214,7 +221,12 @@ fn Shop.act_on(edit self, at: Int, action: Action) {
         @trials[at].customer = person
       }
     }
-    :deliver(_, _, _) | :import_lines(_) | :set_disabled(_, _) | :pause(_) | :crash => never
+    :deliver(_, _, _)
+      | :import_lines(_)
+      | :undo_import(_)
+      | :set_disabled(_, _)
+      | :pause(_)
+      | :crash => never
     :remove(_) => {
       removing = Server.corrections.remove(seen_now(staff, id))
       if attempt(@may_undo(plain), () => staff.send(removing)) { @removed.push(@trials.remove(at)) }
@@ -272,29 +284,61 @@ fn Shop.import_lines(edit self, lines: [Line]) {
     ((row, kind)) => kind is :problem and (row.return_day is not none or row.slip is :reason_given)
   )
   is_allowed = not loses_return and new_deliveries + new_returns > 0
-  if not attempt(is_allowed, () => import_text(staff, text)) { return }
+  var id = ""
+  if not attempt(is_allowed, () => { id = imported(staff, text) }) { return }
   recorded = judged.filter(it => it.1 is :new_delivery | :new_return)
-  for (row, _) in recorded { @take_in(row) }
-  @imports.push((new_deliveries, recorded.count(it => it.0.return_day is not none), problems))
+  for (row, _) in recorded { @take_in(row, id) }
+  numbers = (new_deliveries, recorded.count(it => it.0.return_day is not none), problems)
+  @imports.push(PlainImport { id, numbers })
 
   again = preview_of(staff, text).counts
   expect again.new_deliveries == 0 and again.new_returns == 0
 }
 
-fn Shop.take_in(edit self, row: PlainRow) {
+fn Shop.take_in(edit self, row: PlainRow, import_id: Text) {
   PlainRow { order, customer, day, return_day, slip } = row
   if @trials.all(it => it.order != order) {
     listed = @staff().send(Server.delivery_list.page(Query { page_size: 100 })).rows
     id = listed.first_where(it => it.order == "{order}")?.id else panic("it wasn't recorded")
     is_cloud = slip is not :other_model
-    @trials.push(PlainTrial { id, order, customer, is_cloud, day, recorded_hour: @hour })
+    @trials.push(PlainTrial { id, order, customer, is_cloud, day, recorded_hour: @hour, import_id })
   }
 
   for edit plain in @trials {
     if plain.order == order and return_day is some(asked_on) {
-      plain.returned = PlainReturn { day: asked_on, recorded_hour: @hour }
+      plain.returned = PlainReturn { day: asked_on, recorded_hour: @hour, import_id }
       plain.had_return = true
     }
+  }
+}
+
+fn Shop.undo_import(edit self, at: Int) {
+  (id, staff) = (copy @imports[at].id, @staff())
+  if @imports[at].undone != "" {
+    _ = attempt(false, () => undo(staff, id))
+    return
+  }
+
+  var returns = 0
+  for edit plain in @trials {
+    if plain.returned is some(back) and back.import_id == id and @hour - back.recorded_hour < 24 {
+      plain.returned = none
+      returns += 1
+    }
+  }
+
+  gone = @trials.filter(it => it.import_id == id and @may_undo(it))
+  @trials.retain(it => not gone.has(it))
+  @removed.extend(gone)
+  asked = question_about(staff, id)
+  expect asked.undone == Amounts { deliveries: gone.size, returns }
+  expect asked.kept == Amounts {
+    deliveries: @trials.count(it => it.import_id == id),
+    returns: @trials.count(it => it.returned?.import_id == id),
+  }
+
+  if attempt(gone.size + returns > 0, () => undo(staff, id)) {
+    @imports[at].undone = "Admin {gone.size} {returns}"
   }
 }
 
@@ -316,6 +360,7 @@ fn Shop.act(edit self, action: Action) {
   match action {
     :deliver(customer, is_cloud, age) => @deliver(customer, is_cloud, age)
     :import_lines(lines) => @import_lines(lines)
+    :undo_import(pick) => if not @imports.is_empty() { @undo_import(Int(pick) % @imports.size) }
     :set_disabled(person, is_disabled) => @set_disabled(person, is_disabled)
     :pause(pause) => {
       wait(1h * pause.hours)
@@ -382,7 +427,7 @@ fn Shop.expect_same_disablings(self) {
 }
 
 fn Shop.expect_same_removals(self) {
-  rows = @staff().send(Server.removals.page(Query {})).rows
+  rows = @staff().send(Server.removals.page(Query { page_size: 100 })).rows
   expect rows.map(it => (copy it.id, it.model == "Cloud", it.delivered_on, it.had_return))
     == @removed.reversed().map(it => (copy it.id, it.is_cloud, date_of(it.day), it.had_return))
 }
@@ -400,7 +445,8 @@ fn compare(actions: [Action]) {
       for person in shop.enabled() { shop.expect_same_trials(person) }
       shop.expect_same_disablings()
       shop.expect_same_removals()
-      expect entries(shop.staff()) == shop.imports.reversed()
+      expect entries(shop.staff()) == shop.imports.reversed().map(it => it.numbers)
+      expect undone(shop.staff()) == shop.imports.reversed().map(it => it.undone)
     }
   })
 }
@@ -454,4 +500,29 @@ test "what's imported can be undone for 24 hours, and is answered for like the r
     :change_model(2),
     :answer_what_is_due(2, :very_unhappy),
   ])
+}
+
+type FewActions = List<Action> where it.size <= 6
+
+// Few generated lists have an import that's accepted, and then undo it.
+test "whatever happens after two imports, the server agrees with a plain list about undoing them" (
+  meanwhile: FewActions,
+  first: u8,
+) with scenarios {
+  set_time_limit(5m)
+  imports: List<Action> = [
+    :import_lines([
+      Line { order: 0, customer: :ann, age: :week_start },
+      Line { order: 1, customer: :bo, age: :today, returned: :today },
+      Line { order: 4, customer: :ann, age: :week_end, returned: :today },
+    ]),
+    :import_lines([
+      Line { order: 0, customer: :bo, age: :before_week },
+      Line { order: 1, customer: :ann, age: :month_start },
+      Line { order: 3, customer: :ann, age: :week_start, returned: :today },
+    ]),
+  ]
+
+  undos: List<Action> = [:undo_import(first), :undo_import(0), :undo_import(1)]
+  compare(imports + meanwhile + undos)
 }
