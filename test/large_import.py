@@ -1,5 +1,5 @@
 #!/usr/bin/env python3
-"""Imports the largest files on the built server, and kills it during some of the imports."""
+"""Imports and undoes the largest files on the built server, and kills it during some of each."""
 import contextlib
 import datetime
 import http.client
@@ -60,11 +60,31 @@ class Server:
     def confirm(self, text, shown):
         self.upload("imports/confirm", text, fingerprint=shown["fingerprint"])
 
+    def page(self, path):
+        return self.call(path, query={"search": "", "filter": "", "sort": "", "page": 1, "page_size": 25})
+
     def saved(self):
         """The number of deliveries, and each import's deliveries and returns."""
-        query = {"search": "", "filter": "", "sort": "", "page": 1, "page_size": 25}
-        entries = self.call("import_list/page", query=query)["rows"]
+        entries = self.page("import_list/page")["rows"]
         return self.call("models/list")[0]["deliveries"], [(it["deliveries"], it["returns"]) for it in entries]
+
+    def undone(self):
+        """The numbers of deliveries and of removed ones, and what the latest import's undo took, if any."""
+        undo = self.page("import_list/page")["rows"][0].get("undo")
+        took = undo and (undo["deliveries"], undo["returns"])
+        return self.saved()[0], self.page("removals/page")["total"], took
+
+    def kill_during(self, seconds, work):
+        """Starts the server again afterwards. Returns whether the work was acknowledged."""
+        is_acknowledged = False
+        killing = threading.Timer(seconds, self.kill)
+        killing.start()
+        with contextlib.suppress(OSError, http.client.HTTPException):
+            work()
+            is_acknowledged = True
+        killing.join()
+        self.start()
+        return is_acknowledged
 
 
 def timed(label, work):
@@ -119,19 +139,49 @@ def check_odd_files(server):
 def check_kills(server, day, import_seconds):
     for prefix, share in zip("BCDE", [0.3, 0.6, 0.9, 1.2]):
         text, (count, entries) = largest_file(prefix, day), server.saved()
-        shown, is_acknowledged = server.preview(text), False
-        killing = threading.Timer(import_seconds * share, server.kill)
-        killing.start()
-        with contextlib.suppress(OSError, http.client.HTTPException):
-            server.confirm(text, shown)
-            is_acknowledged = True
-        killing.join()
-        server.start()
+        shown = server.preview(text)
+        is_acknowledged = server.kill_during(import_seconds * share, lambda: server.confirm(text, shown))
 
         saved = server.saved()
         has_all = saved == (count + ROWS, [(ROWS, 0), *entries])
         assert has_all or (saved == (count, entries) and not is_acknowledged), saved
         print(f"killed at {share} of an import's time, it restarted with {'all' if has_all else 'none'}")
+
+
+def import_wrong_file(server, day):
+    """Imports new deliveries, of which a tenth have a return. Returns the call that undoes that."""
+    rows = (f"W{n},W,w{n}@example.com,Cloud,{day},{'' if n % 10 else day}," for n in range(ROWS))
+    text = "\n".join([HEADER, *rows])
+    server.confirm(text, server.preview(text))
+    import_id = server.page("import_list/page")["rows"][0]["id"]
+    asked, _ = timed("asking about an undo", lambda: server.call("undos/question", import_id=import_id))
+    assert asked["undone"] == {"deliveries": ROWS, "returns": ROWS // 10}, asked
+    return lambda: server.call("undos/confirm", import_id=import_id, fingerprint=asked["fingerprint"])
+
+
+def check_undos(server, day):
+    count, removed, _ = server.undone()
+    _, took = timed("undoing", import_wrong_file(server, day))
+    for share in [0.3, 0.6, 0.9, 1.2]:
+        removed += ROWS
+        assert server.undone() == (count, removed, (ROWS, ROWS // 10)), server.undone()
+        undo = import_wrong_file(server, day)
+        is_acknowledged = server.kill_during(took * share, undo)
+        has_all = server.undone() == (count + ROWS, removed, None) and not is_acknowledged
+        print(f"killed at {share} of an undo's time, it restarted with {'all' if has_all else 'none'}")
+        if has_all:
+            undo()
+    assert server.undone() == (count, removed + ROWS, (ROWS, ROWS // 10)), server.undone()
+
+
+def check_one_address(server):
+    first, second = (
+        "\n".join([HEADER, *(f"{prefix}{n},Inn,inn@example.com,Cloud,2020-01-01,," for n in range(ROWS))])
+        for prefix in "XY"
+    )
+    server.confirm(first, server.preview(first))
+    shown, _ = timed("previewing rows that are each like 10,000 others", lambda: server.preview(second))
+    assert [it["text"][:9] for it in shown["remarks"]] == ["Order X0 "] * ROWS
 
 
 server = Server()
@@ -144,5 +194,7 @@ try:
     seconds = check_the_largest(server, delivered_on)
     check_odd_files(server)
     check_kills(server, delivered_on, seconds)
+    check_undos(server, delivered_on)
+    check_one_address(server)
 finally:
     server.kill()
