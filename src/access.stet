@@ -126,6 +126,10 @@ fn rows_of_customer(db: State, key: Str) -> List<(Text, Trial)> {
   claim identical(result[..], trials_owned(db, key))
 
   rows = db.trials.all_with_key(it => it.customer, key).to_list()
+  prove every (id, _) in trials_owned(db, key) {
+    db.trials.rows_with(it => it.customer, key).has(id)
+  }
+
   proof same_members_sorted(rows, trials_owned(db, key), (a, b) => a.0 < b.0)
   rows
 }

@@ -107,7 +107,7 @@ pub fn customers_stay(before: State, after: State, tx: Tx) -> Bool {
   })
 }
 
-fn is_unanswered(db: State, id: Text) -> Bool {
+pub fn is_unanswered(db: State, id: Text) -> Bool {
   not (db.answers.has((id, 0)) or db.answers.has((id, 1)) or db.answers.has((id, 2)))
 }
 
@@ -294,8 +294,7 @@ pub fn undos_keep_to_their_import(before: State, after: State) -> Bool {
     confirmed = before.imports.get(id)?.confirmed else return false
     after.trials.all_changes(before.trials, (_, was, now) => {
       saved = was else return false
-      return_line = saved.history.last_where(it => it.event is :returned(_))
-      has_own_return = saved.returned is not none and is_from(return_line, id, confirmed)
+      has_own_return = has_return_from(saved, id, confirmed)
       match now {
         some(changed) => has_own_return
           and changed == Trial { ..saved, returned: none, history: changed.history }
@@ -306,8 +305,13 @@ pub fn undos_keep_to_their_import(before: State, after: State) -> Bool {
   })
 }
 
+pub fn has_return_from(saved: Trial, import_id: Text, confirmed: Stamp) -> Bool {
+  saved.returned is not none
+    and is_from(saved.history.last_where(it => it.event is :returned(_)), import_id, confirmed)
+}
+
 // A line that was imported before there were undos has only its stamp to go by.
-fn is_from(line: Entry?, import_id: Text, confirmed: Stamp) -> Bool {
+pub fn is_from(line: Entry?, import_id: Text, confirmed: Stamp) -> Bool {
   line is some(it)
     and (it.import_id == import_id
       or (it.import_id is none and it.is_imported and it.stamp == confirmed))

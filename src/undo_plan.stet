@@ -31,6 +31,12 @@ fn Origin.wrote(self, line: Entry?) -> Bool {
 
 // Has a step for each trial that still has something from the import.
 pub fn steps(db: State, origin: Origin, now: Moment) -> List<Step> {
+  claim fits(db, result)
+  claim every step in result {
+    db.trials.row(step.trial_id) is some(saved)
+      and step == step_for(db, origin, step.trial_id, saved, now)
+  }
+
   db.trials.all()
     .to_list()
     .map(((id, saved)) => step_for(db, origin, id, saved, now))
@@ -55,6 +61,19 @@ fn step_for(db: State, origin: Origin, trial_id: Str, saved: Trial, now: Moment)
     trial_id,
     returned,
     delivery: if db.is_settled(trial_id, left, now) { :kept } else { :undone },
+  }
+}
+
+// Each step is about a different trial, and a delivery only goes once it has no return.
+pub spec fn fits(db: State, plan: [Step]) -> Bool {
+  every i, step in plan {
+    (every j in 0..i { plan[j].trial_id != step.trial_id })
+      and db.trials.row(step.trial_id) is some(saved)
+      and if step.returned is :undone {
+        saved.returned is not none
+      } else {
+        step.delivery is not :undone or saved.returned is none
+      }
   }
 }
 

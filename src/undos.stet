@@ -5,7 +5,8 @@ import ./access
 import ./corrections
 import ./returns
 import ./state { State, Undo }
-import ./trial { Stamp }
+import ./state_rules { returns_on }
+import ./trial { Entry, Stamp, Trial }
 import ./undo_plan { Amounts, Step }
 
 pub data Question { file_name: Text, undone: Amounts, kept: Amounts, fingerprint: Text }
@@ -29,6 +30,25 @@ export mutation confirm(
   import_id: Text,
   fingerprint: Text,
 ) {
+  spec stamp = Stamp { by: (old tx).user_id, at: (old tx).now }
+  claim if succeeds {
+    spec shown = undo_plan.steps(
+      old db,
+      undo_plan.origin_of(old db, import_id, (old db).imports.row(import_id)?.confirmed else stamp),
+      stamp.at,
+    )
+    undo_plan.fingerprint(shown) == fingerprint
+      and has_taken_just(old db, db, shown, stamp)
+      and db.undos.row(import_id) is some(undo)
+      and Amounts { deliveries: undo.deliveries, returns: undo.returns }
+        == undo_plan.count(shown, :undone)
+  }
+
+  // Whatever the plan says, nobody leaves the results who was there by right.
+  claim if succeeds {
+    every id: Text { may_become(old db, import_id, id, db.trials.row(id), stamp) }
+  }
+
   entry = access.import_to_undo(db, staff, import_id)
   plan = undo_plan.steps(db, undo_plan.origin_of(db, import_id, entry.confirmed), tx.now)
   if undo_plan.fingerprint(plan) != fingerprint {
@@ -39,12 +59,30 @@ export mutation confirm(
   undone = undo_plan.count(plan, :undone)
   if undone == Amounts {} { fail calls.invalid("There's nothing to undo.") }
   confirmed = Stamp { by: tx.user_id, at: tx.now }
-  for step in plan { take_step(edit db, step, confirmed) }
+  take_steps(edit db, plan, confirmed)
   db.undos.insert(import_id, Undo {
     confirmed,
     deliveries: undone.deliveries,
     returns: undone.returns,
   })
+}
+
+fn take_steps(edit db: State, plan: [Step], stamp: Stamp) {
+  proved require undo_plan.fits(db, plan)
+  claim has_taken_just(old db, db, plan, stamp)
+  claim (old db).trials.size() - db.trials.size() == plan.count(it => it.delivery == :undone)
+  claim db.trials.sum_change((old db).trials, returns_on)
+    == -plan.count(it => it.returned == :undone)
+
+  for done, step in plan {
+    invariant has_taken_just(old db, db, plan[..done], stamp)
+    invariant (old db).trials.size() - db.trials.size()
+      == plan[..done].count(it => it.delivery == :undone)
+    invariant db.trials.sum_change((old db).trials, returns_on)
+      == -plan[..done].count(it => it.returned == :undone)
+
+    take_step(edit db, step, stamp)
+  }
 }
 
 fn take_step(edit db: State, step: Step, stamp: Stamp) {
@@ -53,4 +91,59 @@ fn take_step(edit db: State, step: Step, stamp: Stamp) {
   }
 
   if step.delivery is :undone { corrections.erase(edit db, step.trial_id, stamp) }
+}
+
+// ## What the claims mean
+
+// Each step is taken, and every other trial is as it was.
+spec fn has_taken_just(before: State, after: State, plan: [Step], stamp: Stamp) -> Bool {
+  (every step in plan { is_taken(before, after, step, stamp) }) and every id: Text {
+    if not plan.any(step => step.trial_id == id) {
+      after.trials.row(id) == before.trials.row(id)
+        and after.removals.row(id) == before.removals.row(id)
+    }
+  }
+}
+
+spec fn is_taken(before: State, after: State, step: Step, stamp: Stamp) -> Bool {
+  id = step.trial_id
+  saved = before.trials.row(id) else return false
+  if step.delivery is :undone {
+    return after.trials.row(id) is none
+      and before.removals.row(id) is none
+      and after.removals.row(id) is some(entry)
+      and (entry.order, entry.model_id, entry.delivered_on, entry.removed)
+        == (saved.order, saved.model_id, saved.delivered_on, stamp)
+      and before.models.row(saved.model_id)?.name == entry.model_name
+      and entry.had_return == saved.history.any(it => it.event is :returned(_))
+  }
+
+  changed = after.trials.row(id) else return false
+  after.removals.row(id) == before.removals.row(id)
+    and if step.returned is :undone {
+      has_lost_return(saved, changed, stamp)
+    } else {
+      changed == saved
+    }
+}
+
+spec fn has_lost_return(saved: Trial, changed: Trial, stamp: Stamp) -> Bool {
+  changed.history[..]
+      == saved.history + [Entry { stamp, event: :return_taken_back, is_by_undo: true }]
+    and changed == Trial { ..saved, returned: none, history: changed.history }
+}
+
+// All that an undo can do to one trial is to take back its import's return, to remove its import's
+// delivery if that isn't under way, or both.
+spec fn may_become(db: State, import_id: Text, id: Text, now: Trial?, stamp: Stamp) -> Bool {
+  saved = db.trials.row(id) else return now is none
+  confirmed = db.imports.row(import_id)?.confirmed else return false
+  has_own_return = state_rules.has_return_from(saved, import_id, confirmed)
+  match now {
+    some(changed) => changed == saved or (has_own_return and has_lost_return(saved, changed, stamp))
+    none => state_rules.is_from(saved.history.first(), import_id, confirmed)
+      and (saved.returned is none or has_own_return)
+      and state_rules.is_unanswered(db, id)
+      and (saved.night_on(db.today(stamp.at)) < 7 or stamp.at < saved.recorded.at + 24h)
+  }
 }
