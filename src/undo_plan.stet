@@ -37,18 +37,28 @@ pub fn steps(db: State, origin: Origin, now: Moment) -> List<Step> {
       and step == step_for(db, origin, step.trial_id, saved, now)
   }
 
+  claim every id: Text {
+    if db.trials.row(id) is some(saved) {
+      spec step = step_for(db, origin, id, saved, now)
+      step_for(db, origin, id, saved, now) returns _
+        and (not step.does_something() or result.has(step))
+    }
+  }
+
   db.trials.all()
     .to_list()
     .map(((id, saved)) => step_for(db, origin, id, saved, now))
     .filter(step => step.returned is not :unrelated or step.delivery is not :unrelated)
 }
 
-fn step_for(db: State, origin: Origin, trial_id: Str, saved: Trial, now: Moment) -> Step {
+pub fn step_for(db: State, origin: Origin, trial_id: Str, saved: Trial, now: Moment) -> Step {
+  return_line = saved.history.last_where(it => it.event is :returned(_))
   returned: Fate = match saved.returned {
-    some(back)
-      if origin.wrote(
-        saved.history.last_where(it => it.event is :returned(_))
-      ) => if back.recorded.is_fresh(now) { :undone } else { :kept }
+    some(back) if origin.wrote(return_line) => if back.recorded.is_fresh(now) {
+      :undone
+    } else {
+      :kept
+    }
     else => :unrelated
   }
 
@@ -57,11 +67,8 @@ fn step_for(db: State, origin: Origin, trial_id: Str, saved: Trial, now: Moment)
   }
 
   left = if returned is :undone { Trial { ..saved, returned: none } } else { saved }
-  Step {
-    trial_id,
-    returned,
-    delivery: if db.is_settled(trial_id, left, now) { :kept } else { :undone },
-  }
+  delivery: Fate = if db.is_settled(trial_id, left, now) { :kept } else { :undone }
+  Step { trial_id, returned, delivery }
 }
 
 // Each step is about a different trial, and a delivery only goes once it has no return.

@@ -7,7 +7,7 @@ import ./returns
 import ./state { State, Undo }
 import ./state_rules { returns_on }
 import ./trial { Entry, Stamp, Trial }
-import ./undo_plan { Amounts, Step }
+import ./undo_plan { Amounts, Origin, Step }
 
 pub data Question { file_name: Text, undone: Amounts, kept: Amounts, fingerprint: Text }
 
@@ -32,11 +32,7 @@ export mutation confirm(
 ) {
   spec stamp = Stamp { by: (old tx).user_id, at: (old tx).now }
   claim if succeeds {
-    spec shown = undo_plan.steps(
-      old db,
-      undo_plan.origin_of(old db, import_id, (old db).imports.row(import_id)?.confirmed else stamp),
-      stamp.at,
-    )
+    spec shown = plan_for(old db, import_id, stamp.at)
     undo_plan.fingerprint(shown) == fingerprint
       and has_taken_just(old db, db, shown, stamp)
       and db.undos.row(import_id) is some(undo)
@@ -49,8 +45,16 @@ export mutation confirm(
     every id: Text { may_become(old db, import_id, id, db.trials.row(id), stamp) }
   }
 
+  // And it overlooks nothing that can still be undone as a slip.
+  claim if succeeds {
+    every id: Text {
+      leaves_no_slip(old db, import_id, id, db.trials.row(id), stamp.at)
+    }
+  }
+
   entry = access.import_to_undo(db, staff, import_id)
-  plan = undo_plan.steps(db, undo_plan.origin_of(db, import_id, entry.confirmed), tx.now)
+  origin = undo_plan.origin_of(db, import_id, entry.confirmed)
+  plan = undo_plan.steps(db, origin, tx.now)
   if undo_plan.fingerprint(plan) != fingerprint {
     fail calls.invalid("Something has changed since you were asked, so nothing was undone.")
       .with_code("stale_question")
@@ -65,6 +69,14 @@ export mutation confirm(
     deliveries: undone.deliveries,
     returns: undone.returns,
   })
+
+  prove every id: Text { has_had_its_step(old db, db, origin, id, stamp) }
+  prove every id: Text {
+    may_become(old db, import_id, id, db.trials.row(id), stamp)
+      and leaves_no_slip(old db, import_id, id, db.trials.row(id), stamp.at)
+  } by {
+    each_step_is_right(old db, db, origin, id, stamp)
+  }
 }
 
 fn take_steps(edit db: State, plan: [Step], stamp: Stamp) {
@@ -94,6 +106,11 @@ fn take_step(edit db: State, step: Step, stamp: Stamp) {
 }
 
 // ## What the claims mean
+
+spec fn plan_for(db: State, import_id: Text, now: Moment) -> [Step] {
+  entry = db.imports.row(import_id) else return []
+  undo_plan.steps(db, undo_plan.origin_of(db, import_id, entry.confirmed), now)
+}
 
 // Each step is taken, and every other trial is as it was.
 spec fn has_taken_just(before: State, after: State, plan: [Step], stamp: Stamp) -> Bool {
@@ -146,4 +163,37 @@ spec fn may_become(db: State, import_id: Text, id: Text, now: Trial?, stamp: Sta
       and state_rules.is_unanswered(db, id)
       and (saved.night_on(db.today(stamp.at)) < 7 or stamp.at < saved.recorded.at + 24h)
   }
+}
+
+// This goes by the import's id alone, so it says nothing of lines from before there were undos.
+spec fn leaves_no_slip(db: State, import_id: Text, id: Text, now: Trial?, at: Moment) -> Bool {
+  saved = db.trials.row(id) else return true
+  return_goes = saved.returned is some(back)
+    and at < back.recorded.at + 24h
+    and saved.history.last_where(it => it.event is :returned(_))?.import_id == import_id
+  delivery_goes = saved.history.first()?.import_id == import_id
+    and (saved.returned is none or return_goes)
+    and state_rules.is_unanswered(db, id)
+    and (saved.night_on(db.today(at)) < 7 or at < saved.recorded.at + 24h)
+  (not return_goes or now?.returned is none) and (not delivery_goes or now is none)
+}
+
+spec fn has_had_its_step(
+  before: State,
+  after: State,
+  origin: Origin,
+  id: Text,
+  stamp: Stamp,
+) -> Bool {
+  saved = before.trials.row(id) else return after.trials.row(id) is none
+  undo_plan.step_for(before, origin, id, saved, stamp.at) returns _
+    and is_taken(before, after, undo_plan.step_for(before, origin, id, saved, stamp.at), stamp)
+}
+
+proof fn each_step_is_right(before: State, after: State, origin: Origin, id: Text, stamp: Stamp) {
+  require before.imports.row(origin.import_id) is some(entry)
+    and (origin.own_stamp is none or origin.own_stamp == entry.confirmed)
+  require has_had_its_step(before, after, origin, id, stamp)
+  claim may_become(before, origin.import_id, id, after.trials.row(id), stamp)
+  claim leaves_no_slip(before, origin.import_id, id, after.trials.row(id), stamp.at)
 }
