@@ -25,6 +25,14 @@ On Deliveries, choose "Import a file". Nothing is saved until you've seen a prev
 - The two columns for a return are optional, so one whose name is misspelled is ignored like any other. Check the preview's numbers of returns.
 - If you correct an order number here, a file that still has the old one offers that mattress as new. The preview warns of a new delivery that has the address, model and delivery date of a recorded one. **Only that match is noticed,** so there's no warning if one of those three was corrected too.
 
+## Undoing an import
+
+Under "Past imports", press Undo. It says how many returns it will take back and how many deliveries it will remove, and does nothing until you confirm.
+
+- **Undo a wrong file within 24 hours.** An undo has the same limits as doing it by hand, so after that its returns stay, and so does each delivery that has a return or whose first questionnaire has opened. Even before then, a delivery stays if its customer has answered, or it has a return from elsewhere. The question says how many stay.
+- An import is undone once at most. If a later import added returns to its deliveries, undo that one first.
+- If you've already imported the right file, import it again afterwards. An order that was in both belonged to the first, and went with it.
+
 ## What's proved
 
 The numbers are those of the rules in NOTES.md. The proofs take Stet's store and sign-in on trust, and say nothing of a call that panics.
@@ -33,13 +41,15 @@ The numbers are those of the rules in NOTES.md. The proofs take Stet's store and
 - An answer comes from the account whose key is on the delivery, within that stage's window, and while no return is recorded. It's never changed or removed (1 to 3).
 - An account's key is the hash of the address that it signs in with, and is never replaced (1). That a key only goes with its account is checked on every call. The compiler refuses any code that changes an account's address.
 - Only staff change models, deliveries and returns. Neither of the last two is given a date in the future, and a delivery's model always exists (8, 12, 13).
-- A delivery keeps its date and model, and can't be removed, while it has an answer or a return. The same holds once its first window has opened and it has been recorded for 24 hours. After those 24 hours, it isn't given a date whose first window has ended (9).
+- A delivery keeps its date and model, and can't be removed, while it has an answer or a return, except that an undo can take its own import's return along with it. It keeps them and stays, with no exception, once its first window has opened and it has been recorded for 24 hours. After those 24 hours, it isn't given a date whose first window has ended (9).
 - A delivery with an answer keeps its customer, and staff can't move one to their own address (10).
 - A return can't be changed or removed once it has been recorded for 24 hours (11).
 - A delivery's history only gains lines, each stamped with who added it and when. It gains one for the delivery, for a return or taking one back, and for a new date, model, order number or address (15). The line for a new name is only tested.
 - A delivery that's removed gains one entry among the removed, with its order number, its date, its model's name at the time, who removed it and when, and whether its history had a return. Nothing else adds an entry, and none is changed or removed (18).
 - Only staff add an entry to the list of imports, stamped with who did and when, and none is changed or removed (21). A change that adds one adds no other, and its numbers of deliveries and returns are those that were gained, which aren't both zero (19).
-- Such a change leaves the models and each recorded delivery's customer, order number, model, date and return as they were (20). Each line that it adds to a history says that it came from an import, and no other line does.
+- Such a change leaves the models and each recorded delivery's customer, order number, model, date and return as they were (20). Each line that it adds to a history says that it came from an import, and which, and no other line does.
+- Only staff undo an import, once at most. That's stamped with who did and when, and is never changed or removed (25). Its numbers of deliveries and returns are those that were lost, which aren't both zero (23).
+- An undo changes a delivery only to take back a return that its import recorded, or to remove a delivery that its import recorded (24). For an import from before there were undos, that means one that was imported by the same person in the same millisecond. Each line that it adds to a history says that it came from an undo, and no other line does.
 - No account is added with the key of one that's disabled (17).
 - No signed-in user can change the time zone (16). The compiler keeps visitors' routes and jobs from the code that does. Once there's a delivery, no change turns the date back, so setting a new zone doesn't reopen a window. That the date is then held until that zone catches up is only tested, and setting the machine's clock back would still reopen one.
 
@@ -52,6 +62,10 @@ The numbers are those of the rules in NOTES.md. The proofs take Stet's store and
 - Its rows are judged again as it's saved, and that plan has the fingerprint that the request gave. It saves each of the plan's new deliveries and returns, no others, and one entry (19). That the fingerprint stands for what the preview showed is only tested.
 - A new delivery is for an order that wasn't recorded, and has its row's order number, name, address and date, and the model of that name. A return has its row's date, and goes on its row's order.
 - If a row has anything in a return cell, its order is then recorded with a return (22).
+
+**For each undo that's accepted** (src/undos.stet and src/undo_plan.stet).
+- Its plan is made again as it's saved, and has the fingerprint that the request gave. It takes back and removes just what that plan says, and is listed with the plan's numbers (23). That the fingerprint stands for what the question showed is only tested.
+- It takes all of its import's returns and deliveries that rules 9 and 11 allow. For an import from before there were undos, that's only tested.
 
 **For each request to disable or enable someone** (src/people.stet). The compiler keeps all other code from doing either.
 - It only succeeds for an admin. If it changes the account, each delivery that has that account's key gains one line, saying which it was, who did it and when. Nothing else about any delivery changes (17).
@@ -71,7 +85,7 @@ The numbers are those of the rules in NOTES.md. The proofs take Stet's store and
 ## What's checked at run time
 - No return is dated before its delivery (12), which is a limit on the type of a trial.
 - No correction gives two deliveries one order number (13), since the store refuses it.
-- Only staff can call an export that takes `Staff`, as the list of removed deliveries does (18), and a preview, an import and the list of imports (21).
+- Only staff can call an export that takes `Staff`, as the list of removed deliveries does (18), a preview, an import and the list of imports (21), and the question before an undo.
 
 ## What's only tested
 
@@ -81,11 +95,12 @@ The numbers are those of the rules in NOTES.md. The proofs take Stet's store and
 - That the list of removed deliveries shows every entry, latest first, and that an admin's request to disable or enable someone is accepted and takes effect.
 - That a valid correction, removal or taking back of a return is accepted and saved as it was asked for, and that a customer sees each of their trials and what's due. src/routes.tests compares those with a plain list, on generated actions.
 - That a good file is accepted, that a preview saves nothing, that the file isn't kept, and that the same file again records nothing (20). So are a preview's counts, problems and warnings, a return's reason, which changes make a preview stale, and an entry's file name and rows left out. src/routes.tests compares generated files with a plain list.
+- That a valid undo is accepted, that its question has the right numbers, which changes make that stale, that the list shows who undid an import, and that what's undone gets no more emails. src/routes.tests compares undos with a plain list too.
 - That no other export shows a customer the results, the removed deliveries or someone else's details. Names, addresses and answers on a trial are private rows, and the compiler checks that only three functions open them.
 - That a customer who isn't disabled can join, whether or not they were invited, and that joining never replaces a password or accepts an invitation to be staff.
 - That each due questionnaire is emailed once, through outages, undone returns and new addresses, and waits while its customer is disabled. A crash just as a mail is sent can still repeat it, and one that's already being sent isn't stopped by disabling.
 - The wording of refusals, whose name and address a history shows, and what happens with races, lost replies and crashes.
-- Size. With 20,000 deliveries, the results took about 30 ms, and 70 ms when each had an answer with the longest comment. They read every trial, so that grows in proportion. A list of 20,000 removed deliveries took about 10 ms. A file of 10,000 rows and nearly 5 MB took about 0.1 s to preview and 0.3 s to import, during which other changes wait. test/large_import.py also kills the server during such imports.
+- Size. With 20,000 deliveries, the results took about 30 ms, and 70 ms when each had an answer with the longest comment. They read every trial, so that grows in proportion. A list of 20,000 removed deliveries took about 10 ms. A file of 10,000 rows and nearly 5 MB took about 0.1 s to preview and 0.3 s to import, during which other changes wait. Among 40,000 deliveries, asking about an undo of 10,000 took about 0.1 s, and the undo 0.4 s. Both read every trial. test/large_import.py also kills the server during such imports and undos.
 
 ## What it can't prevent
 
