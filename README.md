@@ -35,52 +35,59 @@ Under "Past imports", press Undo. It says how many returns it will take back and
 
 ## What's proved
 
-The numbers are those of the rules in NOTES.md. The proofs take Stet's store and sign-in on trust, and say nothing of a call that panics.
+The numbers are those of the rules in NOTES.md. All of the proofs share these gaps:
+- They take Stet's store and sign-in on trust, and say nothing of a call that panics.
+- They take today's date as given. Working it out in the company's time zone is only tested, and setting the machine's clock back can reopen a window.
+- An account owns the deliveries that have its email address. Deciding whether two spellings are the same address is only tested.
+- They go by each account's role. That only an admin can make someone staff is only tested.
 
 **For every change that the server can save** (src/state_rules.stet). These are also checked as each change is saved, but not on rows that an earlier release saved.
-- An answer comes from the account whose key is on the delivery, within that stage's window, and while no return is recorded. It's never changed or removed (1 to 3).
-- An account's key is the hash of the address that it signs in with, and is never replaced (1). That a key only goes with its account is checked on every call. The compiler refuses any code that changes an account's address.
-- Only staff change models, deliveries and returns. Neither of the last two is given a date in the future, and a delivery's model always exists (8, 12, 13).
-- A delivery keeps its date and model, and can't be removed, while it has an answer or a return, except that an undo can take its own import's return along with it. It keeps them and stays, with no exception, once its first window has opened and it has been recorded for 24 hours. After those 24 hours, it isn't given a date whose first window has ended (9).
-- A delivery with an answer keeps its customer, and staff can't move one to their own address (10).
+- An answer comes from an account that owns the delivery, within that stage's window, and while no return is recorded. It's never changed or removed (1 to 3).
+- Which deliveries an account owns always goes by the address that it signs in with, and the compiler refuses any code that changes that address (1). That an account keeps this link for as long as it exists is checked on every call.
+- Only staff change models, deliveries and returns. No delivery or return is given a date in the future, and a delivery's model always exists (8, 12, 13).
+- A delivery can't be removed, or given another date or model, in any of these cases (9):
+  - It has an answer.
+  - It has a return. An undo can still remove the two together, if its import recorded both.
+  - It has been recorded for 24 hours, and its first window has opened.
+- Once a delivery has been recorded for 24 hours, it can't be given a date whose first window has ended (9).
+- A delivery with an answer can't be moved to another address. Staff can't move any delivery to the address that they sign in with (10).
 - A return can't be changed or removed once it has been recorded for 24 hours (11).
-- A delivery's history only gains lines, each stamped with who added it and when. It gains one for the delivery, for a return or taking one back, and for a new date, model, order number or address (15). The line for a new name is only tested.
-- A delivery that's removed gains one entry among the removed, with its order number, its date, its model's name at the time, who removed it and when, and whether its history had a return. Nothing else adds an entry, and none is changed or removed (18).
-- Only staff add an entry to the list of imports, stamped with who did and when, and none is changed or removed (21). A change that adds one adds no other, and its numbers of deliveries and returns are those that were gained, which aren't both zero (19).
-- Such a change leaves the models and each recorded delivery's customer, order number, model, date and return as they were (20). Each line that it adds to a history says that it came from an import, and which, and no other line does.
-- Only staff undo an import, once at most. That's stamped with who did and when, and is never changed or removed (25). Its numbers of deliveries and returns are those that were lost, which aren't both zero (23).
-- An undo changes a delivery only to take back a return that its import recorded, or to remove a delivery that its import recorded (24). For an import from before there were undos, that means one that was imported by the same person in the same millisecond. Each line that it adds to a history says that it came from an undo, and no other line does.
-- No account is added with the key of one that's disabled (17).
-- No signed-in user can change the time zone (16). The compiler keeps visitors' routes and jobs from the code that does. Once there's a delivery, no change turns the date back, so setting a new zone doesn't reopen a window. That the date is then held until that zone catches up is only tested, and setting the machine's clock back would still reopen one.
+- A delivery's history only gains lines, each with who added it and when, though removing the delivery erases it. It gains one for the delivery, for a return or taking one back, and for a new date, model, order number or address (15). The line for a new name is only tested.
+- Each removed delivery gets one entry in the list of removed deliveries. That has its order number, date and model, who removed it and when, and whether it ever had a return. Nothing else adds an entry, and none is changed or removed (18).
+- Only staff import. An import's entry says who did and when, and is never changed or removed (21). It has the true numbers of deliveries and returns recorded, which aren't both zero (19).
+- An import changes no model, and no recorded delivery's customer, order number, model or date. It can add a return, but can't change or remove one (20).
+- Only staff undo an import, once at most. Who did and when is saved for good (25), with the true numbers of deliveries and returns taken, which aren't both zero (23).
+- An undo only takes back returns and removes deliveries that its import recorded (24). For an import from before there were undos, that means those imported by the same person in the same millisecond.
+- A history's line is marked as coming from an import, or from an undo, just when it did.
+- While an account is disabled, no new account can own its deliveries (17). One that already has another spelling of its address still can.
+- No signed-in user can change the time zone, and the compiler keeps visitors and background jobs from doing so. Once there's a delivery, a new zone never turns the date back, so it can't reopen a window (16). That the date then waits for the new zone to catch up is only tested.
 
 **For each request to record something** (src/survey.stet, src/deliveries.stet and src/returns.stet). A server that refused everything would keep the rules above, so this says what's accepted.
 - An answer is accepted just when rules 1 to 3 allow it, and is saved as it was given.
-- A delivery is accepted just when its model exists, its order number is new and its date is from 2000 to today. It's saved with that order number, model and date, under its address's key.
+- A delivery is accepted just when its model exists, its order number is new and its date is from 2000 to today. It's saved with that order number, model and date, and belongs to the address that was given.
 - A return is accepted just when none is recorded, its date is from the delivery to today, and the delivery is as staff last saw it. It's saved with that date and reason.
 
-**For each import that's accepted** (src/imports.stet, src/import_plan.stet and src/import_saving.stet). These begin from the file's rows. Reading those, and deciding which are problems, are only tested.
-- Its rows are judged again as it's saved, and that plan has the fingerprint that the request gave. It saves each of the plan's new deliveries and returns, no others, and one entry (19). That the fingerprint stands for what the preview showed is only tested.
-- A new delivery is for an order that wasn't recorded, and has its row's order number, name, address and date, and the model of that name. A return has its row's date, and goes on its row's order.
-- If a row has anything in a return cell, its order is then recorded with a return (22).
-
-**For each undo that's accepted** (src/undos.stet and src/undo_plan.stet).
-- Its plan is made again as it's saved, and has the fingerprint that the request gave. It takes back and removes just what that plan says, and is listed with the plan's numbers (23). That the fingerprint stands for what the question showed is only tested.
-- It takes all of its import's returns and deliveries that rules 9 and 11 allow. For an import from before there were undos, that's only tested.
+**For each import or undo that's accepted** (src/imports.stet, src/import_plan.stet, src/import_saving.stet, src/undos.stet and src/undo_plan.stet).
+- When staff confirm either, the server works out afresh what to do, and does exactly that. It only goes ahead if that has the same fingerprint, or checksum, as what staff were shown (19, 23). That the fingerprint changes whenever it should is only tested.
+- An import only adds a delivery for an order that wasn't recorded. It has its row's order number, name, address, model and date. An imported return has its row's date, and goes on its row's order.
+- If a row is found to have a return, its order ends up with one (22). That may be one that was already saved, with another date. **Finding the returns in a file is only tested,** as are reading its rows and deciding which are problems. A return column whose name is misspelled isn't found.
+- An undo takes all of its import's returns and deliveries that rules 9 and 11 allow. For an import from before there were undos, that's only tested.
 
 **For each request to disable or enable someone** (src/people.stet). The compiler keeps all other code from doing either.
-- It only succeeds for an admin. If it changes the account, each delivery that has that account's key gains one line, saying which it was, who did it and when. Nothing else about any delivery changes (17).
-- A disabled person's invitation is only withdrawn by way of such a request to enable them.
+- It only succeeds for an admin. Unless the account was already that way, each of its deliveries gains one line, saying which it was, who did it and when. Nothing else about any delivery changes (17).
+- Withdrawing a disabled person's invitation counts as enabling them, so the same holds for that.
 
 **For the results that the server sends,** both the overview and each model's report (src/census.stet and src/results.stet).
-- The overview has every model, under its own name. At each stage, a model's happy, unhappy, returned and silent are the counts of its saved trials, by their saved dates, returns and ratings. Each trial whose window has ended is in exactly one, whether or not its customer is disabled, and the rest are still to come (4). "Only finished trials" leaves out just those that haven't passed night 100.
-- A mattress that counts as returned does so at every later stage whose window has ended, for as long as its return is recorded (5).
+- The overview has every model, under its own name.
+- At each stage, each of a model's deliveries whose window has ended is counted once, as happy, unhappy, returned or silent, even if its customer is disabled. The rest are still to come (4). "Only finished trials" leaves out just those that haven't passed night 100.
+- A mattress counts as returned if its return was asked for by that window's last night, and otherwise goes by its customer's answer. Once it counts as returned, it does so at every later stage whose window has ended, for as long as its return is recorded (5).
 
-**For any counts** (share/counting.stet and share/figures.stet).
+**For the printed figures** (share/counting.stet and share/figures.stet).
 - Whatever the silent think, satisfaction is within the range as it's printed, such as "66% to 67%". Each end is less than one point from the exact figure (6).
 - The slider's figure is right to the nearest tenth of a point, and is never outside that range.
-- If any customers in a list make returns, as many are counted as before, and neither bound rises (7).
+- Adding a return to a delivery leaves as many counted as before, and raises neither end of the range (7). Taking one back, removing a delivery or undoing an import can raise both.
 
-**For what a customer is sent** (src/privacy.stet). Their trials, their profile and the reply to an answer are the same, whatever other customers' deliveries, answers and names are (14). That covers those three exports, and says nothing of timing or mail.
+**For what a customer is sent** (src/privacy.stet). Their trials, their profile and the reply to an answer are the same, whatever other customers' deliveries, answers and names are (14). That covers those three replies, and says nothing of timing or mail.
 
 ## What's checked at run time
 - No return is dated before its delivery (12), which is a limit on the type of a trial.
@@ -89,7 +96,6 @@ The numbers are those of the rules in NOTES.md. The proofs take Stet's store and
 
 ## What's only tested
 
-- Working out today's date in the company's time zone, and hashing an address to make its key. The proofs use the same code for both.
 - That the page draws the counts and the text that it's given, each in the right place. "Answers alone", the early and late returns, and a report's answers, comments, reasons and number of removed deliveries aren't proved either.
 - That the return's form starts empty, and that a long model name wraps on each screen, which is measured in Chromium.
 - That the list of removed deliveries shows every entry, latest first, and that an admin's request to disable or enable someone is accepted and takes effect.
