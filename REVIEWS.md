@@ -30,3 +30,31 @@ I saw each of these. week.csv is the file in TICKET.md, and each case starts on 
     - Correcting a date by a day while a questionnaire is due emails the same customer again. So did a kill while sending, for 1 of 3,000.
     - A customer with accounts under both spellings of müller.de can still answer once one is disabled.
     - Chromium turns uli@faß.de into uli@fass.de in the delivery's form, and that's saved with no warning, though it's another domain.
+
+## 2027-01-09, of 796a87f
+
+**I found no bug.** I looked where the review above didn't, and its ten questions still stand.
+
+### What I tried
+I used the built server and a release, with a local mail relay, Chromium, and scenes for anything that takes days.
+- **Upgrades:** data from f2dc074, 9bcd32a and 6a0a158, a mail that was still waiting, an undo of an import from before there were undos, and a half-filled questionnaire left open meanwhile. Nothing was lost. Going back to the earlier build refused to start, and harmed nothing.
+- **Running it:** no room to save an import, a second server on the same data, data behind a link or missing, a start with no mail settings, and ADMIN_EMAIL naming a customer or a disabled admin.
+- **Accounts:** two admins demoting each other at once, staff inviting or withdrawing someone above them, a replay of staff's request, calls from another site's page, and 300 customers joining and answering, 30 at a time.
+- **Mail:** 26 odd addresses, and each of the 9 that were accepted could be mailed, join and answer. Also control characters in a name, a relay that defers or hangs up on some addresses, and 200 mails through an outage of 17 days and a change of clocks at midnight.
+- **The page:** a double click or Back at a question, a record that changes under a question or a form, two people editing one delivery, a shared browser, a session that ends while typing, ten tabs, and a browser in another time zone.
+- **Files:** nearly 5 MB over a link that took two minutes, one cell of that size, odd file names, and a file that's edited after its preview.
+
+I couldn't try `--verify`, `stet deploy docker` or a backup, since this copy of Stet lacks their tools.
+
+### For the owner to decide, worst first
+I saw each of these. Where there are dates, the case starts on March 1, 2027.
+
+1. **Should a return's wrong date be final after a day?** Ann's mattress came on February 18, and she answers "Very happy". She asks for a return on March 2, but on March 6 staff record it with that day's date. A file with the right date comes 25 hours later. Its preview warns, but neither it nor staff can mend the date. So one week counts her as happy for good, which is 100% and not 0%.
+2. **Should a wrong delivery date keep a true return out?** The form starts with today's date. Leave that for a mattress that came on February 15, and whose return was asked for on February 26. On March 8 the delivery can't be removed or given another date, and the return is refused as "before the mattress was delivered". A file that has that row can't be imported at all, until staff cut the return out or give it a false date.
+3. **Should an admin's invitations outlast their account?** Bea, an admin, invites a second address of her own as an admin, and is then disabled. The link still works, and she's an admin again, with every customer's details. People lists the invitation, but not who sent it.
+4. **Should a stranger's answer be final?** Record Ann's delivery with anne@ in place of ann@. Whoever has that mailbox is sent Ann's name and model, joins and answers. Staff then can't correct the address or remove the delivery, so Ann can never answer.
+5. **Should staff be able to record a removed order at their own address?** Rule 10 only stops a move. Sam removed Cy's new delivery, recorded the same order at the address that he signs in with, and answered "Very happy". Its history has only "Recorded the delivery". The removal is listed, but with neither address.
+6. **Should Undo say when another import has to be undone first?** Import week.csv, and then a file that adds a return to 1001. Undo them in that order, and 1001 is left, with both buttons gone. The question says that one delivery stays, but only README.md says to undo the later one first.
+7. **Are these small ones acceptable?**
+    - An account that joined as uli@müller.de on f2dc074 still has no mattress after the upgrade, and its answer is refused. Joining again as uli@xn--mller-kva.de works. README.md says that rows from an earlier release aren't checked.
+    - With the browser's forced colors on, as in a high-contrast theme, the results' bars and their legend's marks vanish. The counts are left with nothing to show which is which.
