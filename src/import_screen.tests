@@ -1,10 +1,14 @@
 import test_tabs { BrowserTab, css }
 import server/scenarios { TestClient, becomes_true }
+import ../share/counting { Tally }
 import ./account { joined }
 import ./import_file { file_of, many_rows, week, week_saved_again }
 import ./import_plan { bo_has_a_problem, six_problems }
-import ./imports { delivery_count, entries, import_text, open_with_sam, type_in_1004 }
+import ./imports {
+  delivery_count, entries, import_text, open_with_sam, page_of_order, type_in_1004,
+}
 import ./main { play }
+import ./results
 
 pub fn choose_file(tab: BrowserTab, bytes: [u8], name: Str = "week.csv") {
   tab.add_file(name, "text/csv", bytes)
@@ -124,6 +128,41 @@ test "a file that's refused says why, and takes the last preview away" with scen
     choose_file(tab, bytes, name: "bad.csv")
     expect tab.has_text(css(".alert"), "bad.csv: That file {why}")
     expect tab.count(css(".preview")) == 0
+  })
+}
+
+test "a file is refused if its return_asked_on column is misspelled or cut off"
+    with scenarios, test_tabs {
+  play(() => {
+    text = each(
+      week.replace("return_asked_on,return_reason", "Return asked on,Return reason"),
+      week.lines().map(line => Text(line.cut_last(',').0.cut_last(',').0)).join("\n"),
+    )
+    tab = previewing(open_with_sam().0, text)
+    expect tab.count(css(".preview")) == 0
+    expect tab.has_text(css(".alert"), "week.csv: That file has no return_asked_on column.")
+    expect tab.has_text(css(".alert"), "cells may be empty")
+  })
+}
+
+test "the preview names a column that it ignores, and the file can still be imported"
+    with scenarios, test_tabs {
+  play(() => {
+    (sam, _, _) = open_with_sam()
+    tab = previewing(sam, week)
+    expect not tab.has_text(css(".preview"), "ignores")
+
+    choose_file(tab, week.replace("return_reason", "Return reason"))
+    expect figures(tab) == "4 0 0 0" and tab.has_text(css(".among-new"), "2 have a return")
+    expect tab.is_visible(`The import ignores the column "Return reason".`)
+    tab.click("Import")
+    for order in ["1002", "1003"] {
+      expect page_of_order(sam, order).shown.returned?.reason == :other
+    }
+
+    expect sam.send(Server.results.overview(false))[0].by_stage[1].tally == Tally { returned: 1 }
+    tab.visit("/results")
+    expect tab.texts(css(".bounds"))[1] == "0%"
   })
 }
 
