@@ -29,7 +29,9 @@ table Column      | is_required: Bool {
   return_reason   | false
 }
 
-data Header { size: Int, positions: Map<Column, Int> }
+type Header { size: Int, positions: Map<Column, Int> }
+  // An export whose returns weren't found would pass for one that has none.
+  claim @positions.has(:return_asked_on)
 
 pub fn read(bytes: [u8]) -> List<Row> {
   text = bytes.utf8()

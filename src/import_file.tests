@@ -102,3 +102,24 @@ test "whatever a spreadsheet writes is read back" (names: List<Text>) {
     expect row.name == unicode.trim(names[i]) and row.number == i + 2
   }
 }
+
+// ## A file is read in full, or not at all
+
+type Position = Int where 0 <= it < 7
+
+// week.csv, with the column at that position headed `name`.
+fn week_with_heading(position: Position, name: Str) -> Text {
+  var names = header.split(',').list().map(it => Text(it)), writer = csv.Writer.for_programs(',')
+  names[position] = name
+  writer.write_row(names)
+  week.replace("{header}\n", writer.take_text())
+}
+
+test "however a column is headed, a file that's accepted has each delivery and each return" (
+  position: Position,
+  name: Text,
+) {
+  rows = read(week_with_heading(position, name)) catch _ { return }
+  expect rows.map(row => Row { ..row, return_reason: "" })
+    == read(week).map(row => Row { ..row, return_reason: "" })
+}
