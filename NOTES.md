@@ -35,6 +35,7 @@
 23. An undo does exactly what staff were shown, or nothing.
 24. An undo changes no order that its import recorded nothing for.
 25. Only staff can undo an import, once at most, and the list shows for good who did.
+26. No file is imported without a return_asked_on column, though its cells may be empty.
 
 ## Other rules
 - The windows are nights 7 to 13, 30 to 43, and 90 to 100, with both ends included. The day after delivery follows night 1.
@@ -66,8 +67,8 @@
 - "Only finished trials" leaves out everyone who hasn't passed night 100, so that each stage counts the same people.
 
 ## Rules for imports
-- A file is comma-separated UTF-8. Its columns are order, name, email, model and delivered_on, and optionally return_asked_on and return_reason, in any order and any capitals. Others are ignored. Spaces around a cell are dropped.
-- A file is refused whole, saying why, if it's malformed or too large, or lacks or repeats one of those columns. It's malformed if a row has more or fewer cells than the header, since a cell may then be in the wrong column, or a return cut off.
+- A file is comma-separated UTF-8. Its columns are order, name, email, model, delivered_on and return_asked_on, and optionally return_reason, in any order and any capitals. Others are ignored, which doesn't stop the import. The preview gives each of their names once, and says if any has none. Spaces around a cell are dropped.
+- A file is refused whole, saying why, if it's malformed, is too large, lacks a required column, or repeats one of the seven. It's malformed if a row has more or fewer cells than the header, since a cell may then be in the wrong column, or a return cut off.
 - An empty row is skipped, even above the header, and doesn't count toward the limit on rows. It still has a row number, as in a spreadsheet.
 - A model is given by its name, and is never created. A reason is one of the form's, in any capitals, and any other, or none, becomes "Another reason".
 - A preview saves nothing, and counts each row as exactly one of these:

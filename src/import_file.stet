@@ -5,7 +5,10 @@ import csv
 import unicode
 import ../share/import_limits { max_rows }
 
-// `number` is the one that a spreadsheet shows. A column that the file lacks gives empty cells.
+// Each ignored column's name is given once, and is empty if it has none.
+pub data Sheet { rows: List<Row>, ignored_columns: List<Text> }
+
+// `number` is the one that a spreadsheet shows. A file with no reasons gives empty cells for them.
 pub data Row {
   number: Int,
   order: Text,
@@ -25,15 +28,15 @@ table Column      | is_required: Bool {
   email           | true
   model           | true
   delivered_on    | true
-  return_asked_on | false
+  return_asked_on | true
   return_reason   | false
 }
 
-type Header { size: Int, positions: Map<Column, Int> }
+type Header { size: Int, positions: Map<Column, Int>, ignored: List<Text> }
   // An export whose returns weren't found would pass for one that has none.
   claim @positions.has(:return_asked_on)
 
-pub fn read(bytes: [u8]) -> List<Row> {
+pub fn read(bytes: [u8]) -> Sheet {
   text = bytes.utf8()
     else fail calls.invalid("That file isn't UTF-8 text. Save it as \"CSV UTF-8\", and try again.")
   tidied = csv.repair(text, ',', csv.Leniency { trim_around_quotes: true })
@@ -50,7 +53,7 @@ pub fn read(bytes: [u8]) -> List<Row> {
     rows.push(header.row(reader.row_number, reader.row))
   }
 
-  rows
+  Sheet { rows, ignored_columns: header.ignored }
 }
 
 fn next_filled_row(edit reader: csv.Reader) -> Bool {
@@ -65,9 +68,14 @@ fn next_filled_row(edit reader: csv.Reader) -> Bool {
 }
 
 fn read_header(cells: [Text]) -> Header {
-  var positions = Map<Column, Int>()
+  var positions = Map<Column, Int>(), ignored = Set<Text>()
   for position, cell in cells {
-    column = Column.from_name(unicode.trim(cell).lower_ascii()) else continue
+    name = unicode.trim(cell)
+    column = Column.from_name(name.lower_ascii()) else {
+      _ = ignored.add(name)
+      continue
+    }
+
     if positions.has(column) {
       fail calls.invalid("That file has more than one {column.name} column.")
     }
@@ -76,12 +84,18 @@ fn read_header(cells: [Text]) -> Header {
   }
 
   if Column.all.first_where(it => it.is_required and not positions.has(it)) is some(missing) {
+    hint = if missing is :return_asked_on {
+      " It has to be there, but its cells may be empty."
+    } else {
+      ""
+    }
+
     fail calls.invalid(
-      "That file has no {missing.name} column. Its first row has to name the columns, with commas between them."
+      "That file has no {missing.name} column.{hint} The first row has to name the columns, with commas between them."
     )
   }
 
-  Header { size: cells.size, positions }
+  Header { size: cells.size, positions, ignored: ignored.into_list() }
 }
 
 fn Header.row(self, number: Int, cells: [Text]) -> Row {

@@ -35,7 +35,7 @@ fn refusal(bytes: [u8]) -> Text {
 }
 
 test "each cell is read from the column that has its name" {
-  rows = read(week)
+  rows = read(week).rows
   expect rows.map(row => row.number) == [2, 3, 4, 5]
   expect rows[1] == Row {
     number: 3,
@@ -56,22 +56,24 @@ test "a file reads the same however a spreadsheet has saved it" {
     week.replace(`,"Ray, Bo",`, " , \" Ray, Bo\" ,\u{a0}"),
     week.replace("order,", "\u{feff}\"order\", "),
   )
-  expect read(same) == read(week)
+  expect read(same).rows == read(week).rows
 }
 
-test "the return's columns are optional, and a column that isn't used may be repeated" {
-  expect read("note,order,name,email,model,delivered_on,note,,\nx,1,A,B,C,D,y,,")
+test "the reason's column is optional, and a column that isn't used may be repeated" {
+  sheet = read("note,order,name,email,model,delivered_on,return_asked_on, note,,\nx,1,A,B,C,D,,y,,")
+  expect sheet.rows
     == [Row { number: 2, order: "1", name: "A", email: "B", model: "C", delivered_on: "D" }]
+  expect sheet.ignored_columns == ["note", ""]
 }
 
 test "a row's number counts empty rows, and not the line breaks in a cell" {
-  rows = read("\n,\n{header}\n1,\"A\nB\",,,,,\n\n , ,\n2,,,,,,")
+  rows = read("\n,\n{header}\n1,\"A\nB\",,,,,\n\n , ,\n2,,,,,,").rows
   expect rows.map(row => row.number) == [4, 7]
 }
 
 test "a file may have 10,000 rows, and any number of empty ones" {
-  expect read(many_rows(10_000) + ",,,,,,\n\n").size == 10_000
-  expect read(header).is_empty()
+  expect read(many_rows(10_000) + ",,,,,,\n\n").rows.size == 10_000
+  expect read(header).rows.is_empty()
 }
 
 test "a file is refused whole, saying why" {
@@ -94,9 +96,9 @@ test "a row with too many cells or too few is refused, since its return could be
 
 test "whatever a spreadsheet writes is read back" (names: List<Text>) {
   var writer = csv.Writer.for_programs(',')
-  writer.write_row(["name", "order", "email", "model", "delivered_on"])
-  for name in names { writer.write_row([name, "1", "", "", ""]) }
-  rows = read(writer.take_text())
+  writer.write_row(["name", "order", "email", "model", "delivered_on", "return_asked_on"])
+  for name in names { writer.write_row([name, "1", "", "", "", ""]) }
+  rows = read(writer.take_text()).rows
   expect rows.size == names.size
   for i, row in rows {
     expect row.name == unicode.trim(names[i]) and row.number == i + 2
@@ -119,7 +121,8 @@ test "however a column is headed, a file that's accepted has each delivery and e
   position: Position,
   name: Text,
 ) {
-  rows = read(week_with_heading(position, name)) catch _ { return }
-  expect rows.map(row => Row { ..row, return_reason: "" })
-    == read(week).map(row => Row { ..row, return_reason: "" })
+  sheet = read(week_with_heading(position, name)) catch _ { return }
+  expect sheet.rows == read(week).rows or sheet.ignored_columns == [unicode.trim(name)]
+  expect sheet.rows.map(row => Row { ..row, return_reason: "" })
+    == read(week).rows.map(row => Row { ..row, return_reason: "" })
 }

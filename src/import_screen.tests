@@ -166,6 +166,15 @@ test "the preview names a column that it ignores, and the file can still be impo
   })
 }
 
+test "the preview names several ignored columns, and mentions those with no name"
+    with scenarios, test_tabs {
+  play(() => {
+    tab = previewing(open_with_sam().0, "Price,,{import_file.header},Notes\n9,,1,,,,,,,")
+    expect tab.texts(css(".ignored"))
+      == [`The import ignores the columns "Price", "Notes". A column with no name is ignored.`]
+  })
+}
+
 test "a customer can't open the screen" with scenarios, test_tabs {
   play(() => {
     expect joined("ann").open_tab("/deliveries/import").count(css("input[type=file]")) == 0

@@ -16,7 +16,13 @@ pub Remark is fields.Fields
 
 pub type RemarkKind = lost_return | problem | warning
 
-pub data Preview { counts: Counts, remarks: List<Remark>, obstacle: Text?, fingerprint: Text }
+pub data Preview {
+  counts: Counts,
+  remarks: List<Remark>,
+  ignored_columns: List<Text>,
+  obstacle: Text?,
+  fingerprint: Text,
+}
 
 // This saves nothing. It's a mutation only because a query can't be sent a file.
 export mutation preview(staff: Staff, now: Now, file: calls.Upload<max_bytes>) -> Preview {
@@ -24,11 +30,13 @@ export mutation preview(staff: Staff, now: Now, file: calls.Upload<max_bytes>) -
 
   db = database.state()
   today = db.today(now)
-  verdicts = import_plan.judge(db, staff, import_file.read(file.bytes), today)
+  sheet = import_file.read(file.bytes)
+  verdicts = import_plan.judge(db, staff, sheet.rows, today)
   counts = import_plan.count(verdicts, today)
   Preview {
     counts,
     remarks: verdicts.flat_map(remarks_on),
+    ignored_columns: sheet.ignored_columns,
     obstacle: obstacle(counts),
     fingerprint: import_plan.fingerprint(verdicts, today),
   }
@@ -49,7 +57,8 @@ export mutation confirm(
   file: calls.Upload<max_bytes>,
   fingerprint: Text,
 ) {
-  record(staff, edit db, edit tx, file.client_file_name, import_file.read(file.bytes), fingerprint)
+  rows = import_file.read(file.bytes).rows
+  record(staff, edit db, edit tx, file.client_file_name, rows, fingerprint)
 }
 
 // The rows are judged again here, in the transaction that saves them.

@@ -26,6 +26,20 @@ view Count(label: Str, count: Int) {
   <div><dt>{label}</dt><dd>{count.with_commas()}</dd></div>
 }
 
+// One of these may be a misspelled return_reason.
+pub view IgnoredColumns(names: List<Text>) {
+  named = names.filter(name => name != "").map(name => "\"{name}\"")
+
+  if not names.is_empty() {
+    <p class="alert warning ignored">
+      if not named.is_empty() {
+        "The import ignores the {if named.size == 1 { "column" } else { "columns" }} {named.join(", ")}. "
+      }
+      if names.has("") { "A column with no name is ignored." }
+    </p>
+  }
+}
+
 table label_of(kind: RemarkKind) -> Str {
   :lost_return => "Problem with a return"
   :problem     => "Problem"

@@ -8,7 +8,7 @@ import ../../share/import_limits { max_rows }
 import ../../share/return_reasons { ReturnReason }
 import ../../src/imports { Preview }
 import ../../src/models
-import ./import_preview { Counted, Remarks }
+import ./import_preview { Counted, IgnoredColumns, Remarks }
 import ./layout { Shell }
 
 const example = """
@@ -92,6 +92,7 @@ view ImportScreen() at "/deliveries/import" in Shell {
         </p>
       }
       <Counted counts={shown.counts}/>
+      <IgnoredColumns names={shown.ignored_columns}/>
       <Remarks remarks={shown.remarks}/>
       if shown.obstacle is some(why) {
         <p class="alert obstacle" class.danger={shown.counts.lost_returns > 0}>{why}</p>
@@ -130,7 +131,7 @@ view Format(models: List<Text>) {
         "Save it as comma-separated UTF-8, with up to {max_rows.with_commas()} rows below its header, and 5 MB."
       </li>
       <li>
-        "The columns can be in any order, and others are ignored. The two for a return are optional."
+        "The columns can be in any order, and others are ignored. Only return_reason may be left out, but return_asked_on is empty in a row with no return."
       </li>
       <li>
         "Write dates as 2027-02-22. A return's date is the day that the customer asked for it."
