@@ -95,3 +95,144 @@ test "someone who is disabled stays so when their invitation ends" with scenario
     expect admin.send(Server.people.list(Query { search: "una" })).rows[0].is_disabled
   })
 }
+
+// ## A plain list of accounts, written from NOTES.md
+
+type Guest = bea | tom | una
+
+type Deed =
+  | invite(Guest, Role)
+  | give_role(Guest, Role)
+  | set_disabled(Guest, Bool)
+  | try_to_accept(Guest)
+  | crash
+
+type Deeds = List<Deed> where it.size <= 8
+
+data PlainAccount { role: Role, is_invited: Bool = true, is_disabled: Bool = false }
+
+type Office {
+  admin: TestClient,
+  accounts: Map<Guest, PlainAccount>,
+  links: List<(Guest, Text)> = [],
+}
+
+fn Office.invite(edit self, guest: Guest, role: Role) {
+  // Someone who is invited as an admin has to be given a lower role first.
+  if @accounts.get(guest) is some(it)
+      and (not it.is_invited or it.is_disabled or it.role is :admin) {
+    return
+  }
+
+  @links.push((guest, invite(@admin, guest.name, role)))
+  @accounts[guest] = PlainAccount { role }
+}
+
+fn Office.change(edit self, guest: Guest, role: Role? = none, is_disabled: Bool? = none) {
+  was = copy (@accounts.get(guest) else return)
+  now = PlainAccount {
+    ..was,
+    role: role else was.role,
+    is_disabled: is_disabled else was.is_disabled,
+  }
+
+  if role is not none { give_role(@admin, guest.name, now.role) }
+  if is_disabled is not none { disable(@admin, guest.name, is_disabled: now.is_disabled) }
+  @accounts[guest] = now
+
+  is_put_out = now.role != was.role or (now.is_disabled and not was.is_disabled)
+  if was.role is :admin and not was.is_invited and is_put_out {
+    for other in Guest.all {
+      account = copy (@accounts.get(other) else continue)
+      if not account.is_invited or account.role is :customer { continue }
+      if account.is_disabled {
+        @accounts[other] = PlainAccount { ..account, role: :customer }
+      } else {
+        _ = @accounts.swap_remove(other)
+      }
+    }
+  }
+}
+
+// They try each link that they've had, and then one from "Forgot your password?".
+fn Office.try_to_accept(edit self, guest: Guest) {
+  account = copy @accounts.get(guest)
+  if account?.is_invited == false { return }
+  var role: Role? = none
+  for (holder, link) in @links {
+    if holder == guest and role is none { role = accept(guest.name, link) }
+  }
+
+  if role is none {
+    wait(11m)
+    since = checkpoint()
+    anonymous().send(Server.reset.send_link("{guest.name}@example.com"))
+    wait(20s)
+    if not since.outgoing_calls("MAIL").is_empty() {
+      role = accept(guest.name, mailed_code(guest.name, since))
+    }
+  }
+
+  expect role == if account?.is_disabled == false { account?.role } else { none }
+  if role is some(taken) {
+    @accounts[guest] = PlainAccount { role: taken, is_invited: false }
+  }
+}
+
+fn Office.carry_out(edit self, deed: Deed) {
+  match deed {
+    :invite(guest, role) => @invite(guest, role)
+    :give_role(guest, role) => @change(guest, role: role)
+    :set_disabled(guest, is_disabled) => @change(guest, is_disabled: is_disabled)
+    :try_to_accept(guest) => @try_to_accept(guest)
+    :crash => {
+      kill()
+      start([])
+    }
+  }
+
+  rows = @admin.send(Server.people.list(Query {})).rows
+  for guest in Guest.all {
+    listed = rows.first_where(it => it.name == guest.name).map(it => PlainAccount {
+      role: it.role,
+      is_invited: it.is_invited,
+      is_disabled: it.is_disabled,
+    })
+
+    expect listed == @accounts.get(guest)
+  }
+}
+
+// Bea is an admin, and Tom and Una are invited to be staff and an admin. At the end, everyone is
+// enabled and tries to accept.
+fn compare(deeds: [Deed]) {
+  play(() => {
+    var office = Office { admin: signed_in("admin"), accounts: Map() }
+    opening: List<Deed> = [
+      :invite(:bea, :admin), :try_to_accept(:bea), :invite(:tom, :staff), :invite(:una, :admin),
+    ]
+    for deed in opening + deeds { office.carry_out(deed) }
+    for guest in Guest.all {
+      office.carry_out(:set_disabled(guest, false))
+      office.carry_out(:try_to_accept(guest))
+    }
+  })
+}
+
+test "nobody takes a role that was offered before an admin was disabled or demoted" (deeds: Deeds)
+    with scenarios {
+  set_time_limit(5m)
+  compare(deeds)
+}
+
+// Few generated lists have these in this order.
+test "an invitation that ends while its holder is disabled doesn't come back, but a new one works"
+    with scenarios {
+  set_time_limit(2m)
+  ousting = each(
+    Deed.set_disabled(:bea, true),
+    Deed.give_role(:bea, :staff),
+    Deed.give_role(:bea, :customer),
+  )
+  compare([:set_disabled(:una, true), ousting, :invite(:tom, :admin), ousting])
+}
