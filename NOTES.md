@@ -36,6 +36,7 @@
 24. An undo changes no order that its import recorded nothing for.
 25. Only staff can undo an import, once at most, and the list shows for good who did.
 26. No file is imported without a return_asked_on column, though its cells may be empty.
+27. Once an admin who has joined is disabled or demoted, nobody becomes staff or an admin by accepting an offer from before then.
 
 ## Other rules
 - The windows are nights 7 to 13, 30 to 43, and 90 to 100, with both ends included. The day after delivery follows night 1.
@@ -55,6 +56,8 @@
 - Capital letters make no difference to an email address, an order number or a model's name.
 - A delivery's email address has to be in ASCII, so müller.de is typed as xn--mller-kva.de. Its customer can join with either form.
 - A customer who was invited can create their account instead, even once the invitation has expired, and keeps the name that staff gave. Staff and admins have to use their link.
+- Disabling or demoting an admin who has joined ends every invitation to be staff or an admin that isn't yet accepted, whoever sent it, and even if it has expired. Whoever does it is shown those addresses, if there are any, until they dismiss that. Enabling her revives none, and disabling her when she's already disabled ends none.
+- An invitation that ends in that way is withdrawn, so its address can be invited afresh or join as a customer. If its holder is disabled, they stay listed and disabled, as an invited customer.
 - Withdrawing a disabled person's invitation lets them join, so it counts as enabling them.
 - While an account is disabled, no other can be made with another spelling of its address. If there's one already, an admin has to disable that too, and the emails wait while either is disabled.
 - A customer who never joins, or whose account is disabled, is still counted.

@@ -33,6 +33,13 @@ Under "Past imports", press Undo. It says how many returns it will take back and
 - An import is undone once at most. If a later import added returns to its deliveries, undo that one first.
 - If you've already imported the right file, import it again afterwards. An order that was in both belonged to the first, and went with it.
 
+## When an admin leaves
+
+Under People, disable or demote them. That ends every invitation to be staff or an admin that isn't yet accepted, whoever sent it, and tells you whose they were, so that you can invite those people afresh. Customers' invitations still work.
+
+- **An account that has already joined has to be disabled separately.** So look through the staff and admins for any that you don't know.
+- An admin who was disabled or demoted on a release from before this rule ended no invitations. Withdraw any that you don't know.
+
 ## What's proved
 
 The numbers are those of the rules in NOTES.md. All of the proofs share these gaps:
@@ -76,6 +83,8 @@ The numbers are those of the rules in NOTES.md. All of the proofs share these ga
 **For each request to disable or enable someone** (src/people.stet). The compiler keeps all other code from doing either.
 - It only succeeds for an admin. Unless the account was already that way, each of its deliveries gains one line, saying which it was, who did it and when. Nothing else about any delivery changes (17).
 - Withdrawing a disabled person's invitation counts as enabling them, so the same holds for that.
+
+**For each request that disables or demotes an admin who has joined** (src/people.stet). It only succeeds once the step that ends the invitations has, and that step never withdraws a disabled person's. **That it finds every invitation to be staff or an admin, and that their links then give no such role, is only tested** (27). src/staff_invitations.tests compares those with a plain list, on generated actions.
 
 **For the results that the server sends,** both the overview and each model's report (src/census.stet and src/results.stet).
 - The overview has every model, under its own name.

@@ -28,11 +28,14 @@ claim never uses private_rows.read_as except [
   reminders.send_if_due,
 ]
 
-// Only these can shut someone out or let them back in, and each claims who may.
+// Only these can shut someone out or let them back in, and each claims when it does.
 claim never uses members.disable except [people.set_disabled]
 claim never uses members.enable except [people.set_disabled]
-claim never uses members.remove_account except [people.withdraw]
-claim never uses members.withdraw_invitation except [people.withdraw]
+claim never uses members.remove_account except [people.withdraw, people.end_invitation]
+claim never uses members.withdraw_invitation except [people.withdraw, people.end_invitation]
+
+// Demoting an admin has to end the invitations, as `set_role` does. The other two are for invitees.
+claim never uses members.set_role except [people.set_role, people.Invitation.save, people.end_invitation]
 
 fn main() {
   system.private_file_modes()  // so that this machine's other users can't read what it saves

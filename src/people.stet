@@ -105,24 +105,42 @@ export mutation withdraw(staff: Staff, edit db: State, edit tx: Tx, id: Text) {
     set_disabled(id: id, is_disabled: false) returned _
   }
 
-  if tx.members.get(id)?.disabled == true { set_disabled(staff, edit db, edit tx, id, false) }
+  if tx.members.get(id)?.disabled == true { _ = set_disabled(staff, edit db, edit tx, id, false) }
   members.withdraw_invitation(edit tx, id, members.as_staff(staff), database)
   db.remove_person(tx, id)
 }
 
-export mutation set_role(staff: Staff, edit _db: State, edit tx: Tx, id: Text, role: Role) {
+// Returns the addresses whose invitations this ended.
+export mutation set_role(
+  staff: Staff,
+  edit db: State,
+  edit tx: Tx,
+  id: Text,
+  role: Role,
+) -> List<Text> {
+  claim if succeeds
+      and role != :admin
+      and (old tx).members.get(id) is some(was)
+      and was.role >= Role.admin.rank()
+      and not was.invited {
+    end_staff_invitations returned _
+  }
+
   roles.check_at_least(staff.role, :admin)
+  demotes_admin = role is not :admin and is_joined_admin(tx, id)
   members.set_role(edit tx, id, role.rank(), members.as_staff(staff), database)
+  if demotes_admin { end_staff_invitations(staff, edit db, edit tx) } else { [] }
 }
 
 // Someone who is disabled is signed out and can't sign in, so they count as silent from then on.
+// Returns the addresses whose invitations this ended.
 export mutation set_disabled(
   staff: Staff,
   edit db: State,
   edit tx: Tx,
   id: Text,
   is_disabled: Bool,
-) {
+) -> List<Text> {
   claim if succeeds { (old tx).role >= Role.admin.rank() }
 
   // If this changes the account, each of its deliveries gains one line. Nothing else changes them.
@@ -145,17 +163,64 @@ export mutation set_disabled(
     }
   }
 
+  claim if succeeds
+      and is_disabled
+      and is_change
+      and (old tx).members.get(id) is some(was)
+      and was.role >= Role.admin.rank()
+      and not was.invited {
+    end_staff_invitations returned _
+  }
+
   roles.check_at_least(tx.role, :admin)
   was_disabled = tx.members.get(id)?.disabled
+  disables_admin = is_disabled and is_joined_admin(tx, id)
   if is_disabled {
     members.disable(edit tx, id, members.as_staff(staff), database)
   } else {
     members.enable(edit tx, id, members.as_staff(staff), database)
   }
 
-  if was_disabled == not is_disabled {
-    event: Event = if is_disabled { :customer_disabled } else { :customer_enabled }
-    note_on_each_trial(edit db, id, Stamp { by: tx.user_id, at: tx.now }, event)
+  if was_disabled != not is_disabled { return [] }
+  event: Event = if is_disabled { :customer_disabled } else { :customer_enabled }
+  note_on_each_trial(edit db, id, Stamp { by: tx.user_id, at: tx.now }, event)
+  if disables_admin { end_staff_invitations(staff, edit db, edit tx) } else { [] }
+}
+
+fn is_joined_admin(tx: Tx, id: Str) -> Bool {
+  tx.members.get(id) is some(member) and not member.invited and member.role >= Role.admin.rank()
+}
+
+// An admin can raise the role of anyone's invitation, so it doesn't matter who sent one. Returns
+// their addresses.
+fn end_staff_invitations(staff: Staff, edit db: State, edit tx: Tx) -> List<Text> {
+  invitees = tx.members.list().items.filter(it => it.invited and it.role >= Role.staff.rank())
+  for invitee in invitees {
+    invariant (tx.user_id, tx.role, tx.now) == ((old tx).user_id, (old tx).role, (old tx).now)
+
+    end_invitation(staff, edit tx, invitee.id)
+  }
+
+  for invitee in invitees {
+    invariant every id: Text {
+      db.customer_keys.row(id) == (old db).customer_keys.row(id)
+        or (db.customer_keys.row(id) is none and tx.members.get(id) is none)
+    }
+
+    if tx.members.get(invitee.id) is none { db.remove_person(tx, invitee.id) }
+  }
+
+  invitees.map(it => copy it.name).sorted()
+}
+
+// Removing a disabled account would let its holder join, so that one stays, as a customer's.
+pub fn end_invitation(staff: Staff, edit tx: Tx, id: Str) {
+  claim if (old tx).members.get(id)?.disabled == true { members.withdraw_invitation never called }
+
+  if tx.members.get(id)?.disabled == true {
+    members.set_role(edit tx, id, Role.customer.rank(), members.as_staff(staff), database)
+  } else {
+    members.withdraw_invitation(edit tx, id, members.as_staff(staff), database)
   }
 }
 

@@ -61,7 +61,7 @@ test "staff can't give a role, or change their equals or an admin" with scenario
 test "an admin can disable another, even the first, but not themselves" with scenarios {
   play(() => {
     ((ann, ann_id), first) = (invited("ann", :admin), signed_in("admin"))
-    ann.send(Server.people.set_disabled(id_of(ann, "admin"), true))
+    _ = ann.send(Server.people.set_disabled(id_of(ann, "admin"), true))
     expect first.send(Server.people.list(Query {})) fails e and e.kind is :signed_out
     expect ann.send(Server.people.set_disabled(ann_id, true)) fails e and e.kind is :forbidden
   })
@@ -105,7 +105,7 @@ test "staff who aren't admins can't disable or enable a customer" with scenarios
     tab = sam.open_tab("/people")
     expect tab.is_visible("ann@example.com") and not tab.is_visible("Change ann@example.com")
 
-    admin.send(Server.people.set_disabled(account_id, true))
+    _ = admin.send(Server.people.set_disabled(account_id, true))
     expect sam.send(Server.people.set_disabled(account_id, false)) fails e and e.kind is :forbidden
     expect is_shut_out(admin, "ann")
   })
@@ -120,7 +120,7 @@ test "only an admin can withdraw a disabled person's invitation, which lets them
     }
 
     ann_id = id_of(admin, "ann")
-    admin.send(Server.people.set_disabled(ann_id, true))
+    _ = admin.send(Server.people.set_disabled(ann_id, true))
     expect sam.send(Server.people.withdraw(ann_id)) fails e and e.kind is :forbidden
 
     tab = sam.open_tab("/people")
@@ -139,11 +139,11 @@ test "a history says who disabled or enabled its customer, once for each change"
   play(() => {
     UnhappyAnn { admin, sam, account_id, trial_id } = unhappy_ann()
     for is_disabled in [false, true, true] {
-      admin.send(Server.people.set_disabled(account_id, is_disabled))
+      _ = admin.send(Server.people.set_disabled(account_id, is_disabled))
     }
 
     wait(24h * 25)
-    admin.send(Server.people.set_disabled(account_id, false))
+    _ = admin.send(Server.people.set_disabled(account_id, false))
     tab = sam.open_tab("/deliveries/{trial_id}")
     expect tab.texts(css(".history span")) == [
       "Recorded the delivery",
@@ -162,7 +162,7 @@ test "withdrawing a disabled person's invitation is in their history too" with s
     (admin, cloud) = open_shop()
     id = deliver(admin, "ann", cloud, "2027-02-22")
     admin.send(Server.people.invite("Ann", "ann@example.com", :customer))
-    admin.send(Server.people.set_disabled(id_of(admin, "ann"), true))
+    _ = admin.send(Server.people.set_disabled(id_of(admin, "ann"), true))
     admin.send(Server.people.withdraw(id_of(admin, "ann")))
     expect admin.send(Server.deliveries.one(id)).history.size == 3
   })

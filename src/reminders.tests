@@ -128,15 +128,15 @@ test "a correction while the relay is down doesn't double the mail" with scenari
 test "a disabled customer's mail is held back, and goes once when they're enabled" with scenarios {
   play(() => {
     (ann, since) = (unhappy_ann(), checkpoint())
-    ann.admin.send(Server.people.set_disabled(ann.account_id, true))
+    _ = ann.admin.send(Server.people.set_disabled(ann.account_id, true))
     wait(24h * 25)
     expect letters_to("ann", since).is_empty()
 
-    ann.admin.send(Server.people.set_disabled(ann.account_id, false))
+    _ = ann.admin.send(Server.people.set_disabled(ann.account_id, false))
     wait(1h)
     expect letters_to("ann", since).size == 1
     for is_disabled in [true, false] {
-      ann.admin.send(Server.people.set_disabled(ann.account_id, is_disabled))
+      _ = ann.admin.send(Server.people.set_disabled(ann.account_id, is_disabled))
       wait(2h)
     }
 
@@ -149,14 +149,14 @@ test "a customer who is disabled for a whole window is silent there, and is aske
     with scenarios {
   play(() => {
     (ann, since) = (unhappy_ann(), checkpoint())
-    ann.admin.send(Server.people.set_disabled(ann.account_id, true))
+    _ = ann.admin.send(Server.people.set_disabled(ann.account_id, true))
 
     // April 7 is her night 44, and May 23 is her night 90.
     wait(24h * 37)
     admin = signed_in("admin")
     expect admin.send(Server.results.overview(false))[0].by_stage.map(it => it.tally)
       == [Tally { unhappy: 1 }, Tally { silent: 1 }, Tally {}]
-    admin.send(Server.people.set_disabled(ann.account_id, false))
+    _ = admin.send(Server.people.set_disabled(ann.account_id, false))
     wait(24h * 46 - 1h)
     expect letters_to("ann", since).is_empty()
     wait(2h)
@@ -260,7 +260,7 @@ fn Mailing.toggle_disabled(edit self) {
   }
 
   id = id_of(admin, name)
-  admin.send(Server.people.set_disabled(id, not @is_disabled))
+  _ = admin.send(Server.people.set_disabled(id, not @is_disabled))
   (@account_id, @is_disabled) = (id, not @is_disabled)
 }
 

@@ -73,7 +73,7 @@ test "a customer is counted from midnight after their window, even with a disabl
   play(() => {
     ((admin, cloud), (ann, ann_id)) = (open_shop(), people.invited("ann"))
     ann.send(rate(deliver(admin, "ann", cloud, "2027-02-16"), :week, :very_unhappy))
-    admin.send(Server.people.set_disabled(ann_id, true))
+    _ = admin.send(Server.people.set_disabled(ann_id, true))
     wait(14h + 55m)
     expect tallies(admin)[0] == Tally {}
     wait(5m)

@@ -345,7 +345,7 @@ fn Shop.undo_import(edit self, at: Int) {
 fn Shop.set_disabled(edit self, person: Person, is_disabled: Bool) {
   staff = @staff()
   call = Server.people.set_disabled(id_of(staff, person.name), is_disabled)
-  if not attempt(person is not :admin, () => staff.send(call)) { return }
+  if not attempt(person is not :admin, () => { _ = staff.send(call) }) { return }
   if @is_disabled[Int(person)] == is_disabled { return }
   @is_disabled[Int(person)] = is_disabled
   if not is_disabled { @clients[Int(person)] = signed_in(person.name) }

@@ -1,6 +1,7 @@
-import test_tabs { BrowserTab, css }
+import tasks
+import test_tabs
 import extra/data_table { Query }
-import server/scenarios { TestClient, anonymous, checkpoint, kill, start, wait }
+import server/scenarios { TestClient, anonymous, checkpoint, kill, set_peer, start, wait }
 import ./account { mailed_code, post_join, signed_in }
 import ./main { play }
 import ./people { id_of, invited }
@@ -21,12 +22,13 @@ fn accept(name: Str, link: Str) -> Role? {
   if profile.is_admin { :admin } else if profile.is_staff { :staff } else { :customer }
 }
 
-fn disable(admin: TestClient, name: Str, is_disabled: Bool = true) {
-  _ = admin.send(Server.people.set_disabled(id_of(admin, name), is_disabled))
+// These two return the addresses whose invitations ended.
+fn disable(admin: TestClient, name: Str, is_disabled: Bool = true) -> List<Text> {
+  admin.send(Server.people.set_disabled(id_of(admin, name), is_disabled))
 }
 
-fn give_role(admin: TestClient, name: Str, role: Role) {
-  _ = admin.send(Server.people.set_role(id_of(admin, name), role))
+fn give_role(admin: TestClient, name: Str, role: Role) -> List<Text> {
+  admin.send(Server.people.set_role(id_of(admin, name), role))
 }
 
 test "disabling or demoting an admin ends the invitations to be staff or an admin, and says whose"
@@ -39,7 +41,7 @@ test "disabling or demoting an admin ends the invitations to be staff or an admi
       ("bea3", invite(bea, "bea3", :customer)),
       ("tom", invite(admin, "tom", :staff)),
     ]
-    give_role(bea, "bea3", :admin)
+    _ = give_role(bea, "bea3", :admin)
 
     // Her row leaves the table if she's demoted.
     tab = admin.open_tab("/people?filter=role:admin")
@@ -57,7 +59,7 @@ test "disabling or demoting an admin ends the invitations to be staff or an admi
       "That ended the invitations to be staff or an admin for bea2@example.com, bea3@example.com, tom@example.com. You can invite them again."
     )
 
-    if is_demoted {
+    _ = if is_demoted {
       give_role(admin, "bea", :admin)
     } else {
       disable(admin, "bea", is_disabled: false)
@@ -75,7 +77,7 @@ test "disabling staff ends no invitation" with scenarios {
   play(() => {
     (admin, _) = (signed_in("admin"), invited("sam", :staff))
     link = invite(admin, "tom", :staff)
-    disable(admin, "sam")
+    expect disable(admin, "sam").is_empty()
     expect accept("tom", link) == :staff
   })
 }
@@ -84,8 +86,8 @@ test "someone who is disabled stays so when their invitation ends" with scenario
   play(() => {
     (admin, _) = (signed_in("admin"), invited("bea", :admin))
     link = invite(admin, "una", :staff)
-    disable(admin, "una")
-    disable(admin, "bea")
+    expect disable(admin, "una").is_empty()
+    expect disable(admin, "bea") == ["una@example.com"]
     expect accept("una", link) is none
 
     since = checkpoint()
@@ -93,6 +95,64 @@ test "someone who is disabled stays so when their invitation ends" with scenario
     expect post_join("una", mailed_code("una", since)).status() != 200
     expect anonymous().send(Server.account.sign_in("una@example.com", "a-password")) fails _
     expect admin.send(Server.people.list(Query { search: "una" })).rows[0].is_disabled
+  })
+}
+
+test "an invitation whose mail is still waiting ends too" with scenarios {
+  play(() => {
+    (admin, (bea, _)) = (signed_in("admin"), invited("bea", :admin))
+    set_peer("smtp", :down)
+    bea.send(Server.people.invite("bea2", "bea2@example.com", :admin))
+    wait(1m)
+    expect disable(admin, "bea") == ["bea2@example.com"]
+    since = checkpoint()
+    set_peer("smtp", :ok)
+    wait(2h)
+    expect since.outgoing_calls("MAIL").is_empty()
+  })
+}
+
+test "a waiting invitation isn't one to be staff, once its holder is enabled again" with scenarios {
+  play(() => {
+    (admin, _) = (signed_in("admin"), invited("bea", :admin))
+    set_peer("smtp", :down)
+    admin.send(Server.people.invite("una", "una@example.com", :staff))
+    for name in ["una", "bea"] { _ = disable(admin, name) }
+    _ = disable(admin, "una", is_disabled: false)
+    since = checkpoint()
+    set_peer("smtp", :ok)
+    wait(2h)
+    expect accept("una", mailed_code("una", since)) == :customer
+  })
+}
+
+test "an admin who invites and accepts just as she's put out is too early or too late"
+    with scenarios {
+  set_time_limit(2m)
+  play(() => {
+    (admin, (bea, id), is_demoted) = (signed_in("admin"), invited("bea", :admin), each(false, true))
+    ousting = if is_demoted {
+      Server.people.set_role(id, :staff)
+    } else {
+      Server.people.set_disabled(id, true)
+    }
+
+    accepting = Server.reset.set_password(invite(bea, "bea2", :admin), "a-password")
+    inviting = Server.people.invite("bea3", "bea3@example.com", :admin)
+    replies = simulate(only: [], () => {
+      tasks.map_index(3, i => match i {
+        0 => admin.post_call(ousting)
+        1 => anonymous().post_call(accepting)
+        else => bea.post_call(inviting)
+      })
+    })
+
+    [ousted, accepted, sent] = replies.map(reply => reply.status() == 200) else never
+    expect ousted
+    expect replies[0].contains("bea2@") == not accepted and replies[0].contains("bea3@") == sent
+    others = admin.send(Server.people.list(Query {})).rows
+      .filter(it => it.name == "bea2" or it.name == "bea3")
+    expect others.map(it => it.is_invited) == if accepted { [false] } else { [] }
   })
 }
 
@@ -115,17 +175,15 @@ type Office {
   admin: TestClient,
   accounts: Map<Guest, PlainAccount>,
   links: List<(Guest, Text)> = [],
+  has_live_link: Set<Guest> = Set(),  // Disabling someone ends theirs.
 }
 
 fn Office.invite(edit self, guest: Guest, role: Role) {
-  // Someone who is invited as an admin has to be given a lower role first.
-  if @accounts.get(guest) is some(it)
-      and (not it.is_invited or it.is_disabled or it.role is :admin) {
-    return
-  }
+  if @accounts.get(guest) is some(it) and (not it.is_invited or it.is_disabled) { return }
 
   @links.push((guest, invite(@admin, guest.name, role)))
   @accounts[guest] = PlainAccount { role }
+  _ = @has_live_link.add(guest)
 }
 
 fn Office.change(edit self, guest: Guest, role: Role? = none, is_disabled: Bool? = none) {
@@ -136,15 +194,22 @@ fn Office.change(edit self, guest: Guest, role: Role? = none, is_disabled: Bool?
     is_disabled: is_disabled else was.is_disabled,
   }
 
-  if role is not none { give_role(@admin, guest.name, now.role) }
-  if is_disabled is not none { disable(@admin, guest.name, is_disabled: now.is_disabled) }
-  @accounts[guest] = now
+  told = if role is none {
+    disable(@admin, guest.name, is_disabled: now.is_disabled)
+  } else {
+    give_role(@admin, guest.name, now.role)
+  }
 
+  @accounts[guest] = now
+  if now.is_disabled { _ = @has_live_link.swap_remove(guest) }
+
+  var ended = List<Text>()
   is_put_out = now.role != was.role or (now.is_disabled and not was.is_disabled)
   if was.role is :admin and not was.is_invited and is_put_out {
     for other in Guest.all {
       account = copy (@accounts.get(other) else continue)
       if not account.is_invited or account.role is :customer { continue }
+      ended.push("{other.name}@example.com")
       if account.is_disabled {
         @accounts[other] = PlainAccount { ..account, role: :customer }
       } else {
@@ -152,6 +217,8 @@ fn Office.change(edit self, guest: Guest, role: Role? = none, is_disabled: Bool?
       }
     }
   }
+
+  expect told == ended
 }
 
 // They try each link that they've had, and then one from "Forgot your password?".
@@ -173,7 +240,7 @@ fn Office.try_to_accept(edit self, guest: Guest) {
     }
   }
 
-  expect role == if account?.is_disabled == false { account?.role } else { none }
+  expect role == if @has_live_link.has(guest) { account?.role } else { none }
   if role is some(taken) {
     @accounts[guest] = PlainAccount { role: taken, is_invited: false }
   }

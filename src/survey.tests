@@ -157,7 +157,7 @@ test "whatever staff did first, a customer who isn't disabled can join and answe
         }
         :disable | :enable if is_invited => {
           is_disabled = prelude is :disable
-          admin.send(Server.people.set_disabled(id_of(admin, "ann"), is_disabled))
+          _ = admin.send(Server.people.set_disabled(id_of(admin, "ann"), is_disabled))
         }
         :wait_a_week => wait(24h * 7 + 1h)
         else => {}
@@ -238,11 +238,11 @@ test "however a disabled account's address is spelled, its mailbox gets no quest
     _ = joined_as(each("KIM@xn--mller-kva.example", "kim@müller.example", "kim@MÜLLER.example"))
     (admin, since) = (signed_in("admin"), checkpoint())
     kim = copy admin.send(Server.people.list(Query { search: "kim" })).rows[0]
-    admin.send(Server.people.set_disabled(kim.id, true))
+    _ = admin.send(Server.people.set_disabled(kim.id, true))
     _ = deliver_to("kim@xn--mller-kva.example")
     wait(24h)
     expect since.outgoing_calls("MAIL").is_empty()
-    admin.send(Server.people.set_disabled(kim.id, false))
+    _ = admin.send(Server.people.set_disabled(kim.id, false))
     wait(1h)
     expect since.outgoing_calls("MAIL").size == 1
   })
@@ -257,7 +257,7 @@ test "a disabled customer can't get back in by another spelling of their address
 
     (_, admin) = (joined_as(first), signed_in("admin"))
     kim = copy admin.send(Server.people.list(Query { search: "kim" })).rows[0]
-    admin.send(Server.people.set_disabled(kim.id, true))
+    _ = admin.send(Server.people.set_disabled(kim.id, true))
     since = checkpoint()
     anonymous().send(Server.account.join("Kim", second, "a-password", none))
     wait(10s)

@@ -3,6 +3,7 @@ import icons { Icon }
 import extra/data_table { DataTable, FilterOption, Query }
 import widgets/dialog
 import widgets/menus
+import widgets/toasts
 import ../../src/account
 import ../../src/people { Person }
 import ../../src/roles { Role }
@@ -96,8 +97,17 @@ fn give_role(person: Person, role: Role) {
     detail: detail,
     accept: "Change the role",
   ) {
-    await Server.people.set_role(person.id, role)
+    tell_of_ended_invitations(await Server.people.set_role(person.id, role))
   }
+}
+
+fn tell_of_ended_invitations(addresses: [Text]) {
+  if addresses.is_empty() { return }
+  toasts.show(
+    "That ended the invitations to be staff or an admin for {addresses.join(", ")}. You can invite them again.",
+    kind: :warning,
+    duration: 0s,
+  )
 }
 
 view PersonMenu(person: Person, is_admin: Bool) {
@@ -108,7 +118,7 @@ view PersonMenu(person: Person, is_admin: Bool) {
     }
     if is_admin {
       <menus.MenuItem
-        on.click={await Server.people.set_disabled(person.id, not person.is_disabled)}
+        on.click={tell_of_ended_invitations(await Server.people.set_disabled(person.id, not person.is_disabled))}
       >
         if person.is_disabled { "Enable" } else { "Disable" }
       </menus.MenuItem>
