@@ -1,0 +1,68 @@
+import test_tabs { BrowserTab, css }
+import server/scenarios { TestClient, wait }
+import ../share/counting { Tally }
+import ./account { joined, signed_in }
+import ./deliveries { deliver }
+import ./import_file { file_of }
+import ./imports { open_with_sam, preview_of }
+import ./main { play }
+import ./results
+import ./returns { send_back }
+import ./survey { rate }
+
+// Ann's mattress came on February 18, and she answers "Very happy" on March 1. On March 6, Sam
+// records her return with that day's date. Returns him and her delivery's id, 25 hours later.
+fn dated_too_late() -> (TestClient, Text) {
+  (sam, _, cloud) = open_with_sam()
+  id = deliver(sam, "ann", cloud, "2027-02-18")
+  joined("ann").send(rate(id, :week, :very_happy))
+  wait(24h * 5)
+  send_back(sam, id, "2027-03-06", reason: :too_firm)
+  wait(25h)
+  (sam, id)
+}
+
+fn ask_to_move(tab: BrowserTab, to: Str) {
+  tab.type("Earlier date", to)
+  tab.click("Move the return's date")
+}
+
+fn move_by_form(tab: BrowserTab, to: Str) {
+  ask_to_move(tab, to)
+  tab.click("Move it")
+}
+
+fn first_week(staff: TestClient) -> (Tally, Text) {
+  tally = staff.send(Server.results.overview(false))[0].by_stage[0].tally
+  (tally, copy staff.open_tab("/results").texts(css(".bounds"))[0])
+}
+
+test "staff move a day-old return to an earlier date, which mends the count"
+    with scenarios, test_tabs {
+  play(() => {
+    (sam, id) = dated_too_late()
+    shown = preview_of(sam, file_of(["N-ann,ann,ann@example.com,Cloud,2027-02-18,2027-03-02,"]))
+    expect shown.counts.already_recorded == 1 and shown.remarks.map(it => it.kind) == [:warning]
+    expect first_week(sam) == (Tally { happy: 1 }, "100%")
+
+    tab = sam.open_tab("/deliveries/{id}")
+    ask_to_move(tab, "2027-03-03")
+    expect tab.has_text(css("dialog"), "from Mar 6, 2027 to Mar 3, 2027?")
+    expect tab.has_text(css("dialog"), "can't be moved later again")
+    tab.click("Cancel")
+    move_by_form(tab, "2027-03-04")
+    expect first_week(sam) == (Tally { happy: 1 }, "100%")
+    move_by_form(tab, "2027-03-03")
+    expect first_week(sam) == (Tally { returned: 1 }, "0%")
+
+    expect tab.texts(css(".history span"))[2..] == [
+      "Moved the return's date from Mar 6, 2027 to Mar 4, 2027",
+      "Moved the return's date from Mar 4, 2027 to Mar 3, 2027",
+    ]
+    expect tab.texts(css(".history small"))[3]
+      .starts_with("sam (sam@example.com), Mar 7, 2027, 10:0")
+    expect tab.is_visible("Return asked for on Mar 3, 2027. Too firm.")
+    expect not tab.is_visible("Take back this return")
+    expect signed_in("ann").send(Server.survey.mine())[0].steps[0].answer?.rating == :very_happy
+  })
+}
