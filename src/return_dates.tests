@@ -2,10 +2,11 @@ import test_tabs { BrowserTab, css }
 import server/scenarios { TestClient, wait }
 import ../share/counting { Tally }
 import ./account { joined, signed_in }
-import ./deliveries { deliver }
+import ./deliveries { day, deliver, seen_now }
 import ./import_file { file_of }
 import ./imports { open_with_sam, preview_of }
 import ./main { play }
+import ./models
 import ./results
 import ./returns { send_back }
 import ./survey { rate }
@@ -64,5 +65,35 @@ test "staff move a day-old return to an earlier date, which mends the count"
     expect tab.is_visible("Return asked for on Mar 3, 2027. Too firm.")
     expect not tab.is_visible("Take back this return")
     expect signed_in("ann").send(Server.survey.mine())[0].steps[0].answer?.rating == :very_happy
+  })
+}
+
+type Night = Int where 0 <= it <= 110
+type Hours = Int where 0 <= it <= 2400
+
+test "however late a return was dated, and whenever that's noticed, it can be made to count truly" (
+  one: Night,
+  other: Night,
+  hours: Hours,
+) with scenarios, test_tabs {
+  set_time_limit(5m)
+  if one == other { return }
+  play(() => {
+    ((sam, _, cloud), came) = (open_with_sam(), day("2026-11-01"))
+    [truth, slip] =
+      [one, other].sorted().map(night => "{came.plus_days(night) else never}") else never
+
+    // Bo has the other model, and his return's date is right from the start.
+    anns = deliver(sam, "ann", cloud, "{came}")
+    bos = deliver(sam, "bo", sam.send(Server.models.add("Dune")), "{came}")
+    send_back(sam, anns, slip)
+    send_back(sam, bos, truth)
+    wait(1h * hours)
+
+    staff = signed_in("sam")
+    move_by_form(staff.open_tab("/deliveries/{anns}"), truth)
+    expect seen_now(staff, anns).value.returned == seen_now(staff, bos).value.returned
+    [mended, right] = staff.send(Server.results.overview(false)) else never
+    expect mended.by_stage == right.by_stage
   })
 }
