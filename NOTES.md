@@ -6,7 +6,7 @@
 ## Who may do what
 - **A visitor** can only join, sign in or reset a password.
 - **A customer** joins with the email address that's on their order, and shows that it's theirs by a mailed code. They see their own mattresses and answers, and answer whichever questionnaire is due. They can't see the results, which could sway their answers or give away someone else's.
-- **Staff** keep the list of models, record deliveries and returns or import them, undo anyone's import, and see every answer, the results, the removed deliveries and the list of imports. They can invite customers, and withdraw the invitation of one who isn't disabled. If they have a mattress on trial, they answer for it as any customer does.
+- **Staff** keep the list of models, record deliveries and returns or import them, move a return's date earlier, undo anyone's import, and see every answer, the results, the removed deliveries and the list of imports. They can invite customers, and withdraw the invitation of one who isn't disabled. If they have a mattress on trial, they answer for it as any customer does.
 - **An admin** can also give roles, and disable or enable an account. The first one comes from the server's settings.
 
 ## Rules that always hold
@@ -20,7 +20,7 @@
 8. Only staff can change the models, or record or change a delivery or a return.
 9. A delivery can't be removed, or given another date or model, once it has an answer or a return. Nor can it once its first questionnaire has opened, except within 24 hours of being recorded. After those 24 hours, it also can't be given a date whose first window has already ended. An undo takes back its import's returns first, so those don't stop it.
 10. A delivery can't be moved to another email address once it has an answer, and staff can't move one to their own.
-11. A return can't be changed or taken back more than 24 hours after it was recorded.
+11. A return can't be changed or taken back more than 24 hours after it was recorded, except that its date can be moved earlier.
 12. No delivery or return is dated in the future, and no return is dated before its delivery.
 13. No order number is recorded twice, and a model that has deliveries can't be removed.
 14. A customer can't see anything about another customer.
@@ -37,11 +37,13 @@
 25. Only staff can undo an import, once at most, and the list shows for good who did.
 26. No file is imported without a return_asked_on column, though its cells may be empty.
 27. Once an admin who has joined is disabled or demoted, nobody becomes staff or an admin by accepting an offer from before then.
+28. Moving a return's date never raises the lowest or the highest satisfaction at any stage, and changes nobody's answer.
 
 ## Other rules
 - The windows are nights 7 to 13, 30 to 43, and 90 to 100, with both ends included. The day after delivery follows night 1.
 - "Very happy" and "Fairly happy" count as happy, and the other two ratings as unhappy. There's no middle rating.
 - A return's date is the day on which the customer asked for it, and not the day of collection. Staff have to give it, since the form starts empty. One that was saved as "Returned on" keeps its date.
+- Staff can move a return's date earlier at any time, as far back as the delivery date. They confirm first, and are told that it can't be moved later again. The history shows who moved it, when, and both dates. The return keeps its reason, its 24 hours for being taken back don't start again, and one that was imported is still that import's to undo.
 - A customer who returned the mattress isn't satisfied, and counts against both the lowest and the highest satisfaction.
 - Someone who answers, and then asks for a return before that window ends, counts as returned at that stage. Earlier stages keep what they said.
 - An early return is counted at a later stage when that customer's window ends, like everyone who was delivered on the same day. Until then the results show it among those to come.

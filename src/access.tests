@@ -10,7 +10,7 @@ import ./import_file { file_of }
 import ./imports { import_text, upload }
 import ./main { play }
 import ./people { id_of, invited }
-import ./returns { send_back }
+import ./returns { move_return, send_back }
 import ./survey { rate }
 import ./undos { imported, undo }
 import ./models { ListedModel }
@@ -129,6 +129,7 @@ fn set_up_users(name: Str) -> Customer {
     (invited("clerk-{name}", :staff), invited("left-{name}", :staff))
   id = deliver(admin, name, admin.send(Server.models.add("Model {name.size}")), "2027-02-22")
   send_back(admin, id, "2027-03-01")
+  move_return(admin, id, "2027-02-28")
   admin.send(Server.returns.take_back(seen_now(admin, id)))
   user.send(rate(id, :week, :fairly_happy, comment: "{name} sleeps well"))
   second = Delivery { ..seen_now(admin, id).value.delivery, order: "{name}-B" }

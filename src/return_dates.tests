@@ -1,15 +1,18 @@
+import tasks
 import test_tabs { BrowserTab, css }
 import server/scenarios { TestClient, wait }
 import ../share/counting { Tally }
 import ./account { joined, signed_in }
 import ./deliveries { day, deliver, seen_now }
-import ./import_file { file_of }
-import ./imports { open_with_sam, preview_of }
+import ./import_file { file_of, week }
+import ./imports { id_of_order, open_with_sam, preview_of }
 import ./main { play }
 import ./models
 import ./results
-import ./returns { send_back }
+import ./returns { move_return, send_back }
 import ./survey { rate }
+import ./undo_plan { Amounts }
+import ./undos { imported, question_about }
 
 // Ann's mattress came on February 18, and she answers "Very happy" on March 1. On March 6, Sam
 // records her return with that day's date. Returns him and her delivery's id, 25 hours later.
@@ -51,6 +54,8 @@ test "staff move a day-old return to an earlier date, which mends the count"
     expect tab.has_text(css("dialog"), "from Mar 6, 2027 to Mar 3, 2027?")
     expect tab.has_text(css("dialog"), "can't be moved later again")
     tab.click("Cancel")
+    move_by_form(tab, "2027-02-17")
+    expect tab.is_visible("That's before the mattress was delivered.")
     move_by_form(tab, "2027-03-04")
     expect first_week(sam) == (Tally { happy: 1 }, "100%")
     move_by_form(tab, "2027-03-03")
@@ -65,6 +70,69 @@ test "staff move a day-old return to an earlier date, which mends the count"
     expect tab.is_visible("Return asked for on Mar 3, 2027. Too firm.")
     expect not tab.is_visible("Take back this return")
     expect signed_in("ann").send(Server.survey.mine())[0].steps[0].answer?.rating == :very_happy
+  })
+}
+
+test "only staff move a return, and only earlier, as far back as its delivery" with scenarios {
+  play(() => {
+    (sam, id) = dated_too_late()
+    move_return(sam, id, "2027-03-03")
+    page = sam.send(Server.deliveries.one(id))
+    for to in ["2027-03-04", "2027-03-03"] {
+      expect move_return(sam, id, to) fails e and e.message.contains("only be moved earlier")
+    }
+
+    expect move_return(sam, id, "2027-02-17") fails e and e.message.contains("before the mattress")
+    expect sam.send(Server.returns.take_back(seen_now(sam, id))) fails e
+      and e.message.contains("stays in the count")
+    moving = Server.returns.move_earlier(seen_now(sam, id), day("2027-02-18"))
+    expect signed_in("ann").send(moving) fails e and e.kind is :forbidden
+    expect sam.send(Server.deliveries.one(id)) == page
+
+    sam.send(moving)
+    expect seen_now(sam, id).value.returned?.day == day("2027-02-18")
+  })
+}
+
+test "a moved return is still its import's, and its 24 hours don't start again" with scenarios {
+  play(() => {
+    (sam, _, _) = open_with_sam()
+    (import_id, cys) = (imported(sam, week), id_of_order(sam, "1003"))
+    wait(1h)
+    move_return(sam, cys, "2027-02-25")
+    expect question_about(sam, import_id).undone == Amounts { deliveries: 4, returns: 2 }
+    wait(23h + 30m)
+    expect sam.send(Server.returns.take_back(seen_now(sam, cys))) fails e
+      and e.message.contains("stays in the count")
+  })
+}
+
+test "of two people who move a return at once, just one succeeds" with scenarios {
+  play(() => {
+    (sam, id) = dated_too_late()
+    (seen, days) = (seen_now(sam, id), [day("2027-03-02"), day("2027-03-04")])
+    replies = simulate(only: [], () => {
+      tasks.map_index(2, i => sam.post_call(Server.returns.move_earlier(seen, days[i])))
+    })
+
+    winner = replies.find_where(reply => reply.status() == 200) else panic("neither succeeded")
+    expect replies[1 - winner].contains("changed_elsewhere")
+    expect seen_now(sam, id).value.returned?.day == days[winner]
+    expect sam.send(Server.deliveries.one(id)).history.size == 3
+  })
+}
+
+test "a return isn't moved if someone else has moved it while staff were being asked"
+    with scenarios, test_tabs {
+  play(() => {
+    (sam, id) = dated_too_late()
+    tab = sam.open_tab("/deliveries/{id}")
+    ask_to_move(tab, "2027-02-20")
+    move_return(signed_in("admin"), id, "2027-03-02")
+    wait(each(0s, 5s))
+    if tab.is_visible("Move it") { tab.click("Move it") }
+    expect tab.screen().contains("changed")
+    expect seen_now(sam, id).value.returned?.day == day("2027-03-02")
   })
 }
 

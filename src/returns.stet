@@ -1,4 +1,4 @@
-// Recording a return, dated by when the customer asked for it, and taking back a slip.
+// Recording a return, dated by when the customer asked for it, and mending a slip.
 import calls { Seen }
 import time { Date }
 import server/backend { Staff, Tx }
@@ -58,6 +58,28 @@ pub fn check_date(returned_on: Date, delivered_on: Date, today: Date) {
   if returned_on < delivered_on {
     fail calls.invalid("That's before the mattress was delivered.", field: "returned_on")
   }
+}
+
+// An earlier date can only count the return at more stages, so this has no time limit.
+export mutation move_earlier(
+  staff: Staff,
+  edit db: State,
+  edit tx: Tx,
+  seen: Seen<Shown>,
+  returned_on: Date,
+) {
+  today = db.today(tx.now)
+  file = access.file(db, staff, seen.value.id, today)
+  returned = file.trial.returned else fail calls.invalid("That return has been taken back.")
+  seen.check_unchanged(deliveries.shown(file))
+  if returned_on >= returned.day {
+    fail calls.invalid("A return's date can only be moved earlier.", field: "returned_on")
+  }
+
+  check_date(returned_on, file.trial.delivered_on, today)
+  var changed = Trial { ..file.trial, returned: Return { ..returned, day: returned_on } }
+  changed.note(Stamp { by: tx.user_id, at: tx.now }, :return_moved(returned.day, returned_on))
+  db.trials.put(file.id, changed)
 }
 
 export mutation take_back(staff: Staff, edit db: State, edit tx: Tx, seen: Seen<Shown>) {

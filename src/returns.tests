@@ -13,6 +13,10 @@ pub fn send_back(staff: TestClient, id: Str, on: Str, reason: ReturnReason = :to
   staff.send(Server.returns.record(seen_now(staff, id), day(on), reason))
 }
 
+pub fn move_return(staff: TestClient, id: Str, to: Str) {
+  staff.send(Server.returns.move_earlier(seen_now(staff, id), day(to)))
+}
+
 test "staff record a return, see it at each later stage, and take it back"
     with scenarios, test_tabs {
   play(() => {

@@ -263,7 +263,7 @@ pub State is saved_state.Stored {
     proved require returns_have_happened
 
     returns_stay = tx.keeps_rule(
-      "a return stays once it's 24 hours old",
+      "a return stays once it's 24 hours old, though its date can move earlier",
       state_rules.returns_stay(before, after, tx),
     )
     proved require returns_stay

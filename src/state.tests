@@ -161,6 +161,41 @@ test "a return stays once it's 24 hours old" {
     .contains("stays")
 }
 
+// Returns the rule that's broken if, on March 9, Ann's return of March 5 gets this edit and line.
+fn broken_by_move(line: Event?, make_edit: fn(edit Return), by: Str = "sam") -> Text {
+  var before = sample_state()
+  record_return(edit before, "2027-03-05", "2027-03-05")
+  broken_rule_in(before, by, "2027-03-09", db => {
+    _ = db.trials.update("1", it => {
+      var back = it.returned else never
+      make_edit(edit back)
+      it.returned = back
+      if line is some(event) { it.note(Stamp { ..stamp_on("2027-03-09"), by }, event) }
+    })
+  })
+}
+
+test "an old return's date can only move earlier, by staff, with a line that has both dates" {
+  (was, earlier, later) = (day("2027-03-05"), day("2027-03-04"), day("2027-03-06"))
+  line = Event.return_moved(was, earlier)
+  expect broken_by_move(line, it => { it.day = earlier }) == ""
+  expect broken_by_move(line, it => { it.day = earlier }, by: "ann").contains("only staff")
+  expect broken_by_move(:return_moved(was, later), it => { it.day = later }).contains("stamp")
+  expect broken_by_move(line, it => { (it.day, it.reason) = (earlier, :other) }).contains("stamp")
+  expect broken_by_move(line, it => { (it.day, it.recorded) = (earlier, stamp_on("2027-03-09")) })
+    .contains("stays")
+
+  wrong: [Event?] = [
+    none,
+    :returned(earlier),
+    :return_moved(later, earlier),
+    :return_moved(was, was),
+  ]
+  for other in wrong {
+    expect broken_by_move(other, it => { it.day = earlier }).contains("is noted")
+  }
+}
+
 test "an account keeps the address that it began with" {
   taker = each("bo", "sam")
   expect broken_rule(taker, "2027-03-01", db => db.customer_keys.put(taker, key_of("ann")))

@@ -3,7 +3,7 @@
 import server/saved_state { Tx }
 import ./roles { Role }
 import ./state { State }
-import ./trial { Entry, Event, Stamp, Trial }
+import ./trial { Entry, Event, Return, Stamp, Trial }
 
 fn is_staff(tx: Tx) -> Bool { tx.role >= Role.staff.rank() }
 
@@ -114,19 +114,23 @@ pub fn is_unanswered(db: State, id: Text) -> Bool {
 // ## Returns
 
 pub fn returns_have_happened(before: State, after: State, tx: Tx) -> Bool {
-  after.trials.all_new_values(
-    before.trials,
-    it => it.returned,
-    returned => {
-      returned is not some(back) or (back.day <= after.today(tx.now) and back.recorded.at == tx.now)
-    },
-  )
+  after.trials.all_changes(before.trials, (_, was, now) => {
+    back = now?.returned else return true
+    was?.returned == back
+      or (back.day <= after.today(tx.now) and (back.recorded.at == tx.now or is_moved_earlier(was?.returned, back)))
+  })
+}
+
+// It keeps its reason and its stamp, so its 24 hours don't start again.
+fn is_moved_earlier(was: Return?, now: Return?) -> Bool {
+  (some(saved), some(moved)) = (was, now) else return false
+  moved.day < saved.day and (moved.reason, moved.recorded) == (saved.reason, saved.recorded)
 }
 
 pub fn returns_stay(before: State, after: State, tx: Tx) -> Bool {
   after.trials.all_changes(before.trials, (_, was, now) => {
     back = was?.returned else return true
-    now?.returned == back or tx.now < back.recorded.at + 24h
+    now?.returned == back or is_moved_earlier(back, now?.returned) or tx.now < back.recorded.at + 24h
   })
 }
 
@@ -154,7 +158,11 @@ pub fn changes_are_noted(before: State, after: State) -> Bool {
       and (changed.contact.owner == saved.contact.owner
         or has_gained(saved, changed, :email_changed))
       and (changed.returned == saved.returned or match changed.returned {
-        some(back) => has_gained(saved, changed, :returned(back.day))
+        some(back) => if saved.returned is some(first) and is_moved_earlier(first, back) {
+          has_gained(saved, changed, :return_moved(first.day, back.day))
+        } else {
+          has_gained(saved, changed, :returned(back.day))
+        }
         none => has_gained(saved, changed, :return_taken_back)
       })
   })

@@ -39,6 +39,7 @@ pub type Event =
   | return_taken_back
   | customer_disabled
   | customer_enabled
+  | return_moved(was: Date, day: Date)
 
 // A stamp alone may not tell two imports apart. A line that was imported before there were undos
 // has no `import_id`.

@@ -1,6 +1,7 @@
 // Where staff record that a customer has asked to return their mattress.
 import calls
 import locale
+import time { Date }
 import widgets/dialog
 import ../../share/return_reasons { ReturnReason }
 import ../../src/deliveries { Shown }
@@ -30,6 +31,7 @@ pub view ReturnSection(shown: Shown, may_take_back: Bool) {
           </button>
         </div>
       }
+      if shown.delivery.delivered_on < returned.day { <MoveForm shown={shown} was={returned.day}/> }
     } else {
       <form on.submit={await Server.returns.record(@decision.seen, form)}>
         <div class="columns pair">
@@ -59,7 +61,37 @@ pub view ReturnSection(shown: Shown, may_take_back: Bool) {
       </form>
     }
     <small class="muted">
-      "A return counts at every stage whose window hadn't ended when it was asked for. It can be taken back for 24 hours after it's recorded."
+      "A return counts at every stage whose window hadn't ended when it was asked for. It can be taken back for 24 hours after it's recorded, and its date can be moved earlier at any time."
     </small>
   </div>
+}
+
+view MoveForm(shown: Shown, was: Date) {
+  live decision = calls.deciding_on(shown)
+
+  fn move(returned_on: Date) {
+    if await dialog.confirm(
+      "Move this return from {locale.date(was)} to {locale.date(returned_on)}?",
+      detail: "Its date can't be moved later again.",
+      accept: "Move it",
+    ) {
+      await Server.returns.move_earlier(@decision.seen, returned_on)
+    }
+  }
+
+  <form
+    on.submit={
+      await move(form)
+      form.reset()
+    }
+  >
+    <Field
+      label="Earlier date"
+      name="returned_on"
+      type="date"
+      max="{was.plus_days(-1) else never}"
+      required
+    />
+    <div class="row"><button>"Move the return's date"</button></div>
+  </form>
 }
