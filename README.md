@@ -33,6 +33,10 @@ Under "Past imports", press Undo. It says how many returns it will take back and
 - An import is undone once at most. If a later import added returns to its deliveries, undo that one first.
 - If you've already imported the right file, import it again afterwards. An order that was in both belonged to the first, and went with it.
 
+## Mending a return's date
+
+Open the delivery, and under Return give the earlier date. That works at any time, as far back as the delivery date, and the history shows both dates. **It can't be moved later again.** An import only warns of a different date.
+
 ## When an admin leaves
 
 Under People, disable or demote them. That ends every invitation to be staff or an admin that isn't yet accepted, whoever sent it, and tells you whose they were, so that you can invite those people afresh. Customers' invitations still work.
@@ -58,8 +62,8 @@ The numbers are those of the rules in NOTES.md. All of the proofs share these ga
   - It has been recorded for 24 hours, and its first window has opened.
 - Once a delivery has been recorded for 24 hours, it can't be given a date whose first window has ended (9).
 - A delivery with an answer can't be moved to another address. Staff can't move any delivery to the address that they sign in with (10).
-- A return can't be changed or removed once it has been recorded for 24 hours (11).
-- A delivery's history only gains lines, each with who added it and when, though removing the delivery erases it. It gains one for the delivery, for a return or taking one back, and for a new date, model, order number or address (15). The line for a new name is only tested.
+- Once a return has been recorded for 24 hours, it can't be removed, and the only change it can have is an earlier date (11).
+- A delivery's history only gains lines, each with who added it and when, though removing the delivery erases it. It gains one for the delivery, for a return, moving one or taking one back, and for a new date, model, order number or address (15). The line for a new name is only tested.
 - Each removed delivery gets one entry in the list of removed deliveries. That has its order number, date and model, who removed it and when, and whether it ever had a return. Nothing else adds an entry, and none is changed or removed (18).
 - Only staff import. An import's entry says who did and when, and is never changed or removed (21). It has the true numbers of deliveries and returns recorded, which aren't both zero (19).
 - An import changes no model, and no recorded delivery's customer, order number, model or date. It can add a return, but can't change or remove one (20).
@@ -73,6 +77,7 @@ The numbers are those of the rules in NOTES.md. All of the proofs share these ga
 - An answer is accepted just when rules 1 to 3 allow it, and is saved as it was given.
 - A delivery is accepted just when its model exists, its order number is new and its date is from 2000 to today. It's saved with that order number, model and date, and belongs to the address that was given.
 - A return is accepted just when none is recorded, its date is from the delivery to today, and the delivery is as staff last saw it. It's saved with that date and reason.
+- Moving a return is accepted just when the new date is earlier, isn't before the delivery or after today, and the delivery is as staff last saw it. The return keeps its reason and the time that it was recorded, and no answer or other delivery changes. At each stage, its customer is then counted as they would have been, or as returned (28).
 
 **For each import or undo that's accepted** (src/imports.stet, src/import_plan.stet, src/import_saving.stet, src/undos.stet and src/undo_plan.stet).
 - When staff confirm either, the server works out afresh what to do, and does exactly that. It only goes ahead if that has the same fingerprint, or checksum, as what staff were shown (19, 23). That the fingerprint changes whenever it should is only tested.
@@ -94,7 +99,7 @@ The numbers are those of the rules in NOTES.md. All of the proofs share these ga
 **For the printed figures** (share/counting.stet and share/figures.stet).
 - Whatever the silent think, satisfaction is within the range as it's printed, such as "66% to 67%". Each end is less than one point from the exact figure (6).
 - The slider's figure is right to the nearest tenth of a point, and is never outside that range.
-- Adding a return to a delivery leaves as many counted as before, and raises neither end of the range (7). Taking one back, removing a delivery or undoing an import can raise both.
+- Adding a return to a delivery leaves as many counted as before, and raises neither end of the range (7). The same holds for moving one earlier (28). Taking one back, removing a delivery or undoing an import can raise both.
 
 **For what a customer is sent** (src/privacy.stet). Their trials, their profile and the reply to an answer are the same, whatever other customers' deliveries, answers and names are (14). That covers those three replies, and says nothing of timing or mail.
 
@@ -106,7 +111,7 @@ The numbers are those of the rules in NOTES.md. All of the proofs share these ga
 ## What's only tested
 
 - That the page draws the counts and the text that it's given, each in the right place. "Answers alone", the early and late returns, and a report's answers, comments, reasons and number of removed deliveries aren't proved either.
-- That the return's form starts empty, and that a long model name wraps on each screen, which is measured in Chromium.
+- That the return's form starts empty, that staff are asked before a return is moved, and that a long model name wraps on each screen, which is measured in Chromium.
 - That the list of removed deliveries shows every entry, latest first, and that an admin's request to disable or enable someone is accepted and takes effect.
 - That a valid correction, removal or taking back of a return is accepted and saved as it was asked for, and that a customer sees each of their trials and what's due. src/routes.tests compares those with a plain list, on generated actions.
 - That a good file is accepted, that a preview saves nothing, that the file isn't kept, and that the same file again records nothing (20). So are a preview's counts, problems and warnings, a return's reason, which changes make a preview stale, and an entry's file name and rows left out. src/routes.tests compares generated files with a plain list.

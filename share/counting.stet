@@ -137,8 +137,21 @@ spec fn differ_by_returns(before: [Sleeper], after: [Sleeper]) -> Bool {
   }
 }
 
+// Someone who wasn't yet counted still isn't.
+pub spec fn is_same_or_returned(was: Category?, now: Category?) -> Bool {
+  now == was or (was is not none and now == :returned)
+}
+
+// Whether the only change to this stage is that some of those who are counted have become returned,
+// as when a return is moved to an earlier date.
+spec fn only_gains_returns(before: [Sleeper], after: [Sleeper], stage: Stage) -> Bool {
+  before.size == after.size and every i in 0..before.size {
+    is_same_or_returned(before[i].category(stage), after[i].category(stage))
+  }
+}
+
 pub proof fn returns_never_raise_satisfaction(before: [Sleeper], after: [Sleeper], stage: Stage) {
-  require differ_by_returns(before, after)
+  require differ_by_returns(before, after) or only_gains_returns(before, after, stage)
   claim tally(after, stage).total() == tally(before, stage).total()
   claim if tally(before, stage).bounds() is some(was) {
     tally(after, stage).bounds() is some(now)

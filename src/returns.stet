@@ -2,8 +2,11 @@
 import calls { Seen }
 import time { Date }
 import server/backend { Staff, Tx }
+import ../share/counting
 import ../share/return_reasons { ReturnReason }
+import ../share/stages { Stage }
 import ./access
+import ./census
 import ./deliveries { Shown, ShownReturn }
 import ./state { State }
 import ./trial { Entry, Return, Stamp, Trial }
@@ -68,6 +71,32 @@ export mutation move_earlier(
   seen: Seen<Shown>,
   returned_on: Date,
 ) {
+  spec id = seen.value.id
+  spec day = (old db).today((old tx).now)
+  claim succeeds
+    == ((old db).trials.row(id) is some(was)
+      and was.returned is some(back)
+      and was.delivered_on <= returned_on < back.day
+      and returned_on <= day
+      and seen.value == deliveries.shown(access.open_for_staff(old db, staff, id, was, day)))
+  claim if succeeds {
+    db.trials.differs_only_at(old db.trials, id)
+      and identical(db.answers, (old db).answers)
+      and (old db).trials.row(id) is some(was)
+      and was.returned is some(back)
+      and db.trials.row(id) is some(saved)
+      and saved == Trial { ..was, returned: Return { ..back, day: returned_on }, history: saved.history }
+  }
+
+  // Whenever the results are read, its customer is counted as they would have been, or as returned.
+  claim if succeeds and (old db).trials.row(id) is some(was) and db.trials.row(id) is some(saved) {
+    every read_on: Date {
+      every stage: Stage {
+        counting.is_same_or_returned(census.category_of(old db, id, was, read_on, stage), census.category_of(db, id, saved, read_on, stage))
+      }
+    }
+  }
+
   today = db.today(tx.now)
   file = access.file(db, staff, seen.value.id, today)
   returned = file.trial.returned else fail calls.invalid("That return has been taken back.")

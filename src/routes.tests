@@ -17,7 +17,7 @@ import ./imports { entries, preview_of }
 import ./main { play }
 import ./people { id_of }
 import ./removals
-import ./returns { send_back }
+import ./returns { move_return, send_back }
 import ./survey { rate }
 import ./undo_plan { Amounts }
 import ./undos { imported, question_about, undo, undone }
@@ -59,6 +59,7 @@ type Action =
   | answer_what_is_due(u8, Rating)
   | answer(u8, Person, Stage)
   | send_back(u8, Age)
+  | move_return(u8, Age)
   | take_back(u8)
   | change_date(u8, Age)
   | change_model(u8)
@@ -190,6 +191,13 @@ fn Shop.act_on(edit self, at: Int, action: Action) {
       if attempt(is_allowed, () => send_back(staff, id, "{date_of(day)}")) {
         @trials[at].returned = PlainReturn { day, recorded_hour: @hour }
         @trials[at].had_return = true
+      }
+    }
+    :move_return(_, age) => {
+      day = plain.day + age.nights
+      is_allowed = plain.returned is some(back) and plain.day <= day < back.day
+      if attempt(is_allowed, () => move_return(staff, id, "{date_of(day)}")) {
+        @trials[at].returned = plain.returned.map(back => PlainReturn { ..back, day })
       }
     }
     :take_back(_) => {
@@ -374,6 +382,7 @@ fn Shop.act(edit self, action: Action) {
     :answer_what_is_due(pick, _)
         | :answer(pick, _, _)
         | :send_back(pick, _)
+        | :move_return(pick, _)
         | :take_back(pick)
         | :change_date(pick, _)
         | :change_model(pick)
@@ -499,6 +508,21 @@ test "what's imported can be undone for 24 hours, and is answered for like the r
     :remove(3),
     :change_model(2),
     :answer_what_is_due(2, :very_unhappy),
+  ])
+}
+
+test "a moved return counts by its new date, and is taken back or undone as it would have been"
+    with scenarios {
+  set_time_limit(2m)
+  compare([
+    :answer_what_is_due(1, :very_happy),
+    :import_lines([Line { order: 3, customer: :bo, age: :month_end, returned: :today }]),
+    :pause(:half_day),
+    :move_return(1, :month_start),
+    :pause(each(Pause.half_day, Pause.month)),
+    :move_return(1, each(Age.tomorrow, Age.week_end, Age.month_end)),
+    :crash,
+    each(Action.take_back(1), Action.undo_import(0)),
   ])
 }
 
