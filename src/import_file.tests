@@ -94,6 +94,25 @@ test "a row with too many cells or too few is refused, since its return could be
   expect refusal(week.replace(",2027-02-27,Changed mind", "")).contains("row 4 has 5 cells")
 }
 
+const three_returns = """
+  order,name,email,model,delivered_on,return_asked_on,return_reason
+  1,Ann Lee,ann@example.com,Cloud,2027-02-16,2027-02-20,Too firm
+  2,Bo Ray,bo@example.com,Cloud,2027-02-16,2027-02-20,
+  3,Cy Orr,cy@example.com,Cloud,2027-02-16,2027-02-21,
+
+  """
+
+test "a file is refused if stray quotes join its rows, saying where" {
+  text = three_returns.replace("\n", each("\n", "\r\n", "\r"))
+  expect read(text).rows.map(row => row.mentions_return()) == [true, true, true]
+
+  dittos = text.replace("-20,\r", "-20,\"\r").replace("-20,\n", "-20,\"\n").replace("-21,", "-21,\"")
+  expect refusal(dittos)
+    == "That file can't be read, since row 3 has a line end in its return_reason cell. A stray quote may be the cause."
+  names = text.replace("Ann Lee", "\"Ann Lee").replace("Cy Orr", "Cy Orr\"")
+  expect refusal(names).contains("row 2 has a line end in its name cell")
+}
+
 test "whatever a spreadsheet writes is read back" (names: List<Text>) {
   var writer = csv.Writer.for_programs(',')
   writer.write_row(["name", "order", "email", "model", "delivered_on", "return_asked_on"])

@@ -175,6 +175,21 @@ test "the preview names several ignored columns, and mentions those with no name
   })
 }
 
+test "an ignored column may have line ends" with scenarios, test_tabs {
+  play(() => {
+    (sam, _, _) = open_with_sam()
+    text = week
+      .replace("\n", ",\n")
+      .replace("reason,", "reason,address")
+      .replace("02-22,,,", "02-22,,,\"1 Elm Road\nLeeds\"")
+    tab = previewing(sam, text)
+    expect figures(tab) == "4 0 0 0" and tab.is_visible("There are no problems or warnings.")
+    expect tab.is_visible(`The import ignores the column "address".`)
+    tab.click("Import")
+    expect entries(sam) == [(4, 2, 0)]
+  })
+}
+
 test "a customer can't open the screen" with scenarios, test_tabs {
   play(() => {
     expect joined("ann").open_tab("/deliveries/import").count(css("input[type=file]")) == 0
