@@ -119,6 +119,11 @@ fn Header.row(self, number: Int, cells: [Text]) -> Row {
 }
 
 fn Header.cell(self, cells: [Text], column: Column) -> Text {
+  // A cell that has a line end may have swallowed a row.
+  proved require if @positions.get(column) is some(at) and 0 <= at < cells.size {
+    not cells[at].has('\n') and not cells[at].has('\r')
+  }
+
   position = @positions.get(column) else return ""
   unicode.trim(cells[position])
 }

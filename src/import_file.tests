@@ -106,7 +106,8 @@ test "a file is refused if stray quotes join its rows, saying where" {
   text = three_returns.replace("\n", each("\n", "\r\n", "\r"))
   expect read(text).rows.map(row => row.mentions_return()) == [true, true, true]
 
-  dittos = text.replace("-20,\r", "-20,\"\r").replace("-20,\n", "-20,\"\n").replace("-21,", "-21,\"")
+  dittos =
+    text.replace("-20,\r", "-20,\"\r").replace("-20,\n", "-20,\"\n").replace("-21,", "-21,\"")
   expect refusal(dittos)
     == "That file can't be read, since row 3 has a line end in its return_reason cell. A stray quote may be the cause."
   names = text.replace("Ann Lee", "\"Ann Lee").replace("Cy Orr", "Cy Orr\"")
@@ -144,4 +145,33 @@ test "however a column is headed, a file that's accepted has each delivery and e
   expect sheet.rows == read(week).rows or sheet.ignored_columns == [unicode.trim(name)]
   expect sheet.rows.map(row => Row { ..row, return_reason: "" })
     == read(week).rows.map(row => Row { ..row, return_reason: "" })
+}
+
+type LineIndex = Int where 0 <= it < 4
+
+// A quote at the start of a cell, and one at the end of a cell, which may be in the header.
+data StrayQuotes {
+  opening_line: LineIndex,
+  closing_line: LineIndex,
+  position: Position,
+  closing_position: Position?,
+}
+
+type FewStrayQuotes = List<StrayQuotes> where it.size <= 2
+
+test "wherever quotes stray among the seven columns, a file that's accepted has every row" (
+  strays: FewStrayQuotes,
+) {
+  var lines = three_returns.lines().map(line => line.split(',').list().map(cell => Text(cell)))
+  for stray in strays {
+    lines[stray.opening_line][stray.position] = "\"{lines[stray.opening_line][stray.position]}"
+    lines[stray.closing_line][stray.closing_position else stray.position] += "\""
+  }
+
+  sheet = read(lines.map(cells => cells.join(",")).join(each("\n", "\r\n", "\r"))) catch _ {
+    return
+  }
+
+  expect sheet.rows.map(row => row.number) == [2, 3, 4]
+  expect sheet.rows.all(row => row.return_asked_on.contains("2027-02-2"))
 }
