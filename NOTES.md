@@ -35,7 +35,7 @@
 23. An undo does exactly what staff were shown, or nothing.
 24. An undo changes no order that its import recorded nothing for.
 25. Only staff can undo an import, once at most, and the list shows for good who did.
-26. No file is imported without a return_asked_on column, though its cells may be empty.
+26. No file is imported without a return_asked_on column, though its cells may be empty, or with a line end in a cell that's read.
 27. Once an admin who has joined is disabled or demoted, nobody becomes staff or an admin by accepting an offer from before then.
 28. Moving a return's date never raises the lowest or the highest satisfaction at any stage, and changes nobody's answer.
 
@@ -74,6 +74,7 @@
 ## Rules for imports
 - A file is comma-separated UTF-8. Its columns are order, name, email, model, delivered_on and return_asked_on, and optionally return_reason, in any order and any capitals. Others are ignored, which doesn't stop the import. The preview gives each of their names once, and says if any has none. Spaces around a cell are dropped.
 - A file is refused whole, saying why, if it's malformed, is too large, lacks a required column, or repeats one of the seven. It's malformed if a row has more or fewer cells than the header, since a cell may then be in the wrong column, or a return cut off.
+- A file is also refused whole if a cell in one of the seven columns has a line end, which is a CR or an LF, anywhere in it. That includes its start and its end, the column's heading, and a row that's otherwise empty. The refusal gives the row and the column, and says that a quote may be the cause. An ignored column may have line ends.
 - An empty row is skipped, even above the header, and doesn't count toward the limit on rows. It still has a row number, as in a spreadsheet.
 - A model is given by its name, and is never created. A reason is one of the form's, in any capitals, and any other, or none, becomes "Another reason".
 - A preview saves nothing, and counts each row as exactly one of these:

@@ -23,6 +23,7 @@ On Deliveries, choose "Import a file". Nothing is saved until you've seen a prev
 - The file is comma-separated UTF-8, with at most 10,000 rows below its header, and 5 MB, which is 5,000,000 bytes.
 - **Dates have to be written as 2027-02-22.** No other way is read, since 02/03/2027 could be either of two days. A spreadsheet may rewrite the dates when it saves a file, so set those columns' format first.
 - Only return_reason may be left out. A file with no return_asked_on column is refused, though that column's cells may be empty. Any other column is ignored, and the preview names it.
+- A file is refused if a cell in one of those seven columns has a line end, which is the sign of a stray quote. An ignored column, such as a postal address, may have line ends, **so stray quotes there can still hide a row,** with its return. Compare the preview's numbers with the order system's.
 - If you correct an order number here, a file that still has the old one offers that mattress as new. The preview warns of a new delivery that has the address, model and delivery date of a recorded one. **Only that match is noticed,** so there's no warning if one of those three was corrected too.
 
 ## Undoing an import
@@ -83,6 +84,7 @@ The numbers are those of the rules in NOTES.md. All of the proofs share these ga
 - When staff confirm either, the server works out afresh what to do, and does exactly that. It only goes ahead if that has the same fingerprint, or checksum, as what staff were shown (19, 23). That the fingerprint changes whenever it should is only tested.
 - An import only adds a delivery for an order that wasn't recorded. It has its row's order number, name, address, model and date. An imported return has its row's date, and goes on its row's order.
 - If a row is found to have a return, its order ends up with one (22). That may be one that was already saved, with another date. **Finding the returns in a file is only tested,** as are reading its rows and deciding which are problems.
+- In src/import_file.stet, a header is only accepted if it has a return_asked_on column, and a row's cell is only read if it has no line end (26). Splitting the file into cells, and refusing a line end in a heading or an empty row, are only tested.
 - An undo takes all of its import's returns and deliveries that rules 9 and 11 allow. For an import from before there were undos, that's only tested.
 
 **For each request to disable or enable someone** (src/people.stet). The compiler keeps all other code from doing either.

@@ -41,33 +41,34 @@ pub fn read(bytes: [u8]) -> Sheet {
     else fail calls.invalid("That file isn't UTF-8 text. Save it as \"CSV UTF-8\", and try again.")
   tidied = csv.repair(text, ',', csv.Leniency { trim_around_quotes: true })
   var reader = csv.reader(tidied, ',')
-  if not next_filled_row(edit reader) { fail calls.invalid("That file is empty.") }
-  header = read_header(reader.row)
+  loop {
+    if not next_row(edit reader) { fail calls.invalid("That file is empty.") }
+    if not is_empty(reader.row) { break }
+  }
 
+  header = read_header(reader.row_number, reader.row)
   var rows = List<Row>()
-  while next_filled_row(edit reader) {
+  while next_row(edit reader) {
+    row = header.row(reader.row_number, reader.row) else continue
     if rows.size == max_rows {
       fail calls.invalid("That file has more than {max_rows.with_commas()} rows below its header.")
     }
 
-    rows.push(header.row(reader.row_number, reader.row))
+    rows.push(row)
   }
 
   Sheet { rows, ignored_columns: header.ignored }
 }
 
-fn next_filled_row(edit reader: csv.Reader) -> Bool {
-  loop {
-    has_row = reader.next() catch e {
-      fail calls.invalid("That file can't be read, since {e.kind.message()} on line {e.line}.")
-    }
-
-    if not has_row { return false }
-    if reader.row.any(cell => unicode.trim(cell) != "") { return true }
+fn next_row(edit reader: csv.Reader) -> Bool {
+  reader.next() catch e {
+    fail calls.invalid("That file can't be read, since {e.kind.message()} on line {e.line}.")
   }
 }
 
-fn read_header(cells: [Text]) -> Header {
+fn is_empty(cells: [Text]) -> Bool { cells.all(cell => unicode.trim(cell) == "") }
+
+fn read_header(number: Int, cells: [Text]) -> Header {
   var positions = Map<Column, Int>(), ignored = Set<Text>()
   for position, cell in cells {
     name = unicode.trim(cell)
@@ -95,10 +96,40 @@ fn read_header(cells: [Text]) -> Header {
     )
   }
 
-  Header { size: cells.size, positions, ignored: ignored.into_list() }
+  // A heading that has swallowed a row no longer names its column, and this one is optional.
+  if not positions.has(:return_reason)
+      and ignored.any(it => it.lower_ascii().starts_with("return_reason") and has_line_end(it)) {
+    fail line_end_in(number, :return_reason)
+  }
+
+  header = Header { size: cells.size, positions, ignored: ignored.into_list() }
+  header.check_line_ends(number, cells)
+  header
 }
 
-fn Header.row(self, number: Int, cells: [Text]) -> Row {
+fn has_line_end(cell: Str) -> Bool { cell.has('\n') or cell.has('\r') }
+
+// Two stray quotes make one cell of all that's between them. This comes before a cell is trimmed,
+// since a swallowed row may leave its only line end at the cell's start.
+fn Header.check_line_ends(self, number: Int, cells: [Text]) {
+  broken = Column.all.first_where(column => {
+    @positions.get(column) is some(at) and cells.get(at) is some(cell) and has_line_end(cell)
+  })
+
+  if broken is some(column) { fail line_end_in(number, column) }
+}
+
+fn line_end_in(number: Int, column: Column) -> calls.CallError {
+  calls.invalid(
+    "That file can't be read, since row {number} has a line end in its {column.name} cell. A stray quote may be the cause."
+  )
+}
+
+// Returns none for an empty row.
+fn Header.row(self, number: Int, cells: [Text]) -> Row? {
+  @check_line_ends(number, cells)
+  if is_empty(cells) { return none }
+
   // A stray comma puts cells in the wrong columns, and a short row may have lost its return.
   if cells.size != @size {
     fail calls.invalid(

@@ -66,8 +66,8 @@ test "the reason's column is optional, and a column that isn't used may be repea
   expect sheet.ignored_columns == ["note", ""]
 }
 
-test "a row's number counts empty rows, and not the line breaks in a cell" {
-  rows = read("\n,\n{header}\n1,\"A\nB\",,,,,\n\n , ,\n2,,,,,,").rows
+test "a row's number counts empty rows, and not the line ends in an ignored cell" {
+  rows = read("\n,\n{header},note\n1,,,,,,,\"A\nB\"\n\n , ,\n2,,,,,,,").rows
   expect rows.map(row => row.number) == [4, 7]
 }
 
@@ -114,11 +114,39 @@ test "a file is refused if stray quotes join its rows, saying where" {
   expect refusal(names).contains("row 2 has a line end in its name cell")
 }
 
-test "whatever a spreadsheet writes is read back" (names: List<Text>) {
+test "a line end is refused anywhere in the seven columns, even in the header or an empty row" {
+  (position, end) = (each(0..7), each("\n", "\r", "\r\n"))
+  name = Column.all[position].name
+  for cell in ["{end}a", "a{end}b", "a{end}", "{end}"] {
+    line = ",".repeat(position) + "\"{cell}\"" + ",".repeat(6 - position)
+    expect refusal(week + line).contains("row 6 has a line end in its {name} cell")
+  }
+
+  for heading in ["{end}{name}", "{name}{end}"] {
+    expect refusal(week_with_heading(position, heading)).contains("row 1 has a line end in its {name} cell")
+  }
+}
+
+test "a line end is given as the cause, even if its row then has too few cells" {
+  text = three_returns.replace("Ann Lee", "\"Ann Lee").replace("cy@example.com", "cy@example.com\"")
+  expect refusal(text).contains("row 2 has a line end in its name cell")
+}
+
+test "an ignored column's heading may have a line end" {
+  expect read("{header},\"Order\ndate\"").ignored_columns == ["Order\ndate"]
+}
+
+test "whatever a spreadsheet writes is read back, unless it has a line end" (names: List<Text>) {
   var writer = csv.Writer.for_programs(',')
   writer.write_row(["name", "order", "email", "model", "delivered_on", "return_asked_on"])
   for name in names { writer.write_row([name, "1", "", "", "", ""]) }
-  rows = read(writer.take_text()).rows
+  text = writer.take_text()
+  if names.find_where(name => name.contains("\n") or name.contains("\r")) is some(i) {
+    expect refusal(text).contains("row {i + 2} has a line end in its name cell")
+    return
+  }
+
+  rows = read(text).rows
   expect rows.size == names.size
   for i, row in rows {
     expect row.name == unicode.trim(names[i]) and row.number == i + 2
