@@ -131,3 +131,23 @@ test "staff are told how much has to stay, and why" with scenarios, test_tabs {
     expect undone(sam) == [""]
   })
 }
+
+test "a partial undo says what went and what stays, until that's dismissed"
+    with scenarios, test_tabs {
+  play(() => {
+    (sam, _, _) = open_with_sam()
+    import_text(sam, week)
+    wait(25h)
+    tab = asking(sam)
+    tab.click("Undo the import")
+    expect not tab.is_visible("The import has been undone.")
+    expect tab.count(css("[data-kind=success]")) == 0
+
+    wait(1m)
+    told = "The import was only partly undone: 1 delivery and 0 returns went, and 3 deliveries and 2 returns stay."
+    expect tab.is_visible(told)
+    tab.click("Dismiss")
+    wait(5s)
+    expect not tab.is_visible(told)
+  })
+}
