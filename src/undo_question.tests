@@ -1,9 +1,10 @@
 import test_tabs { BrowserTab, css }
 import server/scenarios { TestClient, becomes_true, kill, start, wait }
-import ./deliveries { deliver }
+import ./deliveries { deliver, seen_now }
 import ./import_file { file_of, week }
-import ./imports { import_text, open_with_sam }
+import ./imports { import_text, open_with_sam, page_of_order }
 import ./main { play }
+import ./returns { send_back }
 import ./undos { imported, more, orders, remove_order, undo, undone }
 
 fn asking(staff: TestClient) -> BrowserTab {
@@ -150,4 +151,74 @@ test "a partial undo says what went and what stays, until that's dismissed"
     wait(5s)
     expect not tab.is_visible(told)
   })
+}
+
+type OrderIndex = Int where 0 <= it < 4
+type Handling = return_or_take_back(OrderIndex) | remove(OrderIndex) | wait_a_day
+
+// This skips what the rules would refuse.
+fn handle(staff: TestClient, handling: Handling) {
+  match handling {
+    :wait_a_day => wait(24h)
+    :remove(index) | :return_or_take_back(index) => {
+      order = "{1001 + index}"
+      if not orders(staff).has(order) { return }
+      page = page_of_order(staff, order)
+      if handling is :remove(_) {
+        if not page.is_settled { remove_order(staff, order) }
+      } else if page.shown.returned is none {
+        send_back(staff, page.shown.id, "2027-03-01")
+      } else if page.may_take_back_return {
+        staff.send(Server.returns.take_back(seen_now(staff, page.shown.id)))
+      }
+    }
+  }
+}
+
+// How many of week.csv's deliveries and returns are recorded. A typed return has another date.
+fn left_of_week(staff: TestClient) -> (Int, Int) {
+  days = orders(staff).map(order => page_of_order(staff, order).shown.returned?.day)
+  (days.size, days.count(it => it is some(day) and day.month == 2))
+}
+
+fn in_words(deliveries: Int, returns: Int) -> Text {
+  "{deliveries.with_noun("delivery", "deliveries")} and {returns.with_noun("return", "returns")}"
+}
+
+fn expect_true_message(earlier: [Handling], while_asked: [Handling]) {
+  play(() => {
+    (sam, admin, _) = open_with_sam()
+    import_text(sam, week)
+    for handling in earlier { handle(admin, handling) }
+    tab = asking(sam)
+    for handling in while_asked { handle(admin, handling) }
+    if not tab.is_visible("Undo the import") { return }
+    was = left_of_week(sam)
+    tab.click("Undo the import")
+    left = left_of_week(sam)
+
+    is_whole = left != was and left == (0, 0)
+    expect tab.is_visible("The import has been undone.") == is_whole
+    expect tab.count(css("[data-kind=success]")) == if is_whole { 1 } else { 0 }
+    went = in_words(was.0 - left.0, was.1 - left.1)
+    expect tab.is_visible(
+      "The import was only partly undone: {went} went, and {in_words(left.0, left.1)} stay."
+    ) == (left != was and not is_whole)
+  })
+}
+
+type Handlings = List<Handling> where it.size <= 3
+
+test "what staff are told after an undo is what then went and stayed" (
+  earlier: Handlings,
+  while_asked: Handlings,
+) with scenarios, test_tabs {
+  set_time_limit(5m)
+  expect_true_message(earlier, while_asked)
+}
+
+// That doesn't make the question stale, so its numbers are no guide to what stays.
+test "what staff are told leaves out a kept delivery that went while they were being asked"
+    with scenarios, test_tabs {
+  expect_true_message([:return_or_take_back(3)], [:return_or_take_back(3), :remove(3)])
 }
