@@ -1,7 +1,7 @@
 # Notes
 
 ## Open questions
-- **Should an undo be able to remove what rules 9 and 11 keep?** The ticket says that it takes back all of an import's returns and removes all of its deliveries, but doesn't mention those rules, so for now they win. A return stays once it's 24 hours old. A delivery stays if it has an answer or a return that the undo doesn't take back, or if it's 24 hours old and its first questionnaire has opened. The question says how many stay, and the rest is undone. So a wrong file that's noticed a day later can only be partly undone. Otherwise an undo could take unhappy customers out of the results, months later.
+There are none.
 
 ## Who may do what
 - **A visitor** can only join, sign in or reset a password.
@@ -92,8 +92,10 @@
 - The list of imports has the latest first. An entry has who, when, the file's name, the number of rows left out for their problems, and the numbers of deliveries and returns recorded, where a return that came with its delivery is in both. The file itself isn't kept.
 
 ## Rules for undoing an import
+- Rules 9 and 11 outrank an undo. A return stays once it's 24 hours old. A delivery stays if it has an answer or a return that the undo doesn't take back, or if it's 24 hours old and its first questionnaire has opened. The rest is undone.
 - Undo asks first, giving the file's name, how many returns it will take back and how many deliveries it will remove. If rule 9 or 11 keeps some, it also says how many, and why.
 - Confirming takes back the returns that the import recorded, and then removes the deliveries that it recorded, even if their details have been corrected. Each is listed among the removed, in the name of whoever confirmed, and gets no more emails.
+- If the undo keeps anything, staff are then warned that the import was only partly undone, with how many deliveries and returns went and how many stay. Those are counted as it's saved, and the warning stays until it's dismissed.
 - If the import only added a return, the delivery stays, and its history says that the return was taken back by undoing an import.
 - Whatever has since been removed or taken back is skipped, even if it was then recorded again, by hand or by another import. A later file that only repeated a row doesn't keep it.
 - If there's nothing that can be undone, staff are told so, nothing is saved, and the entry keeps its button.

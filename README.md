@@ -30,7 +30,7 @@ On Deliveries, choose "Import a file". Nothing is saved until you've seen a prev
 
 Under "Past imports", press Undo. It says how many returns it will take back and how many deliveries it will remove, and does nothing until you confirm.
 
-- **Undo a wrong file within 24 hours.** An undo has the same limits as doing it by hand, so after that its returns stay, and so does each delivery that has a return or whose first questionnaire has opened. Even before then, a delivery stays if its customer has answered, or it has a return from elsewhere. The question says how many stay.
+- **Undo a wrong file within 24 hours.** An undo has the same limits as doing it by hand, so after that its returns stay, and so does each delivery that has a return or whose first questionnaire has opened. Even before then, a delivery stays if its customer has answered, or it has a return from elsewhere. The question says how many stay, and afterwards you're warned that the import was only partly undone.
 - An import is undone once at most. If a later import added returns to its deliveries, undo that one first.
 - If you've already imported the right file, import it again afterwards. An order that was in both belonged to the first, and went with it.
 
@@ -117,7 +117,7 @@ The numbers are those of the rules in NOTES.md. All of the proofs share these ga
 - That the list of removed deliveries shows every entry, latest first, and that an admin's request to disable or enable someone is accepted and takes effect.
 - That a valid correction, removal or taking back of a return is accepted and saved as it was asked for, and that a customer sees each of their trials and what's due. src/routes.tests compares those with a plain list, on generated actions.
 - That a good file is accepted, that a preview saves nothing, that the file isn't kept, and that the same file again records nothing (20). So are a preview's counts, problems and warnings, a return's reason, which changes make a preview stale, and an entry's file name and rows left out. src/routes.tests compares generated files with a plain list.
-- That a valid undo is accepted, that its question has the right numbers, which changes make that stale, that the list shows who undid an import, and that what's undone gets no more emails. src/routes.tests compares undos with a plain list too.
+- That a valid undo is accepted, that its question and the message after it have the right numbers, which changes make that stale, that the list shows who undid an import, and that what's undone gets no more emails. src/routes.tests compares undos with a plain list too.
 - That no other export shows a customer the results, the removed deliveries or someone else's details. Names, addresses and answers on a trial are private rows, and the compiler checks that only three functions open them.
 - That a customer who isn't disabled can join, whether or not they were invited, and that joining never replaces a password or accepts an invitation to be staff.
 - That each due questionnaire is emailed once, through outages, undone returns and new addresses, and waits while its customer is disabled. A crash just as a mail is sent can still repeat it, and one that's already being sent isn't stopped by disabling.

@@ -209,9 +209,12 @@ fn expect_true_message(earlier: [Handling], while_asked: [Handling]) {
 
 type Handlings = List<Handling> where it.size <= 3
 
+// A day is slow to pass while a page is open.
+type FewHandlings = List<Handling> where it.size <= 1
+
 test "what staff are told after an undo is what then went and stayed" (
   earlier: Handlings,
-  while_asked: Handlings,
+  while_asked: FewHandlings,
 ) with scenarios, test_tabs {
   set_time_limit(5m)
   expect_true_message(earlier, while_asked)

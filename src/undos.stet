@@ -22,14 +22,17 @@ export query question(staff: Staff, db: State, now: Now, import_id: Text) -> Que
   }
 }
 
-// The plan is made again here, in the transaction that carries it out.
+pub data Outcome { undone: Amounts, kept: Amounts }
+
+// The plan is made again here, in the transaction that carries it out. The fingerprint leaves out
+// what's kept, so that may not be what the question said.
 export mutation confirm(
   staff: Staff,
   edit db: State,
   edit tx: Tx,
   import_id: Text,
   fingerprint: Text,
-) {
+) -> Outcome {
   spec stamp = Stamp { by: (old tx).user_id, at: (old tx).now }
   claim if succeeds {
     spec shown = plan_for(old db, import_id, stamp.at)
@@ -38,6 +41,8 @@ export mutation confirm(
       and db.undos.row(import_id) is some(undo)
       and Amounts { deliveries: undo.deliveries, returns: undo.returns }
         == undo_plan.count(shown, :undone)
+      and result
+        == Outcome { undone: undo_plan.count(shown, :undone), kept: undo_plan.count(shown, :kept) }
   }
 
   // Whatever the plan says, nobody leaves the results who was there by right.
@@ -77,6 +82,8 @@ export mutation confirm(
   } by {
     each_step_is_right(old db, db, origin, id, stamp)
   }
+
+  Outcome { undone, kept: undo_plan.count(plan, :kept) }
 }
 
 fn take_steps(edit db: State, plan: [Step], stamp: Stamp) {

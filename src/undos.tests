@@ -28,11 +28,11 @@ pub fn question_about(staff: TestClient, import_id: Str) -> Question {
   staff.send(Server.undos.question(import_id))
 }
 
-pub fn undoing(staff: TestClient, import_id: Str) -> calls.ExportCall<()> {
+pub fn undoing(staff: TestClient, import_id: Str) -> calls.ExportCall<Outcome> {
   Server.undos.confirm(import_id, question_about(staff, import_id).fingerprint)
 }
 
-pub fn undo(staff: TestClient, import_id: Str) { staff.send(undoing(staff, import_id)) }
+pub fn undo(staff: TestClient, import_id: Str) { _ = staff.send(undoing(staff, import_id)) }
 
 pub fn orders(staff: TestClient) -> List<Text> {
   staff.send(Server.delivery_list.page(Query {})).rows.map(row => row.order).sorted()
@@ -179,7 +179,7 @@ test "an undo leaves other imports alone, and happens once, though its file can 
     (sam, _, _) = open_with_sam()
     (id, _) = (imported(sam, week), imported(sam, more()))
     (eves, request) = (page_of_order(sam, "2000"), undoing(sam, id))
-    sam.send(request)
+    expect sam.send(request).kept == Amounts {}
     expect orders(sam) == ["2000"] and page_of_order(sam, "2000") == eves
     expect preview_of(sam, week).counts.new_deliveries == 4
     import_text(sam, week)
@@ -272,7 +272,8 @@ test "an undo is stopped by just the changes that bear on what it does" with sce
       expect sam.send(request) fails e and e.code == "stale_question"
       expect orders(sam).map(order => page_of_order(sam, order)) == pages and undone(sam) == [""]
     } else {
-      sam.send(request)
+      kept = Amounts { deliveries: if change is :kept_one_removed { 0 } else { 1 } }
+      expect sam.send(request) == Outcome { undone: Amounts { deliveries: 4, returns: 2 }, kept }
       expect undone(sam).last() == "sam 4 2"
     }
   })
@@ -304,10 +305,15 @@ test "if a customer answers just as their delivery is undone, only one of the tw
   play(() => {
     ((sam, _, _), ann) = (open_with_sam(), joined("ann"))
     request = undoing(sam, imported(sam, week))
-    (people, requests) =
-      ([copy sam, ann], [request, rate(id_of_order(sam, "1001"), :week, :very_unhappy)])
-    statuses =
-      simulate(only: [], () => tasks.map_index(2, i => people[i].post_call(requests[i]).status()))
+    answering = rate(id_of_order(sam, "1001"), :week, :very_unhappy)
+    statuses = simulate(only: [], () => {
+      tasks.map_index(2, i => if i == 0 {
+        sam.post_call(request).status()
+      } else {
+        ann.post_call(answering).status()
+      })
+    })
+
     saved = (orders(sam).size, undone(sam)[0])
     expect (statuses == [200, 404] and saved == (0, "sam 4 2"))
       or (statuses == [400, 200] and saved == (4, ""))
@@ -326,7 +332,7 @@ test "whatever fails, an undo takes all that it showed and is listed, or does no
     expect saved == (0, 4, "sam 4 2") or (saved == (4, 0, "") and not is_acknowledged)
 
     // The page sends it again if it had no reply.
-    same_call.send(request)
+    expect same_call.send(request).undone == Amounts { deliveries: 4, returns: 2 }
     expect orders(sam).is_empty() and undone(sam) == ["sam 4 2"]
   })
 }

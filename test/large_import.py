@@ -130,10 +130,17 @@ def check_odd_files(server):
         ("one long model", [f"1,,,{cell},,,"], 1),
         ("one long address", [f"A{0:039},,a@{cell},,,,"], 0),
         ("only line ends", ["\n" * len(commas)], 0),
+        ("only empty rows", [",\n" * (len(commas) // 2)], 0),
         ("only commas", [commas], 0),
     ]:
         shown, _ = timed(label, lambda: server.preview("\n".join([HEADER, *rows])))
         assert shown["counts"]["problems"] == problems, (label, shown["counts"])
+
+    names = [f"{number:x}" for number in range(800_000)]
+    shown, _ = timed("a header of ignored columns", lambda: server.preview(",".join([HEADER, *names])))
+    assert shown["ignored_columns"] == names
+    shown, _ = timed("a header of only commas", lambda: server.preview(HEADER + commas))
+    assert shown["ignored_columns"] == [""]
 
 
 def check_kills(server, day, import_seconds):

@@ -2,7 +2,7 @@
 import widgets/dialog
 import widgets/toasts
 import ../../src/undo_plan { Amounts }
-import ../../src/undos { Question }
+import ../../src/undos { Outcome, Question }
 
 pub fn ask_and_undo(import_id: Text) {
   var preface = ""
@@ -20,15 +20,27 @@ pub fn ask_and_undo(import_id: Text) {
       is_destructive: true,
     )
     if not is_confirmed { return }
-    await Server.undos.confirm(import_id, asked.fingerprint) catch e {
+    outcome = await Server.undos.confirm(import_id, asked.fingerprint) catch e {
       if e.code != "stale_question" { fail e }
       preface = "{e.message} "
       continue
     }
 
-    toasts.show("The import has been undone.", kind: :success)
-    return
+    return tell(outcome)
   }
+}
+
+fn tell(outcome: Outcome) {
+  if outcome.kept == Amounts {} { return toasts.show("The import has been undone.", kind: :success) }
+  toasts.show(
+    "The import was only partly undone: {in_words(outcome.undone)} went, and {in_words(outcome.kept)} stay.",
+    kind: :warning,
+    duration: 0s,
+  )
+}
+
+fn in_words(amounts: Amounts) -> Text {
+  "{amounts.deliveries.with_noun("delivery", "deliveries")} and {amounts.returns.with_noun("return", "returns")}"
 }
 
 fn describe(asked: Question) -> Text {
