@@ -1,5 +1,7 @@
 # Reviews
 
+The owner has answered all of the questions below. The first review's 1 and 8 and the second's 1 and 3 are mended, and a partial undo now says so. The rest need no change.
+
 ## 2027-01-09, of ed0d034
 
 **I found no bug.** The gaps below could still hurt a user, so they're for the owner to decide.

@@ -123,7 +123,8 @@ test "a line end is refused anywhere in the seven columns, even in the header or
   }
 
   for heading in ["{end}{name}", "{name}{end}"] {
-    expect refusal(week_with_heading(position, heading)).contains("row 1 has a line end in its {name} cell")
+    expect refusal(week_with_heading(position, heading))
+      .contains("row 1 has a line end in its {name} cell")
   }
 }
 

@@ -35,7 +35,11 @@ claim never uses members.remove_account except [people.withdraw, people.end_invi
 claim never uses members.withdraw_invitation except [people.withdraw, people.end_invitation]
 
 // Demoting an admin has to end the invitations, as `set_role` does. The other two are for invitees.
-claim never uses members.set_role except [people.set_role, people.Invitation.save, people.end_invitation]
+claim never uses members.set_role except [
+  people.set_role,
+  people.Invitation.save,
+  people.end_invitation,
+]
 
 fn main() {
   system.private_file_modes()  // so that this machine's other users can't read what it saves

@@ -201,6 +201,7 @@ fn end_staff_invitations(staff: Staff, edit db: State, edit tx: Tx) -> List<Text
     end_invitation(staff, edit tx, invitee.id)
   }
 
+  // The rules' proofs need every account to be settled before a key is removed.
   for invitee in invitees {
     invariant every id: Text {
       db.customer_keys.row(id) == (old db).customer_keys.row(id)

@@ -85,14 +85,18 @@ export mutation move_earlier(
       and (old db).trials.row(id) is some(was)
       and was.returned is some(back)
       and db.trials.row(id) is some(saved)
-      and saved == Trial { ..was, returned: Return { ..back, day: returned_on }, history: saved.history }
+      and saved
+        == Trial { ..was, returned: Return { ..back, day: returned_on }, history: saved.history }
   }
 
   // Whenever the results are read, its customer is counted as they would have been, or as returned.
   claim if succeeds and (old db).trials.row(id) is some(was) and db.trials.row(id) is some(saved) {
     every read_on: Date {
       every stage: Stage {
-        counting.is_same_or_returned(census.category_of(old db, id, was, read_on, stage), census.category_of(db, id, saved, read_on, stage))
+        counting.is_same_or_returned(
+          census.category_of(old db, id, was, read_on, stage),
+          census.category_of(db, id, saved, read_on, stage),
+        )
       }
     }
   }

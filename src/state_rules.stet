@@ -117,7 +117,8 @@ pub fn returns_have_happened(before: State, after: State, tx: Tx) -> Bool {
   after.trials.all_changes(before.trials, (_, was, now) => {
     back = now?.returned else return true
     was?.returned == back
-      or (back.day <= after.today(tx.now) and (back.recorded.at == tx.now or is_moved_earlier(was?.returned, back)))
+      or (back.day <= after.today(tx.now)
+        and (back.recorded.at == tx.now or is_moved_earlier(was?.returned, back)))
   })
 }
 
@@ -130,7 +131,9 @@ fn is_moved_earlier(was: Return?, now: Return?) -> Bool {
 pub fn returns_stay(before: State, after: State, tx: Tx) -> Bool {
   after.trials.all_changes(before.trials, (_, was, now) => {
     back = was?.returned else return true
-    now?.returned == back or is_moved_earlier(back, now?.returned) or tx.now < back.recorded.at + 24h
+    now?.returned == back
+      or is_moved_earlier(back, now?.returned)
+      or tx.now < back.recorded.at + 24h
   })
 }
 

@@ -97,7 +97,8 @@ fn describe(event: Event) -> Text {
     :name_changed => "Changed the name"
     :order_changed => "Changed the order number"
     :returned(day) => "Recorded a return asked for on {locale.date(day)}"
-    :return_moved(was, day) => "Moved the return's date from {locale.date(was)} to {locale.date(day)}"
+    :return_moved(was, day) =>
+      "Moved the return's date from {locale.date(was)} to {locale.date(day)}"
     :return_taken_back => "Took back the return"
     :customer_disabled => "Disabled the customer's account"
     :customer_enabled => "Enabled the customer's account"

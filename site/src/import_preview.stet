@@ -31,7 +31,7 @@ pub view IgnoredColumns(names: List<Text>) {
   named = names.filter(name => name != "").map(name => "\"{name}\"")
 
   if not names.is_empty() {
-    <p class="alert warning ignored">
+    <p class="alert ignored">
       if not named.is_empty() {
         "The import ignores the {if named.size == 1 { "column" } else { "columns" }} {named.join(", ")}. "
       }

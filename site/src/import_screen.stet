@@ -131,7 +131,7 @@ view Format(models: List<Text>) {
         "Save it as comma-separated UTF-8, with up to {max_rows.with_commas()} rows below its header, and 5 MB."
       </li>
       <li>
-        "The columns can be in any order, and others are ignored. Only return_reason may be left out, but return_asked_on is empty in a row with no return."
+        "The columns can be in any order, and others are ignored. Only return_reason may be left out. In a row with no return, leave return_asked_on empty."
       </li>
       <li>
         "Write dates as 2027-02-22. A return's date is the day that the customer asked for it."

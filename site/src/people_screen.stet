@@ -118,7 +118,10 @@ view PersonMenu(person: Person, is_admin: Bool) {
     }
     if is_admin {
       <menus.MenuItem
-        on.click={tell_of_ended_invitations(await Server.people.set_disabled(person.id, not person.is_disabled))}
+        on.click={
+          ended = await Server.people.set_disabled(person.id, not person.is_disabled)
+          tell_of_ended_invitations(ended)
+        }
       >
         if person.is_disabled { "Enable" } else { "Disable" }
       </menus.MenuItem>

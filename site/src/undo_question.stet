@@ -31,7 +31,10 @@ pub fn ask_and_undo(import_id: Text) {
 }
 
 fn tell(outcome: Outcome) {
-  if outcome.kept == Amounts {} { return toasts.show("The import has been undone.", kind: :success) }
+  if outcome.kept == Amounts {} {
+    return toasts.show("The import has been undone.", kind: :success)
+  }
+
   toasts.show(
     "The import was only partly undone: {in_words(outcome.undone)} went, and {in_words(outcome.kept)} stay.",
     kind: :warning,
