@@ -122,7 +122,7 @@ The numbers are those of the rules in NOTES.md. All of the proofs share these ga
 - That a customer who isn't disabled can join, whether or not they were invited, and that joining never replaces a password or accepts an invitation to be staff.
 - That each due questionnaire is emailed once, through outages, undone returns and new addresses, and waits while its customer is disabled. A crash just as a mail is sent can still repeat it, and one that's already being sent isn't stopped by disabling.
 - The wording of refusals, whose name and address a history shows, and what happens with races, lost replies and crashes.
-- Size. With 20,000 deliveries, the results took about 30 ms, and 70 ms when each had an answer with the longest comment. They read every trial, so that grows in proportion. A list of 20,000 removed deliveries took about 10 ms. A file of 10,000 rows and nearly 5 MB took about 0.1 s to preview and 0.3 s to import, during which other changes wait. Among 40,000 deliveries, asking about an undo of 10,000 took about 0.1 s, and the undo 0.4 s. Both read every trial. test/large_import.py also kills the server during such imports and undos.
+- Size. With 20,000 deliveries, the results took about 30 ms, and 70 ms when each had an answer with the longest comment. They read every trial, so that grows in proportion. A list of 20,000 removed deliveries took about 10 ms. A file of 10,000 rows and nearly 5 MB took about 0.1 s to preview and 0.3 s to import, during which other changes wait. Among 40,000 deliveries, asking about an undo of 10,000 took about 0.1 s, and the undo 0.4 s. Both read every trial. test/large_import.py also kills the server during such imports and undos. Disabling an admin took about 0.5 s when that ended 20,000 invitations.
 
 ## What it can't prevent
 
