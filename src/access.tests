@@ -82,6 +82,7 @@ test "no other customer can tell that someone has returned their mattress" with 
     for outsider in [copy bo, anonymous()] {
       expect outsider.send(rate(anns, :week, :very_happy)) fails _
       expect outsider.send(Server.returns.take_back(seen)) fails _
+      expect outsider.send(Server.returns.move_earlier(seen, day("2027-02-26"))) fails _
       expect outsider.send(Server.model_report.one(cloud, :week, false)) fails _
     }
 
