@@ -2,7 +2,7 @@
 
 A mattress trial survey that keeps returned mattresses and silent customers in the picture, so satisfaction can't rise just because unhappy people leave.
 
-Staff record deliveries, and the day on which each return was asked for, by hand or by importing the order system's export. Each customer is emailed after one week, one month and three months, and answers whichever questionnaire is due. For each model and stage, staff see the happy, silent, unhappy and returned in one bar, with the lowest and the highest satisfaction that could be true. [NOTES.md](NOTES.md) has the rules.
+Staff record deliveries, and the day on which each return was asked for, by hand or by importing the order system's export. Each customer is emailed after one week, one month and three months, and can answer on nights 7 to 13, 30 to 43 and 90 to 100, with both ends included. For each model and stage, staff see the happy, silent, unhappy and returned in one bar, with the lowest and the highest satisfaction that could be true. [NOTES.md](NOTES.md) has the rules.
 
 ## Starting it
 
@@ -56,42 +56,42 @@ The numbers are those of the rules in NOTES.md. All of the proofs share these ga
 **For every change that the server can save** (src/state_rules.stet). These are also checked as each change is saved, but not on rows that an earlier release saved.
 - An answer comes from an account that owns the delivery, within that stage's window, and while no return is recorded. It's never changed or removed (1 to 3).
 - Which deliveries an account owns always goes by the address that it signs in with, and the compiler refuses any code that changes that address (1). That an account keeps this link for as long as it exists is checked on every call.
-- Only staff change models, deliveries and returns. No delivery or return is given a date in the future, and a delivery's model always exists (8, 12, 13).
+- Only staff change models, deliveries and returns. No delivery or return is given a date in the future, and a delivery's model always exists (8, 11, 12).
 - A delivery can't be removed, or given another date or model, in any of these cases (9):
   - It has an answer.
   - It has a return. An undo can still remove the two together, if its import recorded both.
   - It has been recorded for 24 hours, and its first window has opened.
 - Once a delivery has been recorded for 24 hours, it can't be given a date whose first window has ended (9).
 - A delivery with an answer can't be moved to another address. Staff can't move any delivery to the address that they sign in with (10).
-- Once a return has been recorded for 24 hours, it can't be removed, and the only change it can have is an earlier date (11).
-- A delivery's history only gains lines, each with who added it and when, though removing the delivery erases it. It gains one for the delivery, for a return, moving one or taking one back, and for a new date, model, order number or address (15). The line for a new name is only tested.
-- Each removed delivery gets one entry in the list of removed deliveries. That has its order number, date and model, who removed it and when, and whether it ever had a return. Nothing else adds an entry, and none is changed or removed (18).
-- Only staff import. An import's entry says who did and when, and is never changed or removed (21). It has the true numbers of deliveries and returns recorded, which aren't both zero (19).
-- An import changes no model, and no recorded delivery's customer, order number, model or date. It can add a return, but can't change or remove one (20).
-- Only staff undo an import, once at most. Who did and when is saved for good (25), with the true numbers of deliveries and returns taken, which aren't both zero (23).
-- An undo only takes back returns and removes deliveries that its import recorded (24). For an import from before there were undos, that means those imported by the same person in the same millisecond.
+- Once a return has been recorded for 24 hours, it can't be removed, and the only change it can have is an earlier date (9).
+- A delivery's history only gains lines, each with who added it and when, though removing the delivery erases it. It gains one for the delivery, for a return, moving one or taking one back, and for a new date, model, order number or address (13). The line for a new name is only tested.
+- Each removed delivery gets one entry in the list of removed deliveries. That has its order number, date and model, who removed it and when, and whether it ever had a return. Nothing else adds an entry, and none is changed or removed (14).
+- Only staff import. An import's entry says who did and when, and is never changed or removed (8, 14). It has the true numbers of deliveries and returns recorded, which aren't both zero (16).
+- An import changes no model, and no recorded delivery's customer, order number, model or date. It can add a return, but can't change or remove one (17).
+- Only staff undo an import, once at most. Who did and when is saved for good (20), with the true numbers of deliveries and returns taken, which aren't both zero (16).
+- An undo only takes back returns and removes deliveries that its import recorded (20). For an import from before there were undos, that means those imported by the same person in the same millisecond.
 - A history's line is marked as coming from an import, or from an undo, just when it did.
-- While an account is disabled, no new account can own its deliveries (17). One that already has another spelling of its address still can.
-- No signed-in user can change the time zone, and the compiler keeps visitors and background jobs from doing so. Once there's a delivery, a new zone never turns the date back, so it can't reopen a window (16). That the date then waits for the new zone to catch up is only tested.
+- While an account is disabled, no new account can own its deliveries (22). One that already has another spelling of its address still can.
+- No signed-in user can change the time zone, and the compiler keeps visitors and background jobs from doing so. Once there's a delivery, a new zone never turns the date back, so it can't reopen a window (15). That the date then waits for the new zone to catch up is only tested.
 
 **For each request to record something** (src/survey.stet, src/deliveries.stet and src/returns.stet). A server that refused everything would keep the rules above, so this says what's accepted.
 - An answer is accepted just when rules 1 to 3 allow it, and is saved as it was given.
 - A delivery is accepted just when its model exists, its order number is new and its date is from 2000 to today. It's saved with that order number, model and date, and belongs to the address that was given.
 - A return is accepted just when none is recorded, its date is from the delivery to today, and the delivery is as staff last saw it. It's saved with that date and reason.
-- Moving a return is accepted just when the new date is earlier, isn't before the delivery or after today, and the delivery is as staff last saw it. The return keeps its reason and the time that it was recorded, and no answer or other delivery changes. At each stage, its customer is then counted as they would have been, or as returned (28).
+- Moving a return is accepted just when the new date is earlier, isn't before the delivery or after today, and the delivery is as staff last saw it. The return keeps its reason and the time that it was recorded, and no answer or other delivery changes. At each stage, its customer is then counted as they would have been, or as returned (7).
 
 **For each import or undo that's accepted** (src/imports.stet, src/import_plan.stet, src/import_saving.stet, src/undos.stet and src/undo_plan.stet).
-- When staff confirm either, the server works out afresh what to do, and does exactly that. It only goes ahead if that has the same fingerprint, or checksum, as what staff were shown (19, 23). That the fingerprint changes whenever it should is only tested.
+- When staff confirm either, the server works out afresh what to do, and does exactly that. It only goes ahead if that has the same fingerprint, or checksum, as what staff were shown (16). That the fingerprint changes whenever it should is only tested.
 - An import only adds a delivery for an order that wasn't recorded. It has its row's order number, name, address, model and date. An imported return has its row's date, and goes on its row's order.
-- If a row is found to have a return, its order ends up with one (22). That may be one that was already saved, with another date. **Finding the returns in a file is only tested,** as are reading its rows and deciding which are problems.
-- In src/import_file.stet, a header is only accepted if it has a return_asked_on column, and a row's cell is only read if it has no line end (26). Splitting the file into cells, and refusing a line end in a heading or an empty row, are only tested.
-- An undo takes all of its import's returns and deliveries that rules 9 and 11 allow. For an import from before there were undos, that's only tested.
+- If a row is found to have a return, its order ends up with one (18). That may be one that was already saved, with another date. **Finding the returns in a file is only tested,** as are reading its rows and deciding which are problems.
+- In src/import_file.stet, a header is only accepted if it has a return_asked_on column, and a row's cell is only read if it has no line end (18, 19). Splitting the file into cells, and refusing a line end in a heading or an empty row, are only tested.
+- An undo takes all of its import's returns and deliveries that rule 9 allows. For an import from before there were undos, that's only tested.
 
 **For each request to disable or enable someone** (src/people.stet). The compiler keeps all other code from doing either.
-- It only succeeds for an admin. Unless the account was already that way, each of its deliveries gains one line, saying which it was, who did it and when. Nothing else about any delivery changes (17).
+- It only succeeds for an admin. Unless the account was already that way, each of its deliveries gains one line, saying which it was, who did it and when. Nothing else about any delivery changes (22).
 - Withdrawing a disabled person's invitation counts as enabling them, so the same holds for that.
 
-**For each request that disables or demotes an admin who has joined** (src/people.stet). It only succeeds once the step that ends the invitations has, and that step never withdraws a disabled person's. **That it finds every invitation to be staff or an admin, and that their links then give no such role, is only tested** (27). src/staff_invitations.tests compares those with a plain list, on generated actions.
+**For each request that disables or demotes an admin who has joined** (src/people.stet). It only succeeds once the step that ends the invitations has, and that step never withdraws a disabled person's. **That it finds every invitation to be staff or an admin, and that their links then give no such role, is only tested** (23). src/staff_invitations.tests compares those with a plain list, on generated actions.
 
 **For the results that the server sends,** both the overview and each model's report (src/census.stet and src/results.stet).
 - The overview has every model, under its own name.
@@ -101,14 +101,14 @@ The numbers are those of the rules in NOTES.md. All of the proofs share these ga
 **For the printed figures** (share/counting.stet and share/figures.stet).
 - Whatever the silent think, satisfaction is within the range as it's printed, such as "66% to 67%". Each end is less than one point from the exact figure (6).
 - The slider's figure is right to the nearest tenth of a point, and is never outside that range.
-- Adding a return to a delivery leaves as many counted as before, and raises neither end of the range (7). The same holds for moving one earlier (28). Taking one back, removing a delivery or undoing an import can raise both.
+- Adding a return to a delivery leaves as many counted as before, and raises neither end of the range (7). The same holds for moving one earlier (7). Taking one back, removing a delivery or undoing an import can raise both.
 
-**For what a customer is sent** (src/privacy.stet). Their trials, their profile and the reply to an answer are the same, whatever other customers' deliveries, answers and names are (14). That covers those three replies, and says nothing of timing or mail.
+**For what a customer is sent** (src/privacy.stet). Their trials, their profile and the reply to an answer are the same, whatever other customers' deliveries, answers and names are (21). That covers those three replies, and says nothing of timing or mail.
 
 ## What's checked at run time
-- No return is dated before its delivery (12), which is a limit on the type of a trial.
-- No correction gives two deliveries one order number (13), since the store refuses it.
-- Only staff can call an export that takes `Staff`, as the list of removed deliveries does (18), a preview, an import and the list of imports (21), and the question before an undo.
+- No return is dated before its delivery (11), which is a limit on the type of a trial.
+- No correction gives two deliveries one order number (12), since the store refuses it.
+- Only staff can call an export that takes `Staff`, as the list of removed deliveries does (8), a preview, an import and the list of imports (8), and the question before an undo.
 
 ## What's only tested
 
@@ -116,7 +116,7 @@ The numbers are those of the rules in NOTES.md. All of the proofs share these ga
 - That the return's form starts empty, that staff are asked before a return is moved, and that a long model name wraps on each screen, which is measured in Chromium.
 - That the list of removed deliveries shows every entry, latest first, and that an admin's request to disable or enable someone is accepted and takes effect.
 - That a valid correction, removal or taking back of a return is accepted and saved as it was asked for, and that a customer sees each of their trials and what's due. src/routes.tests compares those with a plain list, on generated actions.
-- That a good file is accepted, that a preview saves nothing, that the file isn't kept, and that the same file again records nothing (20). So are a preview's counts, problems and warnings, a return's reason, which changes make a preview stale, and an entry's file name and rows left out. src/routes.tests compares generated files with a plain list.
+- That a good file is accepted, that a preview saves nothing, that the file isn't kept, and that the same file again records nothing (17). So are a preview's counts, problems and warnings, a return's reason, which changes make a preview stale, and an entry's file name and rows left out. src/routes.tests compares generated files with a plain list.
 - That a valid undo is accepted, that its question and the message after it have the right numbers, which changes make that stale, that the list shows who undid an import, and that what's undone gets no more emails. src/routes.tests compares undos with a plain list too.
 - That no other export shows a customer the results, the removed deliveries or someone else's details. Names, addresses and answers on a trial are private rows, and the compiler checks that only three functions open them.
 - That a customer who isn't disabled can join, whether or not they were invited, and that joining never replaces a password or accepts an invitation to be staff.

@@ -6,7 +6,7 @@ import ./state { State }
 import ./trial { Entry, Stamp, Trial }
 
 // What becomes of a delivery or a return. One that the import didn't record is `unrelated`, and one
-// that rule 9 or 11 keeps in the results is `kept`.
+// that rule 9 in NOTES.md keeps in the results is `kept`.
 pub type Fate = unrelated | kept | undone
 
 pub data Step { trial_id: Text, returned: Fate, delivery: Fate }
