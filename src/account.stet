@@ -1,7 +1,5 @@
 // Joining, signing in, and a user's own account.
-import calls
 import server/backend { Password, Session, User }
-import ../share/joining { anyone_may_join }
 import ./access
 import ./account_mail
 import ./invitees
@@ -42,7 +40,6 @@ export mutation join(
 ) by anyone {
   safe to repeat
 
-  if not anyone_may_join { fail calls.forbidden("You need an invitation to join.") }
   account_mail.check_can_send()
   if code is some(given) and invitees.accept_by_code(email, password, given) {
     return backend.sign_in(edit session, email, password, database)
