@@ -3,19 +3,19 @@ import server/access_test { Customer }
 import server/request_search
 import server/scenarios { TestClient, anonymous, checkpoint }
 import server/two_worlds
-import ./account { joined, mailed_code, signed_in }
 import ./corrections { correct_with }
 import ./deliveries { Delivery, day, deliver, open_shop, seen_now }
 import ./import_file { file_of }
 import ./imports { import_text, upload }
 import ./main { play }
-import ./people { id_of, invited }
+import ./model_report
+import ./models { ListedModel }
+import ./people
+import ./reset
 import ./returns { move_return, send_back }
 import ./survey { rate }
 import ./undos { imported, undo }
-import ./models { ListedModel }
-import ./reset
-import ./model_report
+import ./helpers/accounts { id_of, invited, joined, mailed_code, send_invitation, signed_in }
 
 // This fails if a user can see or change what's another's, or use what's only for staff. It finds
 // each export by itself.
@@ -138,7 +138,7 @@ fn set_up_users(name: Str) -> Customer {
   mistake = deliver(admin, "not-{name}", second.model_id, "2027-03-01")
   correct_with(admin, mistake, it => { it.order = "{name}-C" })
   admin.send(Server.corrections.remove(seen_now(admin, mistake)))
-  admin.send(Server.people.invite("Gone", "gone-{name}@example.com", :customer))
+  send_invitation(admin, "gone-{name}", :customer)
   admin.send(Server.people.withdraw(id_of(admin, "gone-{name}")))
   spare = ListedModel { id: admin.send(Server.models.add("Spare")), name: "Spare", deliveries: 0 }
   admin.send(Server.models.remove(Seen.of(spare)))

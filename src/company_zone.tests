@@ -1,9 +1,9 @@
 import server/scenarios { kill, start, wait }
-import ./account { joined, signed_in }
 import ./deliveries { day, deliver, open_shop }
 import ./main { play, play_in }
-import ./survey { rate }
 import ./results
+import ./survey { rate }
+import ./helpers/accounts { joined, signed_in }
 
 test "the zone is kept through a restart, unless its setting changes" with scenarios {
   play_in("Pacific/Honolulu", () => {

@@ -2,14 +2,13 @@ import email { Email }
 import tasks
 import test_tabs { css }
 import server/scenarios { TestClient, becomes_true, start, wait }
-import ./account { joined, signed_in }
 import ./deliveries { day, deliver, open_shop, seen_now }
 import ./main { play }
 import ./models
+import ./results
 import ./returns { send_back }
 import ./survey { rate }
-import ./results
-import ./people { invited }
+import ./helpers/accounts { invited, joined, signed_in }
 
 pub fn correct_with(staff: TestClient, id: Str, make_edit: fn(edit Delivery)) {
   was = copy seen_now(staff, id).value.delivery

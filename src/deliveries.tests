@@ -1,9 +1,9 @@
 import calls { Seen }
 import tasks
 import server/scenarios { TestClient, kill, start }
-import ./account { joined, signed_in }
 import ./main { play, play_in }
 import ./models
+import ./helpers/accounts { joined, signed_in }
 
 pub fn day(text: Str) -> Date { Date.parse(text) else panic("not a date") }
 

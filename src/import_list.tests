@@ -1,10 +1,10 @@
 import test_tabs { css }
 import server/scenarios { becomes_true, kill, start }
-import ./account { joined }
 import ./import_file { week }
 import ./import_plan { six_problems }
 import ./imports { import_text, open_with_sam, preview_of, upload }
 import ./main { play }
+import ./helpers/accounts { joined }
 
 test "the list has each import, latest first, and outlasts a restart" with scenarios, test_tabs {
   play(() => {

@@ -1,7 +1,6 @@
 import test_tabs { BrowserTab, css }
 import server/scenarios { TestClient, becomes_true }
 import ../share/counting { Tally }
-import ./account { joined }
 import ./import_file { file_of, many_rows, week, week_saved_again }
 import ./import_plan { bo_has_a_problem, six_problems }
 import ./imports {
@@ -9,6 +8,7 @@ import ./imports {
 }
 import ./main { play }
 import ./results
+import ./helpers/accounts { joined }
 
 pub fn choose_file(tab: BrowserTab, bytes: [u8], name: Str = "week.csv") {
   tab.add_file(name, "text/csv", bytes)

@@ -5,7 +5,6 @@ import extra/data_table { Query }
 import server/scenarios { TestClient, anonymous, checkpoint, count_writes_containing, wait }
 import ../share/counting { Tally }
 import ../share/figures
-import ./account { joined, signed_in }
 import ./corrections { correct_with, reassign }
 import ./deliveries { Delivery, DeliveryPage, day, deliver, delivery_to, open_shop, seen_now }
 import ./delivery_list
@@ -14,11 +13,11 @@ import ./import_list
 import ./import_plan { bo_has_a_problem, remarks_in, six_problems }
 import ./main { play }
 import ./models
-import ./people { invited }
 import ./removals
 import ./results
 import ./returns { send_back }
 import ./survey { rate }
+import ./helpers/accounts { invited, joined, signed_in }
 
 pub fn upload(bytes: [u8], name: Str = "week.csv") -> calls.Upload<max_bytes> {
   calls.Upload { client_file_name: name, client_content_type: "text/csv", bytes }

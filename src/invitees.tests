@@ -1,22 +1,12 @@
 import tasks
 import test_tabs { open_tab }
-import server/scenarios { TestClient, anonymous, checkpoint, wait }
-import ./account { join_by_form, joined, mailed_code, post_join, signed_in }
+import server/scenarios { anonymous, checkpoint, wait }
+import ./account
 import ./main { play }
-import ./people { id_of }
+import ./people
 import ./reset
-
-// Invites Kim, and returns the admin and the code in her link.
-fn invite_kim(role: Role) -> (TestClient, Text) {
-  (admin, since) = (signed_in("admin"), checkpoint())
-  admin.send(Server.people.invite("Kim", "kim@example.com", role))
-  (admin, mailed_code("kim", since))
-}
-
-fn code_to_join(name: Str) -> Text {
-  since = checkpoint()
-  _ = post_join(name, none)
-  mailed_code(name, since)
+import ./helpers/accounts {
+  code_to_join, id_of, invite, join_by_form, joined, mailed_code, post_join, signed_in,
 }
 
 fn can_sign_in(password: Str) -> Bool {
@@ -25,7 +15,7 @@ fn can_sign_in(password: Str) -> Bool {
 
 test "an invited customer joins by the form, which ends their link" with scenarios, test_tabs {
   play(() => {
-    (_, link) = invite_kim(:customer)
+    link = invite(signed_in("admin"), "kim", :customer)
     tab = open_tab("/")
     join_by_form(tab, "Kim")
     expect tab.is_visible("How are you sleeping?")
@@ -41,7 +31,7 @@ test "an invited customer joins by the form, which ends their link" with scenari
 
 test "an invitation isn't accepted by a code that went to anyone else" with scenarios {
   play(() => {
-    _ = invite_kim(:customer)
+    _ = invite(signed_in("admin"), "kim", :customer)
 
     // The second begins with a Kelvin sign, which only looks like a K.
     stranger = each("bo", "\u{212A}im")
@@ -54,7 +44,7 @@ test "an invitation isn't accepted by a code that went to anyone else" with scen
 
 test "joining doesn't accept an invitation to be staff" with scenarios {
   play(() => {
-    _ = invite_kim(each(Role.staff, Role.admin))
+    _ = invite(signed_in("admin"), "kim", each(Role.staff, Role.admin))
     wait(each(1m, 24h * 8))
     expect post_join("kim", code_to_join("kim")).contains("already been invited")
     expect not can_sign_in("a-password")
@@ -63,7 +53,7 @@ test "joining doesn't accept an invitation to be staff" with scenarios {
 
 test "joining doesn't replace a password" with scenarios {
   play(() => {
-    if each(true, false) { _ = invite_kim(:customer) }
+    if each(true, false) { _ = invite(signed_in("admin"), "kim", :customer) }
     _ = joined("kim")
     again = Server.account.join("Kim", "kim@example.com", "another-password", code_to_join("kim"))
     expect anonymous().send(again) fails _
@@ -73,7 +63,8 @@ test "joining doesn't replace a password" with scenarios {
 
 test "a customer who is disabled while they join stays shut out" with scenarios {
   play(() => {
-    (admin, _) = invite_kim(:customer)
+    admin = signed_in("admin")
+    _ = invite(admin, "kim", :customer)
     (code, disabling) = (code_to_join("kim"), Server.people.set_disabled(id_of(admin, "kim"), true))
     replies = simulate(only: [], () => {
       tasks.map_index(2, i => if i == 0 {

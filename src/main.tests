@@ -1,6 +1,6 @@
 // Scenes run the real main on a simulated network, disk and clock.
 import server/scenarios
-import ./account { joined }  // so that stet eval has it
+import ./helpers/accounts { joined }  // so that stet eval has it
 
 // Starts the server and runs a scene, which begins just after 09:00 UTC on 2027-03-01.
 pub fn play(scene: fn()) { play_in("UTC", scene) }

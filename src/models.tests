@@ -1,11 +1,11 @@
 import test_tabs { BrowserTab, css }
 import server/scenarios { anonymous }
-import ./account { joined, signed_in }
 import ./corrections
 import ./deliveries { deliver, open_shop, seen_now }
 import ./import_file { file_of }
 import ./import_screen { choose_file }
 import ./main { play }
+import ./helpers/accounts { joined, signed_in }
 
 test "staff add, rename and remove models" with scenarios, test_tabs {
   play(() => {

@@ -1,26 +1,12 @@
 import tasks
 import test_tabs { css }
 import server/scenarios { TestClient, anonymous, checkpoint, wait }
-import ./account { joined, mailed_code, signed_in }
 import ./deliveries { deliver, open_shop }
 import ./main { play }
 import ./people
 import ./reset
-import ./roles { Role }
 import ./survey { rate }
-
-// Returns someone whom the admin has invited, and their account's id.
-pub fn invited(name: Str, role: Role = :customer) -> (TestClient, Text) {
-  (admin, since) = (signed_in("admin"), checkpoint())
-  admin.send(Server.people.invite(name, "{name}@example.com", role))
-  anonymous().send(Server.reset.set_password(mailed_code(name, since), "a-password"))
-  (signed_in(name), id_of(admin, name))
-}
-
-pub fn id_of(staff: TestClient, name: Str) -> Text {
-  found = staff.send(Server.people.list(Query { search: name })).rows
-  copy (found.first_where(it => it.email == "{name}@example.com") else panic("not listed")).id
-}
+import ./helpers/accounts { id_of, invited, joined, mailed_code, send_invitation, signed_in }
 
 test "an admin invites someone as staff, demotes them, and disables them"
     with scenarios, test_tabs {
@@ -115,9 +101,7 @@ test "only an admin can withdraw a disabled person's invitation, which lets them
     with scenarios, test_tabs {
   play(() => {
     (admin, (sam, _)) = (signed_in("admin"), invited("sam", :staff))
-    for name in ["ann", "bo"] {
-      sam.send(Server.people.invite(name, "{name}@example.com", :customer))
-    }
+    for name in ["ann", "bo"] { send_invitation(sam, name, :customer) }
 
     ann_id = id_of(admin, "ann")
     _ = admin.send(Server.people.set_disabled(ann_id, true))
@@ -161,7 +145,7 @@ test "withdrawing a disabled person's invitation is in their history too" with s
   play(() => {
     (admin, cloud) = open_shop()
     id = deliver(admin, "ann", cloud, "2027-02-22")
-    admin.send(Server.people.invite("Ann", "ann@example.com", :customer))
+    send_invitation(admin, "ann", :customer)
     _ = admin.send(Server.people.set_disabled(id_of(admin, "ann"), true))
     admin.send(Server.people.withdraw(id_of(admin, "ann")))
     expect admin.send(Server.deliveries.one(id)).history.size == 3

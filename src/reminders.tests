@@ -1,16 +1,16 @@
 import server/scenarios { Checkpoint, PeerResponse, checkpoint, kill, set_peer, start, wait }
 import ../share/counting { Tally }
-import ./account { joined, signed_in }
 import ./corrections { correct_with, reassign }
 import ./deliveries { day, deliver, open_shop, seen_now }
 import ./import_file { file_of }
 import ./imports { id_of_order, import_text }
 import ./main { play, play_in }
-import ./people { id_of, unhappy_ann }
+import ./people { unhappy_ann }
 import ./results
 import ./returns { send_back }
 import ./survey { rate }
 import ./undos { imported, undo }
+import ./helpers/accounts { id_of, joined, send_invitation, signed_in }
 
 fn letters_to(name: Str, since: Checkpoint) -> List<Text> {
   since.outgoing_calls("MAIL {name}@example.com").map(call => call.body)
@@ -255,9 +255,7 @@ fn Mailing.undo_last_import(edit self) {
 // An invitation gives the customer an account, even while no mail can be sent.
 fn Mailing.toggle_disabled(edit self) {
   (admin, name) = (signed_in("admin"), @customer())
-  if @account_id is none {
-    admin.send(Server.people.invite(name, "{name}@example.com", :customer))
-  }
+  if @account_id is none { send_invitation(admin, name, :customer) }
 
   id = id_of(admin, name)
   _ = admin.send(Server.people.set_disabled(id, not @is_disabled))

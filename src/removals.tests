@@ -2,13 +2,12 @@ import calls { Edit }
 import tasks
 import test_tabs { BrowserTab, css }
 import server/scenarios { TestClient, becomes_true, kill, start }
-import ./account { joined }
 import ./corrections { correct_with }
 import ./deliveries { Delivery, deliver, delivery_to, open_shop, seen_now }
 import ./main { play }
 import ./models
-import ./people { invited }
 import ./returns { send_back }
+import ./helpers/accounts { invited, joined }
 
 fn record_1042(staff: TestClient, model_id: Str) -> Text {
   delivery = Delivery { ..delivery_to("ann", model_id, "2027-02-26"), order: "1042" }

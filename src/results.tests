@@ -1,13 +1,13 @@
 import test_tabs { css }
 import server/scenarios { TestClient, kill, start, wait }
 import ../share/questions { Answer }
-import ./account { joined, signed_in }
 import ./deliveries { deliver, open_shop }
 import ./main { play }
 import ./models
 import ./people
 import ./returns { send_back }
 import ./survey { rate }
+import ./helpers/accounts { invited, joined, signed_in }
 
 // Plays out six Cloud trials that began on February 22, and returns the admin and the model's id on
 // June 3, which follows their night 100. A seventh began on May 10, and Dune has one from January.
@@ -71,7 +71,7 @@ test "each stage counts the returned and the silent with those who answered" wit
 test "a customer is counted from midnight after their window, even with a disabled account"
     with scenarios {
   play(() => {
-    ((admin, cloud), (ann, ann_id)) = (open_shop(), people.invited("ann"))
+    ((admin, cloud), (ann, ann_id)) = (open_shop(), invited("ann"))
     ann.send(rate(deliver(admin, "ann", cloud, "2027-02-16"), :week, :very_unhappy))
     _ = admin.send(Server.people.set_disabled(ann_id, true))
     wait(14h + 55m)

@@ -2,7 +2,6 @@ import tasks
 import test_tabs { BrowserTab, css }
 import server/scenarios { TestClient, wait }
 import ../share/counting { Tally }
-import ./account { joined, signed_in }
 import ./deliveries { day, deliver, seen_now }
 import ./import_file { file_of, week }
 import ./imports { id_of_order, open_with_sam, preview_of }
@@ -13,6 +12,7 @@ import ./returns { move_return, send_back }
 import ./survey { rate }
 import ./undo_plan { Amounts }
 import ./undos { imported, question_about }
+import ./helpers/accounts { joined, signed_in }
 
 // Ann's mattress came on February 18, and she answers "Very happy" on March 1. On March 6, Sam
 // records her return with that day's date. Returns him and her delivery's id, 25 hours later.

@@ -2,12 +2,11 @@ import tasks
 import test_tabs { BrowserTab, css }
 import server/scenarios { TestClient, wait }
 import ../share/counting { Tally }
-import ./account { joined, signed_in }
 import ./deliveries { day, deliver, open_shop, seen_now }
 import ./main { play }
-import ./people { invited }
-import ./survey { rate }
 import ./results
+import ./survey { rate }
+import ./helpers/accounts { invited, joined, signed_in }
 
 pub fn send_back(staff: TestClient, id: Str, on: Str, reason: ReturnReason = :too_firm) {
   staff.send(Server.returns.record(seen_now(staff, id), day(on), reason))

@@ -7,20 +7,17 @@ import server/scenarios { TestClient, kill, start, wait }
 import ../share/counting { Category, Tally }
 import ../share/questions { Rating }
 import ../share/stages { Stage }
-import ./account { joined, signed_in }
 import ./corrections { correct_with, reassign }
 import ./deliveries { Delivery, delivery_to, seen_now }
-import ./delivery_list
 import ./import_file { file_of }
 import ./import_plan { Counts }
 import ./imports { entries, preview_of }
 import ./main { play }
-import ./people { id_of }
-import ./removals
 import ./returns { move_return, send_back }
 import ./survey { rate }
 import ./undo_plan { Amounts }
 import ./undos { imported, question_about, undo, undone }
+import ./helpers/accounts { id_of, joined, signed_in }
 
 // The admin has a mattress too.
 type Person = ann | bo | admin

@@ -2,17 +2,13 @@ import tasks
 import test_tabs
 import extra/data_table { Query }
 import server/scenarios { TestClient, anonymous, checkpoint, kill, set_peer, start, wait }
-import ./account { mailed_code, post_join, signed_in }
+import ./account
 import ./main { play }
-import ./people { id_of, invited }
+import ./people
 import ./reset
 import ./roles { Role }
-
-// Returns the code in the link that they're mailed.
-fn invite(inviter: TestClient, name: Str, role: Role) -> Text {
-  since = checkpoint()
-  inviter.send(Server.people.invite(name, "{name}@example.com", role))
-  mailed_code(name, since)
+import ./helpers/accounts {
+  code_to_join, id_of, invite, invited, mailed_code, post_join, send_invitation, signed_in,
 }
 
 // Returns the role that they sign in with, if the link works.
@@ -90,9 +86,7 @@ test "someone who is disabled stays so when their invitation ends" with scenario
     expect disable(admin, "bea") == ["una@example.com"]
     expect accept("una", link) is none
 
-    since = checkpoint()
-    _ = post_join("una", none)
-    expect post_join("una", mailed_code("una", since)).status() != 200
+    expect post_join("una", code_to_join("una")).status() != 200
     expect anonymous().send(Server.account.sign_in("una@example.com", "a-password")) fails _
     expect admin.send(Server.people.list(Query { search: "una" })).rows[0].is_disabled
   })
@@ -102,7 +96,7 @@ test "an invitation whose mail is still waiting ends too" with scenarios {
   play(() => {
     (admin, (bea, _)) = (signed_in("admin"), invited("bea", :admin))
     set_peer("smtp", :down)
-    bea.send(Server.people.invite("bea2", "bea2@example.com", :admin))
+    send_invitation(bea, "bea2", :admin)
     wait(1m)
     expect disable(admin, "bea") == ["bea2@example.com"]
     since = checkpoint()
@@ -116,7 +110,7 @@ test "a waiting invitation isn't one to be staff, once its holder is enabled aga
   play(() => {
     (admin, _) = (signed_in("admin"), invited("bea", :admin))
     set_peer("smtp", :down)
-    admin.send(Server.people.invite("una", "una@example.com", :staff))
+    send_invitation(admin, "una", :staff)
     for name in ["una", "bea"] { _ = disable(admin, name) }
     _ = disable(admin, "una", is_disabled: false)
     since = checkpoint()

@@ -4,11 +4,14 @@ import tasks
 import extra/data_table { Query }
 import server/scenarios { TestClient, anonymous, as_user, checkpoint, wait }
 import ../share/questions { Rating }
-import ./account { joined, mailed_code, post_join, signed_in }
+import ./account
 import ./deliveries { deliver, open_shop }
 import ./main { play, play_in }
-import ./people { id_of, invited }
+import ./people
 import ./returns { send_back }
+import ./helpers/accounts {
+  code_to_join, id_of, invited, joined, post_join, send_invitation, signed_in,
+}
 
 pub fn rate(id: Str, stage: Stage, rating: Rating, comment: Str = "") -> ExportCall<()> {
   Server.survey.answer(id, stage, Answer {
@@ -148,7 +151,7 @@ test "whatever staff did first, a customer who isn't disabled can join and answe
       admin = signed_in("admin")
       match prelude {
         :invite if not is_disabled => {
-          admin.send(Server.people.invite("Ann", "ann@example.com", :customer))
+          send_invitation(admin, "ann", :customer)
           is_invited = true
         }
         :withdraw if is_invited => {
@@ -166,9 +169,7 @@ test "whatever staff did first, a customer who isn't disabled can join and answe
 
     // This lets any invitation arrive, so that it isn't taken for the code.
     wait(1m)
-    since = checkpoint()
-    _ = post_join("ann", none)
-    expect (post_join("ann", mailed_code("ann", since)).status() == 200) == not is_disabled
+    expect (post_join("ann", code_to_join("ann")).status() == 200) == not is_disabled
     if is_disabled { return }
 
     (admin, cloud) = open_shop()
@@ -182,7 +183,7 @@ test "a customer who was invited on the day of delivery can join when the first 
   play(() => {
     (admin, cloud) = open_shop()
     id = deliver(admin, "ann", cloud, "2027-03-01")
-    admin.send(Server.people.invite("Ann", "ann@example.com", :customer))
+    send_invitation(admin, "ann", :customer)
     wait(24h * 7 + 1h)
     expect joined("ann").send(rate(id, :week, :fairly_unhappy)) succeeds
   })

@@ -1,12 +1,12 @@
 // The customer's screen.
 import test_tabs { BrowserTab, css, open_tab }
 import server/scenarios { becomes_true, wait }
-import ./account { join_by_form, joined }
 import ./deliveries { deliver, open_shop }
 import ./main { play }
+import ./models
 import ./returns { send_back }
 import ./survey
-import ./models
+import ./helpers/accounts { join_by_form, joined }
 
 fn fill_in(tab: BrowserTab) {
   for choice in ["Fairly unhappy", "Too firm", "Not sure"] { tab.click(choice) }

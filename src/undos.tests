@@ -3,7 +3,6 @@ import tasks
 import extra/data_table { Query }
 import server/scenarios { TestClient, anonymous, checkpoint, wait }
 import ../share/counting { Tally }
-import ./account { joined, signed_in }
 import ./corrections { correct_with }
 import ./deliveries { Delivery, day, deliver, delivery_to, seen_now }
 import ./delivery_list
@@ -17,6 +16,7 @@ import ./removals
 import ./results
 import ./returns { send_back }
 import ./survey { rate }
+import ./helpers/accounts { joined, signed_in }
 
 // Imports that file, and returns its entry's id.
 pub fn imported(staff: TestClient, text: Str) -> Text {
