@@ -3,8 +3,7 @@ import server/access_test { Customer }
 import server/request_search
 import server/scenarios { TestClient, anonymous, checkpoint }
 import server/two_worlds
-import ./corrections { correct_with }
-import ./deliveries { Delivery, day, deliver, open_shop, seen_now }
+import ./deliveries { Delivery }
 import ./import_file { file_of }
 import ./imports { import_text, upload }
 import ./main { play }
@@ -12,10 +11,13 @@ import ./model_report
 import ./models { ListedModel }
 import ./people
 import ./reset
-import ./returns { move_return, send_back }
-import ./survey { rate }
+import ./returns
 import ./undos { imported, undo }
 import ./helpers/accounts { id_of, invited, joined, mailed_code, send_invitation, signed_in }
+import ./helpers/trials {
+  correct_with, day, deliver, move_return, open_shop, rate, remove_delivery, seen_now, send_back,
+  take_back_return,
+}
 
 // This fails if a user can see or change what's another's, or use what's only for staff. It finds
 // each export by itself.
@@ -131,13 +133,13 @@ fn set_up_users(name: Str) -> Customer {
   id = deliver(admin, name, admin.send(Server.models.add("Model {name.size}")), "2027-02-22")
   send_back(admin, id, "2027-03-01")
   move_return(admin, id, "2027-02-28")
-  admin.send(Server.returns.take_back(seen_now(admin, id)))
+  take_back_return(admin, id)
   user.send(rate(id, :week, :fairly_happy, comment: "{name} sleeps well"))
   second = Delivery { ..seen_now(admin, id).value.delivery, order: "{name}-B" }
   _ = admin.send(Server.deliveries.record(second))
   mistake = deliver(admin, "not-{name}", second.model_id, "2027-03-01")
   correct_with(admin, mistake, it => { it.order = "{name}-C" })
-  admin.send(Server.corrections.remove(seen_now(admin, mistake)))
+  remove_delivery(admin, mistake)
   send_invitation(admin, "gone-{name}", :customer)
   admin.send(Server.people.withdraw(id_of(admin, "gone-{name}")))
   spare = ListedModel { id: admin.send(Server.models.add("Spare")), name: "Spare", deliveries: 0 }

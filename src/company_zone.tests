@@ -1,9 +1,9 @@
 import server/scenarios { kill, start, wait }
-import ./deliveries { day, deliver, open_shop }
+import ./deliveries
 import ./main { play, play_in }
 import ./results
-import ./survey { rate }
 import ./helpers/accounts { joined, signed_in }
+import ./helpers/trials { day, deliver, open_shop, rate }
 
 test "the zone is kept through a restart, unless its setting changes" with scenarios {
   play_in("Pacific/Honolulu", () => {

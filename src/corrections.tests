@@ -1,25 +1,13 @@
-import email { Email }
 import tasks
 import test_tabs { css }
 import server/scenarios { TestClient, becomes_true, start, wait }
-import ./deliveries { day, deliver, open_shop, seen_now }
 import ./main { play }
 import ./models
-import ./results
-import ./returns { send_back }
-import ./survey { rate }
+import ./survey
 import ./helpers/accounts { invited, joined, signed_in }
-
-pub fn correct_with(staff: TestClient, id: Str, make_edit: fn(edit Delivery)) {
-  was = copy seen_now(staff, id).value.delivery
-  var wanted = copy was
-  make_edit(edit wanted)
-  _ = staff.send(Server.corrections.correct(id, Edit.of(was, wanted)))
-}
-
-pub fn reassign(staff: TestClient, id: Str, name: Str) {
-  address = Email.read("{name}@example.com") else panic("not an address")
-  correct_with(staff, id, delivery => { delivery.email = address })
+import ./helpers/trials {
+  correct_with, day, deliver, delivery_to, open_shop, rate, reassign, remove_delivery, seen_now,
+  send_back, tallies,
 }
 
 fn expect_settled(staff: TestClient, id: Str) {
@@ -28,7 +16,7 @@ fn expect_settled(staff: TestClient, id: Str) {
   expect correct_with(staff, id, it => { it.model_id = dune }) fails e and e.message == settled
   expect correct_with(staff, id, it => { it.delivered_on = day("2027-03-01") }) fails e
     and e.message == settled
-  expect staff.send(Server.corrections.remove(seen_now(staff, id))) fails e and e.message == settled
+  expect remove_delivery(staff, id) fails e and e.message == settled
   correct_with(staff, id, it => { it.name = "Ann Lee" })
 }
 
@@ -39,7 +27,7 @@ test "a delivery can be removed until its first questionnaire opens" with scenar
       (deliver(admin, "ann", cloud, "2027-02-24"), deliver(admin, "bo", cloud, "2027-02-25"))
     wait(48h)
     expect_settled(admin, ann)
-    admin.send(Server.corrections.remove(seen_now(admin, bo)))
+    remove_delivery(admin, bo)
     expect seen_now(admin, bo) fails e and e.kind is :not_found
   })
 }
@@ -128,7 +116,7 @@ test "a correction gives the history one line for each thing that it changes" wi
     (admin, cloud) = open_shop()
     (id, dune) = (deliver(admin, "ann", cloud, "2027-02-26"), admin.send(Server.models.add("Dune")))
     correct_with(admin, id, _ => {})
-    correct_with(admin, id, it => { it = deliveries.delivery_to("amy", dune, "2027-02-27") })
+    correct_with(admin, id, it => { it = delivery_to("amy", dune, "2027-02-27") })
     expect admin.send(Server.deliveries.one(id)).history.map(line => line.event) == [
       :delivered, :date_changed(day("2027-02-26")), :model_changed, :email_changed, :name_changed,
       :order_changed,
@@ -154,7 +142,7 @@ test "if an answer comes as staff remove or move its delivery, just one of them 
     ((admin, cloud), ann, amy) = (open_shop(), joined("ann"), joined("amy"))
     (id, is_removal) = (deliver(admin, "ann", cloud, "2027-02-16"), each(true, false))
     seen = seen_now(admin, id)
-    moving = Edit.of(seen.value.delivery, deliveries.delivery_to("amy", cloud, "2027-02-16"))
+    moving = Edit.of(seen.value.delivery, delivery_to("amy", cloud, "2027-02-16"))
     statuses = simulate(only: [], () => tasks.map_index(2, i => {
       if i == 0 {
         return ann.post_call(rate(id, :week, :very_unhappy)).status()
@@ -172,7 +160,7 @@ test "if an answer comes as staff remove or move its delivery, just one of them 
     expect amy.send(Server.survey.mine()).size == Int(not is_answered and not is_removal)
 
     wait(24h)
-    counts = admin.send(Server.results.overview(false))[0].by_stage[0].tally
+    counts = tallies(admin)[0]
     expect counts.unhappy == Int(is_answered)
     expect counts.total() == Int(is_answered or not is_removal)
   })

@@ -1,31 +1,10 @@
 import calls { Seen }
 import tasks
-import server/scenarios { TestClient, kill, start }
+import server/scenarios { kill, start }
 import ./main { play, play_in }
 import ./models
-import ./helpers/accounts { joined, signed_in }
-
-pub fn day(text: Str) -> Date { Date.parse(text) else panic("not a date") }
-
-// The order number is made from the customer's name.
-pub fn delivery_to(name: Str, model_id: Str, on: Str) -> Delivery {
-  address = Email.read("{name}@example.com") else panic("not an address")
-  Delivery { name, email: address, order: "N-{name}", model_id, delivered_on: day(on) }
-}
-
-pub fn deliver(staff: TestClient, name: Str, model_id: Str, on: Str) -> Text {
-  staff.send(Server.deliveries.record(delivery_to(name, model_id, on)))
-}
-
-pub fn seen_now(staff: TestClient, id: Str) -> Seen<Shown> {
-  Seen.of(staff.send(Server.deliveries.one(id)).shown)
-}
-
-// Signs the admin in, and returns them with the id of a new model called Cloud.
-pub fn open_shop() -> (TestClient, Text) {
-  admin = signed_in("admin")
-  (copy admin, admin.send(Server.models.add("Cloud")))
-}
+import ./helpers/accounts { joined }
+import ./helpers/trials { day, deliver, delivery_count, delivery_to, open_shop, seen_now }
 
 test "a delivery is kept through a restart, and isn't saved twice if it's sent again"
     with scenarios {
@@ -37,7 +16,7 @@ test "a delivery is kept through a restart, and isn't saved twice if it's sent a
     start([])
     expect deliver(same_call, "ann", cloud, "2027-02-20") == id
     expect seen_now(admin, id).value.delivery == delivery_to("ann", cloud, "2027-02-20")
-    expect admin.send(Server.models.list())[0].deliveries == 1
+    expect delivery_count(admin) == 1
   })
 }
 
@@ -61,7 +40,7 @@ test "three people record the same order at once, and it's counted once" with sc
       recording = Server.deliveries.record(delivery_to("ann", cloud, "2027-03-01"))
       replies = tasks.map_index(3, _ => admin.post_call(recording))
       expect replies.count(reply => reply.status() == 200) == 1
-      expect admin.send(Server.models.list())[0].deliveries == 1
+      expect delivery_count(admin) == 1
     })
   })
 }

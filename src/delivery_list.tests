@@ -1,8 +1,8 @@
 import test_tabs { css }
 import server/scenarios { TestClient, becomes_true }
-import ./deliveries { deliver, open_shop }
 import ./main { play }
 import ./models
+import ./helpers/trials { deliver, open_shop }
 
 fn names_in(staff: TestClient, query: Query) -> List<Text> {
   staff.send(Server.delivery_list.page(query)).rows.map(row => row.name)

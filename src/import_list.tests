@@ -2,9 +2,11 @@ import test_tabs { css }
 import server/scenarios { becomes_true, kill, start }
 import ./import_file { week }
 import ./import_plan { six_problems }
-import ./imports { import_text, open_with_sam, preview_of, upload }
+import ./imports { import_text, preview_of, upload }
 import ./main { play }
 import ./helpers/accounts { joined }
+import ./helpers/screens { column }
+import ./helpers/trials { open_with_sam }
 
 test "the list has each import, latest first, and outlasts a restart" with scenarios, test_tabs {
   play(() => {
@@ -20,9 +22,9 @@ test "the list has each import, latest first, and outlasts a restart" with scena
     start([])
 
     tab.reload()
-    column = [1, 4, 5, 6].map(number => tab.texts(css("tbody td:nth-child({number})")))
-    expect column == [["late orders.csv", "week.csv"], ["1", "4"], ["0", "2"], ["6", "0"]]
-    expect tab.texts(css("tbody td:nth-child(2)")).all(it => it.starts_with("Mar 1, 2027, 9:00"))
+    columns = [1, 4, 5, 6].map(number => column(tab, number))
+    expect columns == [["late orders.csv", "week.csv"], ["1", "4"], ["0", "2"], ["6", "0"]]
+    expect column(tab, 2).all(it => it.starts_with("Mar 1, 2027, 9:00"))
     expect tab.texts(css("tbody .two-lines > *"))
       == ["Admin", "admin@example.com", "sam", "sam@example.com"]
     expect sam.send(Server.import_list.page(Query { page: 2, page_size: 1 })).rows[0].by == "sam"

@@ -1,9 +1,8 @@
 import server/scenarios { TestClient }
-import ./deliveries { deliver }
 import ./import_file { file_of, week }
-import ./imports { open_with_sam, preview_of }
+import ./imports { preview_of }
 import ./main { play, play_in }
-import ./returns { send_back }
+import ./helpers/trials { day, deliver, open_with_sam, send_back }
 
 // The ticket's fourth case.
 pub fn six_problems() -> Text {
@@ -105,8 +104,8 @@ test "the nights that are past or due go by the company's date" with scenarios {
   play_in("Pacific/Honolulu", () => {
     (sam, _, _) = open_with_sam()
     lines = [-1, 6, 7, 13, 14, 29, 30, 43, 44, 90, 100, 101].map(night => {
-      day = deliveries.day("2027-02-28").plus_days(-night) else never
-      "{night},A,a@example.com,Cloud,{day},,"
+      delivered_on = day("2027-02-28").plus_days(-night) else never
+      "{night},A,a@example.com,Cloud,{delivered_on},,"
     })
 
     expect preview_of(sam, file_of(lines)).counts

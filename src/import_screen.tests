@@ -3,17 +3,11 @@ import server/scenarios { TestClient, becomes_true }
 import ../share/counting { Tally }
 import ./import_file { file_of, many_rows, week, week_saved_again }
 import ./import_plan { bo_has_a_problem, six_problems }
-import ./imports {
-  delivery_count, entries, import_text, open_with_sam, page_of_order, type_in_1004,
-}
+import ./imports { entries, import_text, type_in_1004 }
 import ./main { play }
-import ./results
 import ./helpers/accounts { joined }
-
-pub fn choose_file(tab: BrowserTab, bytes: [u8], name: Str = "week.csv") {
-  tab.add_file(name, "text/csv", bytes)
-  tab.type(css("input[type=file]"), name)
-}
+import ./helpers/screens { choose_file, column }
+import ./helpers/trials { delivery_count, open_with_sam, page_of_order, tallies }
 
 fn previewing(staff: TestClient, bytes: [u8]) -> BrowserTab {
   tab = staff.open_tab("/deliveries")
@@ -24,10 +18,6 @@ fn previewing(staff: TestClient, bytes: [u8]) -> BrowserTab {
 
 // The new deliveries, the new returns, those already recorded and the problems.
 fn figures(tab: BrowserTab) -> Text { tab.texts(css(".stats dd")).join(" ") }
-
-fn column(tab: BrowserTab, number: Int) -> List<Text> {
-  tab.texts(css("tbody td:nth-child({number})"))
-}
 
 test "staff choose a file, read its preview and confirm it" with scenarios, test_tabs {
   play(() => {
@@ -160,7 +150,7 @@ test "the preview names a column that it ignores, and the file can still be impo
       expect page_of_order(sam, order).shown.returned?.reason == :other
     }
 
-    expect sam.send(Server.results.overview(false))[0].by_stage[1].tally == Tally { returned: 1 }
+    expect tallies(sam)[1] == Tally { returned: 1 }
     tab.visit("/results")
     expect tab.texts(css(".bounds"))[1] == "0%"
   })

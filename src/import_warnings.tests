@@ -1,14 +1,15 @@
 import calls { Edit }
 import email { Email }
 import server/scenarios
-import ./corrections { correct_with, reassign }
-import ./deliveries { deliver, seen_now }
 import ./import_file { file_of, week }
 import ./import_plan { Counts, remarks_in }
-import ./imports { delivery_count, id_of_order, import_text, open_with_sam, preview_of }
+import ./imports { import_text, preview_of }
 import ./main { play }
 import ./models
-import ./returns { send_back }
+import ./helpers/trials {
+  correct_with, deliver, delivery_count, id_of_order, open_with_sam, reassign, remove_delivery,
+  send_back, take_back_return,
+}
 
 test "each difference from a recorded order is a warning that shows both values" with scenarios {
   play(() => {
@@ -51,10 +52,10 @@ test "a row has a warning just when it brings back what staff have undone" with 
     id = deliver(sam, "ann", cloud, "2027-02-20")
     if was_taken_back {
       send_back(sam, id, "2027-02-25")
-      sam.send(Server.returns.take_back(seen_now(sam, id)))
+      take_back_return(sam, id)
     }
 
-    if is_removed { sam.send(Server.corrections.remove(seen_now(sam, id))) }
+    if is_removed { remove_delivery(sam, id) }
     text = file_of([
       "n-ANN,ann,ann@example.com,Cloud,2027-02-20,{if has_return { "2027-02-26" } else { "" }},",
     ])
@@ -102,7 +103,7 @@ test "a new delivery is only like one that now has its address, its model and it
     expect remarks_in(sam, third).map(it => it.first_bytes(18)) == ["2 warning: Order 1"]
     reassign(sam, id_of_order(sam, "1"), "dee")
     expect remarks_in(sam, third).map(it => it.first_bytes(18)) == ["2 warning: Order 2"]
-    sam.send(Server.corrections.remove(seen_now(sam, id_of_order(sam, "2"))))
+    remove_delivery(sam, id_of_order(sam, "2"))
     expect remarks_in(sam, third).is_empty()
   })
 }

@@ -5,19 +5,19 @@ import extra/data_table { Query }
 import server/scenarios { TestClient, anonymous, checkpoint, count_writes_containing, wait }
 import ../share/counting { Tally }
 import ../share/figures
-import ./corrections { correct_with, reassign }
-import ./deliveries { Delivery, DeliveryPage, day, deliver, delivery_to, open_shop, seen_now }
-import ./delivery_list
+import ./deliveries { Delivery, DeliveryPage }
 import ./import_file { file_of, week, week_saved_again }
 import ./import_list
 import ./import_plan { bo_has_a_problem, remarks_in, six_problems }
 import ./main { play }
 import ./models
 import ./removals
-import ./results
-import ./returns { send_back }
-import ./survey { rate }
-import ./helpers/accounts { invited, joined, signed_in }
+import ./helpers/accounts { joined, signed_in }
+import ./helpers/trials {
+  correct_with, day, deliver, delivery_count, delivery_to, id_of_order, open_with_sam,
+  page_of_order, rate, reassign, remove_delivery, send_back, stage_results, take_back_return,
+  tallies,
+}
 
 pub fn upload(bytes: [u8], name: Str = "week.csv") -> calls.Upload<max_bytes> {
   calls.Upload { client_file_name: name, client_content_type: "text/csv", bytes }
@@ -33,22 +33,6 @@ pub fn confirming(text: Str, shown: Preview) -> calls.ExportCall<()> {
 
 pub fn import_text(staff: TestClient, text: Str) {
   staff.send(confirming(text, preview_of(staff, text)))
-}
-
-// Returns Sam, who is staff, the admin, and the id of the only model, which is Cloud.
-pub fn open_with_sam() -> (TestClient, TestClient, Text) {
-  (admin, cloud) = open_shop()
-  (invited("sam", :staff).0, admin, cloud)
-}
-
-pub fn delivery_count(staff: TestClient) -> Int { staff.send(Server.models.list())[0].deliveries }
-
-pub fn id_of_order(staff: TestClient, order: Str) -> Text {
-  staff.send(Server.delivery_list.page(Query { search: order })).rows[0].id
-}
-
-pub fn page_of_order(staff: TestClient, order: Str) -> DeliveryPage {
-  staff.send(Server.deliveries.one(id_of_order(staff, order)))
 }
 
 fn week_pages(staff: TestClient) -> List<DeliveryPage> {
@@ -87,7 +71,7 @@ test "what's imported is counted, noted and listed" with scenarios {
   play(() => {
     (sam, _, _) = open_with_sam()
     import_text(sam, week)
-    [week_stage, month, _] = sam.send(Server.results.overview(false))[0].by_stage else never
+    [week_stage, month, _] = stage_results(sam) else never
     expect (week_stage.tally, month.tally) == (Tally { silent: 1 }, Tally { returned: 1 })
     for stage in [week_stage, month] { expect stage.to_come == 3 and stage.returned_early == 1 }
 
@@ -161,7 +145,7 @@ test "a later file adds its returns, and all that's saved stays" with scenarios 
     expect entries(sam) == [(0, 2, 0), (4, 2, 0)]
 
     wait(24h * 5)
-    tally = signed_in("sam").send(Server.results.overview(false))[0].by_stage[0].tally
+    tally = tallies(signed_in("sam"))[0]
     expect tally == Tally { silent: 1, returned: 2 } and figures.satisfaction(tally) == "0% to 34%"
   })
 }
@@ -187,8 +171,8 @@ test "what staff have undone can be imported again, and stays among the removed"
   play(() => {
     (sam, _, _) = open_with_sam()
     import_text(sam, week)
-    sam.send(Server.corrections.remove(seen_now(sam, id_of_order(sam, "1004"))))
-    sam.send(Server.returns.take_back(seen_now(sam, id_of_order(sam, "1003"))))
+    remove_delivery(sam, id_of_order(sam, "1004"))
+    take_back_return(sam, id_of_order(sam, "1003"))
     expect preview_of(sam, week).counts
       == Counts { new_deliveries: 1, new_returns: 1, already_recorded: 2 }
     expect remarks_in(sam, week) == [
@@ -290,7 +274,7 @@ test "an import is stopped by just the changes that bear on what it records" wit
       }
       :untouched_renamed => correct_with(admin, untouched, it => { it.name = "Bo Ray" })
       :untouched_returned => send_back(admin, untouched, "2027-03-01")
-      :untouched_removed => admin.send(Server.corrections.remove(seen_now(admin, untouched)))
+      :untouched_removed => remove_delivery(admin, untouched)
       :returning_answered => joined("ann").send(rate(returning, :week, :very_unhappy))
       :returning_returned => send_back(admin, returning, "2027-02-28", reason: :other)
       :returning_redated =>
@@ -299,11 +283,7 @@ test "an import is stopped by just the changes that bear on what it records" wit
         correct_with(admin, returning, it => { it.order = "1042" })
         _ = deliver(admin, "ann", cloud, "2027-02-22")
       }
-      :new_order_was_removed => {
-        admin.send(
-          Server.corrections.remove(seen_now(admin, deliver(admin, "cy", cloud, "2027-02-24")))
-        )
-      }
+      :new_order_was_removed => remove_delivery(admin, deliver(admin, "cy", cloud, "2027-02-24"))
       :one_midnight => wait(24h)
       :questionnaire_opened => wait(48h)
     }

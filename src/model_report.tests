@@ -1,11 +1,10 @@
 import test_tabs { BrowserTab, css }
 import server/scenarios { wait }
 import ../share/counting { Category }
-import ./deliveries { deliver, open_shop }
 import ./main { play }
-import ./results { run_trials }
-import ./survey { rate }
 import ./helpers/accounts { joined }
+import ./helpers/stories { run_trials }
+import ./helpers/trials { deliver, open_shop, rate }
 
 fn counts_in(tab: BrowserTab, section: Str) -> Text { tab.texts(css("{section} b")).join(" ") }
 

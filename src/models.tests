@@ -1,11 +1,10 @@
 import test_tabs { BrowserTab, css }
 import server/scenarios { anonymous }
-import ./corrections
-import ./deliveries { deliver, open_shop, seen_now }
 import ./import_file { file_of }
-import ./import_screen { choose_file }
 import ./main { play }
 import ./helpers/accounts { joined, signed_in }
+import ./helpers/screens { choose_file }
+import ./helpers/trials { deliver, open_shop, remove_delivery }
 
 test "staff add, rename and remove models" with scenarios, test_tabs {
   play(() => {
@@ -92,7 +91,7 @@ test "a long name wraps wherever it's shown" with scenarios, test_tabs {
     (model, _) = (admin.send(Server.models.add(name)), admin.send(Server.models.add(unused)))
     (kept, removed) =
       (deliver(admin, "ann", model, "2027-02-01"), deliver(admin, "bo", model, "2027-03-01"))
-    admin.send(Server.corrections.remove(seen_now(admin, removed)))
+    remove_delivery(admin, removed)
     (tab, home, width) = (admin.open_tab("/results"), joined("ann").open_tab("/"), each(390, 1280))
     for window in [tab, home] {
       window.resize(width, 800)

@@ -1,12 +1,14 @@
 import tasks
 import test_tabs { css }
 import server/scenarios { TestClient, anonymous, checkpoint, wait }
-import ./deliveries { deliver, open_shop }
+import ./deliveries
 import ./main { play }
 import ./people
 import ./reset
-import ./survey { rate }
-import ./helpers/accounts { id_of, invited, joined, mailed_code, send_invitation, signed_in }
+import ./survey
+import ./helpers/accounts { id_of, invited, mailed_code, send_invitation, signed_in }
+import ./helpers/stories { UnhappyAnn, unhappy_ann }
+import ./helpers/trials { deliver, open_shop }
 
 test "an admin invites someone as staff, demotes them, and disables them"
     with scenarios, test_tabs {
@@ -67,16 +69,6 @@ test "accounts can be searched, filtered and sorted" with scenarios {
 }
 
 // ## Disabling
-
-// Ann's mattress was delivered on February 22, and she has just answered unhappily.
-pub data UnhappyAnn { admin: TestClient, sam: TestClient, account_id: Text, trial_id: Text }
-
-pub fn unhappy_ann() -> UnhappyAnn {
-  ((admin, cloud), (sam, _)) = (open_shop(), invited("sam", :staff))
-  trial_id = deliver(sam, "ann", cloud, "2027-02-22")
-  joined("ann").send(rate(trial_id, :week, :very_unhappy))
-  UnhappyAnn { admin: copy admin, sam, account_id: id_of(admin, "ann"), trial_id }
-}
 
 fn is_shut_out(staff: TestClient, name: Str) -> Bool {
   staff.send(Server.people.list(Query { search: "{name}@" })).rows.any(it => it.is_disabled)

@@ -1,16 +1,16 @@
 import server/scenarios { Checkpoint, PeerResponse, checkpoint, kill, set_peer, start, wait }
 import ../share/counting { Tally }
-import ./corrections { correct_with, reassign }
-import ./deliveries { day, deliver, open_shop, seen_now }
 import ./import_file { file_of }
-import ./imports { id_of_order, import_text }
+import ./imports { import_text }
 import ./main { play, play_in }
-import ./people { unhappy_ann }
-import ./results
-import ./returns { send_back }
-import ./survey { rate }
+import ./people
 import ./undos { imported, undo }
 import ./helpers/accounts { id_of, joined, send_invitation, signed_in }
+import ./helpers/stories { unhappy_ann }
+import ./helpers/trials {
+  correct_with, day, deliver, id_of_order, open_shop, rate, reassign, remove_delivery, send_back,
+  take_back_return, tallies,
+}
 
 fn letters_to(name: Str, since: Checkpoint) -> List<Text> {
   since.outgoing_calls("MAIL {name}@example.com").map(call => call.body)
@@ -42,7 +42,7 @@ test "nobody is asked once they've answered or returned, or for a removed delive
     [anns, bos, cys, _] =
       ["ann", "bo", "cy", "di"].map(name => deliver(admin, name, cloud, "2027-02-23")) else never
     send_back(admin, bos, "2027-03-01")
-    admin.send(Server.corrections.remove(seen_now(admin, cys)))
+    remove_delivery(admin, cys)
 
     // Ann answers in the night, before her mail would go.
     wait(23h)
@@ -87,7 +87,7 @@ test "a customer is still asked if a mistaken return is taken back" with scenari
     send_back(admin, id, "2027-03-01")
     wait(18h)
     expect letters_to("ann", since).is_empty()
-    admin.send(Server.returns.take_back(seen_now(admin, id)))
+    take_back_return(admin, id)
     wait(1h)
     expect letters_to("ann", since).size == 1
   })
@@ -100,9 +100,7 @@ test "a delivery that's imported with a return is emailed only if that's taken b
     import_text(admin, file_of(["1,Ann,ann@example.com,Cloud,2027-02-22,2027-02-27,"]))
     wait(23h)
     expect letters_to("ann", since).is_empty()
-    if is_taken_back {
-      admin.send(Server.returns.take_back(seen_now(admin, id_of_order(admin, "1"))))
-    }
+    if is_taken_back { take_back_return(admin, id_of_order(admin, "1")) }
 
     wait(24h * 120)
     expect letters_to("ann", since).size == if is_taken_back { 3 } else { 0 }
@@ -154,8 +152,7 @@ test "a customer who is disabled for a whole window is silent there, and is aske
     // April 7 is her night 44, and May 23 is her night 90.
     wait(24h * 37)
     admin = signed_in("admin")
-    expect admin.send(Server.results.overview(false))[0].by_stage.map(it => it.tally)
-      == [Tally { unhappy: 1 }, Tally { silent: 1 }, Tally {}]
+    expect tallies(admin) == [Tally { unhappy: 1 }, Tally { silent: 1 }, Tally {}]
     _ = admin.send(Server.people.set_disabled(ann.account_id, false))
     wait(24h * 46 - 1h)
     expect letters_to("ann", since).is_empty()
@@ -224,7 +221,7 @@ fn Mailing.toggle_return(edit self) {
   }
 
   if @hour - recorded_at < 24 {
-    admin.send(Server.returns.take_back(seen_now(admin, @id)))
+    take_back_return(admin, @id)
     (@returned_at_hour, @returned_by_import) = (none, none)
   }
 }

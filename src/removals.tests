@@ -1,33 +1,31 @@
 import calls { Edit }
 import tasks
-import test_tabs { BrowserTab, css }
+import test_tabs { css }
 import server/scenarios { TestClient, becomes_true, kill, start }
-import ./corrections { correct_with }
-import ./deliveries { Delivery, deliver, delivery_to, open_shop, seen_now }
+import ./corrections
+import ./deliveries { Delivery }
 import ./main { play }
 import ./models
-import ./returns { send_back }
 import ./helpers/accounts { invited, joined }
+import ./helpers/screens { column }
+import ./helpers/trials {
+  correct_with, deliver, delivery_to, open_shop, remove_delivery, seen_now, send_back,
+  take_back_return,
+}
 
 fn record_1042(staff: TestClient, model_id: Str) -> Text {
   delivery = Delivery { ..delivery_to("ann", model_id, "2027-02-26"), order: "1042" }
   staff.send(Server.deliveries.record(delivery))
 }
 
-fn remove(staff: TestClient, id: Str) { staff.send(Server.corrections.remove(seen_now(staff, id))) }
-
 // Sam removes a delivery after taking back its return. Returns him and the model's id.
 fn hide_a_return() -> (TestClient, Text) {
   ((_, cloud), (sam, _)) = (open_shop(), invited("sam", :staff))
   id = record_1042(sam, cloud)
   send_back(sam, id, "2027-03-01")
-  sam.send(Server.returns.take_back(seen_now(sam, id)))
-  remove(sam, id)
+  take_back_return(sam, id)
+  remove_delivery(sam, id)
   (sam, cloud)
-}
-
-fn column(tab: BrowserTab, number: Int) -> List<Text> {
-  tab.texts(css("tbody td:nth-child({number})"))
 }
 
 test "a removed delivery is listed for staff, and its model's report counts it apart"
@@ -55,7 +53,7 @@ test "removed deliveries outlast their order number, their model and a restart"
     with scenarios, test_tabs {
   play(() => {
     (sam, cloud) = hide_a_return()
-    remove(sam, record_1042(sam, cloud))
+    remove_delivery(sam, record_1042(sam, cloud))
     tab = sam.open_tab("/models")
     tab.click("Remove Cloud")
     tab.click("Remove")
@@ -81,7 +79,7 @@ test "the list goes by the time of removal, and can be searched and paged"
     tab = admin.open_tab("/deliveries/removed")
     expect tab.is_visible("No removals have been recorded.")
     ids = ["ann", "bo", "cy"].map(name => deliver(admin, name, cloud, "2027-03-01"))
-    for at in [1, 2, 0] { remove(admin, ids[at]) }
+    for at in [1, 2, 0] { remove_delivery(admin, ids[at]) }
     expect becomes_true(5s, () => column(tab, 1) == ["N-ann", "N-cy", "N-bo"])
     tab.type(css("[type=search]"), "n-c")
     expect becomes_true(5s, () => column(tab, 1) == ["N-cy"])
@@ -97,7 +95,7 @@ test "a removal stays with the model that it had, under the name that it had"
     for _ in 0..2 {
       id = record_1042(admin, dune)
       correct_with(admin, id, it => { it.model_id = cloud })
-      remove(admin, id)
+      remove_delivery(admin, id)
     }
 
     _ = admin.send(Server.models.rename(cloud, Edit.of("Cloud", "Reed")))

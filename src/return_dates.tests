@@ -2,17 +2,21 @@ import tasks
 import test_tabs { BrowserTab, css }
 import server/scenarios { TestClient, wait }
 import ../share/counting { Tally }
-import ./deliveries { day, deliver, seen_now }
+import ./deliveries
 import ./import_file { file_of, week }
-import ./imports { id_of_order, open_with_sam, preview_of }
+import ./imports { preview_of }
 import ./main { play }
 import ./models
 import ./results
-import ./returns { move_return, send_back }
-import ./survey { rate }
+import ./returns
+import ./survey
 import ./undo_plan { Amounts }
 import ./undos { imported, question_about }
 import ./helpers/accounts { joined, signed_in }
+import ./helpers/trials {
+  day, deliver, id_of_order, move_return, open_with_sam, rate, seen_now, send_back,
+  take_back_return, tallies,
+}
 
 // Ann's mattress came on February 18, and she answers "Very happy" on March 1. On March 6, Sam
 // records her return with that day's date. Returns him and her delivery's id, 25 hours later.
@@ -37,7 +41,7 @@ fn move_by_form(tab: BrowserTab, to: Str) {
 }
 
 fn first_week(staff: TestClient) -> (Tally, Text) {
-  tally = staff.send(Server.results.overview(false))[0].by_stage[0].tally
+  tally = tallies(staff)[0]
   (tally, copy staff.open_tab("/results").texts(css(".bounds"))[0])
 }
 
@@ -83,8 +87,7 @@ test "only staff move a return, and only earlier, as far back as its delivery" w
     }
 
     expect move_return(sam, id, "2027-02-17") fails e and e.message.contains("before the mattress")
-    expect sam.send(Server.returns.take_back(seen_now(sam, id))) fails e
-      and e.message.contains("stays in the count")
+    expect take_back_return(sam, id) fails e and e.message.contains("stays in the count")
     moving = Server.returns.move_earlier(seen_now(sam, id), day("2027-02-18"))
     expect signed_in("ann").send(moving) fails e and e.kind is :forbidden
     expect sam.send(Server.deliveries.one(id)) == page
@@ -102,8 +105,7 @@ test "a moved return is still its import's, and its 24 hours don't start again" 
     move_return(sam, cys, "2027-02-25")
     expect question_about(sam, import_id).undone == Amounts { deliveries: 4, returns: 2 }
     wait(23h + 30m)
-    expect sam.send(Server.returns.take_back(seen_now(sam, cys))) fails e
-      and e.message.contains("stays in the count")
+    expect take_back_return(sam, cys) fails e and e.message.contains("stays in the count")
   })
 }
 

@@ -1,19 +1,12 @@
 import tasks
 import test_tabs { BrowserTab, css }
-import server/scenarios { TestClient, wait }
+import server/scenarios { wait }
 import ../share/counting { Tally }
-import ./deliveries { day, deliver, open_shop, seen_now }
 import ./main { play }
-import ./results
-import ./survey { rate }
+import ./survey
 import ./helpers/accounts { invited, joined, signed_in }
-
-pub fn send_back(staff: TestClient, id: Str, on: Str, reason: ReturnReason = :too_firm) {
-  staff.send(Server.returns.record(seen_now(staff, id), day(on), reason))
-}
-
-pub fn move_return(staff: TestClient, id: Str, to: Str) {
-  staff.send(Server.returns.move_earlier(seen_now(staff, id), day(to)))
+import ./helpers/trials {
+  day, deliver, open_shop, rate, seen_now, send_back, take_back_return, tallies,
 }
 
 test "staff record a return, see it at each later stage, and take it back"
@@ -63,8 +56,7 @@ test "a return can't be taken back after 24 hours" with scenarios {
     expect admin.send(Server.deliveries.one(id)).may_take_back_return
     wait(1h)
     expect not admin.send(Server.deliveries.one(id)).may_take_back_return
-    expect admin.send(Server.returns.take_back(seen_now(admin, id))) fails e
-      and e.message.contains("stays in the count")
+    expect take_back_return(admin, id) fails e and e.message.contains("stays in the count")
   })
 }
 
@@ -115,8 +107,7 @@ test "a happy answer that comes with its return counts as returned, whichever is
     expect replies[1].status() == 200
 
     wait(24h)
-    week = copy admin.send(Server.results.overview(false))[0].by_stage[0]
-    expect week.tally == Tally { returned: 1 }
+    expect tallies(admin)[0] == Tally { returned: 1 }
   })
 }
 

@@ -7,17 +7,18 @@ import server/scenarios { TestClient, kill, start, wait }
 import ../share/counting { Category, Tally }
 import ../share/questions { Rating }
 import ../share/stages { Stage }
-import ./corrections { correct_with, reassign }
-import ./deliveries { Delivery, delivery_to, seen_now }
+import ./deliveries { Delivery }
 import ./import_file { file_of }
 import ./import_plan { Counts }
 import ./imports { entries, preview_of }
 import ./main { play }
-import ./returns { move_return, send_back }
-import ./survey { rate }
 import ./undo_plan { Amounts }
 import ./undos { imported, question_about, undo, undone }
 import ./helpers/accounts { id_of, joined, signed_in }
+import ./helpers/trials {
+  correct_with, day, deliver, delivery_to, move_return, open_shop, rate, reassign, remove_delivery,
+  send_back, take_back_return,
+}
 
 // The admin has a mattress too.
 type Person = ann | bo | admin
@@ -104,7 +105,7 @@ type Shop {
   is_disabled: List<Bool> = [false, false, false],  // by Person
 }
 
-fn date_of(day: Int) -> Date { deliveries.day("2027-03-01").plus_days(day) else never }
+fn date_of(days: Int) -> Date { day("2027-03-01").plus_days(days) else never }
 
 fn Shop.today(self) -> Int { @hour / 24 }
 
@@ -199,9 +200,7 @@ fn Shop.act_on(edit self, at: Int, action: Action) {
     }
     :take_back(_) => {
       is_allowed = plain.returned is some(back) and @hour - back.recorded_hour < 24
-      if attempt(is_allowed, () => staff.send(Server.returns.take_back(seen_now(staff, id)))) {
-        @trials[at].returned = none
-      }
+      if attempt(is_allowed, () => take_back_return(staff, id)) { @trials[at].returned = none }
     }
     :change_date(_, age) => {
       day = @today() - age.nights
@@ -233,8 +232,9 @@ fn Shop.act_on(edit self, at: Int, action: Action) {
       | :pause(_)
       | :crash => never
     :remove(_) => {
-      removing = Server.corrections.remove(seen_now(staff, id))
-      if attempt(@may_undo(plain), () => staff.send(removing)) { @removed.push(@trials.remove(at)) }
+      if attempt(@may_undo(plain), () => remove_delivery(staff, id)) {
+        @removed.push(@trials.remove(at))
+      }
     }
   }
 }
@@ -440,7 +440,7 @@ fn Shop.expect_same_removals(self) {
 
 fn compare(actions: [Action]) {
   play(() => {
-    (admin, cloud) = deliveries.open_shop()
+    (admin, cloud) = open_shop()
     dune = admin.send(Server.models.add("Dune"))
     var shop = Shop { clients: [joined("ann"), joined("bo"), admin], cloud, dune }
     shop.deliver(:ann, true, :week_end)

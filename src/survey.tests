@@ -1,26 +1,16 @@
-import calls { ExportCall }
 import email { Email }
 import tasks
 import extra/data_table { Query }
 import server/scenarios { TestClient, anonymous, as_user, checkpoint, wait }
 import ../share/questions { Rating }
 import ./account
-import ./deliveries { deliver, open_shop }
+import ./deliveries
 import ./main { play, play_in }
 import ./people
-import ./returns { send_back }
 import ./helpers/accounts {
   code_to_join, id_of, invited, joined, post_join, send_invitation, signed_in,
 }
-
-pub fn rate(id: Str, stage: Stage, rating: Rating, comment: Str = "") -> ExportCall<()> {
-  Server.survey.answer(id, stage, Answer {
-    rating,
-    firmness: :just_right,
-    agreement: :yes,
-    comment,
-  })
-}
+import ./helpers/trials { day, deliver, delivery_to, open_shop, rate, send_back }
 
 fn rating_at(customer: TestClient, stage: Stage) -> Rating? {
   customer.send(Server.survey.mine())[0].steps[Int(stage)].answer?.rating
@@ -32,8 +22,8 @@ test "each questionnaire is taken on its first and last nights, and not a day ou
     ((admin, cloud), ann) = (open_shop(), joined("ann"))
     windows = [(Stage.week, 7, 13), (Stage.month, 30, 43), (Stage.three_months, 90, 100)]
     for night in [0, 6, 7, 13, 14, 29, 30, 43, 44, 89, 90, 100, 101] {
-      delivered_on = deliveries.day("2027-03-01").plus_days(-night) else never
-      delivery = deliveries.delivery_to("ann", cloud, "{delivered_on}")
+      delivered_on = day("2027-03-01").plus_days(-night) else never
+      delivery = delivery_to("ann", cloud, "{delivered_on}")
       id = admin.send(Server.deliveries.record(deliveries.Delivery {
         ..delivery,
         order: "{night}",
@@ -202,7 +192,7 @@ fn joined_as(typed: Str) -> (TestClient, Text) {
 fn deliver_to(address: Str) -> Text {
   (admin, cloud) = open_shop()
   email = Email.read(address) else panic("not an address")
-  delivery = deliveries.delivery_to("ann", cloud, "2027-02-22")
+  delivery = delivery_to("ann", cloud, "2027-02-22")
   admin.send(Server.deliveries.record(deliveries.Delivery { ..delivery, email }))
 }
 

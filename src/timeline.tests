@@ -1,12 +1,12 @@
 // The customer's screen.
 import test_tabs { BrowserTab, css, open_tab }
 import server/scenarios { becomes_true, wait }
-import ./deliveries { deliver, open_shop }
+import ./deliveries
 import ./main { play }
 import ./models
-import ./returns { send_back }
 import ./survey
 import ./helpers/accounts { join_by_form, joined }
+import ./helpers/trials { deliver, delivery_to, open_shop, send_back }
 
 fn fill_in(tab: BrowserTab) {
   for choice in ["Fairly unhappy", "Too firm", "Not sure"] { tab.click(choice) }
@@ -99,7 +99,7 @@ test "with two mattresses due, each form answers for its own" with scenarios, te
   play(() => {
     ((admin, cloud), ann) = (open_shop(), joined("ann"))
     _ = deliver(admin, "ann", cloud, "2027-02-20")
-    dune = deliveries.delivery_to("ann", admin.send(Server.models.add("Dune")), "2027-01-30")
+    dune = delivery_to("ann", admin.send(Server.models.add("Dune")), "2027-01-30")
     _ = admin.send(Server.deliveries.record(deliveries.Delivery { ..dune, order: "2" }))
     tab = ann.open_tab("/")
     for choice in ["Very happy", "Too soft", "Yes"] {

@@ -1,11 +1,14 @@
 import test_tabs { BrowserTab, css }
 import server/scenarios { TestClient, becomes_true, kill, start, wait }
-import ./deliveries { deliver, seen_now }
 import ./import_file { file_of, week }
-import ./imports { import_text, open_with_sam, page_of_order }
+import ./imports { import_text }
 import ./main { play }
-import ./returns { send_back }
-import ./undos { imported, more, orders, remove_order, undo, undone }
+import ./undos { imported, more, undo, undone }
+import ./helpers/screens { column }
+import ./helpers/trials {
+  deliver, id_of_order, open_with_sam, orders, page_of_order, remove_delivery, send_back,
+  take_back_return,
+}
 
 fn asking(staff: TestClient) -> BrowserTab {
   tab = staff.open_tab("/deliveries/imports")
@@ -36,7 +39,7 @@ test "Undo asks first, and then the entry shows who undid it in place of its but
     start([])
 
     tab.reload()
-    expect [4, 5].map(number => tab.texts(css("tbody td:nth-child({number})"))) == [["4"], ["2"]]
+    expect [4, 5].map(number => column(tab, number)) == [["4"], ["2"]]
     expect tab.texts(css(".undone span")) == ["Took 4 deliveries and 2 returns"]
     expect tab.has_text(css(".undone small"), "sam (sam@example.com), Mar 1, 2027, 9:10")
     expect tab.count(css("tbody button")) == 0
@@ -71,7 +74,7 @@ test "if the undo would now do something else, staff are asked afresh" with scen
     (sam, admin, _) = open_with_sam()
     import_text(sam, week)
     tab = asking(sam)
-    remove_order(admin, "1004")
+    remove_delivery(admin, id_of_order(admin, "1004"))
     import_text(admin, more())
     wait(5s)
     tab.click("Undo the import")
@@ -109,7 +112,7 @@ test "staff are told if there's nothing to undo, and the entry keeps its button"
   play(() => {
     (sam, _, _) = open_with_sam()
     import_text(sam, more())
-    remove_order(sam, "2000")
+    remove_delivery(sam, id_of_order(sam, "2000"))
     tab = asking(sam)
     expect tab.is_visible(
       "There's nothing to undo for week.csv. All that it recorded has been removed or taken back."
@@ -126,7 +129,7 @@ test "staff are told how much has to stay, and why" with scenarios, test_tabs {
     tab = asking(sam)
     kept = "An undo has to keep 2 returns, since the import is over 24 hours old. An undo has to keep 3 deliveries, since"
     expect asks(tab, "take back 0 returns and remove 1 delivery. {kept}")
-    remove_order(sam, "1004")
+    remove_delivery(sam, id_of_order(sam, "1004"))
     tab.click("Undo the import")
     expect tab.screen().contains("There's nothing to undo for week.csv. {kept}")
     expect undone(sam) == [""]
@@ -165,11 +168,11 @@ fn handle(staff: TestClient, handling: Handling) {
       if not orders(staff).has(order) { return }
       page = page_of_order(staff, order)
       if handling is :remove(_) {
-        if not page.is_settled { remove_order(staff, order) }
+        if not page.is_settled { remove_delivery(staff, page.shown.id) }
       } else if page.shown.returned is none {
         send_back(staff, page.shown.id, "2027-03-01")
       } else if page.may_take_back_return {
-        staff.send(Server.returns.take_back(seen_now(staff, page.shown.id)))
+        take_back_return(staff, page.shown.id)
       }
     }
   }

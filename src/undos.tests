@@ -3,20 +3,17 @@ import tasks
 import extra/data_table { Query }
 import server/scenarios { TestClient, anonymous, checkpoint, wait }
 import ../share/counting { Tally }
-import ./corrections { correct_with }
-import ./deliveries { Delivery, day, deliver, delivery_to, seen_now }
-import ./delivery_list
+import ./deliveries { Delivery }
 import ./import_file { file_of, week }
 import ./import_list
-import ./imports {
-  entries, id_of_order, import_text, open_with_sam, page_of_order, preview_of, type_in_1004,
-}
+import ./imports { entries, import_text, preview_of, type_in_1004 }
 import ./main { play }
 import ./removals
-import ./results
-import ./returns { send_back }
-import ./survey { rate }
 import ./helpers/accounts { joined, signed_in }
+import ./helpers/trials {
+  correct_with, day, deliver, delivery_to, id_of_order, open_with_sam, orders, page_of_order, rate,
+  remove_delivery, send_back, stage_results, take_back_return,
+}
 
 // Imports that file, and returns its entry's id.
 pub fn imported(staff: TestClient, text: Str) -> Text {
@@ -34,10 +31,6 @@ pub fn undoing(staff: TestClient, import_id: Str) -> calls.ExportCall<Outcome> {
 
 pub fn undo(staff: TestClient, import_id: Str) { _ = staff.send(undoing(staff, import_id)) }
 
-pub fn orders(staff: TestClient) -> List<Text> {
-  staff.send(Server.delivery_list.page(Query {})).rows.map(row => row.order).sorted()
-}
-
 // For each import, latest first, who undid it and the deliveries and returns that took, or "".
 pub fn undone(staff: TestClient) -> List<Text> {
   staff.send(Server.import_list.page(Query {})).rows
@@ -50,14 +43,6 @@ fn numbers(staff: TestClient, import_id: Str) -> ((Int, Int), (Int, Int)) {
   ((undone.deliveries, undone.returns), (kept.deliveries, kept.returns))
 }
 
-pub fn remove_order(staff: TestClient, order: Str) {
-  staff.send(Server.corrections.remove(seen_now(staff, id_of_order(staff, order))))
-}
-
-fn take_back_on(staff: TestClient, order: Str) {
-  staff.send(Server.returns.take_back(seen_now(staff, id_of_order(staff, order))))
-}
-
 test "an undo takes what's left of its import, even if that was corrected" with scenarios {
   play(() => {
     (sam, admin, cloud) = open_with_sam()
@@ -66,8 +51,8 @@ test "an undo takes what's left of its import, even if that was corrected" with 
     expect numbers(admin, id) == ((4, 2), (0, 0))
 
     correct_with(sam, id_of_order(sam, "1001"), it => { it.order = "1001-A" })
-    take_back_on(sam, "1003")
-    remove_order(sam, "1004")
+    take_back_return(sam, id_of_order(sam, "1003"))
+    remove_delivery(sam, id_of_order(sam, "1004"))
     _ = type_in_1004(sam, cloud)
     expect numbers(sam, id) == ((3, 1), (0, 0))
     undo(sam, id)
@@ -79,7 +64,7 @@ test "a return that was recorded again isn't the import's, and keeps its deliver
   play(() => {
     (sam, _, _) = open_with_sam()
     id = imported(sam, week)
-    take_back_on(sam, "1003")
+    take_back_return(sam, id_of_order(sam, "1003"))
     if each(true, false) {
       send_back(sam, id_of_order(sam, "1003"), "2027-02-27", reason: :other)
     } else {
@@ -140,9 +125,7 @@ test "what's undone is in no count, is listed as removed, and gets no more mail"
     since = checkpoint()
     undo(sam, id)
     expect orders(sam).is_empty() and entries(sam) == [(4, 2, 0)] and undone(sam) == ["sam 4 2"]
-    for stage in sam.send(Server.results.overview(false))[0].by_stage {
-      expect stage.tally == Tally {} and stage.to_come == 0
-    }
+    for stage in stage_results(sam) { expect stage.tally == Tally {} and stage.to_come == 0 }
 
     removed = sam.send(Server.removals.page(Query {})).rows
     expect removed.map(it => "{it.order} {it.by} {it.had_return}").sorted()
@@ -194,7 +177,7 @@ test "if there's nothing to undo, nothing is saved" with scenarios {
   play(() => {
     (sam, _, _) = open_with_sam()
     id = imported(sam, more())
-    remove_order(sam, "2000")
+    remove_delivery(sam, id_of_order(sam, "2000"))
     expect numbers(sam, id) == ((0, 0), (0, 0))
     expect undo(sam, id) fails e and e.message == "There's nothing to undo."
     expect undone(sam) == [""]
@@ -246,22 +229,22 @@ test "an undo is stopped by just the changes that bear on what it does" with sce
       :other_order_typed => { _ = deliver(admin, "fi", cloud, "2027-02-28") }
       :other_file_imported => import_text(admin, more())
       :kept_one_removed => {
-        take_back_on(admin, "1005")
-        remove_order(admin, "1005")
+        take_back_return(admin, id_of_order(admin, "1005"))
+        remove_delivery(admin, id_of_order(admin, "1005"))
       }
       :one_midnight => wait(23h)
       :one_day => wait(24h)
-      :removed => remove_order(admin, "1004")
+      :removed => remove_delivery(admin, id_of_order(admin, "1004"))
       :removed_and_typed => {
-        remove_order(admin, "1004")
+        remove_delivery(admin, id_of_order(admin, "1004"))
         _ = type_in_1004(admin, cloud)
       }
       :answered => joined("ann").send(rate(anns, :week, :very_unhappy))
       :returned => send_back(admin, anns, "2027-03-01")
-      :return_taken_back => take_back_on(admin, "1003")
-      :kept_one_freed => take_back_on(admin, "1005")
+      :return_taken_back => take_back_return(admin, id_of_order(admin, "1003"))
+      :kept_one_freed => take_back_return(admin, id_of_order(admin, "1005"))
       :other_one_kept_instead => {
-        take_back_on(admin, "1005")
+        take_back_return(admin, id_of_order(admin, "1005"))
         send_back(admin, anns, "2027-03-01")
         expect numbers(sam, id) == ((4, 2), (1, 0))
       }
