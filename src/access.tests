@@ -4,16 +4,16 @@ import server/request_search
 import server/scenarios { TestClient, anonymous, checkpoint }
 import server/two_worlds
 import ./deliveries { Delivery }
-import ./import_file { file_of }
-import ./imports { import_text, upload }
+import ./imports
 import ./main { play }
 import ./model_report
 import ./models { ListedModel }
 import ./people
 import ./reset
 import ./returns
-import ./undos { imported, undo }
 import ./helpers/accounts { id_of, invited, joined, mailed_code, send_invitation, signed_in }
+import ./helpers/files { file_of }
+import ./helpers/importing { import_text, imported, undo, upload }
 import ./helpers/trials {
   correct_with, day, deliver, move_return, open_shop, rate, remove_delivery, seen_now, send_back,
   take_back_return,

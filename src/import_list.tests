@@ -1,10 +1,10 @@
 import test_tabs { css }
 import server/scenarios { becomes_true, kill, start }
-import ./import_file { week }
-import ./import_plan { six_problems }
-import ./imports { import_text, preview_of, upload }
+import ./imports
 import ./main { play }
 import ./helpers/accounts { joined }
+import ./helpers/files { six_problems, week }
+import ./helpers/importing { import_text, preview_of, upload }
 import ./helpers/screens { column }
 import ./helpers/trials { open_with_sam }
 

@@ -1,34 +1,8 @@
-import server/scenarios { TestClient }
-import ./import_file { file_of, week }
-import ./imports { preview_of }
+import server/scenarios
 import ./main { play, play_in }
+import ./helpers/files { bo_has_a_problem, file_of, six_problems }
+import ./helpers/importing { preview_of, remarks_in }
 import ./helpers/trials { day, deliver, open_with_sam, send_back }
-
-// The ticket's fourth case.
-pub fn six_problems() -> Text {
-  file_of([
-    "A-2,Al,al@example.com,Cloud,2027-02-28,,",
-    "A-3,Al,al@example.com,Clod,2027-02-28,,",
-    "A-4,Al,al@example.com,Cloud,02/03/2027,,",
-    "A-5,Al,al@example.com,Cloud,2027-03-02,,",
-    "A-6,Al,ann,Cloud,2027-02-28,,",
-    "A-7,Al,al@example.com,Cloud,2027-02-28,,",
-    "a-7,Al,al@example.com,Cloud,2027-02-28,,",
-  ])
-}
-
-// The ticket's fifth case, in each of its forms.
-pub fn bo_has_a_problem() -> Text {
-  each(
-    week.replace("2027-02-05", "2027-01-09"),
-    week.replace("2027-02-05", ""),
-    week.replace("cloud", "Clod"),
-  )
-}
-
-pub fn remarks_in(staff: TestClient, text: Str) -> List<Text> {
-  preview_of(staff, text).remarks.map(it => "{it.row} {it.kind.name}: {it.text}")
-}
 
 test "each problem is given with its row's number" with scenarios {
   play(() => {

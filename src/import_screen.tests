@@ -1,11 +1,12 @@
 import test_tabs { BrowserTab, css }
 import server/scenarios { TestClient, becomes_true }
 import ../share/counting { Tally }
-import ./import_file { file_of, many_rows, week, week_saved_again }
-import ./import_plan { bo_has_a_problem, six_problems }
-import ./imports { entries, import_text, type_in_1004 }
 import ./main { play }
 import ./helpers/accounts { joined }
+import ./helpers/files {
+  bo_has_a_problem, file_of, header, many_rows, six_problems, week, week_saved_again,
+}
+import ./helpers/importing { entries, import_text, type_in_1004 }
 import ./helpers/screens { choose_file, column }
 import ./helpers/trials { delivery_count, open_with_sam, page_of_order, tallies }
 
@@ -159,7 +160,7 @@ test "the preview names a column that it ignores, and the file can still be impo
 test "the preview names several ignored columns, and mentions those with no name"
     with scenarios, test_tabs {
   play(() => {
-    tab = previewing(open_with_sam().0, "Price,,{import_file.header},Notes\n9,,1,,,,,,,")
+    tab = previewing(open_with_sam().0, "Price,,{header},Notes\n9,,1,,,,,,,")
     expect tab.texts(css(".ignored"))
       == [`The import ignores the columns "Price", "Notes". A column with no name is ignored.`]
   })

@@ -1,11 +1,11 @@
 import calls { Edit }
 import email { Email }
 import server/scenarios
-import ./import_file { file_of, week }
-import ./import_plan { Counts, remarks_in }
-import ./imports { import_text, preview_of }
+import ./import_plan { Counts }
 import ./main { play }
 import ./models
+import ./helpers/files { file_of, week }
+import ./helpers/importing { import_text, preview_of, remarks_in }
 import ./helpers/trials {
   correct_with, deliver, delivery_count, id_of_order, open_with_sam, reassign, remove_delivery,
   send_back, take_back_return,

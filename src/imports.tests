@@ -6,43 +6,23 @@ import server/scenarios { TestClient, anonymous, checkpoint, count_writes_contai
 import ../share/counting { Tally }
 import ../share/figures
 import ./deliveries { Delivery, DeliveryPage }
-import ./import_file { file_of, week, week_saved_again }
 import ./import_list
-import ./import_plan { bo_has_a_problem, remarks_in, six_problems }
 import ./main { play }
 import ./models
 import ./removals
 import ./helpers/accounts { joined, signed_in }
+import ./helpers/files { bo_has_a_problem, file_of, six_problems, week, week_saved_again }
+import ./helpers/importing {
+  confirming, entries, import_text, preview_of, remarks_in, type_in_1004,
+}
 import ./helpers/trials {
   correct_with, day, deliver, delivery_count, delivery_to, id_of_order, open_with_sam,
   page_of_order, rate, reassign, remove_delivery, send_back, stage_results, take_back_return,
   tallies,
 }
 
-pub fn upload(bytes: [u8], name: Str = "week.csv") -> calls.Upload<max_bytes> {
-  calls.Upload { client_file_name: name, client_content_type: "text/csv", bytes }
-}
-
-pub fn preview_of(staff: TestClient, bytes: [u8]) -> Preview {
-  staff.send(Server.imports.preview(upload(bytes)))
-}
-
-pub fn confirming(text: Str, shown: Preview) -> calls.ExportCall<()> {
-  Server.imports.confirm(upload(text), shown.fingerprint)
-}
-
-pub fn import_text(staff: TestClient, text: Str) {
-  staff.send(confirming(text, preview_of(staff, text)))
-}
-
 fn week_pages(staff: TestClient) -> List<DeliveryPage> {
   ["1001", "1002", "1003", "1004"].map(order => page_of_order(staff, order))
-}
-
-// Each import's deliveries, returns and rows left out.
-pub fn entries(staff: TestClient) -> List<(Int, Int, Int)> {
-  staff.send(Server.import_list.page(Query {})).rows
-    .map(it => (it.deliveries, it.returns, it.left_out))
 }
 
 test "a preview counts the rows, and saves and sends nothing" with scenarios {
@@ -211,11 +191,6 @@ fn is_stale(staff: TestClient, text: Str, shown: Preview) -> Bool {
   }
 
   false
-}
-
-pub fn type_in_1004(staff: TestClient, model_id: Str) -> Text {
-  typed = Delivery { ..delivery_to("di", model_id, "2027-02-28"), name: "Di Fox", order: "1004" }
-  staff.send(Server.deliveries.record(typed))
 }
 
 test "typing in one of a file's orders stops its import, and typing in another doesn't"

@@ -1,8 +1,8 @@
 import test_tabs { BrowserTab, css }
 import server/scenarios { anonymous }
-import ./import_file { file_of }
 import ./main { play }
 import ./helpers/accounts { joined, signed_in }
+import ./helpers/files { file_of }
 import ./helpers/screens { choose_file }
 import ./helpers/trials { deliver, open_shop, remove_delivery }
 

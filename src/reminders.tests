@@ -1,11 +1,10 @@
 import server/scenarios { Checkpoint, PeerResponse, checkpoint, kill, set_peer, start, wait }
 import ../share/counting { Tally }
-import ./import_file { file_of }
-import ./imports { import_text }
 import ./main { play, play_in }
 import ./people
-import ./undos { imported, undo }
 import ./helpers/accounts { id_of, joined, send_invitation, signed_in }
+import ./helpers/files { file_of }
+import ./helpers/importing { import_text, imported, undo }
 import ./helpers/stories { unhappy_ann }
 import ./helpers/trials {
   correct_with, day, deliver, id_of_order, open_shop, rate, reassign, remove_delivery, send_back,

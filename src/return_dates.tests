@@ -3,16 +3,15 @@ import test_tabs { BrowserTab, css }
 import server/scenarios { TestClient, wait }
 import ../share/counting { Tally }
 import ./deliveries
-import ./import_file { file_of, week }
-import ./imports { preview_of }
 import ./main { play }
 import ./models
 import ./results
 import ./returns
 import ./survey
 import ./undo_plan { Amounts }
-import ./undos { imported, question_about }
 import ./helpers/accounts { joined, signed_in }
+import ./helpers/files { file_of, week }
+import ./helpers/importing { imported, preview_of, question_about }
 import ./helpers/trials {
   day, deliver, id_of_order, move_return, open_with_sam, rate, seen_now, send_back,
   take_back_return, tallies,

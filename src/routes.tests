@@ -8,13 +8,12 @@ import ../share/counting { Category, Tally }
 import ../share/questions { Rating }
 import ../share/stages { Stage }
 import ./deliveries { Delivery }
-import ./import_file { file_of }
 import ./import_plan { Counts }
-import ./imports { entries, preview_of }
 import ./main { play }
 import ./undo_plan { Amounts }
-import ./undos { imported, question_about, undo, undone }
 import ./helpers/accounts { id_of, joined, signed_in }
+import ./helpers/files { file_of }
+import ./helpers/importing { entries, imported, preview_of, question_about, undo, undone }
 import ./helpers/trials {
   correct_with, day, deliver, delivery_to, move_return, open_shop, rate, reassign, remove_delivery,
   send_back, take_back_return,

@@ -6,40 +6,12 @@ import ../share/questions { Answer, Rating }
 import ../share/stages { Stage }
 import ./corrections
 import ./returns
-import ./trial { Contact, Entry, Event, Return, Stamp }
+import ./trial { Contact, Event, Return, Stamp }
+import ./helpers/states { key_of, sample_state, stamp_on, trial_for }
+import ./helpers/trials { day }
 
-fn day(text: Str) -> Date { Date.parse(text) else panic("not a date") }
-
-// Sam's stamp as that day begins.
-pub fn stamp_on(on: Str) -> Stamp { Stamp { by: "sam", at: day(on).start_of_day() } }
-
-pub fn trial_for(name: Str, delivered_on: Str) -> Trial {
-  address = Email.read("{name}@example.com") else panic("not an address")
-  Trial {
-    order: name,
-    model_id: "cloud",
-    delivered_on: day(delivered_on),
-    contact: Contact { name, email: address }.sealed(),
-    recorded: stamp_on(delivered_on),
-    history: [Entry { stamp: stamp_on(delivered_on), event: :delivered }],
-  }
-}
-
-fn key_of(name: Str) -> Text { trial.customer_key("{name}@example.com") }
-
-// Ann's mattress was delivered on March 1, and recorded as that day began.
-pub fn sample_state() -> State {
-  var sample = State {}
-  sample.models.insert("cloud", Model { name: "Cloud" })
-  sample.models.insert("dune", Model { name: "Dune" })
-  sample.trials.insert("1", trial_for("ann", "2027-03-01"))
-  for name in ["ann", "bo", "sam"] {
-    sample.names.put(name, name)
-    sample.customer_keys.put(name, key_of(name))
-  }
-
-  sample
-}
+// Only this module can build a State, so helpers/states.tests starts from this one.
+pub fn empty_state() -> State { State {} }
 
 // Returns the rule that this edit breaks as the day `on` begins, or "". Only Sam is staff.
 fn broken_rule(user_id: Str, on: Str, make_edit: fn(edit State)) -> Text {

@@ -1,5 +1,6 @@
-import ./state { sample_state, stamp_on, trial_for, Import }
+import ./state { Import }
 import ./trial { Return }
+import ./helpers/states { sample_state, stamp_on, trial_for }
 
 const today = "2027-03-02"
 

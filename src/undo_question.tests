@@ -1,9 +1,8 @@
 import test_tabs { BrowserTab, css }
 import server/scenarios { TestClient, becomes_true, kill, start, wait }
-import ./import_file { file_of, week }
-import ./imports { import_text }
 import ./main { play }
-import ./undos { imported, more, undo, undone }
+import ./helpers/files { file_of, more, week }
+import ./helpers/importing { import_text, imported, undo, undone }
 import ./helpers/screens { column }
 import ./helpers/trials {
   deliver, id_of_order, open_with_sam, orders, page_of_order, remove_delivery, send_back,

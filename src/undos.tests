@@ -4,37 +4,16 @@ import extra/data_table { Query }
 import server/scenarios { TestClient, anonymous, checkpoint, wait }
 import ../share/counting { Tally }
 import ./deliveries { Delivery }
-import ./import_file { file_of, week }
-import ./import_list
-import ./imports { entries, import_text, preview_of, type_in_1004 }
 import ./main { play }
 import ./removals
 import ./helpers/accounts { joined, signed_in }
+import ./helpers/files { more, week }
+import ./helpers/importing {
+  entries, import_text, imported, preview_of, question_about, type_in_1004, undo, undoing, undone,
+}
 import ./helpers/trials {
   correct_with, day, deliver, delivery_to, id_of_order, open_with_sam, orders, page_of_order, rate,
   remove_delivery, send_back, stage_results, take_back_return,
-}
-
-// Imports that file, and returns its entry's id.
-pub fn imported(staff: TestClient, text: Str) -> Text {
-  import_text(staff, text)
-  staff.send(Server.import_list.page(Query {})).rows[0].id
-}
-
-pub fn question_about(staff: TestClient, import_id: Str) -> Question {
-  staff.send(Server.undos.question(import_id))
-}
-
-pub fn undoing(staff: TestClient, import_id: Str) -> calls.ExportCall<Outcome> {
-  Server.undos.confirm(import_id, question_about(staff, import_id).fingerprint)
-}
-
-pub fn undo(staff: TestClient, import_id: Str) { _ = staff.send(undoing(staff, import_id)) }
-
-// For each import, latest first, who undid it and the deliveries and returns that took, or "".
-pub fn undone(staff: TestClient) -> List<Text> {
-  staff.send(Server.import_list.page(Query {})).rows
-    .map(row => row.undo.map(it => "{it.by} {it.deliveries} {it.returns}") else "")
 }
 
 // The deliveries and returns that would go, and then those that would be kept.
@@ -152,9 +131,6 @@ test "if an import only added a return, its delivery stays" with scenarios {
     ]
   })
 }
-
-// The ticket's more.csv.
-pub fn more() -> Text { file_of(["2000,Eve,eve@example.com,Cloud,2027-02-28,,"]) }
 
 test "an undo leaves other imports alone, and happens once, though its file can be imported again"
     with scenarios {
