@@ -3,65 +3,21 @@
 import contextlib
 import datetime
 import http.client
-import json
-import os
-import subprocess
 import threading
 import time
-import urllib.error
-import urllib.request
-import uuid
+
+from built_server import Server
 
 ROWS, MAX_BYTES, SECONDS = 10_000, 5_000_000, 10
 HEADER = "order,name,email,model,delivered_on,return_asked_on,return_reason"
-URL = os.environ["URL"]
-ADMIN = {"email": "admin@example.com", "password": "a-long-test-password"}
-SETTINGS = {"ADMIN_EMAIL": ADMIN["email"], "ADMIN_PASSWORD": ADMIN["password"]}
 
 
-def post(path, body, content_type, cookie=""):
-    headers = {"Content-Type": content_type, "Origin": URL, "Cookie": cookie}
-    headers["Idempotency-Key"] = str(uuid.uuid4())
-    return urllib.request.urlopen(urllib.request.Request(f"{URL}/_calls/{path}", body, headers), timeout=60)
-
-
-class Server:
-    def start(self):
-        with open("server.log", "a") as log:
-            self.process = subprocess.Popen([os.environ["PROGRAM"]], env=os.environ | SETTINGS, stdout=log, stderr=log)
-        for _ in range(600):
-            try:
-                reply = post("account/sign_in", json.dumps(ADMIN).encode(), "application/json")
-                self.cookie = reply.headers["Set-Cookie"].split(";")[0]
-                return
-            except urllib.error.HTTPError:
-                raise
-            except OSError:
-                time.sleep(0.1)
-        raise SystemExit("the server didn't start")
-
-    def kill(self):
-        self.process.kill()
-        self.process.wait()
-
-    def call(self, path, **arguments):
-        return json.load(post(path, json.dumps(arguments).encode(), "application/json", self.cookie))
-
-    def upload(self, path, text, **arguments):
-        boundary = uuid.uuid4().hex
-        part = f"--{boundary}\r\nContent-Disposition: form-data; name="
-        body = f'{part}"arguments"\r\n\r\n{json.dumps(arguments | {"file": 1})}\r\n'
-        body += f'{part}"file"; filename="large.csv"\r\n\r\n{text}\r\n--{boundary}--\r\n'
-        return json.load(post(path, body.encode(), f"multipart/form-data; boundary={boundary}", self.cookie))
-
+class ImportingServer(Server):
     def preview(self, text):
         return self.upload("imports/preview", text)
 
     def confirm(self, text, shown):
         self.upload("imports/confirm", text, fingerprint=shown["fingerprint"])
-
-    def page(self, path):
-        return self.call(path, query={"search": "", "filter": "", "sort": "", "page": 1, "page_size": 25})
 
     def saved(self):
         """The number of deliveries, and each import's deliveries and returns."""
@@ -191,9 +147,7 @@ def check_one_address(server):
     assert [it["text"][:9] for it in shown["remarks"]] == ["Order X0 "] * ROWS
 
 
-server = Server()
-try:
-    server.start()
+with ImportingServer() as server:
     server.call("models/add", name="Cloud")
 
     # This is still due if midnight passes.
@@ -203,5 +157,3 @@ try:
     check_kills(server, delivered_on, seconds)
     check_undos(server, delivered_on)
     check_one_address(server)
-finally:
-    server.kill()

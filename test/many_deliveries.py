@@ -3,41 +3,16 @@
 removes them all."""
 import concurrent.futures
 import datetime
-import json
-import os
-import subprocess
 import time
-import urllib.error
-import urllib.request
-import uuid
+
+from built_server import Server
 
 DELIVERIES = 20_000
 LAST_NIGHTS = [13, 43, 100]
-URL = os.environ["URL"]
-ADMIN = {"email": "admin@example.com", "password": "a-long-test-password"}
 
 
-def post(path, arguments, cookie=""):
-    headers = {"Content-Type": "application/json", "Origin": URL, "Cookie": cookie}
-    headers["Idempotency-Key"] = str(uuid.uuid4())
-    request = urllib.request.Request(f"{URL}/_calls/{path}", json.dumps(arguments).encode(), headers)
-    return urllib.request.urlopen(request, timeout=60)
-
-
-def sign_in():
-    for _ in range(300):
-        try:
-            return post("account/sign_in", ADMIN).headers["Set-Cookie"].split(";")[0]
-        except urllib.error.HTTPError:
-            raise
-        except OSError:
-            time.sleep(0.1)
-    raise SystemExit("the server didn't start")
-
-
-def check(cookie):
-    def call(path, **arguments):
-        return json.load(post(path, arguments, cookie))
+def check(server):
+    call = server.call
 
     def today():
         return datetime.date.fromisoformat(call("deliveries/today"))
@@ -64,8 +39,7 @@ def check(cookie):
     assert silent in (silent_on(before), silent_on(today())), silent
 
     began = time.monotonic()
-    query = {"search": "c19999@", "filter": "", "sort": "name", "page": 1, "page_size": 25}
-    found = call("delivery_list/page", query=query)
+    found = server.page("delivery_list/page", search="c19999@", sort="name")
     print(f"a search took {time.monotonic() - began:.2f} s")
     assert [row["order"] for row in found["rows"]] == ["19999"], found
 
@@ -78,18 +52,12 @@ def check(cookie):
     remove(ids[0])
 
     began = time.monotonic()
-    found = call("removals/page", query=query | {"search": "", "sort": ""})
+    found = server.page("removals/page")
     print(f"the removed deliveries took {time.monotonic() - began:.2f} s")
     assert (found["total"], found["rows"][0]["order"]) == (DELIVERIES, "0"), found
     report = call("model_report/one", id=model, stage="week", finished_only=False)
     assert (report["removed"], report["summary"]["customers"]) == (DELIVERIES, 0), report
 
 
-settings = {"ADMIN_EMAIL": ADMIN["email"], "ADMIN_PASSWORD": ADMIN["password"]}
-with open("server.log", "w") as log:
-    server = subprocess.Popen([os.environ["PROGRAM"]], env=os.environ | settings, stdout=log, stderr=log)
-    try:
-        check(sign_in())
-    finally:
-        server.terminate()
-        server.wait()
+with Server() as server:
+    check(server)
