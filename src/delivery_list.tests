@@ -2,7 +2,9 @@ import test_tabs { css }
 import server/scenarios { TestClient, becomes_true }
 import ./main { play }
 import ./models
-import ./helpers/trials { deliver, open_shop }
+import ./helpers/files { week }
+import ./helpers/importing { import_text }
+import ./helpers/trials { deliver, open_shop, open_with_sam }
 
 fn names_in(staff: TestClient, query: Query) -> List<Text> {
   staff.send(Server.delivery_list.page(query)).rows.map(row => row.name)
@@ -21,6 +23,20 @@ test "deliveries can be searched, filtered, sorted and paged" with scenarios {
     expect names_in(admin, Query { filter: "model:Cloud" }) == ["Bo", "cy"]
     expect names_in(admin, Query { filter: "model:Cloud,status:kept" }) == ["cy"]
     expect names_in(admin, Query { page: 2, page_size: 2 }) == ["cy"]
+  })
+}
+
+test "the table goes by the filter, the order and the search in its address"
+    with scenarios, test_tabs {
+  play(() => {
+    (sam, _, _) = open_with_sam()
+    import_text(sam, week)
+    tab = sam.open_tab("/deliveries?filter=status:returned&sort=-name")
+    expect tab.texts(css(".row-link")) == ["Ray, Bo", "Cy Orr"]
+    tab.reload()
+    expect tab.texts(css(".row-link")) == ["Ray, Bo", "Cy Orr"]
+    tab.visit("/deliveries?filter=status:returned&sort=-name&search=ray")
+    expect tab.texts(css(".row-link")) == ["Ray, Bo"]
   })
 }
 

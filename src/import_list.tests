@@ -1,9 +1,9 @@
 import test_tabs { css }
-import server/scenarios { becomes_true, kill, start }
+import server/scenarios { becomes_true, kill, start, wait }
 import ./imports
 import ./main { play }
 import ./helpers/accounts { joined }
-import ./helpers/files { six_problems, week }
+import ./helpers/files { more, six_problems, week }
 import ./helpers/importing { import_text, preview_of, upload }
 import ./helpers/screens { column }
 import ./helpers/trials { open_with_sam }
@@ -29,6 +29,26 @@ test "the list has each import, latest first, and outlasts a restart" with scena
       == ["Admin", "admin@example.com", "sam", "sam@example.com"]
     expect sam.send(Server.import_list.page(Query { page: 2, page_size: 1 })).rows[0].by == "sam"
     expect joined("ann").open_tab(tab.address()).count(css("table")) == 0
+  })
+}
+
+test "undoing an import on the second page stays on that page" with scenarios, test_tabs {
+  play(() => {
+    (sam, _, _) = open_with_sam()
+    import_text(sam, week)
+    for order in 2000..2025 {
+      wait(1s)
+      file = upload(more().replace("2000", "{order}"), name: "{order}.csv")
+      sam.send(Server.imports.confirm(file, preview_of(sam, file.bytes).fingerprint))
+    }
+
+    tab = sam.open_tab("/deliveries/imports")
+    tab.click("Next page")
+    expect column(tab, 1) == ["week.csv"]
+    tab.click("Undo week.csv")
+    tab.click("Undo the import")
+    expect tab.address() == "/deliveries/imports?page=2" and column(tab, 1) == ["week.csv"]
+    expect tab.is_visible("Took 4 deliveries and 2 returns")
   })
 }
 

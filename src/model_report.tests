@@ -1,10 +1,13 @@
 import test_tabs { BrowserTab, css }
 import server/scenarios { wait }
 import ../share/counting { Category }
+import ./deliveries { Delivery }
 import ./main { play }
 import ./helpers/accounts { joined }
+import ./helpers/files { many_rows }
+import ./helpers/importing { import_text }
 import ./helpers/stories { run_trials }
-import ./helpers/trials { deliver, open_shop, rate }
+import ./helpers/trials { deliver, delivery_to, open_shop, open_with_sam, rate }
 
 fn counts_in(tab: BrowserTab, section: Str) -> Text { tab.texts(css("{section} b")).join(" ") }
 
@@ -80,5 +83,35 @@ test "comments show at once, newest first, and the answers wait for the window's
     report = Server.model_report.one(cloud, :week, false)
     expect admin.send(report).answers.ratings.all(choice => choice.count == 0)
     expect joined("cy").send(report) fails e and e.kind is :forbidden
+  })
+}
+
+test "a stage shows its latest 30 comments" with scenarios, test_tabs {
+  play(() => {
+    ((sam, _, cloud), ann) = (open_with_sam(), joined("ann"))
+    for number in 1..=31 {
+      delivery = Delivery { ..delivery_to("ann", cloud, "2027-02-22"), order: "{number}" }
+      id = sam.send(Server.deliveries.record(delivery))
+      ann.send(rate(id, :week, :very_happy, comment: "No. {number}"))
+      wait(1m)
+    }
+
+    expect sam.open_tab("/results/{cloud}").texts(css(".quotes p"))
+      == List.filled_by(30, i => "No. {31 - i}")
+  })
+}
+
+test "a stage has a dot for each of 400 customers, and none for more" with scenarios, test_tabs {
+  set_time_limit(2m)
+  play(() => {
+    (sam, _, cloud) = open_with_sam()
+    import_text(sam, many_rows(400).replace("2027-02-28", "2027-02-10"))
+    tab = sam.open_tab("/results/{cloud}")
+    expect tab.count(css(".dots i")) == 400
+
+    _ = deliver(sam, "ann", cloud, "2027-02-10")
+    tab.reload()
+    expect tab.count(css(".dots i")) == 0 and tab.is_visible("401 silent")
+    expect tab.texts(css(".bounds")) == ["0% to 100%"]
   })
 }

@@ -11,7 +11,8 @@ import ./survey
 import ./undo_plan { Amounts }
 import ./helpers/accounts { joined, signed_in }
 import ./helpers/files { file_of, week }
-import ./helpers/importing { imported, preview_of, question_about }
+import ./helpers/importing { imported, preview_of, question_about, remarks_in, undo, undone }
+import ./helpers/screens { column }
 import ./helpers/trials {
   day, deliver, id_of_order, move_return, open_with_sam, rate, seen_now, send_back,
   take_back_return, tallies,
@@ -105,6 +106,66 @@ test "a moved return is still its import's, and its 24 hours don't start again" 
     expect question_about(sam, import_id).undone == Amounts { deliveries: 4, returns: 2 }
     wait(23h + 30m)
     expect take_back_return(sam, cys) fails e and e.message.contains("stays in the count")
+  })
+}
+
+test "a return that's moved from night 101 to night 100 counts at three months"
+    with scenarios, test_tabs {
+  play(() => {
+    (sam, _, cloud) = open_with_sam()
+    id = deliver(sam, "bo", cloud, "2026-11-20")
+    expect sam.open_tab("/deliveries").texts(css("tbody .badge")) == ["Kept"]
+    send_back(sam, id, "2027-03-01")
+    tab = sam.open_tab("/results/{cloud}")
+    expect tab.texts(css(".bounds")) == ["0% to 100%", "0% to 100%", "0% to 100%"]
+    expect tab.has_text(css(".returns"), "1 return was asked for after night 100")
+
+    move_return(sam, id, "2027-02-28")
+    tab.reload()
+    expect tab.texts(css(".bounds")) == ["0% to 100%", "0% to 100%", "0%"]
+    expect not tab.has_text(css(".returns"), "after night 100")
+  })
+}
+
+test "an imported return can go back to the day of delivery, and is then undone with the rest"
+    with scenarios, test_tabs {
+  play(() => {
+    (sam, _, _) = open_with_sam()
+    import_id = imported(sam, week)
+    wait(1h)
+    tab = sam.open_tab("/deliveries/{id_of_order(sam, "1003")}")
+    move_by_form(tab, "2027-02-20")
+    expect tab.is_visible("Return asked for on Feb 20, 2027, after 0 nights")
+    expect not tab.is_visible("Earlier date")
+    expect remarks_in(sam, week) == [
+      `4 warning: The return's date is "2027-02-27" in the file. It's saved as "2027-02-20", which stays.`,
+    ]
+
+    undo(sam, import_id)
+    expect undone(sam) == ["sam 4 2"]
+    tab.visit("/deliveries/removed")
+    (removed, returns) = (column(tab, 1), column(tab, 6))
+    expect List.filled_by(removed.size, i => "{removed[i]}: {returns[i]}").sorted() == [
+      "1001: Never had a return",
+      "1002: Once had a return",
+      "1003: Once had a return",
+      "1004: Never had a return",
+    ]
+  })
+}
+
+test "an old screen can't move or take back a return that has been taken back" with scenarios {
+  play(() => {
+    (sam, admin, cloud) = open_with_sam()
+    id = deliver(sam, "ann", cloud, "2027-02-18")
+    send_back(sam, id, "2027-02-28")
+    seen = seen_now(sam, id)
+    take_back_return(admin, id)
+    expect sam.send(Server.returns.move_earlier(seen, day("2027-02-20"))) fails e
+      and e.message == "That return has been taken back."
+    expect sam.send(Server.returns.take_back(seen)) fails e
+      and e.message == "That return has already been taken back."
+    expect sam.send(Server.deliveries.one(id)).history.size == 3
   })
 }
 

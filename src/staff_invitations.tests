@@ -78,6 +78,15 @@ test "disabling staff ends no invitation" with scenarios {
   })
 }
 
+test "demoting an admin who hasn't yet joined ends no invitation" with scenarios {
+  play(() => {
+    admin = signed_in("admin")
+    (beas, toms) = (invite(admin, "bea", :admin), invite(admin, "tom", :staff))
+    expect give_role(admin, "bea", :staff).is_empty()
+    expect accept("bea", beas) == :staff and accept("tom", toms) == :staff
+  })
+}
+
 test "someone who is disabled stays so when their invitation ends" with scenarios {
   play(() => {
     (admin, _) = (signed_in("admin"), invited("bea", :admin))
