@@ -115,9 +115,9 @@ The numbers are those of the rules in NOTES.md. All of the proofs share these ga
 - That the page draws the counts and the text that it's given, each in the right place. "Answers alone", the early and late returns, and a report's answers, comments, reasons and number of removed deliveries aren't proved either.
 - That the return's form starts empty, that staff are asked before a return is moved, and that a long model name wraps on each screen, which is measured in Chromium.
 - That the list of removed deliveries shows every entry, latest first, and that an admin's request to disable or enable someone is accepted and takes effect.
-- That a valid correction, removal or taking back of a return is accepted and saved as it was asked for, and that a customer sees each of their trials and what's due. src/routes.tests compares those with a plain list, on generated actions.
-- That a good file is accepted, that a preview saves nothing, that the file isn't kept, and that the same file again records nothing (17). So are a preview's counts, problems and warnings, a return's reason, which changes make a preview stale, and an entry's file name and rows left out. src/routes.tests compares generated files with a plain list.
-- That a valid undo is accepted, that its question and the message after it have the right numbers, which changes make that stale, that the list shows who undid an import, and that what's undone gets no more emails. src/routes.tests compares undos with a plain list too.
+- That a valid correction, removal or taking back of a return is accepted and saved as it was asked for, and that a customer sees each of their trials and what's due. src/plain_trials.tests compares those with a plain list, on generated actions.
+- That a good file is accepted, that a preview saves nothing, that the file isn't kept, and that the same file again records nothing (17). So are a preview's counts, problems and warnings, a return's reason, which changes make a preview stale, and an entry's file name and rows left out. src/plain_trials.tests compares generated files with a plain list.
+- That a valid undo is accepted, that its question and the message after it have the right numbers, which changes make that stale, that the list shows who undid an import, and that what's undone gets no more emails. src/plain_trials.tests compares undos with a plain list too.
 - That no other export shows a customer the results, the removed deliveries or someone else's details. Names, addresses and answers on a trial are private rows, and the compiler checks that only three functions open them.
 - That a customer who isn't disabled can join, whether or not they were invited, and that joining never replaces a password or accepts an invitation to be staff.
 - That each due questionnaire is emailed once, through outages, undone returns and new addresses, and waits while its customer is disabled. A crash just as a mail is sent can still repeat it, and one that's already being sent isn't stopped by disabling.

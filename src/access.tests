@@ -158,7 +158,7 @@ fn set_up_users(name: Str) -> Customer {
 }
 
 // The request search does without this, since it can't replay a preview's fingerprint. Generated
-// imports and undos are in routes.tests.
+// imports and undos are in plain_trials.tests.
 fn set_up_with_import(name: Str) -> Customer {
   users = set_up_users(name)
   line = "{name}-D,{name},{name}@example.com,Model {name.size},2027-02-28,2027-03-01,"

@@ -1,5 +1,5 @@
 // Runs generated actions on both the server and a plain list of trials, and compares the two after
-// each one. The list is written from NOTES.md, and calls none of the server's code.
+// each one. The list is written from NOTES.md and README.md, and calls none of the server's code.
 import calls
 import time { Date }
 import extra/data_table { Query }
@@ -8,16 +8,24 @@ import ../share/counting { Category, Tally }
 import ../share/questions { Rating }
 import ../share/stages { Stage }
 import ./deliveries { Delivery }
+import ./delivery_list
 import ./import_plan { Counts }
 import ./main { play }
+import ./models
+import ./people
+import ./removals
+import ./results
+import ./survey
 import ./undo_plan { Amounts }
 import ./helpers/accounts { id_of, joined, signed_in }
 import ./helpers/files { file_of }
 import ./helpers/importing { entries, imported, preview_of, question_about, undo, undone }
 import ./helpers/trials {
-  correct_with, day, deliver, delivery_to, move_return, open_shop, rate, reassign, remove_delivery,
+  correct_with, day, delivery_to, move_return, open_shop, rate, reassign, remove_delivery,
   send_back, take_back_return,
 }
+
+// ## The generated actions
 
 // The admin has a mattress too.
 type Person = ann | bo | admin
@@ -70,6 +78,8 @@ type Action =
 
 type Actions = List<Action> where it.size <= 24
 
+// ## The plain list
+
 // Days and hours are counted from midnight on the scene's first day.
 data PlainReturn { day: Int, recorded_hour: Int, import_id: Text? = none }
 
@@ -119,7 +129,8 @@ fn Shop.open_stage(self, plain: PlainTrial) -> Stage? {
   Stage.all.first_where(stage => windows[Int(stage)].0 <= night <= windows[Int(stage)].1)
 }
 
-fn Shop.may_undo(self, plain: PlainTrial) -> Bool {
+// Whether rule 9 lets its date or its model change, or the delivery be removed.
+fn Shop.may_change_or_remove(self, plain: PlainTrial) -> Bool {
   plain.ratings.all(it => it is none)
     and plain.returned is none
     and (@today() - plain.day < 7 or @hour - plain.recorded_hour < 24)
@@ -136,6 +147,8 @@ fn Shop.category(self, plain: PlainTrial, stage: Stage) -> Category? {
   }
 }
 
+// ## Acting on both
+
 // Makes a call, and expects it to be taken if it's allowed and to be refused with a reason if not.
 fn attempt(is_allowed: Bool, call: fn() fails calls.CallError) -> Bool {
   if is_allowed {
@@ -146,6 +159,37 @@ fn attempt(is_allowed: Bool, call: fn() fails calls.CallError) -> Bool {
 
   is_allowed
 }
+
+// An action on a trial or an import is skipped while there's none to pick.
+fn Shop.act(edit self, action: Action) {
+  match action {
+    :deliver(customer, is_cloud, age) => @deliver(customer, is_cloud, age)
+    :answer_what_is_due(pick, rating) => @answer_what_is_due(@picked(pick) else return, rating)
+    :answer(pick, person, stage) => @answer(@picked(pick) else return, person, stage, :very_happy)
+    :send_back(pick, age) => @send_back(@picked(pick) else return, age)
+    :move_return(pick, age) => @move_return(@picked(pick) else return, age)
+    :take_back(pick) => @take_back(@picked(pick) else return)
+    :change_date(pick, age) => @change_date(@picked(pick) else return, age)
+    :change_model(pick) => @change_model(@picked(pick) else return)
+    :change_customer(pick, person) => @change_customer(@picked(pick) else return, person)
+    :remove(pick) => @remove(@picked(pick) else return)
+    :import_lines(lines) => @import_lines(lines)
+    :undo_import(pick) => if not @imports.is_empty() { @undo_import(Int(pick) % @imports.size) }
+    :set_disabled(person, is_disabled) => @set_disabled(person, is_disabled)
+    :pause(pause) => @pause(pause.hours)
+    :crash => {
+      kill()
+      start([])
+    }
+  }
+}
+
+// The position of the trial that an action is about.
+fn Shop.picked(self, pick: u8) -> Int? {
+  if @trials.is_empty() { none } else { Int(pick) % @trials.size }
+}
+
+// ## Deliveries, answers and returns
 
 fn Shop.deliver(edit self, customer: Person, is_cloud: Bool, age: Age) {
   (day, staff) = (@today() - age.nights, @staff())
@@ -175,68 +219,74 @@ fn Shop.answer(edit self, at: Int, person: Person, stage: Stage, rating: Rating)
   }
 }
 
-fn Shop.act_on(edit self, at: Int, action: Action) {
+fn Shop.answer_what_is_due(edit self, at: Int, rating: Rating) {
+  plain = copy @trials[at]
+  @answer(at, plain.customer, @open_stage(plain) else :week, rating)
+}
+
+fn Shop.send_back(edit self, at: Int, age: Age) {
   (plain, staff) = (copy @trials[at], @staff())
-  id = copy plain.id
-  match action {
-    :answer_what_is_due(_, rating) =>
-      @answer(at, plain.customer, @open_stage(plain) else :week, rating)
-    :answer(_, person, stage) => @answer(at, person, stage, :very_happy)
-    :send_back(_, age) => {
-      day = plain.day + age.nights
-      is_allowed = plain.returned is none and plain.day <= day <= @today()
-      if attempt(is_allowed, () => send_back(staff, id, "{date_of(day)}")) {
-        @trials[at].returned = PlainReturn { day, recorded_hour: @hour }
-        @trials[at].had_return = true
-      }
-    }
-    :move_return(_, age) => {
-      day = plain.day + age.nights
-      is_allowed = plain.returned is some(back) and plain.day <= day < back.day
-      if attempt(is_allowed, () => move_return(staff, id, "{date_of(day)}")) {
-        @trials[at].returned = plain.returned.map(back => PlainReturn { ..back, day })
-      }
-    }
-    :take_back(_) => {
-      is_allowed = plain.returned is some(back) and @hour - back.recorded_hour < 24
-      if attempt(is_allowed, () => take_back_return(staff, id)) { @trials[at].returned = none }
-    }
-    :change_date(_, age) => {
-      day = @today() - age.nights
-      is_undoable = age.nights <= 13 or @hour - plain.recorded_hour < 24
-      is_allowed = day == plain.day or (@may_undo(plain) and age.nights >= 0 and is_undoable)
-      if attempt(is_allowed, () => correct_with(staff, id, it => {
-        it.delivered_on = date_of(day)
-      })) {
-        @trials[at].day = day
-      }
-    }
-    :change_model(_) => {
-      other = @model_id(not plain.is_cloud)
-      if attempt(@may_undo(plain), () => correct_with(staff, id, it => { it.model_id = other })) {
-        @trials[at].is_cloud = not plain.is_cloud
-      }
-    }
-    :change_customer(_, person) => {
-      is_allowed =
-        person == plain.customer or (person is not :admin and plain.ratings.all(it => it is none))
-      if attempt(is_allowed, () => reassign(staff, id, person.name)) {
-        @trials[at].customer = person
-      }
-    }
-    :deliver(_, _, _)
-      | :import_lines(_)
-      | :undo_import(_)
-      | :set_disabled(_, _)
-      | :pause(_)
-      | :crash => never
-    :remove(_) => {
-      if attempt(@may_undo(plain), () => remove_delivery(staff, id)) {
-        @removed.push(@trials.remove(at))
-      }
-    }
+  day = plain.day + age.nights
+  is_allowed = plain.returned is none and plain.day <= day <= @today()
+  if attempt(is_allowed, () => send_back(staff, plain.id, "{date_of(day)}")) {
+    @trials[at].returned = PlainReturn { day, recorded_hour: @hour }
+    @trials[at].had_return = true
   }
 }
+
+fn Shop.move_return(edit self, at: Int, age: Age) {
+  (plain, staff) = (copy @trials[at], @staff())
+  day = plain.day + age.nights
+  is_allowed = plain.returned is some(back) and plain.day <= day < back.day
+  if attempt(is_allowed, () => move_return(staff, plain.id, "{date_of(day)}")) {
+    @trials[at].returned = plain.returned.map(back => PlainReturn { ..back, day })
+  }
+}
+
+fn Shop.take_back(edit self, at: Int) {
+  (plain, staff) = (copy @trials[at], @staff())
+  is_allowed = plain.returned is some(back) and @hour - back.recorded_hour < 24
+  if attempt(is_allowed, () => take_back_return(staff, plain.id)) { @trials[at].returned = none }
+}
+
+fn Shop.change_date(edit self, at: Int, age: Age) {
+  (plain, staff) = (copy @trials[at], @staff())
+  day = @today() - age.nights
+  leaves_a_chance = age.nights <= 13 or @hour - plain.recorded_hour < 24
+  is_allowed =
+    day == plain.day or (@may_change_or_remove(plain) and age.nights >= 0 and leaves_a_chance)
+  if attempt(is_allowed, () => correct_with(staff, plain.id, it => {
+    it.delivered_on = date_of(day)
+  })) {
+    @trials[at].day = day
+  }
+}
+
+fn Shop.change_model(edit self, at: Int) {
+  (plain, staff) = (copy @trials[at], @staff())
+  (is_allowed, other) = (@may_change_or_remove(plain), @model_id(not plain.is_cloud))
+  if attempt(is_allowed, () => correct_with(staff, plain.id, it => { it.model_id = other })) {
+    @trials[at].is_cloud = not plain.is_cloud
+  }
+}
+
+fn Shop.change_customer(edit self, at: Int, person: Person) {
+  (plain, staff) = (copy @trials[at], @staff())
+  is_allowed =
+    person == plain.customer or (person is not :admin and plain.ratings.all(it => it is none))
+  if attempt(is_allowed, () => reassign(staff, plain.id, person.name)) {
+    @trials[at].customer = person
+  }
+}
+
+fn Shop.remove(edit self, at: Int) {
+  (plain, staff) = (copy @trials[at], @staff())
+  if attempt(@may_change_or_remove(plain), () => remove_delivery(staff, plain.id)) {
+    @removed.push(@trials.remove(at))
+  }
+}
+
+// ## Importing and undoing
 
 data PlainRow { order: Int, customer: Person, day: Int, return_day: Int?, slip: Slip }
 
@@ -331,7 +381,7 @@ fn Shop.undo_import(edit self, at: Int) {
     }
   }
 
-  gone = @trials.filter(it => it.import_id == id and @may_undo(it))
+  gone = @trials.filter(it => it.import_id == id and @may_change_or_remove(it))
   @trials.retain(it => not gone.has(it))
   @removed.extend(gone)
   asked = question_about(staff, id)
@@ -345,6 +395,8 @@ fn Shop.undo_import(edit self, at: Int) {
     @imports[at].undone = "Admin {gone.size} {returns}"
   }
 }
+
+// ## Disabling and waiting
 
 fn Shop.set_disabled(edit self, person: Person, is_disabled: Bool) {
   staff = @staff()
@@ -360,34 +412,13 @@ fn Shop.set_disabled(edit self, person: Person, is_disabled: Bool) {
 
 fn Shop.enabled(self) -> List<Person> { Person.all.filter(person => not @is_disabled[Int(person)]) }
 
-fn Shop.act(edit self, action: Action) {
-  match action {
-    :deliver(customer, is_cloud, age) => @deliver(customer, is_cloud, age)
-    :import_lines(lines) => @import_lines(lines)
-    :undo_import(pick) => if not @imports.is_empty() { @undo_import(Int(pick) % @imports.size) }
-    :set_disabled(person, is_disabled) => @set_disabled(person, is_disabled)
-    :pause(pause) => {
-      wait(1h * pause.hours)
-      @hour += pause.hours
-      for person in @enabled() { @clients[Int(person)] = signed_in(person.name) }
-    }
-    :crash => {
-      kill()
-      start([])
-    }
-    :answer_what_is_due(pick, _)
-        | :answer(pick, _, _)
-        | :send_back(pick, _)
-        | :move_return(pick, _)
-        | :take_back(pick)
-        | :change_date(pick, _)
-        | :change_model(pick)
-        | :change_customer(pick, _)
-        | :remove(pick) => {
-      if not @trials.is_empty() { @act_on(Int(pick) % @trials.size, action) }
-    }
-  }
+fn Shop.pause(edit self, hours: Int) {
+  wait(1h * hours)
+  @hour += hours
+  for person in @enabled() { @clients[Int(person)] = signed_in(person.name) }
 }
+
+// ## Comparing the two
 
 fn Shop.expect_same_results(self, finished_only: Bool) {
   for model in @staff().send(Server.results.overview(finished_only)) {
@@ -455,6 +486,8 @@ fn compare(actions: [Action]) {
     }
   })
 }
+
+// ## The tests
 
 test "the server agrees with a plain list of trials" (actions: Actions) with scenarios {
   set_time_limit(5m)
