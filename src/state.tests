@@ -1,5 +1,5 @@
 // These tests break each rule in `State.rules` on purpose. The mutations never do, so nothing else
-// would notice if a rule were weakened or removed.
+// would notice if a rule were weakened or removed. They have the same sections as state_rules.stet.
 
 import email { Email }
 import ../share/questions { Answer, Rating }
@@ -9,6 +9,8 @@ import ./returns
 import ./trial { Contact, Event, Return, Stamp }
 import ./helpers/states { key_of, sample_state, stamp_on, trial_for }
 import ./helpers/trials { day }
+
+// ## Finding the rule that an edit breaks
 
 // Only this module can build a State, so helpers/states.tests starts from this one.
 pub fn empty_state() -> State { State {} }
@@ -29,6 +31,68 @@ fn rule_broken_by(before: State, after: State, edit tx: Tx) -> Text {
   saved_state.run_rules(before, after, edit tx)
   if tx.broken_rule is some(rule) { "{rule.text()}" } else { "" }
 }
+
+// ## Edits that several sections make
+
+fn record_return(edit db: State, on: Str, recorded_on: Str) {
+  _ = db.trials.update("1", it => {
+    it.returned = Return { day: day(on), reason: :pain, recorded: stamp_on(recorded_on) }
+    it.note(stamp_on(recorded_on), :returned(day(on)))
+  })
+}
+
+fn take_back(edit db: State, on: Str) {
+  _ = db.trials.update("1", it => {
+    it.returned = none
+    it.note(stamp_on(on), :return_taken_back)
+  })
+}
+
+fn force_answer(edit db: State, stage: Stage, owner: Str = "ann", rating: Rating = :very_unhappy) {
+  given = SavedAnswer(Answer { rating, firmness: :too_firm, agreement: :no }, Moment.epoch())
+  db.answers.put(("1", Int(stage)), Private(key_of(owner), given))
+}
+
+// Changes Ann's trial, or moves it to the customer that `kind` names. Returns the line for its
+// history.
+fn alter(edit saved: Trial, kind: Str) -> Event {
+  match kind {
+    "date" => {
+      saved.delivered_on = day("2027-03-02")
+      :date_changed(day("2027-03-01"))
+    }
+    "model" => {
+      saved.model_id = "dune"
+      :model_changed
+    }
+    "order" => {
+      saved.order = "1042"
+      :order_changed
+    }
+    "stamp" => {
+      saved.recorded.at = day("2027-03-07").start_of_day()
+      :delivered
+    }
+    else => {
+      saved.contact = trial_for(kind, "2027-03-01").contact
+      :email_changed
+    }
+  }
+}
+
+// Returns the rule that's broken if Sam makes that change, and notes it as he should.
+fn broken_by_change(before: State, on: Str, kind: Str) -> Text {
+  broken_by_edit(before, on, saved => {
+    event = alter(edit saved, kind)
+    saved.note(stamp_on(on), event)
+  })
+}
+
+fn broken_by_edit(before: State, on: Str, make_edit: fn(edit Trial)) -> Text {
+  broken_rule_in(before, "sam", on, db => { _ = db.trials.update("1", make_edit) })
+}
+
+// ## The time zone
 
 test "no user can change the time zone" {
   (today, user) = ("2027-03-01", each("ann", "sam"))
@@ -64,10 +128,63 @@ test "a wrong clock at a change of zone doesn't hold the date in the future" {
   expect db.today(day("2027-03-02").start_of_day()) == day("2027-03-01")
 }
 
+// ## People
+
 test "only staff can set someone else's name" {
   expect broken_rule(each("ann", "sam"), "2027-03-01", db => db.names.put("ann", "Ann")) == ""
   expect broken_rule("bo", "2027-03-01", db => db.names.put("ann", "Ann")).contains("name")
 }
+
+test "an account keeps the address that it began with" {
+  taker = each("bo", "sam")
+  expect broken_rule(taker, "2027-03-01", db => db.customer_keys.put(taker, key_of("ann")))
+    .contains("began with")
+  expect broken_rule("bo", "2027-03-01", db => db.customer_keys.remove("ann"))
+    .contains("began with")
+}
+
+// Returns the rule that's broken if Cy, who has an account, changes her key from `was` to `now`.
+fn broken_by_key(role: Role, was: Text?, now: Text?) -> Text {
+  var before = sample_state(), tx = saved_state.fake_tx("", Moment.epoch(), role.rank())
+  cy = members.add_account(edit tx, "Cy@example.com", members.no_password(), database).id
+  saved_state.act_as(edit tx, cy)
+  if was is some(key) { before.customer_keys.put(cy, key) }
+  var after = copy before
+  if now is some(key) { after.customer_keys.put(cy, key) } else { after.customer_keys.remove(cy) }
+  rule_broken_by(before, after, edit tx)
+}
+
+test "nobody takes another's address by removing their key and then adding one" {
+  role = each(Role.customer, Role.staff, Role.admin)
+  expect broken_by_key(role, none, key_of("cy")) == ""
+  expect broken_by_key(role, key_of("cy"), none).contains("signs in with")
+  expect broken_by_key(role, none, key_of("ann")).contains("signs in with")
+}
+
+test "a key goes once its account has, and isn't added without one" {
+  expect broken_rule("sam", "2027-03-01", db => db.customer_keys.remove("bo")) == ""
+  expect broken_rule("sam", "2027-03-01", db => db.customer_keys.put("cy", key_of("cy")))
+    .contains("signs in with")
+}
+
+test "a disabled account's address gets no other account" {
+  var before = sample_state(), tx = saved_state.fake_tx("", Moment.epoch(), Role.admin.rank())
+  [first, second] = ["cy@xn--mller-kva.example", "cy@müller.example"].map(
+    address => copy members.add_account(edit tx, address, members.no_password(), database).id
+  ) else never
+  before.add_person(tx, first, "Cy")
+  var after = copy before
+  after.add_person(tx, second, "Cy")
+  is_disabled = each(false, true)
+  if is_disabled {
+    members.disable(edit tx, first, members.allowed_by_app(), database)
+  }
+
+  broken = rule_broken_by(before, after, edit tx)
+  expect if is_disabled { broken.contains("no other account") } else { broken == "" }
+}
+
+// ## Models and deliveries
 
 test "only staff can change the models" {
   (id, model) = (each("cloud", "new"), Model { name: "Reed" })
@@ -96,19 +213,62 @@ test "a delivery always has its model" {
   expect broken_rule("sam", "2027-03-01", db => db.models.remove("dune")) == ""
 }
 
-fn record_return(edit db: State, on: Str, recorded_on: Str) {
-  _ = db.trials.update("1", it => {
-    it.returned = Return { day: day(on), reason: :pain, recorded: stamp_on(recorded_on) }
-    it.note(stamp_on(recorded_on), :returned(day(on)))
+test "a trial that's under way keeps its date and model" {
+  kind = each("date", "model")
+  var before = sample_state()
+  expect broken_by_change(before, "2027-03-07", kind) == ""
+  expect broken_by_change(before, "2027-03-08", kind).contains("under way")
+  expect broken_rule("sam", "2027-03-08", db => db.trials.remove("1")).contains("under way")
+  expect broken_by_change(before, "2027-03-07", "stamp").contains("the time")
+
+  if each(true, false) {
+    force_answer(edit before, :week)
+  } else {
+    record_return(edit before, "2027-03-03", "2027-03-03")
+  }
+
+  expect broken_by_change(before, "2027-03-03", kind).contains("under way")
+}
+
+test "a delivery that's recorded late can be changed for 24 hours, and no longer" {
+  var before = sample_state()
+  _ = before.trials.update("1", it => { it.recorded = stamp_on("2027-04-01") })
+  kind = each("date", "model")
+  expect broken_by_change(before, "2027-04-01", kind) == ""
+  expect broken_by_change(before, "2027-04-02", kind).contains("under way")
+}
+
+// Returns the rule that's broken if Sam moves Ann's delivery to that date.
+fn broken_by_date(on: Str, delivered_on: Str) -> Text {
+  broken_by_edit(sample_state(), on, saved => {
+    saved.note(stamp_on(on), :date_changed(saved.delivered_on))
+    saved.delivered_on = day(delivered_on)
   })
 }
 
-fn take_back(edit db: State, on: Str) {
-  _ = db.trials.update("1", it => {
-    it.returned = none
-    it.note(stamp_on(on), :return_taken_back)
-  })
+test "a date that skips a window is only taken while it could be undone" {
+  expect broken_by_date("2027-03-01", "2026-03-01") == ""
+  expect broken_by_date("2027-03-02", "2027-02-17") == ""
+  expect broken_by_date("2027-03-02", "2027-02-16").contains("skips a window")
 }
+
+test "an answer at any stage fixes a trial's date and its customer" {
+  var before = sample_state()
+  force_answer(edit before, each(Stage.week, Stage.month, Stage.three_months))
+  expect broken_by_change(before, "2027-03-03", "date").contains("under way")
+  expect broken_by_change(before, "2027-03-03", "bo").contains("takes over")
+}
+
+test "nobody takes over a customer's trial" {
+  var before = sample_state()
+  expect broken_by_change(before, "2027-03-09", "bo") == ""
+  expect broken_by_change(before, "2027-03-09", "sam").contains("takes over")
+
+  force_answer(edit before, :week)
+  expect broken_by_change(before, "2027-03-09", "bo").contains("takes over")
+}
+
+// ## Returns
 
 test "only staff record a return, with today's stamp and not before it happens" {
   today = "2027-03-05"
@@ -168,59 +328,40 @@ test "an old return's date can only move earlier, by staff, with a line that has
   }
 }
 
-test "an account keeps the address that it began with" {
-  taker = each("bo", "sam")
-  expect broken_rule(taker, "2027-03-01", db => db.customer_keys.put(taker, key_of("ann")))
-    .contains("began with")
-  expect broken_rule("bo", "2027-03-01", db => db.customer_keys.remove("ann"))
-    .contains("began with")
+// ## Histories
+
+test "a history can't be emptied or rewritten, or given a line with a false stamp" {
+  (before, today) = (sample_state(), "2027-03-02")
+  forged = each(Stamp { ..stamp_on(today), by: "bo" }, stamp_on("2027-03-01"))
+  expect broken_by_edit(before, today, it => it.note(stamp_on(today), :name_changed)) == ""
+  expect broken_by_edit(before, today, it => it.history.clear()).contains("only gains")
+  expect broken_by_edit(before, today, it => { it.history[0].stamp = stamp_on(today) })
+    .contains("only gains")
+  expect broken_by_edit(before, today, it => it.note(forged, :name_changed)).contains("only gains")
 }
 
-// Returns the rule that's broken if Cy, who has an account, changes her key from `was` to `now`.
-fn broken_by_key(role: Role, was: Text?, now: Text?) -> Text {
-  var before = sample_state(), tx = saved_state.fake_tx("", Moment.epoch(), role.rank())
-  cy = members.add_account(edit tx, "Cy@example.com", members.no_password(), database).id
-  saved_state.act_as(edit tx, cy)
-  if was is some(key) { before.customer_keys.put(cy, key) }
-  var after = copy before
-  if now is some(key) { after.customer_keys.put(cy, key) } else { after.customer_keys.remove(cy) }
-  rule_broken_by(before, after, edit tx)
+test "a correction has to be noted, and an older line doesn't count" {
+  (today, kind) = ("2027-03-02", each("date", "model", "order", "bo"))
+  var before = sample_state(), scratch = trial_for("ann", "2027-03-01")
+  event = alter(edit scratch, kind)
+  _ = before.trials.update("1", it => it.note(stamp_on("2027-03-01"), event))
+  expect broken_by_change(before, today, kind) == ""
+  expect broken_by_edit(before, today, it => { _ = alter(edit it, kind) }).contains("is noted")
 }
 
-test "nobody takes another's address by removing their key and then adding one" {
-  role = each(Role.customer, Role.staff, Role.admin)
-  expect broken_by_key(role, none, key_of("cy")) == ""
-  expect broken_by_key(role, key_of("cy"), none).contains("signs in with")
-  expect broken_by_key(role, none, key_of("ann")).contains("signs in with")
+test "a delivery, a return and taking one back all have to be noted" {
+  today = "2027-03-02"
+  unnoted = Trial { ..trial_for("bo", today), history: [] }
+  expect broken_rule("sam", today, db => db.trials.put("2", unnoted)).contains("is noted")
+
+  var before = sample_state()
+  back = Return { day: day(today), reason: :pain, recorded: stamp_on(today) }
+  expect broken_by_edit(before, today, it => { it.returned = back }).contains("is noted")
+  record_return(edit before, today, today)
+  expect broken_by_edit(before, today, it => { it.returned = none }).contains("is noted")
 }
 
-test "a key goes once its account has, and isn't added without one" {
-  expect broken_rule("sam", "2027-03-01", db => db.customer_keys.remove("bo")) == ""
-  expect broken_rule("sam", "2027-03-01", db => db.customer_keys.put("cy", key_of("cy")))
-    .contains("signs in with")
-}
-
-test "a disabled account's address gets no other account" {
-  var before = sample_state(), tx = saved_state.fake_tx("", Moment.epoch(), Role.admin.rank())
-  [first, second] = ["cy@xn--mller-kva.example", "cy@müller.example"].map(
-    address => copy members.add_account(edit tx, address, members.no_password(), database).id
-  ) else never
-  before.add_person(tx, first, "Cy")
-  var after = copy before
-  after.add_person(tx, second, "Cy")
-  is_disabled = each(false, true)
-  if is_disabled {
-    members.disable(edit tx, first, members.allowed_by_app(), database)
-  }
-
-  broken = rule_broken_by(before, after, edit tx)
-  expect if is_disabled { broken.contains("no other account") } else { broken == "" }
-}
-
-fn force_answer(edit db: State, stage: Stage, owner: Str = "ann", rating: Rating = :very_unhappy) {
-  given = SavedAnswer(Answer { rating, firmness: :too_firm, agreement: :no }, Moment.epoch())
-  db.answers.put(("1", Int(stage)), Private(key_of(owner), given))
-}
+// ## Answers
 
 test "only its customer can answer for a mattress" {
   (other, owner) = (each("bo", "sam", ""), each("ann", "bo"))
@@ -265,130 +406,7 @@ test "an answer is never changed or removed" {
   expect broken_rule_in(before, each("ann", "sam"), today, db => db.answers.remove(("1", 0))) != ""
 }
 
-// Changes Ann's trial, or moves it to the customer that `kind` names. Returns the line for its
-// history.
-fn alter(edit saved: Trial, kind: Str) -> Event {
-  match kind {
-    "date" => {
-      saved.delivered_on = day("2027-03-02")
-      :date_changed(day("2027-03-01"))
-    }
-    "model" => {
-      saved.model_id = "dune"
-      :model_changed
-    }
-    "order" => {
-      saved.order = "1042"
-      :order_changed
-    }
-    "stamp" => {
-      saved.recorded.at = day("2027-03-07").start_of_day()
-      :delivered
-    }
-    else => {
-      saved.contact = trial_for(kind, "2027-03-01").contact
-      :email_changed
-    }
-  }
-}
-
-// Returns the rule that's broken if Sam makes that change, and notes it as he should.
-fn broken_by_change(before: State, on: Str, kind: Str) -> Text {
-  broken_by_edit(before, on, saved => {
-    event = alter(edit saved, kind)
-    saved.note(stamp_on(on), event)
-  })
-}
-
-fn broken_by_edit(before: State, on: Str, make_edit: fn(edit Trial)) -> Text {
-  broken_rule_in(before, "sam", on, db => { _ = db.trials.update("1", make_edit) })
-}
-
-test "a trial that's under way keeps its date and model" {
-  kind = each("date", "model")
-  var before = sample_state()
-  expect broken_by_change(before, "2027-03-07", kind) == ""
-  expect broken_by_change(before, "2027-03-08", kind).contains("under way")
-  expect broken_rule("sam", "2027-03-08", db => db.trials.remove("1")).contains("under way")
-  expect broken_by_change(before, "2027-03-07", "stamp").contains("the time")
-
-  if each(true, false) {
-    force_answer(edit before, :week)
-  } else {
-    record_return(edit before, "2027-03-03", "2027-03-03")
-  }
-
-  expect broken_by_change(before, "2027-03-03", kind).contains("under way")
-}
-
-test "a delivery that's recorded late can be changed for 24 hours, and no longer" {
-  var before = sample_state()
-  _ = before.trials.update("1", it => { it.recorded = stamp_on("2027-04-01") })
-  kind = each("date", "model")
-  expect broken_by_change(before, "2027-04-01", kind) == ""
-  expect broken_by_change(before, "2027-04-02", kind).contains("under way")
-}
-
-// Returns the rule that's broken if Sam moves Ann's delivery to that date.
-fn broken_by_date(on: Str, delivered_on: Str) -> Text {
-  broken_by_edit(sample_state(), on, saved => {
-    saved.note(stamp_on(on), :date_changed(saved.delivered_on))
-    saved.delivered_on = day(delivered_on)
-  })
-}
-
-test "a date that skips a window is only taken while it could be undone" {
-  expect broken_by_date("2027-03-01", "2026-03-01") == ""
-  expect broken_by_date("2027-03-02", "2027-02-17") == ""
-  expect broken_by_date("2027-03-02", "2027-02-16").contains("skips a window")
-}
-
-test "an answer at any stage fixes a trial's date and its customer" {
-  var before = sample_state()
-  force_answer(edit before, each(Stage.week, Stage.month, Stage.three_months))
-  expect broken_by_change(before, "2027-03-03", "date").contains("under way")
-  expect broken_by_change(before, "2027-03-03", "bo").contains("takes over")
-}
-
-test "nobody takes over a customer's trial" {
-  var before = sample_state()
-  expect broken_by_change(before, "2027-03-09", "bo") == ""
-  expect broken_by_change(before, "2027-03-09", "sam").contains("takes over")
-
-  force_answer(edit before, :week)
-  expect broken_by_change(before, "2027-03-09", "bo").contains("takes over")
-}
-
-test "a history can't be emptied or rewritten, or given a line with a false stamp" {
-  (before, today) = (sample_state(), "2027-03-02")
-  forged = each(Stamp { ..stamp_on(today), by: "bo" }, stamp_on("2027-03-01"))
-  expect broken_by_edit(before, today, it => it.note(stamp_on(today), :name_changed)) == ""
-  expect broken_by_edit(before, today, it => it.history.clear()).contains("only gains")
-  expect broken_by_edit(before, today, it => { it.history[0].stamp = stamp_on(today) })
-    .contains("only gains")
-  expect broken_by_edit(before, today, it => it.note(forged, :name_changed)).contains("only gains")
-}
-
-test "a correction has to be noted, and an older line doesn't count" {
-  (today, kind) = ("2027-03-02", each("date", "model", "order", "bo"))
-  var before = sample_state(), scratch = trial_for("ann", "2027-03-01")
-  event = alter(edit scratch, kind)
-  _ = before.trials.update("1", it => it.note(stamp_on("2027-03-01"), event))
-  expect broken_by_change(before, today, kind) == ""
-  expect broken_by_edit(before, today, it => { _ = alter(edit it, kind) }).contains("is noted")
-}
-
-test "a delivery, a return and taking one back all have to be noted" {
-  today = "2027-03-02"
-  unnoted = Trial { ..trial_for("bo", today), history: [] }
-  expect broken_rule("sam", today, db => db.trials.put("2", unnoted)).contains("is noted")
-
-  var before = sample_state()
-  back = Return { day: day(today), reason: :pain, recorded: stamp_on(today) }
-  expect broken_by_edit(before, today, it => { it.returned = back }).contains("is noted")
-  record_return(edit before, today, today)
-  expect broken_by_edit(before, today, it => { it.returned = none }).contains("is noted")
-}
+// ## Removed deliveries
 
 // The entry for Ann's delivery, if Sam removes it as March 2 begins.
 fn anns_removal() -> Removal {
@@ -444,6 +462,8 @@ test "only a removal adds to the list, and no entry is changed or removed" {
 
   expect broken_rule_in(before, "sam", today, db => db.removals.remove("0")).contains("no entry")
 }
+
+// ## Imports
 
 // Sam's entry for importing Bo's delivery and Ann's return, as March 2 begins.
 fn sams_import() -> Import {
@@ -538,6 +558,8 @@ test "a history's line says whether it came from an import, and which" {
 
   expect broken_by_import(before, db => db.imports.remove("1")).contains("came from an import")
 }
+
+// ## Undoing an import
 
 // As March 2 began, Sam's import "1" recorded a return for Ann, and Bo's delivery with its return.
 // Cy's delivery and return are from import "0", which has the same stamp.

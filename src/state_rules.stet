@@ -7,6 +7,8 @@ import ./trial { Entry, Event, Return, Stamp, Trial }
 
 fn is_staff(tx: Tx) -> Bool { tx.role >= Role.staff.rank() }
 
+// ## The time zone
+
 // A job or a visitor has no user either. Only the limits in package.stet stop those.
 pub fn zone_is_by_settings(before: State, after: State, tx: Tx) -> Bool {
   (after.time_zone == before.time_zone and after.held_date == before.held_date) or tx.user_id == ""
