@@ -45,7 +45,7 @@ export mutation correct(
     fail calls.invalid(silent_for_good, field: "delivered_on")
   }
 
-  stamp = Stamp { by: tx.user_id, at: tx.now }
+  stamp = Stamp.of(tx)
   note_differences(edit corrected, file.trial, name != was.name, stamp)
   if delivered_on != was.delivered_on or email != was.email {
     reminders.schedule(edit db, id, corrected, tx.now)
@@ -68,7 +68,7 @@ export mutation remove(staff: Staff, edit db: State, edit tx: Tx, seen: Seen<Sho
   file = access.file(db, staff, id, db.today(tx.now))
   if db.is_settled(id, file.trial, tx.now) { fail calls.forbidden(settled) }
   seen.check_unchanged(deliveries.shown(file))
-  erase(edit db, id, Stamp { by: tx.user_id, at: tx.now })
+  erase(edit db, id, Stamp.of(tx))
 }
 
 // A delivery is removed and listed here, whether by hand or by undoing an import.

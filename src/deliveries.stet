@@ -108,7 +108,7 @@ pub fn add(edit db: State, edit tx: Tx, delivery: Delivery, import_id: Text?) ->
   check_delivery(db, id, delivery, db.today(tx.now))
   Delivery { name, email: address, order, model_id, delivered_on } = delivery
   contact = Contact { name, email: address }.sealed()
-  recorded = Stamp { by: tx.user_id, at: tx.now }
+  recorded = Stamp.of(tx)
   var started = Trial { order, model_id, delivered_on, contact, recorded }
   started.note(recorded, :delivered, import_id: import_id)
   reminders.schedule(edit db, id, started, tx.now)

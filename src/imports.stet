@@ -95,7 +95,7 @@ fn record(
   counts = import_plan.count(verdicts, today)
   if obstacle(counts) is some(reason) { fail calls.invalid(reason) }
   prove every verdict in verdicts { not verdict.loses_return() }
-  (id, confirmed) = (tx.new_id(), Stamp { by: tx.user_id, at: tx.now })
+  (id, confirmed) = (tx.new_id(), Stamp.of(tx))
   import_saving.save_all(edit db, edit tx, id, verdicts)
   prove every i, row in rows {
     if row.mentions_return() { import_saving.is_returned(db, row.order) }

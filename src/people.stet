@@ -183,7 +183,7 @@ export mutation set_disabled(
 
   if was_disabled != not is_disabled { return [] }
   event: Event = if is_disabled { :customer_disabled } else { :customer_enabled }
-  note_on_each_trial(edit db, id, Stamp { by: tx.user_id, at: tx.now }, event)
+  note_on_each_trial(edit db, id, Stamp.of(tx), event)
   if disables_admin { end_staff_invitations(staff, edit db, edit tx) } else { [] }
 }
 

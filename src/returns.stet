@@ -47,7 +47,7 @@ pub fn add(edit db: State, tx: Tx, id: Str, returned: ShownReturn, import_id: Te
   ShownReturn { day, reason } = returned
   check_date(day, saved.delivered_on, db.today(tx.now))
 
-  recorded = Stamp { by: tx.user_id, at: tx.now }
+  recorded = Stamp.of(tx)
   var changed = Trial { ..saved, returned: Return { day, reason, recorded } }
   changed.note(recorded, :returned(day), import_id: import_id)
   db.trials.put(id, changed)
@@ -111,7 +111,7 @@ export mutation move_earlier(
 
   check_date(returned_on, file.trial.delivered_on, today)
   var changed = Trial { ..file.trial, returned: Return { ..returned, day: returned_on } }
-  changed.note(Stamp { by: tx.user_id, at: tx.now }, :return_moved(returned.day, returned_on))
+  changed.note(Stamp.of(tx), :return_moved(returned.day, returned_on))
   db.trials.put(file.id, changed)
 }
 
@@ -123,7 +123,7 @@ export mutation take_back(staff: Staff, edit db: State, edit tx: Tx, seen: Seen<
     fail calls.forbidden("That return was recorded over 24 hours ago, so it stays in the count.")
   }
 
-  erase(edit db, file.id, Stamp { by: tx.user_id, at: tx.now }, is_by_undo: false)
+  erase(edit db, file.id, Stamp.of(tx), is_by_undo: false)
 }
 
 // A return is taken back here, whether by hand or by undoing an import.

@@ -5,6 +5,7 @@ import sha256
 import smtp
 import time { Date }
 import server/private_rows { Private }
+import server/saved_state { Tx }
 import ../share/questions { Agreement, Answer, Comment, Firmness, Rating }
 import ../share/return_reasons { ReturnReason }
 import ../share/stages
@@ -20,6 +21,8 @@ pub data Contact { name: PersonName, email: Email }
 
 // Which account did something, and when.
 pub data Stamp { by: Text, at: Moment }
+
+pub fn Stamp.of(tx: Tx) -> Stamp { Stamp { by: tx.user_id, at: tx.now } }
 
 // Staff have this long to undo a slip, even one that has been counted.
 pub fn Stamp.is_fresh(self, now: Moment) -> Bool { now < @at + 24h }

@@ -67,7 +67,7 @@ export mutation confirm(
 
   undone = undo_plan.count(plan, :undone)
   if undone == Amounts {} { fail calls.invalid("There's nothing to undo.") }
-  confirmed = Stamp { by: tx.user_id, at: tx.now }
+  confirmed = Stamp.of(tx)
   take_steps(edit db, plan, confirmed)
   db.undos.insert(import_id, Undo {
     confirmed,
