@@ -11,7 +11,7 @@ import ./reminders
 import ./state { database, State }
 import ./timeline { Timeline }
 import ./trial_file { TrialFile }
-import ./trial { Contact, Event, OrderNumber, PersonName, Stamp, Trial }
+import ./trial { Contact, Event, OrderNumber, PersonName, Source, Stamp, Trial }
 
 // What staff type about a delivery.
 pub data Delivery {
@@ -40,14 +40,7 @@ pub fn shown(file: TrialFile) -> Shown {
 }
 
 // Two people may have the same name, but not the same address.
-pub data HistoryLine {
-  by: Text,
-  address: Text,
-  at: Moment,
-  event: Event,
-  is_imported: Bool,
-  is_by_undo: Bool,
-}
+pub data HistoryLine { by: Text, address: Text, at: Moment, event: Event, source: Source }
 
 pub data DeliveryPage {
   shown: Shown,
@@ -69,8 +62,7 @@ export query one(staff: Staff, now: Now, id: Text) -> DeliveryPage {
         address: account.address_of(entry.stamp.by),
         at: entry.stamp.at,
         event: entry.event,
-        is_imported: entry.is_imported,
-        is_by_undo: entry.is_by_undo,
+        source: entry.source,
       }
     }),
     is_settled: db.is_settled(id, file.trial, now),
@@ -99,18 +91,18 @@ export mutation record(_: Staff, edit db: State, edit tx: Tx, delivery: Delivery
       and saved.returned is none
   }
 
-  add(edit db, edit tx, delivery, import_id: none)
+  add(edit db, edit tx, delivery, :by_hand)
 }
 
 // A delivery is checked and saved here, whether it's typed or imported. Returns its id.
-pub fn add(edit db: State, edit tx: Tx, delivery: Delivery, import_id: Text?) -> Text {
+pub fn add(edit db: State, edit tx: Tx, delivery: Delivery, source: Source) -> Text {
   id = tx.new_id()
   check_delivery(db, id, delivery, db.today(tx.now))
   Delivery { name, email: address, order, model_id, delivered_on } = delivery
   contact = Contact { name, email: address }.sealed()
   recorded = Stamp.of(tx)
   var started = Trial { order, model_id, delivered_on, contact, recorded }
-  started.note(recorded, :delivered, import_id: import_id)
+  started.note(recorded, :delivered, source: source)
   reminders.schedule(edit db, id, started, tx.now)
   db.trials.insert(id, started)
   id

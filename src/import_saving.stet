@@ -6,7 +6,7 @@ import ./import_plan { Outcome, Verdict }
 import ./returns
 import ./state { State }
 import ./state_rules { returns_on }
-import ./trial { Entry, Stamp, Trial }
+import ./trial { Entry, Source, Stamp, Trial }
 
 pub fn save_all(edit db: State, edit tx: Tx, import_id: Text, verdicts: [Verdict]) {
   spec stamp = Stamp { by: (old tx).user_id, at: (old tx).now }
@@ -46,13 +46,14 @@ fn save(edit db: State, edit tx: Tx, import_id: Text, outcome: Outcome) {
       == if outcome.returned() is none { 0 } else { 1 }
   }
 
+  source = Source.by_import(import_id)
   id = match outcome {
-    :new_delivery(delivery, _) => deliveries.add(edit db, edit tx, delivery, import_id)
+    :new_delivery(delivery, _) => deliveries.add(edit db, edit tx, delivery, source)
     :new_return(trial_id, _) => trial_id
     :problem | :already_recorded => return
   }
 
-  if outcome.returned() is some(back) { returns.add(edit db, tx, id, back, import_id) }
+  if outcome.returned() is some(back) { returns.add(edit db, tx, id, back, source) }
 }
 
 // ## What the claims mean
@@ -107,10 +108,10 @@ spec fn may_become(
   today: Date,
 ) -> Bool {
   changed = now else return was is none
-  delivered = Entry { stamp, event: :delivered, is_imported: true, import_id }
+  delivered = Entry { stamp, event: :delivered, source: :by_import(import_id) }
   return_lines: [Entry] = match changed.returned {
     some(back) if was?.returned is none => [
-      Entry { stamp, event: :returned(back.day), is_imported: true, import_id },
+      Entry { stamp, event: :returned(back.day), source: :by_import(import_id) },
     ]
     else => []
   }

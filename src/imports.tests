@@ -10,10 +10,11 @@ import ./import_list
 import ./main { play }
 import ./models
 import ./removals
+import ./trial { Source }
 import ./helpers/accounts { joined, signed_in }
 import ./helpers/files { bo_has_a_problem, file_of, six_problems, week, week_saved_again }
 import ./helpers/importing {
-  confirming, entries, import_text, preview_of, remarks_in, type_in_1004,
+  confirming, entries, import_text, imported, preview_of, remarks_in, type_in_1004,
 }
 import ./helpers/trials {
   correct_with, day, deliver, delivery_count, delivery_to, id_of_order, open_with_sam,
@@ -50,7 +51,7 @@ test "a file may have 5 MB, and no more" with scenarios {
 test "what's imported is counted, noted and listed" with scenarios {
   play(() => {
     (sam, _, _) = open_with_sam()
-    import_text(sam, week)
+    source = Source.by_import(imported(sam, week))
     [week_stage, month, _] = stage_results(sam) else never
     expect (week_stage.tally, month.tally) == (Tally { silent: 1 }, Tally { returned: 1 })
     for stage in [week_stage, month] { expect stage.to_come == 3 and stage.returned_early == 1 }
@@ -58,8 +59,8 @@ test "what's imported is counted, noted and listed" with scenarios {
     pages = week_pages(sam)
     expect pages.map(it => it.shown.returned?.reason) == [none, :too_firm, :other, none]
     expect pages[1].shown.delivery.name == "Ray, Bo"
-    expect pages[1].history.map(line => (copy line.by, line.event, line.is_imported))
-      == [("sam", :delivered, true), ("sam", :returned(day("2027-02-05")), true)]
+    expect pages[1].history.map(line => (copy line.by, line.event, line.source))
+      == [("sam", :delivered, source), ("sam", :returned(day("2027-02-05")), source)]
 
     [entry] = sam.send(Server.import_list.page(Query {})).rows else never
     expect (entry.by, time.date(entry.at), entry.file_name)
@@ -120,7 +121,7 @@ test "a later file adds its returns, and all that's saved stays" with scenarios 
       == ["2027-03-02", "2027-02-05", "2027-02-27", "2027-03-03"].map(it => some(day(it)))
     expect pages[0].shown.returned?.reason == :other
     expect "{pages[3].shown.delivery.email}" == "di.fox@example.com"
-    expect pages[3].history.map(line => line.is_imported) == [true, false, true]
+    expect pages[3].history.map(line => line.source is :by_import(_)) == [true, false, true]
     expect pages[0].course.steps[0].answer?.rating == :very_happy
     expect entries(sam) == [(0, 2, 0), (4, 2, 0)]
 

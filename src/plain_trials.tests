@@ -21,7 +21,7 @@ import ./helpers/accounts { id_of, joined, signed_in }
 import ./helpers/files { file_of }
 import ./helpers/importing { entries, imported, preview_of, question_about, undo, undone }
 import ./helpers/trials {
-  correct_with, day, delivery_to, move_return, open_shop, rate, reassign, remove_delivery,
+  correct_with, day, deliver, delivery_to, move_return, open_shop, rate, reassign, remove_delivery,
   send_back, take_back_return,
 }
 

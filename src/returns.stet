@@ -9,7 +9,7 @@ import ./access
 import ./census
 import ./deliveries { Shown, ShownReturn }
 import ./state { State }
-import ./trial { Entry, Return, Stamp, Trial }
+import ./trial { Return, Source, Stamp, Trial }
 
 export mutation record(
   staff: Staff,
@@ -37,11 +37,11 @@ export mutation record(
   file = access.file(db, staff, seen.value.id, db.today(tx.now))
   if file.trial.returned is not none { fail calls.invalid("That return is already recorded.") }
   seen.check_unchanged(deliveries.shown(file))
-  add(edit db, tx, file.id, ShownReturn { day: returned_on, reason }, import_id: none)
+  add(edit db, tx, file.id, ShownReturn { day: returned_on, reason }, :by_hand)
 }
 
 // A return is checked and saved here, whether it's typed or imported.
-pub fn add(edit db: State, tx: Tx, id: Str, returned: ShownReturn, import_id: Text?) {
+pub fn add(edit db: State, tx: Tx, id: Str, returned: ShownReturn, source: Source) {
   saved = db.trials.get(id) else panic("the caller has found the delivery")
   if saved.returned is not none { panic("the caller has found that it has no return") }
   ShownReturn { day, reason } = returned
@@ -49,7 +49,7 @@ pub fn add(edit db: State, tx: Tx, id: Str, returned: ShownReturn, import_id: Te
 
   recorded = Stamp.of(tx)
   var changed = Trial { ..saved, returned: Return { day, reason, recorded } }
-  changed.note(recorded, :returned(day), import_id: import_id)
+  changed.note(recorded, :returned(day), source: source)
   db.trials.put(id, changed)
 }
 
@@ -123,13 +123,13 @@ export mutation take_back(staff: Staff, edit db: State, edit tx: Tx, seen: Seen<
     fail calls.forbidden("That return was recorded over 24 hours ago, so it stays in the count.")
   }
 
-  erase(edit db, file.id, Stamp.of(tx), is_by_undo: false)
+  erase(edit db, file.id, Stamp.of(tx), :by_hand)
 }
 
 // A return is taken back here, whether by hand or by undoing an import.
-pub fn erase(edit db: State, id: Str, stamp: Stamp, is_by_undo: Bool) {
+pub fn erase(edit db: State, id: Str, stamp: Stamp, source: Source) {
   saved = db.trials.get(id) else panic("the caller has found the delivery")
   var changed = Trial { ..saved, returned: none }
-  changed.history.push(Entry { stamp, event: :return_taken_back, is_by_undo })
+  changed.note(stamp, :return_taken_back, source: source)
   db.trials.put(id, changed)
 }

@@ -6,7 +6,7 @@ import ../share/questions { Answer, Rating }
 import ../share/stages { Stage }
 import ./corrections
 import ./returns
-import ./trial { Contact, Event, Return, Stamp }
+import ./trial { Contact, Event, Return, Source, Stamp }
 import ./helpers/states { key_of, sample_state, stamp_on, trial_for }
 import ./helpers/trials { day }
 
@@ -477,7 +477,7 @@ fn broken_by_import(before: State, make_edit: fn(edit State)) -> Text {
     db.trials.insert("2", trial_for("bo", "2027-03-02"))
     record_return(edit db, "2027-03-02", "2027-03-02")
     for id in ["1", "2"] {
-      _ = db.trials.update(id, it => mark_last_line(edit it, true, "1"))
+      _ = db.trials.update(id, it => mark_last_line(edit it, :by_import("1")))
     }
 
     db.imports.insert("1", sams_import())
@@ -485,9 +485,8 @@ fn broken_by_import(before: State, make_edit: fn(edit State)) -> Text {
   })
 }
 
-fn mark_last_line(edit saved: Trial, is_imported: Bool, import_id: Text?) {
-  edit line = saved.history[saved.history.size - 1]
-  (line.is_imported, line.import_id) = (is_imported, import_id)
+fn mark_last_line(edit saved: Trial, source: Source) {
+  saved.history[saved.history.size - 1].source = source
 }
 
 test "only staff list an import, in their own name, and no entry is changed or removed" {
@@ -527,7 +526,7 @@ test "an import can't make a correction, even one that staff could type" {
           Contact { name: "Cy Orr", email: Email.read("cy@example.com") else never }.sealed()
       } else {
         event = alter(edit saved, kind)
-        saved.note(stamp, event, import_id: "1")
+        saved.note(stamp, event, source: :by_import("1"))
       }
     })
   })
@@ -549,10 +548,10 @@ test "a history's line says whether it came from an import, and which" {
   var before = sample_state()
   before.imports.insert("0", sams_import())
   id = each("1", "2")
-  wrong: [(Bool, Text?)] = [(false, none), (false, "1"), (true, none), (true, "0"), (true, "2")]
-  for (is_imported, import_id) in wrong {
+  wrong: [Source] = [:by_hand, :by_undo, :by_unnamed_import, :by_import("0"), :by_import("2")]
+  for source in wrong {
     expect broken_by_import(before, db => {
-      _ = db.trials.update(id, it => mark_last_line(edit it, is_imported, import_id))
+      _ = db.trials.update(id, it => mark_last_line(edit it, source))
     }).contains("came from an import")
   }
 
@@ -568,12 +567,12 @@ fn state_after_imports() -> State {
   (today, stamp) = ("2027-03-02", stamp_on("2027-03-02"))
   for id in ["0", "1"] { db.imports.insert(id, sams_import()) }
   record_return(edit db, today, today)
-  _ = db.trials.update("1", it => mark_last_line(edit it, true, "1"))
+  _ = db.trials.update("1", it => mark_last_line(edit it, :by_import("1")))
   for (id, name, import_id) in [("2", "bo", "1"), ("3", "cy", "0")] {
     var saved = trial_for(name, today)
-    mark_last_line(edit saved, true, import_id)
+    mark_last_line(edit saved, :by_import(import_id))
     saved.returned = Return { day: day(today), reason: :pain, recorded: stamp }
-    saved.note(stamp, :returned(day(today)), import_id: import_id)
+    saved.note(stamp, :returned(day(today)), source: :by_import(import_id))
     db.trials.insert(id, saved)
   }
 
@@ -587,7 +586,7 @@ fn sams_undo(on: Str = "2027-03-02") -> Undo {
 // Returns the rule that's broken if Sam undoes import "1", and makes this edit in the same change.
 fn broken_by_undo(before: State, make_edit: fn(edit State), on: Str = "2027-03-02") -> Text {
   broken_rule_in(before, "sam", on, db => {
-    returns.erase(edit db, "1", stamp_on(on), is_by_undo: true)
+    returns.erase(edit db, "1", stamp_on(on), :by_undo)
     corrections.erase(edit db, "2", stamp_on(on))
     db.undos.put("1", sams_undo(on: on))
     make_edit(edit db)
@@ -627,7 +626,7 @@ test "an undo only takes back and removes what its import recorded" {
   (stamp, overreach) = (stamp_on("2027-03-02"), Overreach.all[each(0..Overreach.all.size)])
   broken = broken_by_undo(state_after_imports(), db => {
     match overreach {
-      :others_return => returns.erase(edit db, "3", stamp, is_by_undo: true)
+      :others_return => returns.erase(edit db, "3", stamp, :by_undo)
       :others_delivery => corrections.erase(edit db, "3", stamp)
       :typed_delivery => corrections.erase(edit db, "1", stamp)
       :correction => {
@@ -666,13 +665,13 @@ test "an undo can't remove a delivery that has an answer" {
 test "a history's line says whether it came from an undo" {
   (before, today) = (state_after_imports(), "2027-03-02")
   expect broken_by_undo(before, db => {
-    _ = db.trials.update("1", it => { it.history[2].is_by_undo = false })
+    _ = db.trials.update("1", it => { it.history[2].source = :by_hand })
   }).contains("came from an undo")
 
   expect broken_rule_in(
     before,
     "sam",
     today,
-    db => returns.erase(edit db, "1", stamp_on(today), is_by_undo: true),
+    db => returns.erase(edit db, "1", stamp_on(today), :by_undo),
   ).contains("came from an undo")
 }

@@ -269,9 +269,11 @@ pub fn imported_lines_say_so(before: State, after: State) -> Bool {
     changed = now else return true
     kept = was?.history.size else 0
     changed.history.size <= kept or changed.history[kept..].all(it => {
-      it.is_imported == is_import(before, after) and match it.import_id {
-        some(id) => after.imports.has(id) and not before.imports.has(id)
-        none => not it.is_imported
+      match it.source {
+        :by_import(id) =>
+          is_import(before, after) and after.imports.has(id) and not before.imports.has(id)
+        :by_unnamed_import => false
+        :by_hand | :by_undo => not is_import(before, after)
       }
     })
   })
@@ -326,8 +328,8 @@ pub fn has_return_from(saved: Trial, import_id: Text, confirmed: Stamp) -> Bool 
 // A line that was imported before there were undos has only its stamp to go by.
 pub fn is_from(line: Entry?, import_id: Text, confirmed: Stamp) -> Bool {
   line is some(it)
-    and (it.import_id == import_id
-      or (it.import_id is none and it.is_imported and it.stamp == confirmed))
+    and (it.source == :by_import(import_id)
+      or (it.source is :by_unnamed_import and it.stamp == confirmed))
 }
 
 pub fn undone_lines_say_so(before: State, after: State) -> Bool {
@@ -335,6 +337,6 @@ pub fn undone_lines_say_so(before: State, after: State) -> Bool {
     changed = now else return true
     kept = was?.history.size else 0
     changed.history.size <= kept
-      or changed.history[kept..].all(it => it.is_by_undo == is_undo(before, after))
+      or changed.history[kept..].all(it => (it.source is :by_undo) == is_undo(before, after))
   })
 }

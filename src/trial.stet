@@ -6,6 +6,7 @@ import smtp
 import time { Date }
 import server/private_rows { Private }
 import server/saved_state { Tx }
+import server/store
 import ../share/questions { Agreement, Answer, Comment, Firmness, Rating }
 import ../share/return_reasons { ReturnReason }
 import ../share/stages
@@ -44,14 +45,40 @@ pub type Event =
   | customer_enabled
   | return_moved(was: Date, day: Date)
 
-// A stamp alone may not tell two imports apart. A line that was imported before there were undos
-// has no `import_id`.
-pub data Entry {
+// Where a history's line came from.
+pub type Source =
+  | by_hand
+  | by_import(import_id: Text)  // A stamp alone may not tell two imports apart.
+  | by_unnamed_import           // Only a release from before there were undos saved these.
+  | by_undo
+
+// A line of a history.
+pub data Entry { stamp: Stamp, event: Event, source: Source = :by_hand }
+
+pub Entry is store.Row {
+  version = 2
+
+  fn upgrade(take old: EntryV1) -> Entry {
+    Entry { stamp: old.stamp, event: old.event, source: old.source() }
+  }
+}
+
+// A line as earlier releases saved it. Keep this for as long as any data or backup may have one.
+data EntryV1 {
   stamp: Stamp,
   event: Event,
   is_imported: Bool = false,
   import_id: Text? = none,
   is_by_undo: Bool = false,
+}
+
+pub EntryV1 is store.Row
+
+// Their rules only gave an id to an imported line, and no import was also an undo.
+fn EntryV1.source(self) -> Source {
+  if @is_by_undo { return :by_undo }
+  if @import_id is some(id) { return :by_import(id) }
+  if @is_imported { :by_unnamed_import } else { :by_hand }
 }
 
 pub data Trial {
@@ -84,8 +111,9 @@ fn as_mailed(address: Str) -> Text {
 
 pub fn Contact.sealed(self) -> Private<Contact> { Private(customer_key("{@email}"), self) }
 
-pub fn Trial.note(edit self, stamp: Stamp, event: Event, import_id: Text? = none) {
-  @history.push(Entry { stamp, event, is_imported: import_id is not none, import_id })
+// Every line of a history is added here.
+pub fn Trial.note(edit self, stamp: Stamp, event: Event, source: Source = :by_hand) {
+  @history.push(Entry { stamp, event, source })
 }
 
 pub fn Trial.customer(self) -> Text { @contact.owner }

@@ -23,9 +23,10 @@ pub fn origin_of(db: State, import_id: Str, confirmed: Stamp) -> Origin {
 
 fn Origin.wrote(self, line: Entry?) -> Bool {
   entry = line else return false
-  match entry.import_id {
-    some(id) => id == @import_id
-    none => entry.is_imported and entry.stamp == @own_stamp
+  match entry.source {
+    :by_import(id) => id == @import_id
+    :by_unnamed_import => entry.stamp == @own_stamp
+    :by_hand | :by_undo => false
   }
 }
 

@@ -12,8 +12,7 @@ fn add_import(edit db: State, id: Str, on: Str, has_id: Bool) {
   saved.returned = Return { day: saved.delivered_on, reason: :pain, recorded: confirmed }
   saved.note(confirmed, :returned(saved.delivered_on))
   for edit line in saved.history {
-    line.is_imported = true
-    if has_id { line.import_id = id }
+    line.source = if has_id { :by_import(id) } else { :by_unnamed_import }
   }
 
   db.trials.insert(id, saved)

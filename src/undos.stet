@@ -105,9 +105,7 @@ fn take_steps(edit db: State, plan: [Step], stamp: Stamp) {
 }
 
 fn take_step(edit db: State, step: Step, stamp: Stamp) {
-  if step.returned is :undone {
-    returns.erase(edit db, step.trial_id, stamp, is_by_undo: true)
-  }
+  if step.returned is :undone { returns.erase(edit db, step.trial_id, stamp, :by_undo) }
 
   if step.delivery is :undone { corrections.erase(edit db, step.trial_id, stamp) }
 }
@@ -153,7 +151,7 @@ spec fn is_taken(before: State, after: State, step: Step, stamp: Stamp) -> Bool 
 
 spec fn has_lost_return(saved: Trial, changed: Trial, stamp: Stamp) -> Bool {
   changed.history[..]
-      == saved.history + [Entry { stamp, event: :return_taken_back, is_by_undo: true }]
+      == saved.history + [Entry { stamp, event: :return_taken_back, source: :by_undo }]
     and changed == Trial { ..saved, returned: none, history: changed.history }
 }
 
@@ -177,8 +175,8 @@ spec fn leaves_no_slip(db: State, import_id: Text, id: Text, now: Trial?, at: Mo
   saved = db.trials.row(id) else return true
   return_goes = saved.returned is some(back)
     and at < back.recorded.at + 24h
-    and saved.history.last_where(it => it.event is :returned(_))?.import_id == import_id
-  delivery_goes = saved.history.first()?.import_id == import_id
+    and saved.history.last_where(it => it.event is :returned(_))?.source == :by_import(import_id)
+  delivery_goes = saved.history.first()?.source == :by_import(import_id)
     and (saved.returned is none or return_goes)
     and state_rules.is_unanswered(db, id)
     and (saved.night_on(db.today(at)) < 7 or at < saved.recorded.at + 24h)

@@ -119,15 +119,16 @@ test "if an import only added a return, its delivery stays" with scenarios {
     (sam, admin, cloud) = open_with_sam()
     typed = Delivery { ..delivery_to("ann", cloud, "2027-02-22"), name: "Ann Lee", order: "1001" }
     _ = admin.send(Server.deliveries.record(typed))
-    undo(admin, imported(sam, week.replace("2027-02-22,,", "2027-02-22,2027-02-28,")))
+    id = imported(sam, week.replace("2027-02-22,,", "2027-02-22,2027-02-28,"))
+    undo(admin, id)
     expect entries(sam) == [(3, 3, 0)] and undone(sam) == ["Admin 3 3"] and orders(sam) == ["1001"]
 
     anns = page_of_order(sam, "1001")
     expect anns.shown.returned is none and anns.course.steps[0].reached is :due
-    expect anns.history.map(it => (copy it.by, it.event, it.is_imported, it.is_by_undo)) == [
-      ("Admin", :delivered, false, false),
-      ("sam", :returned(day("2027-02-28")), true, false),
-      ("Admin", :return_taken_back, false, true),
+    expect anns.history.map(it => (copy it.by, it.event, it.source)) == [
+      ("Admin", :delivered, :by_hand),
+      ("sam", :returned(day("2027-02-28")), :by_import(id)),
+      ("Admin", :return_taken_back, :by_undo),
     ]
   })
 }

@@ -6,7 +6,7 @@ import widgets/dialog
 import ../../src/corrections
 import ../../src/deliveries { HistoryLine, Shown }
 import ../../src/models
-import ../../src/trial { Event }
+import ../../src/trial { Event, Source }
 import ./delivery_forms { EditDeliveryDialog }
 import ./layout { Shell }
 import ./return_section { ReturnSection }
@@ -76,10 +76,7 @@ view History(lines: List<HistoryLine>) {
       for i, line in lines key i {
         <li>
           <div>
-            <span>
-              {describe(line.event)} if line.is_imported { ", from an import" }
-              if line.is_by_undo { ", by undoing an import" }
-            </span>
+            <span>"{describe(line.event)}{describe_source(line.source)}"</span>
             <small>"{line.by} ({line.address}), {locale.date_time(line.at)}"</small>
           </div>
         </li>
@@ -103,4 +100,10 @@ fn describe(event: Event) -> Text {
     :customer_disabled => "Disabled the customer's account"
     :customer_enabled => "Enabled the customer's account"
   }
+}
+
+table describe_source(source: Source) -> Str {
+  :by_hand                            => ""
+  :by_import(_) or :by_unnamed_import => ", from an import"
+  :by_undo                            => ", by undoing an import"
 }
