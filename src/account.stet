@@ -11,11 +11,6 @@ pub type UserName = trial.PersonName
 
 pub fn name_of(db: State, user_id: Str) -> Text { db.names.get(user_id) else "" }
 
-// This is for someone who has done something, since an invitee's account may be removed.
-pub fn address_of(user_id: Str) -> Text {
-  database.members().get(user_id)?.name else panic("only an invitee is ever removed")
-}
-
 pub data Profile { name: Text, is_staff: Bool, is_admin: Bool, has_trial: Bool }
 
 export query profile(user: User, db: State) -> Profile {

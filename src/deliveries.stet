@@ -6,7 +6,7 @@ import unicode
 import server/backend { Now, Staff, Tx }
 import ../share/return_reasons { ReturnReason }
 import ./access
-import ./account
+import ./bylines { Byline }
 import ./reminders
 import ./state { database, State }
 import ./timeline { Timeline }
@@ -39,8 +39,7 @@ pub fn shown(file: TrialFile) -> Shown {
   }
 }
 
-// Two people may have the same name, but not the same address.
-pub data HistoryLine { by: Text, address: Text, at: Moment, event: Event, source: Source }
+pub data HistoryLine { added: Byline, event: Event, source: Source }
 
 pub data DeliveryPage {
   shown: Shown,
@@ -57,13 +56,7 @@ export query one(staff: Staff, now: Now, id: Text) -> DeliveryPage {
     shown: shown(file),
     course: timeline.of(file),
     history: file.trial.history.map(entry => {
-      HistoryLine {
-        by: account.name_of(db, entry.stamp.by),
-        address: account.address_of(entry.stamp.by),
-        at: entry.stamp.at,
-        event: entry.event,
-        source: entry.source,
-      }
+      HistoryLine { added: bylines.of(db, entry.stamp), event: entry.event, source: entry.source }
     }),
     is_settled: db.is_settled(id, file.trial, now),
     may_take_back_return: file.trial.returned is some(back) and back.recorded.is_fresh(now),

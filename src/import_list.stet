@@ -3,14 +3,12 @@ import fields
 import extra/data_table { Query, ServerPage }
 import server/backend { Staff }
 import ./access
-import ./account
+import ./bylines { Byline }
 import ./state { database, Import, State, Undo }
 
 pub data ImportRow {
   id: Text,
-  at: Moment,
-  by: Text,
-  address: Text,
+  confirmed: Byline,
   file_name: Text,
   deliveries: Int,
   returns: Int,
@@ -18,7 +16,7 @@ pub data ImportRow {
   undo: ShownUndo?,
 }
 
-pub data ShownUndo { at: Moment, by: Text, address: Text, deliveries: Int, returns: Int }
+pub data ShownUndo { confirmed: Byline, deliveries: Int, returns: Int }
 
 pub ImportRow is fields.Fields
 
@@ -30,13 +28,19 @@ export query page(staff: Staff, query: Query) -> ServerPage<ImportRow> {
 
 fn row_for(db: State, id: Str, entry: Import) -> ImportRow {
   Import { confirmed, file_name, deliveries, returns, left_out } = entry
-  (by, address) = (account.name_of(db, confirmed.by), account.address_of(confirmed.by))
   undo = db.undos.get(id).map(saved => shown(db, saved))
-  ImportRow { id, at: confirmed.at, by, address, file_name, deliveries, returns, left_out, undo }
+  ImportRow {
+    id,
+    confirmed: bylines.of(db, confirmed),
+    file_name,
+    deliveries,
+    returns,
+    left_out,
+    undo,
+  }
 }
 
 fn shown(db: State, undo: Undo) -> ShownUndo {
   Undo { confirmed, deliveries, returns } = undo
-  (by, address) = (account.name_of(db, confirmed.by), account.address_of(confirmed.by))
-  ShownUndo { at: confirmed.at, by, address, deliveries, returns }
+  ShownUndo { confirmed: bylines.of(db, confirmed), deliveries, returns }
 }

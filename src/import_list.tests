@@ -27,7 +27,8 @@ test "the list has each import, latest first, and outlasts a restart" with scena
     expect column(tab, 2).all(it => it.starts_with("Mar 1, 2027, 9:00"))
     expect tab.texts(css("tbody .two-lines > *"))
       == ["Admin", "admin@example.com", "sam", "sam@example.com"]
-    expect sam.send(Server.import_list.page(Query { page: 2, page_size: 1 })).rows[0].by == "sam"
+    expect sam.send(Server.import_list.page(Query { page: 2, page_size: 1 })).rows[0].confirmed.by
+      == "sam"
     expect joined("ann").open_tab(tab.address()).count(css("table")) == 0
   })
 }

@@ -59,11 +59,11 @@ test "what's imported is counted, noted and listed" with scenarios {
     pages = week_pages(sam)
     expect pages.map(it => it.shown.returned?.reason) == [none, :too_firm, :other, none]
     expect pages[1].shown.delivery.name == "Ray, Bo"
-    expect pages[1].history.map(line => (copy line.by, line.event, line.source))
+    expect pages[1].history.map(line => (copy line.added.by, line.event, line.source))
       == [("sam", :delivered, source), ("sam", :returned(day("2027-02-05")), source)]
 
     [entry] = sam.send(Server.import_list.page(Query {})).rows else never
-    expect (entry.by, time.date(entry.at), entry.file_name)
+    expect (entry.confirmed.by, time.date(entry.confirmed.at), entry.file_name)
       == ("sam", day("2027-03-01"), "week.csv")
     expect entries(sam) == [(4, 2, 0)]
   })

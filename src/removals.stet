@@ -5,7 +5,7 @@ import time { Date }
 import extra/data_table { Query, ServerPage }
 import server/backend { Staff }
 import ./access
-import ./account
+import ./bylines { Byline }
 import ./state { database, Removal, State }
 
 pub data RemovalRow {
@@ -13,9 +13,7 @@ pub data RemovalRow {
   order: Text,
   model: Text,
   delivered_on: Date,
-  at: Moment,
-  by: Text,
-  address: Text,
+  removed: Byline,
   had_return: Bool,
 }
 
@@ -26,12 +24,14 @@ export query page(staff: Staff, query: Query) -> ServerPage<RemovalRow> {
   (db, words) = (database.state(), query.search_words())
   var rows = access.removals(db, staff).map(((id, removal)) => row_for(db, id, removal))
   rows.retain(row => words.all(word => text_search.contains(searched_text(row), word)))
-  rows.sort_by(row => row.at)
+  rows.sort_by(row => row.removed.at)
   rows.reverse()
   query.page_of(rows)
 }
 
-fn searched_text(row: RemovalRow) -> Text { "{row.order} {row.model} {row.by} {row.address}" }
+fn searched_text(row: RemovalRow) -> Text {
+  "{row.order} {row.model} {row.removed.by} {row.removed.address}"
+}
 
 fn row_for(db: State, id: Str, removal: Removal) -> RemovalRow {
   RemovalRow {
@@ -39,9 +39,7 @@ fn row_for(db: State, id: Str, removal: Removal) -> RemovalRow {
     order: removal.order,
     model: removal.model_name,
     delivered_on: removal.delivered_on,
-    at: removal.removed.at,
-    by: account.name_of(db, removal.removed.by),
-    address: account.address_of(removal.removed.by),
+    removed: bylines.of(db, removal.removed),
     had_return: removal.had_return,
   }
 }

@@ -116,7 +116,7 @@ test "a delivery that two people remove at once is listed once" with scenarios {
     statuses =
       simulate(only: [], () => tasks.map_index(2, i => staff[i].post_call(removing).status()))
     expect statuses.sorted() == [200, 404]
-    expect admin.send(Server.removals.page(Query {})).rows.map(row => row.by)
+    expect admin.send(Server.removals.page(Query {})).rows.map(row => row.removed.by)
       == [if statuses[0] == 200 { "Admin" } else { "sam" }]
   })
 }

@@ -107,7 +107,7 @@ test "what's undone is in no count, is listed as removed, and gets no more mail"
     for stage in stage_results(sam) { expect stage.tally == Tally {} and stage.to_come == 0 }
 
     removed = sam.send(Server.removals.page(Query {})).rows
-    expect removed.map(it => "{it.order} {it.by} {it.had_return}").sorted()
+    expect removed.map(it => "{it.order} {it.removed.by} {it.had_return}").sorted()
       == ["1001 sam false", "1002 sam true", "1003 sam true", "1004 sam false"]
     wait(24h * 100)
     expect since.outgoing_calls("MAIL").is_empty()
@@ -125,7 +125,7 @@ test "if an import only added a return, its delivery stays" with scenarios {
 
     anns = page_of_order(sam, "1001")
     expect anns.shown.returned is none and anns.course.steps[0].reached is :due
-    expect anns.history.map(it => (copy it.by, it.event, it.source)) == [
+    expect anns.history.map(it => (copy it.added.by, it.event, it.source)) == [
       ("Admin", :delivered, :by_hand),
       ("sam", :returned(day("2027-02-28")), :by_import(id)),
       ("Admin", :return_taken_back, :by_undo),

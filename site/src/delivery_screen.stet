@@ -7,6 +7,7 @@ import ../../src/corrections
 import ../../src/deliveries { HistoryLine, Shown }
 import ../../src/models
 import ../../src/trial { Event, Source }
+import ./byline_views { WhoAndWhen }
 import ./delivery_forms { EditDeliveryDialog }
 import ./layout { Shell }
 import ./return_section { ReturnSection }
@@ -77,7 +78,7 @@ view History(lines: List<HistoryLine>) {
         <li>
           <div>
             <span>"{describe(line.event)}{describe_source(line.source)}"</span>
-            <small>"{line.by} ({line.address}), {locale.date_time(line.at)}"</small>
+            <WhoAndWhen byline={line.added}/>
           </div>
         </li>
       }

@@ -1,15 +1,16 @@
 // The staff's table of imports.
-import locale
 import extra/data_table { Query }
 import ../../src/import_list { ImportRow, ShownUndo }
+import ../../src/undo_plan { Amounts }
+import ./byline_views { When, Who, WhoAndWhen }
 import ./layout { Shell }
-import ./undo_question
+import ./undo_question { in_words }
 
 fn columns() -> List<data_table.Column> {
   [
     data_table.column("file_name", "File", sortable: false, cell_class: "wrapping"),
-    data_table.column("at", "Imported", sortable: false),
-    data_table.column("by", "Imported by", sortable: false),
+    data_table.column("confirmed.at", "Imported", sortable: false),
+    data_table.column("confirmed.by", "Imported by", sortable: false),
     data_table.column("deliveries", "Deliveries", sortable: false, numeric: true),
     data_table.column("returns", "Returns", sortable: false, numeric: true),
     data_table.column("left_out", "Rows left out", sortable: false, numeric: true),
@@ -53,10 +54,8 @@ view ImportListScreen(
 view Cell(row: ImportRow, field: Str, on.undo) {
   match field {
     "file_name" => "{row.file_name}"
-    "at" => "{locale.date_time(row.at)}"
-    "by" => <div class="two-lines">
-      <span>{row.by}</span><small class="muted">{row.address}</small>
-    </div>
+    "confirmed.at" => <When byline={row.confirmed}/>
+    "confirmed.by" => <Who byline={row.confirmed}/>
     "deliveries" => "{row.deliveries.with_commas()}"
     "returns" => "{row.returns.with_commas()}"
     "left_out" => "{row.left_out.with_commas()}"
@@ -70,9 +69,7 @@ view Cell(row: ImportRow, field: Str, on.undo) {
 
 view Undone(undo: ShownUndo) {
   <div class="two-lines undone">
-    <span>
-      "Took {undo.deliveries.with_noun("delivery", "deliveries")} and {undo.returns.with_noun("return", "returns")}"
-    </span>
-    <small class="muted">"{undo.by} ({undo.address}), {locale.date_time(undo.at)}"</small>
+    <span>"Took {in_words(Amounts { deliveries: undo.deliveries, returns: undo.returns })}"</span>
+    <WhoAndWhen byline={undo.confirmed} class="muted"/>
   </div>
 }

@@ -2,6 +2,7 @@
 import locale
 import extra/data_table { DataTable, Query }
 import ../../src/removals { RemovalRow }
+import ./byline_views { When, Who }
 import ./layout { Shell }
 
 fn columns() -> List<data_table.Column> {
@@ -9,8 +10,8 @@ fn columns() -> List<data_table.Column> {
     data_table.column("order", "Order", sortable: false),
     data_table.column("model", "Model", sortable: false, cell_class: "model-name"),
     data_table.column("delivered_on", "Delivered", sortable: false),
-    data_table.column("at", "Removed", sortable: false),
-    data_table.column("by", "Removed by", sortable: false),
+    data_table.column("removed.at", "Removed", sortable: false),
+    data_table.column("removed.by", "Removed by", sortable: false),
     data_table.column("had_return", "Return", sortable: false),
   ]
 }
@@ -49,10 +50,8 @@ view Cell(row: RemovalRow, field: Str) {
     "order" => "{row.order}"
     "model" => "{row.model}"
     "delivered_on" => "{locale.date(row.delivered_on)}"
-    "at" => "{locale.date_time(row.at)}"
-    "by" => <div class="two-lines">
-      <span>{row.by}</span><small class="muted">{row.address}</small>
-    </div>
+    "removed.at" => <When byline={row.removed}/>
+    "removed.by" => <Who byline={row.removed}/>
     else => <span class="badge" class.warning={row.had_return}>
       if row.had_return { "Once had a return" } else { "Never had a return" }
     </span>

@@ -42,7 +42,7 @@ fn tell(outcome: Outcome) {
   )
 }
 
-fn in_words(amounts: Amounts) -> Text {
+pub fn in_words(amounts: Amounts) -> Text {
   "{amounts.deliveries.with_noun("delivery", "deliveries")} and {amounts.returns.with_noun("return", "returns")}"
 }
 

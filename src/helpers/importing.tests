@@ -62,5 +62,5 @@ pub fn undo(staff: TestClient, import_id: Str) { _ = staff.send(undoing(staff, i
 // For each import, latest first, who undid it and the deliveries and returns that took, or "".
 pub fn undone(staff: TestClient) -> List<Text> {
   staff.send(Server.import_list.page(Query {})).rows
-    .map(row => row.undo.map(it => "{it.by} {it.deliveries} {it.returns}") else "")
+    .map(row => row.undo.map(it => "{it.confirmed.by} {it.deliveries} {it.returns}") else "")
 }
