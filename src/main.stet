@@ -15,6 +15,7 @@ import server/private_rows
 import server/saved_state
 import ./access
 import ./company_zone
+import ./first_admin
 import ./people
 import ./privacy  // so that its claims are proved
 import ./reminders
@@ -50,7 +51,7 @@ fn main() {
   with saved_state.Store = database.open(state.store_options) {
     // After a deploy, a returning visitor then downloads only what has changed in the scripts.
     earlier_pages.remember(edit page, database.upload_folder().path)
-    people.add_first_admin()
+    first_admin.add_from_settings()
     company_zone.save_from_settings()
 
     // Up to four cores serve requests. They share what's provided above, and each has its own

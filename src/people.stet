@@ -4,79 +4,19 @@
 //
 // Nothing here sets a password or an address, since whoever can do that can sign in as anyone, and
 // read what's private to them. People choose their own passwords, by a link that's mailed to them.
-import fields
-import text_search
 import extra/data_table { Query, ServerPage }
 import server/backend { After, Staff, Tx }
 import server/members
 import server/password_reset
-import ./account
 import ./account { UserName }
 import ./account_mail
-import ./roles
+import ./people_list { Person }
 import ./roles { Role }
 import ./state { database, State }
 import ./trial { Entry, Event, Stamp, Trial }
 
-// If the role went to whoever joined first, a stranger could take over a new server. If no admin
-// can sign in, a new ADMIN_EMAIL adds another, who can then disable the old ones.
-pub fn add_first_admin() {
-  members.add_admin_from_env_with(
-    "ADMIN_EMAIL",
-    "ADMIN_PASSWORD",
-    database,
-    Role.admin.rank(),
-    (draft, admin) => { draft.state.add_person(draft.tx, admin.id, "Admin") },
-  )
-}
-
-pub data Person {
-  key id: Text,
-  name: Text,
-  email: Text,
-  role: Role,
-  is_invited: Bool,
-  is_disabled: Bool,
-  may_change: Bool,
-}
-
-pub Person is fields.Fields
-
 export query list(staff: Staff, query: Query) -> ServerPage<Person> {
-  var found = everyone(staff)
-  (words, chosen) = (query.search_words(), query.filter_values("role"))
-  found.retain(person => chosen.is_empty() or chosen.has(person.role.name))
-  found.retain(
-    person => words.all(word => text_search.contains("{person.name} {person.email}", word))
-  )
-
-  order = query.order("-role")
-  match order.field {
-    "name" => found.sort_by(person => text_search.fold(person.name))
-    "email" => found.sort_by(person => person.email)
-    else => found.sort_by(person => person.role.rank())
-  }
-
-  if order.is_descending { found.reverse() }
-  query.page_of(found)
-}
-
-fn everyone(staff: Staff) -> List<Person> {
-  database.members().list().items.map(member => Person {
-    id: member.id,
-    name: account.name_of(database.state(), member.id),
-    email: member.name,
-    role: roles.with_rank(member.role),
-    is_invited: member.invited,
-    is_disabled: member.disabled,
-    may_change: may_change(staff, member),
-  })
-}
-
-// All that other staff can change is to withdraw an invitation.
-fn may_change(staff: Staff, member: members.Member) -> Bool {
-  if staff.role >= Role.admin.rank() { return member.id != staff.id }
-  member.role < staff.role and member.invited and not member.disabled
+  people_list.page(staff, query)
 }
 
 // Adds a member, and mails them a link. Until they've used it, inviting them again sends a new one.

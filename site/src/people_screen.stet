@@ -5,7 +5,8 @@ import widgets/dialog
 import widgets/menus
 import widgets/toasts
 import ../../src/account
-import ../../src/people { Person }
+import ../../src/people
+import ../../src/people_list { Person }
 import ../../src/roles { Role }
 import ./layout { Field, Shell }
 

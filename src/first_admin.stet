@@ -1,0 +1,16 @@
+// The admin who comes from the server's settings.
+import server/members
+import ./roles { Role }
+import ./state { database }
+
+// If the role went to whoever joined first, a stranger could take over a new server. If no admin
+// can sign in, a new ADMIN_EMAIL adds another, who can then disable the old ones.
+pub fn add_from_settings() {
+  members.add_admin_from_env_with(
+    "ADMIN_EMAIL",
+    "ADMIN_PASSWORD",
+    database,
+    Role.admin.rank(),
+    (draft, admin) => { draft.state.add_person(draft.tx, admin.id, "Admin") },
+  )
+}
