@@ -16,6 +16,7 @@ import server/saved_state
 import ./access
 import ./company_zone
 import ./first_admin
+import ./invitations
 import ./people
 import ./privacy  // so that its claims are proved
 import ./reminders
@@ -32,14 +33,14 @@ claim never uses private_rows.read_as except [
 // Only these can shut someone out or let them back in, and each claims when it does.
 claim never uses members.disable except [people.set_disabled]
 claim never uses members.enable except [people.set_disabled]
-claim never uses members.remove_account except [people.withdraw, people.end_invitation]
-claim never uses members.withdraw_invitation except [people.withdraw, people.end_invitation]
+claim never uses members.remove_account except [people.withdraw, invitations.end_one]
+claim never uses members.withdraw_invitation except [people.withdraw, invitations.end_one]
 
 // Demoting an admin has to end the invitations, as `set_role` does. The other two are for invitees.
 claim never uses members.set_role except [
   people.set_role,
-  people.Invitation.save,
-  people.end_invitation,
+  invitations.Invitation.save,
+  invitations.end_one,
 ]
 
 fn main() {
