@@ -16,14 +16,14 @@ import ./trial { Trial }
 import ./trial_file { TrialFile }
 
 // The job holds no address, so it goes to the right one even if that's corrected while it waits.
-pub data Invitation { trial_id: Text, stage_name: Text }
-Invitation is Json { is_saved = true }
+pub data QuestionnaireMail { trial_id: Text, stage_name: Text }
+QuestionnaireMail is Json { is_saved = true }
 
-data Invitations {}
+data MailQueue {}
 
-Invitations is jobs.Queue {
+MailQueue is jobs.Queue {
   name = "questionnaire_mail"
-  Value = Invitation
+  Value = QuestionnaireMail
 }
 
 // Call this when a trial starts, and again if its date or its customer changes.
@@ -49,8 +49,8 @@ fn queue_mail(edit db: State, edit tx: Tx, id: Str) {
   saved = db.trials.get(id) else return db.reminders.remove(id)
   if stages.open_stage(saved.night_on(db.today(tx.now))) is some(stage) {
     // One that's still waiting would go to the same address.
-    Invitations {}.remove_for(edit tx, id)
-    Invitations {}.add(edit tx, id, Invitation { trial_id: id, stage_name: stage.name })
+    MailQueue {}.remove_for(edit tx, id)
+    MailQueue {}.add(edit tx, id, QuestionnaireMail { trial_id: id, stage_name: stage.name })
   }
 
   schedule_next(edit db, id, saved, tx.now)
@@ -73,7 +73,7 @@ fn send_queued() {
   // A relay may refuse a mail for a spent quota or a wrong setting, so the queue never gives up. A
   // job ends when its window does.
   options = jobs.Options { give_up: :not_ever, waits: jobs.doubling(1s, 1h) }
-  Invitations {}.run_calls(
+  MailQueue {}.run_calls(
     database,
     :one_peer,
     job => send_if_due(mailer, site_url, job.value),
@@ -82,18 +82,18 @@ fn send_queued() {
 }
 
 // The customer may have answered or returned the mattress by now, or the window may have ended.
-pub fn send_if_due(mailer: Mailer, site_url: Href, invitation: Invitation) {
+pub fn send_if_due(mailer: Mailer, site_url: Href, queued: QuestionnaireMail) {
   db = database.state()
-  saved = db.trials.get(invitation.trial_id) else return
+  saved = db.trials.get(queued.trial_id) else return
 
   // A return may be a slip, so the mail waits until it can't be taken back.
   if saved.returned is some(back) and back.recorded.is_fresh(Clock.now()) {
     fail jobs.again_in(10m)
   }
 
-  stage = Stage.from_name(invitation.stage_name) else panic("it was saved from a stage")
+  stage = Stage.from_name(queued.stage_name) else panic("it was saved from a stage")
   reader = private_rows.read_as(saved.customer())
-  file = trial_file.open(db, reader, invitation.trial_id, saved, db.today(Clock.now()))
+  file = trial_file.open(db, reader, queued.trial_id, saved, db.today(Clock.now()))
     else panic("the reader is the trial's own")
   if progress.at_stage(file.sleeper(), stage) is not :due { return }
 
