@@ -22,14 +22,15 @@ pub data Row {
 
 pub fn Row.mentions_return(self) -> Bool { @return_asked_on != "" or @return_reason != "" }
 
-table Column      | is_required: Bool {
-  order           | true
-  name            | true
-  email           | true
-  model           | true
-  delivered_on    | true
-  return_asked_on | true
-  return_reason   | false
+// `if_missing` is added to the refusal of a file that lacks the column.
+table Column      | is_required: Bool | if_missing: Str {
+  order           | true              | ""
+  name            | true              | ""
+  email           | true              | ""
+  model           | true              | ""
+  delivered_on    | true              | ""
+  return_asked_on | true              | " It has to be there, but its cells may be empty."
+  return_reason   | false             | ""
 }
 
 type Header { size: Int, positions: Map<Column, Int>, ignored: List<Text> }
@@ -46,7 +47,8 @@ pub fn read(bytes: [u8]) -> Sheet {
     if not is_empty(reader.row) { break }
   }
 
-  header = read_header(reader.row_number, reader.row)
+  header = find_columns(reader.row)
+  header.check_headings(reader.row_number, reader.row)
   var rows = List<Row>()
   while next_row(edit reader) {
     row = header.row(reader.row_number, reader.row) else continue
@@ -68,10 +70,10 @@ fn next_row(edit reader: csv.Reader) -> Bool {
 
 fn is_empty(cells: [Text]) -> Bool { cells.all(cell => unicode.trim(cell) == "") }
 
-fn read_header(number: Int, cells: [Text]) -> Header {
+fn find_columns(headings: [Text]) -> Header {
   var positions = Map<Column, Int>(), ignored = Set<Text>()
-  for position, cell in cells {
-    name = unicode.trim(cell)
+  for position, heading in headings {
+    name = unicode.trim(heading)
     column = Column.from_name(name.lower_ascii()) else {
       _ = ignored.add(name)
       continue
@@ -85,49 +87,28 @@ fn read_header(number: Int, cells: [Text]) -> Header {
   }
 
   if Column.all.first_where(it => it.is_required and not positions.has(it)) is some(missing) {
-    hint = if missing is :return_asked_on {
-      " It has to be there, but its cells may be empty."
-    } else {
-      ""
-    }
-
     fail calls.invalid(
-      "That file has no {missing.name} column.{hint} The first row has to name the columns, with commas between them."
+      "That file has no {missing.name} column.{missing.if_missing} The first row has to name the columns, with commas between them."
     )
   }
 
-  // A heading that has swallowed a row no longer names its column, and this one is optional.
-  if not positions.has(:return_reason)
-      and ignored.any(it => it.lower_ascii().starts_with("return_reason") and has_line_end(it)) {
-    fail line_end_in(number, :return_reason)
-  }
-
-  header = Header { size: cells.size, positions, ignored: ignored.into_list() }
-  header.check_line_ends(number, cells)
-  header
-}
-
-fn has_line_end(cell: Str) -> Bool { cell.has('\n') or cell.has('\r') }
-
-// Two stray quotes make one cell of all that's between them. This comes before a cell is trimmed,
-// since a swallowed row may leave its only line end at the cell's start.
-fn Header.check_line_ends(self, number: Int, cells: [Text]) {
-  broken = Column.all.first_where(column => {
-    @positions.get(column) is some(at) and cells.get(at) is some(cell) and has_line_end(cell)
-  })
-
-  if broken is some(column) { fail line_end_in(number, column) }
-}
-
-fn line_end_in(number: Int, column: Column) -> calls.CallError {
-  calls.invalid(
-    "That file can't be read, since row {number} has a line end in its {column.name} cell. A stray quote may be the cause."
-  )
+  Header { size: headings.size, positions, ignored: ignored.into_list() }
 }
 
 // Returns none for an empty row.
 fn Header.row(self, number: Int, cells: [Text]) -> Row? {
-  @check_line_ends(number, cells)
+  // The cells are read first, since a line end may be why the row looks empty or short.
+  row = Row {
+    number,
+    order: @cell(number, cells, :order),
+    name: @cell(number, cells, :name),
+    email: @cell(number, cells, :email),
+    model: @cell(number, cells, :model),
+    delivered_on: @cell(number, cells, :delivered_on),
+    return_asked_on: @cell(number, cells, :return_asked_on),
+    return_reason: @cell(number, cells, :return_reason),
+  }
+
   if is_empty(cells) { return none }
 
   // A stray comma puts cells in the wrong columns, and a short row may have lost its return.
@@ -137,24 +118,42 @@ fn Header.row(self, number: Int, cells: [Text]) -> Row? {
     )
   }
 
-  Row {
-    number,
-    order: @cell(cells, :order),
-    name: @cell(cells, :name),
-    email: @cell(cells, :email),
-    model: @cell(cells, :model),
-    delivered_on: @cell(cells, :delivered_on),
-    return_asked_on: @cell(cells, :return_asked_on),
-    return_reason: @cell(cells, :return_reason),
-  }
+  row
 }
 
-fn Header.cell(self, cells: [Text], column: Column) -> Text {
-  // A cell that has a line end may have swallowed a row.
-  proved require if @positions.get(column) is some(at) and 0 <= at < cells.size {
+// ## Line ends
+
+// Two stray quotes make one cell of all that's between them, so a cell that has a line end may have
+// swallowed a row. Every cell is read here, which refuses such a file. That comes before it's
+// trimmed, since its only line end may be at its start.
+fn Header.cell(self, number: Int, cells: [Text], column: Column) -> Text {
+  claim if succeeds and @positions.get(column) is some(at) and 0 <= at < cells.size {
     not cells[at].has('\n') and not cells[at].has('\r')
   }
 
   position = @positions.get(column) else return ""
-  unicode.trim(cells[position])
+  cell = cells.get(position) else return ""
+  if has_line_end(cell) { fail line_end_in(number, column) }
+  unicode.trim(cell)
+}
+
+// A heading is a cell too. One that has swallowed a row no longer names its column, so it's among
+// the ignored, and would pass for an optional column that was left out.
+fn Header.check_headings(self, number: Int, headings: [Text]) {
+  for column in Column.all {
+    if not @positions.has(column)
+        and @ignored.any(it => it.lower_ascii().starts_with(column.name) and has_line_end(it)) {
+      fail line_end_in(number, column)
+    }
+  }
+
+  for column in Column.all { _ = @cell(number, headings, column) }
+}
+
+fn has_line_end(cell: Str) -> Bool { cell.has('\n') or cell.has('\r') }
+
+fn line_end_in(number: Int, column: Column) -> calls.CallError {
+  calls.invalid(
+    "That file can't be read, since row {number} has a line end in its {column.name} cell. A stray quote may be the cause."
+  )
 }
