@@ -1,5 +1,9 @@
-// Who may see and do what. Queries and mutations get their rows from these functions, and don't
-// test the user themselves. Only a caller who is staff has a `Staff` to pass.
+// Who may see a trial's private parts, and who may answer for it. An export gets a customer's name,
+// address or answers from here, along with most of its other rows. Only a caller who is staff has a
+// `Staff` to pass.
+//
+// Some code behind staff's exports reads rows that aren't private straight from the tables, as
+// `undo_plan.steps` does. Who may change an account is tested in people.stet and invitations.stet.
 
 import calls
 import time { Date }

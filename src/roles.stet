@@ -4,7 +4,7 @@ import calls
 
 pub type Role = customer | staff | admin
 
-// The gap is for roles that you add later, since a saved rank can't change its meaning.
+// The gap is for roles that are added later, since a saved rank can't change its meaning.
 pub table Role.rank(self) -> Int {
   :customer => 0
   :staff    => 1

@@ -40,6 +40,7 @@ view DeliveriesScreen(
     page_size: @page_size,
   }
 
+  // An awaited query runs before the view is drawn, so it can't use `@query`.
   live found = await Server.delivery_list.page(Query {
     search: @search,
     filter: @filter,

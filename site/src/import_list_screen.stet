@@ -23,6 +23,8 @@ view ImportListScreen(
   edit page_size: Int = 25,
 ) at "/deliveries/imports" in Shell {
   live query = Query { page: @page, page_size: @page_size }
+
+  // An awaited query runs before the view is drawn, so it can't use `@query`.
   live found = await Server.import_list.page(Query { page: @page, page_size: @page_size })
   live table = data_table.table(
     @found.rows,

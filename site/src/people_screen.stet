@@ -35,6 +35,7 @@ view PeopleScreen(
     page_size: @page_size,
   }
 
+  // An awaited query runs before the view is drawn, so it can't use `@query`.
   live found = await Server.people.list(Query {
     search: @search,
     filter: @filter,

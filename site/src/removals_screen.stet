@@ -22,6 +22,8 @@ view RemovalsScreen(
   edit page_size: Int = 25,
 ) at "/deliveries/removed" in Shell {
   live query = Query { search: @search, page: @page, page_size: @page_size }
+
+  // An awaited query runs before the view is drawn, so it can't use `@query`.
   live found =
     await Server.removals.page(Query { search: @search, page: @page, page_size: @page_size })
 
