@@ -51,7 +51,7 @@ These are the rules that must always hold, and then the others that neither SPEC
 - Disabling or demoting an admin who has joined ends every invitation to be staff or an admin that isn't yet accepted, whoever sent it, and even if it has expired. Whoever does it is shown those addresses, if there are any, until they dismiss that. Enabling the admin revives none, and disabling one who is already disabled ends none.
 - An invitation that ends in that way is withdrawn, so its address can be invited afresh or join as a customer. If its holder is disabled, they stay listed and disabled, as an invited customer.
 - Withdrawing a disabled person's invitation lets them join, so it counts as enabling them.
-- While an account is disabled, no other can be made with another spelling of its address. If there's one already, an admin has to disable that too, and the emails wait while either is disabled.
+- While an account is disabled, no other can be made with another spelling of its address. If there's one already, the emails wait while either is disabled.
 
 ### Counting
 - The day after delivery follows night 1. Days begin at midnight in the company's time zone, wherever the customer is.
