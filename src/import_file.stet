@@ -97,7 +97,12 @@ fn find_columns(headings: [Text]) -> Header {
 
 // Returns none for an empty row.
 fn Header.row(self, number: Int, cells: [Text]) -> Row? {
-  // The cells are read first, since a line end may be why the row looks empty or short.
+  if is_empty(cells) {
+    @check_cells(number, cells)
+    return none
+  }
+
+  // The cells are read first, since a line end may be why the row is short.
   row = Row {
     number,
     order: @cell(number, cells, :order),
@@ -108,8 +113,6 @@ fn Header.row(self, number: Int, cells: [Text]) -> Row? {
     return_asked_on: @cell(number, cells, :return_asked_on),
     return_reason: @cell(number, cells, :return_reason),
   }
-
-  if is_empty(cells) { return none }
 
   // A stray comma puts cells in the wrong columns, and a short row may have lost its return.
   if cells.size != @size {
@@ -126,7 +129,7 @@ fn Header.row(self, number: Int, cells: [Text]) -> Row? {
 // Two stray quotes make one cell of all that's between them, so a cell that has a line end may have
 // swallowed a row. Every cell is read here, which refuses such a file. That comes before it's
 // trimmed, since its only line end may be at its start.
-fn Header.cell(self, number: Int, cells: [Text], column: Column) -> Text {
+fn Header.cell(self, number: Int, cells: [Text], column: Column) -> Str {
   claim if succeeds and @positions.get(column) is some(at) and 0 <= at < cells.size {
     not cells[at].has('\n') and not cells[at].has('\r')
   }
@@ -135,6 +138,11 @@ fn Header.cell(self, number: Int, cells: [Text], column: Column) -> Text {
   cell = cells.get(position) else return ""
   if has_line_end(cell) { fail line_end_in(number, column) }
   unicode.trim(cell)
+}
+
+// The rule holds even where the cells' text isn't wanted.
+fn Header.check_cells(self, number: Int, cells: [Text]) {
+  for column in Column.all { _ = @cell(number, cells, column) }
 }
 
 // A heading is a cell too. One that has swallowed a row no longer names its column, so it's among
@@ -147,7 +155,7 @@ fn Header.check_headings(self, number: Int, headings: [Text]) {
     }
   }
 
-  for column in Column.all { _ = @cell(number, headings, column) }
+  @check_cells(number, headings)
 }
 
 fn has_line_end(cell: Str) -> Bool { cell.has('\n') or cell.has('\r') }
