@@ -134,6 +134,7 @@ fn Header.cell(self, number: Int, cells: [Text], column: Column) -> Str {
     not cells[at].has('\n') and not cells[at].has('\r')
   }
 
+  // The file may lack an optional column, and `row` deals with a row that's too short.
   position = @positions.get(column) else return ""
   cell = cells.get(position) else return ""
   if has_line_end(cell) { fail line_end_in(number, column) }
